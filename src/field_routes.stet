@@ -1,0 +1,38 @@
+// Coordinators define the fields, and every member can read them.
+import error
+import json { Json }
+import server/http { Request, Response, SignedIn, Staff }
+import server/verbs { Verbs }
+import ./fields { Field, Key, Side }
+import ./state { database, State }
+
+pub fn add_routes(edit router: http.Router<Text>) {
+  router.read("GET /fields", list)
+
+  // allow(mass-assignment): a coordinator chooses every part of a field.
+  router.write("PUT /fields/:side/:key", define)
+}
+
+data FieldsReply is Json { animal: Map<Text, Field>, home: Map<Text, Field> }
+
+fn fields_on(state: State, side: Side) -> Map<Text, Field> {
+  Map.of_pairs(state.fields.all().under(side.name).map(row => (row.key().1, row.value())))
+}
+
+fn list(_: SignedIn<Text>, request: Request) -> FieldsReply {
+  database.read(request, state => {
+    FieldsReply { animal: fields_on(state, :animal), home: fields_on(state, :home) }
+  })
+}
+
+fn define(caller: Staff<Text>, request: Request, side: Side, key: Key, field: Field) -> Response {
+  database.write(request, caller, (state, _) => {
+    saved = state.fields.get((side.name, key))
+    if saved is some(was) and not was.can_become(field) {
+      fail error.conflict("a field can't change its kind or lose an option", code: "field_fixed")
+    }
+
+    state.fields.put((side.name, key), field)
+    http.json_of(if saved is none { 201 } else { 200 }, field)
+  })
+}

@@ -1,0 +1,53 @@
+import server/scenarios { anonymous, kill, start }
+import ./scenes { admin, sign_up, with_server }
+
+with scenarios
+
+const species = `{"question":"Species?","kind":"choice","options":["dog","cat"]}`
+
+test "a coordinator defines a field, which members can read after a crash" {
+  with_server(() => {
+    (root, ann) = (admin(), sign_up("ann"))
+    expect ann.put("/fields/animal/species", species).status() == 403
+    expect root.put("/fields/animal/species", species).status() == 201
+
+    kill()
+    start([])
+    expect ann.get("/fields").text_at("animal.species.options.1") == "cat"
+    expect ann.get("/fields").json_at("home") == `{}`
+    expect anonymous().get("/fields").status() == 401
+  })
+}
+
+test "a field can be reworded, extended and retired, but keeps its kind and options" {
+  with_server(() => {
+    root = admin()
+    _ = root.put("/fields/animal/species", species)
+    for (edited, status) in [
+      (`{"question":"Species?","kind":"choices","options":["dog","cat"]}`, 409),
+      (`{"question":"Species?","kind":"choice","options":["dog"]}`, 409),
+      (`{"question":"What is it?","kind":"choice","options":["cat","dog","rat"]}`, 200),
+      (`{"question":"Species?","kind":"choice","options":["cat","dog","rat"],"retired":true}`, 200),
+    ] {
+      expect root.put("/fields/animal/species", edited).status() == status
+    }
+  })
+}
+
+test "a malformed field is refused" {
+  with_server(() => {
+    root = admin()
+    for field in [
+      `{"question":"Species?","kind":"choice"}`,
+      `{"question":"Species?","kind":"choice","options":["dog","dog"]}`,
+      `{"question":"Weight?","kind":"number","options":["light"]}`,
+      `{"question":" ","kind":"number"}`,
+      `{"question":"Born?","kind":"date"}`,
+    ] {
+      expect root.put("/fields/animal/x", field).status() == 400
+    }
+
+    expect root.put("/fields/barn/species", species).status() == 404
+    expect root.put("/fields/animal/Species", species).status() == 404
+  })
+}

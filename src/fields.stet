@@ -1,0 +1,39 @@
+// The questions that a rescue asks about its animals and its homes.
+import json { Json }
+
+const key_letters = ascii_set_where(c => c is 'a'..='z' | '0'..='9' | '_')
+
+pub type Key = Text
+  where 1 <= it.size <= 40 and it.bytes.all(c => key_letters.has(c)),
+    "must be 1 to 40 lower-case letters, digits or underscores"
+
+pub type Name = Text
+  where not it.is_blank() and it.char_count() <= 100, "must be 1 to 100 characters"
+
+pub type Wording = Text
+  where not it.is_blank() and it.char_count() <= 300, "must be 1 to 300 characters"
+
+// Animal fields describe both the rescue's animals and fosterers' own pets.
+pub type Side = animal | home
+pub Side is Json
+
+// `choice` takes one of the field's options, and `choices` takes any number of them.
+pub type Kind = yes_no | number | choice | choices | text
+
+pub fn Kind.has_options(self) -> Bool { self is :choice | :choices }
+
+pub type Options = List<Name>
+  where it.size <= 100 and Set.of(it).size == it.size, "must be at most 100 different options"
+
+// A retired field is no longer asked, but the answers that were given to it are kept.
+pub data Field { question: Wording, kind: Kind, options: Options = [], retired: Bool = false }
+  where kind.has_options() == (options.size > 0),
+    "choice and choices need options, and no other kind has them"
+
+pub Field is Json
+
+// Saved answers and requirements depend on a field's kind and options, so those can't be taken
+// away.
+pub fn Field.can_become(self, edited: Field) -> Bool {
+  edited.kind == @kind and @options.all(option => edited.options.has(option))
+}

@@ -1,0 +1,52 @@
+// The stored data, and the rules that every change to it has to follow.
+import server/saved_state { Tx }
+import server/store
+import ./fields { Field }
+
+// These are the roles of server/members. A higher one includes the lower ones.
+pub table Role | rank: Int {
+  fosterer     | 0
+  coordinator  | 1
+  admin        | 2
+}
+
+const max_fields = 500
+
+pub type State {
+  pub fields: store.Table<(Text, Text), Field> = store.Table(),  // by side and key
+}
+
+pub State is store.Tables
+
+pub const database = saved_state.Database<State>.new()
+
+pub State is saved_state.Stored {
+  keeps_members = true
+
+  fn rules(before: State, after: State, edit tx: Tx) {
+    // A new table won't compile until it's listed here.
+    State { fields: _ } = after
+
+    field_rules(before, after, edit tx)
+  }
+}
+
+fn is_coordinator(tx: Tx) -> Bool { tx.role >= Role.coordinator.rank }
+
+fn field_rules(before: State, after: State, edit tx: Tx) {
+  by_coordinator = after.fields.all_changes(before.fields, (_, _, _) => is_coordinator(tx))
+  tx.guard_rule("only a coordinator changes a field", by_coordinator)
+
+  still_fits = after.fields.all_changes(before.fields, (_, old_field, new_field) => {
+    was = old_field else return true
+    new_field is some(field) and was.can_become(field)
+  })
+
+  tx.guard_rule("a field keeps its kind and its options", still_fits)
+
+  tx.guard_rule(
+    "there are at most 500 fields",
+    after.fields.size() <= max_fields,
+    message: "The rescue has too many fields.",
+  )
+}

@@ -1,0 +1,44 @@
+// These tests break each rule in `State.rules` on purpose. The routes never do, so nothing else
+// would notice if a rule were weakened or removed.
+
+const fence = Field { question: "How tall is the fence?", kind: :number }
+
+fn sample_state() -> State {
+  var state = State {}
+  state.fields.put(("home", "fence_cm"), fence)
+  state
+}
+
+// Returns the name or the message of the rule that refuses this edit of the sample, or else "".
+fn refusal(user_id: Str, role: Role, make_edit: fn(edit State)) -> Text {
+  before = sample_state()
+  var after = copy before, tx = saved_state.fake_tx(user_id, Moment.epoch(), role.rank)
+  make_edit(edit after)
+  saved_state.run_rules(before, after, edit tx)
+  if tx.broken_rule is some(broken) { "{broken.text()}" } else { "" }
+}
+
+fn by_coordinator(make_edit: fn(edit State)) -> Text { refusal("cy", :coordinator, make_edit) }
+fn by_ann(make_edit: fn(edit State)) -> Text { refusal("ann", :fosterer, make_edit) }
+
+test "only a coordinator changes a field" {
+  expect by_coordinator(state => state.fields.put(("home", "wall_cm"), fence)) == ""
+  expect by_ann(state => state.fields.put(("home", "wall_cm"), fence))
+    == "only a coordinator changes a field"
+}
+
+test "a field keeps its kind and its options" {
+  rule = "a field keeps its kind and its options"
+  as_text = Field { ..fence, kind: :text }
+  expect by_coordinator(state => state.fields.put(("home", "fence_cm"), as_text)) == rule
+  expect by_coordinator(state => state.fields.remove(("home", "fence_cm"))) == rule
+}
+
+fn fill_fields(edit state: State, total: Int) {
+  for i in state.fields.size()..total { state.fields.put(("home", "f{i}"), fence) }
+}
+
+test "there are at most 500 fields" {
+  expect by_coordinator(state => fill_fields(edit state, 500)) == ""
+  expect by_coordinator(state => fill_fields(edit state, 501)) == "The rescue has too many fields."
+}
