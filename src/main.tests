@@ -13,7 +13,7 @@ fn set_up_customer(name: Str) -> Customer {
   Customer {
     people: [fosterer],
     staff: [root],
-    staff_only: ["/fields/:side/:key"],
+    staff_only: ["/fields/:side/:key", "/members/*"],
     leavers: [(spare, spare.new_request("POST", "/logout", ""))],
   }
 }

@@ -13,3 +13,12 @@ fn enter(path: Str, name: Str) -> TestClient {
 pub fn sign_up(name: Str) -> TestClient { enter("/join", name) }
 pub fn log_in(name: Str) -> TestClient { enter("/login", name) }
 pub fn admin() -> TestClient { log_in("root") }
+
+pub fn member_id(name: Str) -> Text {
+  listed = admin().get("/members")
+  for i in 0..listed.int_at("items.size") {
+    if listed.text_at("items.{i}.name") == name { return listed.text_at("items.{i}.id") }
+  }
+
+  panic("there's no such member")
+}

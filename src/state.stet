@@ -1,4 +1,5 @@
 // The stored data, and the rules that every change to it has to follow.
+import json { Json }
 import server/saved_state { Tx }
 import server/store
 import ./fields { Field }
@@ -9,6 +10,8 @@ pub table Role | rank: Int {
   coordinator  | 1
   admin        | 2
 }
+
+pub Role is Json
 
 const max_fields = 500
 

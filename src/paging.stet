@@ -1,0 +1,16 @@
+// How a list is asked for and sent, a page at a time.
+import json { Json }
+import server/http
+import server/store
+
+pub type PageSize = Int where 1 <= it <= 200
+
+// `from` is the `next` of the page before.
+pub data Wanted is http.Query { from: Text = "", limit: PageSize = 50 }
+
+pub data Page<T> { items: List<T>, next: Text? }
+pub Page<T: Json> is Json { writes_null = true }
+
+pub fn Page.new<T: Owned>(take page: store.Page<T>) -> Page<T> {
+  Page { items: take page.items, next: take page.next }
+}
