@@ -27,7 +27,7 @@ fn list(_: SignedIn<Text>, request: Request) -> FieldsReply {
 
 fn define(caller: Staff<Text>, request: Request, side: Side, key: Key, field: Field) -> Response {
   database.write(request, caller, (state, _) => {
-    saved = state.fields.get((side.name, key))
+    saved = state.field(side, key)
     if saved is some(was) and not was.can_become(field) {
       fail error.conflict("a field can't change its kind or lose an option", code: "field_fixed")
     }

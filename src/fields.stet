@@ -37,3 +37,23 @@ pub Field is Json
 pub fn Field.can_become(self, edited: Field) -> Bool {
   edited.kind == @kind and @options.all(option => edited.options.has(option))
 }
+
+pub type Number = Decimal(2) where -1_000_000_000 <= it <= 1_000_000_000
+pub type Words = Text where it.char_count() <= 2_000, "must be at most 2,000 characters"
+
+// A `choice` is answered with text, and `choices` with a list, in which empty means "none of them".
+pub type Value = yes_no(Bool) | number(Number) | text(Words) | list(Options)
+pub Value is Json { tag = :untagged }
+
+// A question that hasn't been answered has no entry.
+pub type Answers = Map<Key, Value>
+
+pub fn Field.accepts(self, value: Value) -> Bool {
+  match @kind {
+    :yes_no => value is :yes_no(_)
+    :number => value is :number(_)
+    :choice => value is :text(chosen) and @options.any(option => option == chosen)
+    :choices => value is :list(chosen) and chosen.all(option => @options.has(option))
+    :text => value is :text(_)
+  }
+}

@@ -10,12 +10,14 @@ import server/http
 import server/members
 import server/saved_state
 import ./accounts
+import ./animal_routes
 import ./field_routes
 import ./state { database, Role }
 
 fn add_routes(edit router: http.Router<Text>) {
   accounts.add_routes(edit router)
   field_routes.add_routes(edit router)
+  animal_routes.add_routes(edit router)
   router.health("/healthz", () => true)
 }
 

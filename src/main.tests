@@ -2,18 +2,19 @@
 import server/access_test { Customer }
 import server/request_search
 import server/scenarios
-import ./scenes { admin, log_in, sign_up, with_server }
+import ./scenes { add_animal, admin, define_fields, log_in, sign_up, with_server }
 
 with scenarios
 
 // A customer is one fosterer, and coordinators are the staff.
 fn set_up_customer(name: Str) -> Customer {
   (fosterer, spare, root) = (sign_up(name), log_in(name), admin())
-  _ = root.put("/fields/home/fence_cm", `{"question":"How tall is the fence?","kind":"number"}`)
+  define_fields(root)
+  _ = add_animal(root, "Rex", `{"species":"dog","jumper":true}`)
   Customer {
     people: [fosterer],
     staff: [root],
-    staff_only: ["/fields/:side/:key", "/members/*"],
+    staff_only: ["/fields/:side/:key", "/members/*", "/animals/*"],
     leavers: [(spare, spare.new_request("POST", "/logout", ""))],
   }
 }

@@ -22,3 +22,33 @@ pub fn member_id(name: Str) -> Text {
 
   panic("there's no such member")
 }
+
+pub fn define_fields(staff: TestClient) {
+  for (path, kind) in [
+    ("animal/species", `"choice","options":["dog","cat"]`),
+    ("animal/jumper", `"yes_no"`),
+    ("animal/cat_safe", `"yes_no"`),
+    ("animal/weight_kg", `"number"`),
+    ("animal/needs", `"choices","options":["pills","injections"]`),
+    ("home/fence_cm", `"number"`),
+    ("home/max_kg", `"number"`),
+    ("home/skills", `"choices","options":["pills","injections"]`),
+    ("home/phone", `"text"`),
+  ] {
+    expect staff.put("/fields/{path}", `{"question":"Well?","kind":` + kind + `}`).status() < 300
+  }
+}
+
+// Runs a scene on a server that has those fields, and passes it the admin.
+pub fn with_rescue(scene: fn(TestClient)) {
+  with_server(() => {
+    root = admin()
+    define_fields(root)
+    scene(root)
+  })
+}
+
+// Returns the animal's id.
+pub fn add_animal(staff: TestClient, name: Str, answers: Str) -> Text {
+  staff.post("/animals", `{"name":"` + name + `","answers":` + answers + `}`).text_at("id")
+}

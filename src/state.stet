@@ -2,7 +2,7 @@
 import json { Json }
 import server/saved_state { Tx }
 import server/store
-import ./fields { Field }
+import ./fields { Answers, Field, Name, Side }
 
 // These are the roles of server/members. A higher one includes the lower ones.
 pub table Role | rank: Int {
@@ -14,23 +14,30 @@ pub table Role | rank: Int {
 pub Role is Json
 
 const max_fields = 500
+const max_animals = 2_000
+
+pub data Animal { name: Name, answers: Answers }
 
 pub type State {
   pub fields: store.Table<(Text, Text), Field> = store.Table(),  // by side and key
+  pub animals: store.Table<Text, Animal> = store.Table(),
 }
 
 pub State is store.Tables
 
 pub const database = saved_state.Database<State>.new()
 
+pub fn State.field(self, side: Side, key: Str) -> Field? { @fields.get((side.name, key)) }
+
 pub State is saved_state.Stored {
   keeps_members = true
 
   fn rules(before: State, after: State, edit tx: Tx) {
     // A new table won't compile until it's listed here.
-    State { fields: _ } = after
+    State { fields: _, animals: _ } = after
 
     field_rules(before, after, edit tx)
+    animal_rules(before, after, edit tx)
   }
 }
 
@@ -51,5 +58,16 @@ fn field_rules(before: State, after: State, edit tx: Tx) {
     "there are at most 500 fields",
     after.fields.size() <= max_fields,
     message: "The rescue has too many fields.",
+  )
+}
+
+fn animal_rules(before: State, after: State, edit tx: Tx) {
+  by_coordinator = after.animals.all_changes(before.animals, (_, _, _) => is_coordinator(tx))
+  tx.guard_rule("only a coordinator changes an animal", by_coordinator)
+
+  tx.guard_rule(
+    "there are at most 2,000 animals",
+    after.animals.size() <= max_animals,
+    message: "The rescue has too many animals.",
   )
 }

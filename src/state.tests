@@ -42,3 +42,20 @@ test "there are at most 500 fields" {
   expect by_coordinator(state => fill_fields(edit state, 500)) == ""
   expect by_coordinator(state => fill_fields(edit state, 501)) == "The rescue has too many fields."
 }
+
+const rex = Animal { name: "Rex", answers: Map() }
+
+test "only a coordinator changes an animal" {
+  expect by_coordinator(state => state.animals.put("max", rex)) == ""
+  expect by_ann(state => state.animals.put("max", rex)) == "only a coordinator changes an animal"
+}
+
+fn fill_animals(edit state: State, total: Int) {
+  for i in state.animals.size()..total { state.animals.put("a{i}", rex) }
+}
+
+test "there are at most 2,000 animals" {
+  expect by_coordinator(state => fill_animals(edit state, 2_000)) == ""
+  expect by_coordinator(state => fill_animals(edit state, 2_001))
+    == "The rescue has too many animals."
+}

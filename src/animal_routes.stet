@@ -1,0 +1,69 @@
+// Coordinators keep the profiles of the rescue's animals.
+import error
+import json { Json }
+import server/http { Created, Patch, Reply, Request, Response, Staff }
+import server/verbs { Verbs }
+import ./fields { Answers, Name }
+import ./paging { Page, Wanted }
+import ./profiles { SentAnswers }
+import ./state { Animal, database, State }
+
+pub fn add_routes(edit router: http.Router<Text>) {
+  router.read("GET /animals", list)
+  router.read("GET /animals/:id", show)
+  router.write("POST /animals", add)
+  router.write("PATCH /animals/:id", change)
+  router.write("DELETE /animals/:id", remove)
+}
+
+data SentAnimal is Json { name: Name, answers: SentAnswers = Map() }
+data AnimalReply is Json { id: Text, name: Text, answers: Answers }
+
+fn AnimalReply.new(id: Str, animal: Animal) -> AnimalReply {
+  AnimalReply { id, name: animal.name, answers: animal.answers }
+}
+
+fn list(_: Staff<Text>, request: Request, wanted: Wanted) -> Page<AnimalReply> {
+  database.read(request, state => {
+    Page(
+      state.animals.all().page(wanted.from, wanted.limit, (id, animal) => AnimalReply(id, animal))
+    )
+  })
+}
+
+fn show(_: Staff<Text>, request: Request, id: Str) -> AnimalReply {
+  database.read(request, state => AnimalReply(id, error.found(state.animals.get(id))))
+}
+
+fn checked_answers(state: State, sent: SentAnimal) -> Answers {
+  profiles.check_size(sent)
+  profiles.checked_answers(state, :animal, sent.answers, "answers")
+}
+
+fn add(caller: Staff<Text>, request: Request, sent: SentAnimal) -> Response {
+  database.write(request, caller, (state, tx) => {
+    id = tx.new_id()
+    animal = Animal { name: sent.name, answers: checked_answers(state, sent) }
+    state.animals.insert(id, animal)
+    Created(AnimalReply(id, animal)).respond()
+  })
+}
+
+fn change(caller: Staff<Text>, request: Request, id: Str, patch: Patch<SentAnimal>) -> Response {
+  database.write(request, caller, (state, _) => {
+    saved = error.found(state.animals.get(id))
+    sent =
+      patch.applied_to(SentAnimal { name: saved.name, answers: profiles.as_sent(saved.answers) })
+    animal = Animal { ..saved, name: sent.name, answers: checked_answers(state, sent) }
+    state.animals.put(id, animal)
+    http.json_of(200, AnimalReply(id, animal))
+  })
+}
+
+fn remove(caller: Staff<Text>, request: Request, id: Str) -> Response {
+  database.write(request, caller, (state, _) => {
+    _ = error.found(state.animals.get(id))
+    state.animals.remove(id)
+    http.empty(204)
+  })
+}

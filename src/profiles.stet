@@ -1,0 +1,41 @@
+// Checks the profiles that are sent for animals and homes against the rescue's fields.
+import error
+import json { Json }
+import ./fields { Answers, Key, Side, Value }
+import ./state { State }
+
+const max_profile_bytes = 65_536
+
+// A null means that the question isn't answered, so in a PATCH it takes an answer back.
+pub type SentAnswers = Map<Key, Value?>
+
+pub fn as_sent(answers: Answers) -> SentAnswers {
+  var sent = SentAnswers()
+  for key, value in answers { sent[key] = some(value) }
+  sent
+}
+
+// Fails with 400 unless each answer fits its field. `path` is where they are in the request's body.
+pub fn checked_answers(state: State, side: Side, sent: SentAnswers, path: Str) -> Answers {
+  var answers = Answers()
+  for key, given in sent {
+    field = state.field(side, key)
+      else fail error.with_field(error.bad_request("isn't a field"), "{path}.{key}")
+    value = given else continue
+    if not field.accepts(value) {
+      problem = error.bad_request("doesn't fit this {field.kind} field")
+      fail error.with_field(problem, "{path}.{key}")
+    }
+
+    answers[key] = value
+  }
+
+  answers
+}
+
+// The limit on a request's body isn't enough, since each PATCH can add to a profile.
+pub fn check_size<T: Json>(profile: T) {
+  if json.encode(profile).size > max_profile_bytes {
+    fail error.new(413, "a profile can't be over 64 KiB", code: "profile_too_large")
+  }
+}
