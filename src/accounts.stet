@@ -3,10 +3,11 @@ import error
 import json { Json }
 import server/account
 import server/http { Anyone, NoLimit, Request, Response, SignedIn, Staff }
-import server/members { Member }
+import server/members { Member, Permission }
+import server/saved_state { Tx }
 import server/verbs { Verbs }
 import ./paging { Page, Wanted }
-import ./state { database, Role }
+import ./state { database, Role, State }
 
 pub fn add_routes(edit router: http.Router<Text>) {
   router.write("POST /logout", log_out)
@@ -38,7 +39,17 @@ fn log_out(caller: SignedIn<Text>, request: Request) -> Response {
 // Ten minutes after logging in, a member has to send their password to do this.
 fn leave(caller: SignedIn<Text>, request: Request) -> Response {
   password = account.password_if_sent(request)
-  members.delete_account(request, caller, password, database, password_grace: 600s)
+  members.confirm_caller(request, caller, password, database, grace: 600s)
+  database.write(request, caller, (state, tx) => {
+    remove_member(edit state, edit tx, caller.id, members.as_self())
+  })
+}
+
+// The home goes in the same change as the account, so nothing can be placed there in between.
+fn remove_member(edit state: State, edit tx: Tx, id: Str, permission: Permission) -> Response {
+  members.remove_account(edit tx, id, permission, database)
+  state.homes.remove(id)
+  http.empty(204)
 }
 
 data MemberReply is Json { id: Text, name: Text, role: Role }
@@ -64,8 +75,7 @@ fn set_role(caller: Staff<Text>, request: Request, id: Str, new: NewRole) -> Res
 }
 
 fn remove(caller: Staff<Text>, request: Request, id: Str) -> Response {
-  database.write(request, caller, (_, tx) => {
-    members.remove_account(edit tx, id, members.as_staff(caller), database)
-    http.empty(204)
+  database.write(request, caller, (state, tx) => {
+    remove_member(edit state, edit tx, id, members.as_staff(caller))
   })
 }

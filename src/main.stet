@@ -8,16 +8,24 @@ import server/auth
 import server/config
 import server/http
 import server/members
+import server/private_rows
 import server/saved_state
+import ./access
 import ./accounts
 import ./animal_routes
 import ./field_routes
+import ./home_routes
 import ./state { database, Role }
+
+// With the claims in access.stet, this means that a saved home is only read for its fosterer or a
+// coordinator. It trusts sign-in, and doesn't follow a profile once that has been read.
+claim never uses private_rows.read_as except [access.read_home]
 
 fn add_routes(edit router: http.Router<Text>) {
   accounts.add_routes(edit router)
   field_routes.add_routes(edit router)
   animal_routes.add_routes(edit router)
+  home_routes.add_routes(edit router)
   router.health("/healthz", () => true)
 }
 

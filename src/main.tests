@@ -1,8 +1,11 @@
 // Tests that find every route by themselves.
 import server/access_test { Customer }
 import server/request_search
-import server/scenarios
-import ./scenes { add_animal, admin, define_fields, log_in, sign_up, with_server }
+import server/scenarios { anonymous }
+import server/two_worlds
+import ./scenes {
+  add_animal, admin, define_fields, log_in, member_id, save_home, sign_up, with_server,
+}
 
 with scenarios
 
@@ -11,10 +14,13 @@ fn set_up_customer(name: Str) -> Customer {
   (fosterer, spare, root) = (sign_up(name), log_in(name), admin())
   define_fields(root)
   _ = add_animal(root, "Rex", `{"species":"dog","jumper":true}`)
+  _ = save_home(fosterer, 2, `{"fence_cm":180}`, `{"Tom":{"species":"cat"}}`)
+  _ = fosterer.patch("/home", `{"answers":{"max_kg":30}}`)
+  _ = root.put("/members/{member_id(name)}/role", `{"role":"fosterer"}`)
   Customer {
     people: [fosterer],
     staff: [root],
-    staff_only: ["/fields/:side/:key", "/members/*", "/animals/*"],
+    staff_only: ["/fields/:side/:key", "/members/*", "/animals/*", "/homes/*"],
     leavers: [(spare, spare.new_request("POST", "/logout", ""))],
   }
 }
@@ -26,4 +32,17 @@ test "each route keeps fosterers apart, and out of the coordinators' work" {
 
 test "no sequence of requests breaks a rule" (seed: request_search.Seed) {
   request_search.run(with_server, seed, set_up_customer)
+}
+
+// This runs in two worlds, and Ann edits her home in only one. Then Bo and a guest try every route,
+// and the test fails if they're sent anything different.
+test "no other fosterer can tell what Ann has answered" {
+  two_worlds.run(with_server, worlds => {
+    (ann, bo) = (set_up_customer("ann").people[0], set_up_customer("bo").people[0])
+    _ = worlds.secretly(
+      owner: ann,
+      outsiders: [bo, anonymous()],
+      () => ann.patch("/home", `{"answers":{"phone":"555 0100","fence_cm":null}}`),
+    )
+  })
 }

@@ -52,3 +52,10 @@ pub fn with_rescue(scene: fn(TestClient)) {
 pub fn add_animal(staff: TestClient, name: Str, answers: Str) -> Text {
   staff.post("/animals", `{"name":"` + name + `","answers":` + answers + `}`).text_at("id")
 }
+
+// Names the home after its fosterer, and returns its id.
+pub fn save_home(fosterer: TestClient, capacity: Int, answers: Str, pets: Str = "\{}") -> Text {
+  body =
+    "\{\"name\":\"{fosterer.name}\",\"capacity\":{capacity},\"answers\":{answers},\"pets\":{pets}}"
+  fosterer.put("/home", body).text_at("id")
+}

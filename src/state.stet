@@ -1,5 +1,6 @@
 // The stored data, and the rules that every change to it has to follow.
 import json { Json }
+import server/private_rows { Private }
 import server/saved_state { Tx }
 import server/store
 import ./fields { Answers, Field, Name, Side }
@@ -15,12 +16,22 @@ pub Role is Json
 
 const max_fields = 500
 const max_animals = 2_000
+const max_homes = 2_000
 
 pub data Animal { name: Name, answers: Answers }
+
+// How many foster animals a home can take. Its own pets don't count.
+pub type Capacity = Int where 0 <= it <= 30
+
+// A household's own animals, by name. Their answers are to the animal fields.
+pub type Pets = Map<Name, Answers> where it.size <= 30
+
+pub data Home { name: Name, capacity: Capacity, answers: Answers, pets: Pets }
 
 pub type State {
   pub fields: store.Table<(Text, Text), Field> = store.Table(),  // by side and key
   pub animals: store.Table<Text, Animal> = store.Table(),
+  pub homes: store.Table<Text, Private<Home>> = store.Table(),  // by the fosterer's id
 }
 
 pub State is store.Tables
@@ -34,10 +45,11 @@ pub State is saved_state.Stored {
 
   fn rules(before: State, after: State, edit tx: Tx) {
     // A new table won't compile until it's listed here.
-    State { fields: _, animals: _ } = after
+    State { fields: _, animals: _, homes: _ } = after
 
     field_rules(before, after, edit tx)
     animal_rules(before, after, edit tx)
+    home_rules(before, after, edit tx)
   }
 }
 
@@ -69,5 +81,20 @@ fn animal_rules(before: State, after: State, edit tx: Tx) {
     "there are at most 2,000 animals",
     after.animals.size() <= max_animals,
     message: "The rescue has too many animals.",
+  )
+}
+
+fn home_rules(before: State, after: State, edit tx: Tx) {
+  by_fosterer = after.homes.all_changes(before.homes, (id, _, new_home) => match new_home {
+    some(home) => id == tx.user_id and home.owner == id
+    none => id == tx.user_id or is_coordinator(tx)
+  })
+
+  tx.guard_rule("only its fosterer changes a home, though a coordinator may remove it", by_fosterer)
+
+  tx.guard_rule(
+    "there are at most 2,000 homes",
+    after.homes.size() <= max_homes,
+    message: "The rescue has too many homes.",
   )
 }

@@ -3,9 +3,14 @@
 
 const fence = Field { question: "How tall is the fence?", kind: :number }
 
+fn home_of(owner: Str, capacity: Capacity = 2) -> Private<Home> {
+  Private(owner, Home { name: "Home", capacity, answers: Map(), pets: Map() })
+}
+
 fn sample_state() -> State {
   var state = State {}
   state.fields.put(("home", "fence_cm"), fence)
+  state.homes.put("ann", home_of("ann"))
   state
 }
 
@@ -58,4 +63,14 @@ test "there are at most 2,000 animals" {
   expect by_coordinator(state => fill_animals(edit state, 2_000)) == ""
   expect by_coordinator(state => fill_animals(edit state, 2_001))
     == "The rescue has too many animals."
+}
+
+test "only its fosterer changes a home, though a coordinator may remove it" {
+  rule = "only its fosterer changes a home, though a coordinator may remove it"
+  expect by_ann(state => state.homes.put("ann", home_of("ann", 3))) == ""
+  expect by_ann(state => state.homes.put("ann", home_of("bo"))) == rule
+  expect by_ann(state => state.homes.put("bo", home_of("bo"))) == rule
+  expect by_coordinator(state => state.homes.put("ann", home_of("ann", 3))) == rule
+  expect by_coordinator(state => state.homes.remove("ann")) == ""
+  expect refusal("bo", :fosterer, state => state.homes.remove("ann")) == rule
 }

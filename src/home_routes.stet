@@ -1,0 +1,106 @@
+// Each fosterer keeps the profile of their own home, and coordinators can read them all.
+import error
+import json { Json }
+import server/http { Patch, Request, Response, SignedIn, Staff }
+import server/private_rows { Private }
+import server/saved_state { Tx }
+import server/verbs { Verbs }
+import ./access { Viewer }
+import ./fields { Answers, Name }
+import ./paging { Page, Wanted }
+import ./profiles { SentAnswers }
+import ./state { Capacity, database, Home, Pets, State }
+
+pub fn add_routes(edit router: http.Router<Text>) {
+  router.read("GET /home", show_own)
+  router.write("PUT /home", replace_own)
+  router.write("PATCH /home", change_own)
+  router.read("GET /homes", list)
+  router.read("GET /homes/:id", show)
+}
+
+// `pets` has no default, since leaving it out mustn't be taken to mean that there are none. A pet
+// that's null isn't there, so that's how a PATCH removes one.
+data SentHome is Json {
+  name: Name,
+  capacity: Capacity,
+  answers: SentAnswers = Map(),
+  pets: Map<Name, SentAnswers?>,
+}
+
+fn SentHome.new(home: Home) -> SentHome {
+  var pets = Map<Name, SentAnswers?>()
+  for name, answers in home.pets { pets[name] = some(profiles.as_sent(answers)) }
+  SentHome {
+    name: home.name,
+    capacity: home.capacity,
+    answers: profiles.as_sent(home.answers),
+    pets,
+  }
+}
+
+fn SentHome.checked(self, state: State) -> Home {
+  profiles.check_size(self)
+  var pets = Map<Name, Answers>()
+  for name, pet in @pets {
+    pets[name] = profiles.checked_answers(state, :animal, pet else continue, "pets.{name}")
+  }
+
+  Home {
+    name: @name,
+    capacity: @capacity,
+    answers: profiles.checked_answers(state, :home, @answers, "answers"),
+    pets: error.check_field("pets", Pets.of(pets), "must be at most 30"),
+  }
+}
+
+data HomeReply is Json {
+  id: Text,
+  name: Text,
+  capacity: Int,
+  answers: Answers,
+  pets: Map<Name, Answers>,
+}
+
+fn HomeReply.new(id: Str, home: Home) -> HomeReply {
+  HomeReply { id, name: home.name, capacity: home.capacity, answers: home.answers, pets: home.pets }
+}
+
+fn find(state: State, viewer: Viewer, id: Str) -> HomeReply {
+  HomeReply(id, error.found(access.home(state, viewer, id)))
+}
+
+fn show_own(caller: SignedIn<Text>, request: Request) -> HomeReply {
+  database.read(request, state => find(state, access.as_member(caller), caller.id))
+}
+
+fn show(caller: Staff<Text>, request: Request, id: Str) -> HomeReply {
+  database.read(request, state => find(state, access.as_staff(caller), id))
+}
+
+fn list(caller: Staff<Text>, request: Request, wanted: Wanted) -> Page<HomeReply> {
+  database.read(request, state => {
+    viewer = access.as_staff(caller)
+    Page(state.homes.all().page(wanted.from, wanted.limit, (id, stored) => {
+      HomeReply(id, try access.read_home(viewer, stored))
+    }))
+  })
+}
+
+fn save_own(edit state: State, tx: Tx, sent: SentHome) -> Response {
+  home = sent.checked(state)
+  status: u16 = if state.homes.has(tx.user_id) { 200 } else { 201 }
+  state.homes.put(tx.user_id, Private(tx.user_id, home))
+  http.json_of(status, HomeReply(tx.user_id, home))
+}
+
+fn replace_own(caller: SignedIn<Text>, request: Request, sent: SentHome) -> Response {
+  database.write(request, caller, (state, tx) => save_own(edit state, tx, sent))
+}
+
+fn change_own(caller: SignedIn<Text>, request: Request, patch: Patch<SentHome>) -> Response {
+  database.write(request, caller, (state, tx) => {
+    saved = error.found(access.home(state, access.as_writer(tx), tx.user_id))
+    save_own(edit state, tx, patch.applied_to(SentHome(saved)))
+  })
+}
