@@ -95,6 +95,11 @@ fn save_own(edit state: State, tx: Tx, sent: SentHome) -> Response {
 }
 
 fn replace_own(caller: SignedIn<Text>, request: Request, sent: SentHome) -> Response {
+  // The sender may mean a pet about which nothing is known, so it can't just be left out.
+  if sent.pets.any((_, pet) => pet is none) {
+    fail error.with_field(error.bad_request("can't have a pet that's null"), "pets")
+  }
+
   database.write(request, caller, (state, tx) => save_own(edit state, tx, sent))
 }
 

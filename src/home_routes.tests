@@ -34,6 +34,7 @@ test "a profile has to give its capacity and each of its pets, with answers that
     for rest in [
       `"capacity":1`,
       `"capacity":1,"pets":null`,
+      `"capacity":1,"pets":{"Tom":null}`,
       `"capacity":1,"pets":{"Tom":{"species":"cat"},"Tom":{"species":"dog"}}`,
       `"capacity":1,"pets":{"Tom":{"fence_cm":1}}`,
       `"capacity":1,"pets":{},"answers":{"jumper":true}`,
