@@ -32,6 +32,11 @@ fn define(caller: Staff<Text>, request: Request, side: Side, key: Key, field: Fi
       fail error.conflict("a field can't change its kind or lose an option", code: "field_fixed")
     }
 
+    // A requirement would wait forever for a question that's no longer asked.
+    if field.retired and state.requirements.all().values().any(each => each.reads(side, key)) {
+      fail error.conflict("a requirement reads this field", code: "field_in_use")
+    }
+
     state.fields.put((side.name, key), field)
     http.json_of(if saved is none { 201 } else { 200 }, field)
   })

@@ -15,6 +15,7 @@ import ./accounts
 import ./animal_routes
 import ./field_routes
 import ./home_routes
+import ./requirement_routes
 import ./state { database, Role }
 
 // With the claims in access.stet, this means that a saved home is only read for its fosterer or a
@@ -26,6 +27,7 @@ fn add_routes(edit router: http.Router<Text>) {
   field_routes.add_routes(edit router)
   animal_routes.add_routes(edit router)
   home_routes.add_routes(edit router)
+  requirement_routes.add_routes(edit router)
   router.health("/healthz", () => true)
 }
 

@@ -4,7 +4,8 @@ import server/request_search
 import server/scenarios { anonymous }
 import server/two_worlds
 import ./scenes {
-  add_animal, admin, define_fields, log_in, member_id, save_home, sign_up, with_server,
+  add_animal, admin, define_fields, define_requirements, log_in, member_id, save_home, sign_up,
+  with_server,
 }
 
 with scenarios
@@ -13,6 +14,7 @@ with scenarios
 fn set_up_customer(name: Str) -> Customer {
   (fosterer, spare, root) = (sign_up(name), log_in(name), admin())
   define_fields(root)
+  define_requirements(root)
   _ = add_animal(root, "Rex", `{"species":"dog","jumper":true}`)
   _ = save_home(fosterer, 2, `{"fence_cm":180}`, `{"Tom":{"species":"cat"}}`)
   _ = fosterer.patch("/home", `{"answers":{"max_kg":30}}`)
@@ -20,7 +22,7 @@ fn set_up_customer(name: Str) -> Customer {
   Customer {
     people: [fosterer],
     staff: [root],
-    staff_only: ["/fields/:side/:key", "/members/*", "/animals/*", "/homes/*"],
+    staff_only: ["/fields/:side/:key", "/members/*", "/animals/*", "/homes/*", "/requirements/*"],
     leavers: [(spare, spare.new_request("POST", "/logout", ""))],
   }
 }

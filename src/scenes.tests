@@ -39,11 +39,30 @@ pub fn define_fields(staff: TestClient) {
   }
 }
 
-// Runs a scene on a server that has those fields, and passes it the admin.
+pub const fence_rule = `{"name":"A jumper needs a tall fence","strength":"firm","scope":"home",`
+  + `"when":[{"field":"animal.jumper","test":"equals","to":{"value":true}}],`
+  + `"needs":[{"field":"home.fence_cm","test":"at_least","to":{"value":180}}]}`
+
+const cat_rule = `{"name":"A cat needs safe dogs","strength":"firm","scope":"housemate",`
+  + `"when":[{"field":"animal.species","test":"equals","to":{"value":"cat"}},`
+  + `{"field":"housemate.species","test":"equals","to":{"value":"dog"}}],`
+  + `"needs":[{"field":"housemate.cat_safe","test":"equals","to":{"value":true}}]}`
+
+const size_preference = `{"name":"Not too big","strength":"preferred","scope":"home",`
+  + `"needs":[{"field":"animal.weight_kg","test":"at_most","to":{"field":"home.max_kg"}}]}`
+
+pub fn define_requirements(staff: TestClient) {
+  for (key, requirement) in [("fence", fence_rule), ("cats", cat_rule), ("size", size_preference)] {
+    expect staff.put("/requirements/{key}", requirement).status() < 300
+  }
+}
+
+// Runs a scene on a server that has those fields and requirements, and passes it the admin.
 pub fn with_rescue(scene: fn(TestClient)) {
   with_server(() => {
     root = admin()
     define_fields(root)
+    define_requirements(root)
     scene(root)
   })
 }

@@ -4,6 +4,7 @@ import server/private_rows { Private }
 import server/saved_state { Tx }
 import server/store
 import ./fields { Answers, Field, Name, Side }
+import ./requirements { BadCondition, Requirement }
 
 // These are the roles of server/members. A higher one includes the lower ones.
 pub table Role | rank: Int {
@@ -15,6 +16,7 @@ pub table Role | rank: Int {
 pub Role is Json
 
 const max_fields = 500
+const max_requirements = 200
 const max_animals = 2_000
 const max_homes = 2_000
 
@@ -30,6 +32,7 @@ pub data Home { name: Name, capacity: Capacity, answers: Answers, pets: Pets }
 
 pub type State {
   pub fields: store.Table<(Text, Text), Field> = store.Table(),  // by side and key
+  pub requirements: store.Table<Text, Requirement> = store.Table(),
   pub animals: store.Table<Text, Animal> = store.Table(),
   pub homes: store.Table<Text, Private<Home>> = store.Table(),  // by the fosterer's id
 }
@@ -40,14 +43,19 @@ pub const database = saved_state.Database<State>.new()
 
 pub fn State.field(self, side: Side, key: Str) -> Field? { @fields.get((side.name, key)) }
 
+pub fn State.bad_condition(self, requirement: Requirement) -> BadCondition? {
+  requirement.bad_condition((side, key) => @field(side, key))
+}
+
 pub State is saved_state.Stored {
   keeps_members = true
 
   fn rules(before: State, after: State, edit tx: Tx) {
     // A new table won't compile until it's listed here.
-    State { fields: _, animals: _, homes: _ } = after
+    State { fields: _, requirements: _, animals: _, homes: _ } = after
 
     field_rules(before, after, edit tx)
+    requirement_rules(before, after, edit tx)
     animal_rules(before, after, edit tx)
     home_rules(before, after, edit tx)
   }
@@ -70,6 +78,24 @@ fn field_rules(before: State, after: State, edit tx: Tx) {
     "there are at most 500 fields",
     after.fields.size() <= max_fields,
     message: "The rescue has too many fields.",
+  )
+}
+
+fn requirement_rules(before: State, after: State, edit tx: Tx) {
+  State { requirements, .. } = after
+  by_coordinator = requirements.all_changes(before.requirements, (_, _, _) => is_coordinator(tx))
+  tx.guard_rule("only a coordinator changes a requirement", by_coordinator)
+
+  fits_fields = requirements.all_changes(before.requirements, (_, _, saved) => {
+    after.bad_condition(saved else return true) is none
+  })
+
+  tx.guard_rule("a requirement fits the fields that it reads", fits_fields)
+
+  tx.guard_rule(
+    "there are at most 200 requirements",
+    requirements.size() <= max_requirements,
+    message: "The rescue has too many requirements.",
   )
 }
 

@@ -74,3 +74,19 @@ test "only its fosterer changes a home, though a coordinator may remove it" {
   expect by_coordinator(state => state.homes.remove("ann")) == ""
   expect refusal("bo", :fosterer, state => state.homes.remove("ann")) == rule
 }
+
+fn needing(key: Str) -> Requirement {
+  field = requirements.FieldRef { subject: :home, key }
+  needs: requirements.Conditions = [
+    requirements.Condition { field, test: :at_least, to: :value(:number(180)) },
+  ]
+  Requirement { name: "A tall one", strength: :firm, scope: :home, needs }
+}
+
+test "only a coordinator changes a requirement, and it has to fit the fields" {
+  expect by_coordinator(state => state.requirements.put("r", needing("fence_cm"))) == ""
+  expect by_ann(state => state.requirements.put("r", needing("fence_cm")))
+    == "only a coordinator changes a requirement"
+  expect by_coordinator(state => state.requirements.put("r", needing("wall_cm")))
+    == "a requirement fits the fields that it reads"
+}

@@ -1,0 +1,45 @@
+// Coordinators define the requirements. Fosterers aren't shown them, so that they answer for their
+// home as it is, and not to pass.
+import error
+import json { Json }
+import server/http { Request, Response, Staff }
+import server/verbs { Verbs }
+import ./fields { Key }
+import ./requirements { Requirement }
+import ./state { database }
+
+pub fn add_routes(edit router: http.Router<Text>) {
+  router.read("GET /requirements", list)
+  router.write("DELETE /requirements/:key", remove)
+
+  // allow(mass-assignment): a coordinator chooses every part of a requirement.
+  router.write("PUT /requirements/:key", define)
+}
+
+data RequirementsReply is Json { requirements: Map<Text, Requirement> }
+
+fn list(_: Staff<Text>, request: Request) -> RequirementsReply {
+  database.read(request, state => {
+    RequirementsReply { requirements: state.requirements.all().to_map() }
+  })
+}
+
+fn define(caller: Staff<Text>, request: Request, key: Key, requirement: Requirement) -> Response {
+  database.write(request, caller, (state, _) => {
+    if state.bad_condition(requirement) is some(bad) {
+      fail error.with_field(error.bad_request("{bad.flaw.reason}"), bad.path)
+    }
+
+    status: u16 = if state.requirements.has(key) { 200 } else { 201 }
+    state.requirements.put(key, requirement)
+    http.json_of(status, requirement)
+  })
+}
+
+fn remove(caller: Staff<Text>, request: Request, key: Key) -> Response {
+  database.write(request, caller, (state, _) => {
+    _ = error.found(state.requirements.get(key))
+    state.requirements.remove(key)
+    http.empty(204)
+  })
+}

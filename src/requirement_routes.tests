@@ -1,0 +1,68 @@
+import server/scenarios { kill, start }
+import ./scenes { fence_rule, with_rescue }
+
+with scenarios
+
+test "a requirement can be replaced and removed, and outlasts a crash" {
+  with_rescue(root => {
+    expect root.put("/requirements/fence", fence_rule.replace("180", "200")).status() == 200
+    expect root.delete("/requirements/size").status() == 204
+    expect root.delete("/requirements/size").status() == 404
+
+    kill()
+    start([])
+    listed = root.get("/requirements")
+    expect listed.json_at("requirements.fence.needs.0")
+      == `{"field":"home.fence_cm","test":"at_least","to":{"value":200.00}}`
+    expect not listed.contains("Not too big")
+  })
+}
+
+test "a condition has to make sense for its fields" {
+  with_rescue(root => {
+    for (field, test, to, status) in [
+      ("home.skills", "all_of", `{"field":"animal.needs"}`, 201),
+      ("animal.species", "none_of", `{"value":["cat"]}`, 200),
+      ("home.moat_cm", "at_least", `{"value":1}`, 400),
+      ("home.max_kg", "at_least", `{"field":"animal.height"}`, 400),
+      ("home.max_kg", "at_least", `{"field":"animal.jumper"}`, 400),
+      ("home.max_kg", "at_least", `{"field":"housemate.weight_kg"}`, 400),
+      ("housemate.jumper", "equals", `{"value":true}`, 400),
+      ("animal.jumper", "at_least", `{"value":true}`, 400),
+      ("animal.jumper", "equals", `{"value":1}`, 400),
+      ("animal.species", "equals", `{"value":"Dog"}`, 400),
+      ("animal.species", "any_of", `{"value":["dog","horse"]}`, 400),
+      ("animal.species", "none_of", `{"value":[]}`, 400),
+      ("home.phone", "equals", `{"value":"555"}`, 400),
+    ] {
+      condition = "\{\"field\":\"{field}\",\"test\":\"{test}\",\"to\":{to}}"
+      body = `{"name":"R","strength":"firm","scope":"home","needs":[` + condition + `]}`
+      reply = root.put("/requirements/r", body)
+      expect reply.status() == status
+      if status == 400 { expect reply.text_at("field") == "needs[0]" }
+    }
+  })
+}
+
+test "a requirement either needs something or rules something out" {
+  with_rescue(root => {
+    alone = `{"name":"Nobody shares a home","strength":"firm","scope":"housemate"`
+    expect root.put("/requirements/r", alone + `}`).status() == 400
+    expect root.put("/requirements/r", alone + `,"rules_out":true}`).status() == 201
+    both = fence_rule.replace(`"when"`, `"rules_out":true,"when"`)
+    expect root.put("/requirements/r", both).status() == 400
+  })
+}
+
+test "no requirement reads a retired field" {
+  with_rescue(root => {
+    retired = `{"question":"Well?","kind":"yes_no","retired":true}`
+    for key in ["jumper", "cat_safe"] {
+      expect root.put("/fields/animal/{key}", retired).text_at("error") == "field_in_use"
+    }
+
+    _ = root.delete("/requirements/fence")
+    expect root.put("/fields/animal/jumper", retired).status() == 200
+    expect root.put("/requirements/fence", fence_rule).text_at("field") == "when[0]"
+  })
+}

@@ -1,0 +1,129 @@
+// The conditions that link animals, homes and the animals that share a home.
+import json { Json }
+import ./fields { Field, Key, Kind, Side, Value, Wording }
+
+// Whose answer a condition reads. A housemate is another animal in the same home.
+pub table Subject | side: Side {
+  animal          | :animal
+  home            | :home
+  housemate       | :animal
+}
+
+// This is written as "home.fence_cm".
+pub data FieldRef { subject: Subject, key: Key }
+
+pub FieldRef is Shown, FromText {
+  fn text(self) -> Text { "{@subject.name}.{@key}" }
+
+  fn read(text: Str) -> FieldRef? {
+    (subject, key) = text.cut('.')
+    FieldRef { subject: try Subject.from_name(subject), key: try Key.of(try key) }
+  }
+}
+
+// The last three compare sets of options, and take a single choice as a set of one.
+pub type Test =
+  | equals
+  | not_equals
+  | at_least
+  | at_most
+  | more_than
+  | less_than
+  | any_of
+  | none_of
+  | all_of
+
+// An answer is compared with a fixed value or with another answer.
+pub type Operand = value(Value) | field(FieldRef)
+
+pub data Condition { field: FieldRef, test: Test, to: Operand }
+
+pub type Conditions = List<Condition> where it.size <= 10, "must be at most 10 conditions"
+
+// Only a firm requirement decides a verdict. Preferred ones rank the matches.
+pub type Strength = firm | preferred
+pub Strength is Json
+
+// A `home` requirement is checked once for each newcomer. A `housemate` one is checked twice for
+// each newcomer and each animal that's already there, once with either of them as the `animal`.
+pub type Scope = home | housemate
+
+// If all of `when` hold, then all of `needs` must. With `rules_out`, they must not all hold.
+pub data Requirement {
+  name: Wording,
+  strength: Strength,
+  scope: Scope,
+  when: Conditions = [],
+  needs: Conditions = [],
+  rules_out: Bool = false,
+} where rules_out == (needs.size == 0), "must have either `needs` or `rules_out`"
+
+pub Requirement is Json
+
+pub table Flaw | reason: Literal {
+  no_housemate | "only a requirement whose scope is housemate can read a housemate"
+  no_field     | "reads a field that doesn't exist, or is retired"
+  wrong_kind   | "its test can't compare these kinds of answer"
+  no_option    | "needs one or more of its field's options"
+}
+
+// `path` names the condition, as in "needs[0]".
+pub data BadCondition { path: Text, flaw: Flaw }
+
+table can_compare(test: Test, left: Kind, right: Kind) -> Bool {
+  :equals or :not_equals         | :yes_no                    | :yes_no             => true
+  :equals or :not_equals         | :number                    | :number             => true
+  :equals or :not_equals         | :choice                    | :choice             => true
+  :at_least or :at_most or :more_than or :less_than | :number | :number             => true
+  :any_of or :none_of or :all_of | :choice or :choices        | :choice or :choices => true
+  _                              | _                          | _                   => false
+}
+
+fn flaw_with_value(test: Test, field: Field, value: Value) -> Flaw? {
+  (kind, is_listed) = match value {
+    :yes_no(_) => (Kind.yes_no, true)
+    :number(_) => (Kind.number, true)
+    :text(named) => (Kind.choice, field.options.any(option => option == named))
+    :list(named) => (Kind.choices, named.size > 0 and named.all(name => field.options.has(name)))
+  }
+
+  if not can_compare(test, field.kind, kind) { return :wrong_kind }
+  if is_listed { none } else { :no_option }
+}
+
+fn Condition.fields(self) -> List<FieldRef> {
+  if @to is :field(other) { [@field, other] } else { [@field] }
+}
+
+fn Condition.flaw(self, scope: Scope, find: fn(Side, Key) -> Field?) -> Flaw? {
+  var found = List<Field>()
+  for named in @fields() {
+    if named.subject == :housemate and scope != :housemate { return :no_housemate }
+    field = find(named.subject.side, named.key) else return :no_field
+    if field.retired { return :no_field }
+    found.push(field)
+  }
+
+  match @to {
+    :value(value) => flaw_with_value(@test, found[0], value)
+    :field(_) => if can_compare(@test, found[0].kind, found[1].kind) { none } else { :wrong_kind }
+  }
+}
+
+// Returns the first condition that doesn't make sense for the fields that `find` looks up.
+pub fn Requirement.bad_condition(self, find: fn(Side, Key) -> Field?) -> BadCondition? {
+  for (list_name, conditions) in [("when", @when), ("needs", @needs)] {
+    for at, condition in conditions {
+      flaw = condition.flaw(@scope, find) else continue
+      return BadCondition { path: "{list_name}[{at}]", flaw }
+    }
+  }
+
+  none
+}
+
+pub fn Requirement.reads(self, side: Side, key: Str) -> Bool {
+  (@when + @needs).any(condition => {
+    condition.fields().any(named => named.subject.side == side and named.key == key)
+  })
+}
