@@ -1,0 +1,129 @@
+// Whether one requirement holds for one animal, when some of the answers may be missing.
+import ./fields { Answers, Value }
+import ./requirements { Condition, FieldRef, Requirement, Test }
+
+pub type Truth = yes | no | unknown
+
+// The answers that a requirement reads. With no housemate, that part is empty.
+pub data Scene { animal: read Answers, home: read Answers, housemate: read Answers }
+
+pub fn Scene.answer(self, field: FieldRef) -> read Value? {
+  match field.subject {
+    :animal => @animal.get(field.key)
+    :home => @home.get(field.key)
+    :housemate => @housemate.get(field.key)
+  }
+}
+
+fn Scene.operand(self, condition: Condition) -> read Value? {
+  match condition.to {
+    :value(value) => value
+    :field(other) => @answer(other)
+  }
+}
+
+fn has_option(value: Value, option: Str) -> Bool {
+  match value {
+    :text(chosen) => chosen == option
+    :list(chosen) => chosen.any(each => each == option)
+    :yes_no(_) | :number(_) => false
+  }
+}
+
+// Returns none if the test can't compare such values.
+fn compare(test: Test, left: Value, right: Value) -> Bool? {
+  match (test, left, right) {
+    (:equals, _, _) => left == right
+    (:not_equals, _, _) => left != right
+    (:at_least, :number(a), :number(b)) => a >= b
+    (:at_most, :number(a), :number(b)) => a <= b
+    (:more_than, :number(a), :number(b)) => a > b
+    (:less_than, :number(a), :number(b)) => a < b
+    (:any_of | :all_of, _, :text(option)) => has_option(left, option)
+    (:none_of, _, :text(option)) => not has_option(left, option)
+    (:any_of, _, :list(options)) => options.any(option => has_option(left, option))
+    (:none_of, _, :list(options)) => not options.any(option => has_option(left, option))
+    (:all_of, _, :list(options)) => options.all(option => has_option(left, option))
+    else => none
+  }
+}
+
+// Both sides of the condition have been answered, and comparing them gives `expected`.
+pub spec fn is_known(condition: Condition, scene: Scene, expected: Bool) -> Bool {
+  scene.answer(condition.field) is some(left)
+    and scene.operand(condition) is some(right)
+    and compare(condition.test, left, right) == some(expected)
+}
+
+// The answers show that the requirement doesn't apply, or that all that it needs is there.
+pub spec fn is_met(requirement: Requirement, scene: Scene) -> Bool {
+  (any condition in requirement.when { is_known(condition, scene, false) })
+    or (not requirement.rules_out
+      and every condition in requirement.needs { is_known(condition, scene, true) })
+}
+
+// The answers show that the requirement applies, and that something that it needs isn't there.
+pub spec fn is_broken(requirement: Requirement, scene: Scene) -> Bool {
+  (every condition in requirement.when { is_known(condition, scene, true) })
+    and (requirement.rules_out
+      or any condition in requirement.needs { is_known(condition, scene, false) })
+}
+
+fn Scene.condition_truth(self, condition: Condition) -> Truth {
+  claim (result == :yes) == is_known(condition, self, true)
+  claim (result == :no) == is_known(condition, self, false)
+
+  left = @answer(condition.field) else return :unknown
+  right = @operand(condition) else return :unknown
+  holds = compare(condition.test, left, right)
+    else panic("answers and requirements are checked against the fields before they're saved")
+  if holds { :yes } else { :no }
+}
+
+fn Scene.truth_of_all(self, conditions: [Condition]) -> Truth {
+  claim (result == :yes) == every condition in conditions { is_known(condition, self, true) }
+  claim (result == :no) == any condition in conditions { is_known(condition, self, false) }
+
+  var truth = Truth.yes
+  for condition in conditions {
+    match @condition_truth(condition) {
+      :no => return :no
+      :unknown => truth = :unknown
+      :yes => {}
+    }
+  }
+
+  truth
+}
+
+fn Scene.truth_of_needs(self, requirement: Requirement) -> Truth {
+  if requirement.rules_out { :no } else { @truth_of_all(requirement.needs) }
+}
+
+pub fn Scene.truth(self, requirement: Requirement) -> Truth {
+  claim (result == :yes) == is_met(requirement, self)
+  claim (result == :no) == is_broken(requirement, self)
+
+  applies = @truth_of_all(requirement.when)
+  if applies == :no { return :yes }
+  match @truth_of_needs(requirement) {
+    :yes => :yes
+    :no => if applies == :yes { :no } else { :unknown }
+    :unknown => :unknown
+  }
+}
+
+// `fuller` has each of these answers unchanged, and may have any others.
+pub spec fn is_filled_in(answers: Answers, fuller: Answers) -> Bool {
+  every key, value in answers { fuller.get(key) == some(value) }
+}
+
+// A missing answer is never what settles a requirement: whatever it turns out to be, one that was
+// met is still met, and one that was broken is still broken.
+pub proof fn missing_answers_settle_nothing(requirement: Requirement, scene: Scene, later: Scene) {
+  require is_filled_in(scene.animal, later.animal)
+  require is_filled_in(scene.home, later.home)
+  require is_filled_in(scene.housemate, later.housemate)
+  claim if is_met(requirement, scene) { is_met(requirement, later) }
+  claim if is_broken(requirement, scene) { is_broken(requirement, later) }
+}

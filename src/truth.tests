@@ -1,0 +1,73 @@
+import json
+
+fn value(text: Str) -> Value { json.decode<Value>(text) }
+
+test "each test compares as its name says" {
+  for (test, left, right, holds) in [
+    (Test.equals, `true`, `true`, true),
+    (Test.equals, `"cat"`, `"dog"`, false),
+    (Test.equals, `1.5`, `1.50`, true),
+    (Test.not_equals, `true`, `false`, true),
+    (Test.not_equals, `"cat"`, `"cat"`, false),
+    (Test.at_least, `180`, `180`, true),
+    (Test.at_least, `179.99`, `180`, false),
+    (Test.at_most, `180`, `180`, true),
+    (Test.at_most, `180.01`, `180`, false),
+    (Test.more_than, `180`, `180`, false),
+    (Test.more_than, `0`, `-1`, true),
+    (Test.less_than, `180`, `180`, false),
+    (Test.less_than, `-1`, `0`, true),
+    (Test.any_of, `"cat"`, `["dog","cat"]`, true),
+    (Test.any_of, `["a","b"]`, `["b","c"]`, true),
+    (Test.any_of, `["a"]`, `"b"`, false),
+    (Test.any_of, `["a"]`, `[]`, false),
+    (Test.none_of, `["a"]`, `["b","c"]`, true),
+    (Test.none_of, `["a","b"]`, `["b","c"]`, false),
+    (Test.none_of, `["a"]`, `"a"`, false),
+    (Test.none_of, `[]`, `"a"`, true),
+    (Test.all_of, `["a","b"]`, `["b","a"]`, true),
+    (Test.all_of, `["a","b"]`, `["b","c"]`, false),
+    (Test.all_of, `["a","b"]`, `"b"`, true),
+    (Test.all_of, `[]`, `[]`, true),
+  ] {
+    expect compare(test, value(left), value(right)) == holds
+  }
+}
+
+fn truth_for(requirement: Str, animal: Str, home: Str) -> Truth {
+  (of_animal, of_home, nobody) =
+    (json.decode<Answers>(animal), json.decode<Answers>(home), Answers())
+  Scene { animal: of_animal, home: of_home, housemate: nobody }.truth(
+    json.decode<Requirement>(`{"name":"R","strength":"firm","scope":"home",` + requirement + `}`)
+  )
+}
+
+const if_jumper = `"when":[{"field":"animal.jumper","test":"equals","to":{"value":true}}],`
+const tall_fence = `"needs":[{"field":"home.fence","test":"at_least","to":{"value":180}}]`
+
+test "a jumper needs a tall fence, with every mix of missing answers" {
+  for (animal, by_fence) in [
+    (`{"jumper":true}`, [Truth.yes, :no, :unknown]),
+    (`{"jumper":false}`, [Truth.yes, :yes, :yes]),
+    (`{}`, [Truth.yes, :unknown, :unknown]),
+  ] {
+    for at, home in [`{"fence":180}`, `{"fence":90}`, `{}`] {
+      expect truth_for(if_jumper + tall_fence, animal, home) == by_fence[at]
+    }
+  }
+}
+
+test "a missing answer doesn't escape being ruled out" {
+  no_jumpers = if_jumper + `"rules_out":true`
+  expect truth_for(no_jumpers, `{"jumper":true}`, `{}`) == :no
+  expect truth_for(no_jumpers, `{"jumper":false}`, `{}`) == :yes
+  expect truth_for(no_jumpers, `{}`, `{}`) == :unknown
+}
+
+test "a missing answer on either side passes no test, even a negative one" {
+  needs =
+    `"needs":[{"field":"animal.a","test":"` + each(Test.all).name + `","to":{"field":"home.b"}}]`
+  for (animal, home) in [(`{}`, `{}`), (`{"a":1}`, `{}`), (`{}`, `{"b":1}`)] {
+    expect truth_for(needs, animal, home) == :unknown
+  }
+}
