@@ -1,4 +1,5 @@
 import json
+import ./samples
 
 fn value(text: Str) -> Value { json.decode<Value>(text) }
 
@@ -34,12 +35,9 @@ test "each test compares as its name says" {
   }
 }
 
-fn truth_for(requirement: Str, animal: Str, home: Str) -> Truth {
-  (of_animal, of_home, nobody) =
-    (json.decode<Answers>(animal), json.decode<Answers>(home), Answers())
-  Scene { animal: of_animal, home: of_home, housemate: nobody }.truth(
-    json.decode<Requirement>(`{"name":"R","strength":"firm","scope":"home",` + requirement + `}`)
-  )
+fn truth_for(conditions: Str, animal: Str, home: Str) -> Truth {
+  (household, newcomer) = (samples.empty_home(1, home), samples.animal("Rex", animal))
+  household.scene(newcomer).truth(samples.firm("home", conditions))
 }
 
 const if_jumper = `"when":[{"field":"animal.jumper","test":"equals","to":{"value":true}}],`

@@ -1,0 +1,231 @@
+// Whether a home suits some newcomers: one animal, or several that are bonded.
+import json { Json }
+import ./fields { Answers }
+import ./requirements { Requirement }
+import ./truth { is_broken, is_filled_in, is_met, missing_answers_settle_nothing, Scene, Truth }
+
+pub data Named { id: Text, name: Text }
+
+// A pet has no id. It's known by its name, within its home.
+pub data Pet { home: Text, name: Text }
+
+pub type Who = animal(Named) | home(Named) | pet(Pet)
+pub Who is Json { tag = :member("kind") }
+
+// Anyone that questions are asked about.
+pub data Party { who: Who, answers: Answers }
+
+// A home, with everyone who is already there.
+pub data Household { home: Party, capacity: Size, pets: List<Party>, fosters: List<Party> }
+
+// These are in order, from best to worst.
+pub type Verdict = suitable | unknown | unsuitable
+pub Verdict is Json
+
+const nobody = Answers()
+
+pub fn Household.scene(self, animal: Party) -> Scene {
+  Scene { animal: animal.answers, home: @home.answers, housemate: nobody }
+}
+
+pub fn Household.shared_scene(self, animal: Party, housemate: Party) -> Scene {
+  Scene { animal: animal.answers, home: @home.answers, housemate: housemate.answers }
+}
+
+pub fn Household.has_room(self, newcomers: [Party]) -> Bool {
+  @fosters.size + newcomers.size <= @capacity
+}
+
+spec fn Household.is_met_between(self, requirement: Requirement, a: Party, b: Party) -> Bool {
+  is_met(requirement, @shared_scene(a, b)) and is_met(requirement, @shared_scene(b, a))
+}
+
+spec fn Household.is_broken_between(self, requirement: Requirement, a: Party, b: Party) -> Bool {
+  is_broken(requirement, @shared_scene(a, b)) or is_broken(requirement, @shared_scene(b, a))
+}
+
+spec fn Household.is_met_for(self, requirement: Requirement, newcomer: Party) -> Bool {
+  match requirement.scope {
+    :home => is_met(requirement, @scene(newcomer))
+    :housemate => (every pet in @pets { @is_met_between(requirement, newcomer, pet) })
+      and every foster in @fosters { @is_met_between(requirement, newcomer, foster) }
+  }
+}
+
+spec fn Household.is_broken_for(self, requirement: Requirement, newcomer: Party) -> Bool {
+  match requirement.scope {
+    :home => is_broken(requirement, @scene(newcomer))
+    :housemate => (any pet in @pets { @is_broken_between(requirement, newcomer, pet) })
+      or any foster in @fosters { @is_broken_between(requirement, newcomer, foster) }
+  }
+}
+
+fn both(a: Truth, b: Truth) -> Truth {
+  if a == :no or b == :no { :no } else if a == :yes and b == :yes { :yes } else { :unknown }
+}
+
+fn Household.truth_among(
+  self,
+  requirement: Requirement,
+  newcomer: Party,
+  others: [Party],
+) -> Truth {
+  claim (result == :yes) == every other in others { @is_met_between(requirement, newcomer, other) }
+  claim (result == :no) == any other in others { @is_broken_between(requirement, newcomer, other) }
+
+  var truth = Truth.yes
+  for other in others {
+    truth = both(truth, @shared_scene(newcomer, other).truth(requirement))
+    truth = both(truth, @shared_scene(other, newcomer).truth(requirement))
+  }
+
+  truth
+}
+
+fn Household.truth_for(self, requirement: Requirement, newcomer: Party) -> Truth {
+  claim (result == :yes) == @is_met_for(requirement, newcomer)
+  claim (result == :no) == @is_broken_for(requirement, newcomer)
+
+  match requirement.scope {
+    :home => @scene(newcomer).truth(requirement)
+    :housemate => both(
+      @truth_among(requirement, newcomer, @pets),
+      @truth_among(requirement, newcomer, @fosters),
+    )
+  }
+}
+
+// Whether a requirement would hold for everyone. The newcomers are bonded, so they aren't checked
+// against each other.
+pub fn Household.truth(self, requirement: Requirement, newcomers: [Party]) -> Truth {
+  claim (result == :yes) == every newcomer in newcomers { @is_met_for(requirement, newcomer) }
+  claim (result == :no) == any newcomer in newcomers { @is_broken_for(requirement, newcomer) }
+
+  var truth = Truth.yes
+  for newcomer in newcomers { truth = both(truth, @truth_for(requirement, newcomer)) }
+  truth
+}
+
+pub spec fn Household.suits(self, requirements: [Requirement], newcomers: [Party]) -> Bool {
+  @fosters.size + newcomers.size <= @capacity and every requirement in requirements {
+    if requirement.strength == :firm {
+      every newcomer in newcomers { @is_met_for(requirement, newcomer) }
+    }
+  }
+}
+
+spec fn Household.rules_out(self, requirements: [Requirement], newcomers: [Party]) -> Bool {
+  @fosters.size + newcomers.size > @capacity or any requirement in requirements {
+    requirement.strength == :firm
+      and any newcomer in newcomers { @is_broken_for(requirement, newcomer) }
+  }
+}
+
+pub fn Household.verdict(self, requirements: [Requirement], newcomers: [Party]) -> Verdict {
+  claim (result == :suitable) == @suits(requirements, newcomers)
+  claim (result == :unsuitable) == @rules_out(requirements, newcomers)
+
+  if not @has_room(newcomers) { return :unsuitable }
+
+  var verdict = Verdict.suitable
+  for requirement in requirements {
+    if requirement.strength != :firm { continue }
+    match @truth(requirement, newcomers) {
+      :no => return :unsuitable
+      :unknown => verdict = :unknown
+      :yes => {}
+    }
+  }
+
+  verdict
+}
+
+spec fn are_filled_in(parties: [Party], fuller: [Party]) -> Bool {
+  parties.size == fuller.size
+    and every at in 0..parties.size { is_filled_in(parties[at].answers, fuller[at].answers) }
+}
+
+spec fn Household.is_filled_in(self, later: Household) -> Bool {
+  later.capacity == @capacity
+    and is_filled_in(@home.answers, later.home.answers)
+    and are_filled_in(@pets, later.pets)
+    and are_filled_in(@fosters, later.fosters)
+}
+
+proof fn stays_settled_among(
+  requirement: Requirement,
+  household: Household,
+  a: Party,
+  others: [Party],
+  later: Household,
+  a_later: Party,
+  others_later: [Party],
+) {
+  require is_filled_in(household.home.answers, later.home.answers)
+  require is_filled_in(a.answers, a_later.answers), are_filled_in(others, others_later)
+  claim every at in 0..others.size {
+    (if household.is_met_between(requirement, a, others[at]) {
+      later.is_met_between(requirement, a_later, others_later[at])
+    })
+      and if household.is_broken_between(requirement, a, others[at]) {
+        later.is_broken_between(requirement, a_later, others_later[at])
+      }
+  } by {
+    spec (b, b_later) = (others[at], others_later[at])
+    missing_answers_settle_nothing(
+      requirement,
+      household.shared_scene(a, b),
+      later.shared_scene(a_later, b_later),
+    )
+    missing_answers_settle_nothing(
+      requirement,
+      household.shared_scene(b, a),
+      later.shared_scene(b_later, a_later),
+    )
+  }
+}
+
+proof fn stays_settled_for(
+  requirement: Requirement,
+  household: Household,
+  a: Party,
+  later: Household,
+  a_later: Party,
+) {
+  require household.is_filled_in(later), is_filled_in(a.answers, a_later.answers)
+  claim if household.is_met_for(requirement, a) { later.is_met_for(requirement, a_later) }
+  claim if household.is_broken_for(requirement, a) { later.is_broken_for(requirement, a_later) }
+
+  missing_answers_settle_nothing(requirement, household.scene(a), later.scene(a_later))
+  stays_settled_among(requirement, household, a, household.pets, later, a_later, later.pets)
+  stays_settled_among(requirement, household, a, household.fosters, later, a_later, later.fosters)
+}
+
+// Nobody is placed on the strength of a gap in a profile, or turned down for one. However anyone's
+// missing answers are filled in, a suitable pairing stays suitable, and an unsuitable one stays so.
+pub proof fn answering_never_overturns_a_verdict(
+  requirements: [Requirement],
+  household: Household,
+  newcomers: [Party],
+  later: Household,
+  newcomers_later: [Party],
+) {
+  require household.is_filled_in(later), are_filled_in(newcomers, newcomers_later)
+  claim if household.suits(requirements, newcomers) { later.suits(requirements, newcomers_later) }
+  claim if household.rules_out(requirements, newcomers) {
+    later.rules_out(requirements, newcomers_later)
+  }
+
+  prove every requirement in requirements {
+    every at in 0..newcomers.size {
+      (if household.is_met_for(requirement, newcomers[at]) {
+        later.is_met_for(requirement, newcomers_later[at])
+      })
+        and if household.is_broken_for(requirement, newcomers[at]) {
+          later.is_broken_for(requirement, newcomers_later[at])
+        }
+    }
+  } by {
+    stays_settled_for(requirement, household, newcomers[at], later, newcomers_later[at])
+  }
+}
