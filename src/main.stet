@@ -15,6 +15,7 @@ import ./accounts
 import ./animal_routes
 import ./field_routes
 import ./home_routes
+import ./match_routes
 import ./requirement_routes
 import ./state { database, Role }
 
@@ -28,6 +29,7 @@ fn add_routes(edit router: http.Router<Text>) {
   animal_routes.add_routes(edit router)
   home_routes.add_routes(edit router)
   requirement_routes.add_routes(edit router)
+  match_routes.add_routes(edit router)
   router.health("/healthz", () => true)
 }
 

@@ -1,5 +1,5 @@
 // Helpers for the tests that run the real server on a simulated network, disk and clock.
-import server/scenarios { TestClient, anonymous, as_user }
+import server/scenarios { Reply, TestClient, anonymous, as_user }
 import ./main
 
 pub fn with_server(scene: fn()) {
@@ -77,4 +77,9 @@ pub fn save_home(fosterer: TestClient, capacity: Int, answers: Str, pets: Str = 
   body =
     "\{\"name\":\"{fosterer.name}\",\"capacity\":{capacity},\"answers\":{answers},\"pets\":{pets}}"
   fosterer.put("/home", body).text_at("id")
+}
+
+// Returns one field of each item in a reply's list, with spaces between them.
+pub fn texts_at(reply: Reply, list: Str, field: Str) -> Text {
+  List.filled_by(reply.int_at("{list}.size"), i => reply.text_at("{list}.{i}.{field}")).join(" ")
 }

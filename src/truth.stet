@@ -127,3 +127,34 @@ pub proof fn missing_answers_settle_nothing(requirement: Requirement, scene: Sce
   claim if is_met(requirement, scene) { is_met(requirement, later) }
   claim if is_broken(requirement, scene) { is_broken(requirement, later) }
 }
+
+// Returns the unanswered fields that leave a requirement undecided, perhaps more than once. If one
+// of its needs has already failed, the others no longer matter, so they aren't asked about.
+pub fn Scene.missing(self, requirement: Requirement) -> List<FieldRef> {
+  claim every field in result { @answer(field) is none }
+  claim result.is_empty() == (is_met(requirement, self) or is_broken(requirement, self))
+
+  if @truth(requirement) != :unknown { return [] }
+
+  in_when = @unanswered(requirement.when)
+  if @truth_of_needs(requirement) == :no {
+    in_when
+  } else {
+    in_when + @unanswered(requirement.needs)
+  }
+}
+
+fn Scene.unanswered(self, conditions: [Condition]) -> List<FieldRef> {
+  claim every field in result { @answer(field) is none }
+  claim result.is_empty() == every condition in conditions {
+    @answer(condition.field) is not none and @operand(condition) is not none
+  }
+
+  var fields = List<FieldRef>()
+  for condition in conditions {
+    if @answer(condition.field) is none { fields.push(condition.field) }
+    if condition.to is :field(other) and @answer(other) is none { fields.push(other) }
+  }
+
+  fields
+}

@@ -1,0 +1,63 @@
+// Why a pairing isn't ideal: which requirements aren't met, for whom, and what's still unanswered.
+import json { Json }
+import ./fields { Key }
+import ./matching { Household, Party, Who }
+import ./requirements { Requirement }
+import ./truth { Scene }
+
+pub data Question is Json { about: Who, field: Key }
+
+// Calls `visit` for each time that a requirement is checked, with the animal and any housemate.
+fn each_scene(
+  household: Household,
+  requirement: Requirement,
+  newcomers: [Party],
+  visit: fn(Scene, Party, read Party?),
+) {
+  for newcomer in newcomers {
+    if requirement.scope == :home {
+      visit(household.scene(newcomer), newcomer, none)
+      continue
+    }
+
+    for residents in [household.pets[..], household.fosters[..]] {
+      for resident in residents {
+        visit(household.shared_scene(newcomer, resident), newcomer, resident)
+        visit(household.shared_scene(resident, newcomer), resident, newcomer)
+      }
+    }
+  }
+}
+
+// The animals for which a requirement is broken or undecided.
+pub fn concerned(household: Household, requirement: Requirement, newcomers: [Party]) -> List<Who> {
+  outcome = household.truth(requirement, newcomers)
+  var animals = Set<Who>()
+  each_scene(household, requirement, newcomers, (scene, animal, housemate) => {
+    if outcome == :yes or scene.truth(requirement) != outcome { return }
+    animals.add(animal.who)
+    if housemate is some(other) { animals.add(other.who) }
+  })
+
+  animals.keys()
+}
+
+// Adds the questions that leave a requirement undecided for any of these animals.
+pub fn add_missing(
+  edit questions: Set<Question>,
+  household: Household,
+  requirement: Requirement,
+  newcomers: [Party],
+) {
+  each_scene(household, requirement, newcomers, (scene, animal, housemate) => {
+    for field in scene.missing(requirement) {
+      about = match field.subject {
+        :animal => animal.who
+        :home => household.home.who
+        :housemate => housemate?.who else panic("only a housemate requirement reads a housemate")
+      }
+
+      questions.add(Question { about, field: field.key })
+    }
+  })
+}

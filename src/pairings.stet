@@ -1,0 +1,92 @@
+// How a pairing is reported, and how pairings are ranked.
+import json { Json }
+import ./findings { Question }
+import ./matching { Household, Party, Verdict, Who }
+import ./requirements { Requirement, Strength }
+
+pub type Outcome = broken | unknown
+
+// A requirement that isn't met. A list of pairings leaves out the last two fields, to stay small.
+pub data Finding {
+  requirement: Text,
+  name: Text,
+  strength: Strength,
+  outcome: Outcome,
+  concerns: List<Who>? = none,
+  missing: List<Question>? = none,
+}
+
+pub data Pairing is Json {
+  home: Who,
+  animals: List<Who>,
+  verdict: Verdict,
+  has_room: Bool,
+  findings: List<Finding>,
+}
+
+// `requirements` are by their keys.
+pub fn summary(
+  requirements: Map<Text, Requirement>,
+  household: Household,
+  newcomers: [Party],
+) -> Pairing {
+  unmet = requirements.filter_map((key, requirement) => {
+    outcome: Outcome = match household.truth(requirement, newcomers) {
+      :yes => return none
+      :no => :broken
+      :unknown => :unknown
+    }
+
+    Finding { requirement: key, name: requirement.name, strength: requirement.strength, outcome }
+  })
+
+  Pairing {
+    home: household.home.who,
+    animals: newcomers.map(newcomer => newcomer.who),
+    verdict: household.verdict(requirements.values(), newcomers),
+    has_room: household.has_room(newcomers),
+    findings: unmet,
+  }
+}
+
+pub fn in_full(
+  requirements: Map<Text, Requirement>,
+  household: Household,
+  newcomers: [Party],
+) -> Pairing {
+  var pairing = summary(requirements, household, newcomers)
+  for edit finding in pairing.findings {
+    requirement =
+      requirements.get(finding.requirement) else panic("a finding is about one of these")
+    var missing = Set<Question>()
+    if finding.outcome == :unknown {
+      findings.add_missing(edit missing, household, requirement, newcomers)
+    }
+
+    finding.concerns = findings.concerned(household, requirement, newcomers)
+    finding.missing = missing.keys()
+  }
+
+  pairing
+}
+
+// A lower rank is a better match.
+pub data Rank { verdict: Verdict, broken_preferences: Int = 0, unknown_preferences: Int = 0 }
+
+pub fn Rank.new(requirements: [Requirement], household: Household, newcomers: [Party]) -> Rank {
+  var rank = Rank { verdict: household.verdict(requirements, newcomers) }
+  for requirement in requirements {
+    if requirement.strength != :preferred { continue }
+    match household.truth(requirement, newcomers) {
+      :no => rank.broken_preferences += 1
+      :unknown => rank.unknown_preferences += 1
+      :yes => {}
+    }
+  }
+
+  rank
+}
+
+pub fn Rank.sort_key(self) -> (Int, Int, Int) {
+  (Int(@verdict), @broken_preferences, @unknown_preferences)
+}
