@@ -48,6 +48,10 @@ fn leave(caller: SignedIn<Text>, request: Request) -> Response {
 // The home goes in the same change as the account, so nothing can be placed there in between.
 fn remove_member(edit state: State, edit tx: Tx, id: Str, permission: Permission) -> Response {
   members.remove_account(edit tx, id, permission, database)
+  if not state.groups_in(id).is_empty() {
+    fail error.conflict("this home's placements have to end first", code: "has_fosters")
+  }
+
   state.homes.remove(id)
   http.empty(204)
 }

@@ -17,22 +17,27 @@ pub fn add_routes(edit router: http.Router<Text>) {
 }
 
 data SentAnimal is Json { name: Name, answers: SentAnswers = Map() }
-data AnimalReply is Json { id: Text, name: Text, answers: Answers }
 
-fn AnimalReply.new(id: Str, animal: Animal) -> AnimalReply {
-  AnimalReply { id, name: animal.name, answers: animal.answers }
+// `home` is null while the animal is waiting for one.
+data AnimalReply { id: Text, name: Text, answers: Answers, home: Text? }
+AnimalReply is Json { writes_null = true }
+
+fn AnimalReply.new(state: State, id: Str, animal: Animal) -> AnimalReply {
+  home = state.placements.get(animal.group)?.home
+  AnimalReply { id, name: animal.name, answers: animal.answers, home }
 }
 
 fn list(_: Staff<Text>, request: Request, wanted: Wanted) -> Page<AnimalReply> {
   database.read(request, state => {
     Page(
-      state.animals.all().page(wanted.from, wanted.limit, (id, animal) => AnimalReply(id, animal))
+      state.animals.all()
+        .page(wanted.from, wanted.limit, (id, animal) => AnimalReply(state, id, animal))
     )
   })
 }
 
 fn show(_: Staff<Text>, request: Request, id: Str) -> AnimalReply {
-  database.read(request, state => AnimalReply(id, error.found(state.animals.get(id))))
+  database.read(request, state => AnimalReply(state, id, error.found(state.animals.get(id))))
 }
 
 fn checked_answers(state: State, sent: SentAnimal) -> Answers {
@@ -43,9 +48,9 @@ fn checked_answers(state: State, sent: SentAnimal) -> Answers {
 fn add(caller: Staff<Text>, request: Request, sent: SentAnimal) -> Response {
   database.write(request, caller, (state, tx) => {
     id = tx.new_id()
-    animal = Animal { name: sent.name, answers: checked_answers(state, sent) }
+    animal = Animal { name: sent.name, answers: checked_answers(state, sent), group: tx.new_id() }
     state.animals.insert(id, animal)
-    Created(AnimalReply(id, animal)).respond()
+    Created(AnimalReply(state, id, animal)).respond()
   })
 }
 
@@ -56,13 +61,22 @@ fn change(caller: Staff<Text>, request: Request, id: Str, patch: Patch<SentAnima
       patch.applied_to(SentAnimal { name: saved.name, answers: profiles.as_sent(saved.answers) })
     animal = Animal { ..saved, name: sent.name, answers: checked_answers(state, sent) }
     state.animals.put(id, animal)
-    http.json_of(200, AnimalReply(id, animal))
+    http.json_of(200, AnimalReply(state, id, animal))
   })
+}
+
+fn waiting_animal(state: State, id: Str) -> Animal {
+  animal = error.found(state.animals.get(id))
+  if state.placements.has(animal.group) {
+    fail error.conflict("end this animal's placement first", code: "placed")
+  }
+
+  animal
 }
 
 fn remove(caller: Staff<Text>, request: Request, id: Str) -> Response {
   database.write(request, caller, (state, _) => {
-    _ = error.found(state.animals.get(id))
+    _ = waiting_animal(state, id)
     state.animals.remove(id)
     http.empty(204)
   })

@@ -7,6 +7,7 @@ import server/saved_state { Tx }
 import server/verbs { Verbs }
 import ./access { Viewer }
 import ./fields { Answers, Name }
+import ./matching { Named }
 import ./paging { Page, Wanted }
 import ./profiles { SentAnswers }
 import ./state { Capacity, database, Home, Pets, State }
@@ -60,14 +61,18 @@ data HomeReply is Json {
   capacity: Int,
   answers: Answers,
   pets: Map<Name, Answers>,
+  fosters: List<Named>,
 }
 
-fn HomeReply.new(id: Str, home: Home) -> HomeReply {
-  HomeReply { id, name: home.name, capacity: home.capacity, answers: home.answers, pets: home.pets }
+fn HomeReply.new(state: State, id: Str, home: Home) -> HomeReply {
+  Home { name, capacity, answers, pets } = home
+  fosters = state.animals.get_all(state.fosters_in(id))
+    .map(((animal_id, animal)) => Named { id: animal_id, name: animal.name })
+  HomeReply { id, name, capacity, answers, pets, fosters }
 }
 
 fn find(state: State, viewer: Viewer, id: Str) -> HomeReply {
-  HomeReply(id, error.found(access.home(state, viewer, id)))
+  HomeReply(state, id, error.found(access.home(state, viewer, id)))
 }
 
 fn show_own(caller: SignedIn<Text>, request: Request) -> HomeReply {
@@ -82,16 +87,24 @@ fn list(caller: Staff<Text>, request: Request, wanted: Wanted) -> Page<HomeReply
   database.read(request, state => {
     viewer = access.as_staff(caller)
     Page(state.homes.all().page(wanted.from, wanted.limit, (id, stored) => {
-      HomeReply(id, try access.read_home(viewer, stored))
+      HomeReply(state, id, try access.read_home(viewer, stored))
     }))
   })
 }
 
 fn save_own(edit state: State, tx: Tx, sent: SentHome) -> Response {
   home = sent.checked(state)
+  foster_count = state.fosters_in(tx.user_id).size
+  if home.capacity < foster_count {
+    fail error.conflict(
+      "the capacity can't be below the {foster_count} placed here",
+      code: "has_fosters",
+    )
+  }
+
   status: u16 = if state.homes.has(tx.user_id) { 200 } else { 201 }
   state.homes.put(tx.user_id, Private(tx.user_id, home))
-  http.json_of(status, HomeReply(tx.user_id, home))
+  http.json_of(status, HomeReply(state, tx.user_id, home))
 }
 
 fn replace_own(caller: SignedIn<Text>, request: Request, sent: SentHome) -> Response {

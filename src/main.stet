@@ -16,6 +16,7 @@ import ./animal_routes
 import ./field_routes
 import ./home_routes
 import ./match_routes
+import ./placement_routes
 import ./requirement_routes
 import ./state { database, Role }
 
@@ -30,6 +31,7 @@ fn add_routes(edit router: http.Router<Text>) {
   home_routes.add_routes(edit router)
   requirement_routes.add_routes(edit router)
   match_routes.add_routes(edit router)
+  placement_routes.add_routes(edit router)
   router.health("/healthz", () => true)
 }
 

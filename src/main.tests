@@ -4,8 +4,8 @@ import server/request_search
 import server/scenarios { anonymous }
 import server/two_worlds
 import ./scenes {
-  add_animal, admin, define_fields, define_requirements, log_in, member_id, save_home, sign_up,
-  with_server,
+  add_animal, admin, define_fields, define_requirements, log_in, member_id, place, save_home,
+  sign_up, with_server,
 }
 
 with scenarios
@@ -16,13 +16,18 @@ fn set_up_customer(name: Str) -> Customer {
   define_fields(root)
   define_requirements(root)
   _ = add_animal(root, "Rex", `{"species":"dog","jumper":true}`)
-  _ = save_home(fosterer, 2, `{"fence_cm":180}`, `{"Tom":{"species":"cat"}}`)
+  kit = add_animal(root, "Kit", `{"species":"cat"}`)
+  home = save_home(fosterer, 2, `{"fence_cm":180}`, `{"Tom":{"species":"cat"}}`)
+  _ = place(root, kit, home)
   _ = fosterer.patch("/home", `{"answers":{"max_kg":30}}`)
   _ = root.put("/members/{member_id(name)}/role", `{"role":"fosterer"}`)
   Customer {
     people: [fosterer],
     staff: [root],
-    staff_only: ["/fields/:side/:key", "/members/*", "/animals/*", "/homes/*", "/requirements/*"],
+    staff_only: [
+      "/fields/:side/:key", "/members/*", "/animals/*", "/homes/*", "/requirements/*",
+      "/placements/*",
+    ],
     leavers: [(spare, spare.new_request("POST", "/logout", ""))],
   }
 }

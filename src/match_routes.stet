@@ -38,7 +38,7 @@ fn Matches.new(ranks: [Rank], wanted: Wanted, describe: fn(Int) -> Pairing) -> M
 fn for_animal(caller: Staff<Text>, request: Request, id: Str, wanted: Wanted) -> Matches {
   database.read(request, state => {
     group = error.found(rescue.group_of(state, id))
-    households = rescue.households(state, access.as_staff(caller))
+    households = rescue.households(state, access.as_staff(caller), without: group.id)
     by_key = state.requirements.all().to_map()
     requirements = by_key.values()
     ranks = households.map(household => Rank(requirements, household, group.animals))
@@ -60,7 +60,8 @@ fn for_home(caller: Staff<Text>, request: Request, id: Str, wanted: Wanted) -> M
 fn explain(caller: Staff<Text>, request: Request, id: Str, home: Str) -> Pairing {
   database.read(request, state => {
     group = error.found(rescue.group_of(state, id))
-    household = error.found(rescue.household(state, access.as_staff(caller), home))
+    household =
+      error.found(rescue.household(state, access.as_staff(caller), home, without: group.id))
     pairings.in_full(state.requirements.all().to_map(), household, group.animals)
   })
 }

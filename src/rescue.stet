@@ -1,26 +1,34 @@
 // Gathers what matching needs from the stored rows.
 import ./access { Viewer }
-import ./matching { Household, Named, Party, Pet }
-import ./state { Animal, Home, State }
+import ./matching { Household, Named, Party, Pet, Verdict }
+import ./state { Home, State }
 
 // Animals that are placed as one.
-pub data Group { animals: List<Party> }
+pub data Group { id: Text, animals: List<Party> }
 
-fn party(id: Str, animal: Animal) -> Party {
-  Party { who: :animal(Named { id, name: animal.name }), answers: animal.answers }
+pub fn group(state: State, id: Str) -> Group {
+  animals = state.animals.all_with_key(it => it.group, id).map(row => {
+    animal = row.value()
+    Party { who: :animal(Named { id: row.key(), name: animal.name }), answers: animal.answers }
+  })
+
+  Group { id, animals }
 }
 
 pub fn group_of(state: State, animal_id: Str) -> Group? {
-  Group { animals: [party(animal_id, try state.animals.get(animal_id))] }
+  group(state, (try state.animals.get(animal_id)).group)
 }
 
 pub fn waiting_groups(state: State) -> List<Group> {
-  state.animals.all().map(row => Group { animals: [party(row.key(), row.value())] })
+  ids = Set.of(state.animals.all().map(row => row.value().group))
+  ids.filter_map(id => if state.placements.has(id) { none } else { group(state, id) })
 }
 
-// Returns none if there's no such home, or the viewer may not see it.
-pub fn household(state: State, viewer: Viewer, id: Str) -> Household? {
+// Returns none if there's no such home, or the viewer may not see it. If the group `without` is
+// placed there it's left out, so that it can be judged as if it were arriving.
+pub fn household(state: State, viewer: Viewer, id: Str, without: Str? = none) -> Household? {
   Home { name, capacity, answers, pets } = try access.home(state, viewer, id)
+  placed = state.groups_in(id).filter(placed_id => some(placed_id[..]) != without)
   Household {
     home: Party { who: :home(Named { id, name }), answers },
     capacity,
@@ -28,10 +36,19 @@ pub fn household(state: State, viewer: Viewer, id: Str) -> Household? {
       who: :pet(Pet { home: id, name: pet }),
       answers: of_pet,
     }),
-    fosters: [],
+    fosters: placed.flat_map(placed_id => group(state, placed_id).animals),
   }
 }
 
-pub fn households(state: State, viewer: Viewer) -> List<Household> {
-  state.homes.all().keys().filter_map(id => household(state, viewer, id))
+pub fn households(state: State, viewer: Viewer, without: Str? = none) -> List<Household> {
+  state.homes.all().keys().filter_map(id => household(state, viewer, id, without))
+}
+
+// Returns none unless both the group and the home exist.
+pub fn verdict(state: State, viewer: Viewer, group_id: Str, home_id: Str) -> Verdict? {
+  newcomers = group(state, group_id).animals
+  if newcomers.is_empty() { return none }
+
+  found = try household(state, viewer, home_id, without: group_id)
+  found.verdict(state.requirements.all().values(), newcomers)
 }

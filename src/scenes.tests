@@ -1,4 +1,5 @@
 // Helpers for the tests that run the real server on a simulated network, disk and clock.
+import json
 import server/scenarios { Reply, TestClient, anonymous, as_user }
 import ./main
 
@@ -82,4 +83,8 @@ pub fn save_home(fosterer: TestClient, capacity: Int, answers: Str, pets: Str = 
 // Returns one field of each item in a reply's list, with spaces between them.
 pub fn texts_at(reply: Reply, list: Str, field: Str) -> Text {
   List.filled_by(reply.int_at("{list}.size"), i => reply.text_at("{list}.{i}.{field}")).join(" ")
+}
+
+pub fn place(staff: TestClient, animal: Str, home: Str) -> Reply {
+  staff.post("/placements", json.object().put("animal", animal).put("home", home).finish())
 }

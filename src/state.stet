@@ -3,8 +3,10 @@ import json { Json }
 import server/private_rows { Private }
 import server/saved_state { Tx }
 import server/store
+import ./access
 import ./fields { Answers, Field, Name, Side }
 import ./requirements { BadCondition, Requirement }
+import ./rescue
 
 // These are the roles of server/members. A higher one includes the lower ones.
 pub table Role | rank: Int {
@@ -20,7 +22,13 @@ const max_requirements = 200
 const max_animals = 2_000
 const max_homes = 2_000
 
-pub data Animal { name: Name, answers: Answers }
+// It's a group that is placed, and not an animal. Each animal starts in a group of its own.
+pub data Animal { name: Name, answers: Answers, group: Text }
+pub data AnimalIndexes { group: store.Index<Text> }
+
+pub AnimalIndexes is store.Indexes<Text, Animal> {
+  fn add_keys(edit self, _id: Text, animal: Animal) { @group.add(animal.group) }
+}
 
 // How many foster animals a home can take. Its own pets don't count.
 pub type Capacity = Int where 0 <= it <= 30
@@ -30,11 +38,25 @@ pub type Pets = Map<Name, Answers> where it.size <= 30
 
 pub data Home { name: Name, capacity: Capacity, answers: Answers, pets: Pets }
 
+// It has an id of its own, so that a late request to end it can't end the group's next placement.
+pub data Placement { id: Text, home: Text, since: Moment }
+pub data PlacementIndexes { id: store.Index<Text>, home: store.Index<Text> }
+
+pub PlacementIndexes is store.Indexes<Text, Placement> {
+  fn add_keys(edit self, _group: Text, placement: Placement) {
+    @id.add_unique(placement.id)
+    @home.add(placement.home)
+  }
+}
+
 pub type State {
   pub fields: store.Table<(Text, Text), Field> = store.Table(),  // by side and key
   pub requirements: store.Table<Text, Requirement> = store.Table(),
-  pub animals: store.Table<Text, Animal> = store.Table(),
+  pub animals: store.Table<Text, Animal, store.InMemory, AnimalIndexes> = store.Table(),
   pub homes: store.Table<Text, Private<Home>> = store.Table(),  // by the fosterer's id
+
+  // These are by group, so a group can't be split between homes, or be in two.
+  pub placements: store.Table<Text, Placement, store.InMemory, PlacementIndexes> = store.Table(),
 }
 
 pub State is store.Tables
@@ -47,17 +69,31 @@ pub fn State.bad_condition(self, requirement: Requirement) -> BadCondition? {
   requirement.bad_condition((side, key) => @field(side, key))
 }
 
+pub fn State.groups_in(self, home_id: Str) -> List<Text> {
+  @placements.all_with_key(it => it.home, home_id).keys()
+}
+
+pub fn State.animals_in(self, group: Str) -> List<Text> {
+  @animals.all_with_key(it => it.group, group).keys()
+}
+
+// The ids of the animals that are placed in a home.
+pub fn State.fosters_in(self, home_id: Str) -> List<Text> {
+  @groups_in(home_id).flat_map(group => @animals_in(group))
+}
+
 pub State is saved_state.Stored {
   keeps_members = true
 
   fn rules(before: State, after: State, edit tx: Tx) {
     // A new table won't compile until it's listed here.
-    State { fields: _, requirements: _, animals: _, homes: _ } = after
+    State { fields: _, requirements: _, animals: _, homes: _, placements: _ } = after
 
     field_rules(before, after, edit tx)
     requirement_rules(before, after, edit tx)
     animal_rules(before, after, edit tx)
     home_rules(before, after, edit tx)
+    placement_rules(before, after, edit tx)
   }
 }
 
@@ -123,4 +159,40 @@ fn home_rules(before: State, after: State, edit tx: Tx) {
     after.homes.size() <= max_homes,
     message: "The rescue has too many homes.",
   )
+}
+
+// A home that doesn't exist has no capacity.
+fn is_within_capacity(state: State, tx: Tx, home_id: Str) -> Bool {
+  capacity = access.home(state, access.as_writer(tx), home_id)?.capacity else 0
+  state.fosters_in(home_id).size <= capacity
+}
+
+fn placement_rules(before: State, after: State, edit tx: Tx) {
+  State { animals, homes, placements, .. } = after
+  by_coordinator = placements.all_changes(before.placements, (_, _, _) => is_coordinator(tx))
+  tx.guard_rule("only a coordinator changes a placement", by_coordinator)
+
+  has_room = homes.all_changes(before.homes, (id, _, _) => is_within_capacity(after, tx, id))
+    and placements.all_new_values(
+      before.placements,
+      placement => placement.home,
+      id => is_within_capacity(after, tx, id),
+    )
+  tx.guard_rule("a home never has more fosters than its capacity", has_room)
+
+  is_suitable = placements.all_changes(before.placements, (group, _, saved) => {
+    placement = saved else return true
+    rescue.verdict(after, access.as_writer(tx), group, placement.home) == :suitable
+  })
+
+  tx.guard_rule("a placement is suitable when it's made", is_suitable)
+
+  // Otherwise an animal could enter a home unchecked, or leave without those it's bonded to.
+  groups_stay = animals.all_changes(before.animals, (_, old_animal, new_animal) => {
+    old_animal?.group == new_animal?.group
+      or not ((old_animal is some(was) and placements.has(was.group))
+        or (new_animal is some(now) and placements.has(now.group)))
+  })
+
+  tx.guard_rule("no animal joins or leaves a group that's placed", groups_stay)
 }

@@ -3,14 +3,24 @@
 
 const fence = Field { question: "How tall is the fence?", kind: :number }
 
+const rex = Animal { name: "Rex", answers: Map(), group: "rex" }
+
+fn placement_in(home: Str, id: Str = "new") -> Placement {
+  Placement { id, home, since: Moment.epoch() }
+}
+
 fn home_of(owner: Str, capacity: Capacity = 2) -> Private<Home> {
   Private(owner, Home { name: "Home", capacity, answers: Map(), pets: Map() })
 }
 
+// Ann has room for two. Kit is with her, and Rex is waiting.
 fn sample_state() -> State {
   var state = State {}
   state.fields.put(("home", "fence_cm"), fence)
   state.homes.put("ann", home_of("ann"))
+  state.animals.put("rex", rex)
+  state.animals.put("kit", Animal { ..rex, group: "kit" })
+  state.placements.put("kit", placement_in("ann", "first"))
   state
 }
 
@@ -48,8 +58,6 @@ test "there are at most 500 fields" {
   expect by_coordinator(state => fill_fields(edit state, 501)) == "The rescue has too many fields."
 }
 
-const rex = Animal { name: "Rex", answers: Map() }
-
 test "only a coordinator changes an animal" {
   expect by_coordinator(state => state.animals.put("max", rex)) == ""
   expect by_ann(state => state.animals.put("max", rex)) == "only a coordinator changes an animal"
@@ -71,7 +79,11 @@ test "only its fosterer changes a home, though a coordinator may remove it" {
   expect by_ann(state => state.homes.put("ann", home_of("bo"))) == rule
   expect by_ann(state => state.homes.put("bo", home_of("bo"))) == rule
   expect by_coordinator(state => state.homes.put("ann", home_of("ann", 3))) == rule
-  expect by_coordinator(state => state.homes.remove("ann")) == ""
+  expect by_coordinator(state => {
+    state.placements.remove("kit")
+    state.homes.remove("ann")
+  }) == ""
+
   expect refusal("bo", :fosterer, state => state.homes.remove("ann")) == rule
 }
 
@@ -89,4 +101,37 @@ test "only a coordinator changes a requirement, and it has to fit the fields" {
     == "only a coordinator changes a requirement"
   expect by_coordinator(state => state.requirements.put("r", needing("wall_cm")))
     == "a requirement fits the fields that it reads"
+}
+
+test "only a coordinator changes a placement" {
+  expect by_coordinator(state => state.placements.put("rex", placement_in("ann"))) == ""
+  expect by_ann(state => state.placements.remove("kit")) == "only a coordinator changes a placement"
+}
+
+test "a home never has more fosters than its capacity" {
+  rule = "a home never has more fosters than its capacity"
+  expect by_ann(state => state.homes.put("ann", home_of("ann", 1))) == ""
+  expect by_ann(state => state.homes.put("ann", home_of("ann", 0))) == rule
+  expect by_ann(state => state.homes.remove("ann")) == rule
+  expect by_coordinator(state => state.placements.put("rex", placement_in("nowhere"))) == rule
+  expect by_coordinator(state => {
+    state.animals.put("max", rex)
+    state.placements.put("rex", placement_in("ann"))
+  }) == rule
+}
+
+test "a placement is suitable when it's made" {
+  rule = "a placement is suitable when it's made"
+  expect by_coordinator(state => state.placements.put("nobody", placement_in("ann"))) == rule
+  expect by_coordinator(state => {
+    state.requirements.put("r", needing("fence_cm"))
+    state.placements.put("rex", placement_in("ann"))
+  }) == rule
+}
+
+test "no animal joins or leaves a group that's placed" {
+  rule = "no animal joins or leaves a group that's placed"
+  expect by_coordinator(state => state.animals.put("rex", Animal { ..rex, group: "kit" })) == rule
+  expect by_coordinator(state => state.animals.put("kit", rex)) == rule
+  expect by_coordinator(state => state.animals.remove("kit")) == rule
 }

@@ -1,0 +1,78 @@
+// Coordinators place animals in homes, and end those placements.
+import error
+import format { Flat }
+import json { Json }
+import server/http { Created, Reply, Request, Response, Staff }
+import server/verbs { Verbs }
+import ./access
+import ./matching { Verdict }
+import ./paging { Page, Wanted }
+import ./pairings { Pairing }
+import ./rescue
+import ./state { database, Placement }
+
+pub fn add_routes(edit router: http.Router<Text>) {
+  router.read("GET /placements", list)
+  router.write("POST /placements", begin)
+  router.write("DELETE /placements/:id", end)
+}
+
+// The pairing is judged by today's answers and requirements, so it may no longer be suitable.
+data PlacementReply is Json { id: Text, since: Moment, pairing: Flat<Pairing> }
+
+fn PlacementReply.new(placement: Placement, take pairing: Pairing) -> PlacementReply {
+  PlacementReply { id: placement.id, since: placement.since, pairing: Flat(pairing) }
+}
+
+data Filter is http.Query { verdict: Verdict? = none }
+
+fn list(
+  caller: Staff<Text>,
+  request: Request,
+  wanted: Wanted,
+  filter: Filter,
+) -> Page<PlacementReply> {
+  database.read(request, state => {
+    (viewer, requirements) = (access.as_staff(caller), state.requirements.all().to_map())
+    Page(state.placements.all().page(wanted.from, wanted.limit, (group_id, placement) => {
+      household = rescue.household(state, viewer, placement.home, without: group_id)
+        else panic("a home can't be removed while it has fosters")
+      pairing = pairings.summary(requirements, household, rescue.group(state, group_id).animals)
+      if filter.verdict is some(verdict) and pairing.verdict != verdict { return none }
+      PlacementReply(placement, pairing)
+    }))
+  })
+}
+
+data NewPlacement is Json { animal: Text, home: Text }
+data Refusal is Json { error: Text, message: Text, pairing: Pairing }
+
+// The pairing is judged in the change that saves it, so that two at once can't both take a place.
+fn begin(caller: Staff<Text>, request: Request, new: NewPlacement) -> Response {
+  database.write(request, caller, (state, tx) => {
+    group = rescue.group_of(state, new.animal) else fail error.not_found("there's no such animal")
+    household = rescue.household(state, access.as_writer(tx), new.home, without: group.id)
+      else fail error.not_found("there's no such home")
+    if state.placements.has(group.id) {
+      fail error.conflict("this animal is already in a home", code: "placed")
+    }
+
+    pairing = pairings.in_full(state.requirements.all().to_map(), household, group.animals)
+    if pairing.verdict != :suitable {
+      message = "this pairing is {pairing.verdict}"
+      return http.json(409, json.encode(Refusal { error: "not_suitable", message, pairing }))
+    }
+
+    placement = Placement { id: tx.new_id(), home: new.home, since: tx.now }
+    state.placements.insert(group.id, placement)
+    Created(PlacementReply(placement, pairing)).respond()
+  })
+}
+
+fn end(caller: Staff<Text>, request: Request, id: Str) -> Response {
+  database.write(request, caller, (state, _) => {
+    (group_id, _) = error.found(state.placements.find(it => it.id, id))
+    state.placements.remove(group_id)
+    http.empty(204)
+  })
+}
