@@ -1,4 +1,4 @@
-// Coordinators keep the profiles of the rescue's animals.
+// Coordinators keep the profiles of the rescue's animals, and say which are bonded.
 import error
 import json { Json }
 import server/http { Created, Patch, Reply, Request, Response, Staff }
@@ -14,17 +14,20 @@ pub fn add_routes(edit router: http.Router<Text>) {
   router.write("POST /animals", add)
   router.write("PATCH /animals/:id", change)
   router.write("DELETE /animals/:id", remove)
+  router.write("POST /bonds", bond)
+  router.write("DELETE /animals/:id/bond", unbond)
 }
 
 data SentAnimal is Json { name: Name, answers: SentAnswers = Map() }
 
 // `home` is null while the animal is waiting for one.
-data AnimalReply { id: Text, name: Text, answers: Answers, home: Text? }
+data AnimalReply { id: Text, name: Text, answers: Answers, bonded_with: List<Text>, home: Text? }
 AnimalReply is Json { writes_null = true }
 
 fn AnimalReply.new(state: State, id: Str, animal: Animal) -> AnimalReply {
   home = state.placements.get(animal.group)?.home
-  AnimalReply { id, name: animal.name, answers: animal.answers, home }
+  bonded_with = state.animals_in(animal.group).filter(other => other != id)
+  AnimalReply { id, name: animal.name, answers: animal.answers, bonded_with, home }
 }
 
 fn list(_: Staff<Text>, request: Request, wanted: Wanted) -> Page<AnimalReply> {
@@ -78,6 +81,43 @@ fn remove(caller: Staff<Text>, request: Request, id: Str) -> Response {
   database.write(request, caller, (state, _) => {
     _ = waiting_animal(state, id)
     state.animals.remove(id)
+    http.empty(204)
+  })
+}
+
+// No home can take more than 30.
+type Bonded = List<Text>
+  where 2 <= it.size <= 30 and Set.of(it).size == it.size, "must be 2 to 30 different animals"
+
+data Bond is Json { animals: Bonded }
+
+// Bonded animals aren't checked against each other, so nobody is drawn into a bond without being
+// named in it.
+fn bond(caller: Staff<Text>, request: Request, new: Bond) -> Response {
+  database.write(request, caller, (state, tx) => {
+    for id in new.animals {
+      partners = state.animals_in(waiting_animal(state, id).group)
+      if not partners.all(partner => new.animals.has(partner)) {
+        fail error.conflict(
+          "name all of an existing bond's animals, or end it first",
+          code: "bonded",
+        )
+      }
+    }
+
+    group = tx.new_id()
+    for id in new.animals {
+      state.animals.put(id, Animal { ..waiting_animal(state, id), group })
+    }
+
+    Created(new).respond()
+  })
+}
+
+// The rest of its group stay bonded to each other.
+fn unbond(caller: Staff<Text>, request: Request, id: Str) -> Response {
+  database.write(request, caller, (state, tx) => {
+    state.animals.put(id, Animal { ..waiting_animal(state, id), group: tx.new_id() })
     http.empty(204)
   })
 }

@@ -4,7 +4,7 @@ import server/request_search
 import server/scenarios { anonymous }
 import server/two_worlds
 import ./scenes {
-  add_animal, admin, define_fields, define_requirements, log_in, member_id, place, save_home,
+  add_animal, admin, bond, define_fields, define_requirements, log_in, member_id, place, save_home,
   sign_up, with_server,
 }
 
@@ -15,18 +15,20 @@ fn set_up_customer(name: Str) -> Customer {
   (fosterer, spare, root) = (sign_up(name), log_in(name), admin())
   define_fields(root)
   define_requirements(root)
-  _ = add_animal(root, "Rex", `{"species":"dog","jumper":true}`)
+  rex = add_animal(root, "Rex", `{"species":"dog","jumper":true}`)
+  _ = bond(root, [rex, add_animal(root, "Max", `{}`)])
   kit = add_animal(root, "Kit", `{"species":"cat"}`)
   home = save_home(fosterer, 2, `{"fence_cm":180}`, `{"Tom":{"species":"cat"}}`)
   _ = place(root, kit, home)
   _ = fosterer.patch("/home", `{"answers":{"max_kg":30}}`)
   _ = root.put("/members/{member_id(name)}/role", `{"role":"fosterer"}`)
+  _ = sign_up("{name}-gone").delete("/me")
   Customer {
     people: [fosterer],
     staff: [root],
     staff_only: [
       "/fields/:side/:key", "/members/*", "/animals/*", "/homes/*", "/requirements/*",
-      "/placements/*",
+      "/placements/*", "/bonds",
     ],
     leavers: [(spare, spare.new_request("POST", "/logout", ""))],
   }

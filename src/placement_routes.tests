@@ -1,6 +1,6 @@
 import tasks
 import server/scenarios
-import ./scenes { add_animal, place, save_home, sign_up, texts_at, with_rescue }
+import ./scenes { add_animal, bond, place, save_home, sign_up, texts_at, with_rescue }
 
 with scenarios
 
@@ -97,5 +97,41 @@ test "whatever fails, a placement that was acknowledged is kept, and a retry doe
 
     expect place(staff, kit, home).status() == 201
     expect root.get("/placements").int_at("items.size") == 1
+  })
+}
+
+test "bonded animals arrive and leave together, and need room and a match for all of them" {
+  with_rescue(root => {
+    ann = sign_up("ann")
+    home = save_home(ann, 1, `{"fence_cm":180}`)
+    (kit, rex) = (add_animal(root, "Kit", cat), add_animal(root, "Rex", `{"jumper":true}`))
+    expect bond(root, [kit, rex]).status() == 201
+    expect root.get("/homes/{home}/matches").int_at("items.size") == 1
+    expect place(root, kit, home).json_at("pairing.has_room") == "false"
+
+    _ = ann.patch("/home", `{"capacity":2,"answers":{"fence_cm":90}}`)
+    expect place(root, kit, home).text_at("pairing.verdict") == "unsuitable"
+    expect ann.get("/home").int_at("fosters.size") == 0
+
+    _ = ann.patch("/home", `{"answers":{"fence_cm":180}}`)
+    placement = place(root, kit, home).text_at("id")
+    expect texts_at(ann.get("/home"), "fosters", "name") == "Kit Rex"
+    expect root.delete("/animals/{rex}/bond").text_at("error") == "placed"
+    expect bond(root, [kit, rex, add_animal(root, "Tom", cat)]).text_at("error") == "placed"
+
+    _ = root.delete("/placements/{placement}")
+    expect ann.get("/home").int_at("fosters.size") == 0
+  })
+}
+
+test "a bond made during a placement doesn't split the pair" {
+  with_rescue(root => {
+    home = save_home(sign_up("ann"), 1, `{}`)
+    (kit, tom) = (add_animal(root, "Kit", cat), add_animal(root, "Tom", cat))
+    statuses = simulate(only: [], () => tasks.map_index(2, i => {
+      if i == 0 { bond(root, [kit, tom]).status() } else { place(root, kit, home).status() }
+    }))
+
+    expect statuses.has(201) and statuses.has(409)
   })
 }

@@ -88,3 +88,7 @@ pub fn texts_at(reply: Reply, list: Str, field: Str) -> Text {
 pub fn place(staff: TestClient, animal: Str, home: Str) -> Reply {
   staff.post("/placements", json.object().put("animal", animal).put("home", home).finish())
 }
+
+pub fn bond(staff: TestClient, animals: List<Text>) -> Reply {
+  staff.post("/bonds", json.object().put("animals", animals).finish())
+}

@@ -22,7 +22,7 @@ const max_requirements = 200
 const max_animals = 2_000
 const max_homes = 2_000
 
-// It's a group that is placed, and not an animal. Each animal starts in a group of its own.
+// Bonded animals share a group, and any other has one to itself. It's the group that is placed.
 pub data Animal { name: Name, answers: Answers, group: Text }
 pub data AnimalIndexes { group: store.Index<Text> }
 
