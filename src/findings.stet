@@ -1,11 +1,15 @@
 // Why a pairing isn't ideal: which requirements aren't met, for whom, and what's still unanswered.
 import json { Json }
-import ./fields { Key }
+import ./fields { Key, Side }
 import ./matching { Household, Party, Who }
 import ./requirements { Requirement }
 import ./truth { Scene }
 
 pub data Question is Json { about: Who, field: Key }
+
+pub fn Question.side(self) -> Side {
+  if @about is :home(_) { :home } else { :animal }
+}
 
 // Calls `visit` for each time that a requirement is checked, with the animal and any housemate.
 fn each_scene(

@@ -17,6 +17,7 @@ import ./field_routes
 import ./home_routes
 import ./match_routes
 import ./placement_routes
+import ./question_routes
 import ./requirement_routes
 import ./state { database, Role }
 
@@ -32,6 +33,7 @@ fn add_routes(edit router: http.Router<Text>) {
   requirement_routes.add_routes(edit router)
   match_routes.add_routes(edit router)
   placement_routes.add_routes(edit router)
+  question_routes.add_routes(edit router)
   router.health("/healthz", () => true)
 }
 

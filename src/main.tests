@@ -28,7 +28,7 @@ fn set_up_customer(name: Str) -> Customer {
     staff: [root],
     staff_only: [
       "/fields/:side/:key", "/members/*", "/animals/*", "/homes/*", "/requirements/*",
-      "/placements/*", "/bonds",
+      "/placements/*", "/bonds", "/questions",
     ],
     leavers: [(spare, spare.new_request("POST", "/logout", ""))],
   }
@@ -40,12 +40,14 @@ test "each route keeps fosterers apart, and out of the coordinators' work" {
 }
 
 test "no sequence of requests breaks a rule" (seed: request_search.Seed) {
+  set_time_limit(5m)
   request_search.run(with_server, seed, set_up_customer)
 }
 
 // This runs in two worlds, and Ann edits her home in only one. Then Bo and a guest try every route,
 // and the test fails if they're sent anything different.
 test "no other fosterer can tell what Ann has answered" {
+  set_time_limit(5m)
   two_worlds.run(with_server, worlds => {
     (ann, bo) = (set_up_customer("ann").people[0], set_up_customer("bo").people[0])
     _ = worlds.secretly(

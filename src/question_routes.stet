@@ -1,0 +1,77 @@
+// Names the unanswered questions that are holding up the most placements.
+import error
+import json { Json }
+import server/http { Request, SignedIn, Staff }
+import server/verbs { Verbs }
+import ./access
+import ./backlog { Backlog, Tally }
+import ./fields { Side }
+import ./findings { Question }
+import ./matching { Household, Who }
+import ./paging { PageSize }
+import ./rescue
+import ./state { database, State }
+
+pub fn add_routes(edit router: http.Router<Text>) {
+  router.read("GET /questions", for_rescue)
+  router.read("GET /home/questions", for_own_home)
+}
+
+fn backlog_for(state: State, households: [Household]) -> Backlog {
+  (requirements, groups) = (state.requirements.all().values(), rescue.waiting_groups(state))
+  var found = Backlog {}
+  for household in households {
+    for group in groups { found.add_pairing(requirements, household, group.animals) }
+  }
+
+  found
+}
+
+fn wording(state: State, side: Side, key: Str) -> Text {
+  state.field(side, key)?.question else panic("a field is never removed")
+}
+
+data Wanted is http.Query { limit: PageSize = 20 }
+
+data QuestionReply { about: Who, field: Text, question: Text, holds_up: Int, alone: Int }
+
+fn QuestionReply.new(state: State, asked: Question, tally: Tally) -> QuestionReply {
+  Tally { holds_up, alone } = tally
+  question = wording(state, asked.side(), asked.field)
+  QuestionReply { about: asked.about, field: asked.field, question, holds_up, alone }
+}
+
+data FieldReply { side: Side, field: Text, question: Text, holds_up: Int }
+
+data RescueReply is Json { unknown: Int, questions: List<QuestionReply>, fields: List<FieldReply> }
+
+fn for_rescue(caller: Staff<Text>, request: Request, wanted: Wanted) -> RescueReply {
+  database.read(request, state => {
+    found = backlog_for(state, rescue.households(state, access.as_staff(caller)))
+    RescueReply {
+      unknown: found.unknown,
+      questions: found.ranked_questions()
+        .first_items(wanted.limit)
+        .map(((question, tally)) => QuestionReply(state, question, tally)),
+      fields: found.ranked_fields().first_items(wanted.limit).map((((side, key), holds_up)) => {
+        FieldReply { side, field: key, question: wording(state, side, key), holds_up }
+      }),
+    }
+  })
+}
+
+data HomeReply is Json { questions: List<QuestionReply> }
+
+// Questions about the rescue's animals are for coordinators to answer, so those are left out.
+fn for_own_home(caller: SignedIn<Text>, request: Request, wanted: Wanted) -> HomeReply {
+  database.read(request, state => {
+    household = error.found(rescue.household(state, access.as_member(caller), caller.id))
+    own = backlog_for(state, [household])
+      .ranked_questions()
+      .filter(((question, _)) => question.about is :home(_) | :pet(_))
+    HomeReply {
+      questions: own.first_items(wanted.limit)
+        .map(((question, tally)) => QuestionReply(state, question, tally)),
+    }
+  })
+}

@@ -1,0 +1,62 @@
+import server/scenarios { Reply }
+import ./scenes { add_animal, bond, place, save_home, sign_up, with_rescue }
+
+with scenarios
+
+// Each is "whose field holds_up alone".
+fn listed(reply: Reply) -> List<Text> {
+  List.filled_by(reply.int_at("questions.size"), i => {
+    ["about.name", "field", "holds_up", "alone"]
+      .map(part => reply.json_at("questions.{i}.{part}").replace(`"`, ""))
+      .join(" ")
+  })
+}
+
+test "questions are ranked by the placements that they hold up, until they're answered" {
+  with_rescue(root => {
+    ann = sign_up("ann")
+    _ = save_home(ann, 1, `{}`)
+    _ = save_home(sign_up("low"), 1, `{"fence_cm":90}`)
+    _ = save_home(sign_up("full"), 0, `{}`)
+    for name in ["Hop", "Skip"] { _ = add_animal(root, name, `{"jumper":true}`) }
+    _ = add_animal(root, "Rex", `{}`)
+    _ = add_animal(root, "Calm", `{"jumper":false}`)
+
+    reply = root.get("/questions")
+    expect listed(reply) == ["ann fence_cm 3 2", "Rex jumper 2 1"] and reply.int_at("unknown") == 4
+    expect reply.json_at("fields.0")
+      == `{"side":"home","field":"fence_cm","question":"Well?","holds_up":3}`
+    expect listed(root.get("/questions?limit=1")) == ["ann fence_cm 3 2"]
+
+    _ = ann.patch("/home", `{"answers":{"fence_cm":180}}`)
+    expect listed(root.get("/questions")) == ["Rex jumper 1 1"]
+  })
+}
+
+test "a bonded pair is one placement, and an animal that's placed is waiting for none" {
+  with_rescue(root => {
+    _ = save_home(sign_up("low"), 2, `{"fence_cm":90}`)
+    tall = save_home(sign_up("tall"), 2, `{"fence_cm":180}`)
+    pair = [add_animal(root, "Rex", `{}`), add_animal(root, "Max", `{}`)]
+    _ = bond(root, pair)
+    reply = root.get("/questions")
+    expect listed(reply) == ["Rex jumper 1 0", "Max jumper 1 0"]
+    expect reply.int_at("unknown") == 1 and reply.int_at("fields.0.holds_up") == 1
+
+    _ = place(root, pair[0], tall)
+    expect listed(root.get("/questions")) == []
+  })
+}
+
+test "residents are asked about too, and a fosterer sees only what's theirs to answer" {
+  with_rescue(root => {
+    (ann, bo) = (sign_up("ann"), sign_up("bo"))
+    home = save_home(ann, 2, `{"fence_cm":180}`, `{"Bob":{"species":"dog"}}`)
+    _ = place(root, add_animal(root, "Rex", `{"species":"dog"}`), home)
+    _ = add_animal(root, "Kit", `{"species":"cat"}`)
+
+    expect listed(root.get("/questions")) == ["Bob cat_safe 1 0", "Rex cat_safe 1 0"]
+    expect listed(ann.get("/home/questions")) == ["Bob cat_safe 1 0"]
+    expect ann.get("/questions").status() == 403 and bo.get("/home/questions").status() == 404
+  })
+}
