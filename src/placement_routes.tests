@@ -1,5 +1,5 @@
 import tasks
-import server/scenarios
+import server/scenarios { kill, start }
 import ./scenes { add_animal, bond, place, save_home, sign_up, texts_at, with_rescue }
 
 with scenarios
@@ -133,5 +133,86 @@ test "a bond made during a placement doesn't split the pair" {
     }))
 
     expect statuses.has(201) and statuses.has(409)
+  })
+}
+
+type Who = kit | tom | rex  // Rex chases cats, and the other two are cats.
+type Where = ann | bo
+type Room = Int where 0 <= it <= 3
+
+type Action =
+  | place(Who, Where)
+  | end(Who)
+  | bond(Who, Who)
+  | unbond(Who)
+  | resize(Where, Room)
+  | crash
+
+type Actions = List<Action> where it.size <= 20
+
+test "placements agree with a plain model" (actions: Actions) {
+  set_time_limit(120s)
+  with_rescue(root => {
+    fosterers = [sign_up("ann"), sign_up("bo")]
+    homes = fosterers.map(fosterer => save_home(fosterer, 2, `{}`))
+    ids = Who.all.map(who => add_animal(root, who.name, if who == :rex { chaser } else { cat }))
+    var room = [2, 2], partners = Map.of(Who.all, who => (who, Set.of([who])))
+    var placed = Map<Who, (Where, Text)>()
+    for action in actions {
+      match action {
+        :place(who, home) => {
+          (coming, there) =
+            (copy partners[who], Who.all.filter(each => placed.get(each)?.0 == home))
+          clash = coming.any(new => there.any(resident => (new == :rex) != (resident == :rex)))
+          fits = not placed.has(who) and not clash and coming.size + there.size <= room[Int(home)]
+          reply = place(root, ids[Int(who)], homes[Int(home)])
+          expect reply.status() == if fits { 201 } else { 409 }
+          if fits {
+            for new in coming { placed[new] = (home, reply.text_at("id")) }
+          }
+        }
+        :end(who) => if placed.get(who) is some((_, id)) {
+          expect root.delete("/placements/{id}").status() == 204
+          for partner in partners[who] { _ = placed.swap_remove(partner) }
+        }
+        :bond(a, b) => {
+          joined = partners[a].union(partners[b])
+          is_free = not placed.has(a) and not placed.has(b)
+          status = bond(root, joined.map(who => ids[Int(who)])).status()
+          expect status == if joined.size == 1 { 400 } else if is_free { 201 } else { 409 }
+          if status == 201 {
+            for who in joined { partners[who] = joined }
+          }
+        }
+        :unbond(who) => {
+          status = root.delete("/animals/{ids[Int(who)]}/bond").status()
+          expect status == if placed.has(who) { 409 } else { 204 }
+          if status == 204 {
+            for other in Who.all {
+              partners[other].retain(each => (each == who) == (other == who))
+            }
+          }
+        }
+        :resize(home, size) => {
+          status = fosterers[Int(home)].patch("/home", "\{\"capacity\":{size}}").status()
+          expect status == if placed.count((_, at) => at.0 == home) <= size { 200 } else { 409 }
+          if status == 200 { room[Int(home)] = size }
+        }
+        :crash => {
+          kill()
+          start([])
+        }
+      }
+
+      for who in Who.all {
+        expected = if placed.get(who) is some((home, _)) {
+          json.quote(homes[Int(home)])
+        } else {
+          "null"
+        }
+
+        expect root.get("/animals/{ids[Int(who)]}").json_at("home") == expected
+      }
+    }
   })
 }

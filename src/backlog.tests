@@ -1,0 +1,144 @@
+// Compares verdicts and questions with a model that knows nothing of "unknown". It tries every way
+// of filling in the missing answers, and judges each by ordinary logic.
+import sim
+import ./fields { Answers }
+import ./matching { Named, Verdict, Who }
+import ./requirements { Condition, FieldRef, Subject }
+
+// There are two yes-or-no fields, and each of these five answers both.
+type Someone = home | first | second | pet | foster
+type Letter = a | b
+
+data Check { subject: Subject, letter: Letter, wanted: Bool }
+type Checks = List<Check> where it.size <= 2
+data Rule { is_firm: Bool, is_shared: Bool, when: Checks, needs: Checks }
+type Rules = List<Rule> where it.size <= 3
+data World { rules: Rules, answers: [Bool?; 10], is_pair: Bool, has_pet: Bool, has_foster: Bool }
+
+fn slot(someone: Someone, letter: Letter) -> Int { Int(someone) * 2 + Int(letter) }
+
+fn Rule.subject_of(self, check: Check) -> Subject {
+  if check.subject == :housemate and not @is_shared { :animal } else { check.subject }
+}
+
+fn World.newcomers(self) -> List<Someone> {
+  if @is_pair { [:first, :second] } else { [:first] }
+}
+
+// ## The model
+// A filling has a bit for each slot.
+
+fn bit(filling: Int, at: Int) -> Bool { ((filling >> at) & 1) == 1 }
+
+fn Rule.holds(self, filling: Int, animal: Someone, housemate: Someone) -> Bool {
+  passing = (@when + @needs).map(check => {
+    someone = match @subject_of(check) {
+      :animal => animal
+      :home => :home
+      :housemate => housemate
+    }
+
+    bit(filling, slot(someone, check.letter)) == check.wanted
+  })
+
+  passing[..@when.size].has(false) or (@needs.size > 0 and not passing[@when.size..].has(false))
+}
+
+fn World.suits_everyone(self, filling: Int) -> Bool {
+  for rule in @rules.filter(rule => rule.is_firm) {
+    for newcomer in @newcomers() {
+      if not rule.is_shared and not rule.holds(filling, newcomer, newcomer) { return false }
+      for (resident, is_there) in [(Someone.pet, @has_pet), (Someone.foster, @has_foster)] {
+        if not (rule.is_shared and is_there) { continue }
+        if not rule.holds(filling, newcomer, resident) { return false }
+        if not rule.holds(filling, resident, newcomer) { return false }
+      }
+    }
+  }
+
+  true
+}
+
+// Whether each possible filling suits everyone.
+fn World.outcomes(self) -> Map<Int, Bool> {
+  var outcomes = Map<Int, Bool>()
+  for filling in 0..1024 {
+    var is_possible = true
+    for at, given in @answers {
+      if given == some(not bit(filling, at)) { is_possible = false }
+    }
+
+    if is_possible { outcomes[filling] = @suits_everyone(filling) }
+  }
+
+  outcomes
+}
+
+// ## The same world, for the real code
+
+fn who(someone: Someone) -> Who {
+  named = Named { id: someone.name, name: someone.name }
+  if someone == :home { :home(named) } else { :animal(named) }
+}
+
+fn World.party(self, someone: Someone) -> Party {
+  var answers = Answers()
+  for letter in Letter.all {
+    if @answers[slot(someone, letter)] is some(given) { answers[letter.name] = :yes_no(given) }
+  }
+
+  Party { who: who(someone), answers }
+}
+
+fn Rule.condition(self, check: Check) -> Condition {
+  field = FieldRef { subject: @subject_of(check), key: check.letter.name }
+  Condition { field, test: :equals, to: :value(:yes_no(check.wanted)) }
+}
+
+fn World.judge(self) -> (Verdict, Set<Question>) {
+  rules = @rules.map(rule => Requirement {
+    name: "R",
+    strength: if rule.is_firm { :firm } else { :preferred },
+    scope: if rule.is_shared { :housemate } else { :home },
+    when: rule.when.map(check => rule.condition(check)),
+    needs: rule.needs.map(check => rule.condition(check)),
+    rules_out: rule.needs.is_empty(),
+  })
+
+  household = Household {
+    home: @party(:home),
+    capacity: 3,
+    pets: if @has_pet { [@party(:pet)] } else { [] },
+    fosters: if @has_foster { [@party(:foster)] } else { [] },
+  }
+
+  newcomers = @newcomers().map(someone => @party(someone))
+  (household.verdict(rules, newcomers), holding_up(rules, household, newcomers))
+}
+
+test "verdicts and questions agree with every way of filling in the gaps" (world: World) {
+  ((verdict, questions), outcomes) = (world.judge(), world.outcomes())
+  if verdict != :unknown {
+    expect outcomes.all((_, suits) => suits == (verdict == :suitable))
+  }
+
+  expect questions.is_empty() == (verdict != :unknown)
+
+  var answered = copy world
+  for someone in Someone.all {
+    for letter in Letter.all {
+      at = slot(someone, letter)
+      matters =
+        outcomes.any((filling, suits) => outcomes.get(filling ^ (1 << at)) == some(not suits))
+      if questions.has(Question { about: who(someone), field: letter.name }) {
+        expect world.answers[at] is none
+        answered.answers[at] = Sim.below(2) == 1
+      } else {
+        expect not matters
+      }
+    }
+  }
+
+  // Answering just the questions that were named is enough.
+  expect answered.judge().0 != :unknown
+}
