@@ -1,7 +1,7 @@
 // Counts the placements that each unanswered question is holding up.
 import ./fields { Key, Side }
 import ./findings { Question }
-import ./matching { Household, Party }
+import ./matching { Household, Named, Party }
 import ./requirements { Requirement }
 
 // `alone` counts those that are waiting for nothing else, so this one answer would settle them.
@@ -13,31 +13,41 @@ pub data Backlog {
   fields: Map<(Side, Key), Int> = Map(),  // A pairing counts once, however many were asked.
 }
 
-// No answer can save a pairing that's already unsuitable, and a preference never holds one up.
-fn holding_up(
-  requirements: [Requirement],
-  household: Household,
-  newcomers: [Party],
-) -> Set<Question> {
-  var questions = Set<Question>()
-  if household.verdict(requirements, newcomers) != :unknown { return questions }
+// Returns the firm requirements that could stand in these animals' way. The rest are met in a home
+// about which nothing is known, with a housemate about whom nothing is known, and so in every home.
+// That's most of them, and leaving them out is what makes it quick to try every pairing.
+fn obstacles(requirements: [Requirement], newcomers: [Party]) -> List<Requirement> {
+  blank = Party { who: :home(Named { id: "", name: "" }), answers: Map() }
+  anywhere = Household { home: blank, capacity: 0, pets: [blank], fosters: [] }
+  requirements.filter(requirement => {
+    requirement.strength == :firm and anywhere.truth(requirement, newcomers) != :yes
+  })
+}
 
-  for requirement in requirements {
-    if requirement.strength == :firm {
-      findings.add_missing(edit questions, household, requirement, newcomers)
-    }
+// No answer can save a pairing that's already unsuitable.
+fn holding_up(firm: [Requirement], household: Household, newcomers: [Party]) -> Set<Question> {
+  var questions = Set<Question>()
+  if household.verdict(firm, newcomers) != :unknown { return questions }
+
+  for requirement in firm {
+    findings.add_missing(edit questions, household, requirement, newcomers)
   }
 
   questions
 }
 
-pub fn Backlog.add_pairing(
+// Counts the pairings of these newcomers with each of the households.
+pub fn Backlog.add(
   edit self,
   requirements: [Requirement],
-  household: Household,
+  households: [Household],
   newcomers: [Party],
 ) {
-  questions = holding_up(requirements, household, newcomers)
+  firm = obstacles(requirements, newcomers)
+  for household in households { @add_pairing(holding_up(firm, household, newcomers)) }
+}
+
+fn Backlog.add_pairing(edit self, questions: Set<Question>) {
   if questions.is_empty() { return }
 
   @unknown += 1

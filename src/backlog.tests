@@ -2,7 +2,7 @@
 // of filling in the missing answers, and judges each by ordinary logic.
 import sim
 import ./fields { Answers }
-import ./matching { Named, Verdict, Who }
+import ./matching { Verdict, Who }
 import ./requirements { Condition, FieldRef, Subject }
 
 // There are two yes-or-no fields, and each of these five answers both.
@@ -113,7 +113,9 @@ fn World.judge(self) -> (Verdict, Set<Question>) {
   }
 
   newcomers = @newcomers().map(someone => @party(someone))
-  (household.verdict(rules, newcomers), holding_up(rules, household, newcomers))
+  var found = Backlog {}
+  found.add(rules, [household], newcomers)
+  (household.verdict(rules, newcomers), Set.of(found.questions.keys()))
 }
 
 test "verdicts and questions agree with every way of filling in the gaps" (world: World) {

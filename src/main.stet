@@ -47,6 +47,7 @@ pub fn main() {
   port = settings.port("PORT") else 8080
   http_config = http.Config {
     max_body: 65_536,
+    time_limit: 2m,  // for GET /questions, in a large rescue on a slow machine
     staff_role: Role.coordinator.rank,
     logged_params: ["id"],
   }

@@ -13,17 +13,17 @@ import ./rescue
 import ./state { database, State }
 
 pub fn add_routes(edit router: http.Router<Text>) {
-  router.read("GET /questions", for_rescue)
-  router.read("GET /home/questions", for_own_home)
+  // These try every pairing, which takes seconds in a large rescue, so they give way to other work.
+  router.with(http.Options { slow: :cut }, group => {
+    group.read("GET /questions", for_rescue)
+    group.read("GET /home/questions", for_own_home)
+  })
 }
 
 fn backlog_for(state: State, households: [Household]) -> Backlog {
   (requirements, groups) = (state.requirements.all().values(), rescue.waiting_groups(state))
   var found = Backlog {}
-  for household in households {
-    for group in groups { found.add_pairing(requirements, household, group.animals) }
-  }
-
+  for group in groups { found.add(requirements, households, group.animals) }
   found
 }
 

@@ -1,0 +1,106 @@
+#!/usr/bin/env python3
+"""Fills the built server to its quota of animals and homes, and times each route that matches."""
+import http.client
+import json
+import os
+import random
+import subprocess
+import sys
+import time
+from concurrent.futures import ThreadPoolExecutor
+
+ANIMALS = 2000
+HOMES = 2000
+TRAITS = 20  # Each has a field on both sides, a home requirement and a housemate requirement.
+PASSWORD = "a long password"
+
+
+def call(method, path, body=None, token=None, expect=(200, 201), source=1):
+    # Sign-ups are limited for each address, so they come from several.
+    connection = http.client.HTTPConnection(
+        "127.0.0.1", int(os.environ["PORT"]), source_address=(f"127.0.0.{source}", 0))
+    headers = {"content-type": "application/json"}
+    if token:
+        headers["authorization"] = f"Bearer {token}"
+    connection.request(method, path, None if body is None else json.dumps(body), headers)
+    response = connection.getresponse()
+    text = response.read()
+    connection.close()
+    assert response.status in expect, (method, path, response.status, text[:300])
+    return json.loads(text)
+
+
+def timed(label, path, token):
+    start = time.monotonic()
+    reply = call("GET", path, token=token)
+    print(f"{label}: {time.monotonic() - start:.2f} s", flush=True)
+    return reply
+
+
+def condition(field, value):
+    return {"field": field, "test": "equals", "to": {"value": value}}
+
+
+def answers(rng, share_true):
+    """About one answer in ten is missing."""
+    return {f"trait_{i}": rng.random() < share_true for i in range(TRAITS) if rng.random() < 0.9}
+
+
+def define(admin):
+    for i in range(TRAITS):
+        for side in ["animal", "home"]:
+            call("PUT", f"/fields/{side}/trait_{i}", {"question": "Well?", "kind": "yes_no"}, admin)
+    for i in range(TRAITS):
+        for scope, wanted in [("home", True), ("housemate", False)]:
+            call("PUT", f"/requirements/{scope}_{i}", {
+                "name": f"{scope} {i}", "strength": "firm", "scope": scope,
+                "when": [condition(f"animal.trait_{i}", True)],
+                "needs": [condition(f"{scope}.trait_{i}", wanted)]}, admin)
+
+
+def add_home(number):
+    rng = random.Random(number)
+    login = {"name": f"fosterer{number}", "password": PASSWORD}
+    token = call("POST", "/join", login, source=2 + number % 8)["token"]
+    pets = {f"Pet {i}": answers(rng, 0.05) for i in range(number % 3)}
+    home = {"name": f"Home {number}", "capacity": 2, "answers": answers(rng, 0.8), "pets": pets}
+    return token, call("PUT", "/home", home, token)["id"]
+
+
+def main():
+    admin = call("POST", "/login", {"name": "root", "password": PASSWORD})["token"]
+    define(admin)
+
+    def add_animal(number, expect=(201,)):
+        animal = {"name": f"Animal {number}", "answers": answers(random.Random(-number - 1), 0.05)}
+        return call("POST", "/animals", animal, admin, expect)
+
+    with ThreadPoolExecutor(4) as pool:
+        homes = list(pool.map(add_home, range(HOMES)))
+        animals = [animal["id"] for animal in pool.map(add_animal, range(ANIMALS))]
+    add_animal(ANIMALS, expect=(409,))
+    call("PUT", "/home", {"name": "One too many", "capacity": 1, "pets": {}}, admin, expect=(409,))
+
+    fosterer, home = homes[2]
+    matches = timed("an animal's matches", f"/animals/{animals[0]}/matches?limit=200", admin)
+    assert matches["suitable"] + matches["unknown"] + matches["unsuitable"] == HOMES
+    matches = timed("a home's matches", f"/homes/{home}/matches?limit=200", admin)
+    assert matches["suitable"] + matches["unknown"] + matches["unsuitable"] == ANIMALS
+    timed("a home's questions", "/home/questions", fosterer)
+    best = matches["items"][0]["animals"][0]["id"]
+    call("POST", "/placements", {"animal": best, "home": home}, admin)
+    backlog = timed("the rescue's questions", "/questions?limit=200", admin)
+    counts = [question["holds_up"] for question in backlog["questions"]]
+    assert counts == sorted(counts, reverse=True) and 0 < counts[0] <= backlog["unknown"]
+
+
+server = subprocess.Popen(
+    [os.environ["PROGRAM"]], stdout=subprocess.PIPE,
+    env={**os.environ, "ADMIN_NAME": "root", "ADMIN_PASSWORD": PASSWORD})
+try:
+    if not server.stdout.readline():
+        sys.exit("the server didn't start")
+    main()
+finally:
+    server.terminate()
+    server.wait()
