@@ -41,7 +41,7 @@ fn leave(caller: SignedIn<Text>, request: Request) -> Response {
   password = account.password_if_sent(request)
   members.confirm_caller(request, caller, password, database, grace: 600s)
   database.write(request, caller, (state, tx) => {
-    remove_member(edit state, edit tx, caller.id, members.as_self())
+    remove_member(edit state, edit tx, tx.user_id, members.as_self())
   })
 }
 

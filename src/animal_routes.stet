@@ -51,7 +51,12 @@ fn checked_answers(state: State, sent: SentAnimal) -> Answers {
 fn add(caller: Staff<Text>, request: Request, sent: SentAnimal) -> Response {
   database.write(request, caller, (state, tx) => {
     id = tx.new_id()
-    animal = Animal { name: sent.name, answers: checked_answers(state, sent), group: tx.new_id() }
+    animal = Animal {
+      name: sent.name,
+      answers: checked_answers(state, sent),
+      group: state.new_group(edit tx),
+    }
+
     state.animals.insert(id, animal)
     Created(AnimalReply(state, id, animal)).respond()
   })
@@ -105,7 +110,7 @@ fn bond(caller: Staff<Text>, request: Request, new: Bond) -> Response {
       }
     }
 
-    group = tx.new_id()
+    group = state.new_group(edit tx)
     for id in new.animals {
       state.animals.put(id, Animal { ..waiting_animal(state, id), group })
     }
@@ -117,7 +122,7 @@ fn bond(caller: Staff<Text>, request: Request, new: Bond) -> Response {
 // The rest of its group stay bonded to each other.
 fn unbond(caller: Staff<Text>, request: Request, id: Str) -> Response {
   database.write(request, caller, (state, tx) => {
-    state.animals.put(id, Animal { ..waiting_animal(state, id), group: tx.new_id() })
+    state.animals.put(id, Animal { ..waiting_animal(state, id), group: state.new_group(edit tx) })
     http.empty(204)
   })
 }

@@ -18,9 +18,9 @@ fn set_up_customer(name: Str) -> Customer {
   rex = add_animal(root, "Rex", `{"species":"dog","jumper":true}`)
   _ = bond(root, [rex, add_animal(root, "Max", `{}`)])
   kit = add_animal(root, "Kit", `{"species":"cat"}`)
-  home = save_home(fosterer, 2, `{"fence_cm":180}`, `{"Tom":{"species":"cat"}}`)
+  home = save_home(fosterer, 3, `{"fence_cm":180}`, `{"Tom":{"species":"cat"}}`)
   _ = place(root, kit, home)
-  _ = fosterer.patch("/home", `{"answers":{"max_kg":30}}`)
+  _ = fosterer.patch("/home", `{"answers":{"max_kg":30},"pets":{"` + name + `":{}}}`)
   _ = root.put("/members/{member_id(name)}/role", `{"role":"fosterer"}`)
   _ = sign_up("{name}-gone").delete("/me")
   Customer {

@@ -60,18 +60,20 @@ fn for_rescue(caller: Staff<Text>, request: Request, wanted: Wanted) -> RescueRe
   })
 }
 
-data HomeReply is Json { questions: List<QuestionReply> }
+// Anyone can join, so there are no counts here, which would tell them about the rescue's animals.
+data OwnQuestion { about: Who, field: Text, question: Text }
+data HomeReply is Json { questions: List<OwnQuestion> }
 
 // Questions about the rescue's animals are for coordinators to answer, so those are left out.
 fn for_own_home(caller: SignedIn<Text>, request: Request, wanted: Wanted) -> HomeReply {
   database.read(request, state => {
     household = error.found(rescue.household(state, access.as_member(caller), caller.id))
-    own = backlog_for(state, [household])
-      .ranked_questions()
-      .filter(((question, _)) => question.about is :home(_) | :pet(_))
-    HomeReply {
-      questions: own.first_items(wanted.limit)
-        .map(((question, tally)) => QuestionReply(state, question, tally)),
-    }
+    own = backlog_for(state, [household]).ranked_questions().filter_map(((asked, _)) => {
+      if asked.about is :animal(_) { return none }
+      question = wording(state, asked.side(), asked.field)
+      OwnQuestion { about: asked.about, field: asked.field, question }
+    })
+
+    HomeReply { questions: own.first_items(wanted.limit) }
   })
 }

@@ -56,7 +56,9 @@ test "residents are asked about too, and a fosterer sees only what's theirs to a
     _ = add_animal(root, "Kit", `{"species":"cat"}`)
 
     expect listed(root.get("/questions")) == ["Bob cat_safe 1 0", "Rex cat_safe 1 0"]
-    expect listed(ann.get("/home/questions")) == ["Bob cat_safe 1 0"]
+    bob = json.object().put("kind", "pet").put("home", home).put("name", "Bob").finish()
+    expect ann.get("/home/questions").json_at("questions")
+      == `[{"about":` + bob + `,"field":"cat_safe","question":"Well?"}]`
     expect ann.get("/questions").status() == 403 and bo.get("/home/questions").status() == 404
   })
 }

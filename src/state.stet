@@ -69,6 +69,12 @@ pub fn State.bad_condition(self, requirement: Requirement) -> BadCondition? {
   requirement.bad_condition((side, key) => @field(side, key))
 }
 
+pub fn State.new_group(self, edit tx: Tx) -> Text {
+  group = tx.new_id()
+  if @placements.has(group) { panic("a new id has never been used") }
+  group
+}
+
 pub fn State.groups_in(self, home_id: Str) -> List<Text> {
   @placements.all_with_key(it => it.home, home_id).keys()
 }
@@ -85,80 +91,79 @@ pub fn State.fosters_in(self, home_id: Str) -> List<Text> {
 pub State is saved_state.Stored {
   keeps_members = true
 
+  // Every rule is checked on every change. Those with a `proved require` are proved as well.
   fn rules(before: State, after: State, edit tx: Tx) {
     // A new table won't compile until it's listed here.
     State { fields: _, requirements: _, animals: _, homes: _, placements: _ } = after
 
-    field_rules(before, after, edit tx)
-    requirement_rules(before, after, edit tx)
-    animal_rules(before, after, edit tx)
-    home_rules(before, after, edit tx)
-    placement_rules(before, after, edit tx)
+    kept_roles = tx.keeps_rule(
+      "only a coordinator changes fields, requirements, animals and placements",
+      is_coordinator(tx) or only_homes_change(before, after),
+    )
+    proved require kept_roles
+
+    kept_homes = tx.keeps_rule(
+      "only its fosterer changes a home, though a coordinator may remove it",
+      homes_change_by_owner(before, after, tx),
+    )
+    proved require kept_homes
+
+    kept_fields =
+      tx.keeps_rule("a field keeps its kind and its options", fields_only_grow(before, after))
+    proved require kept_fields
+
+    kept_groups = tx.keeps_rule(
+      "no animal joins or leaves a group that's placed",
+      placed_groups_stay(before, after),
+    )
+    proved require kept_groups
+
+    tx.guard_rule("a requirement fits the fields that it reads", requirements_fit(before, after))
+    tx.guard_rule(
+      "a home never has more fosters than its capacity",
+      homes_have_room(before, after, tx),
+    )
+    tx.guard_rule("a placement is suitable when it's made", new_placements_suit(before, after, tx))
+    guard_quotas(after, edit tx)
   }
 }
 
 fn is_coordinator(tx: Tx) -> Bool { tx.role >= Role.coordinator.rank }
 
-fn field_rules(before: State, after: State, edit tx: Tx) {
-  by_coordinator = after.fields.all_changes(before.fields, (_, _, _) => is_coordinator(tx))
-  tx.guard_rule("only a coordinator changes a field", by_coordinator)
-
-  still_fits = after.fields.all_changes(before.fields, (_, old_field, new_field) => {
-    was = old_field else return true
-    new_field is some(field) and was.can_become(field)
-  })
-
-  tx.guard_rule("a field keeps its kind and its options", still_fits)
-
-  tx.guard_rule(
-    "there are at most 500 fields",
-    after.fields.size() <= max_fields,
-    message: "The rescue has too many fields.",
-  )
+fn only_homes_change(before: State, after: State) -> Bool {
+  after.fields.all_changes(before.fields, (_, _, _) => false)
+    and after.requirements.all_changes(before.requirements, (_, _, _) => false)
+    and after.animals.all_changes(before.animals, (_, _, _) => false)
+    and after.placements.all_changes(before.placements, (_, _, _) => false)
 }
 
-fn requirement_rules(before: State, after: State, edit tx: Tx) {
-  State { requirements, .. } = after
-  by_coordinator = requirements.all_changes(before.requirements, (_, _, _) => is_coordinator(tx))
-  tx.guard_rule("only a coordinator changes a requirement", by_coordinator)
-
-  fits_fields = requirements.all_changes(before.requirements, (_, _, saved) => {
-    after.bad_condition(saved else return true) is none
-  })
-
-  tx.guard_rule("a requirement fits the fields that it reads", fits_fields)
-
-  tx.guard_rule(
-    "there are at most 200 requirements",
-    requirements.size() <= max_requirements,
-    message: "The rescue has too many requirements.",
-  )
-}
-
-fn animal_rules(before: State, after: State, edit tx: Tx) {
-  by_coordinator = after.animals.all_changes(before.animals, (_, _, _) => is_coordinator(tx))
-  tx.guard_rule("only a coordinator changes an animal", by_coordinator)
-
-  tx.guard_rule(
-    "there are at most 2,000 animals",
-    after.animals.size() <= max_animals,
-    message: "The rescue has too many animals.",
-  )
-}
-
-fn home_rules(before: State, after: State, edit tx: Tx) {
-  by_fosterer = after.homes.all_changes(before.homes, (id, _, new_home) => match new_home {
+fn homes_change_by_owner(before: State, after: State, tx: Tx) -> Bool {
+  after.homes.all_changes(before.homes, (id, _, new_home) => match new_home {
     some(home) => id == tx.user_id and home.owner == id
     none => id == tx.user_id or is_coordinator(tx)
   })
+}
 
-  tx.guard_rule("only its fosterer changes a home, though a coordinator may remove it", by_fosterer)
+fn fields_only_grow(before: State, after: State) -> Bool {
+  after.fields.all_changes(before.fields, (_, old_field, new_field) => {
+    was = old_field else return true
+    new_field is some(field) and was.can_become(field)
+  })
+}
 
-  tx.guard_rule(
-    "there are at most 2,000 homes",
-    after.homes.size() <= max_homes,
-    message: "The rescue has too many homes.",
-  )
+// Otherwise an animal could enter a home unchecked, or leave without those that it's bonded to.
+fn placed_groups_stay(before: State, after: State) -> Bool {
+  after.animals.all_changes(before.animals, (_, old_animal, new_animal) => {
+    was_placed = old_animal is some(was) and after.placements.has(was.group)
+    is_placed = new_animal is some(now) and after.placements.has(now.group)
+    old_animal?.group == new_animal?.group or not (was_placed or is_placed)
+  })
+}
+
+fn requirements_fit(before: State, after: State) -> Bool {
+  after.requirements.all_changes(before.requirements, (_, _, saved) => {
+    after.bad_condition(saved else return true) is none
+  })
 }
 
 // A home that doesn't exist has no capacity.
@@ -167,32 +172,42 @@ fn is_within_capacity(state: State, tx: Tx, home_id: Str) -> Bool {
   state.fosters_in(home_id).size <= capacity
 }
 
-fn placement_rules(before: State, after: State, edit tx: Tx) {
-  State { animals, homes, placements, .. } = after
-  by_coordinator = placements.all_changes(before.placements, (_, _, _) => is_coordinator(tx))
-  tx.guard_rule("only a coordinator changes a placement", by_coordinator)
-
-  has_room = homes.all_changes(before.homes, (id, _, _) => is_within_capacity(after, tx, id))
-    and placements.all_new_values(
+fn homes_have_room(before: State, after: State, tx: Tx) -> Bool {
+  after.homes.all_changes(before.homes, (id, _, _) => is_within_capacity(after, tx, id))
+    and after.placements.all_new_values(
       before.placements,
       placement => placement.home,
       id => is_within_capacity(after, tx, id),
     )
-  tx.guard_rule("a home never has more fosters than its capacity", has_room)
+}
 
-  is_suitable = placements.all_changes(before.placements, (group, _, saved) => {
+fn new_placements_suit(before: State, after: State, tx: Tx) -> Bool {
+  after.placements.all_changes(before.placements, (group, _, saved) => {
     placement = saved else return true
     rescue.verdict(after, access.as_writer(tx), group, placement.home) == :suitable
   })
+}
 
-  tx.guard_rule("a placement is suitable when it's made", is_suitable)
-
-  // Otherwise an animal could enter a home unchecked, or leave without those it's bonded to.
-  groups_stay = animals.all_changes(before.animals, (_, old_animal, new_animal) => {
-    old_animal?.group == new_animal?.group
-      or not ((old_animal is some(was) and placements.has(was.group))
-        or (new_animal is some(now) and placements.has(now.group)))
-  })
-
-  tx.guard_rule("no animal joins or leaves a group that's placed", groups_stay)
+// A request can run into these, so each has a message for its 409.
+fn guard_quotas(state: State, edit tx: Tx) {
+  tx.guard_rule(
+    "there are at most 500 fields",
+    state.fields.size() <= max_fields,
+    message: "The rescue has too many fields.",
+  )
+  tx.guard_rule(
+    "there are at most 200 requirements",
+    state.requirements.size() <= max_requirements,
+    message: "The rescue has too many requirements.",
+  )
+  tx.guard_rule(
+    "there are at most 2,000 animals",
+    state.animals.size() <= max_animals,
+    message: "The rescue has too many animals.",
+  )
+  tx.guard_rule(
+    "there are at most 2,000 homes",
+    state.homes.size() <= max_homes,
+    message: "The rescue has too many homes.",
+  )
 }

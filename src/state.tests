@@ -1,6 +1,7 @@
 // These tests break each rule in `State.rules` on purpose. The routes never do, so nothing else
 // would notice if a rule were weakened or removed.
 
+const coordinators_only = "only a coordinator changes fields, requirements, animals and placements"
 const fence = Field { question: "How tall is the fence?", kind: :number }
 
 const rex = Animal { name: "Rex", answers: Map(), group: "rex" }
@@ -13,13 +14,13 @@ fn home_of(owner: Str, capacity: Capacity = 2) -> Private<Home> {
   Private(owner, Home { name: "Home", capacity, answers: Map(), pets: Map() })
 }
 
-// Ann has room for two. Kit is with her, and Rex is waiting.
+// Ann has room for two. Kit is with her, and Rex and Pip are waiting.
 fn sample_state() -> State {
   var state = State {}
   state.fields.put(("home", "fence_cm"), fence)
   state.homes.put("ann", home_of("ann"))
   state.animals.put("rex", rex)
-  state.animals.put("kit", Animal { ..rex, group: "kit" })
+  for name in ["kit", "pip"] { state.animals.put(name, Animal { ..rex, group: name }) }
   state.placements.put("kit", placement_in("ann", "first"))
   state
 }
@@ -38,8 +39,7 @@ fn by_ann(make_edit: fn(edit State)) -> Text { refusal("ann", :fosterer, make_ed
 
 test "only a coordinator changes a field" {
   expect by_coordinator(state => state.fields.put(("home", "wall_cm"), fence)) == ""
-  expect by_ann(state => state.fields.put(("home", "wall_cm"), fence))
-    == "only a coordinator changes a field"
+  expect by_ann(state => state.fields.put(("home", "wall_cm"), fence)) == coordinators_only
 }
 
 test "a field keeps its kind and its options" {
@@ -60,7 +60,7 @@ test "there are at most 500 fields" {
 
 test "only a coordinator changes an animal" {
   expect by_coordinator(state => state.animals.put("max", rex)) == ""
-  expect by_ann(state => state.animals.put("max", rex)) == "only a coordinator changes an animal"
+  expect by_ann(state => state.animals.put("max", rex)) == coordinators_only
 }
 
 fn fill_animals(edit state: State, total: Int) {
@@ -97,15 +97,14 @@ fn needing(key: Str) -> Requirement {
 
 test "only a coordinator changes a requirement, and it has to fit the fields" {
   expect by_coordinator(state => state.requirements.put("r", needing("fence_cm"))) == ""
-  expect by_ann(state => state.requirements.put("r", needing("fence_cm")))
-    == "only a coordinator changes a requirement"
+  expect by_ann(state => state.requirements.put("r", needing("fence_cm"))) == coordinators_only
   expect by_coordinator(state => state.requirements.put("r", needing("wall_cm")))
     == "a requirement fits the fields that it reads"
 }
 
 test "only a coordinator changes a placement" {
   expect by_coordinator(state => state.placements.put("rex", placement_in("ann"))) == ""
-  expect by_ann(state => state.placements.remove("kit")) == "only a coordinator changes a placement"
+  expect by_ann(state => state.placements.remove("kit")) == coordinators_only
 }
 
 test "a home never has more fosters than its capacity" {
@@ -115,7 +114,7 @@ test "a home never has more fosters than its capacity" {
   expect by_ann(state => state.homes.remove("ann")) == rule
   expect by_coordinator(state => state.placements.put("rex", placement_in("nowhere"))) == rule
   expect by_coordinator(state => {
-    state.animals.put("max", rex)
+    state.placements.put("pip", placement_in("ann", "another"))
     state.placements.put("rex", placement_in("ann"))
   }) == rule
 }

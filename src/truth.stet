@@ -69,9 +69,14 @@ pub spec fn is_broken(requirement: Requirement, scene: Scene) -> Bool {
       or any condition in requirement.needs { is_known(condition, scene, false) })
 }
 
+spec fn is_answered(condition: Condition, scene: Scene) -> Bool {
+  scene.answer(condition.field) is not none and scene.operand(condition) is not none
+}
+
 fn Scene.condition_truth(self, condition: Condition) -> Truth {
   claim (result == :yes) == is_known(condition, self, true)
   claim (result == :no) == is_known(condition, self, false)
+  claim (result == :unknown) == not is_answered(condition, self)
 
   left = @answer(condition.field) else return :unknown
   right = @operand(condition) else return :unknown
@@ -83,6 +88,9 @@ fn Scene.condition_truth(self, condition: Condition) -> Truth {
 fn Scene.truth_of_all(self, conditions: [Condition]) -> Truth {
   claim (result == :yes) == every condition in conditions { is_known(condition, self, true) }
   claim (result == :no) == any condition in conditions { is_known(condition, self, false) }
+  claim if result != :no {
+    (result == :yes) == every condition in conditions { is_answered(condition, self) }
+  }
 
   var truth = Truth.yes
   for condition in conditions {
@@ -134,21 +142,18 @@ pub fn Scene.missing(self, requirement: Requirement) -> List<FieldRef> {
   claim every field in result { @answer(field) is none }
   claim result.is_empty() == (is_met(requirement, self) or is_broken(requirement, self))
 
-  if @truth(requirement) != :unknown { return [] }
+  if @truth_of_all(requirement.when) == :no { return [] }
 
-  in_when = @unanswered(requirement.when)
-  if @truth_of_needs(requirement) == :no {
-    in_when
-  } else {
-    in_when + @unanswered(requirement.needs)
+  match @truth_of_needs(requirement) {
+    :yes => []
+    :no => @unanswered(requirement.when)
+    :unknown => @unanswered(requirement.when) + @unanswered(requirement.needs)
   }
 }
 
 fn Scene.unanswered(self, conditions: [Condition]) -> List<FieldRef> {
   claim every field in result { @answer(field) is none }
-  claim result.is_empty() == every condition in conditions {
-    @answer(condition.field) is not none and @operand(condition) is not none
-  }
+  claim result.is_empty() == every condition in conditions { is_answered(condition, self) }
 
   var fields = List<FieldRef>()
   for condition in conditions {
