@@ -23,3 +23,22 @@
 7. A question is only said to hold up placements that are really waiting for it.
 
 ## Other rules
+- A question holds up a pairing if that's unknown, and an undecided firm requirement is waiting for
+  the answer. Only animals that aren't placed count, and a bonded group counts once for each home.
+- Matches with the same verdict are ranked by fewest broken preferences, and then by fewest unknown.
+- What a resident needs of its own home isn't held against a newcomer, unless the requirement's
+  scope is `housemate`.
+- A home's profile has to list its pets, even if there are none. Pets' names have to differ.
+- While a home has fosters, its capacity can't go below their number, and its account can't be
+  removed. Otherwise a home is deleted with its account.
+- A placed animal can't be deleted, bonded or unbonded. To move it, end its placement first. A
+  placement that has ended isn't kept.
+- A new bond has to name every animal of any bond that it takes in.
+- A field is never deleted, and keeps its kind and options. It can be retired if no requirement
+  reads it. It's then still listed, as `retired`, and can still be answered.
+- Fosterers see the ids and names of the animals placed with them, and their own questions in order.
+  They don't see requirements, matches, counts of pairings or the rescue's animals' answers.
+- Staff can only change or remove a member of a lower role, and give a role up to their own.
+- A rescue has at most 500 fields, 200 requirements, 2,000 animals and 2,000 homes. A field has at
+  most 100 options, and `when` and `needs` 10 conditions each. Capacity, pets and a bond each go up
+  to 30. A profile is at most 64 KiB, a text 2,000 characters, and a number a billion either way.

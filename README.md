@@ -1,3 +1,128 @@
 # Two-Sided Foster Profiles
 
-An HTTP service that matches a rescue's animals with foster homes. SPEC.md describes it.
+An HTTP service that matches a rescue's animals with foster homes. Coordinators define the
+questions and the requirements that link them, and fosterers answer for their own homes and pets.
+Each pairing is **suitable**, **unsuitable** or **unknown**, and the service names the unanswered
+questions that hold up the most placements.
+
+## Running it
+
+    stet build
+    ADMIN_NAME=root ADMIN_PASSWORD='a long password' tmp/main
+
+It listens on `HOST` and `PORT` (127.0.0.1:8080), and keeps its data in the folder `DATA` (data/).
+The admin is created once, and is a coordinator who can also dismiss other coordinators.
+
+This session, in another shell, places a dog that jumps:
+
+```sh
+api() { curl -s -X "$2" "127.0.0.1:8080$3" -H "Authorization: Bearer $1" ${4:+--json} ${4:+"$4"}; echo; }
+get() { python3 -c "import json, sys; print(json.load(sys.stdin)['$1'])"; }
+root=$(curl -s 127.0.0.1:8080/login --json '{"name": "root", "password": "a long password"}' | get token)
+ann=$(curl -s 127.0.0.1:8080/join --json '{"name": "ann", "password": "another password"}' | get token)
+
+api $root PUT /fields/animal/jumper '{"question": "Does it jump fences?", "kind": "yes_no"}'
+api $root PUT /fields/home/fence_cm '{"question": "How tall is your fence?", "kind": "number"}'
+api $root PUT /requirements/fence '{
+  "name": "A jumper needs a tall fence", "strength": "firm", "scope": "home",
+  "when":  [{"field": "animal.jumper", "test": "equals", "to": {"value": true}}],
+  "needs": [{"field": "home.fence_cm", "test": "at_least", "to": {"value": 180}}]}'
+
+rex=$(api $root POST /animals '{"name": "Rex", "answers": {"jumper": true}}' | get id)
+home=$(api $ann PUT /home '{"name": "Ann", "capacity": 1, "pets": {}}' | get id)
+
+api $root GET /animals/$rex/matches    # unknown
+api $root GET /questions               # Ann's fence_cm holds up one placement
+api $ann PATCH /home '{"answers": {"fence_cm": 200}}'
+api $root POST /placements '{"animal": "'$rex'", "home": "'$home'"}'
+```
+
+## Routes
+
+| For anyone, or any member | |
+|-|-|
+| `POST /join`, `POST /login` | `{name, password}` gives a bearer `token`. A new member is a fosterer |
+| `POST /logout`, `DELETE /me` | Leaving needs `{password}`, unless the login was in the last ten minutes |
+| `GET /fields` | The questions, by side and key |
+| `GET`, `PUT`, `PATCH /home` | Their own home: `{name, capacity, answers, pets}`. `pets` has each pet's answers to the animal fields, by its name |
+| `GET /home/questions` | What they could answer about their home and pets, most useful first |
+
+| For coordinators | |
+|-|-|
+| `PUT /fields/:side/:key` | `{question, kind, options, retired}`. The side is `animal` or `home` |
+| `GET /requirements`, `PUT`, `DELETE /requirements/:key` | See below |
+| `GET`, `POST /animals`; `GET`, `PATCH`, `DELETE /animals/:id` | `{name, answers}` |
+| `POST /bonds`, `DELETE /animals/:id/bond` | `{animals: [ids]}` bonds them, and the other takes one out of its bond |
+| `GET /homes`, `GET /homes/:id` | A home's id is its fosterer's |
+| `GET /animals/:id/matches`, `GET /homes/:id/matches` | The count of each verdict, and the pairings, best first. Takes `verdict`, `offset` and `limit` |
+| `GET /animals/:id/matches/:home` | One pairing, with whom each unmet requirement `concerns`, and what's `missing` |
+| `GET /questions` | The top `limit` questions, and the top fields. `holds_up` counts unknown pairings, and `alone` those that wait for nothing else |
+| `POST /placements` | `{animal, home}` places it with any that it's bonded to, or gets 409 and the reasons |
+| `GET /placements`, `DELETE /placements/:id` | Each has its verdict as it is now, so `?verdict=unsuitable` finds trouble |
+| `GET /members`, `PUT /members/:id/role`, `DELETE /members/:id` | `{role}` is `fosterer`, `coordinator` or `admin` |
+
+A PATCH changes only what it names, and a null takes back an answer or removes a pet. Lists of
+animals, homes, placements and members take `limit`, and `from`, which is the last page's `next`.
+An error is `{error, message}`, with a `field` if one is at fault. A write can be retried safely
+under an `idempotency-key` header.
+
+## Fields and requirements
+
+| Kind | Its answer | Its tests |
+|-|-|-|
+| `yes_no` | `true` or `false` | `equals`, `not_equals` |
+| `number` | A number, with up to two decimal places | Those, and `at_least`, `at_most`, `more_than`, `less_than` |
+| `choice` | One of its `options` | `equals`, `not_equals`, `any_of`, `none_of`, `all_of` |
+| `choices` | A list of its `options`, where `[]` means none of them | `any_of`, `none_of`, `all_of` |
+| `text` | Free text, for people to read | |
+
+A requirement says that if all of `when` hold, then all of `needs` must. With `"rules_out": true` in
+place of `needs`, they must not all hold. It's `firm`, or else `preferred`, which only ranks matches.
+A condition reads a field of the `animal`, the `home` or a `housemate`, and compares it `to` a
+`value` or to another `field`. `all_of` holds if its field has every option that's in `to`.
+
+With the scope `home`, a requirement is checked for each newcomer. It can be the animal's need, as
+above, or the household's:
+
+```json
+{"name": "No bigger than they can handle", "strength": "firm", "scope": "home",
+ "needs": [{"field": "animal.weight_kg", "test": "at_most", "to": {"field": "home.max_kg"}}]}
+```
+
+With the scope `housemate`, it's checked between each newcomer and each pet or foster who is already
+there, both ways round. So this keeps a chaser from a cat's home, and a cat from a chaser's:
+
+```json
+{"name": "No chasers with a cat", "strength": "firm", "scope": "housemate",
+ "when": [{"field": "housemate.species", "test": "equals", "to": {"value": "cat"}},
+          {"field": "animal.chases_cats", "test": "equals", "to": {"value": true}}],
+ "rules_out": true}
+```
+
+## What's checked
+
+**Proved**
+- A pairing is suitable exactly when there's room, and the answers that were given meet every firm
+  requirement for each newcomer, and both ways with each pet and foster. It's unsuitable exactly when
+  there's no room or they break one. Comparing two answers, and gathering the profiles from the
+  store, are only tested.
+- However missing answers are filled in, a suitable pairing stays suitable, and an unsuitable one
+  stays unsuitable.
+- An undecided requirement always names a field to ask about, and only unanswered ones. Whom to ask,
+  and the counting and ranking, are only tested.
+- No route adds an animal to a placed group or takes one out. A group has at most one placement,
+  so bonded animals are placed together or not at all.
+- Only coordinators change fields, requirements, animals and placements. Only its fosterer edits a
+  home, and a stored home is only opened for them or a coordinator. This trusts sign-in, and which
+  replies show what was opened is only tested.
+- A field never goes away, changes its kind or loses an option.
+
+**Checked on every change, before it's saved**
+- A new placement is suitable, no home is over its capacity, and a requirement fits its fields.
+
+**Tested**
+- Verdicts and questions, against a model that tries every way of filling the gaps, and placements
+  and bonds against a plain model. Also races, crashes, failing disks, and each route as each caller.
+- A rescue of 2,000 animals, 2,000 homes and 40 requirements. Matches take about 30 ms there, and
+  `GET /questions`, which tries every pairing, about 9 s. It gets 504 after two minutes, which
+  hundreds of requirements over crowded homes with blank profiles can reach.
