@@ -104,8 +104,8 @@ there, both ways round. So this keeps a chaser from a cat's home, and a cat from
 **Proved**
 - A pairing is suitable exactly when there's room, and the answers that were given meet every firm
   requirement for each newcomer, and both ways with each pet and foster. It's unsuitable exactly when
-  there's no room or they break one. Comparing two answers, and gathering the profiles from the
-  store, are only tested.
+  there's no room or they break one. Looking up and comparing two answers, gathering the profiles
+  from the store, and reporting the verdict are only tested.
 - However missing answers are filled in, a suitable pairing stays suitable, and an unsuitable one
   stays unsuitable.
 - An undecided requirement always names a field to ask about, and only unanswered ones. Whom to ask,

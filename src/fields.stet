@@ -35,6 +35,9 @@ pub Field is Json
 // Saved answers and requirements depend on a field's kind and options, so those can't be taken
 // away.
 pub fn Field.can_become(self, edited: Field) -> Bool {
+  // The stored rule and the route both call this, so only this claim would notice a mistake in it.
+  claim result == (edited.kind == @kind and every option in @options { edited.options.has(option) })
+
   edited.kind == @kind and @options.all(option => edited.options.has(option))
 }
 
