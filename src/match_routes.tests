@@ -1,5 +1,8 @@
 import server/scenarios { Reply }
-import ./scenes { add_animal, save_home, sign_up, texts_at, with_rescue }
+import ./scenes {
+  add_animal, bond, BondedDogs, define_field, dog, one_dog_rule, save_home, sign_up, texts_at,
+  with_bonded_dogs, with_rescue,
+}
 
 with scenarios
 
@@ -68,5 +71,80 @@ test "a pairing says whom each requirement concerns, and what's unanswered" {
 
     expect root.get("/animals/{rex}/matches/nowhere").status() == 404
     expect root.get("/animals/nobody/matches").status() == 404
+  })
+}
+
+fn verdict_with_ann(given: BondedDogs, animal: Str) -> Text {
+  given.root.get("/animals/{animal}/matches/{given.home}").text_at("verdict")
+}
+
+test "a one-dog home suits a lone dog, and a dog that's bonded with a cat" {
+  with_bonded_dogs(`{"two_dogs_ok":false}`, given => {
+    root = given.root
+    expect verdict_with_ann(given, add_animal(root, "Lone", dog)) == "suitable"
+
+    pip = add_animal(root, "Pip", dog)
+    expect bond(root, [pip, add_animal(root, "Kit", `{"species":"cat"}`)]).status() == 201
+    expect verdict_with_ann(given, pip) == "suitable"
+  })
+}
+
+const dog_safe_rule = `{"name":"Safe with dogs","strength":"firm","scope":"housemate",`
+  + `"when":[{"field":"housemate.species","test":"equals","to":{"value":"dog"}}],`
+  + `"needs":[{"field":"animal.dog_safe","test":"equals","to":{"value":true}}]}`
+
+test "a requirement that reads nothing of the home isn't checked within a bond" {
+  with_bonded_dogs(`{"two_dogs_ok":true}`, given => {
+    BondedDogs { root, ann, dogs, .. } = given
+    define_field(root, "animal/dog_safe", "yes_no")
+    expect root.put("/requirements/dog_safe", dog_safe_rule).status() == 201
+    for id in dogs {
+      expect root.patch("/animals/{id}", `{"answers":{"dog_safe":false}}`).status() == 200
+    }
+
+    expect verdict_with_ann(given, dogs[0]) == "suitable"
+
+    _ = ann.patch("/home", `{"pets":{"Bob":{"species":"dog","dog_safe":true}}}`)
+    expect verdict_with_ann(given, dogs[0]) == "unsuitable"
+  })
+}
+
+const small_with_cat_rule = `{"name":"Small with a cat","strength":"firm","scope":"housemate",`
+  + `"when":[{"field":"animal.species","test":"equals","to":{"value":"cat"}}],`
+  + `"needs":[{"field":"housemate.kg","test":"at_most","to":{"field":"home.max_kg_with_cat"}}]}`
+
+test "every two of a bond are held to the home's limit, in whichever order they came" {
+  with_bonded_dogs(`{"two_dogs_ok":false}`, given => {
+    BondedDogs { root, ann, .. } = given
+    define_field(root, "animal/kg", "number")
+    define_field(root, "home/max_kg_with_cat", "number")
+    expect root.put("/requirements/small_with_cat", small_with_cat_rule).status() == 201
+
+    dog_at = each(0..3)
+    ids = List.filled_by(3, at => {
+      answers = if at == dog_at { `{"species":"dog","kg":30}` } else { `{"species":"cat","kg":4}` }
+      add_animal(root, "Animal {at}", answers)
+    })
+
+    for order in [[0, 1, 2], [0, 2, 1], [1, 0, 2], [1, 2, 0], [2, 0, 1], [2, 1, 0]] {
+      expect bond(root, order.map(at => ids[at])).status() == 201
+      for (limit, verdict) in [("29.99", "unsuitable"), ("30", "suitable")] {
+        _ = ann.patch("/home", `{"capacity":3,"answers":{"max_kg_with_cat":` + limit + `}}`)
+        expect verdict_with_ann(given, ids[0]) == verdict
+      }
+    }
+  })
+}
+
+test "a household's preference about two dogs ranks a bonded pair's matches" {
+  with_bonded_dogs(`{"two_dogs_ok":false}`, given => {
+    BondedDogs { root, dogs, .. } = given
+    preference = one_dog_rule.replace("firm", "preferred")
+    expect root.put("/requirements/one_dog", preference).status() == 200
+    _ = save_home(sign_up("bo"), 2, `{}`)
+    _ = save_home(sign_up("cy"), 2, `{"two_dogs_ok":true}`)
+
+    matches = root.get("/animals/{dogs[0]}/matches")
+    expect counts(matches) == (3, 0, 0) and texts_at(matches, "items", "home.name") == "cy bo ann"
   })
 }

@@ -1,6 +1,8 @@
 import tasks
 import server/scenarios { kill, start }
-import ./scenes { add_animal, bond, place, save_home, sign_up, texts_at, with_rescue }
+import ./scenes {
+  add_animal, bond, BondedDogs, place, save_home, sign_up, texts_at, with_bonded_dogs, with_rescue,
+}
 
 with scenarios
 
@@ -121,6 +123,36 @@ test "bonded animals arrive and leave together, and need room and a match for al
 
     _ = root.delete("/placements/{placement}")
     expect ann.get("/home").int_at("fosters.size") == 0
+  })
+}
+
+test "bonded dogs aren't placed in a one-dog home" {
+  with_bonded_dogs(`{"two_dogs_ok":false}`, given => {
+    BondedDogs { root, home, dogs, .. } = given
+    for id in dogs {
+      pairing = root.get("/animals/{id}/matches/{home}")
+      expect pairing.text_at("verdict") == "unsuitable" and pairing.json_at("has_room") == "true"
+      expect texts_at(pairing, "findings", "requirement") == "one_dog"
+      expect pairing.text_at("findings.0.outcome") == "broken"
+      expect texts_at(pairing, "findings.0.concerns", "name") == "Rex Max"
+      expect place(root, id, home).status() == 409
+    }
+
+    for id in dogs { expect root.get("/animals/{id}").json_at("home") == "null" }
+    expect root.get("/homes/{home}/matches").int_at("unsuitable") == 1
+  })
+}
+
+test "bonded dogs stay in a home that stops taking two, and the placement is flagged" {
+  with_bonded_dogs(`{"two_dogs_ok":true}`, given => {
+    BondedDogs { root, ann, home, dogs } = given
+    placed = place(root, dogs[0], home)
+    expect placed.status() == 201
+
+    expect ann.patch("/home", `{"answers":{"two_dogs_ok":false}}`).status() == 200
+    expect texts_at(ann.get("/home"), "fosters", "name") == "Rex Max"
+    expect texts_at(root.get("/placements?verdict=unsuitable"), "items", "id")
+      == placed.text_at("id")
   })
 }
 

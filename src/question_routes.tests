@@ -1,5 +1,7 @@
 import server/scenarios { Reply }
-import ./scenes { add_animal, bond, place, save_home, sign_up, with_rescue }
+import ./scenes {
+  add_animal, bond, BondedDogs, place, save_home, sign_up, texts_at, with_bonded_dogs, with_rescue,
+}
 
 with scenarios
 
@@ -60,5 +62,20 @@ test "residents are asked about too, and a fosterer sees only what's theirs to a
     expect ann.get("/home/questions").json_at("questions")
       == `[{"about":` + bob + `,"field":"cat_safe","question":"Well?"}]`
     expect ann.get("/questions").status() == 403 and bo.get("/home/questions").status() == 404
+  })
+}
+
+test "bonded dogs wait until the household says whether it takes two" {
+  with_bonded_dogs(`{}`, given => {
+    BondedDogs { root, ann, home, dogs } = given
+    pairing = root.get("/animals/{dogs[0]}/matches/{home}")
+    expect pairing.text_at("verdict") == "unknown" and pairing.int_at("findings.size") == 1
+    expect texts_at(pairing, "findings.0.missing", "about.name") == "ann"
+    expect texts_at(pairing, "findings.0.missing", "field") == "two_dogs_ok"
+    expect place(root, dogs[0], home).status() == 409
+
+    reply = root.get("/questions")
+    expect listed(reply) == ["ann two_dogs_ok 1 1"] and reply.int_at("unknown") == 1
+    expect texts_at(ann.get("/home/questions"), "questions", "field") == "two_dogs_ok"
   })
 }

@@ -92,3 +92,32 @@ pub fn place(staff: TestClient, animal: Str, home: Str) -> Reply {
 pub fn bond(staff: TestClient, animals: List<Text>) -> Reply {
   staff.post("/bonds", json.object().put("animals", animals).finish())
 }
+
+pub const one_dog_rule = `{"name":"One dog at a time","strength":"firm","scope":"housemate",`
+  + `"when":[{"field":"animal.species","test":"equals","to":{"value":"dog"}},`
+  + `{"field":"housemate.species","test":"equals","to":{"value":"dog"}}],`
+  + `"needs":[{"field":"home.two_dogs_ok","test":"equals","to":{"value":true}}]}`
+
+pub const dog = `{"species":"dog"}`
+
+pub fn define_field(staff: TestClient, path: Str, kind: Str) {
+  expect staff.put("/fields/{path}", `{"question":"Well?","kind":"` + kind + `"}`).status() == 201
+}
+
+// `home` is Ann's, and `dogs` are the ids of Rex and Max.
+pub data BondedDogs { root: TestClient, ann: TestClient, home: Text, dogs: List<Text> }
+
+// Runs a scene in which the only requirement is `one_dog`. Rex and Max are bonded and waiting, and
+// Ann has room for two, no pets and these answers.
+pub fn with_bonded_dogs(answers: Str, scene: fn(BondedDogs)) {
+  with_server(() => {
+    (root, ann) = (admin(), sign_up("ann"))
+    define_fields(root)
+    define_field(root, "home/two_dogs_ok", "yes_no")
+    expect root.put("/requirements/one_dog", one_dog_rule).status() == 201
+
+    dogs: List<Text> = [add_animal(root, "Rex", dog), add_animal(root, "Max", dog)]
+    expect bond(root, dogs).status() == 201
+    scene(BondedDogs { root, ann, home: save_home(ann, 2, answers), dogs })
+  })
+}
