@@ -3,26 +3,36 @@
 import sim
 import ./fields { Answers }
 import ./matching { Verdict, Who }
-import ./requirements { Condition, FieldRef, Subject }
+import ./requirements { Condition, FieldRef, Operand, Subject }
 
-// There are two yes-or-no fields, and each of these five answers both.
-type Someone = home | first | second | pet | foster
+// There are two yes-or-no fields, and each of these six answers both.
+type Someone = home | first | second | third | pet | foster
 type Letter = a | b
 
-data Check { subject: Subject, letter: Letter, wanted: Bool }
+data Asked { subject: Subject, letter: Letter }
+type Wanted = value(Bool) | field(Asked)
+data Check { asked: Asked, wanted: Wanted }
 type Checks = List<Check> where it.size <= 2
 data Rule { is_firm: Bool, is_shared: Bool, when: Checks, needs: Checks }
 type Rules = List<Rule> where it.size <= 3
-data World { rules: Rules, answers: [Bool?; 10], is_pair: Bool, has_pet: Bool, has_foster: Bool }
+type GroupSize = Int where 1 <= it <= 3
+
+data World {
+  rules: Rules,
+  answers: [Bool?; 12],
+  group_size: GroupSize,
+  has_pet: Bool,
+  has_foster: Bool,
+}
 
 fn slot(someone: Someone, letter: Letter) -> Int { Int(someone) * 2 + Int(letter) }
 
-fn Rule.subject_of(self, check: Check) -> Subject {
-  if check.subject == :housemate and not @is_shared { :animal } else { check.subject }
+fn Rule.subject_of(self, asked: Asked) -> Subject {
+  if asked.subject == :housemate and not @is_shared { :animal } else { asked.subject }
 }
 
 fn World.newcomers(self) -> List<Someone> {
-  if @is_pair { [:first, :second] } else { [:first] }
+  [Someone.first, :second, :third].first_items(@group_size)
 }
 
 // ## The model
@@ -30,18 +40,33 @@ fn World.newcomers(self) -> List<Someone> {
 
 fn bit(filling: Int, at: Int) -> Bool { ((filling >> at) & 1) == 1 }
 
+fn Rule.answer(self, filling: Int, asked: Asked, animal: Someone, housemate: Someone) -> Bool {
+  someone = match @subject_of(asked) {
+    :animal => animal
+    :home => :home
+    :housemate => housemate
+  }
+
+  bit(filling, slot(someone, asked.letter))
+}
+
 fn Rule.holds(self, filling: Int, animal: Someone, housemate: Someone) -> Bool {
   passing = (@when + @needs).map(check => {
-    someone = match @subject_of(check) {
-      :animal => animal
-      :home => :home
-      :housemate => housemate
+    wanted = match check.wanted {
+      :value(value) => value
+      :field(other) => @answer(filling, other, animal, housemate)
     }
 
-    bit(filling, slot(someone, check.letter)) == check.wanted
+    @answer(filling, check.asked, animal, housemate) == wanted
   })
 
   passing[..@when.size].has(false) or (@needs.size > 0 and not passing[@when.size..].has(false))
+}
+
+fn Rule.asks_the_household(self) -> Bool {
+  (@when + @needs).any(check => {
+    check.asked.subject == :home or (check.wanted is :field(other) and other.subject == :home)
+  })
 }
 
 fn World.suits_everyone(self, filling: Int) -> Bool {
@@ -53,6 +78,11 @@ fn World.suits_everyone(self, filling: Int) -> Bool {
         if not rule.holds(filling, newcomer, resident) { return false }
         if not rule.holds(filling, resident, newcomer) { return false }
       }
+
+      if not (rule.is_shared and rule.asks_the_household()) { continue }
+      for partner in @newcomers() {
+        if partner != newcomer and not rule.holds(filling, newcomer, partner) { return false }
+      }
     }
   }
 
@@ -62,7 +92,7 @@ fn World.suits_everyone(self, filling: Int) -> Bool {
 // Whether each possible filling suits everyone.
 fn World.outcomes(self) -> Map<Int, Bool> {
   var outcomes = Map<Int, Bool>()
-  for filling in 0..1024 {
+  for filling in 0..4096 {
     var is_possible = true
     for at, given in @answers {
       if given == some(not bit(filling, at)) { is_possible = false }
@@ -90,9 +120,17 @@ fn World.party(self, someone: Someone) -> Party {
   Party { who: who(someone), answers }
 }
 
+fn Rule.field(self, asked: Asked) -> FieldRef {
+  FieldRef { subject: @subject_of(asked), key: asked.letter.name }
+}
+
 fn Rule.condition(self, check: Check) -> Condition {
-  field = FieldRef { subject: @subject_of(check), key: check.letter.name }
-  Condition { field, test: :equals, to: :value(:yes_no(check.wanted)) }
+  to: Operand = match check.wanted {
+    :value(value) => :value(:yes_no(value))
+    :field(other) => :field(@field(other))
+  }
+
+  Condition { field: @field(check.asked), test: :equals, to }
 }
 
 fn World.judge(self) -> (Verdict, Set<Question>) {
@@ -107,7 +145,7 @@ fn World.judge(self) -> (Verdict, Set<Question>) {
 
   household = Household {
     home: @party(:home),
-    capacity: 3,
+    capacity: 4,
     pets: if @has_pet { [@party(:pet)] } else { [] },
     fosters: if @has_foster { [@party(:foster)] } else { [] },
   }

@@ -140,6 +140,26 @@ pub fn Household.verdict(self, requirements: [Requirement], newcomers: [Party]) 
   verdict
 }
 
+// A bond can't speak for the household. If a group is suitable, then any firm requirement that
+// reads a field of the home would also have let each of them in unbonded, after those before it.
+pub proof fn bonding_gets_nobody_past_the_household(
+  requirements: [Requirement],
+  household: Household,
+  group: [Party],
+  home_field: Str,
+  arrived: Size,
+  later: Household,
+) {
+  require household.verdict(requirements, group) == :suitable, arrived < group.size
+  require identical(later.home, household.home), identical(later.pets, household.pets)
+  require identical(later.fosters, household.fosters + group[..arrived])
+  claim every requirement in requirements {
+    if requirement.strength == :firm and requirement.reads(:home, home_field) {
+      later.is_met_for(requirement, group[arrived])
+    }
+  }
+}
+
 spec fn are_filled_in(parties: [Party], fuller: [Party]) -> Bool {
   parties.size == fuller.size
     and every at in 0..parties.size { is_filled_in(parties[at].answers, fuller[at].answers) }
