@@ -1,28 +1,26 @@
 # Notes
 
 ## Open questions about the spec
-- **Can a firm requirement be met while one of its questions is unanswered?** We say yes, but only
-  if the answers that were given settle it, whatever the missing one turns out to be. A home with a
-  tall fence suits a dog whether or not it jumps. With a low fence, that pairing is unknown.
-- **Are bonded animals checked against each other?** We say no. Bonding them is a coordinator's word
-  that they get along, and a pair who each dislike other dogs could otherwise never be placed.
-- **Do a fosterer's own pets use up capacity?** We say no. Capacity counts foster animals. Pets do
-  count as animals that are already there.
-- **What if a placement stops being suitable,** because an answer or a requirement changes? We save
-  the change, since the truth has to be recordable, and show the placement's verdict as it is now.
-  Only a coordinator ends a placement.
-- **Is there one rescue or many?** One for each server. Anyone may join it as a fosterer.
+None.
 
 ## What must always hold
-1. A missing answer never satisfies a firm requirement.
+1. A missing answer never satisfies a firm requirement, for a bonded group too.
 2. An animal is only placed where that suits it, the household, and every animal already there.
 3. A home never has more foster animals than its capacity.
 4. Bonded animals are placed together or not at all, and no animal is in two homes.
 5. Only I can change my home's profile, and only I and the coordinators can read it.
 6. Only coordinators change fields, requirements, animals and placements.
 7. A question is only said to hold up placements that are really waiting for it.
+8. Bonding animals never gets them past a firm requirement that reads the home's answers.
 
 ## Other rules
+- The answers that were given can settle a requirement despite a gap, if they do so whatever the
+  missing one turns out to be. A home with a tall fence suits a dog whether or not it jumps. With a
+  low fence, that pairing is unknown.
+- Capacity counts foster animals. A fosterer's own pets use none, but do count as already there.
+- A change to an answer or a requirement is saved even if a placement then stops being suitable.
+  That placement stays, and shows its verdict as it is now. Only a coordinator ends it.
+- Each server has one rescue, and anyone may join it as a fosterer.
 - A question holds up a pairing if that's unknown, and an undecided firm requirement is waiting for
   the answer. Only animals that aren't placed count, and a bonded group counts once for each home.
 - Matches with the same verdict are ranked by fewest broken preferences, and then by fewest unknown.

@@ -99,13 +99,33 @@ there, both ways round. So this keeps a chaser from a cat's home, and a cat from
  "rules_out": true}
 ```
 
+A bond is the rescue's word that its animals get along, but it can't speak for the household. So a
+`housemate` requirement that reads any field of the home, anywhere in `when` or `needs`, is also
+checked between every two animals of a bonded group, both ways round. An animal is never its own
+housemate. This keeps two dogs out of a one-dog home, whether or not they're bonded:
+
+```json
+{"name": "One dog at a time", "strength": "firm", "scope": "housemate",
+ "when":  [{"field": "animal.species", "test": "equals", "to": {"value": "dog"}},
+           {"field": "housemate.species", "test": "equals", "to": {"value": "dog"}}],
+ "needs": [{"field": "home.two_dogs_ok", "test": "equals", "to": {"value": true}}]}
+```
+
+**A `housemate` requirement that reads no field of the home isn't checked between bonded animals.**
+So a chaser that's bonded with a cat can be placed with it. Each of them is still checked against the
+pets and fosters who are already there.
+
 ## What's checked
 
 **Proved**
 - A pairing is suitable exactly when there's room, and the answers that were given meet every firm
-  requirement for each newcomer, and both ways with each pet and foster. It's unsuitable exactly when
-  there's no room or they break one. Looking up and comparing two answers, gathering the profiles
-  from the store, and reporting the verdict are only tested.
+  requirement for each newcomer, both ways with each pet and foster, and both ways between every two
+  newcomers if it applies within a bond. It's unsuitable exactly when there's no room or they break
+  one. Looking up and comparing two answers, gathering the profiles from the store, and reporting
+  the verdict are only tested.
+- If a bonded group is suitable, its animals would also have met every firm requirement that reads
+  a field of the home had they come one at a time, unbonded. That the other `housemate` requirements
+  are skipped within a bond is only tested.
 - However missing answers are filled in, a suitable pairing stays suitable, and an unsuitable one
   stays unsuitable.
 - An undecided requirement always names a field to ask about, and only unanswered ones. Whom to ask,

@@ -96,7 +96,7 @@ type Bonded = List<Text>
 
 data Bond is Json { animals: Bonded }
 
-// Bonded animals aren't checked against each other, so nobody is drawn into a bond without being
+// A bond is taken as word that its animals get along, so nobody is drawn into one without being
 // named in it.
 fn bond(caller: Staff<Text>, request: Request, new: Bond) -> Response {
   database.write(request, caller, (state, tx) => {

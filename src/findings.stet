@@ -18,16 +18,18 @@ fn each_scene(
   newcomers: [Party],
   visit: fn(Scene, Party, read Party?),
 ) {
-  for newcomer in newcomers {
+  is_within_bond = newcomers.size > 1 and requirement.applies_within_bond()
+  for at, newcomer in newcomers {
     if requirement.scope == :home {
       visit(household.scene(newcomer), newcomer, none)
       continue
     }
 
-    for residents in [household.pets[..], household.fosters[..]] {
-      for resident in residents {
-        visit(household.shared_scene(newcomer, resident), newcomer, resident)
-        visit(household.shared_scene(resident, newcomer), resident, newcomer)
+    partners: [Party] = if is_within_bond { newcomers[at + 1..] } else { [] }
+    for others in [household.pets[..], household.fosters[..], partners] {
+      for other in others {
+        visit(household.shared_scene(newcomer, other), newcomer, other)
+        visit(household.shared_scene(other, newcomer), other, newcomer)
       }
     }
   }

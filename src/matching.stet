@@ -60,6 +60,28 @@ spec fn Household.is_broken_for(self, requirement: Requirement, newcomer: Party)
   }
 }
 
+spec fn Household.is_met_within(self, requirement: Requirement, group: [Party]) -> Bool {
+  every a in 0..group.size {
+    every b in a + 1..group.size { @is_met_between(requirement, group[a], group[b]) }
+  }
+}
+
+spec fn Household.is_broken_within(self, requirement: Requirement, group: [Party]) -> Bool {
+  any a in 0..group.size {
+    any b in a + 1..group.size { @is_broken_between(requirement, group[a], group[b]) }
+  }
+}
+
+spec fn Household.is_met_for_group(self, requirement: Requirement, newcomers: [Party]) -> Bool {
+  (every newcomer in newcomers { @is_met_for(requirement, newcomer) })
+    and if requirement.applies_within_bond() { @is_met_within(requirement, newcomers) }
+}
+
+spec fn Household.is_broken_for_group(self, requirement: Requirement, newcomers: [Party]) -> Bool {
+  (any newcomer in newcomers { @is_broken_for(requirement, newcomer) })
+    or (requirement.applies_within_bond() and @is_broken_within(requirement, newcomers))
+}
+
 fn both(a: Truth, b: Truth) -> Truth {
   if a == :no or b == :no { :no } else if a == :yes and b == :yes { :yes } else { :unknown }
 }
@@ -95,29 +117,52 @@ fn Household.truth_for(self, requirement: Requirement, newcomer: Party) -> Truth
   }
 }
 
-// Whether a requirement would hold for everyone. The newcomers are bonded, so they aren't checked
-// against each other.
+fn Household.truth_within(self, requirement: Requirement, group: [Party]) -> Truth {
+  claim (result == :yes) == @is_met_within(requirement, group)
+  claim (result == :no) == @is_broken_within(requirement, group)
+
+  var truth = Truth.yes
+  for at, animal in group {
+    invariant (truth == :yes) == every a in 0..at {
+      every b in a + 1..group.size { @is_met_between(requirement, group[a], group[b]) }
+    }
+
+    invariant (truth == :no) == any a in 0..at {
+      any b in a + 1..group.size { @is_broken_between(requirement, group[a], group[b]) }
+    }
+
+    truth = both(truth, @truth_among(requirement, animal, group[at + 1..]))
+  }
+
+  truth
+}
+
+// Whether a requirement would hold for everyone.
 pub fn Household.truth(self, requirement: Requirement, newcomers: [Party]) -> Truth {
-  claim (result == :yes) == every newcomer in newcomers { @is_met_for(requirement, newcomer) }
-  claim (result == :no) == any newcomer in newcomers { @is_broken_for(requirement, newcomer) }
+  claim (result == :yes) == @is_met_for_group(requirement, newcomers)
+  claim (result == :no) == @is_broken_for_group(requirement, newcomers)
 
   var truth = Truth.yes
   for newcomer in newcomers { truth = both(truth, @truth_for(requirement, newcomer)) }
+  prove (truth == :yes) == every newcomer in newcomers { @is_met_for(requirement, newcomer) }
+  prove (truth == :no) == any newcomer in newcomers { @is_broken_for(requirement, newcomer) }
+
+  if newcomers.size > 1 and requirement.applies_within_bond() {
+    truth = both(truth, @truth_within(requirement, newcomers))
+  }
+
   truth
 }
 
 pub spec fn Household.suits(self, requirements: [Requirement], newcomers: [Party]) -> Bool {
   @fosters.size + newcomers.size <= @capacity and every requirement in requirements {
-    if requirement.strength == :firm {
-      every newcomer in newcomers { @is_met_for(requirement, newcomer) }
-    }
+    if requirement.strength == :firm { @is_met_for_group(requirement, newcomers) }
   }
 }
 
 spec fn Household.rules_out(self, requirements: [Requirement], newcomers: [Party]) -> Bool {
   @fosters.size + newcomers.size > @capacity or any requirement in requirements {
-    requirement.strength == :firm
-      and any newcomer in newcomers { @is_broken_for(requirement, newcomer) }
+    requirement.strength == :firm and @is_broken_for_group(requirement, newcomers)
   }
 }
 
@@ -221,6 +266,37 @@ proof fn stays_settled_for(
   stays_settled_among(requirement, household, a, household.fosters, later, a_later, later.fosters)
 }
 
+proof fn stays_settled_within(
+  requirement: Requirement,
+  household: Household,
+  group: [Party],
+  later: Household,
+  group_later: [Party],
+) {
+  require is_filled_in(household.home.answers, later.home.answers),
+    are_filled_in(group, group_later)
+  claim if household.is_met_within(requirement, group) {
+    later.is_met_within(requirement, group_later)
+  }
+
+  claim if household.is_broken_within(requirement, group) {
+    later.is_broken_within(requirement, group_later)
+  }
+
+  prove every a in 0..group.size {
+    every b in 0..group.size {
+      (if household.is_met_between(requirement, group[a], group[b]) {
+        later.is_met_between(requirement, group_later[a], group_later[b])
+      })
+        and if household.is_broken_between(requirement, group[a], group[b]) {
+          later.is_broken_between(requirement, group_later[a], group_later[b])
+        }
+    }
+  } by {
+    stays_settled_among(requirement, household, group[a], group, later, group_later[a], group_later)
+  }
+}
+
 // Nobody is placed on the strength of a gap in a profile, or turned down for one. However anyone's
 // missing answers are filled in, a suitable pairing stays suitable, and an unsuitable one stays so.
 pub proof fn answering_never_overturns_a_verdict(
@@ -247,5 +323,16 @@ pub proof fn answering_never_overturns_a_verdict(
     }
   } by {
     stays_settled_for(requirement, household, newcomers[at], later, newcomers_later[at])
+  }
+
+  prove every requirement in requirements {
+    (if household.is_met_within(requirement, newcomers) {
+      later.is_met_within(requirement, newcomers_later)
+    })
+      and if household.is_broken_within(requirement, newcomers) {
+        later.is_broken_within(requirement, newcomers_later)
+      }
+  } by {
+    stays_settled_within(requirement, household, newcomers, later, newcomers_later)
   }
 }

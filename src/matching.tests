@@ -32,7 +32,7 @@ test "an animal that has to be alone keeps others out, and is kept out by them" 
   expect Household { ..home, fosters: [loner] }.verdict(rules, [friendly]) == :unsuitable
   expect Household { ..home, fosters: [friendly] }.verdict(rules, [loner]) == :unsuitable
 
-  // Bonded animals aren't checked against each other.
+  // This reads nothing of the home, so it isn't checked between bonded animals.
   expect home.verdict(rules, [loner, friendly]) == :suitable
 }
 
@@ -55,6 +55,43 @@ test "a bonded group gets the verdict of its hardest member" {
   expect home.verdict(rules, [calm, calm]) == :suitable
   expect home.verdict(rules, [calm, animal("Pip", `{}`)]) == :unknown
   expect home.verdict(rules, [animal("Pip", `{}`), jumper, calm]) == :unsuitable
+}
+
+test "an animal is never its own housemate, though its twin is" {
+  rules = [
+    firm(
+      "housemate",
+      `"when":[{"field":"home.one_only","test":"equals","to":{"value":true}}],"rules_out":true`,
+    ),
+  ]
+  rex = animal("Rex", `{}`)
+  for (answers, verdict) in [
+    (`{"one_only":false}`, Verdict.suitable),
+    (`{"one_only":true}`, Verdict.unsuitable),
+    (`{}`, Verdict.unknown),
+  ] {
+    expect empty_home(2, answers).verdict(rules, [rex]) == :suitable
+    expect empty_home(2, answers).verdict(rules, [rex, rex]) == verdict
+  }
+}
+
+test "a requirement that reads the home is checked in full within a bond" {
+  rules = [
+    firm(
+      "housemate",
+      `"needs":[{"field":"home.ok","test":"equals","to":{"value":true}},`
+        + `{"field":"housemate.calm","test":"equals","to":{"value":true}}]`,
+    ),
+  ]
+  (home, calm) = (empty_home(2, `{"ok":true}`), animal("Max", `{"calm":true}`))
+  for (answers, verdict) in [
+    (`{"calm":true}`, Verdict.suitable),
+    (`{"calm":false}`, Verdict.unsuitable),
+    (`{}`, Verdict.unknown),
+  ] {
+    rex = animal("Rex", answers)
+    expect home.verdict(rules, each([rex, calm], [calm, rex])) == verdict
+  }
 }
 
 test "a preference never decides a verdict" {

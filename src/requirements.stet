@@ -46,6 +46,7 @@ pub Strength is Json
 
 // A `home` requirement is checked once for each newcomer. A `housemate` one is checked twice for
 // each newcomer and each animal that's already there, once with either of them as the `animal`.
+// If it reads the home, it's checked in the same way for every two newcomers.
 pub type Scope = home | housemate
 
 // If all of `when` hold, then all of `needs` must. With `rules_out`, they must not all hold.
@@ -126,4 +127,15 @@ pub fn Requirement.reads(self, side: Side, key: Str) -> Bool {
   (@when + @needs).any(condition => {
     condition.fields().any(named => named.subject.side == side and named.key == key)
   })
+}
+
+fn Condition.reads_home(self) -> Bool {
+  @field.subject == :home or (@to is :field(other) and other.subject == :home)
+}
+
+// A bond is the rescue's word that its animals get along, but it can't speak for the household.
+pub fn Requirement.applies_within_bond(self) -> Bool {
+  @scope == :housemate
+    and (@when.any(condition => condition.reads_home())
+      or @needs.any(condition => condition.reads_home()))
 }
