@@ -146,3 +146,6 @@ pets and fosters who are already there.
 - A rescue of 2,000 animals, 2,000 homes and 40 requirements. Matches take about 30 ms there, and
   `GET /questions`, which tries every pairing, about 9 s. It gets 504 after two minutes, which
   hundreds of requirements over crowded homes with blank profiles can reach.
+- A bond of 30, matched and placed in that rescue. The work grows with the square of a bond's size.
+  Measured by hand, with room for 30 in every home and 20 requirements that apply within a bond,
+  `GET /questions` takes 8 s if all the animals are in pairs, 50 s in tens, and gets 504 in thirties.

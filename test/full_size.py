@@ -11,6 +11,7 @@ from concurrent.futures import ThreadPoolExecutor
 
 ANIMALS = 2000
 HOMES = 2000
+BOND = 30
 TRAITS = 20  # Each has a field on both sides, a home requirement and a housemate requirement.
 PASSWORD = "a long password"
 
@@ -67,6 +68,28 @@ def add_home(number):
     return token, call("PUT", "/home", home, token)["id"]
 
 
+def place_largest_bond(admin, fosterer, home, animals):
+    """The home and the animals meet every other requirement, so only `company` is in the way."""
+    call("PUT", "/fields/home/company_ok", {"question": "Well?", "kind": "yes_no"}, admin)
+    call("PUT", "/requirements/company", {
+        "name": "company", "strength": "firm", "scope": "housemate",
+        "needs": [condition("home.company_ok", True)]}, admin)
+    no_traits = {f"trait_{i}": False for i in range(TRAITS)}
+    for animal in animals:
+        call("PATCH", f"/animals/{animal}", {"answers": no_traits}, admin)
+    call("POST", "/bonds", {"animals": animals}, admin)
+    call("PUT", "/home", {"name": "Roomy", "capacity": BOND, "pets": {}}, fosterer)
+
+    matches = timed("a bond's matches", f"/animals/{animals[0]}/matches?limit=200", admin)
+    assert (matches["suitable"], matches["unknown"]) == (0, 1)
+    placement = {"animal": animals[0], "home": home}
+    [finding] = call("POST", "/placements", placement, admin, expect=(409,))["pairing"]["findings"]
+    assert len(finding["concerns"]) == BOND
+    assert [question["field"] for question in finding["missing"]] == ["company_ok"]
+    call("PATCH", "/home", {"answers": {"company_ok": True}}, fosterer)
+    assert len(call("POST", "/placements", placement, admin)["animals"]) == BOND
+
+
 def main():
     admin = call("POST", "/login", {"name": "root", "password": PASSWORD})["token"]
     define(admin)
@@ -92,6 +115,9 @@ def main():
     backlog = timed("the rescue's questions", "/questions?limit=200", admin)
     counts = [question["holds_up"] for question in backlog["questions"]]
     assert counts == sorted(counts, reverse=True) and 0 < counts[0] <= backlog["unknown"]
+
+    waiting = [animal for animal in animals if animal != best]
+    place_largest_bond(admin, *homes[0], waiting[:BOND])
 
 
 server = subprocess.Popen(
