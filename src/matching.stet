@@ -25,10 +25,17 @@ pub Verdict is Json
 const nobody = Answers()
 
 pub fn Household.scene(self, animal: Party) -> Scene {
+  // The code and its specs both make scenes, so only these claims would notice a mix-up.
+  claim identical(result.animal, animal.answers) and identical(result.home, @home.answers)
+  claim result.housemate.is_empty()
+
   Scene { animal: animal.answers, home: @home.answers, housemate: nobody }
 }
 
 pub fn Household.shared_scene(self, animal: Party, housemate: Party) -> Scene {
+  claim identical(result.animal, animal.answers) and identical(result.home, @home.answers)
+  claim identical(result.housemate, housemate.answers)
+
   Scene { animal: animal.answers, home: @home.answers, housemate: housemate.answers }
 }
 

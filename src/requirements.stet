@@ -123,7 +123,20 @@ pub fn Requirement.bad_condition(self, find: fn(Side, Key) -> Field?) -> BadCond
   none
 }
 
+pub spec fn Condition.names(self, field: FieldRef) -> Bool {
+  @field == field or (@to is :field(other) and other == field)
+}
+
+pub spec fn Requirement.names(self, field: FieldRef) -> Bool {
+  (any condition in @when { condition.names(field) })
+    or any condition in @needs { condition.names(field) }
+}
+
 pub fn Requirement.reads(self, side: Side, key: Str) -> Bool {
+  claim result == any field: FieldRef {
+    @names(field) and field.subject.side == side and field.key == key
+  }
+
   (@when + @needs).any(condition => {
     condition.fields().any(named => named.subject.side == side and named.key == key)
   })
@@ -135,6 +148,9 @@ fn Condition.reads_home(self) -> Bool {
 
 // A bond is the rescue's word that its animals get along, but it can't speak for the household.
 pub fn Requirement.applies_within_bond(self) -> Bool {
+  claim result
+    == (@scope == :housemate and any field: FieldRef { @names(field) and field.subject == :home })
+
   @scope == :housemate
     and (@when.any(condition => condition.reads_home())
       or @needs.any(condition => condition.reads_home()))

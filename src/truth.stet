@@ -7,7 +7,64 @@ pub type Truth = yes | no | unknown
 // The answers that a requirement reads. With no housemate, that part is empty.
 pub data Scene { animal: read Answers, home: read Answers, housemate: read Answers }
 
+// The specs say what's read and how it compares in their own words, and never by calling the code.
+pub spec fn Scene.given(self, field: FieldRef) -> Value? {
+  whose = if field.subject == :home {
+    @home
+  } else if field.subject == :housemate {
+    @housemate
+  } else {
+    @animal
+  }
+
+  whose.get(field.key)
+}
+
+spec fn Scene.wanted(self, condition: Condition) -> Value? {
+  match condition.to {
+    :value(value) => value
+    :field(other) => @given(other)
+  }
+}
+
+// A single choice is a set of one.
+spec fn chosen(value: Value) -> [Text] {
+  match value {
+    :text(option) => [option]
+    :list(options) => options
+    :yes_no(_) | :number(_) => []
+  }
+}
+
+spec fn are_comparable(test: Test, left: Value, right: Value) -> Bool {
+  match test {
+    :equals | :not_equals => true
+    :at_least | :at_most | :more_than | :less_than => left is :number(_) and right is :number(_)
+    :any_of | :none_of | :all_of => right is :text(_) | :list(_)
+  }
+}
+
+spec fn is_below(low: Value, high: Value) -> Bool {
+  low is :number(a) and high is :number(b) and a < b
+}
+
+spec fn passes(test: Test, left: Value, right: Value) -> Bool {
+  match test {
+    :equals => left == right
+    :not_equals => left != right
+    :at_least => not is_below(left, right)
+    :at_most => not is_below(right, left)
+    :more_than => is_below(right, left)
+    :less_than => is_below(left, right)
+    :any_of => any option in chosen(right) { chosen(left).has(option) }
+    :none_of => every option in chosen(right) { not chosen(left).has(option) }
+    :all_of => every option in chosen(right) { chosen(left).has(option) }
+  }
+}
+
 pub fn Scene.answer(self, field: FieldRef) -> read Value? {
+  claim identical(result, @given(field))
+
   match field.subject {
     :animal => @animal.get(field.key)
     :home => @home.get(field.key)
@@ -16,6 +73,8 @@ pub fn Scene.answer(self, field: FieldRef) -> read Value? {
 }
 
 fn Scene.operand(self, condition: Condition) -> read Value? {
+  claim identical(result, @wanted(condition))
+
   match condition.to {
     :value(value) => value
     :field(other) => @answer(other)
@@ -24,14 +83,17 @@ fn Scene.operand(self, condition: Condition) -> read Value? {
 
 fn has_option(value: Value, option: Str) -> Bool {
   match value {
-    :text(chosen) => chosen == option
-    :list(chosen) => chosen.any(each => each == option)
+    :text(one) => one == option
+    :list(several) => several.any(each => each == option)
     :yes_no(_) | :number(_) => false
   }
 }
 
 // Returns none if the test can't compare such values.
 fn compare(test: Test, left: Value, right: Value) -> Bool? {
+  claim (result is not none) == are_comparable(test, left, right)
+  claim if result is some(holds) { holds == passes(test, left, right) }
+
   match (test, left, right) {
     (:equals, _, _) => left == right
     (:not_equals, _, _) => left != right
@@ -48,11 +110,21 @@ fn compare(test: Test, left: Value, right: Value) -> Bool? {
   }
 }
 
+// No answer gets past both a test and its opposite, or is stopped by both, even at a tie or with an
+// empty list.
+pub proof fn opposite_tests_disagree(left: Value, right: Value) {
+  claim compare(:equals, left, right) == compare(:not_equals, left, right).map(holds => not holds)
+  claim compare(:at_least, left, right) == compare(:less_than, left, right).map(holds => not holds)
+  claim compare(:at_most, left, right) == compare(:more_than, left, right).map(holds => not holds)
+  claim compare(:any_of, left, right) == compare(:none_of, left, right).map(holds => not holds)
+}
+
 // Both sides of the condition have been answered, and comparing them gives `expected`.
 pub spec fn is_known(condition: Condition, scene: Scene, expected: Bool) -> Bool {
-  scene.answer(condition.field) is some(left)
-    and scene.operand(condition) is some(right)
-    and compare(condition.test, left, right) == some(expected)
+  scene.given(condition.field) is some(left)
+    and scene.wanted(condition) is some(right)
+    and are_comparable(condition.test, left, right)
+    and passes(condition.test, left, right) == expected
 }
 
 // The answers show that the requirement doesn't apply, or that all that it needs is there.
@@ -70,7 +142,7 @@ pub spec fn is_broken(requirement: Requirement, scene: Scene) -> Bool {
 }
 
 spec fn is_answered(condition: Condition, scene: Scene) -> Bool {
-  scene.answer(condition.field) is not none and scene.operand(condition) is not none
+  scene.given(condition.field) is not none and scene.wanted(condition) is not none
 }
 
 fn Scene.condition_truth(self, condition: Condition) -> Truth {
@@ -139,7 +211,7 @@ pub proof fn missing_answers_settle_nothing(requirement: Requirement, scene: Sce
 // Returns the unanswered fields that leave a requirement undecided, perhaps more than once. If one
 // of its needs has already failed, the others no longer matter, so they aren't asked about.
 pub fn Scene.missing(self, requirement: Requirement) -> List<FieldRef> {
-  claim every field in result { @answer(field) is none }
+  claim every field in result { @given(field) is none }
   claim result.is_empty() == (is_met(requirement, self) or is_broken(requirement, self))
 
   if @truth_of_all(requirement.when) == :no { return [] }
@@ -152,7 +224,7 @@ pub fn Scene.missing(self, requirement: Requirement) -> List<FieldRef> {
 }
 
 fn Scene.unanswered(self, conditions: [Condition]) -> List<FieldRef> {
-  claim every field in result { @answer(field) is none }
+  claim every field in result { @given(field) is none }
   claim result.is_empty() == every condition in conditions { is_answered(condition, self) }
 
   var fields = List<FieldRef>()
