@@ -34,6 +34,14 @@ pub fn read_home(viewer: Viewer, stored: Private<Home>) -> Home? {
   stored.read(private_rows.read_as(owner))
 }
 
+// What a home's row holds, whoever is asking. Only claims can call this.
+pub spec fn saved_home(state: State, id: Str) -> Home? {
+  stored = try state.homes.row(id)
+  stored.read(private_rows.read_as(stored.owner))
+}
+
 pub fn home(state: State, viewer: Viewer, id: Str) -> Home? {
+  claim if result is not none { identical(result, saved_home(state, id)) }
+
   read_home(viewer, try state.homes.get(id))
 }

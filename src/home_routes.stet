@@ -7,6 +7,7 @@ import server/saved_state { Tx }
 import server/verbs { Verbs }
 import ./access { Viewer }
 import ./fields { Answers, Name }
+import ./fit
 import ./matching { Named }
 import ./paging { Page, Wanted }
 import ./profiles { SentAnswers }
@@ -41,6 +42,8 @@ fn SentHome.new(home: Home) -> SentHome {
 }
 
 fn SentHome.checked(self, state: State) -> Home {
+  claim if succeeds { fit.home_fits(state, result) }
+
   profiles.check_size(self)
   var pets = Map<Name, Answers>()
   for name, pet in @pets {
@@ -93,6 +96,10 @@ fn list(caller: Staff<Text>, request: Request, wanted: Wanted) -> Page<HomeReply
 }
 
 fn save_own(edit state: State, tx: Tx, sent: SentHome) -> Response {
+  claim if succeeds {
+    access.saved_home(state, tx.user_id) is some(home) and fit.home_fits(state, home)
+  }
+
   home = sent.checked(state)
   foster_count = state.fosters_in(tx.user_id).size
   if home.capacity < foster_count {
@@ -104,6 +111,8 @@ fn save_own(edit state: State, tx: Tx, sent: SentHome) -> Response {
 
   status: u16 = if state.homes.has(tx.user_id) { 200 } else { 201 }
   state.homes.put(tx.user_id, Private(tx.user_id, home))
+  prove fit.home_fits(state, home)
+  prove identical(access.saved_home(state, tx.user_id), some(home))
   http.json_of(status, HomeReply(state, tx.user_id, home))
 }
 

@@ -2,6 +2,7 @@
 import error
 import json { Json }
 import ./fields { Answers, Key, Side, Value }
+import ./fit
 import ./state { State }
 
 const max_profile_bytes = 65_536
@@ -17,6 +18,8 @@ pub fn as_sent(answers: Answers) -> SentAnswers {
 
 // Fails with 400 unless each answer fits its field. `path` is where they are in the request's body.
 pub fn checked_answers(state: State, side: Side, sent: SentAnswers, path: Str) -> Answers {
+  claim if succeeds { fit.answers_fit(state, side, result) }
+
   var answers = Answers()
   for key, given in sent {
     field = state.field(side, key)

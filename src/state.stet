@@ -5,6 +5,7 @@ import server/saved_state { Tx }
 import server/store
 import ./access
 import ./fields { Answers, Field, Name, Side }
+import ./fit
 import ./requirements { BadCondition, Requirement }
 import ./rescue
 
@@ -118,6 +119,9 @@ pub State is saved_state.Stored {
     )
     proved require kept_groups
 
+    kept_answers = tx.keeps_rule("an answer fits its field", new_answers_fit(before, after, tx))
+    proved require kept_answers
+
     tx.guard_rule("a requirement fits the fields that it reads", requirements_fit(before, after))
     tx.guard_rule(
       "a home never has more fosters than its capacity",
@@ -125,6 +129,12 @@ pub State is saved_state.Stored {
     )
     tx.guard_rule("a placement is suitable when it's made", new_placements_suit(before, after, tx))
     guard_quotas(after, edit tx)
+
+    // These are about all of the rows, and not just those that changed. They never run.
+    if not tx.skips_proof {
+      proof fit.answers_go_on_fitting(before, after)
+      proved require if fit.every_answer_fits(before) { fit.every_answer_fits(after) }
+    }
   }
 }
 
@@ -158,6 +168,31 @@ fn placed_groups_stay(before: State, after: State) -> Bool {
     is_placed = new_animal is some(now) and after.placements.has(now.group)
     old_animal?.group == new_animal?.group or not (was_placed or is_placed)
   })
+}
+
+fn State.accepts(self, side: Side, answers: Answers) -> Bool {
+  claim result == fit.answers_fit(self, side, answers)
+
+  answers.all((key, value) => @field(side, key) is some(field) and field.accepts(value))
+}
+
+fn State.accepts_home(self, home: Home) -> Bool {
+  claim result == fit.home_fits(self, home)
+
+  @accepts(:home, home.answers) and home.pets.all((_, answers) => @accepts(:animal, answers))
+}
+
+// Fields only grow, so an answer that fits when it's saved always will.
+fn new_answers_fit(before: State, after: State, tx: Tx) -> Bool {
+  after.animals.all_new_values(
+    before.animals,
+    animal => animal.answers,
+    answers => after.accepts(:animal, answers),
+  )
+    and after.homes.all_changes(before.homes, (_, _, saved) => {
+      access.read_home(access.as_writer(tx), saved else return true) is some(home)
+        and after.accepts_home(home)
+    })
 }
 
 fn requirements_fit(before: State, after: State) -> Bool {

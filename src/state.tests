@@ -10,8 +10,10 @@ fn placement_in(home: Str, id: Str = "new") -> Placement {
   Placement { id, home, since: Moment.epoch() }
 }
 
+const bare_home = Home { name: "Home", capacity: 2, answers: Map(), pets: Map() }
+
 fn home_of(owner: Str, capacity: Capacity = 2) -> Private<Home> {
-  Private(owner, Home { name: "Home", capacity, answers: Map(), pets: Map() })
+  Private(owner, Home { ..bare_home, capacity })
 }
 
 // Ann has room for two. Kit is with her, and Rex and Pip are waiting.
@@ -25,13 +27,16 @@ fn sample_state() -> State {
   state
 }
 
-// Returns the name or the message of the rule that refuses this edit of the sample, or else "".
-fn refusal(user_id: Str, role: Role, make_edit: fn(edit State)) -> Text {
-  before = sample_state()
+// Returns the name or the message of the rule that refuses this edit, or else "".
+fn refusal_from(before: State, user_id: Str, role: Role, make_edit: fn(edit State)) -> Text {
   var after = copy before, tx = saved_state.fake_tx(user_id, Moment.epoch(), role.rank)
   make_edit(edit after)
   saved_state.run_rules(before, after, edit tx)
   if tx.broken_rule is some(broken) { "{broken.text()}" } else { "" }
+}
+
+fn refusal(user_id: Str, role: Role, make_edit: fn(edit State)) -> Text {
+  refusal_from(sample_state(), user_id, role, make_edit)
 }
 
 fn by_coordinator(make_edit: fn(edit State)) -> Text { refusal("cy", :coordinator, make_edit) }
@@ -85,6 +90,41 @@ test "only its fosterer changes a home, though a coordinator may remove it" {
   }) == ""
 
   expect refusal("bo", :fosterer, state => state.homes.remove("ann")) == rule
+}
+
+test "an answer fits its field, whether it's an animal's, a home's or a pet's" {
+  species = Field { question: "Species?", kind: :choice, options: ["dog", "cat"] }
+  needs = Field { question: "Needs?", kind: :choices, options: ["pills"] }
+  var before = sample_state()
+  for side in Side.all {
+    before.fields.put((side.name, "{side}_species"), species)
+    before.fields.put((side.name, "{side}_needs"), needs)
+  }
+
+  for (given, fits) in [
+    (`{"OWN_species":"dog","OWN_needs":["pills"]}`, true),
+    (`{"OWN_needs":[]}`, true),
+    (`{"OWN_species":"dog","OWN_needs":["pills","walks"]}`, false),
+    (`{"OWN_species":"horse"}`, false),
+    (`{"OWN_species":["dog"]}`, false),
+    (`{"OWN_species":1}`, false),
+    (`{"OWN_needs":true}`, false),
+    (`{"OTHER_species":"dog"}`, false),
+  ] {
+    of_animal = json.decode<Answers>(given.replace("OWN", "animal").replace("OTHER", "home"))
+    of_home = json.decode<Answers>(given.replace("OWN", "home").replace("OTHER", "animal"))
+    expected = if fits { "" } else { "an answer fits its field" }
+    expect refusal_from(before, "cy", :coordinator, state => {
+      state.animals.put("rex", Animal { ..rex, answers: of_animal })
+    }) == expected
+
+    pets: Pets = Map.of_pairs([(Name("Bob"), Answers()), (Name("Tom"), of_animal)])
+    for home in [Home { ..bare_home, answers: of_home }, Home { ..bare_home, pets }] {
+      expect refusal_from(before, "ann", :fosterer, state => {
+        state.homes.put("ann", Private("ann", home))
+      }) == expected
+    }
+  }
 }
 
 fn needing(key: Str) -> Requirement {
