@@ -33,7 +33,7 @@ fn define(caller: Staff<Text>, request: Request, side: Side, key: Key, field: Fi
     }
 
     // A requirement would wait forever for a question that's no longer asked.
-    if field.retired and state.requirements.all().values().any(each => each.reads(side, key)) {
+    if field.retired and state.is_read(side, key) {
       fail error.conflict("a requirement reads this field", code: "field_in_use")
     }
 

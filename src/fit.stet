@@ -1,8 +1,10 @@
-// What it means for all of the saved answers to fit their fields. `State.rules` proves that every
-// change keeps this true. Nothing here runs.
+// What it means for the saved answers and requirements to fit their fields. `State.rules` proves
+// that every change keeps this true. Nothing here runs.
 import ./access
 import ./fields { Answers, Field, Side, Value }
+import ./requirements { Condition, FieldRef, Requirement, Scope }
 import ./state { Home, State }
+import ./truth { Scene }
 
 spec fn is_answer_to(field: Field, value: Value) -> Bool {
   match value {
@@ -53,4 +55,105 @@ pub proof fn answers_go_on_fitting(before: State, after: State) {
   }
 }
 
-pub proof fn a_new_rescue_fits() { claim every_answer_fits(State {}) }
+// The field, unless there's no such field or it's retired.
+spec fn asked(state: State, named: FieldRef) -> Field? {
+  field = try state.fields.row((named.subject.side.name, named.key))
+  if field.retired { none } else { field }
+}
+
+spec fn condition_fits(state: State, scope: Scope, condition: Condition) -> Bool {
+  condition.fits(scope, (side, key) => state.fields.row((side.name, key)))
+}
+
+pub spec fn requirement_fits(state: State, requirement: Requirement) -> Bool {
+  (every condition in requirement.when { condition_fits(state, requirement.scope, condition) })
+    and every condition in requirement.needs { condition_fits(state, requirement.scope, condition) }
+}
+
+pub spec fn every_requirement_fits(state: State) -> Bool {
+  every key: Text {
+    if state.requirements.row(key) is some(requirement) { requirement_fits(state, requirement) }
+  }
+}
+
+spec fn retires_none_that_are_read(before: State, after: State, requirement: Requirement) -> Bool {
+  every named: FieldRef {
+    if requirement.names(named) and asked(before, named) is not none {
+      asked(after, named) is not none
+    }
+  }
+}
+
+proof fn condition_goes_on_fitting(
+  before: State,
+  after: State,
+  scope: Scope,
+  condition: Condition,
+) {
+  require fields_have_grown(before, after), condition_fits(before, scope, condition)
+  require every named: FieldRef {
+    if condition.names(named) { asked(after, named) is not none }
+  }
+
+  claim condition_fits(after, scope, condition)
+
+  prove condition.names(condition.field)
+  prove if condition.to is :field(other) { condition.names(other) }
+}
+
+proof fn requirement_goes_on_fitting(before: State, after: State, requirement: Requirement) {
+  require fields_have_grown(before, after), requirement_fits(before, requirement)
+  require retires_none_that_are_read(before, after, requirement)
+  claim requirement_fits(after, requirement)
+
+  prove every condition in requirement.when {
+    condition_fits(after, requirement.scope, condition)
+  } by {
+    condition_goes_on_fitting(before, after, requirement.scope, condition)
+  }
+
+  prove every condition in requirement.needs {
+    condition_fits(after, requirement.scope, condition)
+  } by {
+    condition_goes_on_fitting(before, after, requirement.scope, condition)
+  }
+}
+
+// A field's edit only has to look at whether it retires one that's read.
+pub proof fn requirements_go_on_fitting(before: State, after: State) {
+  claim if fields_have_grown(before, after) {
+    every requirement: Requirement {
+      if requirement_fits(before, requirement)
+          and retires_none_that_are_read(before, after, requirement) {
+        requirement_fits(after, requirement)
+      }
+    }
+  }
+
+  if fields_have_grown(before, after) {
+    prove every requirement: Requirement {
+      if requirement_fits(before, requirement)
+          and retires_none_that_are_read(before, after, requirement) {
+        requirement_fits(after, requirement)
+      }
+    } by {
+      requirement_goes_on_fitting(before, after, requirement)
+    }
+  }
+}
+
+pub proof fn a_new_rescue_fits() {
+  claim every_answer_fits(State {}) and every_requirement_fits(State {})
+}
+
+// Judging panics if it meets two answers that its test can't compare. With these, it never does.
+pub proof fn answers_that_fit_can_be_compared(
+  state: State,
+  requirement: Requirement,
+  scene: Scene,
+) {
+  require requirement_fits(state, requirement), answers_fit(state, :home, scene.home)
+  require answers_fit(state, :animal, scene.animal), answers_fit(state, :animal, scene.housemate)
+  claim every condition in requirement.when { truth.can_judge(condition, scene) }
+  claim every condition in requirement.needs { truth.can_judge(condition, scene) }
+}

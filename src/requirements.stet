@@ -96,7 +96,23 @@ fn Condition.fields(self) -> List<FieldRef> {
   if @to is :field(other) { [@field, other] } else { [@field] }
 }
 
-fn Condition.flaw(self, scope: Scope, find: fn(Side, Key) -> Field?) -> Flaw? {
+// The field, if a requirement of this scope may read it.
+pub spec fn FieldRef.readable(self, scope: Scope, find: fn(Side, Key) -> Field?) -> Field? {
+  field = try find(@subject.side, @key)
+  if field.retired or (@subject == :housemate and scope == :home) { none } else { field }
+}
+
+pub spec fn Condition.fits(self, scope: Scope, find: fn(Side, Key) -> Field?) -> Bool {
+  @field.readable(scope, find) is some(left) and match @to {
+    :value(value) => flaw_with_value(@test, left, value) is none
+    :field(other) =>
+      other.readable(scope, find) is some(right) and can_compare(@test, left.kind, right.kind)
+  }
+}
+
+fn Condition.flaw(self, scope: Scope, find: pure fn(Side, Key) -> Field?) -> Flaw? {
+  claim (result is none) == @fits(scope, find)
+
   var found = List<Field>()
   for named in @fields() {
     if named.subject == :housemate and scope != :housemate { return :no_housemate }
@@ -112,12 +128,21 @@ fn Condition.flaw(self, scope: Scope, find: fn(Side, Key) -> Field?) -> Flaw? {
 }
 
 // Returns the first condition that doesn't make sense for the fields that `find` looks up.
-pub fn Requirement.bad_condition(self, find: fn(Side, Key) -> Field?) -> BadCondition? {
-  for (list_name, conditions) in [("when", @when), ("needs", @needs)] {
-    for at, condition in conditions {
-      flaw = condition.flaw(@scope, find) else continue
-      return BadCondition { path: "{list_name}[{at}]", flaw }
-    }
+pub fn Requirement.bad_condition(self, find: pure fn(Side, Key) -> Field?) -> BadCondition? {
+  first_bad("when", @when, @scope, find) else first_bad("needs", @needs, @scope, find)
+}
+
+fn first_bad(
+  list_name: Str,
+  conditions: [Condition],
+  scope: Scope,
+  find: pure fn(Side, Key) -> Field?,
+) -> BadCondition? {
+  claim (result is none) == every condition in conditions { condition.fits(scope, find) }
+
+  for at, condition in conditions {
+    flaw = condition.flaw(scope, find) else continue
+    return BadCondition { path: "{list_name}[{at}]", flaw }
   }
 
   none

@@ -67,7 +67,17 @@ pub const database = saved_state.Database<State>.new()
 pub fn State.field(self, side: Side, key: Str) -> Field? { @fields.get((side.name, key)) }
 
 pub fn State.bad_condition(self, requirement: Requirement) -> BadCondition? {
+  claim (result is none) == fit.requirement_fits(self, requirement)
+
   requirement.bad_condition((side, key) => @field(side, key))
+}
+
+pub fn State.is_read(self, side: Side, key: Str) -> Bool {
+  claim result == any id: Text {
+    @requirements.row(id) is some(found) and found.reads(side, key)
+  }
+
+  @requirements.all().values().any(requirement => requirement.reads(side, key))
 }
 
 pub fn State.new_group(self, edit tx: Tx) -> Text {
@@ -122,7 +132,10 @@ pub State is saved_state.Stored {
     kept_answers = tx.keeps_rule("an answer fits its field", new_answers_fit(before, after, tx))
     proved require kept_answers
 
-    tx.guard_rule("a requirement fits the fields that it reads", requirements_fit(before, after))
+    kept_requirements =
+      tx.keeps_rule("a requirement fits the fields that it reads", requirements_fit(before, after))
+    proved require kept_requirements
+
     tx.guard_rule(
       "a home never has more fosters than its capacity",
       homes_have_room(before, after, tx),
@@ -134,6 +147,8 @@ pub State is saved_state.Stored {
     if not tx.skips_proof {
       proof fit.answers_go_on_fitting(before, after)
       proved require if fit.every_answer_fits(before) { fit.every_answer_fits(after) }
+      proof fit.requirements_go_on_fitting(before, after)
+      proved require if fit.every_requirement_fits(before) { fit.every_requirement_fits(after) }
     }
   }
 }
@@ -199,6 +214,9 @@ fn requirements_fit(before: State, after: State) -> Bool {
   after.requirements.all_changes(before.requirements, (_, _, saved) => {
     after.bad_condition(saved else return true) is none
   })
+    and after.fields.all_changes(before.fields, ((side, key), _, saved) => {
+      saved?.retired != true or not after.is_read(Side.from_name(side) else return true, key)
+    })
 }
 
 // A home that doesn't exist has no capacity.

@@ -142,6 +142,20 @@ test "only a coordinator changes a requirement, and it has to fit the fields" {
     == "a requirement fits the fields that it reads"
 }
 
+test "a field can't be retired from under a requirement" {
+  var before = sample_state()
+  before.fields.put(("animal", "fence_cm"), fence)
+  before.requirements.put("r", needing("fence_cm"))
+  for (side, expected) in [
+    ("home", "a requirement fits the fields that it reads"),
+    ("animal", ""),
+  ] {
+    expect refusal_from(before, "cy", :coordinator, state => {
+      state.fields.put((side, "fence_cm"), Field { ..fence, retired: true })
+    }) == expected
+  }
+}
+
 test "only a coordinator changes a placement" {
   expect by_coordinator(state => state.placements.put("rex", placement_in("ann"))) == ""
   expect by_ann(state => state.placements.remove("kit")) == coordinators_only

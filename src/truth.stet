@@ -145,6 +145,13 @@ spec fn is_answered(condition: Condition, scene: Scene) -> Bool {
   scene.given(condition.field) is not none and scene.wanted(condition) is not none
 }
 
+// If both sides of the condition have been answered, its test can compare them.
+pub spec fn can_judge(condition: Condition, scene: Scene) -> Bool {
+  if scene.given(condition.field) is some(left) and scene.wanted(condition) is some(right) {
+    are_comparable(condition.test, left, right)
+  }
+}
+
 fn Scene.condition_truth(self, condition: Condition) -> Truth {
   claim (result == :yes) == is_known(condition, self, true)
   claim (result == :no) == is_known(condition, self, false)
