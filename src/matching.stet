@@ -167,7 +167,7 @@ pub spec fn Household.suits(self, requirements: [Requirement], newcomers: [Party
   }
 }
 
-spec fn Household.rules_out(self, requirements: [Requirement], newcomers: [Party]) -> Bool {
+pub spec fn Household.rules_out(self, requirements: [Requirement], newcomers: [Party]) -> Bool {
   @fosters.size + newcomers.size > @capacity or any requirement in requirements {
     requirement.strength == :firm and @is_broken_for_group(requirement, newcomers)
   }

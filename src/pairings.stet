@@ -30,6 +30,9 @@ pub fn summary(
   household: Household,
   newcomers: [Party],
 ) -> Pairing {
+  claim (result.verdict == :suitable) == household.suits(requirements.values(), newcomers)
+  claim (result.verdict == :unsuitable) == household.rules_out(requirements.values(), newcomers)
+
   unmet = requirements.filter_map((key, requirement) => {
     outcome: Outcome = match household.truth(requirement, newcomers) {
       :yes => return none
@@ -54,6 +57,9 @@ pub fn in_full(
   household: Household,
   newcomers: [Party],
 ) -> Pairing {
+  claim (result.verdict == :suitable) == household.suits(requirements.values(), newcomers)
+  claim (result.verdict == :unsuitable) == household.rules_out(requirements.values(), newcomers)
+
   var pairing = summary(requirements, household, newcomers)
   for edit finding in pairing.findings {
     requirement =

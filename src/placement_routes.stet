@@ -3,13 +3,15 @@ import error
 import format { Flat }
 import json { Json }
 import server/http { Created, Reply, Request, Response, Staff }
+import server/saved_state { Tx }
 import server/verbs { Verbs }
 import ./access
 import ./matching { Verdict }
 import ./paging { Page, Wanted }
 import ./pairings { Pairing }
 import ./rescue
-import ./state { database, Placement }
+import ./residents
+import ./state { database, Placement, State }
 
 pub fn add_routes(edit router: http.Router<Text>) {
   router.read("GET /placements", list)
@@ -49,24 +51,45 @@ data Refusal is Json { error: Text, message: Text, pairing: Pairing }
 
 // The pairing is judged in the change that saves it, so that two at once can't both take a place.
 fn begin(caller: Staff<Text>, request: Request, new: NewPlacement) -> Response {
-  database.write(request, caller, (state, tx) => {
-    group = rescue.group_of(state, new.animal) else fail error.not_found("there's no such animal")
-    household = rescue.household(state, access.as_writer(tx), new.home, without: group.id)
-      else fail error.not_found("there's no such home")
-    if state.placements.has(group.id) {
-      fail error.conflict("this animal is already in a home", code: "placed")
-    }
+  database.write(request, caller, (state, tx) => place_if_suitable(edit state, edit tx, new))
+}
 
-    pairing = pairings.in_full(state.requirements.all().to_map(), household, group.animals)
-    if pairing.verdict != :suitable {
-      message = "this pairing is {pairing.verdict}"
-      return http.json(409, json.encode(Refusal { error: "not_suitable", message, pairing }))
-    }
+fn place_if_suitable(edit state: State, edit tx: Tx, new: NewPlacement) -> Response {
+  claim residents.new_placements_suit_everyone(old state, state)
 
-    placement = Placement { id: tx.new_id(), home: new.home, since: tx.now }
-    state.placements.insert(group.id, placement)
-    Created(PlacementReply(placement, pairing)).respond()
-  })
+  group = rescue.group_of(state, new.animal) else fail error.not_found("there's no such animal")
+  household = rescue.household(state, access.as_writer(tx), new.home, without: group.id)
+    else fail error.not_found("there's no such home")
+  if state.placements.has(group.id) {
+    fail error.conflict("this animal is already in a home", code: "placed")
+  }
+
+  requirements = state.requirements.all().to_map()
+  pairing = pairings.in_full(requirements, household, group.animals)
+  if pairing.verdict != :suitable {
+    message = "this pairing is {pairing.verdict}"
+    return http.json(409, json.encode(Refusal { error: "not_suitable", message, pairing }))
+  }
+
+  prove residents.are_all_requirements(state, requirements.values())
+  spec before = state
+  placement = Placement { id: tx.new_id(), home: new.home, since: tx.now }
+  state.placements.insert(group.id, placement)
+  prove every id: Text {
+    residents.is_foster_in(state, id, new.home, group.id)
+      == residents.is_foster_in(before, id, new.home, group.id)
+  }
+
+  prove identical(access.saved_home(state, new.home), access.saved_home(before, new.home))
+  proof residents.a_suitable_pairing_suits_everyone(
+    state,
+    group.id,
+    new.home,
+    requirements.values(),
+    household,
+    group.animals,
+  )
+  Created(PlacementReply(placement, pairing)).respond()
 }
 
 fn end(caller: Staff<Text>, request: Request, id: Str) -> Response {

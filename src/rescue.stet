@@ -1,21 +1,33 @@
 // Gathers what matching needs from the stored rows.
 import ./access { Viewer }
 import ./matching { Household, Named, Party, Pet, Verdict }
+import ./residents
 import ./state { Home, State }
 
 // Animals that are placed as one.
 pub data Group { id: Text, animals: List<Party> }
 
-pub fn group(state: State, id: Str) -> Group {
-  animals = state.animals.all_with_key(it => it.group, id).map(row => {
-    animal = row.value()
-    Party { who: :animal(Named { id: row.key(), name: animal.name }), answers: animal.answers }
-  })
+fn parties(state: State, ids: [Text]) -> List<Party> {
+  claim result.size == ids.size
+  claim every at, id in ids {
+    state.animals.row(id) is some(animal) and residents.stands_for(result[at], id, animal)
+  }
 
-  Group { id, animals }
+  ids.map(id => {
+    animal = state.animals.get(id) else panic("the ids are from the table's own index")
+    Party { who: :animal(Named { id, name: animal.name }), answers: animal.answers }
+  })
+}
+
+pub fn group(state: State, id: Str) -> Group {
+  claim result.id == id and residents.is_whole_group(state, id, result.animals)
+
+  Group { id, animals: parties(state, state.animals_in(id)) }
 }
 
 pub fn group_of(state: State, animal_id: Str) -> Group? {
+  claim if result is some(found) { residents.is_whole_group(state, found.id, found.animals) }
+
   group(state, (try state.animals.get(animal_id)).group)
 }
 
@@ -27,8 +39,9 @@ pub fn waiting_groups(state: State) -> List<Group> {
 // Returns none if there's no such home, or the viewer may not see it. If the group `without` is
 // placed there it's left out, so that it can be judged as if it were arriving.
 pub fn household(state: State, viewer: Viewer, id: Str, without: Str? = none) -> Household? {
+  claim if result is some(found) { residents.is_whole_household(state, id, without, found) }
+
   Home { name, capacity, answers, pets } = try access.home(state, viewer, id)
-  placed = state.groups_in(id).filter(placed_id => some(placed_id[..]) != without)
   Household {
     home: Party { who: :home(Named { id, name }), answers },
     capacity,
@@ -36,7 +49,7 @@ pub fn household(state: State, viewer: Viewer, id: Str, without: Str? = none) ->
       who: :pet(Pet { home: id, name: pet }),
       answers: of_pet,
     }),
-    fosters: placed.flat_map(placed_id => group(state, placed_id).animals),
+    fosters: parties(state, state.fosters_in(id, without)),
   }
 }
 

@@ -8,6 +8,7 @@ import ./fields { Answers, Field, Name, Side }
 import ./fit
 import ./requirements { BadCondition, Requirement }
 import ./rescue
+import ./residents
 
 // These are the roles of server/members. A higher one includes the lower ones.
 pub table Role | rank: Int {
@@ -87,16 +88,41 @@ pub fn State.new_group(self, edit tx: Tx) -> Text {
 }
 
 pub fn State.groups_in(self, home_id: Str) -> List<Text> {
+  claim every group: Text {
+    result.has(group) == (@placements.row(group) is some(placement) and placement.home == home_id)
+  }
+
   @placements.all_with_key(it => it.home, home_id).keys()
 }
 
 pub fn State.animals_in(self, group: Str) -> List<Text> {
+  claim every id: Text {
+    result.has(id) == (@animals.row(id) is some(animal) and animal.group == group)
+  }
+
   @animals.all_with_key(it => it.group, group).keys()
 }
 
-// The ids of the animals that are placed in a home.
-pub fn State.fosters_in(self, home_id: Str) -> List<Text> {
-  @groups_in(home_id).flat_map(group => @animals_in(group))
+// The ids of the animals that are placed in a home, leaving out any of the group `without`.
+pub fn State.fosters_in(self, home_id: Str, without: Str? = none) -> List<Text> {
+  claim every id: Text {
+    result.has(id) == residents.is_foster_in(self, id, home_id, without)
+  }
+
+  var ids = List<Text>()
+  groups = @groups_in(home_id)
+  for at, group in groups {
+    invariant every id: Text {
+      ids.has(id)
+        == (@animals.row(id) is some(animal)
+          and groups[..at].has(animal.group)
+          and without != some(animal.group[..]))
+    }
+
+    if without != some(group[..]) { ids.append(@animals_in(group)) }
+  }
+
+  ids
 }
 
 pub State is saved_state.Stored {
@@ -149,6 +175,7 @@ pub State is saved_state.Stored {
       proved require if fit.every_answer_fits(before) { fit.every_answer_fits(after) }
       proof fit.requirements_go_on_fitting(before, after)
       proved require if fit.every_requirement_fits(before) { fit.every_requirement_fits(after) }
+      proved require residents.new_placements_suit_everyone(before, after)
     }
   }
 }

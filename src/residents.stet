@@ -1,0 +1,129 @@
+// What it means for a placement to suit everyone, in terms of the saved rows alone. None of this
+// uses an index or the code that gathers a household, so it would notice anyone that those left
+// out. `State.rules` proves it of every new placement. Nothing here runs.
+import ./access
+import ./fields { Answers }
+import ./matching { Household, Party }
+import ./requirements { Requirement }
+import ./state { Animal, Home, State }
+import ./truth { is_met, Scene }
+
+pub spec fn is_foster_in(state: State, id: Str, home_id: Str, without: Str?) -> Bool {
+  state.animals.row(id) is some(animal)
+    and state.placements.row(animal.group) is some(placement)
+    and placement.home == home_id
+    and without != some(animal.group[..])
+}
+
+spec fn get_along(requirement: Requirement, home: Home, a: Answers, b: Answers) -> Bool {
+  is_met(requirement, Scene { animal: a, home: home.answers, housemate: b })
+    and is_met(requirement, Scene { animal: b, home: home.answers, housemate: a })
+}
+
+spec fn is_met_for(
+  state: State,
+  requirement: Requirement,
+  home_id: Str,
+  home: Home,
+  id: Str,
+  newcomer: Animal,
+) -> Bool {
+  if requirement.scope == :home {
+    return is_met(requirement, Scene {
+      animal: newcomer.answers,
+      home: home.answers,
+      housemate: Answers(),
+    })
+  }
+
+  (every _, pet in home.pets { get_along(requirement, home, newcomer.answers, pet) })
+    and every other_id: Text {
+      if other_id != id
+          and state.animals.row(other_id) is some(other)
+          and (if other.group == newcomer.group {
+            requirement.applies_within_bond()
+          } else {
+            is_foster_in(state, other_id, home_id, none)
+          }) {
+        get_along(requirement, home, newcomer.answers, other.answers)
+      }
+    }
+}
+
+pub spec fn suits_everyone(state: State, group: Str, home_id: Str) -> Bool {
+  opaque
+  access.saved_home(state, home_id) is some(home) and every key: Text {
+    every id: Text {
+      if state.requirements.row(key) is some(requirement)
+          and requirement.strength == :firm
+          and state.animals.row(id) is some(newcomer)
+          and newcomer.group == group {
+        is_met_for(state, requirement, home_id, home, id, newcomer)
+      }
+    }
+  }
+}
+
+pub spec fn new_placements_suit_everyone(before: State, after: State) -> Bool {
+  every group: Text {
+    if after.placements.row(group) is some(placement)
+        and before.placements.row(group)?.home != some(placement.home) {
+      suits_everyone(after, group, placement.home)
+    }
+  }
+}
+
+// ## What's gathered for matching
+
+pub spec fn stands_for(party: Party, id: Str, animal: Animal) -> Bool {
+  party.who is :animal(named) and named.id == id and identical(party.answers, animal.answers)
+}
+
+pub spec fn is_whole_group(state: State, group: Str, parties: [Party]) -> Bool {
+  every id: Text {
+    if state.animals.row(id) is some(animal) and animal.group == group {
+      any party in parties { stands_for(party, id, animal) }
+    }
+  }
+}
+
+pub spec fn is_whole_household(
+  state: State,
+  home_id: Str,
+  without: Str?,
+  household: Household,
+) -> Bool {
+  access.saved_home(state, home_id) is some(home)
+    and household.capacity == home.capacity
+    and identical(household.home.answers, home.answers)
+    and (every _, answers in home.pets {
+      any pet in household.pets { identical(pet.answers, answers) }
+    })
+    and every id: Text {
+      if is_foster_in(state, id, home_id, without) and state.animals.row(id) is some(animal) {
+        any party in household.fosters { stands_for(party, id, animal) }
+      }
+    }
+}
+
+pub spec fn are_all_requirements(state: State, requirements: [Requirement]) -> Bool {
+  every key: Text {
+    if state.requirements.row(key) is some(saved) {
+      any each in requirements { identical(each, saved) }
+    }
+  }
+}
+
+pub proof fn a_suitable_pairing_suits_everyone(
+  state: State,
+  group: Str,
+  home_id: Str,
+  requirements: [Requirement],
+  household: Household,
+  newcomers: [Party],
+) {
+  require is_whole_group(state, group, newcomers), are_all_requirements(state, requirements)
+  require is_whole_household(state, home_id, group, household)
+  require household.suits(requirements, newcomers)
+  claim suits_everyone(state, group, home_id)
+}
