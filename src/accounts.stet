@@ -7,6 +7,7 @@ import server/members { Member, Permission }
 import server/saved_state { Tx }
 import server/verbs { Verbs }
 import ./paging { Page, Wanted }
+import ./residents
 import ./state { database, Role, State }
 
 pub fn add_routes(edit router: http.Router<Text>) {
@@ -47,12 +48,15 @@ fn leave(caller: SignedIn<Text>, request: Request) -> Response {
 
 // The home goes in the same change as the account, so nothing can be placed there in between.
 fn remove_member(edit state: State, edit tx: Tx, id: Str, permission: Permission) -> Response {
+  claim if succeeds { residents.has_room_for_its_fosters(state, id) }
+
   members.remove_account(edit tx, id, permission, database)
   if not state.groups_in(id).is_empty() {
     fail error.conflict("this home's placements have to end first", code: "has_fosters")
   }
 
   state.homes.remove(id)
+  proof residents.fosters_are_among(state, id, [])
   http.empty(204)
 }
 

@@ -11,6 +11,7 @@ import ./fit
 import ./matching { Named }
 import ./paging { Page, Wanted }
 import ./profiles { SentAnswers }
+import ./residents
 import ./state { Capacity, database, Home, Pets, State }
 
 pub fn add_routes(edit router: http.Router<Text>) {
@@ -100,8 +101,11 @@ fn save_own(edit state: State, tx: Tx, sent: SentHome) -> Response {
     access.saved_home(state, tx.user_id) is some(home) and fit.home_fits(state, home)
   }
 
+  claim if succeeds { residents.has_room_for_its_fosters(state, tx.user_id) }
+
   home = sent.checked(state)
-  foster_count = state.fosters_in(tx.user_id).size
+  fosters = state.fosters_in(tx.user_id)
+  foster_count = fosters.size
   if home.capacity < foster_count {
     fail error.conflict(
       "the capacity can't be below the {foster_count} placed here",
@@ -111,6 +115,7 @@ fn save_own(edit state: State, tx: Tx, sent: SentHome) -> Response {
 
   status: u16 = if state.homes.has(tx.user_id) { 200 } else { 201 }
   state.homes.put(tx.user_id, Private(tx.user_id, home))
+  proof residents.fosters_are_among(state, tx.user_id, fosters)
   prove fit.home_fits(state, home)
   prove identical(access.saved_home(state, tx.user_id), some(home))
   http.json_of(status, HomeReply(state, tx.user_id, home))

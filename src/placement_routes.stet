@@ -56,6 +56,7 @@ fn begin(caller: Staff<Text>, request: Request, new: NewPlacement) -> Response {
 
 fn place_if_suitable(edit state: State, edit tx: Tx, new: NewPlacement) -> Response {
   claim residents.new_placements_suit_everyone(old state, state)
+  claim residents.homes_keep_room(old state, state)
 
   group = rescue.group_of(state, new.animal) else fail error.not_found("there's no such animal")
   household = rescue.household(state, access.as_writer(tx), new.home, without: group.id)
@@ -89,6 +90,8 @@ fn place_if_suitable(edit state: State, edit tx: Tx, new: NewPlacement) -> Respo
     household,
     group.animals,
   )
+  proof residents.a_pairing_with_room_fits(state, group.id, new.home, household, group.animals)
+  proof residents.only_arrivals_add_fosters(before, state)
   Created(PlacementReply(placement, pairing)).respond()
 }
 

@@ -1,6 +1,6 @@
-// What it means for a placement to suit everyone, in terms of the saved rows alone. None of this
-// uses an index or the code that gathers a household, so it would notice anyone that those left
-// out. `State.rules` proves it of every new placement. Nothing here runs.
+// What it means for a placement to suit everyone, and for a home to have room, in terms of the
+// saved rows alone. None of this uses an index or the code that gathers a household, so it would
+// notice anyone that those left out. `State.rules` proves both for every change. Nothing here runs.
 import ./access
 import ./fields { Answers }
 import ./matching { Household, Party }
@@ -73,6 +73,65 @@ pub spec fn new_placements_suit_everyone(before: State, after: State) -> Bool {
   }
 }
 
+pub spec fn foster_ids(state: State, home_id: Str) -> [Text] {
+  opaque
+
+  claim result.all_distinct(id => id)
+  claim every id: Text { result.has(id) == is_foster_in(state, id, home_id, none) }
+
+  state.animals.contents().filter((id, _) => is_foster_in(state, id, home_id, none)).keys()
+}
+
+// A home that doesn't exist has no capacity.
+pub spec fn capacity_of(state: State, home_id: Str) -> Int {
+  access.saved_home(state, home_id)?.capacity else 0
+}
+
+pub spec fn has_room_for_its_fosters(state: State, home_id: Str) -> Bool {
+  foster_ids(state, home_id).size <= capacity_of(state, home_id)
+}
+
+pub spec fn homes_keep_room(before: State, after: State) -> Bool {
+  every home_id: Text {
+    if has_room_for_its_fosters(before, home_id) { has_room_for_its_fosters(after, home_id) }
+  }
+}
+
+pub proof fn a_new_rescue_has_room(home_id: Str) {
+  claim has_room_for_its_fosters(State {}, home_id)
+
+  fosters_are_among(State {}, home_id, [])
+}
+
+pub proof fn fosters_are_among(state: State, home_id: Str, ids: [Text]) {
+  require every id: Text {
+    if is_foster_in(state, id, home_id, none) { ids.has(id) }
+  }
+
+  claim foster_ids(state, home_id).size <= ids.size
+
+  pigeonhole(foster_ids(state, home_id), id => id, ids)
+}
+
+spec fn gains_nobody(before: State, after: State, home_id: Str) -> Bool {
+  every id: Text {
+    if is_foster_in(after, id, home_id, none) { is_foster_in(before, id, home_id, none) }
+  }
+}
+
+// This leaves only the changes that place an animal, or that edit or remove a home, to be proved.
+pub proof fn only_arrivals_add_fosters(before: State, after: State) {
+  claim every home_id: Text {
+    if gains_nobody(before, after, home_id) {
+      foster_ids(after, home_id).size <= foster_ids(before, home_id).size
+    }
+  } by {
+    if gains_nobody(before, after, home_id) {
+      fosters_are_among(after, home_id, foster_ids(before, home_id))
+    }
+  }
+}
+
 // ## What's gathered for matching
 
 pub spec fn stands_for(party: Party, id: Str, animal: Animal) -> Bool {
@@ -126,4 +185,27 @@ pub proof fn a_suitable_pairing_suits_everyone(
   require is_whole_household(state, home_id, group, household)
   require household.suits(requirements, newcomers)
   claim suits_everyone(state, group, home_id)
+}
+
+spec fn id_of(party: Party) -> Text {
+  if party.who is :animal(named) { named.id } else { "" }
+}
+
+pub proof fn a_pairing_with_room_fits(
+  state: State,
+  group: Str,
+  home_id: Str,
+  household: Household,
+  newcomers: [Party],
+) {
+  require is_whole_group(state, group, newcomers),
+    is_whole_household(state, home_id, group, household)
+  require household.fosters.size + newcomers.size <= household.capacity
+  claim has_room_for_its_fosters(state, home_id)
+
+  fosters_are_among(
+    state,
+    home_id,
+    household.fosters.map(party => id_of(party)) + newcomers.map(party => id_of(party)),
+  )
 }
