@@ -1,0 +1,171 @@
+// Sets up a drawn rescue on the real server, and compares its replies with model.tests.
+import json { Json }
+import server/scenarios { TestClient }
+import ./model
+import ./scenes { add_animal, admin, bond, place, sign_up, with_server }
+
+with scenarios
+
+// ## Sending a world
+
+fn value_json(kind: model.Kind, value: Int) -> Text {
+  chosen =
+    List.filled_by(3, at => at).filter(at => ((value >> at) & 1) == 1).map(at => model.options[at])
+  match kind {
+    :yes_no => "{value == 1}"
+    :number => "{value / 100}.{(value.abs() % 100).zero_pad(2)}"
+    :choice => json.quote(chosen[0])
+    :choices => json.encode(chosen)
+  }
+}
+
+fn answers_json(someone: model.Someone) -> Text {
+  "\{"
+    + someone.answers.map((kind, value) => "\"{kind.name}\":{value_json(kind, value)}").join(",")
+    + "}"
+}
+
+fn checks_json(checks: [model.Check]) -> Text {
+  "["
+    + checks
+      .map(check => {
+        to = match check.right {
+          :value(kind, value) => "\"value\":{value_json(kind, value)}"
+          :field(other) => "\"field\":\"{other.subject.name}.{other.kind.name}\""
+        }
+
+        field = "{check.left.subject.name}.{check.left.kind.name}"
+        "\{\"field\":\"{field}\",\"test\":\"{check.test.name}\",\"to\":\{{to}}}"
+      })
+      .join(",")
+    + "]"
+}
+
+fn rule_json(rule: model.Rule) -> Text {
+  strength = if rule.is_firm { "firm" } else { "preferred" }
+  scope = if rule.is_shared { "housemate" } else { "home" }
+  "\{\"name\":\"R\",\"strength\":\"{strength}\",\"scope\":\"{scope}\",\"when\":{checks_json(rule.when)},"
+    + "\"needs\":{checks_json(rule.needs)},\"rules_out\":{rule.needs.is_empty()}}"
+}
+
+fn home_json(home: model.Home) -> Text {
+  pets = List.filled_by(home.pets.size, at => "\"pet{at}\":{answers_json(home.pets[at])}").join(",")
+  "\{\"name\":\"Home\",\"capacity\":{home.capacity},\"answers\":{answers_json(home.own)},\"pets\":\{{pets}}}"
+}
+
+// `ids` and `fosterers` are by label.
+data Served { root: TestClient, fosterers: Map<Text, TestClient>, ids: Map<Text, Text> }
+
+// Names repeat, so that nobody can be told apart by one. The requirements come last, so that a
+// placement may already be unsuitable.
+fn serve(world: model.World) -> Served {
+  root = admin()
+  for kind in model.Kind.all {
+    options: List<Text> = if kind is :choice | :choices { model.options } else { [] }
+    for side in ["animal", "home"] {
+      field = json.object()
+        .put("question", "{side} {kind.name}?")
+        .put("kind", kind.name)
+        .put("options", options)
+      expect root.put("/fields/{side}/{kind.name}", field.finish()).status() == 201
+    }
+  }
+
+  var fosterers = Map<Text, TestClient>(), ids = Map<Text, Text>()
+  for home in world.homes {
+    fosterer = sign_up(home.own.label)
+    ids[home.own.label] = fosterer.put("/home", home_json(home)).text_at("id")
+    fosterers[home.own.label] = fosterer
+  }
+
+  for group in world.groups {
+    for animal in group.animals {
+      ids[animal.label] = add_animal(root, "Rex", answers_json(animal))
+    }
+
+    members = group.animals.map(animal => ids[animal.label])
+    if members.size > 1 { expect bond(root, members).status() == 201 }
+    if group.home is some(home) { expect place(root, members[0], ids[home]).status() == 201 }
+  }
+
+  for rule in world.rules {
+    expect root.put("/requirements/{rule.key}", rule_json(rule)).status() == 201
+  }
+
+  Served { root, fosterers, ids }
+}
+
+// ## Reading the replies
+
+data SentWho { kind: Text, name: Text, id: Text = "", home: Text = "" }
+data SentGap { about: SentWho, field: Text }
+
+data SentFinding {
+  requirement: Text,
+  strength: Text,
+  outcome: Text,
+  concerns: List<SentWho> = [],
+  missing: List<SentGap> = [],
+}
+
+data SentPairing is Json {
+  home: SentWho,
+  animals: List<SentWho>,
+  verdict: Text,
+  has_room: Bool,
+  findings: List<SentFinding>,
+}
+
+fn Served.label(self, who: SentWho) -> Text {
+  id = if who.kind == "pet" { who.home } else { who.id }
+  label = @ids.keys().first_where(label => @ids[label] == id) else panic("nobody has this id")
+  if who.kind == "pet" { "{label}/{who.name}" } else { label }
+}
+
+fn set_of_distinct<T: Key + Copy>(items: [T]) -> Set<T> {
+  set = Set.of(items)
+  expect set.size == items.size
+  set
+}
+
+fn Served.pairing(self, sent: SentPairing) -> model.Pairing {
+  _ = set_of_distinct(sent.findings.map(found => found.requirement))
+  model.Pairing {
+    home: @label(sent.home),
+    animals: set_of_distinct(sent.animals.map(who => @label(who))),
+    verdict: sent.verdict,
+    has_room: sent.has_room,
+    findings: Map.of(
+      sent.findings,
+      found => (
+        found.requirement,
+        model.Finding {
+          is_firm: found.strength == "firm",
+          is_broken: found.outcome == "broken",
+          concerns: set_of_distinct(found.concerns.map(who => @label(who))),
+          missing: set_of_distinct(found.missing.map(gap => model.Question {
+            label: @label(gap.about),
+            field: gap.field,
+          })),
+        },
+      ),
+    ),
+  }
+}
+
+// ## The comparisons
+
+test "a pairing's verdict, and whom each finding concerns, agree with the model" (seed: u64) {
+  set_time_limit(120s)
+  world = model.draw(seed)
+  with_server(() => {
+    served = serve(world)
+    for group in world.groups {
+      for at, home in world.homes {
+        animal = served.ids[group.animals[at % group.animals.size].label]
+        reply = served.root.get("/animals/{animal}/matches/{served.ids[home.own.label]}")
+        expect served.pairing(json.decode<SentPairing>(reply.body)) == world.pairing(home, group)
+      }
+    }
+  })
+}
