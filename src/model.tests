@@ -274,3 +274,20 @@ pub fn World.pairing(self, home: Home, group: Group) -> Pairing {
 }
 
 pub fn World.waiting(self) -> List<Group> { @groups.filter(group => group.home is none) }
+
+// A list of matches has the lowest of these first.
+pub fn Pairing.rank(self) -> (Int, Int, Int) {
+  wishes = @findings.values().filter(found => not found.is_firm)
+  (
+    verdicts.find(@verdict) else panic("there are three verdicts"),
+    wishes.count(found => found.is_broken),
+    wishes.count(found => not found.is_broken),
+  )
+}
+
+// A list of pairings leaves out whom each finding concerns, and what's missing.
+pub fn Pairing.in_brief(self) -> Pairing {
+  var brief = copy self
+  for _, edit found in brief.findings { (found.concerns, found.missing) = (Set(), Set()) }
+  brief
+}

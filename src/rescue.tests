@@ -1,6 +1,7 @@
 // Sets up a drawn rescue on the real server, and compares its replies with model.tests.
 import json { Json }
-import server/scenarios { TestClient }
+import sim
+import server/scenarios { Reply, TestClient }
 import ./model
 import ./scenes { add_animal, admin, bond, place, sign_up, with_server }
 
@@ -166,6 +167,99 @@ test "a pairing's verdict, and whom each finding concerns, agree with the model"
         reply = served.root.get("/animals/{animal}/matches/{served.ids[home.own.label]}")
         expect served.pairing(json.decode<SentPairing>(reply.body)) == world.pairing(home, group)
       }
+    }
+  })
+}
+
+data SentPairings is Json { items: List<SentPairing> }
+
+fn Served.listed(self, reply: Reply) -> List<model.Pairing> {
+  json.decode<SentPairings>(reply.body).items.map(sent => @pairing(sent))
+}
+
+// Nothing says how ties are ordered, so this takes them in any order.
+fn are_same(listed: [model.Pairing], expected: [model.Pairing]) -> Bool {
+  listed.size == expected.size and expected.all(pairing => listed.has(pairing.in_brief()))
+}
+
+fn Served.check_matches(self, path: Str, expected: [model.Pairing]) {
+  listed = @listed(@root.get(path))
+  expect are_same(listed, expected)
+  expect listed.map(pairing => pairing.rank()).is_sorted()
+
+  verdict = sim.one_of(model.verdicts)
+  (offset, limit) = (Sim.below(3), 1 + Sim.below(2))
+  for (query, wanted) in [
+    ("", listed),
+    ("&verdict={verdict}", listed.filter(pairing => pairing.verdict == verdict)),
+  ] {
+    page = @root.get("{path}?offset={offset}&limit={limit}" + query)
+    expect @listed(page) == wanted[min(offset, wanted.size)..].first_items(limit)
+    for each in model.verdicts {
+      expect page.int_at(each) == expected.count(pairing => pairing.verdict == each)
+    }
+  }
+}
+
+test "matches are listed in the model's order, and counted whichever are asked for" (seed: u64) {
+  set_time_limit(120s)
+  world = model.draw(seed)
+  with_server(() => {
+    served = serve(world)
+    for group in world.groups {
+      served.check_matches(
+        "/animals/{served.ids[group.animals[0].label]}/matches",
+        world.homes.map(home => world.pairing(home, group)),
+      )
+    }
+
+    for home in world.homes {
+      served.check_matches(
+        "/homes/{served.ids[home.own.label]}/matches",
+        world.waiting().map(group => world.pairing(home, group)),
+      )
+    }
+  })
+}
+
+test "just the model's suitable pairings are placed, and each is listed as it is now" (seed: u64) {
+  set_time_limit(120s)
+  with_server(() => {
+    var world = model.draw(seed)
+    served = serve(world)
+    for at in 0..world.groups.size {
+      for home in world.homes {
+        group = copy world.groups[at]
+        expected = world.pairing(home, group)
+        reply = place(
+          served.root,
+          served.ids[sim.one_of(group.animals).label],
+          served.ids[home.own.label],
+        )
+        if group.home is not none {
+          expect reply.status() == 409 and reply.text_at("error") == "placed"
+        } else if expected.verdict == "suitable" {
+          expect reply.status() == 201
+          world.groups[at].home = home.own.label
+        } else {
+          expect reply.status() == 409
+          expect served.pairing(json.decode<SentPairing>(reply.json_at("pairing"))) == expected
+        }
+      }
+    }
+
+    placed = world.homes.flat_map(home => {
+      world.groups
+        .filter(group => group.home == some(home.own.label))
+        .map(group => world.pairing(home, group))
+    })
+
+    expect are_same(served.listed(served.root.get("/placements")), placed)
+    for verdict in model.verdicts {
+      expect are_same(
+        served.listed(served.root.get("/placements?verdict={verdict}")),
+        placed.filter(pairing => pairing.verdict == verdict),
+      )
     }
   })
 }
