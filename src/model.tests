@@ -51,7 +51,7 @@ fn draw_answer(edit rng: Rng, kind: Kind) -> Int {
 
 fn draw_someone(edit rng: Rng, label: Str) -> Someone {
   var answers = Map<Kind, Int>()
-  share_answered = one_of(edit rng, [0.3, 0.6, 0.9])
+  share_answered = one_of(edit rng, [0.5, 0.75, 0.9])
   for kind in Kind.all {
     if rng.chance(share_answered) { answers[kind] = draw_answer(edit rng, kind) }
   }
@@ -101,17 +101,17 @@ pub fn draw(seed: u64) -> World {
 
   homes = List.filled_by(3, i => Home {
     own: draw_someone(edit rng, "home{i}"),
-    capacity: one_of(edit rng, [0, 1, 2, 3, 4, 6, 6]),
+    capacity: one_of(edit rng, [0, 1, 2, 3, 4, 6, 6, 6, 30]),
     pets: List.filled_by(rng.below(3), pet => draw_someone(edit rng, "home{i}/pet{pet}")),
   })
 
   var world = World { rules, homes, groups: [] }
-  for i in 0..6 {
+  for i in 0..8 {
     size = one_of(edit rng, [1, 1, 1, 2, 3])
     animals = List.filled_by(size, at => draw_someone(edit rng, "animal{i}.{at}"))
     var group = Group { animals, home: none }
     home = one_of(edit rng, homes)
-    if rng.chance(0.4) and world.has_room(home, group) { group.home = home.own.label }
+    if rng.chance(0.3) and world.has_room(home, group) { group.home = home.own.label }
     world.groups.push(group)
   }
 
@@ -290,4 +290,46 @@ pub fn Pairing.in_brief(self) -> Pairing {
   var brief = copy self
   for _, edit found in brief.findings { (found.concerns, found.missing) = (Set(), Set()) }
   brief
+}
+
+// ## Questions
+
+// For each unknown pairing of a waiting group with one of these homes, what its firm requirements
+// are waiting for.
+pub fn World.held_up(self, homes: [Home]) -> List<Set<Question>> {
+  homes
+    .flat_map(home => @waiting().map(group => @pairing(home, group)))
+    .filter(pairing => pairing.verdict == "unknown")
+    .map(pairing => {
+      firm = pairing.findings.values().filter(found => found.is_firm)
+      Set.of(firm.flat_map(found => found.missing.keys()))
+    })
+}
+
+pub fn World.side_of(self, question: Question) -> Text {
+  if @homes.any(home => home.own.label == question.label) { "home" } else { "animal" }
+}
+
+// Each question's `holds_up` and `alone`.
+pub fn tallies(held_up: [Set<Question>]) -> Map<Question, (Int, Int)> {
+  Map.of(held_up.flat_map(questions => questions.keys()), question => {
+    waiting = held_up.filter(questions => questions.has(question))
+    (question, (waiting.size, waiting.count(questions => questions.size == 1)))
+  })
+}
+
+// How many pairings wait for anyone's answer to a field, by its side and key.
+pub fn World.field_tallies(self, held_up: [Set<Question>]) -> Map<(Text, Text), Int> {
+  var counts = Map<(Text, Text), Int>()
+  for side in ["animal", "home"] {
+    for kind in Kind.all {
+      count = held_up.count(questions => {
+        questions.any(question => @side_of(question) == side and question.field == kind.name)
+      })
+
+      if count > 0 { counts[(side, kind.name)] = count }
+    }
+  }
+
+  counts
 }

@@ -263,3 +263,89 @@ test "just the model's suitable pairings are placed, and each is listed as it is
     }
   })
 }
+
+data SentQuestion { about: SentWho, field: Text, question: Text, holds_up: Int = 0, alone: Int = 0 }
+data SentField { side: Text, field: Text, question: Text, holds_up: Int }
+
+data SentBacklog is Json {
+  unknown: Int = 0,
+  questions: List<SentQuestion>,
+  fields: List<SentField> = [],
+}
+
+// Also checks that a small `limit` gives the top of the same lists.
+fn get_backlog(client: TestClient, path: Str) -> SentBacklog {
+  whole = json.decode<SentBacklog>(client.get("{path}?limit=200").body)
+  expect json.decode<SentBacklog>(client.get("{path}?limit=2").body) == SentBacklog {
+    unknown: whole.unknown,
+    questions: whole.questions.first_items(2),
+    fields: whole.fields.first_items(2),
+  }
+
+  whole
+}
+
+fn Served.question(self, world: model.World, sent: SentQuestion) -> model.Question {
+  asked = model.Question { label: @label(sent.about), field: sent.field }
+  expect sent.question == "{world.side_of(asked)} {asked.field}?"
+  asked
+}
+
+test "the rescue's questions, their counts and their order agree with the model" (seed: u64) {
+  set_time_limit(120s)
+  world = model.draw(seed)
+  with_server(() => {
+    served = serve(world)
+    (sent, held_up) = (get_backlog(served.root, "/questions"), world.held_up(world.homes))
+    expect sent.unknown == held_up.size
+
+    questions =
+      sent.questions.map(each => (served.question(world, each), (each.holds_up, each.alone)))
+    expected = model.tallies(held_up)
+    expect Map.of_pairs(questions) == expected and questions.size == expected.size
+    expect questions.map(((_, tally)) => tally).reversed().is_sorted()
+
+    fields = sent.fields.map(each => ((each.side, each.field), each.holds_up))
+    expected_fields = world.field_tallies(held_up)
+    expect Map.of_pairs(fields) == expected_fields and fields.size == expected_fields.size
+    expect fields.map(((_, count)) => count).reversed().is_sorted()
+    expect sent.fields.all(each => each.question == "{each.side} {each.field}?")
+  })
+}
+
+test "a fosterer is asked what the model's pairings with their home wait for, in order" (
+  seed: u64,
+) {
+  set_time_limit(120s)
+  world = model.draw(seed)
+  with_server(() => {
+    served = serve(world)
+    for home in world.homes {
+      sent = get_backlog(served.fosterers[home.own.label], "/home/questions")
+      expect sent.unknown == 0
+        and sent.questions.all(each => each.holds_up == 0 and each.alone == 0)
+
+      own = [home.own.label] + home.pets.map(pet => pet.label)
+      var expected = model.tallies(world.held_up([home]))
+      expected.retain((question, _) => own.has(question.label))
+      questions = sent.questions.map(each => served.question(world, each))
+      expect set_of_distinct(questions) == Set.of(expected.keys())
+      expect questions.map(question => expected[question]).reversed().is_sorted()
+    }
+  })
+}
+
+// The tests above would also pass if the worlds were too dull to disagree about.
+test "the drawn worlds have plenty of each verdict, and of questions to rank" {
+  set_time_limit(120s)
+  worlds = List.filled_by(40, seed => model.draw(u64(seed)))
+  pairings = worlds.flat_map(
+    world => world.homes.flat_map(home => world.groups.map(group => world.pairing(home, group)))
+  )
+  for verdict in model.verdicts {
+    expect pairings.count(pairing => pairing.has_room and pairing.verdict == verdict) >= 50
+  }
+
+  tallies = worlds.flat_map(world => model.tallies(world.held_up(world.homes)).values())
+  expect tallies.count(((holds_up, alone)) => 0 < alone < holds_up) >= 10
+}
