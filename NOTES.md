@@ -35,7 +35,8 @@ None.
 - A field is never deleted, and keeps its kind and options. It can be retired if no requirement
   reads it. It's then still listed, as `retired`, and can still be answered.
 - Fosterers see the ids and names of the animals placed with them, and their own questions in order.
-  They don't see requirements, matches, counts of pairings or the rescue's animals' answers.
+  They aren't shown requirements, matches, counts of pairings or the rescue's animals' answers.
+  Their questions can give some of that away, as README.md says, and no other reply may.
 - Staff can only change or remove a member of a lower role, and give a role up to their own.
 - A rescue has at most 500 fields, 200 requirements, 2,000 animals and 2,000 homes. A field has at
   most 100 options, and `when` and `needs` 10 conditions each. Capacity, pets and a bond each go up

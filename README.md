@@ -115,6 +115,18 @@ housemate. This keeps two dogs out of a one-dog home, whether or not they're bon
 So a chaser that's bonded with a cat can be placed with it. Each of them is still checked against the
 pets and fosters who are already there.
 
+## What a fosterer can work out
+
+No reply shows a fosterer a requirement or an answer of the rescue's animals. But **`GET
+/home/questions` can give some away**, since it only lists a question while a pairing is waiting for
+it. Say that one dog of 23.5 kg is waiting, and a requirement needs `animal.kg` at most
+`home.max_kg`, and a garden. The garden question is listed at a `max_kg` of 23.5, and not at 23.49.
+
+So by changing their own answers, pets and capacity, anyone who joins may work out what a firm
+requirement asks for, the answers that it reads of the waiting animals and of their own fosters, and
+the size of a bond. The list's order hints at how many animals wait for each answer. It never names
+one of the rescue's animals. Keep anything that has to stay secret out of firm requirements.
+
 ## What's checked
 
 **Proved**
