@@ -13,12 +13,51 @@ pub data Backlog {
   fields: Map<(Side, Key), Int> = Map(),  // A pairing counts once, however many were asked.
 }
 
+// The pairing is unknown, and one of its firm requirements is undecided for want of this answer.
+spec fn is_held_up_by(
+  requirements: [Requirement],
+  household: Household,
+  newcomers: [Party],
+  question: Question,
+) -> Bool {
+  not household.suits(requirements, newcomers)
+    and not household.rules_out(requirements, newcomers)
+    and any requirement in requirements {
+      requirement.strength == :firm
+        and findings.is_waiting(household, requirement, newcomers, question)
+    }
+}
+
+spec fn Backlog.count_for(self, question: Question) -> Int {
+  @questions.get(question)?.holds_up else 0
+}
+
 // Returns the firm requirements that could stand in these animals' way. The rest are met in a home
 // about which nothing is known, with a housemate about whom nothing is known, and so in every home.
 // That's most of them, and leaving them out is what makes it quick to try every pairing.
 fn obstacles(requirements: [Requirement], newcomers: [Party]) -> List<Requirement> {
+  claim every kept in result {
+    kept.strength == :firm and any each in requirements { identical(each, kept) }
+  }
+
+  claim every household: Household {
+    if household.rules_out(requirements, newcomers) { household.rules_out(result, newcomers) }
+  }
+
   blank = Party { who: :home(Named { id: "", name: "" }), answers: Map() }
   anywhere = Household { home: blank, capacity: 0, pets: [blank], fosters: [] }
+  prove every household: Household {
+    every requirement in requirements {
+      if anywhere.is_met_for_group(requirement, newcomers) {
+        not household.is_broken_for_group(requirement, newcomers)
+      }
+    }
+  } by {
+    if anywhere.is_met_for_group(requirement, newcomers) {
+      matching.met_among_blanks_is_never_broken(requirement, newcomers, anywhere, household)
+    }
+  }
+
   requirements.filter(requirement => {
     requirement.strength == :firm and anywhere.truth(requirement, newcomers) != :yes
   })
@@ -26,6 +65,9 @@ fn obstacles(requirements: [Requirement], newcomers: [Party]) -> List<Requiremen
 
 // No answer can save a pairing that's already unsuitable.
 fn holding_up(firm: [Requirement], household: Household, newcomers: [Party]) -> Set<Question> {
+  proved require every requirement in firm { requirement.strength == :firm }
+  claim every question in result { is_held_up_by(firm, household, newcomers, question) }
+
   var questions = Set<Question>()
   if household.verdict(firm, newcomers) != :unknown { return questions }
 
@@ -43,11 +85,33 @@ pub fn Backlog.add(
   households: [Household],
   newcomers: [Party],
 ) {
+  claim every question: Question {
+    @count_for(question) - (old self).count_for(question)
+      <= households.count(household => is_held_up_by(requirements, household, newcomers, question))
+  }
+
   firm = obstacles(requirements, newcomers)
-  for household in households { @add_pairing(holding_up(firm, household, newcomers)) }
+  for at, household in households {
+    invariant every question: Question {
+      @count_for(question) - (old self).count_for(question)
+        <= households[..at].count(each => is_held_up_by(requirements, each, newcomers, question))
+    }
+
+    questions = holding_up(firm, household, newcomers)
+    prove every question in questions {
+      is_held_up_by(requirements, household, newcomers, question)
+    }
+
+    @add_pairing(questions)
+  }
 }
 
 fn Backlog.add_pairing(edit self, questions: Set<Question>) {
+  claim every question: Question {
+    @count_for(question)
+      == (old self).count_for(question) + if questions.has(question) { 1 } else { 0 }
+  }
+
   if questions.is_empty() { return }
 
   @unknown += 1

@@ -2,7 +2,7 @@
 import json { Json }
 import ./fields { Key, Side }
 import ./matching { Household, Party, Who }
-import ./requirements { Requirement }
+import ./requirements { FieldRef, Requirement, Subject }
 import ./truth { Scene }
 
 pub data Question is Json { about: Who, field: Key }
@@ -48,6 +48,73 @@ pub fn concerned(household: Household, requirement: Requirement, newcomers: [Par
   animals.keys()
 }
 
+spec fn asks(
+  question: Question,
+  requirement: Requirement,
+  scene: Scene,
+  subject: Subject,
+  party: Party,
+) -> Bool {
+  question.about == party.who
+    and truth.waits_for(requirement, scene, FieldRef { subject, key: question.field })
+}
+
+spec fn waits_between(
+  household: Household,
+  requirement: Requirement,
+  animal: Party,
+  housemate: Party,
+  question: Question,
+) -> Bool {
+  scene = household.shared_scene(animal, housemate)
+  asks(question, requirement, scene, :animal, animal)
+    or asks(question, requirement, scene, :housemate, housemate)
+    or asks(question, requirement, scene, :home, household.home)
+}
+
+spec fn waits_among(
+  household: Household,
+  requirement: Requirement,
+  newcomer: Party,
+  others: [Party],
+  question: Question,
+) -> Bool {
+  any other in others {
+    waits_between(household, requirement, newcomer, other, question)
+      or waits_between(household, requirement, other, newcomer, question)
+  }
+}
+
+spec fn waits_with(
+  household: Household,
+  requirement: Requirement,
+  newcomers: [Party],
+  at: Int,
+  question: Question,
+) -> Bool {
+  newcomer = newcomers.get(at) else return false
+  if requirement.scope == :home {
+    scene = household.scene(newcomer)
+    return asks(question, requirement, scene, :animal, newcomer)
+      or asks(question, requirement, scene, :home, household.home)
+  }
+
+  waits_among(household, requirement, newcomer, household.pets, question)
+    or waits_among(household, requirement, newcomer, household.fosters, question)
+    or (requirement.applies_within_bond()
+      and waits_among(household, requirement, newcomer, newcomers[at + 1..], question))
+}
+
+// One of the times that the requirement is checked, it's undecided and waiting for this answer.
+pub spec fn is_waiting(
+  household: Household,
+  requirement: Requirement,
+  newcomers: [Party],
+  question: Question,
+) -> Bool {
+  any at in 0..newcomers.size { waits_with(household, requirement, newcomers, at, question) }
+}
+
 // Adds the questions that leave a requirement undecided for any of these animals.
 pub fn add_missing(
   edit questions: Set<Question>,
@@ -55,7 +122,15 @@ pub fn add_missing(
   requirement: Requirement,
   newcomers: [Party],
 ) {
+  claim every question in questions {
+    (old questions).has(question) or is_waiting(household, requirement, newcomers, question)
+  }
+
   each_scene(household, requirement, newcomers, (scene, animal, housemate) => {
+    invariant every question in questions {
+      (old questions).has(question) or is_waiting(household, requirement, newcomers, question)
+    }
+
     for field in scene.missing(requirement) {
       about = match field.subject {
         :animal => animal.who

@@ -79,12 +79,16 @@ spec fn Household.is_broken_within(self, requirement: Requirement, group: [Party
   }
 }
 
-spec fn Household.is_met_for_group(self, requirement: Requirement, newcomers: [Party]) -> Bool {
+pub spec fn Household.is_met_for_group(self, requirement: Requirement, newcomers: [Party]) -> Bool {
   (every newcomer in newcomers { @is_met_for(requirement, newcomer) })
     and if requirement.applies_within_bond() { @is_met_within(requirement, newcomers) }
 }
 
-spec fn Household.is_broken_for_group(self, requirement: Requirement, newcomers: [Party]) -> Bool {
+pub spec fn Household.is_broken_for_group(
+  self,
+  requirement: Requirement,
+  newcomers: [Party],
+) -> Bool {
   (any newcomer in newcomers { @is_broken_for(requirement, newcomer) })
     or (requirement.applies_within_bond() and @is_broken_within(requirement, newcomers))
 }
@@ -342,4 +346,28 @@ pub proof fn answering_never_overturns_a_verdict(
   } by {
     stays_settled_within(requirement, household, newcomers, later, newcomers_later)
   }
+}
+
+// What's met in a home about which nothing is known, with a pet about which nothing is known, isn't
+// broken in any home.
+pub proof fn met_among_blanks_is_never_broken(
+  requirement: Requirement,
+  newcomers: [Party],
+  blank: Household,
+  household: Household,
+) {
+  require blank.home.answers.is_empty(), blank.pets.size == 1, blank.pets[0].answers.is_empty()
+  require blank.is_met_for_group(requirement, newcomers)
+  claim not household.is_broken_for_group(requirement, newcomers)
+
+  prove every newcomer in newcomers { not household.is_broken_for(requirement, newcomer) } by {
+    missing_answers_settle_nothing(requirement, blank.scene(newcomer), household.scene(newcomer))
+    if requirement.scope == :housemate {
+      prove every other: Party { household.is_met_between(requirement, newcomer, other) } by {
+        stays_settled_among(requirement, blank, newcomer, blank.pets, household, newcomer, [other])
+      }
+    }
+  }
+
+  stays_settled_within(requirement, blank, newcomers, household, newcomers)
 }

@@ -215,10 +215,21 @@ pub proof fn missing_answers_settle_nothing(requirement: Requirement, scene: Sce
   claim if is_broken(requirement, scene) { is_broken(requirement, later) }
 }
 
+// The requirement is undecided, and reads this unanswered field where it can still count.
+pub spec fn waits_for(requirement: Requirement, scene: Scene, field: FieldRef) -> Bool {
+  has_failed_need = any condition in requirement.needs { is_known(condition, scene, false) }
+  scene.given(field) is none
+    and not is_met(requirement, scene)
+    and not is_broken(requirement, scene)
+    and ((any condition in requirement.when { condition.names(field) })
+      or (not has_failed_need and any condition in requirement.needs { condition.names(field) }))
+}
+
 // Returns the unanswered fields that leave a requirement undecided, perhaps more than once. If one
 // of its needs has already failed, the others no longer matter, so they aren't asked about.
 pub fn Scene.missing(self, requirement: Requirement) -> List<FieldRef> {
   claim every field in result { @given(field) is none }
+  claim every field: FieldRef { result.has(field) == waits_for(requirement, self, field) }
   claim result.is_empty() == (is_met(requirement, self) or is_broken(requirement, self))
 
   if @truth_of_all(requirement.when) == :no { return [] }
@@ -232,6 +243,11 @@ pub fn Scene.missing(self, requirement: Requirement) -> List<FieldRef> {
 
 fn Scene.unanswered(self, conditions: [Condition]) -> List<FieldRef> {
   claim every field in result { @given(field) is none }
+  claim every field: FieldRef {
+    result.has(field)
+      == (@given(field) is none and any condition in conditions { condition.names(field) })
+  }
+
   claim result.is_empty() == every condition in conditions { is_answered(condition, self) }
 
   var fields = List<FieldRef>()
