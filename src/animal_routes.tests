@@ -75,3 +75,10 @@ test "a bond grows only if all of its animals are named, and one can leave it" {
     expect root.get("/animals/{b}").json_at("bonded_with") == json.encode([c])
   })
 }
+
+test "a bond has at most 30 animals" {
+  with_rescue(root => {
+    ids = List.filled_by(31, i => add_animal(root, "Pup {i}", `{}`))
+    expect scenes.bond(root, ids).status() == 400 and scenes.bond(root, ids[..30]).status() == 201
+  })
+}

@@ -1,5 +1,5 @@
 import server/scenarios { anonymous, kill, start }
-import ./scenes { admin, sign_up, with_server }
+import ./scenes { admin, save_home, sign_up, with_server }
 
 with scenarios
 
@@ -49,5 +49,31 @@ test "a malformed field is refused" {
 
     expect root.put("/fields/barn/species", species).status() == 404
     expect root.put("/fields/animal/Species", species).status() == 404
+  })
+}
+
+test "a field has at most 100 options" {
+  with_server(() => {
+    root = admin()
+    for (count, status) in [(101, 400), (100, 201)] {
+      options = List.filled_by(count, i => "Breed {i}")
+      field = json.object().put("question", "Breed?").put("kind", "choice").put("options", options)
+      expect root.put("/fields/animal/breed", field.finish()).status() == status
+    }
+  })
+}
+
+test "a retired field is still listed, and can still be answered" {
+  with_server(() => {
+    (root, ann) = (admin(), sign_up("ann"))
+    retired = `{"question":"Garden?","kind":"yes_no","retired":true}`
+    expect root.put("/fields/home/garden", retired.replace("true", "false")).status() == 201
+    _ = save_home(ann, 1, `{"garden":true}`)
+    expect root.put("/fields/home/garden", retired).status() == 200
+
+    expect ann.get("/fields").json_at("home.garden.retired") == "true"
+    expect ann.get("/home").json_at("answers") == `{"garden":true}`
+    expect ann.patch("/home", `{"answers":{"garden":false}}`).json_at("answers")
+      == `{"garden":false}`
   })
 }

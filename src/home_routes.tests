@@ -52,6 +52,25 @@ test "a profile has to give its capacity and each of its pets, with answers that
   })
 }
 
+test "a capacity, pets, a text and a number are taken up to their limits, and no further" {
+  with_rescue(_ => {
+    ann = sign_up("ann")
+    _ = save_home(ann, 1, `{}`)
+    for (past, status) in [(1, 400), (0, 200)] {
+      pets = List.filled_by(30 + past, i => "\"Pet {i}\":\{}").join(",")
+      for patch in [
+        `{"capacity":` + "{30 + past}" + `}`,
+        `{"pets":{` + pets + `}}`,
+        `{"answers":{"phone":"` + "é".repeat(2_000 + past) + `"}}`,
+        `{"answers":{"max_kg":1000000000.0` + "{past}" + `}}`,
+        `{"answers":{"max_kg":-1000000000.0` + "{past}" + `}}`,
+      ] {
+        expect ann.patch("/home", patch).status() == status
+      }
+    }
+  })
+}
+
 test "a home goes when its fosterer leaves or is removed" {
   with_rescue(root => {
     ann = sign_up("ann")

@@ -66,3 +66,20 @@ test "no requirement reads a retired field" {
     expect root.put("/requirements/fence", fence_rule).text_at("field") == "when[0]"
   })
 }
+
+test "`when` and `needs` each have at most 10 conditions" {
+  with_rescue(root => {
+    condition = `{"field":"animal.jumper","test":"equals","to":{"value":true}}`
+    for (in_when, in_needs, status) in [(11, 1, 400), (1, 11, 400), (10, 10, 201)] {
+      [when, needs] = [in_when, in_needs].map(
+        count => List.filled(count, Text(condition)).join(",")
+      ) else panic("two")
+      body = `{"name":"R","strength":"firm","scope":"home","when":[`
+        + when
+        + `],"needs":[`
+        + needs
+        + `]}`
+      expect root.put("/requirements/r", body).status() == status
+    }
+  })
+}

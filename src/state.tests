@@ -92,6 +92,15 @@ test "only its fosterer changes a home, though a coordinator may remove it" {
   expect refusal("bo", :fosterer, state => state.homes.remove("ann")) == rule
 }
 
+test "there are at most 2,000 homes" {
+  for (total, expected) in [(2_000, ""), (2_001, "The rescue has too many homes.")] {
+    var before = sample_state()
+    for i in before.homes.size()..total - 1 { before.homes.put("h{i}", home_of("h{i}")) }
+    expect refusal_from(before, "bo", :fosterer, state => state.homes.put("bo", home_of("bo")))
+      == expected
+  }
+}
+
 test "an answer fits its field, whether it's an animal's, a home's or a pet's" {
   species = Field { question: "Species?", kind: :choice, options: ["dog", "cat"] }
   needs = Field { question: "Needs?", kind: :choices, options: ["pills"] }
@@ -140,6 +149,16 @@ test "only a coordinator changes a requirement, and it has to fit the fields" {
   expect by_ann(state => state.requirements.put("r", needing("fence_cm"))) == coordinators_only
   expect by_coordinator(state => state.requirements.put("r", needing("wall_cm")))
     == "a requirement fits the fields that it reads"
+}
+
+fn fill_requirements(edit state: State, total: Int) {
+  for i in 0..total { state.requirements.put("r{i}", needing("fence_cm")) }
+}
+
+test "there are at most 200 requirements" {
+  expect by_coordinator(state => fill_requirements(edit state, 200)) == ""
+  expect by_coordinator(state => fill_requirements(edit state, 201))
+    == "The rescue has too many requirements."
 }
 
 test "a field can't be retired from under a requirement" {
