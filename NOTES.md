@@ -1,7 +1,10 @@
 # Notes
 
 ## Open questions about the spec
-None.
+- Should a condition with a missing answer pass if no answer could fail it? Take `home.skills`
+  `all_of` `animal.needs`, an animal whose `needs` is `[]`, and a home that hasn't given its skills.
+  Today that's unknown, and the home is asked, since a missing answer never satisfies a firm
+  requirement. A `when` that the animal has `any_of` the needs avoids the wait.
 
 ## What must always hold
 1. A missing answer never satisfies a firm requirement, for a bonded group too.
@@ -12,11 +15,12 @@ None.
 6. Only coordinators change fields, requirements, animals and placements.
 7. A question is only said to hold up placements that are really waiting for it.
 8. Bonding animals never gets them past a firm requirement that reads the home's answers.
+9. Every saved answer fits its field, and every requirement fits the fields that it reads.
 
 ## Other rules
-- The answers that were given can settle a requirement despite a gap, if they do so whatever the
-  missing one turns out to be. A home with a tall fence suits a dog whether or not it jumps. With a
-  low fence, that pairing is unknown.
+- A condition that reads a missing answer is undecided. A requirement's other conditions can still
+  settle it, if they do so whichever way that one turns out. A home with a tall fence suits a dog
+  whether or not it jumps. With a low fence, that pairing is unknown.
 - Capacity counts foster animals. A fosterer's own pets use none, but do count as already there.
 - A change to an answer or a requirement is saved even if a placement then stops being suitable.
   That placement stays, and shows its verdict as it is now. Only a coordinator ends it.

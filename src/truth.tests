@@ -69,3 +69,13 @@ test "a missing answer on either side passes no test, even a negative one" {
     expect truth_for(needs, animal, home) == :unknown
   }
 }
+
+// NOTES.md has an open question about this.
+test "a condition with a gap stays undecided, even if no answer could fail it" {
+  has_skills = `"needs":[{"field":"home.skills","test":"all_of","to":{"field":"animal.needs"}}]`
+  expect truth_for(has_skills, `{"needs":[]}`, `{"skills":[]}`) == :yes
+  expect truth_for(has_skills, `{"needs":[]}`, `{}`) == :unknown
+
+  if_needy = `"when":[{"field":"animal.needs","test":"any_of","to":{"value":["pills","diet"]}}],`
+  expect truth_for(if_needy + has_skills, `{"needs":[]}`, `{}`) == :yes
+}
