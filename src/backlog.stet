@@ -97,12 +97,7 @@ pub fn Backlog.add(
         <= households[..at].count(each => is_held_up_by(requirements, each, newcomers, question))
     }
 
-    questions = holding_up(firm, household, newcomers)
-    prove every question in questions {
-      is_held_up_by(requirements, household, newcomers, question)
-    }
-
-    @add_pairing(questions)
+    @add_pairing(holding_up(firm, household, newcomers))
   }
 }
 

@@ -116,7 +116,6 @@ fn save_own(edit state: State, tx: Tx, sent: SentHome) -> Response {
   status: u16 = if state.homes.has(tx.user_id) { 200 } else { 201 }
   state.homes.put(tx.user_id, Private(tx.user_id, home))
   proof residents.fosters_are_among(state, tx.user_id, fosters)
-  prove fit.home_fits(state, home)
   prove identical(access.saved_home(state, tx.user_id), some(home))
   http.json_of(status, HomeReply(state, tx.user_id, home))
 }

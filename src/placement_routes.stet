@@ -72,16 +72,9 @@ fn place_if_suitable(edit state: State, edit tx: Tx, new: NewPlacement) -> Respo
     return http.json(409, json.encode(Refusal { error: "not_suitable", message, pairing }))
   }
 
-  prove residents.are_all_requirements(state, requirements.values())
   spec before = state
   placement = Placement { id: tx.new_id(), home: new.home, since: tx.now }
   state.placements.insert(group.id, placement)
-  prove every id: Text {
-    residents.is_foster_in(state, id, new.home, group.id)
-      == residents.is_foster_in(before, id, new.home, group.id)
-  }
-
-  prove identical(access.saved_home(state, new.home), access.saved_home(before, new.home))
   proof residents.a_suitable_pairing_suits_everyone(
     state,
     group.id,

@@ -8,6 +8,7 @@ import ./requirements { Requirement }
 import ./state { Animal, Home, State }
 import ./truth { is_met, Scene }
 
+// The animal is placed in this home, and isn't of the group `without`.
 pub spec fn is_foster_in(state: State, id: Str, home_id: Str, without: Str?) -> Bool {
   state.animals.row(id) is some(animal)
     and state.placements.row(animal.group) is some(placement)
@@ -50,6 +51,7 @@ spec fn is_met_for(
     }
 }
 
+// Every firm requirement is met for each animal of the group, by answers that were given.
 pub spec fn suits_everyone(state: State, group: Str, home_id: Str) -> Bool {
   opaque
   access.saved_home(state, home_id) is some(home) and every key: Text {
@@ -99,8 +101,6 @@ pub spec fn homes_keep_room(before: State, after: State) -> Bool {
 
 pub proof fn a_new_rescue_has_room(home_id: Str) {
   claim has_room_for_its_fosters(State {}, home_id)
-
-  fosters_are_among(State {}, home_id, [])
 }
 
 pub proof fn fosters_are_among(state: State, home_id: Str, ids: [Text]) {
@@ -126,6 +126,7 @@ pub proof fn only_arrivals_add_fosters(before: State, after: State) {
       foster_ids(after, home_id).size <= foster_ids(before, home_id).size
     }
   } by {
+    // Its fosters are all among those that it had, so there are no more of them.
     if gains_nobody(before, after, home_id) {
       fosters_are_among(after, home_id, foster_ids(before, home_id))
     }
@@ -133,6 +134,7 @@ pub proof fn only_arrivals_add_fosters(before: State, after: State) {
 }
 
 // ## What's gathered for matching
+// These say that nothing is left out. rescue.tests checks that nothing is added.
 
 pub spec fn stands_for(party: Party, id: Str, animal: Animal) -> Bool {
   party.who is :animal(named) and named.id == id and identical(party.answers, animal.answers)

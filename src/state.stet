@@ -128,7 +128,7 @@ pub fn State.fosters_in(self, home_id: Str, without: Str? = none) -> List<Text> 
 pub State is saved_state.Stored {
   keeps_members = true
 
-  // Every rule is checked on every change. Those with a `proved require` are proved as well.
+  // Each named rule is checked on every change. Those with a `proved require` are proved as well.
   fn rules(before: State, after: State, edit tx: Tx) {
     // A new table won't compile until it's listed here.
     State { fields: _, requirements: _, animals: _, homes: _, placements: _ } = after
@@ -162,6 +162,7 @@ pub State is saved_state.Stored {
       tx.keeps_rule("a requirement fits the fields that it reads", requirements_fit(before, after))
     proved require kept_requirements
 
+    // These two gather the home as the routes do. They're proved below, from the rows alone.
     tx.guard_rule(
       "a home never has more fosters than its capacity",
       homes_have_room(before, after, tx),
