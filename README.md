@@ -129,32 +129,55 @@ one of the rescue's animals. Keep anything that has to stay secret out of firm r
 
 ## What's checked
 
-**Proved**
-- A pairing is suitable exactly when there's room, and the answers that were given meet every firm
+**Proved of judging a pairing**
+- It's suitable exactly when there's room, and the answers that were given meet every firm
   requirement for each newcomer, both ways with each pet and foster, and both ways between every two
   newcomers if it applies within a bond. It's unsuitable exactly when there's no room or they break
-  one. Looking up and comparing two answers, gathering the profiles from the store, and reporting
-  the verdict are only tested.
-- If a bonded group is suitable, its animals would also have met every firm requirement that reads
-  a field of the home had they come one at a time, unbonded. That the other `housemate` requirements
-  are skipped within a bond is only tested.
+  one. That includes whose answer a condition reads, and how each test compares two answers.
+- Gathering a group or a household from the store leaves out no animal, pet or foster. That it adds
+  nobody, and that a reply shows the right pairings with those verdicts, are only tested.
+- A `housemate` requirement applies within a bond exactly when it reads a field of the home. If a
+  bonded group is suitable, its animals would also have met every firm requirement that reads one
+  had they come one at a time, unbonded.
 - However missing answers are filled in, a suitable pairing stays suitable, and an unsuitable one
   stays unsuitable.
-- An undecided requirement always names a field to ask about, and only unanswered ones. Whom to ask,
-  and the counting and ranking, are only tested.
+- An undecided requirement always names a field to ask about. A question's `holds_up` only counts a
+  pairing that's unknown, and in which an undecided firm requirement is waiting for that answer from
+  that animal, pet or home. That no pairing is missed, that only waiting animals are counted,
+  `alone`, the other counts, the ranking and the reply itself are only tested.
+
+**Proved of every change to the saved data,** trusting the store's library
+- A new placement meets every firm requirement for each of its animals, with the home, each of its
+  pets and each animal that's placed there. That a suitable one is accepted is only tested.
+- No change puts a home over its capacity, or removes one that has fosters.
 - No route adds an animal to a placed group or takes one out. A group has at most one placement,
-  so bonded animals are placed together or not at all.
+  so bonded animals are placed together or not at all. Which animals a bond takes in is only tested.
 - Only coordinators change fields, requirements, animals and placements. Only its fosterer edits a
   home, and a stored home is only opened for them or a coordinator. This trusts sign-in, and which
   replies show what was opened is only tested.
 - A field never goes away, changes its kind or loses an option.
+- Every answer of an animal, a home or a pet fits its field. Every requirement reads fields that
+  exist and aren't retired, and its tests can compare any answers that fit them. That just the tests
+  in the table above are allowed for each kind is only tested, by some examples.
+
+The rules on capacity and fit are true of a new rescue, and each change keeps them true. Nothing
+rechecks the rows that an earlier version saved.
 
 **Checked on every change, before it's saved**
-- A new placement is suitable, no home is over its capacity, and a requirement fits its fields.
+- The limits on how many fields, requirements, animals and homes there are.
+- The proved rules on what may be saved, again, for the rows that changed.
 
 **Tested**
-- Verdicts and questions, against a model that tries every way of filling the gaps, and placements
-  and bonds against a plain model. Also races, crashes, failing disks, and each route as each caller.
+- Drawn rescues of three homes and eight groups, with every kind of field that a condition can read
+  and every test, on the real server against a model that shares none of its code. They have to
+  agree on verdicts, whom each finding concerns, what's missing, the order and counts of matches and
+  questions, and which placements are accepted.
+- Verdicts and questions against a model that tries every way of filling the gaps, and placements
+  and bonds against a plain model. Also races, crashes, failing disks, each route as each caller,
+  and the limits in NOTES.md.
+- No reply tells a fosterer what another has answered, and none but `GET /home/questions` tells them
+  a requirement or an answer of the rescue's animals. This is tried on every route in two worlds
+  that differ in some of those, and isn't proved. It doesn't cover how long a reply takes.
 - A rescue of 2,000 animals, 2,000 homes and 40 requirements. Matches take about 30 ms there, and
   `GET /questions`, which tries every pairing, about 9 s. It gets 504 after two minutes, which
   hundreds of requirements over crowded homes with blank profiles can reach.
