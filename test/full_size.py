@@ -1,45 +1,14 @@
 #!/usr/bin/env python3
 """Fills the built server to its quota of animals and homes, and times each route that matches."""
-import http.client
-import json
-import os
 import random
-import subprocess
-import sys
-import time
 from concurrent.futures import ThreadPoolExecutor
+
+from built_server import call, condition, join, run, timed
 
 ANIMALS = 2000
 HOMES = 2000
 BOND = 30
 TRAITS = 20  # Each has a field on both sides, a home requirement and a housemate requirement.
-PASSWORD = "a long password"
-
-
-def call(method, path, body=None, token=None, expect=(200, 201), source=1):
-    # Sign-ups are limited for each address, so they come from several.
-    connection = http.client.HTTPConnection(
-        "127.0.0.1", int(os.environ["PORT"]), source_address=(f"127.0.0.{source}", 0))
-    headers = {"content-type": "application/json"}
-    if token:
-        headers["authorization"] = f"Bearer {token}"
-    connection.request(method, path, None if body is None else json.dumps(body), headers)
-    response = connection.getresponse()
-    text = response.read()
-    connection.close()
-    assert response.status in expect, (method, path, response.status, text[:300])
-    return json.loads(text)
-
-
-def timed(label, path, token):
-    start = time.monotonic()
-    reply = call("GET", path, token=token)
-    print(f"{label}: {time.monotonic() - start:.2f} s", flush=True)
-    return reply
-
-
-def condition(field, value):
-    return {"field": field, "test": "equals", "to": {"value": value}}
 
 
 def answers(rng, share_true):
@@ -61,8 +30,7 @@ def define(admin):
 
 def add_home(number):
     rng = random.Random(number)
-    login = {"name": f"fosterer{number}", "password": PASSWORD}
-    token = call("POST", "/join", login, source=2 + number % 8)["token"]
+    token = join(number)
     pets = {f"Pet {i}": answers(rng, 0.05) for i in range(number % 3)}
     home = {"name": f"Home {number}", "capacity": 2, "answers": answers(rng, 0.8), "pets": pets}
     return token, call("PUT", "/home", home, token)["id"]
@@ -90,8 +58,7 @@ def place_largest_bond(admin, fosterer, home, animals):
     assert len(call("POST", "/placements", placement, admin)["animals"]) == BOND
 
 
-def main():
-    admin = call("POST", "/login", {"name": "root", "password": PASSWORD})["token"]
+def main(admin):
     define(admin)
 
     def add_animal(number, expect=(201,)):
@@ -120,13 +87,4 @@ def main():
     place_largest_bond(admin, *homes[0], waiting[:BOND])
 
 
-server = subprocess.Popen(
-    [os.environ["PROGRAM"]], stdout=subprocess.PIPE,
-    env={**os.environ, "ADMIN_NAME": "root", "ADMIN_PASSWORD": PASSWORD})
-try:
-    if not server.stdout.readline():
-        sys.exit("the server didn't start")
-    main()
-finally:
-    server.terminate()
-    server.wait()
+run(main)

@@ -1,0 +1,55 @@
+"""Runs the built server and calls it, for the scripts beside this file."""
+import http.client
+import json
+import os
+import subprocess
+import sys
+import time
+
+PASSWORD = "a long password"
+
+
+def call(method, path, body=None, token=None, expect=(200, 201), source=None):
+    connection = http.client.HTTPConnection(
+        "127.0.0.1", int(os.environ["PORT"]), source_address=source and (source, 0))
+    headers = {"content-type": "application/json"}
+    if token:
+        headers["authorization"] = f"Bearer {token}"
+    sent = None if body is None else json.dumps(body, separators=(",", ":"))
+    connection.request(method, path, sent, headers)
+    response = connection.getresponse()
+    text = response.read()
+    connection.close()
+    assert response.status in expect, (method, path, response.status, text[:300])
+    return json.loads(text)
+
+
+def timed(label, path, token):
+    start = time.monotonic()
+    reply = call("GET", path, token=token)
+    print(f"{label}: {time.monotonic() - start:.2f} s", flush=True)
+    return reply
+
+
+def join(number):
+    """Returns a new fosterer's token. Sign-ups are limited by address, so they come from several."""
+    login = {"name": f"fosterer{number}", "password": PASSWORD}
+    return call("POST", "/join", login, source=f"127.0.0.{2 + number % 8}")["token"]
+
+
+def condition(field, value):
+    return {"field": field, "test": "equals", "to": {"value": value}}
+
+
+def run(script):
+    """Passes the admin's token to `script`, and stops the server when that ends."""
+    server = subprocess.Popen(
+        [os.environ["PROGRAM"]], stdout=subprocess.PIPE,
+        env={**os.environ, "ADMIN_NAME": "root", "ADMIN_PASSWORD": PASSWORD})
+    try:
+        if not server.stdout.readline():
+            sys.exit("the server didn't start")
+        script(call("POST", "/login", {"name": "root", "password": PASSWORD})["token"])
+    finally:
+        server.terminate()
+        server.wait()
