@@ -1,26 +1,67 @@
 #!/usr/bin/env python3
-"""Fills the built server with profiles of nearly 64 KiB, and checks that it still finds matches."""
+"""Fills the built server's quotas with profiles of nearly 64 KiB, and tries every read of them.
+
+A request may only use 256 MiB, and either side's profiles take several times that.
+"""
 from concurrent.futures import ThreadPoolExecutor
 
-from built_server import call, join, run, timed
+from built_server import call, condition, join, run, timed
 
-HOMES = 600  # One address may sign up this many at once.
+ANIMALS = 2000
+HOMES = 2000
+
+# The two shapes that take the most memory for their size: many short answers, and long lists.
+OPTIONS = [f"o{i}" for i in range(100)]
 TRAITS = {f"t{i}": True for i in range(180)}
+LISTS = {f"l{i}": OPTIONS for i in range(100)}
+
+
+def define(admin):
+    for key in TRAITS:
+        call("PUT", f"/fields/animal/{key}", {"question": "Well?", "kind": "yes_no"}, admin)
+    for side in ["animal", "home"]:
+        for key in LISTS:
+            field = {"question": "Which?", "kind": "choices", "options": OPTIONS}
+            call("PUT", f"/fields/{side}/{key}", field, admin)
+    call("PUT", "/fields/home/garden", {"question": "Well?", "kind": "yes_no"}, admin)
 
 
 def add_home(number):
-    home = {"name": "Home", "capacity": 1, "pets": {f"Pet {i}": TRAITS for i in range(30)}}
-    call("PUT", "/home", home, join(number))
+    """Half have their bulk in their own answers, and half in their pets'."""
+    answers, pets = (LISTS, {}) if number % 2 else ({}, {f"Pet {i}": TRAITS for i in range(30)})
+    token = join(number)
+    home = {"name": "Home", "capacity": 2, "answers": answers, "pets": pets}
+    return token, call("PUT", "/home", home, token)["id"]
 
 
 def main(admin):
-    for key in TRAITS:
-        call("PUT", f"/fields/animal/{key}", {"question": "Well?", "kind": "yes_no"}, admin)
-    animal = call("POST", "/animals", {"name": "Rex"}, admin)["id"]
-    with ThreadPoolExecutor(4) as pool:
-        list(pool.map(add_home, range(HOMES)))
+    define(admin)
 
-    assert timed("an animal's matches", f"/animals/{animal}/matches", admin)["suitable"] == HOMES
+    def add_animal(_):
+        return call("POST", "/animals", {"name": "Rex", "answers": {**TRAITS, **LISTS}}, admin)["id"]
+
+    with ThreadPoolExecutor(4) as pool:
+        homes = list(pool.map(add_home, range(HOMES)))
+        animals = list(pool.map(add_animal, range(ANIMALS)))
+    fosterer, home = homes[0]
+    call("POST", "/placements", {"animal": animals[0], "home": home}, admin)
+    waiting = ANIMALS - 1
+    call("PUT", "/requirements/garden", {
+        "name": "garden", "strength": "firm", "scope": "home",
+        "needs": [condition("home.garden", True)]}, admin)
+
+    for path in ["/animals", "/homes", "/placements"]:
+        assert timed(path, f"{path}?limit=200", admin)["items"]
+    assert call("GET", f"/animals/{animals[1]}", token=admin)["answers"] == {**TRAITS, **LISTS}
+    assert call("GET", f"/homes/{home}", token=admin) == call("GET", "/home", token=fosterer)
+    assert call("GET", f"/animals/{animals[1]}/matches/{home}", token=admin)["verdict"] == "unknown"
+
+    matches = timed("an animal's matches", f"/animals/{animals[1]}/matches?limit=200", admin)
+    assert matches["unknown"] == HOMES
+    assert timed("a home's matches", f"/homes/{home}/matches?limit=200", admin)["unknown"] == waiting
+    [question] = timed("a home's questions", "/home/questions", fosterer)["questions"]
+    assert question["field"] == "garden"
+    assert timed("the rescue's questions", "/questions", admin)["unknown"] == HOMES * waiting
 
 
 run(main)
