@@ -3,7 +3,7 @@ import error
 import json { Json }
 import server/http { Created, Patch, Reply, Request, Response, Staff }
 import server/verbs { Verbs }
-import ./fields { Answers, Name }
+import ./fields { Name, SharedAnswers }
 import ./paging { Page, Wanted }
 import ./profiles { SentAnswers }
 import ./state { Animal, database, State }
@@ -21,7 +21,14 @@ pub fn add_routes(edit router: http.Router<Text>) {
 data SentAnimal is Json { name: Name, answers: SentAnswers = Map() }
 
 // `home` is null while the animal is waiting for one.
-data AnimalReply { id: Text, name: Text, answers: Answers, bonded_with: List<Text>, home: Text? }
+data AnimalReply {
+  id: Text,
+  name: Text,
+  answers: SharedAnswers,
+  bonded_with: List<Text>,
+  home: Text?,
+}
+
 AnimalReply is Json { writes_null = true }
 
 fn AnimalReply.new(state: State, id: Str, animal: Animal) -> AnimalReply {
@@ -43,7 +50,7 @@ fn show(_: Staff<Text>, request: Request, id: Str) -> AnimalReply {
   database.read(request, state => AnimalReply(state, id, error.found(state.animals.get(id))))
 }
 
-fn checked_answers(state: State, sent: SentAnimal) -> Answers {
+fn checked_answers(state: State, sent: SentAnimal) -> SharedAnswers {
   profiles.check_size(sent)
   profiles.checked_answers(state, :animal, sent.answers, "answers")
 }

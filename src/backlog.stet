@@ -44,7 +44,7 @@ fn obstacles(requirements: [Requirement], newcomers: [Party]) -> List<Requiremen
     if household.rules_out(requirements, newcomers) { household.rules_out(result, newcomers) }
   }
 
-  blank = Party { who: :home(Named { id: "", name: "" }), answers: Map() }
+  blank = Party { who: :home(Named { id: "", name: "" }), answers: Frozen.of(Map()) }
   anywhere = Household { home: blank, capacity: 0, pets: [blank], fosters: [] }
   prove every household: Household {
     every requirement in requirements {

@@ -51,6 +51,9 @@ pub Value is Json { tag = :untagged }
 // A question that hasn't been answered has no entry.
 pub type Answers = Map<Key, Value>
 
+// A request may gather every profile in the rescue, and hasn't the memory to copy their answers.
+pub type SharedAnswers = Frozen<Answers>
+
 pub fn Field.accepts(self, value: Value) -> Bool {
   match @kind {
     :yes_no => value is :yes_no(_)

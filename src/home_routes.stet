@@ -6,7 +6,7 @@ import server/private_rows { Private }
 import server/saved_state { Tx }
 import server/verbs { Verbs }
 import ./access { Viewer }
-import ./fields { Answers, Name }
+import ./fields { Name, SharedAnswers }
 import ./fit
 import ./matching { Named }
 import ./paging { Page, Wanted }
@@ -46,7 +46,7 @@ fn SentHome.checked(self, state: State) -> Home {
   claim if succeeds { fit.home_fits(state, result) }
 
   profiles.check_size(self)
-  var pets = Map<Name, Answers>()
+  var pets = Map<Name, SharedAnswers>()
   for name, pet in @pets {
     pets[name] = profiles.checked_answers(state, :animal, pet else continue, "pets.{name}")
   }
@@ -63,8 +63,8 @@ data HomeReply is Json {
   id: Text,
   name: Text,
   capacity: Int,
-  answers: Answers,
-  pets: Map<Name, Answers>,
+  answers: SharedAnswers,
+  pets: Map<Name, SharedAnswers>,
   fosters: List<Named>,
 }
 

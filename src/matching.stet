@@ -1,6 +1,6 @@
 // Whether a home suits some newcomers: one animal, or several that are bonded.
 import json { Json }
-import ./fields { Answers }
+import ./fields { Answers, SharedAnswers }
 import ./requirements { Requirement }
 import ./truth { is_broken, is_filled_in, is_met, missing_answers_settle_nothing, Scene, Truth }
 
@@ -13,7 +13,7 @@ pub type Who = animal(Named) | home(Named) | pet(Pet)
 pub Who is Json { tag = :member("kind") }
 
 // Anyone that questions are asked about.
-pub data Party { who: Who, answers: Answers }
+pub data Party { who: Who, answers: SharedAnswers }
 
 // A home, with everyone who is already there.
 pub data Household { home: Party, capacity: Size, pets: List<Party>, fosters: List<Party> }

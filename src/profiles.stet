@@ -1,7 +1,7 @@
 // Checks the profiles that are sent for animals and homes against the rescue's fields.
 import error
 import json { Json }
-import ./fields { Answers, Key, Side, Value }
+import ./fields { Answers, Key, SharedAnswers, Side, Value }
 import ./fit
 import ./state { State }
 
@@ -17,7 +17,7 @@ pub fn as_sent(answers: Answers) -> SentAnswers {
 }
 
 // Fails with 400 unless each answer fits its field. `path` is where they are in the request's body.
-pub fn checked_answers(state: State, side: Side, sent: SentAnswers, path: Str) -> Answers {
+pub fn checked_answers(state: State, side: Side, sent: SentAnswers, path: Str) -> SharedAnswers {
   claim if succeeds { fit.answers_fit(state, side, result) }
 
   var answers = Answers()
@@ -33,7 +33,7 @@ pub fn checked_answers(state: State, side: Side, sent: SentAnswers, path: Str) -
     answers[key] = value
   }
 
-  answers
+  Frozen.of(answers)
 }
 
 // The limit on a request's body isn't enough, since each PATCH can add to a profile.

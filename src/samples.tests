@@ -1,19 +1,23 @@
 // Small values for the tests of matching, written as JSON.
 import json
-import ./fields { Answers }
+import ./fields { SharedAnswers }
 import ./matching { Household, Named, Party, Pet }
 import ./requirements { Requirement }
 
 pub fn animal(name: Str, answers: Str) -> Party {
-  Party { who: :animal(Named { id: name, name }), answers: json.decode<Answers>(answers) }
+  Party { who: :animal(Named { id: name, name }), answers: json.decode<SharedAnswers>(answers) }
 }
 
 pub fn pet(name: Str, answers: Str) -> Party {
-  Party { who: :pet(Pet { home: "home", name }), answers: json.decode<Answers>(answers) }
+  Party { who: :pet(Pet { home: "home", name }), answers: json.decode<SharedAnswers>(answers) }
 }
 
 pub fn empty_home(capacity: Size, answers: Str, name: Str = "home") -> Household {
-  home = Party { who: :home(Named { id: name, name }), answers: json.decode<Answers>(answers) }
+  home = Party {
+    who: :home(Named { id: name, name }),
+    answers: json.decode<SharedAnswers>(answers),
+  }
+
   Household { home, capacity, pets: [], fosters: [] }
 }
 

@@ -4,7 +4,7 @@ import server/private_rows { Private }
 import server/saved_state { Tx }
 import server/store
 import ./access
-import ./fields { Answers, Field, Name, Side }
+import ./fields { Answers, Field, Name, SharedAnswers, Side }
 import ./fit
 import ./requirements { BadCondition, Requirement }
 import ./rescue
@@ -25,7 +25,7 @@ const max_animals = 2_000
 const max_homes = 2_000
 
 // Bonded animals share a group, and any other has one to itself. It's the group that is placed.
-pub data Animal { name: Name, answers: Answers, group: Text }
+pub data Animal { name: Name, answers: SharedAnswers, group: Text }
 pub data AnimalIndexes { group: store.Index<Text> }
 
 pub AnimalIndexes is store.Indexes<Text, Animal> {
@@ -36,9 +36,9 @@ pub AnimalIndexes is store.Indexes<Text, Animal> {
 pub type Capacity = Int where 0 <= it <= 30
 
 // A household's own animals, by name. Their answers are to the animal fields.
-pub type Pets = Map<Name, Answers> where it.size <= 30
+pub type Pets = Map<Name, SharedAnswers> where it.size <= 30
 
-pub data Home { name: Name, capacity: Capacity, answers: Answers, pets: Pets }
+pub data Home { name: Name, capacity: Capacity, answers: SharedAnswers, pets: Pets }
 
 // It has an id of its own, so that a late request to end it can't end the group's next placement.
 pub data Placement { id: Text, home: Text, since: Moment }

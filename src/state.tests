@@ -4,16 +4,19 @@
 const coordinators_only = "only a coordinator changes fields, requirements, animals and placements"
 const fence = Field { question: "How tall is the fence?", kind: :number }
 
-const rex = Animal { name: "Rex", answers: Map(), group: "rex" }
+fn blank() -> SharedAnswers { Frozen.of(Map()) }
+fn rex() -> Animal { Animal { name: "Rex", answers: blank(), group: "rex" } }
 
 fn placement_in(home: Str, id: Str = "new") -> Placement {
   Placement { id, home, since: Moment.epoch() }
 }
 
-const bare_home = Home { name: "Home", capacity: 2, answers: Map(), pets: Map() }
+fn bare_home() -> Home {
+  Home { name: "Home", capacity: 2, answers: blank(), pets: Map() }
+}
 
 fn home_of(owner: Str, capacity: Capacity = 2) -> Private<Home> {
-  Private(owner, Home { ..bare_home, capacity })
+  Private(owner, Home { ..bare_home(), capacity })
 }
 
 // Ann has room for two. Kit is with her, and Rex and Pip are waiting.
@@ -21,8 +24,8 @@ fn sample_state() -> State {
   var state = State {}
   state.fields.put(("home", "fence_cm"), fence)
   state.homes.put("ann", home_of("ann"))
-  state.animals.put("rex", rex)
-  for name in ["kit", "pip"] { state.animals.put(name, Animal { ..rex, group: name }) }
+  state.animals.put("rex", rex())
+  for name in ["kit", "pip"] { state.animals.put(name, Animal { ..rex(), group: name }) }
   state.placements.put("kit", placement_in("ann", "first"))
   state
 }
@@ -64,12 +67,12 @@ test "there are at most 500 fields" {
 }
 
 test "only a coordinator changes an animal" {
-  expect by_coordinator(state => state.animals.put("max", rex)) == ""
-  expect by_ann(state => state.animals.put("max", rex)) == coordinators_only
+  expect by_coordinator(state => state.animals.put("max", rex())) == ""
+  expect by_ann(state => state.animals.put("max", rex())) == coordinators_only
 }
 
 fn fill_animals(edit state: State, total: Int) {
-  for i in state.animals.size()..total { state.animals.put("a{i}", rex) }
+  for i in state.animals.size()..total { state.animals.put("a{i}", rex()) }
 }
 
 test "there are at most 2,000 animals" {
@@ -120,15 +123,15 @@ test "an answer fits its field, whether it's an animal's, a home's or a pet's" {
     (`{"OWN_needs":true}`, false),
     (`{"OTHER_species":"dog"}`, false),
   ] {
-    of_animal = json.decode<Answers>(given.replace("OWN", "animal").replace("OTHER", "home"))
-    of_home = json.decode<Answers>(given.replace("OWN", "home").replace("OTHER", "animal"))
+    of_animal = json.decode<SharedAnswers>(given.replace("OWN", "animal").replace("OTHER", "home"))
+    of_home = json.decode<SharedAnswers>(given.replace("OWN", "home").replace("OTHER", "animal"))
     expected = if fits { "" } else { "an answer fits its field" }
     expect refusal_from(before, "cy", :coordinator, state => {
-      state.animals.put("rex", Animal { ..rex, answers: of_animal })
+      state.animals.put("rex", Animal { ..rex(), answers: of_animal })
     }) == expected
 
-    pets: Pets = Map.of_pairs([(Name("Bob"), Answers()), (Name("Tom"), of_animal)])
-    for home in [Home { ..bare_home, answers: of_home }, Home { ..bare_home, pets }] {
+    pets: Pets = Map.of_pairs([(Name("Bob"), blank()), (Name("Tom"), of_animal)])
+    for home in [Home { ..bare_home(), answers: of_home }, Home { ..bare_home(), pets }] {
       expect refusal_from(before, "ann", :fosterer, state => {
         state.homes.put("ann", Private("ann", home))
       }) == expected
@@ -203,7 +206,7 @@ test "a placement is suitable when it's made" {
 
 test "no animal joins or leaves a group that's placed" {
   rule = "no animal joins or leaves a group that's placed"
-  expect by_coordinator(state => state.animals.put("rex", Animal { ..rex, group: "kit" })) == rule
-  expect by_coordinator(state => state.animals.put("kit", rex)) == rule
+  expect by_coordinator(state => state.animals.put("rex", Animal { ..rex(), group: "kit" })) == rule
+  expect by_coordinator(state => state.animals.put("kit", rex())) == rule
   expect by_coordinator(state => state.animals.remove("kit")) == rule
 }
