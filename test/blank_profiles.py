@@ -1,11 +1,16 @@
 #!/usr/bin/env python3
-"""Fills the built server with blank profiles, and checks that it still names the top questions."""
+"""Leaves as many questions unanswered as the quotas allow, first by pets and then by waiting animals.
+
+A request may only use 256 MiB, and the built server still has to name the right ones.
+"""
 from concurrent.futures import ThreadPoolExecutor
 
 from built_server import call, condition, join, run, timed
 
-HOMES = 600  # One address may sign up this many at once.
-TRAITS = {f"t{i}": True for i in range(60)}
+ANIMALS = 2000
+HOMES = 2000
+TRAITS = {f"t{i}": True for i in range(500)}
+LACKING_ONE = {**TRAITS, "t7": None}
 
 
 def define(admin):
@@ -19,18 +24,53 @@ def define(admin):
             "needs": [condition(f"housemate.{key}", True) for key in keys[at:at + 10]]}, admin)
 
 
-def add_home(number):
-    home = {"name": "Home", "capacity": 1, "pets": {f"Pet {i}": {} for i in range(30)}}
-    call("PUT", "/home", home, join(number))
+def add_animal(admin, name, answers):
+    return call("POST", "/animals", {"name": name, "answers": answers}, admin)["id"]
 
 
-def main(admin):
+def add_home(number, capacity, pets):
+    token = join(number)
+    call("PUT", "/home", {"name": "Home", "capacity": capacity, "pets": pets}, token)
+    return token
+
+
+def top(backlog, count):
+    return [(each["about"]["name"], each["field"], each["holds_up"], each["alone"])
+            for each in backlog["questions"][:count]]
+
+
+def blank_pets(admin):
+    """The first home has room for a pair too, and the last is waiting for just one answer."""
     define(admin)
-    call("POST", "/animals", {"name": "Rex", "answers": TRAITS}, admin)
+    add_animal(admin, "Rex", TRAITS)
+    pair = [add_animal(admin, name, TRAITS) for name in ["Hop", "Skip"]]
+    call("POST", "/bonds", {"animals": pair}, admin)
+    add_home(0, 2, {"First": LACKING_ONE})
+    crowd = {f"Pet {i}".ljust(100, "."): {} for i in range(30)}
     with ThreadPoolExecutor(4) as pool:
-        list(pool.map(add_home, range(HOMES)))
+        list(pool.map(lambda number: add_home(number, 1, crowd), range(1, HOMES - 1)))
+    add_home(HOMES - 1, 1, {"Last": LACKING_ONE})
 
-    assert timed("the rescue's questions", "/questions", admin)["unknown"] == HOMES
+    backlog = timed("the rescue's questions, with blank pets", "/questions?limit=200", admin)
+    assert backlog["unknown"] == HOMES + 1 and len(backlog["questions"]) == 200
+    assert top(backlog, 2) == [("First", "t7", 2, 2), ("Last", "t7", 1, 1)]
+    assert (backlog["fields"][0]["field"], backlog["fields"][0]["holds_up"]) == ("t7", HOMES + 1)
 
 
-run(main)
+def blank_animals(admin):
+    define(admin)
+    with ThreadPoolExecutor(4) as pool:
+        list(pool.map(lambda _: add_animal(admin, "Rex".ljust(100, "."), {}), range(ANIMALS - 1)))
+    add_animal(admin, "Last", LACKING_ONE)
+    add_home(0, 1, {"Kit": TRAITS})
+    fosterer = add_home(1, 1, {"Tom": LACKING_ONE})
+
+    backlog = timed("the rescue's questions, with blank animals", "/questions?limit=200", admin)
+    assert backlog["unknown"] == 2 * ANIMALS and len(backlog["questions"]) == 200
+    assert top(backlog, 2) == [("Tom", "t7", ANIMALS, 0), ("Last", "t7", 2, 1)]
+    [question] = timed("a home's questions", "/home/questions", fosterer)["questions"]
+    assert (question["about"]["name"], question["field"]) == ("Tom", "t7")
+
+
+run(blank_animals)
+run(blank_pets)

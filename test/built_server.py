@@ -42,10 +42,10 @@ def condition(field, value):
 
 
 def run(script):
-    """Passes the admin's token to `script`, and stops the server when that ends."""
+    """Starts a new rescue, passes its admin's token to `script`, and stops it when that ends."""
     server = subprocess.Popen(
         [os.environ["PROGRAM"]], stdout=subprocess.PIPE,
-        env={**os.environ, "ADMIN_NAME": "root", "ADMIN_PASSWORD": PASSWORD})
+        env={**os.environ, "DATA": script.__name__, "ADMIN_NAME": "root", "ADMIN_PASSWORD": PASSWORD})
     try:
         if not server.stdout.readline():
             sys.exit("the server didn't start")
