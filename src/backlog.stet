@@ -1,15 +1,19 @@
 // Counts the placements that each unanswered question is holding up.
 import ./fields { Key, Side }
 import ./findings { Question }
-import ./matching { Household, Named, Party }
+import ./matching { Household, Named, Party, Who }
 import ./requirements { Requirement }
 
 // `alone` counts those that are waiting for nothing else, so this one answer would settle them.
 pub data Tally { holds_up: Int = 0, alone: Int = 0 }
 
+// A rescue can have millions of unanswered questions, which is more than a request can hold. So
+// each party's are only kept in `tallies` until `rank` moves the best of them to `top`.
 pub data Backlog {
+  limit: Size,
   unknown: Int = 0,  // how many pairings are held up at all
-  questions: Map<Question, Tally> = Map(),
+  tallies: Map<Who, Map<Key, Tally>> = Map(),
+  top: List<(Question, Tally)> = [],      // at most `limit`, with those that hold up the most first
   fields: Map<(Side, Key), Int> = Map(),  // A pairing counts once, however many were asked.
 }
 
@@ -29,7 +33,8 @@ spec fn is_held_up_by(
 }
 
 spec fn Backlog.count_for(self, question: Question) -> Int {
-  @questions.get(question)?.holds_up else 0
+  of_party = @tallies.get(question.about) else return 0
+  of_party.get(question.field)?.holds_up else 0
 }
 
 // Returns the firm requirements that could stand in these animals' way. The rest are met in a home
@@ -112,22 +117,36 @@ fn Backlog.add_pairing(edit self, questions: Set<Question>) {
   @unknown += 1
   var asked = Set<(Side, Key)>()
   for question in questions {
-    edit tally = @questions.get_or_insert(question, Tally {})
-    tally.holds_up += 1
-    if questions.size == 1 { tally.alone += 1 }
+    @count(question, is_alone: questions.size == 1)
     asked.add((question.side(), question.field))
   }
 
   for field in asked { @fields.increment(field) }
 }
 
-// Those that hold up the most come first.
-pub fn Backlog.ranked_questions(self) -> List<(Question, Tally)> {
-  @questions
-    .map((question, tally) => (question, tally))
-    .sorted_by(((_, tally)) => (-tally.holds_up, -tally.alone))
+fn Backlog.count(edit self, asked: Question, is_alone: Bool) {
+  claim every question: Question {
+    @count_for(question) == (old self).count_for(question) + if question == asked { 1 } else { 0 }
+  }
+
+  edit tally = @tallies.get_or_insert(asked.about, Map()).get_or_insert(asked.field, Tally {})
+  tally.holds_up += 1
+  if is_alone { tally.alone += 1 }
+}
+
+// Call this once every pairing that involves these parties has been added.
+pub fn Backlog.rank(edit self, parties: [Party]) {
+  for party in parties {
+    of_party = @tallies.swap_remove(party.who) else continue
+    for field, tally in of_party { @top.push((Question { about: party.who, field }, tally)) }
+    @top.sort_by(((_, tally)) => (-tally.holds_up, -tally.alone))
+    @top.truncate(@limit)
+  }
 }
 
 pub fn Backlog.ranked_fields(self) -> List<((Side, Key), Int)> {
-  @fields.map((field, count) => (field, count)).sorted_by(((_, count)) => -count)
+  @fields
+    .map((field, count) => (field, count))
+    .sorted_by(((_, count)) => -count)
+    .first_items(@limit)
 }

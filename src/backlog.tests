@@ -151,9 +151,10 @@ fn World.judge(self) -> (Verdict, Set<Question>) {
   }
 
   newcomers = @newcomers().map(someone => @party(someone))
-  var found = Backlog {}
+  var found = Backlog { limit: 12 }  // which is every question
   found.add(rules, [household], newcomers)
-  (household.verdict(rules, newcomers), Set.of(found.questions.keys()))
+  found.rank(Someone.all.map(someone => @party(someone)))
+  (household.verdict(rules, newcomers), Set.of(found.top.map(((question, _)) => question)))
 }
 
 test "verdicts and questions agree with every way of filling in the gaps" (world: World) {

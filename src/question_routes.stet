@@ -20,10 +20,20 @@ pub fn add_routes(edit router: http.Router<Text>) {
   })
 }
 
-fn backlog_for(state: State, households: [Household]) -> Backlog {
+// More would hold more residents' tallies at once, and fewer would redo more of each group's work.
+const homes_at_once = 20
+
+fn backlog_for(state: State, households: [Household], limit: Size) -> Backlog {
   (requirements, groups) = (state.requirements.all().values(), rescue.waiting_groups(state))
-  var found = Backlog {}
-  for group in groups { found.add(requirements, households, group.animals) }
+  var found = Backlog { limit }
+  for batch in households.chunks(homes_at_once) {
+    for group in groups { found.add(requirements, batch, group.animals) }
+    for household in batch {
+      found.rank([household.home] + household.pets + household.fosters)
+    }
+  }
+
+  for group in groups { found.rank(group.animals) }
   found
 }
 
@@ -47,13 +57,11 @@ data RescueReply is Json { unknown: Int, questions: List<QuestionReply>, fields:
 
 fn for_rescue(caller: Staff<Text>, request: Request, wanted: Wanted) -> RescueReply {
   database.read(request, state => {
-    found = backlog_for(state, rescue.households(state, access.as_staff(caller)))
+    found = backlog_for(state, rescue.households(state, access.as_staff(caller)), wanted.limit)
     RescueReply {
       unknown: found.unknown,
-      questions: found.ranked_questions()
-        .first_items(wanted.limit)
-        .map(((question, tally)) => QuestionReply(state, question, tally)),
-      fields: found.ranked_fields().first_items(wanted.limit).map((((side, key), holds_up)) => {
+      questions: found.top.map(((question, tally)) => QuestionReply(state, question, tally)),
+      fields: found.ranked_fields().map((((side, key), holds_up)) => {
         FieldReply { side, field: key, question: wording(state, side, key), holds_up }
       }),
     }
@@ -68,12 +76,17 @@ data HomeReply is Json { questions: List<OwnQuestion> }
 fn for_own_home(caller: SignedIn<Text>, request: Request, wanted: Wanted) -> HomeReply {
   database.read(request, state => {
     household = error.found(rescue.household(state, access.as_member(caller), caller.id))
-    own = backlog_for(state, [household]).ranked_questions().filter_map(((asked, _)) => {
-      if asked.about is :animal(_) { return none }
-      question = wording(state, asked.side(), asked.field)
-      OwnQuestion { about: asked.about, field: asked.field, question }
-    })
+    (requirements, households) = (state.requirements.all().values(), [household])
+    var found = Backlog { limit: wanted.limit }
+    for group in rescue.waiting_groups(state) { found.add(requirements, households, group.animals) }
 
-    HomeReply { questions: own.first_items(wanted.limit) }
+    found.rank([household.home] + household.pets)
+
+    HomeReply {
+      questions: found.top.map(((asked, _)) => {
+        question = wording(state, asked.side(), asked.field)
+        OwnQuestion { about: asked.about, field: asked.field, question }
+      }),
+    }
   })
 }

@@ -79,3 +79,21 @@ test "bonded dogs wait until the household says whether it takes two" {
     expect texts_at(ann.get("/home/questions"), "questions", "field") == "two_dogs_ok"
   })
 }
+
+test "questions are counted and ranked across more homes than are tallied at once" {
+  set_time_limit(120s)
+  with_rescue(root => {
+    homes = 2 * homes_at_once + 1
+    for i in 0..homes {
+      _ = save_home(sign_up("home{i}"), if i == homes - 1 { 2 } else { 1 }, `{}`)
+    }
+
+    _ = add_animal(root, "Rex", `{}`)
+    _ = bond(root, ["Hop", "Skip"].map(name => add_animal(root, name, `{"jumper":true}`)))
+
+    reply = root.get("/questions?limit=200")
+    expect reply.int_at("unknown") == homes + 1 and reply.int_at("questions.size") == homes + 1
+    expect listed(reply)[..2] == ["Rex jumper {homes} 0", "home{homes - 1} fence_cm 2 1"]
+    expect listed(root.get("/questions?limit=3")) == listed(reply)[..3]
+  })
+}
