@@ -51,8 +51,9 @@ fn show(_: Staff<Text>, request: Request, id: Str) -> AnimalReply {
 }
 
 fn checked_answers(state: State, sent: SentAnimal) -> SharedAnswers {
-  profiles.check_size(sent)
-  profiles.checked_answers(state, :animal, sent.answers, "answers")
+  answers = profiles.checked_answers(state, :animal, sent.answers, "answers")
+  profiles.check_size(SentAnimal { name: sent.name, answers: profiles.as_sent(answers) })
+  answers
 }
 
 fn add(caller: Staff<Text>, request: Request, sent: SentAnimal) -> Response {

@@ -45,18 +45,20 @@ fn SentHome.new(home: Home) -> SentHome {
 fn SentHome.checked(self, state: State) -> Home {
   claim if succeeds { fit.home_fits(state, result) }
 
-  profiles.check_size(self)
   var pets = Map<Name, SharedAnswers>()
   for name, pet in @pets {
     pets[name] = profiles.checked_answers(state, :animal, pet else continue, "pets.{name}")
   }
 
-  Home {
+  home = Home {
     name: @name,
     capacity: @capacity,
     answers: profiles.checked_answers(state, :home, @answers, "answers"),
     pets: error.check_field("pets", Pets.of(pets), "must be at most 30"),
   }
+
+  profiles.check_size(SentHome(home))
+  home
 }
 
 data HomeReply is Json {

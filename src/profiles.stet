@@ -36,7 +36,8 @@ pub fn checked_answers(state: State, side: Side, sent: SentAnswers, path: Str) -
   Frozen.of(answers)
 }
 
-// The limit on a request's body isn't enough, since each PATCH can add to a profile.
+// The limit on a request's body isn't enough, since each PATCH can add to a profile. Pass what
+// will be saved, since what was sent may also have nulls.
 pub fn check_size<T: Json>(profile: T) {
   if json.encode(profile).size > max_profile_bytes {
     fail error.new(413, "a profile can't be over 64 KiB", code: "profile_too_large")
