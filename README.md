@@ -158,7 +158,7 @@ one of the rescue's animals. Keep anything that has to stay secret out of firm r
 - A field never goes away, changes its kind or loses an option.
 - Every answer of an animal, a home or a pet fits its field. Every requirement reads fields that
   exist and aren't retired, and its tests can compare any answers that fit them. That just the tests
-  in the table above are allowed for each kind is only tested, by some examples.
+  in the table above are allowed for each kind is only tested, for every test and every two kinds.
 
 The rules on capacity and fit are true of a new rescue, and each change keeps them true. Nothing
 rechecks the rows that an earlier version saved.
