@@ -1,6 +1,20 @@
 # Notes
 
 ## Open questions about the spec
+- Should adding an option reopen the answers that were already given? Today it doesn't. A home that
+  refused every species on the list is suitable for a snake once "snake" is added, though it was
+  never asked. The alternative is to count that answer as missing until it's saved again.
+- Should a condition be refused if it compares two fields that share no option? Today it's accepted.
+  With "dog" on one and "Dog" on the other, `none_of` always passes, so a dog suits a home that
+  refused dogs. The same slip in a `value` gets 400.
+- Should a coordinator approve a new home before it counts? Today anyone's does, and one address may
+  join 600 times an hour. So a stranger can take all 2,000 homes' places, or list enough pets to
+  make `GET /questions` time out, until those accounts are removed one by one.
+- Should a fosterer's edits be limited? Each one with an `idempotency-key` keeps its reply, of up to
+  64 KiB, for a day. One account can fill half of the server's memory that way, though others' writes
+  still work. A daily limit would stop that, but could also stop a form that saves as it's typed.
+- Should the only admin be able to leave? Today they can, and then nobody can dismiss a coordinator,
+  and there may be none, until the server is started with a new `ADMIN_NAME`.
 - Should a condition with a missing answer pass if no answer could fail it? Take `home.skills`
   `all_of` `animal.needs`, an animal whose `needs` is `[]`, and a home that hasn't given its skills.
   Today that's unknown, and the home is asked, since a missing answer never satisfies a firm
@@ -44,4 +58,7 @@
 - Staff can only change or remove a member of a lower role, and give a role up to their own.
 - A rescue has at most 500 fields, 200 requirements, 2,000 animals and 2,000 homes. A field has at
   most 100 options, and `when` and `needs` 10 conditions each. Capacity, pets and a bond each go up
-  to 30. A profile is at most 64 KiB, a text 2,000 characters, and a number a billion either way.
+  to 30. A profile is at most 64 KiB as it's saved, a text 2,000 characters, and a number a billion
+  either way.
+- A placement has about a second to be judged, or it gets 422 and isn't made. A bond of 30, with 30
+  pets and 200 `housemate` requirements of 20 conditions each, can reach that.

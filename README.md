@@ -11,7 +11,8 @@ questions that hold up the most placements.
     ADMIN_NAME=root ADMIN_PASSWORD='a long password' tmp/main
 
 It listens on `HOST` and `PORT` (127.0.0.1:8080), and keeps its data in the folder `DATA` (data/).
-The admin is created once, and is a coordinator who can also dismiss other coordinators.
+The admin is created once, and is a coordinator who can also dismiss other coordinators. If that
+account is deleted or its password is lost, start the server with a new `ADMIN_NAME`.
 
 This session, in another shell, places a dog that jumps:
 
@@ -143,8 +144,8 @@ one of the rescue's animals. Keep anything that has to stay secret out of firm r
   stays unsuitable.
 - An undecided requirement always names a field to ask about. A question's `holds_up` only counts a
   pairing that's unknown, and in which an undecided firm requirement is waiting for that answer from
-  that animal, pet or home. That no pairing is missed, that only waiting animals are counted,
-  `alone`, the other counts, the ranking and the reply itself are only tested.
+  that animal, pet or home. That each pairing is counted just once, that only waiting animals are
+  counted, `alone`, the other counts, the ranking and the reply itself are only tested.
 
 **Proved of every change to the saved data,** trusting the store's library
 - A new placement meets every firm requirement for each of its animals, with the home, each of its
@@ -179,8 +180,11 @@ rechecks the rows that an earlier version saved.
   a requirement or an answer of the rescue's animals. This is tried on every route in two worlds
   that differ in some of those, and isn't proved. It doesn't cover how long a reply takes.
 - A rescue of 2,000 animals, 2,000 homes and 40 requirements. Matches take about 30 ms there, and
-  `GET /questions`, which tries every pairing, about 9 s. It gets 504 after two minutes, which
-  hundreds of requirements over crowded homes with blank profiles can reach.
+  `GET /questions`, which tries every pairing, about 9 s. It gets 504 after two minutes. Measured
+  by hand, 1,000 homes that each list 30 pets and no answers take it to 100 s.
+- The same number of animals and homes, all with profiles of nearly 64 KiB, which takes about 2 GB of
+  memory. Also both lists of questions with 500 fields left blank by 2,000 animals, and the rescue's
+  with those left blank by 30 pets in each of 2,000 homes.
 - A bond of 30, matched and placed in that rescue. The work grows with the square of a bond's size.
   Measured by hand, with room for 30 in every home and 20 requirements that apply within a bond,
   `GET /questions` takes 8 s if all the animals are in pairs, 50 s in tens, and gets 504 in thirties.
