@@ -41,3 +41,16 @@ test "an old session needs the password to delete the account" {
     expect ann.call("DELETE", "/me", `{"password":"ann password"}`).status() == 204
   })
 }
+
+const admin_role = `{"role":"admin"}`
+
+test "the only admin can't leave until there's another" {
+  with_server(() => {
+    (root, ann) = (admin(), sign_up("ann"))
+    expect root.delete("/me").status() == 409
+    expect root.put("/members/{member_id("ann")}/role", admin_role).status() == 200
+    expect root.delete("/me").status() == 204
+    expect ann.delete("/me").status() == 409
+    expect ann.get("/members").text_at("items.0.role") == "admin"
+  })
+}
