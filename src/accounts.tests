@@ -1,3 +1,4 @@
+import tasks
 import server/scenarios { day, wait }
 import ./scenes { admin, member_id, sign_up, with_server }
 
@@ -52,5 +53,69 @@ test "the only admin can't leave until there's another" {
     expect root.delete("/me").status() == 204
     expect ann.delete("/me").status() == 409
     expect ann.get("/members").text_at("items.0.role") == "admin"
+  })
+}
+
+type Person = root | ann | bo
+type Act = leave | remove(Person) | give_role(Person, Role)
+type Acts = List<(Person, Act)> where it.size <= 8
+
+// These are all the routes that end a membership or change a role.
+test "whatever members do to themselves and each other, an admin remains" (acts: Acts) {
+  set_time_limit(120s)
+  with_server(() => {
+    clients = [admin(), sign_up("ann"), sign_up("bo")]
+    ids = Person.all.map(person => member_id(person.name))
+    var roles = Map.of(Person.all, person => {
+      (person, if person == :root { Role.admin } else { Role.fosterer })
+    })
+
+    for (by, act) in acts {
+      client = clients[Int(by)]
+      match act {
+        :leave => {
+          is_needed = not roles.any((other, role) => other != by and role == :admin)
+          expected = if not roles.has(by) { 401 } else if is_needed { 409 } else { 204 }
+          expect client.delete("/me").status() == expected
+          if expected == 204 { _ = roles.swap_remove(by) }
+        }
+        :remove(whom) => if client.delete("/members/{ids[Int(whom)]}").status() == 204 {
+          _ = roles.swap_remove(whom)
+        }
+        :give_role(whom, role) => {
+          reply = client.put("/members/{ids[Int(whom)]}/role", "\{\"role\":\"{role.name}\"}")
+          if reply.status() == 200 { roles[whom] = role }
+        }
+      }
+
+      expect roles.values().has(:admin)
+      for person, _ in roles { expect clients[Int(person)].get("/fields").status() == 200 }
+    }
+  })
+}
+
+test "of two admins who leave at once, just one goes" {
+  with_server(() => {
+    admins = [admin(), sign_up("ann")]
+    expect admins[0].put("/members/{member_id("ann")}/role", admin_role).status() == 200
+    statuses = simulate(only: [], () => tasks.map_index(2, i => admins[i].delete("/me").status()))
+    expect statuses.sorted() == [204, 409]
+  })
+}
+
+test "someone who's made an admin while they're leaving doesn't go as the last one" {
+  with_server(() => {
+    (root, ann) = (admin(), sign_up("ann"))
+    path: Text = "/members/{member_id("ann")}/role"
+    statuses = simulate(only: [], () => tasks.map_index(2, i => {
+      if i == 0 {
+        return ann.call("DELETE", "/me", `{"password":"ann password"}`).status()
+      }
+
+      _ = root.put(path, admin_role)
+      root.delete("/me").status()
+    }))
+
+    expect statuses.sorted() == [204, 409]
   })
 }
