@@ -13,8 +13,6 @@
 - Should a fosterer's edits be limited? Each one with an `idempotency-key` keeps its reply, of up to
   64 KiB, for a day. One account can fill half of the server's memory that way, though others' writes
   still work. A daily limit would stop that, but could also stop a form that saves as it's typed.
-- Should the only admin be able to leave? Today they can, and then nobody can dismiss a coordinator,
-  and there may be none, until the server is started with a new `ADMIN_NAME`.
 - Should a condition with a missing answer pass if no answer could fail it? Take `home.skills`
   `all_of` `animal.needs`, an animal whose `needs` is `[]`, and a home that hasn't given its skills.
   Today that's unknown, and the home is asked, since a missing answer never satisfies a firm
@@ -30,6 +28,7 @@
 7. A question is only said to hold up placements that are really waiting for it.
 8. Bonding animals never gets them past a firm requirement that reads the home's answers.
 9. Every saved answer fits its field, and every requirement fits the fields that it reads.
+10. The rescue's last admin can't be removed.
 
 ## Other rules
 - A condition that reads a missing answer is undecided. A requirement's other conditions can still

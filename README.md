@@ -11,8 +11,8 @@ questions that hold up the most placements.
     ADMIN_NAME=root ADMIN_PASSWORD='a long password' tmp/main
 
 It listens on `HOST` and `PORT` (127.0.0.1:8080), and keeps its data in the folder `DATA` (data/).
-The admin is created once, and is a coordinator who can also dismiss other coordinators. If that
-account is deleted or its password is lost, start the server with a new `ADMIN_NAME`.
+The admin is created once, and is a coordinator who can also dismiss other coordinators. If its
+password is lost, start the server with a new `ADMIN_NAME`.
 
 This session, in another shell, places a dog that jumps:
 
@@ -43,7 +43,7 @@ api $root POST /placements '{"animal": "'$rex'", "home": "'$home'"}'
 | For anyone, or any member | |
 |-|-|
 | `POST /join`, `POST /login` | `{name, password}` gives a bearer `token`. A new member is a fosterer |
-| `POST /logout`, `DELETE /me` | Leaving needs `{password}`, unless the login was in the last ten minutes |
+| `POST /logout`, `DELETE /me` | Leaving needs `{password}`, unless the login was in the last ten minutes. The only admin gets 409 |
 | `GET /fields` | The questions, by side and key |
 | `GET`, `PUT`, `PATCH /home` | Their own home: `{name, capacity, answers, pets}`. `pets` has each pet's answers to the animal fields, by its name |
 | `GET /home/questions` | What they could answer about their home and pets, most useful first |
@@ -167,6 +167,7 @@ rechecks the rows that an earlier version saved.
 **Checked on every change, before it's saved**
 - The limits on how many fields, requirements, animals and homes there are.
 - The proved rules on what may be saved, again, for the rows that changed.
+- An admin's account is only removed if another admin remains. That no admin can be lowered is tested.
 
 **Tested**
 - Drawn rescues of three homes and eight groups, with every kind of field that a condition can read

@@ -3,7 +3,7 @@ import error
 import json { Json }
 import server/account
 import server/http { Anyone, NoLimit, Request, Response, SignedIn, Staff }
-import server/members { Member, Permission }
+import server/members { Member, Members, Permission }
 import server/saved_state { Tx }
 import server/verbs { Verbs }
 import ./paging { Page, Wanted }
@@ -46,11 +46,27 @@ fn leave(caller: SignedIn<Text>, request: Request) -> Response {
   })
 }
 
+// Anyone may join, so there may be too many members to list at once.
+fn has_admin(everyone: Members) -> Bool {
+  var from = ""
+  loop {
+    page = everyone.list(after: from, limit: 200)
+    if page.items.any(member => member.role == Role.admin.rank) { return true }
+    from = page.next else return false
+  }
+}
+
 // The home goes in the same change as the account, so nothing can be placed there in between.
-fn remove_member(edit state: State, edit tx: Tx, id: Str, permission: Permission) -> Response {
+pub fn remove_member(edit state: State, edit tx: Tx, id: Str, permission: Permission) -> Response {
   claim if succeeds { residents.has_room_for_its_fosters(state, id) }
 
+  // `tx.role` won't do, since they may have been made an admin after their request began.
+  was_admin = tx.members.get(id)?.role == Role.admin.rank
   members.remove_account(edit tx, id, permission, database)
+  if was_admin and not has_admin(tx.members) {
+    fail error.conflict("make someone else an admin first", code: "last_admin")
+  }
+
   if not state.groups_in(id).is_empty() {
     fail error.conflict("this home's placements have to end first", code: "has_fosters")
   }

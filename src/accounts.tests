@@ -119,3 +119,17 @@ test "someone who's made an admin while they're leaving doesn't go as the last o
     expect statuses.sorted() == [204, 409]
   })
 }
+
+test "another admin is found however many members joined before them" {
+  set_time_limit(120s)
+  with_server(() => {
+    for i in 0..200 { _ = sign_up("member{i}") }
+    (root, _) = (admin(), sign_up("ann"))
+    expect root.delete("/me").status() == 409
+
+    next = root.get("/members?limit=200").text_at("next")
+    last = root.get("/members?from={next}").text_at("items.1.id")
+    expect root.put("/members/{last}/role", admin_role).status() == 200
+    expect root.delete("/me").status() == 204
+  })
+}

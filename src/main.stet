@@ -25,6 +25,10 @@ import ./state { database, Role }
 // coordinator. It trusts sign-in, and doesn't follow a profile once that has been read.
 claim never uses private_rows.read_as except [access.read_home]
 
+// That's where the last admin is refused, so no route may remove an account in another way.
+claim never uses members.remove_account except [accounts.remove_member]
+claim never uses members.delete_account
+
 fn add_routes(edit router: http.Router<Text>) {
   accounts.add_routes(edit router)
   field_routes.add_routes(edit router)
