@@ -1,5 +1,5 @@
 import server/scenarios { anonymous, kill, start }
-import ./scenes { admin, save_home, sign_up, with_server }
+import ./scenes { admin, comparing, options_of, put_options, save_home, sign_up, with_server }
 
 with scenarios
 
@@ -75,5 +75,33 @@ test "a retired field is still listed, and can still be answered" {
     expect ann.get("/home").json_at("answers") == `{"garden":true}`
     expect ann.patch("/home", `{"answers":{"garden":false}}`).json_at("answers")
       == `{"garden":false}`
+  })
+}
+
+test "a new option is added to every field that's linked by comparisons, while they last" {
+  with_server(() => {
+    root = admin()
+    _ = root.put("/fields/animal/species", species)
+    for key in ["refuses", "takes", "has_kept"] {
+      _ = put_options(root, "home/{key}", "choices", ["dog", "cat"])
+    }
+
+    for (key, test) in [("refuses", "none_of"), ("takes", "any_of")] {
+      _ = root.put("/requirements/{key}", comparing("animal.species", test, "home.{key}"))
+    }
+
+    expect put_options(root, "home/takes", "choices", ["dog", "cat", "ferret"]).status() == 200
+    for path in ["animal/species", "home/refuses"] {
+      expect options_of(root, path) == ["dog", "cat", "ferret"]
+    }
+
+    expect options_of(root, "home/has_kept") == ["dog", "cat"]
+
+    expect root.delete("/requirements/takes").status() == 204
+    before = root.get("/fields").body
+    _ = put_options(root, "home/takes", "choices", ["dog", "cat", "ferret", "rat"])
+    expect options_of(root, "home/takes") == ["dog", "cat", "ferret", "rat"]
+    expect root.get("/fields").body.replace(`,"rat"`, "") == before
+    expect root.get("/fields").body.count(`"rat"`) == 1
   })
 }

@@ -1,5 +1,5 @@
 import server/scenarios { kill, start }
-import ./scenes { fence_rule, with_rescue }
+import ./scenes { comparing, fence_rule, put_options, with_rescue }
 
 with scenarios
 
@@ -81,5 +81,27 @@ test "`when` and `needs` each have at most 10 conditions" {
         + `]}`
       expect root.put("/requirements/r", body).status() == status
     }
+  })
+}
+
+test "two fields can only be compared if they have the same options, in any order" {
+  strength = each("firm", "preferred")
+  with_rescue(root => {
+    saved = root.get("/requirements").body
+    rule = comparing("animal.species", "none_of", "home.KEY").replace("firm", strength)
+    for (key, options, lone) in [
+      ("spelled", "Dog cat", "dog"),
+      ("more", "dog cat rabbit", "rabbit"),
+      ("fewer", "dog", "cat"),
+    ] {
+      _ = put_options(root, "home/{key}", "choices", options.words().map(word => Text(word)))
+      reply = root.put("/requirements/r", rule.replace("KEY", key))
+      expect reply.status() == 400 and reply.text_at("field") == "needs[0]"
+      expect reply.text_at("message").contains("\"{lone}\"")
+      expect root.get("/requirements").body == saved
+    }
+
+    _ = put_options(root, "home/same", "choices", ["cat", "dog"])
+    expect root.put("/requirements/r", rule.replace("KEY", "same")).status() == 201
   })
 }

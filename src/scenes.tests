@@ -121,3 +121,20 @@ pub fn with_bonded_dogs(answers: Str, scene: fn(BondedDogs)) {
     scene(BondedDogs { root, ann, home: save_home(ann, 2, answers), dogs })
   })
 }
+
+// Defines a field whose kind is `choice` or `choices`, or edits its options.
+pub fn put_options(staff: TestClient, path: Str, kind: Str, options: List<Text>) -> Reply {
+  field = json.object().put("question", "Well?").put("kind", kind).put("options", options)
+  staff.put("/fields/{path}", field.finish())
+}
+
+// `path` is as in "home/refuses".
+pub fn options_of(staff: TestClient, path: Str) -> List<Text> {
+  json.decode<List<Text>>(staff.get("/fields").json_at("{path.replace("/", ".")}.options"))
+}
+
+// A firm requirement that needs one field to pass a test against another.
+pub fn comparing(left: Str, test: Str, right: Str) -> Text {
+  `{"name":"R","strength":"firm","scope":"home","needs":[`
+    + "\{\"field\":\"{left}\",\"test\":\"{test}\",\"to\":\{\"field\":\"{right}\"}}]}"
+}
