@@ -105,3 +105,80 @@ test "a new option is added to every field that's linked by comparisons, while t
     expect root.get("/fields").body.count(`"rat"`) == 1
   })
 }
+
+table Drawn | side: Str | kind: Str {
+  a         | "animal"  | "choice"
+  b         | "animal"  | "choices"
+  c         | "home"    | "choice"
+  d         | "home"    | "choices"
+}
+
+type Color = red | green | blue
+type Slot = first | second | third
+
+data Comparison { left: Drawn, right: Drawn, is_firm: Bool, is_in_when: Bool, of_housemate: Bool }
+
+// A field's new options are put before its old ones, so it's reordered too.
+type Edit = add(Drawn, Color, Color) | compare(Slot, Comparison) | forget(Slot)
+type Edits = List<Edit> where it.size <= 20
+
+fn Drawn.path(self) -> Text { "{@side}/{@name}" }
+
+fn Comparison.body(self) -> Text {
+  subject = if @of_housemate and @right.side == "animal" { "housemate" } else { @right.side }
+  var body = comparing("{@left.side}.{@left.name}", "any_of", "{subject}.{@right.name}")
+    .replace(`"scope":"home"`, `"scope":"housemate"`)
+  if @is_in_when { body = body.replace(`"needs"`, `"rules_out":true,"when"`) }
+  if @is_firm { body } else { body.replace("firm", "preferred") }
+}
+
+test "compared fields always have the same options, and no others gain one" (edits: Edits) {
+  set_time_limit(120s)
+  with_server(() => {
+    root = admin()
+    var options = Map<Drawn, List<Text>>(), saved = Map<Slot, Comparison>()
+    for field in Drawn.all {
+      options[field] = ["white"]
+      expect put_options(root, field.path(), field.kind, options[field]).status() == 201
+    }
+
+    for step in edits {
+      match step {
+        :add(field, one, another) => {
+          new = Set.of([one, another].map(color => Text(color.name)))
+            .filter(option => not options[field].has(option))
+            .keys()
+          options[field] = new + options[field]
+          expect put_options(root, field.path(), field.kind, options[field]).status() == 200
+          for _ in Drawn.all {
+            for _, pair in saved {
+              for (from, to) in [(pair.left, pair.right), (pair.right, pair.left)] {
+                for option in new {
+                  if options[from].has(option) { options[to].push_unique(option) }
+                }
+              }
+            }
+          }
+        }
+        :compare(slot, pair) => {
+          reply = root.put("/requirements/{slot.name}", pair.body())
+          if Set.of(options[pair.left]) == Set.of(options[pair.right]) {
+            expect reply.status() == if saved.has(slot) { 200 } else { 201 }
+            saved[slot] = pair
+          } else {
+            expect reply.status() == 400
+            expect reply.text_at("field") == if pair.is_in_when { "when[0]" } else { "needs[0]" }
+          }
+        }
+        :forget(slot) => {
+          expected = if saved.swap_remove(slot) is none { 404 } else { 204 }
+          expect root.delete("/requirements/{slot.name}").status() == expected
+        }
+      }
+
+      listed = Map.of(Drawn.all, field => (field, options_of(root, field.path())))
+      expect saved.all((_, pair) => Set.of(listed[pair.left]) == Set.of(listed[pair.right]))
+      expect listed == options
+    }
+  })
+}
