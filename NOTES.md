@@ -4,9 +4,6 @@
 - Should adding an option reopen the answers that were already given? Today it doesn't. A home that
   refused every species on the list is suitable for a snake once "snake" is added, though it was
   never asked. The alternative is to count that answer as missing until it's saved again.
-- Should a condition be refused if it compares two fields that share no option? Today it's accepted.
-  With "dog" on one and "Dog" on the other, `none_of` always passes, so a dog suits a home that
-  refused dogs. The same slip in a `value` gets 400.
 - Should a coordinator approve a new home before it counts? Today anyone's does, and one address may
   join 600 times an hour. So a stranger can take all 2,000 homes' places, or list enough pets to
   make `GET /questions` time out, until those accounts are removed one by one.
@@ -29,6 +26,8 @@
 8. Bonding animals never gets them past a firm requirement that reads the home's answers.
 9. Every saved answer fits its field, and every requirement fits the fields that it reads.
 10. The rescue's last admin can't be removed.
+11. Two fields that a newly saved requirement compares have the same options for as long as it
+    compares them.
 
 ## Other rules
 - A condition that reads a missing answer is undecided. A requirement's other conditions can still
@@ -51,6 +50,8 @@
 - A new bond has to name every animal of any bond that it takes in.
 - A field is never deleted, and keeps its kind and options. It can be retired if no requirement
   reads it. It's then still listed, as `retired`, and can still be answered.
+- Where an old requirement compares fields whose options differ, a new option still reaches every
+  field that's linked to them, even through one that already has it. No other option is copied.
 - Fosterers see the ids and names of the animals placed with them, and their own questions in order.
   They aren't shown requirements, matches, counts of pairings or the rescue's animals' answers.
   Their questions can give some of that away, as README.md says, and no other reply may.

@@ -116,6 +116,19 @@ housemate. This keeps two dogs out of a one-dog home, whether or not they're bon
 So a chaser that's bonded with a cat can be placed with it. Each of them is still checked against the
 pets and fosters who are already there.
 
+## Adding an option
+
+A requirement can only compare two fields with options if they have exactly the same ones, in any
+order. Otherwise it gets 400, which names the condition and an option that only one of them has.
+While it compares them, an option that's added to either is added to the end of the other's too, and
+so on to any field that's compared with that one. If one would then have over 100, the edit gets 409
+and nothing changes.
+
+**After upgrading, save each requirement again.** Earlier versions didn't check this, and what they
+saved still applies, so with "dog" on one side and "Dog" on the other, a dog suits a home that
+refused dogs. Take each from `GET /requirements` and `PUT` it back. If that gets 400, add the option
+that it names to the field that lacks it, or compare other fields.
+
 ## What a fosterer can work out
 
 No reply shows a fosterer a requirement or an answer of the rescue's animals. But **`GET

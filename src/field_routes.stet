@@ -3,7 +3,8 @@ import error
 import json { Json }
 import server/http { Request, Response, SignedIn, Staff }
 import server/verbs { Verbs }
-import ./fields { Field, Key, Side }
+import ./fields { Field, Key, Name, Side }
+import ./requirements
 import ./state { database, State }
 
 pub fn add_routes(edit router: http.Router<Text>) {
@@ -38,6 +39,28 @@ fn define(caller: Staff<Text>, request: Request, side: Side, key: Key, field: Fi
     }
 
     state.fields.put((side.name, key), field)
+    if saved is some(was) {
+      share_options(edit state, side, key, field.options_beyond(was))
+    }
+
     http.json_of(if saved is none { 201 } else { 200 }, field)
   })
+}
+
+// Fields that are compared have to keep the same options.
+fn share_options(edit state: State, side: Side, key: Key, new: [Name]) {
+  if new.is_empty() { return }
+
+  for (its_side, its_key) in requirements.linked_fields(
+    state.requirements.all().values(),
+    side,
+    key,
+  ) {
+    linked = state.field(its_side, its_key) else panic("a requirement only reads fields that exist")
+    extended = linked.with_options(new) else fail error.conflict(
+      "a field that's compared with this one would have over 100 options",
+      code: "too_many_options",
+    )
+    state.fields.put((its_side.name, its_key), extended)
+  }
 }

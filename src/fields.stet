@@ -41,6 +41,22 @@ pub fn Field.can_become(self, edited: Field) -> Bool {
   edited.kind == @kind and @options.all(option => edited.options.has(option))
 }
 
+// Returns the options that `other` doesn't have, in this field's order.
+pub fn Field.options_beyond(self, other: Field) -> List<Name> {
+  claim every option: Name {
+    result.has(option) == (@options.has(option) and not other.options.has(option))
+  }
+
+  theirs = Set.of(other.options)
+  @options.filter(option => not theirs.has(option))
+}
+
+// Adds to the end those that it lacks. Returns none if it would then have too many.
+pub fn Field.with_options(self, new: [Name]) -> Field? {
+  options = @options + new.filter(option => not @options.has(option))
+  Field { ..self, options: try Options.of(options) }
+}
+
 pub type Number = Decimal(2) where -1_000_000_000 <= it <= 1_000_000_000
 pub type Words = Text where it.char_count() <= 2_000, "must be at most 2,000 characters"
 

@@ -70,6 +70,15 @@ pub spec fn requirement_fits(state: State, requirement: Requirement) -> Bool {
     and every condition in requirement.needs { condition_fits(state, requirement.scope, condition) }
 }
 
+spec fn agrees(state: State, condition: Condition) -> Bool {
+  condition.agrees((side, key) => state.fields.row((side.name, key)))
+}
+
+pub spec fn options_agree(state: State, requirement: Requirement) -> Bool {
+  (every condition in requirement.when { agrees(state, condition) })
+    and every condition in requirement.needs { agrees(state, condition) }
+}
+
 pub spec fn every_requirement_fits(state: State) -> Bool {
   every key: Text {
     if state.requirements.row(key) is some(requirement) { requirement_fits(state, requirement) }

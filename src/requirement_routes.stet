@@ -24,10 +24,14 @@ fn list(_: Staff<Text>, request: Request) -> RequirementsReply {
   })
 }
 
+// This has the shape of any other error. The library's own can't name an option.
+data Refusal is Json { error: Text, message: Text, field: Text }
+
 fn define(caller: Staff<Text>, request: Request, key: Key, requirement: Requirement) -> Response {
   database.write(request, caller, (state, _) => {
     if state.bad_condition(requirement) is some(bad) {
-      fail error.with_field(error.bad_request("{bad.flaw.reason}"), bad.path)
+      message = "{bad.path}: {bad.flaw.reason()}"
+      return http.json(400, json.encode(Refusal { error: "bad_request", message, field: bad.path }))
     }
 
     status: u16 = if state.requirements.has(key) { 200 } else { 201 }

@@ -1,6 +1,6 @@
 // The conditions that link animals, homes and the animals that share a home.
 import json { Json }
-import ./fields { Field, Key, Kind, Side, Value, Wording }
+import ./fields { Field, Key, Kind, Name, Side, Value, Wording }
 
 // Whose answer a condition reads. A housemate is another animal in the same home.
 pub table Subject | side: Side {
@@ -61,11 +61,17 @@ pub data Requirement {
 
 pub Requirement is Json
 
-pub table Flaw | reason: Literal {
-  no_housemate | "only a requirement whose scope is housemate can read a housemate"
-  no_field     | "reads a field that doesn't exist, or is retired"
-  wrong_kind   | "its test can't compare these kinds of answer"
-  no_option    | "needs one or more of its field's options"
+// A lone option is one that only one of two compared fields has.
+pub type Flaw = no_housemate | no_field | wrong_kind | no_option | lone_option(Name)
+
+pub fn Flaw.reason(self) -> Text {
+  match self {
+    :no_housemate => "only a requirement whose scope is housemate can read a housemate"
+    :no_field => "reads a field that doesn't exist, or is retired"
+    :wrong_kind => "its test can't compare these kinds of answer"
+    :no_option => "needs one or more of its field's options"
+    :lone_option(option) => "only one of the fields that it compares has the option \"{option}\""
+  }
 }
 
 // `path` names the condition, as in "needs[0]".
@@ -92,6 +98,11 @@ fn flaw_with_value(test: Test, field: Field, value: Value) -> Flaw? {
   if is_listed { none } else { :no_option }
 }
 
+fn flaw_with_field(test: Test, left: Field, right: Field) -> Flaw? {
+  if not can_compare(test, left.kind, right.kind) { return :wrong_kind }
+  :lone_option(try (left.options_beyond(right) + right.options_beyond(left)).first())
+}
+
 fn Condition.fields(self) -> List<FieldRef> {
   if @to is :field(other) { [@field, other] } else { [@field] }
 }
@@ -110,8 +121,18 @@ pub spec fn Condition.fits(self, scope: Scope, find: fn(Side, Key) -> Field?) ->
   }
 }
 
+// If it compares two fields, they have the same options. This isn't part of `fits`, because an
+// earlier version saved requirements without it, and those still apply.
+pub spec fn Condition.agrees(self, find: fn(Side, Key) -> Field?) -> Bool {
+  if @to is :field(other) {
+    find(@field.subject.side, @field.key) is some(left)
+      and find(other.subject.side, other.key) is some(right)
+      and every option: Name { left.options.has(option) == right.options.has(option) }
+  }
+}
+
 fn Condition.flaw(self, scope: Scope, find: pure fn(Side, Key) -> Field?) -> Flaw? {
-  claim (result is none) == @fits(scope, find)
+  claim (result is none) == (@fits(scope, find) and @agrees(find))
 
   var found = List<Field>()
   for named in @fields() {
@@ -123,7 +144,7 @@ fn Condition.flaw(self, scope: Scope, find: pure fn(Side, Key) -> Field?) -> Fla
 
   match @to {
     :value(value) => flaw_with_value(@test, found[0], value)
-    :field(_) => if can_compare(@test, found[0].kind, found[1].kind) { none } else { :wrong_kind }
+    :field(_) => flaw_with_field(@test, found[0], found[1])
   }
 }
 
@@ -138,7 +159,8 @@ fn first_bad(
   scope: Scope,
   find: pure fn(Side, Key) -> Field?,
 ) -> BadCondition? {
-  claim (result is none) == every condition in conditions { condition.fits(scope, find) }
+  claim (result is none)
+    == every condition in conditions { condition.fits(scope, find) and condition.agrees(find) }
 
   for at, condition in conditions {
     flaw = condition.flaw(scope, find) else continue
@@ -165,6 +187,25 @@ pub fn Requirement.reads(self, side: Side, key: Str) -> Bool {
   (@when + @needs).any(condition => {
     condition.fields().any(named => named.subject.side == side and named.key == key)
   })
+}
+
+// Returns this field, those that the requirements compare it with, those that they compare any of
+// these with, and so on.
+pub fn linked_fields(requirements: [Requirement], side: Side, key: Key) -> Set<(Side, Key)> {
+  pairs = requirements
+    .flat_map(requirement => requirement.when + requirement.needs)
+    .filter_map(condition => {
+      :field(other) = condition.to else return none
+      ((condition.field.subject.side, condition.field.key), (other.subject.side, other.key))
+    })
+
+  var linked = Set.of([(side, key)])
+  while pairs.first_where(((a, b)) => linked.has(a) != linked.has(b)) is some((left, right)) {
+    linked.add(left)
+    linked.add(right)
+  }
+
+  linked
 }
 
 fn Condition.reads_home(self) -> Bool {

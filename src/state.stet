@@ -68,7 +68,8 @@ pub const database = saved_state.Database<State>.new()
 pub fn State.field(self, side: Side, key: Str) -> Field? { @fields.get((side.name, key)) }
 
 pub fn State.bad_condition(self, requirement: Requirement) -> BadCondition? {
-  claim (result is none) == fit.requirement_fits(self, requirement)
+  claim (result is none)
+    == (fit.requirement_fits(self, requirement) and fit.options_agree(self, requirement))
 
   requirement.bad_condition((side, key) => @field(side, key))
 }

@@ -210,3 +210,25 @@ test "no animal joins or leaves a group that's placed" {
   expect by_coordinator(state => state.animals.put("kit", rex())) == rule
   expect by_coordinator(state => state.animals.remove("kit")) == rule
 }
+
+test "a requirement can't be saved if it compares fields whose options differ" {
+  condition = requirements.Condition {
+    field: requirements.FieldRef { subject: :animal, key: "species" },
+    test: :none_of,
+    to: :field(requirements.FieldRef { subject: :home, key: "refuses" }),
+  }
+
+  rule = Requirement { name: "R", strength: :firm, scope: :home, needs: [condition] }
+  var before = sample_state()
+  before.fields.put(("animal", "species"), Field { question: "?", kind: :choice, options: ["dog"] })
+  for (option, expected) in [("dog", ""), ("Dog", "a requirement fits the fields that it reads")] {
+    before.fields.put(("home", "refuses"), Field {
+      question: "?",
+      kind: :choices,
+      options: [option],
+    })
+
+    expect refusal_from(before, "cy", :coordinator, state => state.requirements.put("r", rule))
+      == expected
+  }
+}
