@@ -1,0 +1,121 @@
+// A `choices` answer says nothing about an option that was added after it was given.
+import server/scenarios { kill, Reply, start, TestClient }
+import ./scenes {
+  add_animal, admin, comparing, dog, options_of, place, put_options, save_home, sign_up, texts_at,
+  with_server,
+}
+
+with scenarios
+
+fn verdict(root: TestClient, animal: Str, home: Str) -> Text {
+  root.get("/animals/{animal}/matches/{home}").text_at("verdict")
+}
+
+// Each is "whose field new_options".
+fn listed(reply: Reply, list: Str) -> List<Text> {
+  List.filled_by(reply.int_at("{list}.size"), i => {
+    ["about.name", "field", "new_options"]
+      .map(part => reply.json_at("{list}.{i}.{part}").replace(`"`, ""))
+      .join(" ")
+  })
+}
+
+fn missing(root: TestClient, animal: Str, home: Str) -> List<Text> {
+  listed(root.get("/animals/{animal}/matches/{home}"), "findings.0.missing")
+}
+
+test "a snake waits until the home has been asked about snakes, and the dogs don't" {
+  with_server(() => {
+    (root, ann) = (admin(), sign_up("ann"))
+    _ = put_options(root, "animal/species", "choice", ["dog", "cat"])
+    _ = put_options(root, "home/refuses", "choices", ["dog", "cat"])
+    _ = root.put("/requirements/r", comparing("animal.species", "none_of", "home.refuses"))
+    home = save_home(ann, 3, `{"refuses":["cat"]}`)
+    (rex, tom) = (add_animal(root, "Rex", dog), add_animal(root, "Tom", `{"species":"cat"}`))
+    profile = ann.get("/home").body
+
+    expect put_options(root, "animal/species", "choice", ["dog", "cat", "snake"]).status() == 200
+    for path in ["animal/species", "home/refuses"] {
+      expect options_of(root, path) == ["dog", "cat", "snake"]
+    }
+
+    sid = add_animal(root, "Sid", `{"species":"snake"}`)
+    expect [rex, tom, sid].map(animal => verdict(root, animal, home))
+      == ["suitable", "unsuitable", "unknown"]
+    expect ann.get("/home").body == profile
+
+    (refusal, questions) = (place(root, sid, home), root.get("/questions"))
+    expect refusal.status() == 409
+    expect listed(refusal, "pairing.findings.0.missing") == ["ann refuses [snake]"]
+    expect listed(questions, "questions") == ["ann refuses [snake]"]
+    expect questions.int_at("questions.0.holds_up") == 1
+    expect questions.int_at("questions.0.alone") == 1
+    expect listed(ann.get("/home/questions"), "questions") == ["ann refuses [snake]"]
+
+    expect ann.patch("/home", `{"capacity":2}`).status() == 200
+    kill()
+    start([])
+    expect verdict(root, sid, home) == "unknown"
+
+    _ = ann.patch("/home", `{"answers":{"refuses":["cat"]}}`)
+    expect verdict(root, sid, home) == "suitable"
+    expect root.get("/questions").json_at("questions") == "[]"
+    _ = ann.patch("/home", `{"answers":{"refuses":["cat","snake"]}}`)
+    expect verdict(root, sid, home) == "unsuitable"
+  })
+}
+
+fn no_carriers(illnesses: Str) -> Text {
+  `{"name":"R","strength":"firm","scope":"housemate","rules_out":true,`
+    + `"when":[{"field":"housemate.carries","test":"any_of","to":{"value":`
+    + illnesses
+    + `}}]}`
+}
+
+test "a pet's answer is open until that answer of that pet is sent again" {
+  with_server(() => {
+    (root, ann) = (admin(), sign_up("ann"))
+    scenes.define_field(root, "animal/calm", "yes_no")
+    _ = put_options(root, "animal/carries", "choices", ["flu"])
+    _ = root.put("/requirements/r", no_carriers(`["flu"]`))
+    home = save_home(ann, 1, `{}`, `{"Bo":{"carries":[]}}`)
+    _ = put_options(root, "animal/carries", "choices", ["flu", "ringworm"])
+    rex = add_animal(root, "Rex", `{"carries":[]}`)
+    expect verdict(root, rex, home) == "suitable"
+
+    expect root.put("/requirements/r", no_carriers(`["flu","ringworm"]`)).status() == 200
+    for patch in [`{}`, `{"Bo":{"calm":true}}`, `{"Kit":{"carries":[]}}`] {
+      expect ann.patch("/home", `{"pets":` + patch + `}`).status() == 200
+      expect verdict(root, rex, home) == "unknown"
+      expect missing(root, rex, home) == ["Bo carries [ringworm]"]
+    }
+
+    _ = ann.patch("/home", `{"pets":{"Bo":{"carries":[]}}}`)
+    expect verdict(root, rex, home) == "suitable"
+  })
+}
+
+test "a placement stays when both of its answers are opened, and either may settle it" {
+  with_server(() => {
+    root = admin()
+    for path in ["home/skills", "animal/care"] { _ = put_options(root, path, "choices", ["meds"]) }
+    _ = root.put("/requirements/r", comparing("home.skills", "all_of", "animal.care"))
+    rex = add_animal(root, "Rex", `{"care":["meds"]}`)
+    ann = save_home(sign_up("ann"), 1, `{"skills":["meds"]}`)
+    ben = save_home(sign_up("ben"), 1, `{"skills":[]}`)
+    expect place(root, rex, ann).status() == 201
+    expect verdict(root, rex, ben) == "unsuitable"
+
+    _ = put_options(root, "animal/care", "choices", ["meds", "bottle"])
+    for (answers, expected, gaps) in [
+      (`{}`, "unknown", "ann skills [bottle], Rex care [bottle]"),
+      (`{"care":["meds","bottle"]}`, "unknown", "ann skills [bottle]"),
+      (`{"care":["meds"]}`, "suitable", ""),
+    ] {
+      expect root.patch("/animals/{rex}", `{"answers":` + answers + `}`).status() == 200
+      expect texts_at(root.get("/placements"), "items", "verdict") == expected
+      if gaps != "" { expect missing(root, rex, ann).join(", ") == gaps }
+      expect verdict(root, rex, ben) == "unsuitable"
+    }
+  })
+}
