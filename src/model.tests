@@ -7,6 +7,14 @@ import random { Rng }
 pub type Kind = yes_no | number | choice | choices
 pub const options: List<Text> = ["red", "green", "blue"]
 
+// The options that the fields have at each stage. The one that's added last goes first.
+pub const offered_at: List<Int> = [0b010, 0b110, 0b111]
+pub const last_stage = 2
+
+pub fn options_in(bits: Int) -> List<Text> {
+  List.filled_by(3, at => at).filter(at => ((bits >> at) & 1) == 1).map(at => options[at])
+}
+
 pub type Subject = animal | home | housemate
 
 pub type Test =
@@ -27,8 +35,8 @@ pub data Check { left: Read, test: Test, right: Operand }
 // With no `needs`, it rules out.
 pub data Rule { key: Text, is_firm: Bool, is_shared: Bool, when: List<Check>, needs: List<Check> }
 
-// No two have the same label.
-pub data Someone { label: Text, answers: Map<Kind, Int> }
+// No two have the same label. `stage` is when they last gave their `choices` answer.
+pub data Someone { label: Text, answers: Map<Kind, Int>, stage: Int }
 pub data Home { own: Someone, capacity: Int, pets: List<Someone> }
 
 // `home` is the label of the one that it's placed in.
@@ -56,7 +64,9 @@ fn draw_someone(edit rng: Rng, label: Str) -> Someone {
     if rng.chance(share_answered) { answers[kind] = draw_answer(edit rng, kind) }
   }
 
-  Someone { label, answers }
+  stage = one_of(edit rng, [0, 1, last_stage, last_stage])
+  if edit answers.get(:choices) is some(ticked) { ticked &= offered_at[stage] }
+  Someone { label, answers, stage }
 }
 
 fn draw_check(edit rng: Rng, is_shared: Bool) -> Check {
@@ -130,15 +140,34 @@ fn Scene.whose(self, field: Read) -> Someone {
   }
 }
 
-// Returns none if either side is unanswered.
-fn Scene.passes(self, check: Check) -> Bool? {
-  left = try @whose(check.left).answers.get(check.left.kind)
-  right = match check.right {
-    :value(_, value) => value
-    :field(other) => try @whose(other).answers.get(other.kind)
-  }
+// The options that were added after they gave this answer.
+fn Someone.unasked(self, kind: Kind) -> Int {
+  if kind == :choices and @answers.has(kind) { 0b111 ^ offered_at[@stage] } else { 0 }
+}
 
-  match check.test {
+// What an answer would be, for each way of ticking its new options. A missing one has none.
+fn Scene.tickings(self, field: Read) -> List<Int> {
+  someone = @whose(field)
+  given = someone.answers.get(field.kind) else return []
+  List.filled_by(8, ticks => given | (ticks & someone.unasked(field.kind)))
+}
+
+// Returns none if either side is unanswered, or it depends on how their new options are ticked.
+fn Scene.passes(self, check: Check) -> Bool? {
+  results = @tickings(check.left).flat_map(left => {
+    rights: List<Int> = match check.right {
+      :value(_, value) => [value]
+      :field(other) => if other == check.left { [left] } else { @tickings(other) }
+    }
+
+    rights.map(right => check.holds(left, right))
+  })
+
+  if results.has(true) == results.has(false) { none } else { results.has(true) }
+}
+
+fn Check.holds(self, left: Int, right: Int) -> Bool {
+  match @test {
     :equals => left == right
     :not_equals => left != right
     :at_least => left >= right
@@ -170,7 +199,7 @@ fn Scene.outcomes(self, rule: Rule) -> Map<Int, Bool> {
   outcomes
 }
 
-pub data Question { label: Text, field: Text }
+pub data Question { label: Text, field: Text, new_options: List<Text>? }
 
 // The gaps in each condition that could tip the rule one way or the other.
 fn Scene.waits_for(self, rule: Rule) -> List<Question> {
@@ -183,8 +212,10 @@ fn Scene.waits_for(self, rule: Rule) -> List<Question> {
 
     for field in check.reads() {
       someone = @whose(field)
-      if not someone.answers.has(field.kind) {
-        questions.push(Question { label: someone.label, field: field.kind.name })
+      unasked = someone.unasked(field.kind)
+      if unasked != 0 or not someone.answers.has(field.kind) {
+        new_options = if unasked == 0 { none } else { options_in(unasked) }
+        questions.push(Question { label: someone.label, field: field.kind.name, new_options })
       }
     }
   }

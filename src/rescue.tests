@@ -10,8 +10,7 @@ with scenarios
 // ## Sending a world
 
 fn value_json(kind: model.Kind, value: Int) -> Text {
-  chosen =
-    List.filled_by(3, at => at).filter(at => ((value >> at) & 1) == 1).map(at => model.options[at])
+  chosen = model.options_in(value)
   match kind {
     :yes_no => "{value == 1}"
     :number => "{value / 100}.{(value.abs() % 100).zero_pad(2)}"
@@ -20,10 +19,16 @@ fn value_json(kind: model.Kind, value: Int) -> Text {
   }
 }
 
-fn answers_json(someone: model.Someone) -> Text {
-  "\{"
-    + someone.answers.map((kind, value) => "\"{kind.name}\":{value_json(kind, value)}").join(",")
-    + "}"
+// They send their `choices` answer at each stage up to their own, and all the others at the last.
+fn answers_json(someone: model.Someone, stage: Int) -> Text {
+  sent = someone.answers.filter_map((kind, value) => {
+    is_due = if kind == :choices { stage <= someone.stage } else { stage == model.last_stage }
+    if not is_due { return none }
+    so_far = if kind == :choices { value & model.offered_at[stage] } else { value }
+    "\"{kind.name}\":{value_json(kind, so_far)}"
+  })
+
+  "\{" + sent.join(",") + "}"
 }
 
 fn checks_json(checks: [model.Check]) -> Text {
@@ -49,9 +54,25 @@ fn rule_json(rule: model.Rule) -> Text {
     + "\"needs\":{checks_json(rule.needs)},\"rules_out\":{rule.needs.is_empty()}}"
 }
 
-fn home_json(home: model.Home) -> Text {
-  pets = List.filled_by(home.pets.size, at => "\"pet{at}\":{answers_json(home.pets[at])}").join(",")
-  "\{\"name\":\"Home\",\"capacity\":{home.capacity},\"answers\":{answers_json(home.own)},\"pets\":\{{pets}}}"
+fn home_json(home: model.Home, stage: Int) -> Text {
+  pets = List.filled_by(home.pets.size, at => "\"pet{at}\":{answers_json(home.pets[at], stage)}")
+  "\{\"name\":\"Home\",\"capacity\":{home.capacity},\"answers\":{answers_json(home.own, stage)},"
+    + "\"pets\":\{{pets.join(",")}}}"
+}
+
+fn define_fields(root: TestClient, stage: Int) {
+  for kind in model.Kind.all {
+    has_options = kind is :choice | :choices
+    if stage > 0 and not has_options { continue }
+    for side in ["animal", "home"] {
+      field = json.object()
+        .put("question", "{side} {kind.name}?")
+        .put("kind", kind.name)
+        .put("options", model.options_in(if has_options { model.offered_at[stage] } else { 0 }))
+      expect root.put("/fields/{side}/{kind.name}", field.finish()).status()
+        == if stage == 0 { 201 } else { 200 }
+    }
+  }
 }
 
 // `ids` and `fosterers` are by label.
@@ -60,30 +81,33 @@ data Served { root: TestClient, fosterers: Map<Text, TestClient>, ids: Map<Text,
 // Names repeat, so that nobody can be told apart by one. The requirements come last, so that a
 // placement may already be unsuitable.
 fn serve(world: model.World) -> Served {
-  root = admin()
-  for kind in model.Kind.all {
-    options: List<Text> = if kind is :choice | :choices { model.options } else { [] }
-    for side in ["animal", "home"] {
-      field = json.object()
-        .put("question", "{side} {kind.name}?")
-        .put("kind", kind.name)
-        .put("options", options)
-      expect root.put("/fields/{side}/{kind.name}", field.finish()).status() == 201
-    }
-  }
+  (root, animals) = (admin(), world.groups.flat_map(group => group.animals))
+  define_fields(root, 0)
 
   var fosterers = Map<Text, TestClient>(), ids = Map<Text, Text>()
   for home in world.homes {
     fosterer = sign_up(home.own.label)
-    ids[home.own.label] = fosterer.put("/home", home_json(home)).text_at("id")
+    ids[home.own.label] = fosterer.put("/home", home_json(home, 0)).text_at("id")
     fosterers[home.own.label] = fosterer
   }
 
-  for group in world.groups {
-    for animal in group.animals {
-      ids[animal.label] = add_animal(root, "Rex", answers_json(animal))
+  for animal in animals {
+    ids[animal.label] = add_animal(root, "Rex", answers_json(animal, 0))
+  }
+
+  for stage in 1..=model.last_stage {
+    define_fields(root, stage)
+    for home in world.homes {
+      expect fosterers[home.own.label].patch("/home", home_json(home, stage)).status() == 200
     }
 
+    for animal in animals {
+      patch = "\{\"answers\":{answers_json(animal, stage)}}"
+      expect root.patch("/animals/{ids[animal.label]}", patch).status() == 200
+    }
+  }
+
+  for group in world.groups {
     members = group.animals.map(animal => ids[animal.label])
     if members.size > 1 { expect bond(root, members).status() == 201 }
     if group.home is some(home) { expect place(root, members[0], ids[home]).status() == 201 }
@@ -99,7 +123,7 @@ fn serve(world: model.World) -> Served {
 // ## Reading the replies
 
 data SentWho { kind: Text, name: Text, id: Text = "", home: Text = "" }
-data SentGap { about: SentWho, field: Text }
+data SentGap { about: SentWho, field: Text, new_options: List<Text>? }
 
 data SentFinding {
   requirement: Text,
@@ -147,6 +171,7 @@ fn Served.pairing(self, sent: SentPairing) -> model.Pairing {
           missing: set_of_distinct(found.missing.map(gap => model.Question {
             label: @label(gap.about),
             field: gap.field,
+            new_options: gap.new_options,
           })),
         },
       ),
@@ -264,7 +289,15 @@ test "just the model's suitable pairings are placed, and each is listed as it is
   })
 }
 
-data SentQuestion { about: SentWho, field: Text, question: Text, holds_up: Int = 0, alone: Int = 0 }
+data SentQuestion {
+  about: SentWho,
+  field: Text,
+  question: Text,
+  new_options: List<Text>?,
+  holds_up: Int = 0,
+  alone: Int = 0,
+}
+
 data SentField { side: Text, field: Text, question: Text, holds_up: Int }
 
 data SentBacklog is Json {
@@ -286,7 +319,12 @@ fn get_backlog(client: TestClient, path: Str) -> SentBacklog {
 }
 
 fn Served.question(self, world: model.World, sent: SentQuestion) -> model.Question {
-  asked = model.Question { label: @label(sent.about), field: sent.field }
+  asked = model.Question {
+    label: @label(sent.about),
+    field: sent.field,
+    new_options: sent.new_options,
+  }
+
   expect sent.question == "{world.side_of(asked)} {asked.field}?"
   asked
 }
@@ -348,4 +386,10 @@ test "the drawn worlds have plenty of each verdict, and of questions to rank" {
 
   tallies = worlds.flat_map(world => model.tallies(world.held_up(world.homes)).values())
   expect tallies.count(((holds_up, alone)) => 0 < alone < holds_up) >= 10
+
+  gaps =
+    pairings.flat_map(pairing => pairing.findings.values().flat_map(found => found.missing.keys()))
+  for count in [1, 2] {
+    expect gaps.count(gap => gap.new_options?.size == count) >= 50
+  }
 }
