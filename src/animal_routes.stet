@@ -3,7 +3,7 @@ import error
 import json { Json }
 import server/http { Created, Patch, Reply, Request, Response, Staff }
 import server/verbs { Verbs }
-import ./fields { Name, SharedAnswers }
+import ./fields { Name, none_offered, SharedAnswers }
 import ./paging { Page, Wanted }
 import ./profiles { SentAnswers }
 import ./state { Animal, database, State }
@@ -59,12 +59,9 @@ fn checked_answers(state: State, sent: SentAnimal) -> SharedAnswers {
 fn add(caller: Staff<Text>, request: Request, sent: SentAnimal) -> Response {
   database.write(request, caller, (state, tx) => {
     id = tx.new_id()
-    animal = Animal {
-      name: sent.name,
-      answers: checked_answers(state, sent),
-      group: state.new_group(edit tx),
-    }
-
+    answers = checked_answers(state, sent)
+    offered = profiles.offered(state.added(:animal), answers, sent.answers, none_offered())
+    animal = Animal { name: sent.name, answers, group: state.new_group(edit tx), offered }
     state.animals.insert(id, animal)
     Created(AnimalReply(state, id, animal)).respond()
   })
@@ -75,7 +72,10 @@ fn change(caller: Staff<Text>, request: Request, id: Str, patch: Patch<SentAnima
     saved = error.found(state.animals.get(id))
     sent =
       patch.applied_to(SentAnimal { name: saved.name, answers: profiles.as_sent(saved.answers) })
-    animal = Animal { ..saved, name: sent.name, answers: checked_answers(state, sent) }
+    answers = checked_answers(state, sent)
+    named = patch.applied_to(SentAnimal { name: saved.name }).answers
+    offered = profiles.offered(state.added(:animal), answers, named, saved.offered)
+    animal = Animal { ..saved, name: sent.name, answers, offered }
     state.animals.put(id, animal)
     http.json_of(200, AnimalReply(state, id, animal))
   })

@@ -38,7 +38,7 @@ fn define(caller: Staff<Text>, request: Request, side: Side, key: Key, field: Fi
       fail error.conflict("a requirement reads this field", code: "field_in_use")
     }
 
-    state.fields.put((side.name, key), field)
+    state.put_field(side, key, field)
     if saved is some(was) {
       share_options(edit state, side, key, field.options_beyond(was))
     }
@@ -61,6 +61,6 @@ fn share_options(edit state: State, side: Side, key: Key, new: [Name]) {
       "a field that's compared with this one would have over 100 options",
       code: "too_many_options",
     )
-    state.fields.put((its_side.name, its_key), extended)
+    state.put_field(its_side, its_key, extended)
   }
 }

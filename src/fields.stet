@@ -70,6 +70,16 @@ pub type Answers = Map<Key, Value>
 // A request may gather every profile in the rescue, and hasn't the memory to copy their answers.
 pub type SharedAnswers = Frozen<Answers>
 
+// The options that one side's `choices` fields have gained, by key, in the order that they came.
+pub type Added = Frozen<Map<Key, Frozen<List<Name>>>>
+
+// How many of its field's added options there were when each of someone's answers was given. An
+// answer has no entry if there were none, as with all those that an earlier version saved. This
+// way, adding an option doesn't have to edit any profile.
+pub type Offered = Frozen<Map<Key, Size>>
+
+pub fn none_offered() -> Offered { Frozen.of(Map()) }
+
 pub fn Field.accepts(self, value: Value) -> Bool {
   match @kind {
     :yes_no => value is :yes_no(_)

@@ -6,7 +6,7 @@ import server/private_rows { Private }
 import server/saved_state { Tx }
 import server/verbs { Verbs }
 import ./access { Viewer }
-import ./fields { Name, SharedAnswers }
+import ./fields { Name, none_offered, Offered, SharedAnswers }
 import ./fit
 import ./matching { Named }
 import ./paging { Page, Wanted }
@@ -42,19 +42,33 @@ fn SentHome.new(home: Home) -> SentHome {
   }
 }
 
-fn SentHome.checked(self, state: State) -> Home {
+// `named` has just the answers that the request sent. Any others are from the `saved` profile.
+fn SentHome.checked(self, state: State, named: SentHome, saved: Home?) -> Home {
   claim if succeeds { fit.home_fits(state, result) }
 
-  var pets = Map<Name, SharedAnswers>()
+  var pets = Map<Name, SharedAnswers>(), offered_for_pets = Map<Name, Offered>()
   for name, pet in @pets {
-    pets[name] = profiles.checked_answers(state, :animal, pet else continue, "pets.{name}")
+    answers = profiles.checked_answers(state, :animal, pet else continue, "pets.{name}")
+    of_pet = if named.pets.get(name) is some(some(sent)) { sent } else { SentAnswers() }
+    before = saved?.offered_for(name) else none_offered()
+    offered = profiles.offered(state.added(:animal), answers, of_pet, before)
+    if not offered.is_empty() { offered_for_pets[name] = offered }
+    pets[name] = answers
   }
 
+  answers = profiles.checked_answers(state, :home, @answers, "answers")
   home = Home {
     name: @name,
     capacity: @capacity,
-    answers: profiles.checked_answers(state, :home, @answers, "answers"),
+    answers,
     pets: error.check_field("pets", Pets.of(pets), "must be at most 30"),
+    offered: profiles.offered(
+      state.added(:home),
+      answers,
+      named.answers,
+      saved?.offered else none_offered(),
+    ),
+    offered_for_pets,
   }
 
   profiles.check_size(SentHome(home))
@@ -71,7 +85,7 @@ data HomeReply is Json {
 }
 
 fn HomeReply.new(state: State, id: Str, home: Home) -> HomeReply {
-  Home { name, capacity, answers, pets } = home
+  Home { name, capacity, answers, pets, .. } = home
   fosters = state.animals.get_all(state.fosters_in(id))
     .map(((animal_id, animal)) => Named { id: animal_id, name: animal.name })
   HomeReply { id, name, capacity, answers, pets, fosters }
@@ -98,14 +112,14 @@ fn list(caller: Staff<Text>, request: Request, wanted: Wanted) -> Page<HomeReply
   })
 }
 
-fn save_own(edit state: State, tx: Tx, sent: SentHome) -> Response {
+fn save_own(edit state: State, tx: Tx, home: Home) -> Response {
+  proved require fit.home_fits(state, home)
   claim if succeeds {
-    access.saved_home(state, tx.user_id) is some(home) and fit.home_fits(state, home)
+    access.saved_home(state, tx.user_id) is some(saved) and fit.home_fits(state, saved)
   }
 
   claim if succeeds { residents.has_room_for_its_fosters(state, tx.user_id) }
 
-  home = sent.checked(state)
   fosters = state.fosters_in(tx.user_id)
   foster_count = fosters.size
   if home.capacity < foster_count {
@@ -128,12 +142,16 @@ fn replace_own(caller: SignedIn<Text>, request: Request, sent: SentHome) -> Resp
     fail error.with_field(error.bad_request("can't have a pet that's null"), "pets")
   }
 
-  database.write(request, caller, (state, tx) => save_own(edit state, tx, sent))
+  database.write(request, caller, (state, tx) => {
+    save_own(edit state, tx, sent.checked(state, named: sent, saved: none))
+  })
 }
 
 fn change_own(caller: SignedIn<Text>, request: Request, patch: Patch<SentHome>) -> Response {
   database.write(request, caller, (state, tx) => {
     saved = error.found(access.home(state, access.as_writer(tx), tx.user_id))
-    save_own(edit state, tx, patch.applied_to(SentHome(saved)))
+    sent = patch.applied_to(SentHome(saved))
+    named = patch.applied_to(SentHome { name: saved.name, capacity: saved.capacity, pets: Map() })
+    save_own(edit state, tx, sent.checked(state, named, saved))
   })
 }

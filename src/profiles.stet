@@ -1,7 +1,7 @@
 // Checks the profiles that are sent for animals and homes against the rescue's fields.
 import error
 import json { Json }
-import ./fields { Answers, Key, SharedAnswers, Side, Value }
+import ./fields { Added, Answers, Key, Offered, SharedAnswers, Side, Value }
 import ./fit
 import ./state { State }
 
@@ -34,6 +34,18 @@ pub fn checked_answers(state: State, side: Side, sent: SentAnswers, path: Str) -
   }
 
   Frozen.of(answers)
+}
+
+// Each answer that's in `named` is given for all of its field's options, and the rest stay as they
+// were `before`.
+pub fn offered(added: Added, answers: Answers, named: SentAnswers, before: Offered) -> Offered {
+  var counts = Map<Key, Size>()
+  for key, _ in answers {
+    count = if named.has(key) { added.get(key)?.size } else { before.get(key) }
+    counts[key] = count else continue
+  }
+
+  Frozen.of(counts)
 }
 
 // The limit on a request's body isn't enough, since each PATCH can add to a profile. Pass what

@@ -41,7 +41,7 @@ pub fn waiting_groups(state: State) -> List<Group> {
 pub fn household(state: State, viewer: Viewer, id: Str, without: Str? = none) -> Household? {
   claim if result is some(found) { residents.is_whole_household(state, id, without, found) }
 
-  Home { name, capacity, answers, pets } = try access.home(state, viewer, id)
+  Home { name, capacity, answers, pets, .. } = try access.home(state, viewer, id)
   Household {
     home: Party { who: :home(Named { id, name }), answers },
     capacity,

@@ -4,7 +4,7 @@ import server/private_rows { Private }
 import server/saved_state { Tx }
 import server/store
 import ./access
-import ./fields { Answers, Field, Name, SharedAnswers, Side }
+import ./fields { Added, Answers, Field, Key, Name, none_offered, Offered, SharedAnswers, Side }
 import ./fit
 import ./requirements { BadCondition, Requirement }
 import ./rescue
@@ -25,7 +25,13 @@ const max_animals = 2_000
 const max_homes = 2_000
 
 // Bonded animals share a group, and any other has one to itself. It's the group that is placed.
-pub data Animal { name: Name, answers: SharedAnswers, group: Text }
+pub data Animal {
+  name: Name,
+  answers: SharedAnswers,
+  group: Text,
+  offered: Offered = Frozen.of(Map()),
+}
+
 pub data AnimalIndexes { group: store.Index<Text> }
 
 pub AnimalIndexes is store.Indexes<Text, Animal> {
@@ -38,7 +44,18 @@ pub type Capacity = Int where 0 <= it <= 30
 // A household's own animals, by name. Their answers are to the animal fields.
 pub type Pets = Map<Name, SharedAnswers> where it.size <= 30
 
-pub data Home { name: Name, capacity: Capacity, answers: SharedAnswers, pets: Pets }
+pub data Home {
+  name: Name,
+  capacity: Capacity,
+  answers: SharedAnswers,
+  pets: Pets,
+  offered: Offered = Frozen.of(Map()),
+  offered_for_pets: Map<Name, Offered> = Map(),
+}
+
+pub fn Home.offered_for(self, pet: Name) -> Offered {
+  @offered_for_pets.get(pet) else none_offered()
+}
 
 // It has an id of its own, so that a late request to end it can't end the group's next placement.
 pub data Placement { id: Text, home: Text, since: Moment }
@@ -53,6 +70,7 @@ pub PlacementIndexes is store.Indexes<Text, Placement> {
 
 pub type State {
   pub fields: store.Table<(Text, Text), Field> = store.Table(),  // by side and key
+  pub added_options: store.Table<Text, Added> = store.Table(),   // by side
   pub requirements: store.Table<Text, Requirement> = store.Table(),
   pub animals: store.Table<Text, Animal, store.InMemory, AnimalIndexes> = store.Table(),
   pub homes: store.Table<Text, Private<Home>> = store.Table(),  // by the fosterer's id
@@ -66,6 +84,24 @@ pub State is store.Tables
 pub const database = saved_state.Database<State>.new()
 
 pub fn State.field(self, side: Side, key: Str) -> Field? { @fields.get((side.name, key)) }
+
+pub fn State.added(self, side: Side) -> Added {
+  @added_options.get(side.name) else Frozen.of(Map())
+}
+
+// Saves a field, and records any options that the answers to it so far say nothing about.
+pub fn State.put_field(edit self, side: Side, key: Key, field: Field) {
+  new = if @field(side, key) is some(was) { field.options_beyond(was) } else { [] }
+  @fields.put((side.name, key), field)
+  if field.kind != :choices or new.is_empty() { return }
+
+  var added = @added(side)
+  added.edit_value(by_key => {
+    by_key.get_or_insert(key, Frozen.of([])).edit_value(options => options.append(new))
+  })
+
+  @added_options.put(side.name, added)
+}
 
 pub fn State.bad_condition(self, requirement: Requirement) -> BadCondition? {
   claim (result is none)
@@ -132,7 +168,8 @@ pub State is saved_state.Stored {
   // Each named rule is checked on every change. Those with a `proved require` are proved as well.
   fn rules(before: State, after: State, edit tx: Tx) {
     // A new table won't compile until it's listed here.
-    State { fields: _, requirements: _, animals: _, homes: _, placements: _ } = after
+    State { fields: _, added_options: _, requirements: _, animals: _, homes: _, placements: _ } =
+      after
 
     kept_roles = tx.keeps_rule(
       "only a coordinator changes fields, requirements, animals and placements",
@@ -188,6 +225,7 @@ fn is_coordinator(tx: Tx) -> Bool { tx.role >= Role.coordinator.rank }
 
 fn only_homes_change(before: State, after: State) -> Bool {
   after.fields.all_changes(before.fields, (_, _, _) => false)
+    and after.added_options.all_changes(before.added_options, (_, _, _) => false)
     and after.requirements.all_changes(before.requirements, (_, _, _) => false)
     and after.animals.all_changes(before.animals, (_, _, _) => false)
     and after.placements.all_changes(before.placements, (_, _, _) => false)

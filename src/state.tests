@@ -1,6 +1,8 @@
 // These tests break each rule in `State.rules` on purpose. The routes never do, so nothing else
 // would notice if a rule were weakened or removed.
 
+import ./fields { Kind }
+
 const coordinators_only = "only a coordinator changes fields, requirements, animals and placements"
 const fence = Field { question: "How tall is the fence?", kind: :number }
 
@@ -231,4 +233,19 @@ test "a requirement can't be saved if it compares fields whose options differ" {
     expect refusal_from(before, "cy", :coordinator, state => state.requirements.put("r", rule))
       == expected
   }
+}
+
+test "a `choices` field's later options are recorded in the order that they came" {
+  var state = State {}
+  for options in ["b", "b", "c b", "a d b c"] {
+    for kind in [Kind.choice, :choices] {
+      field = Field { question: "Well?", kind, options: options.words().map(word => Name(word)) }
+      state.put_field(:home, kind.name, field)
+    }
+  }
+
+  expect json.encode(state.added(:home)) == `{"choices":["c","a","d"]}`
+  expect state.added(:animal).is_empty()
+  expect refusal_from(state, "ann", :fosterer, after => after.added_options.remove("home"))
+    == coordinators_only
 }
