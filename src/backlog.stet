@@ -1,5 +1,5 @@
 // Counts the placements that each unanswered question is holding up.
-import ./fields { Key, Side }
+import ./fields { Key, Profile, Side }
 import ./findings { Question }
 import ./matching { Household, Named, Party, Who }
 import ./requirements { Requirement }
@@ -49,7 +49,7 @@ fn obstacles(requirements: [Requirement], newcomers: [Party]) -> List<Requiremen
     if household.rules_out(requirements, newcomers) { household.rules_out(result, newcomers) }
   }
 
-  blank = Party { who: :home(Named { id: "", name: "" }), answers: Frozen.of(Map()) }
+  blank = Party { who: :home(Named { id: "", name: "" }), profile: Profile.blank() }
   anywhere = Household { home: blank, capacity: 0, pets: [blank], fosters: [] }
   prove every household: Household {
     every requirement in requirements {

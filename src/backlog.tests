@@ -117,7 +117,7 @@ fn World.party(self, someone: Someone) -> Party {
     if @answers[slot(someone, letter)] is some(given) { answers[letter.name] = :yes_no(given) }
   }
 
-  Party { who: who(someone), answers: Frozen.of(answers) }
+  Party { who: who(someone), profile: Profile { ..Profile.blank(), answers: Frozen.of(answers) } }
 }
 
 fn Rule.field(self, asked: Asked) -> FieldRef {

@@ -80,6 +80,28 @@ pub type Offered = Frozen<Map<Key, Size>>
 
 pub fn none_offered() -> Offered { Frozen.of(Map()) }
 
+// The answers of one animal, home or pet, and what it takes to tell which options they're for.
+pub data Profile { answers: SharedAnswers, offered: Offered, added: Added }
+
+pub fn Profile.blank() -> Profile {
+  Profile { answers: Frozen.of(Map()), offered: none_offered(), added: Frozen.of(Map()) }
+}
+
+// The option was added after this `choices` answer was given, so the answer says nothing about it.
+pub spec fn Profile.is_new(self, key: Key, option: Text) -> Bool {
+  @answers.get(key) is some(:list(_))
+    and @added.get(key) is some(added)
+    and any at in 0..added.size { at >= (@offered.get(key) else 0) and added[at] == option }
+}
+
+// These are in the order that they were added.
+pub fn Profile.new_options(self, key: Key) -> [Name] {
+  claim every option: Text { result.any(each => each == option) == @is_new(key, option) }
+
+  added = @added.get(key) else return []
+  if @answers.get(key) is some(:list(_)) { added[(@offered.get(key) else 0)..] } else { [] }
+}
+
 pub fn Field.accepts(self, value: Value) -> Bool {
   match @kind {
     :yes_no => value is :yes_no(_)

@@ -162,8 +162,9 @@ pub proof fn answers_that_fit_can_be_compared(
   requirement: Requirement,
   scene: Scene,
 ) {
-  require requirement_fits(state, requirement), answers_fit(state, :home, scene.home)
-  require answers_fit(state, :animal, scene.animal), answers_fit(state, :animal, scene.housemate)
+  require requirement_fits(state, requirement), answers_fit(state, :home, scene.home.answers)
+  require answers_fit(state, :animal, scene.animal.answers)
+  require if scene.housemate is some(housemate) { answers_fit(state, :animal, housemate.answers) }
   claim every condition in requirement.when { truth.can_judge(condition, scene) }
   claim every condition in requirement.needs { truth.can_judge(condition, scene) }
 }

@@ -1,6 +1,6 @@
 // Whether a home suits some newcomers: one animal, or several that are bonded.
 import json { Json }
-import ./fields { Answers, SharedAnswers }
+import ./fields { Profile }
 import ./requirements { Requirement }
 import ./truth { is_broken, is_filled_in, is_met, missing_answers_settle_nothing, Scene, Truth }
 
@@ -13,7 +13,7 @@ pub type Who = animal(Named) | home(Named) | pet(Pet)
 pub Who is Json { tag = :member("kind") }
 
 // Anyone that questions are asked about.
-pub data Party { who: Who, answers: SharedAnswers }
+pub data Party { who: Who, profile: Profile }
 
 // A home, with everyone who is already there.
 pub data Household { home: Party, capacity: Size, pets: List<Party>, fosters: List<Party> }
@@ -22,21 +22,19 @@ pub data Household { home: Party, capacity: Size, pets: List<Party>, fosters: Li
 pub type Verdict = suitable | unknown | unsuitable
 pub Verdict is Json
 
-const nobody = Answers()
-
 pub fn Household.scene(self, animal: Party) -> Scene {
   // The code and its specs both make scenes, so only these claims would notice a mix-up.
-  claim identical(result.animal, animal.answers) and identical(result.home, @home.answers)
-  claim result.housemate.is_empty()
+  claim identical(result.animal, animal.profile) and identical(result.home, @home.profile)
+  claim result.housemate is none
 
-  Scene { animal: animal.answers, home: @home.answers, housemate: nobody }
+  Scene { animal: animal.profile, home: @home.profile, housemate: none }
 }
 
 pub fn Household.shared_scene(self, animal: Party, housemate: Party) -> Scene {
-  claim identical(result.animal, animal.answers) and identical(result.home, @home.answers)
-  claim identical(result.housemate, housemate.answers)
+  claim identical(result.animal, animal.profile) and identical(result.home, @home.profile)
+  claim result.housemate is some(found) and identical(found, housemate.profile)
 
-  Scene { animal: animal.answers, home: @home.answers, housemate: housemate.answers }
+  Scene { animal: animal.profile, home: @home.profile, housemate: housemate.profile }
 }
 
 pub fn Household.has_room(self, newcomers: [Party]) -> Bool {
@@ -218,12 +216,12 @@ pub proof fn bonding_gets_nobody_past_the_household(
 
 spec fn are_filled_in(parties: [Party], fuller: [Party]) -> Bool {
   parties.size == fuller.size
-    and every at in 0..parties.size { is_filled_in(parties[at].answers, fuller[at].answers) }
+    and every at in 0..parties.size { is_filled_in(parties[at].profile, fuller[at].profile) }
 }
 
 spec fn Household.is_filled_in(self, later: Household) -> Bool {
   later.capacity == @capacity
-    and is_filled_in(@home.answers, later.home.answers)
+    and is_filled_in(@home.profile, later.home.profile)
     and are_filled_in(@pets, later.pets)
     and are_filled_in(@fosters, later.fosters)
 }
@@ -237,8 +235,8 @@ proof fn stays_settled_among(
   a_later: Party,
   others_later: [Party],
 ) {
-  require is_filled_in(household.home.answers, later.home.answers)
-  require is_filled_in(a.answers, a_later.answers), are_filled_in(others, others_later)
+  require is_filled_in(household.home.profile, later.home.profile)
+  require is_filled_in(a.profile, a_later.profile), are_filled_in(others, others_later)
   claim every at in 0..others.size {
     (if household.is_met_between(requirement, a, others[at]) {
       later.is_met_between(requirement, a_later, others_later[at])
@@ -268,7 +266,7 @@ proof fn stays_settled_for(
   later: Household,
   a_later: Party,
 ) {
-  require household.is_filled_in(later), is_filled_in(a.answers, a_later.answers)
+  require household.is_filled_in(later), is_filled_in(a.profile, a_later.profile)
   claim if household.is_met_for(requirement, a) { later.is_met_for(requirement, a_later) }
   claim if household.is_broken_for(requirement, a) { later.is_broken_for(requirement, a_later) }
 
@@ -284,7 +282,7 @@ proof fn stays_settled_within(
   later: Household,
   group_later: [Party],
 ) {
-  require is_filled_in(household.home.answers, later.home.answers),
+  require is_filled_in(household.home.profile, later.home.profile),
     are_filled_in(group, group_later)
   claim if household.is_met_within(requirement, group) {
     later.is_met_within(requirement, group_later)
@@ -309,7 +307,8 @@ proof fn stays_settled_within(
 }
 
 // Nobody is placed on the strength of a gap in a profile, or turned down for one. However anyone's
-// missing answers are filled in, a suitable pairing stays suitable, and an unsuitable one stays so.
+// missing answers are filled in, and their new options are ticked, a suitable pairing stays
+// suitable, and an unsuitable one stays so.
 pub proof fn answering_never_overturns_a_verdict(
   requirements: [Requirement],
   household: Household,
@@ -356,7 +355,9 @@ pub proof fn met_among_blanks_is_never_broken(
   blank: Household,
   household: Household,
 ) {
-  require blank.home.answers.is_empty(), blank.pets.size == 1, blank.pets[0].answers.is_empty()
+  require blank.home.profile.answers.is_empty(),
+    blank.pets.size == 1,
+    blank.pets[0].profile.answers.is_empty()
   require blank.is_met_for_group(requirement, newcomers)
   claim not household.is_broken_for_group(requirement, newcomers)
 

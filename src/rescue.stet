@@ -1,5 +1,6 @@
 // Gathers what matching needs from the stored rows.
 import ./access { Viewer }
+import ./fields { Profile }
 import ./matching { Household, Named, Party, Pet, Verdict }
 import ./residents
 import ./state { Home, State }
@@ -10,12 +11,16 @@ pub data Group { id: Text, animals: List<Party> }
 fn parties(state: State, ids: [Text]) -> List<Party> {
   claim result.size == ids.size
   claim every at, id in ids {
-    state.animals.row(id) is some(animal) and residents.stands_for(result[at], id, animal)
+    state.animals.row(id) is some(animal) and residents.stands_for(state, result[at], id, animal)
   }
 
+  added = state.added(:animal)
   ids.map(id => {
     animal = state.animals.get(id) else panic("the ids are from the table's own index")
-    Party { who: :animal(Named { id, name: animal.name }), answers: animal.answers }
+    Party {
+      who: :animal(Named { id, name: animal.name }),
+      profile: Profile { answers: animal.answers, offered: animal.offered, added },
+    }
   })
 }
 
@@ -41,13 +46,17 @@ pub fn waiting_groups(state: State) -> List<Group> {
 pub fn household(state: State, viewer: Viewer, id: Str, without: Str? = none) -> Household? {
   claim if result is some(found) { residents.is_whole_household(state, id, without, found) }
 
-  Home { name, capacity, answers, pets, .. } = try access.home(state, viewer, id)
+  home = try access.home(state, viewer, id)
+  added = state.added(:animal)
   Household {
-    home: Party { who: :home(Named { id, name }), answers },
-    capacity,
-    pets: pets.map((pet, of_pet) => Party {
+    home: Party {
+      who: :home(Named { id, name: home.name }),
+      profile: Profile { answers: home.answers, offered: home.offered, added: state.added(:home) },
+    },
+    capacity: home.capacity,
+    pets: home.pets.map((pet, answers) => Party {
       who: :pet(Pet { home: id, name: pet }),
-      answers: of_pet,
+      profile: Profile { answers, offered: home.offered_for(pet), added },
     }),
     fosters: parties(state, state.fosters_in(id, without)),
   }

@@ -2,7 +2,7 @@
 // saved rows alone. None of this uses an index or the code that gathers a household, so it would
 // notice anyone that those left out. `State.rules` proves both for every change. Nothing here runs.
 import ./access
-import ./fields { Answers }
+import ./fields { Key, Name, Profile, SharedAnswers }
 import ./matching { Household, Party }
 import ./requirements { Requirement }
 import ./state { Animal, Home, State }
@@ -16,9 +16,22 @@ pub spec fn is_foster_in(state: State, id: Str, home_id: Str, without: Str?) -> 
     and without != some(animal.group[..])
 }
 
-spec fn get_along(requirement: Requirement, home: Home, a: Answers, b: Answers) -> Bool {
-  is_met(requirement, Scene { animal: a, home: home.answers, housemate: b })
-    and is_met(requirement, Scene { animal: b, home: home.answers, housemate: a })
+spec fn of_animal(state: State, animal: Animal) -> Profile {
+  Profile { answers: animal.answers, offered: animal.offered, added: state.added(:animal) }
+}
+
+spec fn of_home(state: State, home: Home) -> Profile {
+  Profile { answers: home.answers, offered: home.offered, added: state.added(:home) }
+}
+
+spec fn of_pet(state: State, home: Home, name: Name, answers: SharedAnswers) -> Profile {
+  offered = home.offered_for_pets.get(name) else Frozen.of(Map<Key, Size>())
+  Profile { answers, offered, added: state.added(:animal) }
+}
+
+spec fn get_along(requirement: Requirement, home: Profile, a: Profile, b: Profile) -> Bool {
+  is_met(requirement, Scene { animal: a, home, housemate: b })
+    and is_met(requirement, Scene { animal: b, home, housemate: a })
 }
 
 spec fn is_met_for(
@@ -29,15 +42,14 @@ spec fn is_met_for(
   id: Str,
   newcomer: Animal,
 ) -> Bool {
+  (animal, household) = (of_animal(state, newcomer), of_home(state, home))
   if requirement.scope == :home {
-    return is_met(requirement, Scene {
-      animal: newcomer.answers,
-      home: home.answers,
-      housemate: Answers(),
-    })
+    return is_met(requirement, Scene { animal, home: household, housemate: none })
   }
 
-  (every _, pet in home.pets { get_along(requirement, home, newcomer.answers, pet) })
+  (every name, pet in home.pets {
+    get_along(requirement, household, animal, of_pet(state, home, name, pet))
+  })
     and every other_id: Text {
       if other_id != id
           and state.animals.row(other_id) is some(other)
@@ -46,7 +58,7 @@ spec fn is_met_for(
           } else {
             is_foster_in(state, other_id, home_id, none)
           }) {
-        get_along(requirement, home, newcomer.answers, other.answers)
+        get_along(requirement, household, animal, of_animal(state, other))
       }
     }
 }
@@ -136,14 +148,16 @@ pub proof fn only_arrivals_add_fosters(before: State, after: State) {
 // ## What's gathered for matching
 // These say that nothing is left out. rescue.tests checks that nothing is added.
 
-pub spec fn stands_for(party: Party, id: Str, animal: Animal) -> Bool {
-  party.who is :animal(named) and named.id == id and identical(party.answers, animal.answers)
+pub spec fn stands_for(state: State, party: Party, id: Str, animal: Animal) -> Bool {
+  party.who is :animal(named)
+    and named.id == id
+    and identical(party.profile, of_animal(state, animal))
 }
 
 pub spec fn is_whole_group(state: State, group: Str, parties: [Party]) -> Bool {
   every id: Text {
     if state.animals.row(id) is some(animal) and animal.group == group {
-      any party in parties { stands_for(party, id, animal) }
+      any party in parties { stands_for(state, party, id, animal) }
     }
   }
 }
@@ -156,13 +170,13 @@ pub spec fn is_whole_household(
 ) -> Bool {
   access.saved_home(state, home_id) is some(home)
     and household.capacity == home.capacity
-    and identical(household.home.answers, home.answers)
-    and (every _, answers in home.pets {
-      any pet in household.pets { identical(pet.answers, answers) }
+    and identical(household.home.profile, of_home(state, home))
+    and (every name, answers in home.pets {
+      any pet in household.pets { identical(pet.profile, of_pet(state, home, name, answers)) }
     })
     and every id: Text {
       if is_foster_in(state, id, home_id, without) and state.animals.row(id) is some(animal) {
-        any party in household.fosters { stands_for(party, id, animal) }
+        any party in household.fosters { stands_for(state, party, id, animal) }
       }
     }
 }

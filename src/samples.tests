@@ -1,22 +1,23 @@
 // Small values for the tests of matching, written as JSON.
 import json
-import ./fields { SharedAnswers }
+import ./fields { Profile, SharedAnswers }
 import ./matching { Household, Named, Party, Pet }
 import ./requirements { Requirement }
 
+fn profile(answers: Str) -> Profile {
+  Profile { ..Profile.blank(), answers: json.decode<SharedAnswers>(answers) }
+}
+
 pub fn animal(name: Str, answers: Str) -> Party {
-  Party { who: :animal(Named { id: name, name }), answers: json.decode<SharedAnswers>(answers) }
+  Party { who: :animal(Named { id: name, name }), profile: profile(answers) }
 }
 
 pub fn pet(name: Str, answers: Str) -> Party {
-  Party { who: :pet(Pet { home: "home", name }), answers: json.decode<SharedAnswers>(answers) }
+  Party { who: :pet(Pet { home: "home", name }), profile: profile(answers) }
 }
 
 pub fn empty_home(capacity: Size, answers: Str, name: Str = "home") -> Household {
-  home = Party {
-    who: :home(Named { id: name, name }),
-    answers: json.decode<SharedAnswers>(answers),
-  }
+  home = Party { who: :home(Named { id: name, name }), profile: profile(answers) }
 
   Household { home, capacity, pets: [], fosters: [] }
 }

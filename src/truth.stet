@@ -1,23 +1,35 @@
-// Whether one requirement holds for one animal, when some of the answers may be missing.
-import ./fields { Answers, Value }
-import ./requirements { Condition, FieldRef, Requirement, Test }
+// Whether one requirement holds for one animal, when some of the answers may be missing, or may say
+// nothing about options that were added later.
+import ./fields { Key, Name, Profile, Value }
+import ./requirements { Condition, FieldRef, Requirement, Subject, Test }
 
 pub type Truth = yes | no | unknown
 
-// The answers that a requirement reads. With no housemate, that part is empty.
-pub data Scene { animal: read Answers, home: read Answers, housemate: read Answers }
+// The profiles that a requirement reads.
+pub data Scene { animal: read Profile, home: read Profile, housemate: read Profile? }
 
 // The specs say what's read and how it compares in their own words, and never by calling the code.
-pub spec fn Scene.given(self, field: FieldRef) -> Value? {
-  whose = if field.subject == :home {
+spec fn Scene.whose(self, field: FieldRef) -> Profile? {
+  if field.subject == :home {
     @home
   } else if field.subject == :housemate {
     @housemate
   } else {
     @animal
   }
+}
 
-  whose.get(field.key)
+pub spec fn Scene.given(self, field: FieldRef) -> Value? {
+  (try @whose(field)).answers.get(field.key)
+}
+
+spec fn Scene.is_new(self, field: FieldRef, option: Text) -> Bool {
+  @whose(field) is some(profile) and profile.is_new(field.key, option)
+}
+
+// The answer is missing, or has new options.
+spec fn Scene.is_open(self, field: FieldRef) -> Bool {
+  @given(field) is none or any option: Text { @is_new(field, option) }
 }
 
 spec fn Scene.wanted(self, condition: Condition) -> Value? {
@@ -38,7 +50,7 @@ spec fn chosen(value: Value) -> [Text] {
 
 spec fn are_comparable(test: Test, left: Value, right: Value) -> Bool {
   match test {
-    :equals | :not_equals => true
+    :equals | :not_equals => left is not :list(_) and right is not :list(_)
     :at_least | :at_most | :more_than | :less_than => left is :number(_) and right is :number(_)
     :any_of | :none_of | :all_of => right is :text(_) | :list(_)
   }
@@ -62,14 +74,50 @@ spec fn passes(test: Test, left: Value, right: Value) -> Bool {
   }
 }
 
+// Ticking the new options one way would make the condition hold, and another way would make it
+// fail.
+spec fn Scene.is_in_doubt(self, condition: Condition, left: Value, right: Value) -> Bool {
+  match condition.test {
+    :any_of | :none_of => not passes(:any_of, left, right) and any option: Text {
+      @left_may_have(condition, left, option) and @right_may_have(condition, right, option)
+    }
+    // However an answer is ticked, it has all of its own options.
+    :all_of => condition.to != :field(condition.field)
+      and (every option in chosen(right) { @left_may_have(condition, left, option) })
+      and any option: Text {
+        @right_may_have(condition, right, option) and not chosen(left).has(option)
+      }
+    else => false
+  }
+}
+
+spec fn Scene.left_may_have(self, condition: Condition, left: Value, option: Text) -> Bool {
+  chosen(left).has(option) or @is_new(condition.field, option)
+}
+
+spec fn Scene.right_may_have(self, condition: Condition, right: Value, option: Text) -> Bool {
+  chosen(right).has(option) or (condition.to is :field(other) and @is_new(other, option))
+}
+
+fn Scene.profile(self, subject: Subject) -> read Profile? {
+  match subject {
+    :animal => @animal
+    :home => @home
+    :housemate => @housemate
+  }
+}
+
 pub fn Scene.answer(self, field: FieldRef) -> read Value? {
   claim identical(result, @given(field))
 
-  match field.subject {
-    :animal => @animal.get(field.key)
-    :home => @home.get(field.key)
-    :housemate => @housemate.get(field.key)
-  }
+  (try @profile(field.subject)).answers.get(field.key)
+}
+
+fn Scene.new_options(self, field: FieldRef) -> [Name] {
+  claim every option: Text { is_among(option, result) == @is_new(field, option) }
+
+  profile = @profile(field.subject) else return []
+  profile.new_options(field.key)
 }
 
 fn Scene.operand(self, condition: Condition) -> read Value? {
@@ -81,10 +129,12 @@ fn Scene.operand(self, condition: Condition) -> read Value? {
   }
 }
 
+fn is_among(option: Str, options: [Name]) -> Bool { options.any(each => each == option) }
+
 fn has_option(value: Value, option: Str) -> Bool {
   match value {
     :text(one) => one == option
-    :list(several) => several.any(each => each == option)
+    :list(several) => is_among(option, several)
     :yes_no(_) | :number(_) => false
   }
 }
@@ -95,6 +145,7 @@ fn compare(test: Test, left: Value, right: Value) -> Bool? {
   claim if result is some(holds) { holds == passes(test, left, right) }
 
   match (test, left, right) {
+    (:equals | :not_equals, :list(_), _) | (:equals | :not_equals, _, :list(_)) => none
     (:equals, _, _) => left == right
     (:not_equals, _, _) => left != right
     (:at_least, :number(a), :number(b)) => a >= b
@@ -119,12 +170,40 @@ pub proof fn opposite_tests_disagree(left: Value, right: Value) {
   claim compare(:any_of, left, right) == compare(:none_of, left, right).map(holds => not holds)
 }
 
-// Both sides of the condition have been answered, and comparing them gives `expected`.
+// `holds` is what the condition comes to with no new option ticked. Returns whether ticking some
+// would turn that round.
+fn Scene.could_turn(self, condition: Condition, left: Value, right: Value, holds: Bool) -> Bool {
+  proved require are_comparable(condition.test, left, right)
+  proved require holds == passes(condition.test, left, right)
+  claim result == @is_in_doubt(condition, left, right)
+
+  if left is not :list(_) and right is not :list(_) { return false }
+
+  left_new = @new_options(condition.field)
+  right_new: [Name] = if condition.to is :field(other) { @new_options(other) } else { [] }
+  if left_new.is_empty() and right_new.is_empty() { return false }
+
+  match (condition.test, holds, right) {
+    (:any_of, false, _) | (:none_of, true, _) => left_new.any(
+      option => has_option(right, option) or is_among(option, right_new)
+    ) or right_new.any(option => has_option(left, option))
+    (:all_of, true, _) => condition.to != :field(condition.field)
+      and right_new.any(option => not has_option(left, option))
+    (:all_of, false, :text(option)) => is_among(option, left_new)
+    (:all_of, false, :list(options)) =>
+      options.all(option => has_option(left, option) or is_among(option, left_new))
+    else => false
+  }
+}
+
+// Both sides of the condition have been answered, and comparing them gives `expected`, however any
+// new options are ticked.
 pub spec fn is_known(condition: Condition, scene: Scene, expected: Bool) -> Bool {
   scene.given(condition.field) is some(left)
     and scene.wanted(condition) is some(right)
     and are_comparable(condition.test, left, right)
     and passes(condition.test, left, right) == expected
+    and not scene.is_in_doubt(condition, left, right)
 }
 
 // The answers show that the requirement doesn't apply, or that all that it needs is there.
@@ -141,8 +220,10 @@ pub spec fn is_broken(requirement: Requirement, scene: Scene) -> Bool {
       or any condition in requirement.needs { is_known(condition, scene, false) })
 }
 
-spec fn is_answered(condition: Condition, scene: Scene) -> Bool {
-  scene.given(condition.field) is not none and scene.wanted(condition) is not none
+spec fn is_decided(condition: Condition, scene: Scene) -> Bool {
+  scene.given(condition.field) is some(left)
+    and scene.wanted(condition) is some(right)
+    and not scene.is_in_doubt(condition, left, right)
 }
 
 // If both sides of the condition have been answered, its test can compare them.
@@ -155,20 +236,20 @@ pub spec fn can_judge(condition: Condition, scene: Scene) -> Bool {
 fn Scene.condition_truth(self, condition: Condition) -> Truth {
   claim (result == :yes) == is_known(condition, self, true)
   claim (result == :no) == is_known(condition, self, false)
-  claim (result == :unknown) == not is_answered(condition, self)
+  claim (result == :unknown) == not is_decided(condition, self)
 
   left = @answer(condition.field) else return :unknown
   right = @operand(condition) else return :unknown
   holds = compare(condition.test, left, right)
     else panic("answers and requirements are checked against the fields before they're saved")
-  if holds { :yes } else { :no }
+  if @could_turn(condition, left, right, holds) { :unknown } else if holds { :yes } else { :no }
 }
 
 fn Scene.truth_of_all(self, conditions: [Condition]) -> Truth {
   claim (result == :yes) == every condition in conditions { is_known(condition, self, true) }
   claim (result == :no) == any condition in conditions { is_known(condition, self, false) }
   claim if result != :no {
-    (result == :yes) == every condition in conditions { is_answered(condition, self) }
+    (result == :yes) == every condition in conditions { is_decided(condition, self) }
   }
 
   var truth = Truth.yes
@@ -200,35 +281,61 @@ pub fn Scene.truth(self, requirement: Requirement) -> Truth {
   }
 }
 
-// `fuller` has each of these answers unchanged, and may have any others.
-pub spec fn is_filled_in(answers: Answers, fuller: Answers) -> Bool {
-  every key, value in answers { fuller.get(key) == some(value) }
+// `later` is the same answer, except that some of its new options may have been ticked.
+spec fn is_ticked_further(profile: Profile, key: Key, value: Value, later: Value) -> Bool {
+  later == value
+    or (value is :list(_)
+      and later is :list(_)
+      and (every option in chosen(value) { chosen(later).has(option) })
+      and every option in chosen(later) {
+        chosen(value).has(option) or profile.is_new(key, option)
+      })
 }
 
-// A missing answer is never what settles a requirement: whatever it turns out to be, one that was
-// met is still met, and one that was broken is still broken.
+// `fuller` has each of these answers, and may have any others. It may also have settled any of
+// their new options, either way.
+pub spec fn is_filled_in(profile: Profile, fuller: Profile) -> Bool {
+  every key, value in profile.answers {
+    fuller.answers.get(key) is some(later)
+      and is_ticked_further(profile, key, value, later)
+      and every option: Text {
+        if fuller.is_new(key, option) { profile.is_new(key, option) }
+      }
+  }
+}
+
+// A missing answer or a new option is never what settles a requirement: whatever it turns out to
+// be, one that was met is still met, and one that was broken is still broken.
 pub proof fn missing_answers_settle_nothing(requirement: Requirement, scene: Scene, later: Scene) {
   require is_filled_in(scene.animal, later.animal)
   require is_filled_in(scene.home, later.home)
-  require is_filled_in(scene.housemate, later.housemate)
+  require if scene.housemate is some(housemate) {
+    later.housemate is some(fuller) and is_filled_in(housemate, fuller)
+  }
+
   claim if is_met(requirement, scene) { is_met(requirement, later) }
   claim if is_broken(requirement, scene) { is_broken(requirement, later) }
 }
 
-// The requirement is undecided, and reads this unanswered field where it can still count.
-pub spec fn waits_for(requirement: Requirement, scene: Scene, field: FieldRef) -> Bool {
-  has_failed_need = any condition in requirement.needs { is_known(condition, scene, false) }
-  scene.given(field) is none
-    and not is_met(requirement, scene)
-    and not is_broken(requirement, scene)
-    and ((any condition in requirement.when { condition.names(field) })
-      or (not has_failed_need and any condition in requirement.needs { condition.names(field) }))
+// One of these conditions is undecided, and reads this field, whose answer is open.
+spec fn Scene.any_waits_for(self, conditions: [Condition], field: FieldRef) -> Bool {
+  @is_open(field)
+    and any condition in conditions { condition.names(field) and not is_decided(condition, self) }
 }
 
-// Returns the unanswered fields that leave a requirement undecided, perhaps more than once. If one
-// of its needs has already failed, the others no longer matter, so they aren't asked about.
+// The requirement is undecided, and waits for this answer where it can still count.
+pub spec fn waits_for(requirement: Requirement, scene: Scene, field: FieldRef) -> Bool {
+  has_failed_need = any condition in requirement.needs { is_known(condition, scene, false) }
+  not is_met(requirement, scene)
+    and not is_broken(requirement, scene)
+    and (scene.any_waits_for(requirement.when, field)
+      or (not has_failed_need and scene.any_waits_for(requirement.needs, field)))
+}
+
+// Returns the fields whose open answers leave a requirement undecided, perhaps more than once. If
+// one of its needs has already failed, the others no longer matter, so they aren't asked about.
 pub fn Scene.missing(self, requirement: Requirement) -> List<FieldRef> {
-  claim every field in result { @given(field) is none }
+  claim every field in result { @is_open(field) }
   claim every field: FieldRef { result.has(field) == waits_for(requirement, self, field) }
   claim result.is_empty() == (is_met(requirement, self) or is_broken(requirement, self))
 
@@ -242,19 +349,25 @@ pub fn Scene.missing(self, requirement: Requirement) -> List<FieldRef> {
 }
 
 fn Scene.unanswered(self, conditions: [Condition]) -> List<FieldRef> {
-  claim every field in result { @given(field) is none }
-  claim every field: FieldRef {
-    result.has(field)
-      == (@given(field) is none and any condition in conditions { condition.names(field) })
-  }
-
-  claim result.is_empty() == every condition in conditions { is_answered(condition, self) }
+  claim every field in result { @is_open(field) }
+  claim every field: FieldRef { result.has(field) == @any_waits_for(conditions, field) }
+  claim result.is_empty() == every condition in conditions { is_decided(condition, self) }
 
   var fields = List<FieldRef>()
   for condition in conditions {
-    if @answer(condition.field) is none { fields.push(condition.field) }
-    if condition.to is :field(other) and @answer(other) is none { fields.push(other) }
+    if @holds_up(condition, condition.field) { fields.push(condition.field) }
+    if condition.to is :field(other) and @holds_up(condition, other) { fields.push(other) }
   }
 
   fields
+}
+
+fn Scene.holds_up(self, condition: Condition, field: FieldRef) -> Bool {
+  proved require condition.names(field)
+  claim result == (@is_open(field) and not is_decided(condition, self))
+
+  answer = @answer(field) else return true
+  answer is :list(_)
+    and not @new_options(field).is_empty()
+    and @condition_truth(condition) == :unknown
 }

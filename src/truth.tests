@@ -1,4 +1,5 @@
 import json
+import ./fields { Added, Offered, SharedAnswers }
 import ./samples
 
 fn value(text: Str) -> Value { json.decode<Value>(text) }
@@ -78,4 +79,56 @@ test "a condition with a gap stays undecided, even if no answer could fail it" {
 
   if_needy = `"when":[{"field":"animal.needs","test":"any_of","to":{"value":["pills","diet"]}}],`
   expect truth_for(if_needy + has_skills, `{"needs":[]}`, `{}`) == :yes
+}
+
+const letters: List<Text> = ["a", "b", "c"]
+
+fn ticked(bits: Int) -> Text {
+  json.encode(List
+    .filled_by(3, at => at)
+    .filter_map(at => if ((bits >> at) & 1) == 1 { letters[at] } else { none }))
+}
+
+// An answer to `x` that has a bit for each letter, and was given for the first `offered` of
+// `order`.
+fn profile_with(bits: Int, order: Str, offered: Int) -> Profile {
+  Profile {
+    answers: json.decode<SharedAnswers>("\{\"x\":{ticked(bits)}}"),
+    offered: json.decode<Offered>("\{\"x\":{offered}}"),
+    added: json.decode<Added>("\{\"x\":{order}}"),
+  }
+}
+
+// The two fields gained their options in opposite orders, as they may have before they were
+// compared.
+test "a condition is undecided exactly when two ways of ticking its new options disagree" {
+  (test, other) = (each(Test.any_of, :none_of, :all_of), each(Subject.home, :animal))
+  field = FieldRef { subject: :animal, key: "x" }
+  condition = Condition { field, test, to: :field(FieldRef { ..field, subject: other }) }
+  for left_offered, left_mask in [0b000, 0b001, 0b011, 0b111] {
+    for right_offered, right_mask in [0b000, 0b100, 0b110, 0b111] {
+      var outcomes = Map<(Int, Int), Set<Bool>>()
+      for left in 0..8 {
+        for right in 0..8 {
+          wanted = if other == :animal { left } else { right }
+          holds = compare(test, value(ticked(left)), value(ticked(wanted))) == true
+          outcomes.get_or_insert((left & left_mask, right & right_mask), Set()).add(holds)
+        }
+      }
+
+      for (left, right), possible in outcomes {
+        animal = profile_with(left, `["a","b","c"]`, left_offered)
+        home = profile_with(right, `["c","b","a"]`, right_offered)
+        expected: Truth = if possible.size == 2 {
+          :unknown
+        } else if possible.has(true) {
+          :yes
+        } else {
+          :no
+        }
+
+        expect Scene { animal, home, housemate: none }.condition_truth(condition) == expected
+      }
+    }
+  }
 }
