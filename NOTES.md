@@ -1,9 +1,6 @@
 # Notes
 
 ## Open questions about the spec
-- Should adding an option reopen the answers that were already given? Today it doesn't. A home that
-  refused every species on the list is suitable for a snake once "snake" is added, though it was
-  never asked. The alternative is to count that answer as missing until it's saved again.
 - Should a coordinator approve a new home before it counts? Today anyone's does, and one address may
   join 600 times an hour. So a stranger can take all 2,000 homes' places, or list enough pets to
   make `GET /questions` time out, until those accounts are removed one by one.
@@ -28,6 +25,8 @@
 10. The rescue's last admin can't be removed.
 11. Two fields that a newly saved requirement compares have the same options for as long as it
     compares them.
+12. Nobody is taken to have answered for an option that they weren't offered. However new options are
+    later ticked, a suitable pairing stays suitable, and an unsuitable one stays unsuitable.
 
 ## Other rules
 - A condition that reads a missing answer is undecided. A requirement's other conditions can still

@@ -118,6 +118,18 @@ pets and fosters who are already there.
 
 ## Adding an option
 
+A `choices` answer says nothing about an option that was added after it was given, whether it's a
+home's, a pet's or an animal's. A condition that reads it is undecided if ticking the new options one
+way would make it hold, and another way would make it fail. So once "snake" is added, a snake is
+unknown for a home that had said which species it refuses, and the dogs aren't held up.
+
+An undecided condition waits for each answer that it reads which is missing or has new options. One
+of the second sort is listed with its `new_options`, in the field's order, in `missing` and in both
+lists of questions. Sending it again, changed or not, gives it for all of the field's options at that
+moment. **So a form should only send the answers that it has just shown.** A PATCH that leaves one out
+leaves it open. Answers that an earlier version saved count as given for the options that their
+fields had at the upgrade.
+
 A requirement can only compare two fields with options if they have exactly the same ones, in any
 order. Otherwise it gets 400, which names the condition and an option that only one of them has.
 While it compares them, an option that's added to either is added to the end of the other's too, and

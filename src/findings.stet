@@ -1,14 +1,24 @@
 // Why a pairing isn't ideal: which requirements aren't met, for whom, and what's still unanswered.
-import json { Json }
-import ./fields { Key, Side }
+import ./fields { Field, Key, Name, Side }
 import ./matching { Household, Party, Who }
 import ./requirements { FieldRef, Requirement, Subject }
 import ./truth { Scene }
 
-pub data Question is Json { about: Who, field: Key }
+pub data Question { about: Who, field: Key }
 
 pub fn Question.side(self) -> Side {
   if @about is :home(_) { :home } else { :animal }
+}
+
+// Returns the options that its answer says nothing about, in the field's order, or none if the
+// whole answer is missing. `parties` has to include whoever it's about.
+pub fn Question.new_options(self, parties: [Party], find: fn(Side, Key) -> Field?) -> List<Name>? {
+  party = parties.first_where(party => party.who == @about) else panic("it's about one of these")
+  new = party.profile.new_options(@field)
+  if new.is_empty() { return none }
+
+  field = find(@side(), @field) else panic("a field is never removed")
+  field.options.filter(option => new.has(option))
 }
 
 // Calls `visit` for each time that a requirement is checked, with the animal and any housemate.

@@ -62,6 +62,7 @@ fn explain(caller: Staff<Text>, request: Request, id: Str, home: Str) -> Pairing
     group = error.found(rescue.group_of(state, id))
     household =
       error.found(rescue.household(state, access.as_staff(caller), home, without: group.id))
-    pairings.in_full(state.requirements.all().to_map(), household, group.animals)
+    requirements = state.requirements.all().to_map()
+    pairings.in_full(requirements, household, group.animals, (side, key) => state.field(side, key))
   })
 }

@@ -37,6 +37,8 @@ pub fn Household.shared_scene(self, animal: Party, housemate: Party) -> Scene {
   Scene { animal: animal.profile, home: @home.profile, housemate: housemate.profile }
 }
 
+pub fn Household.everyone(self) -> List<Party> { [@home] + @pets + @fosters }
+
 pub fn Household.has_room(self, newcomers: [Party]) -> Bool {
   @fosters.size + newcomers.size <= @capacity
 }

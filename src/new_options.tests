@@ -1,4 +1,5 @@
 // A `choices` answer says nothing about an option that was added after it was given.
+import tasks
 import server/scenarios { kill, Reply, start, TestClient }
 import ./scenes {
   add_animal, admin, comparing, dog, options_of, place, put_options, save_home, sign_up, texts_at,
@@ -117,5 +118,53 @@ test "a placement stays when both of its answers are opened, and either may sett
       if gaps != "" { expect missing(root, rex, ann).join(", ") == gaps }
       expect verdict(root, rex, ben) == "unsuitable"
     }
+  })
+}
+
+test "a whole profile answers for every option, and an answer that's taken back is just missing" {
+  with_server(() => {
+    (root, ann) = (admin(), sign_up("ann"))
+    for path in ["home/skills", "animal/care"] { _ = put_options(root, path, "choices", ["meds"]) }
+    _ = root.put("/requirements/r", comparing("home.skills", "all_of", "animal.care"))
+    home = save_home(ann, 1, `{"skills":[]}`)
+    _ = put_options(root, "home/skills", "choices", ["meds", "bottle"])
+    rex = add_animal(root, "Rex", `{"care":["bottle"]}`)
+
+    // A refused edit gives nothing, and the options are listed as the field now has them.
+    expect ann.patch("/home", `{"answers":{"skills":[],"nothing":1}}`).status() == 400
+    _ = put_options(root, "home/skills", "choices", ["splint", "meds", "bottle"])
+    expect missing(root, rex, home) == ["ann skills [splint,bottle]", "Rex care [splint]"]
+
+    _ = ann.patch("/home", `{"answers":{"skills":null}}`)
+    gaps = root.get("/animals/{rex}/matches/{home}")
+    expect texts_at(gaps, "findings.0.missing", "field") == "skills care"
+    expect gaps.body.count("new_options") == 1
+
+    _ = save_home(ann, 1, `{"skills":[]}`)
+    expect verdict(root, rex, home) == "unsuitable"
+  })
+}
+
+test "an option that's added while a comparison and a home are being saved is still asked about" {
+  with_server(() => {
+    (root, ann) = (admin(), sign_up("ann"))
+    _ = put_options(root, "animal/species", "choice", ["dog"])
+    _ = put_options(root, "home/refuses", "choices", ["dog"])
+    home = save_home(ann, 1, `{"refuses":[]}`)
+    statuses = simulate(only: [], () => tasks.map_index(3, i => {
+      reply = match i {
+        0 => put_options(root, "animal/species", "choice", ["dog", "snake"])
+        1 => root.put("/requirements/r", comparing("animal.species", "none_of", "home.refuses"))
+        else => ann.patch("/home", `{"capacity":2}`)
+      }
+
+      reply.status()
+    }))
+
+    is_compared = statuses[1] == 201
+    expect statuses == [200, if is_compared { 201 } else { 400 }, 200]
+    expect options_of(root, "home/refuses").has("snake") == is_compared
+    sid = add_animal(root, "Sid", `{"species":"snake"}`)
+    if is_compared { expect missing(root, sid, home) == ["ann refuses [snake]"] }
   })
 }

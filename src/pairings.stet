@@ -1,10 +1,14 @@
 // How a pairing is reported, and how pairings are ranked.
 import json { Json }
+import ./fields { Field, Key, Name, Side }
 import ./findings { Question }
 import ./matching { Household, Party, Verdict, Who }
 import ./requirements { Requirement, Strength }
 
 pub type Outcome = broken | unknown
+
+// An answer that a requirement is waiting for.
+pub data Gap { about: Who, field: Key, new_options: List<Name>? }
 
 // A requirement that isn't met. A list of pairings leaves out the last two fields, to stay small.
 pub data Finding {
@@ -13,7 +17,7 @@ pub data Finding {
   strength: Strength,
   outcome: Outcome,
   concerns: List<Who>? = none,
-  missing: List<Question>? = none,
+  missing: List<Gap>? = none,
 }
 
 pub data Pairing is Json {
@@ -56,11 +60,13 @@ pub fn in_full(
   requirements: Map<Text, Requirement>,
   household: Household,
   newcomers: [Party],
+  find: fn(Side, Key) -> Field?,
 ) -> Pairing {
   claim (result.verdict == :suitable) == household.suits(requirements.values(), newcomers)
   claim (result.verdict == :unsuitable) == household.rules_out(requirements.values(), newcomers)
 
   var pairing = summary(requirements, household, newcomers)
+  parties = household.everyone() + newcomers
   for edit finding in pairing.findings {
     requirement =
       requirements.get(finding.requirement) else panic("a finding is about one of these")
@@ -70,7 +76,11 @@ pub fn in_full(
     }
 
     finding.concerns = findings.concerned(household, requirement, newcomers)
-    finding.missing = missing.keys()
+    finding.missing = missing.map(asked => Gap {
+      about: asked.about,
+      field: asked.field,
+      new_options: asked.new_options(parties, find),
+    })
   }
 
   pairing

@@ -66,7 +66,8 @@ fn place_if_suitable(edit state: State, edit tx: Tx, new: NewPlacement) -> Respo
   }
 
   requirements = state.requirements.all().to_map()
-  pairing = pairings.in_full(requirements, household, group.animals)
+  pairing =
+    pairings.in_full(requirements, household, group.animals, (side, key) => state.field(side, key))
   if pairing.verdict != :suitable {
     message = "this pairing is {pairing.verdict}"
     return http.json(409, json.encode(Refusal { error: "not_suitable", message, pairing }))

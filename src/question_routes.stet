@@ -3,9 +3,9 @@ import error
 import json { Json }
 import server/http { Request, SignedIn, Staff }
 import server/verbs { Verbs }
-import ./access
+import ./access { Viewer }
 import ./backlog { Backlog, Tally }
-import ./fields { Side }
+import ./fields { Name, Side }
 import ./findings { Question }
 import ./matching { Household, Who }
 import ./paging { PageSize }
@@ -28,9 +28,7 @@ fn backlog_for(state: State, households: [Household], limit: Size) -> Backlog {
   var found = Backlog { limit }
   for batch in households.chunks(homes_at_once) {
     for group in groups { found.add(requirements, batch, group.animals) }
-    for household in batch {
-      found.rank([household.home] + household.pets + household.fosters)
-    }
+    for household in batch { found.rank(household.everyone()) }
   }
 
   for group in groups { found.rank(group.animals) }
@@ -43,12 +41,20 @@ fn wording(state: State, side: Side, key: Str) -> Text {
 
 data Wanted is http.Query { limit: PageSize = 20 }
 
-data QuestionReply { about: Who, field: Text, question: Text, holds_up: Int, alone: Int }
+data QuestionReply {
+  about: Who,
+  field: Text,
+  question: Text,
+  new_options: List<Name>?,
+  holds_up: Int,
+  alone: Int,
+}
 
-fn QuestionReply.new(state: State, asked: Question, tally: Tally) -> QuestionReply {
+fn QuestionReply.new(state: State, viewer: Viewer, asked: Question, tally: Tally) -> QuestionReply {
   Tally { holds_up, alone } = tally
   question = wording(state, asked.side(), asked.field)
-  QuestionReply { about: asked.about, field: asked.field, question, holds_up, alone }
+  new_options = rescue.new_options(state, viewer, asked)
+  QuestionReply { about: asked.about, field: asked.field, question, new_options, holds_up, alone }
 }
 
 data FieldReply { side: Side, field: Text, question: Text, holds_up: Int }
@@ -57,10 +63,13 @@ data RescueReply is Json { unknown: Int, questions: List<QuestionReply>, fields:
 
 fn for_rescue(caller: Staff<Text>, request: Request, wanted: Wanted) -> RescueReply {
   database.read(request, state => {
-    found = backlog_for(state, rescue.households(state, access.as_staff(caller)), wanted.limit)
+    viewer = access.as_staff(caller)
+    found = backlog_for(state, rescue.households(state, viewer), wanted.limit)
     RescueReply {
       unknown: found.unknown,
-      questions: found.top.map(((question, tally)) => QuestionReply(state, question, tally)),
+      questions: found.top.map(
+        ((question, tally)) => QuestionReply(state, viewer, question, tally)
+      ),
       fields: found.ranked_fields().map((((side, key), holds_up)) => {
         FieldReply { side, field: key, question: wording(state, side, key), holds_up }
       }),
@@ -69,13 +78,14 @@ fn for_rescue(caller: Staff<Text>, request: Request, wanted: Wanted) -> RescueRe
 }
 
 // Anyone can join, so there are no counts here, which would tell them about the rescue's animals.
-data OwnQuestion { about: Who, field: Text, question: Text }
+data OwnQuestion { about: Who, field: Text, question: Text, new_options: List<Name>? }
 data HomeReply is Json { questions: List<OwnQuestion> }
 
 // Questions about the rescue's animals are for coordinators to answer, so those are left out.
 fn for_own_home(caller: SignedIn<Text>, request: Request, wanted: Wanted) -> HomeReply {
   database.read(request, state => {
-    household = error.found(rescue.household(state, access.as_member(caller), caller.id))
+    viewer = access.as_member(caller)
+    household = error.found(rescue.household(state, viewer, caller.id))
     (requirements, households) = (state.requirements.all().values(), [household])
     var found = Backlog { limit: wanted.limit }
     for group in rescue.waiting_groups(state) { found.add(requirements, households, group.animals) }
@@ -85,7 +95,8 @@ fn for_own_home(caller: SignedIn<Text>, request: Request, wanted: Wanted) -> Hom
     HomeReply {
       questions: found.top.map(((asked, _)) => {
         question = wording(state, asked.side(), asked.field)
-        OwnQuestion { about: asked.about, field: asked.field, question }
+        new_options = rescue.new_options(state, viewer, asked)
+        OwnQuestion { about: asked.about, field: asked.field, question, new_options }
       }),
     }
   })

@@ -1,6 +1,7 @@
 // Gathers what matching needs from the stored rows.
 import ./access { Viewer }
-import ./fields { Profile }
+import ./fields { Name, Profile }
+import ./findings { Question }
 import ./matching { Household, Named, Party, Pet, Verdict }
 import ./residents
 import ./state { Home, State }
@@ -64,6 +65,16 @@ pub fn household(state: State, viewer: Viewer, id: Str, without: Str? = none) ->
 
 pub fn households(state: State, viewer: Viewer, without: Str? = none) -> List<Household> {
   state.homes.all().keys().filter_map(id => household(state, viewer, id, without))
+}
+
+pub fn new_options(state: State, viewer: Viewer, asked: Question) -> List<Name>? {
+  around = match asked.about {
+    :animal(named) => parties(state, [named.id])
+    :home(Named { id, .. }) | :pet(Pet { home: id, .. }) => household(state, viewer, id)?.everyone()
+      else panic("they're only asked about homes they can see")
+  }
+
+  asked.new_options(around, (side, key) => state.field(side, key))
 }
 
 // Returns none unless both the group and the home exist.
