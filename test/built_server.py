@@ -21,7 +21,7 @@ def call(method, path, body=None, token=None, expect=(200, 201), source=None):
     text = response.read()
     connection.close()
     assert response.status in expect, (method, path, response.status, text[:300])
-    return json.loads(text)
+    return json.loads(text) if text else None
 
 
 def timed(label, path, token):

@@ -1,0 +1,84 @@
+#!/usr/bin/env python3
+"""Starts the built server on earlier_data.zip, which a version that tracked no new options saved.
+
+- A firm requirement needs `animal.species` `none_of` `home.refuses`. Both have dog and cat, though
+  `refuses` only had cat when Ann answered `["cat"]`. Rex is a big dog, and Tom a small cat.
+- Two preferred ones compare fields whose options differ. `size` compares `animal.size` (small, big)
+  with `home.sizes` (small, Big), and `crate` compares that with `home.crates` (small, and 98 more).
+  Ann takes both of her sizes, and has a small crate.
+"""
+import zipfile
+from pathlib import Path
+
+from built_server import PASSWORD, call, run
+
+
+def options(admin):
+    return {f"{side}/{key}": field["options"]
+            for side, fields in call("GET", "/fields", token=admin).items()
+            for key, field in fields.items()}
+
+
+def add_options(admin, path, new, expect=(200,)):
+    side, key = path.split("/")
+    field = call("GET", "/fields", token=admin)[side][key]
+    return call("PUT", f"/fields/{path}", {**field, "options": field["options"] + new}, admin, expect)
+
+
+def pairings(admin, home):
+    matches = call("GET", f"/homes/{home}/matches", token=admin)["items"]
+    return {pairing["animals"][0]["name"]: pairing for pairing in matches}
+
+
+def verdicts(admin, home):
+    return {name: pairing["verdict"] for name, pairing in pairings(admin, home).items()}
+
+
+def old_answers_stand_until_an_option_is_added(admin, ann, home):
+    assert verdicts(admin, home) == {"Rex": "suitable", "Tom": "unsuitable"}
+    assert call("GET", "/questions", token=admin)["questions"] == []
+
+    add_options(admin, "animal/species", ["snake"])
+    listed = options(admin)
+    assert listed["animal/species"] == listed["home/refuses"] == ["dog", "cat", "snake"]
+    sid = call("POST", "/animals", {"name": "Sid", "answers": {"species": "snake"}}, admin)["id"]
+    assert verdicts(admin, home) == {"Rex": "suitable", "Tom": "unsuitable", "Sid": "unknown"}
+    call("POST", "/placements", {"animal": sid, "home": home}, admin, expect=(409,))
+
+    asked = {"about": {"kind": "home", "id": home, "name": "Ann"}, "field": "refuses",
+             "question": "Well?", "new_options": ["snake"]}
+    assert call("GET", "/questions", token=admin)["questions"] == [{**asked, "holds_up": 1, "alone": 1}]
+    assert call("GET", "/home/questions", token=ann)["questions"] == [asked]
+
+
+def old_comparisons_apply_until_they_are_mended(admin, home):
+    [finding] = pairings(admin, home)["Rex"]["findings"]
+    assert (finding["requirement"], finding["outcome"]) == ("size", "broken")
+    size = call("GET", "/requirements", token=admin)["requirements"]["size"]
+    assert '"big"' in call("PUT", "/requirements/size", size, admin, expect=(400,))["message"]
+
+    # `crates` has room for one more.
+    before = options(admin)
+    refusal = add_options(admin, "animal/size", ["huge", "tiny"], expect=(409,))
+    assert refusal["error"] == "too_many_options" and options(admin) == before
+    add_options(admin, "animal/size", ["Big"])
+    assert options(admin) == {**before, "animal/size": ["small", "big", "Big"],
+                              "home/crates": before["home/crates"] + ["Big"]}
+
+    call("DELETE", "/requirements/crate", token=admin, expect=(204,))
+    add_options(admin, "home/sizes", ["big"])
+    call("PUT", "/requirements/size", size, admin)
+    [finding] = pairings(admin, home)["Rex"]["findings"]
+    assert (finding["requirement"], finding["outcome"]) == ("size", "unknown")
+
+
+def upgraded(admin):
+    ann = call("POST", "/login", {"name": "ann", "password": PASSWORD})["token"]
+    home = call("GET", "/home", token=ann)["id"]
+    old_answers_stand_until_an_option_is_added(admin, ann, home)
+    old_comparisons_apply_until_they_are_mended(admin, home)
+
+
+with zipfile.ZipFile(Path(__file__).with_name("earlier_data.zip")) as saved:
+    saved.extractall(upgraded.__name__)
+run(upgraded)
