@@ -41,6 +41,11 @@ pub fn Field.can_become(self, edited: Field) -> Bool {
   edited.kind == @kind and @options.all(option => edited.options.has(option))
 }
 
+pub spec fn Field.has_same_options(self, other: Field) -> Bool {
+  (every option in @options { other.options.has(option) })
+    and every option in other.options { @options.has(option) }
+}
+
 // Returns the options that `other` doesn't have, in this field's order.
 pub fn Field.options_beyond(self, other: Field) -> List<Name> {
   claim every option: Name {

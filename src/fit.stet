@@ -44,6 +44,17 @@ spec fn fields_have_grown(before: State, after: State) -> Bool {
   }
 }
 
+pub spec fn only_gain_options(before: State, after: State) -> Bool {
+  every key: (Text, Text) {
+    match (before.fields.row(key), after.fields.row(key)) {
+      (some(was), some(now)) =>
+        now == was or (was.can_become(now) and not was.retired and not now.retired)
+      (none, none) => true
+      else => false
+    }
+  }
+}
+
 // This is why an edit of a field needn't look at the answers that were given to it.
 pub proof fn answers_go_on_fitting(before: State, after: State) {
   claim if fields_have_grown(before, after) {

@@ -99,6 +99,9 @@ fn flaw_with_value(test: Test, field: Field, value: Value) -> Flaw? {
 }
 
 fn flaw_with_field(test: Test, left: Field, right: Field) -> Flaw? {
+  claim (result is none)
+    == (can_compare(test, left.kind, right.kind) and left.has_same_options(right))
+
   if not can_compare(test, left.kind, right.kind) { return :wrong_kind }
   :lone_option(try (left.options_beyond(right) + right.options_beyond(left)).first())
 }
@@ -127,7 +130,7 @@ pub spec fn Condition.agrees(self, find: fn(Side, Key) -> Field?) -> Bool {
   if @to is :field(other) {
     find(@field.subject.side, @field.key) is some(left)
       and find(other.subject.side, other.key) is some(right)
-      and every option: Name { left.options.has(option) == right.options.has(option) }
+      and left.has_same_options(right)
   }
 }
 

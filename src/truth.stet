@@ -173,6 +173,7 @@ pub proof fn opposite_tests_disagree(left: Value, right: Value) {
 // `holds` is what the condition comes to with no new option ticked. Returns whether ticking some
 // would turn that round.
 fn Scene.could_turn(self, condition: Condition, left: Value, right: Value, holds: Bool) -> Bool {
+  proved require @given(condition.field) == some(left), @wanted(condition) == some(right)
   proved require are_comparable(condition.test, left, right)
   proved require holds == passes(condition.test, left, right)
   claim result == @is_in_doubt(condition, left, right)
@@ -304,17 +305,62 @@ pub spec fn is_filled_in(profile: Profile, fuller: Profile) -> Bool {
   }
 }
 
+pub spec fn Scene.is_filled_in(self, later: Scene) -> Bool {
+  is_filled_in(@animal, later.animal)
+    and is_filled_in(@home, later.home)
+    and if @housemate is some(housemate) {
+      later.housemate is some(fuller) and is_filled_in(housemate, fuller)
+    }
+}
+
+proof fn stays_filled_in(field: FieldRef, scene: Scene, later: Scene) {
+  require scene.is_filled_in(later)
+  claim if scene.given(field) is some(value) {
+    later.given(field) is some(now)
+      and (now == value or (value is :list(_) and now is :list(_)))
+      and every option: Text {
+        (if chosen(value).has(option) { chosen(now).has(option) })
+          and if chosen(now).has(option) or later.is_new(field, option) {
+            chosen(value).has(option) or scene.is_new(field, option)
+          }
+      }
+  }
+}
+
+proof fn stays_known(condition: Condition, scene: Scene, later: Scene) {
+  require scene.is_filled_in(later)
+  claim if is_known(condition, scene, true) { is_known(condition, later, true) }
+  claim if is_known(condition, scene, false) { is_known(condition, later, false) }
+
+  stays_filled_in(condition.field, scene, later)
+  if condition.to is :field(other) { stays_filled_in(other, scene, later) }
+
+  // An `all_of` is only known to fail if a wanted option is neither ticked nor new.
+  if condition.test == :all_of
+      and is_known(condition, scene, false)
+      and scene.given(condition.field) is some(left)
+      and scene.wanted(condition) is some(right) {
+    prove condition.to != :field(condition.field)
+    prove any option in chosen(right) { not scene.left_may_have(condition, left, option) }
+    prove later.given(condition.field) is some(left_now)
+      and later.wanted(condition) is some(right_now)
+      and any option in chosen(right_now) { not later.left_may_have(condition, left_now, option) }
+  }
+}
+
 // A missing answer or a new option is never what settles a requirement: whatever it turns out to
 // be, one that was met is still met, and one that was broken is still broken.
 pub proof fn missing_answers_settle_nothing(requirement: Requirement, scene: Scene, later: Scene) {
-  require is_filled_in(scene.animal, later.animal)
-  require is_filled_in(scene.home, later.home)
-  require if scene.housemate is some(housemate) {
-    later.housemate is some(fuller) and is_filled_in(housemate, fuller)
-  }
-
+  require scene.is_filled_in(later)
   claim if is_met(requirement, scene) { is_met(requirement, later) }
   claim if is_broken(requirement, scene) { is_broken(requirement, later) }
+
+  prove every condition: Condition {
+    (if is_known(condition, scene, true) { is_known(condition, later, true) })
+      and if is_known(condition, scene, false) { is_known(condition, later, false) }
+  } by {
+    stays_known(condition, scene, later)
+  }
 }
 
 // One of these conditions is undecided, and reads this field, whose answer is open.
