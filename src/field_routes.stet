@@ -30,13 +30,14 @@ fn list(_: SignedIn<Text>, request: Request) -> FieldsReply {
 fn define(caller: Staff<Text>, request: Request, side: Side, key: Key, field: Field) -> Response {
   database.write(request, caller, (state, _) => {
     status: u16 = if state.field(side, key) is none { 201 } else { 200 }
-    save(edit state, side, key, field)
+    save_field(edit state, side, key, field)
     http.json_of(status, field)
   })
 }
 
-fn save(edit state: State, side: Side, key: Key, field: Field) {
+fn save_field(edit state: State, side: Side, key: Key, field: Field) {
   claim if succeeds and fit.every_requirement_fits(old state) { fit.every_requirement_fits(state) }
+  claim if succeeds { fit.compared_fields_agree(old state, state) }
 
   saved = state.field(side, key)
   if saved is some(was) and not was.can_become(field) {
@@ -53,16 +54,21 @@ fn save(edit state: State, side: Side, key: Key, field: Field) {
   proof fit.requirements_go_on_fitting(before, state)
   prove if fit.every_requirement_fits(before) { fit.every_requirement_fits(state) }
 
-  spec edited = state
-  if saved is some(was) {
-    share_options(edit state, side, key, field.options_beyond(was))
+  new = field.options_beyond(saved else return)
+  if new.is_empty() {
+    proof fit.gaining_together_keeps_agreement(before, state, Set(), [])
+    return
   }
 
+  // Fields that are compared have to keep the same options.
+  spec edited = state
+  linked = requirements.linked_fields(state.requirements.all().values(), side, key)
+  add_options(edit state, linked, new)
   proof fit.requirements_go_on_fitting(edited, state)
+  proof fit.gaining_together_keeps_agreement(before, state, linked, new)
 }
 
-// Fields that are compared have to keep the same options.
-fn share_options(edit state: State, side: Side, key: Key, new: [Name]) {
+fn add_options(edit state: State, linked: Set<(Side, Key)>, new: [Name]) {
   claim identical(state, State {
     ..old state,
     fields: state.fields,
@@ -70,21 +76,28 @@ fn share_options(edit state: State, side: Side, key: Key, new: [Name]) {
   })
 
   claim fit.only_gain_options(old state, state)
+  claim if succeeds {
+    every side: Side {
+      every key: Key {
+        fit.gains(old state, state, side, key, linked.has((side, key)), new)
+      }
+    }
+  }
 
-  if new.is_empty() { return }
+  for (side, key) in linked {
+    invariant every s: Side {
+      every k: Key {
+        fit.gains(old state, state, s, k, linked.has((s, k)) and not _rest.has((s, k)), new)
+      }
+    }
 
-  for (its_side, its_key) in requirements.linked_fields(
-    state.requirements.all().values(),
-    side,
-    key,
-  ) {
-    if (its_side, its_key) == (side, key) { continue }
-    linked = state.field(its_side, its_key) else panic("a requirement only reads fields that exist")
-    if linked.retired { panic("a requirement never reads a retired field") }
-    extended = linked.with_options(new) else fail error.conflict(
+    field = state.field(side, key) else panic("a requirement only reads fields that exist")
+    extended = field.with_options(new) else fail error.conflict(
       "a field that's compared with this one would have over 100 options",
       code: "too_many_options",
     )
-    state.put_field(its_side, its_key, extended)
+    if extended == field { continue }
+    if field.retired { panic("a requirement never reads a retired field") }
+    state.put_field(side, key, extended)
   }
 }

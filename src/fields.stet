@@ -58,6 +58,12 @@ pub fn Field.options_beyond(self, other: Field) -> List<Name> {
 
 // Adds to the end those that it lacks. Returns none if it would then have too many.
 pub fn Field.with_options(self, new: [Name]) -> Field? {
+  claim if result is some(extended) {
+    every option: Name {
+      extended.options.has(option) == (@options.has(option) or new.has(option))
+    }
+  }
+
   options = @options + new.filter(option => not @options.has(option))
   Field { ..self, options: try Options.of(options) }
 }

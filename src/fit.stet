@@ -1,7 +1,7 @@
 // What it means for the saved answers and requirements to fit their fields. `State.rules` proves
 // that every change keeps this true. Nothing here runs.
 import ./access
-import ./fields { Answers, Field, Side, Value }
+import ./fields { Answers, Field, Key, Name, Side, Value }
 import ./requirements { Condition, FieldRef, Requirement, Scope }
 import ./state { Home, State }
 import ./truth { Scene }
@@ -160,6 +160,81 @@ pub proof fn requirements_go_on_fitting(before: State, after: State) {
     } by {
       requirement_goes_on_fitting(before, after, requirement)
     }
+  }
+}
+
+spec fn have_same_options(state: State, a: FieldRef, b: FieldRef) -> Bool {
+  state.fields.row((a.subject.side.name, a.key)) is some(left)
+    and state.fields.row((b.subject.side.name, b.key)) is some(right)
+    and left.has_same_options(right)
+}
+
+// Two fields that a requirement compares have the same options when it's saved, and keep them.
+pub spec fn compared_fields_agree(before: State, after: State) -> Bool {
+  every key: Text {
+    every a: FieldRef {
+      every b: FieldRef {
+        if after.requirements.row(key) is some(requirement)
+            and requirement.compares(a, b)
+            and (before.requirements.row(key) != some(requirement)
+              or have_same_options(before, a, b)) {
+          have_same_options(after, a, b)
+        }
+      }
+    }
+  }
+}
+
+// The field has just the options that it had, and if it's `linked`, those of `new`.
+pub spec fn gains(
+  before: State,
+  after: State,
+  side: Side,
+  key: Key,
+  is_linked: Bool,
+  new: [Name],
+) -> Bool {
+  if before.fields.row((side.name, key)) is some(was) {
+    after.fields.row((side.name, key)) is some(now) and every option: Name {
+      now.options.has(option) == (was.options.has(option) or (is_linked and new.has(option)))
+    }
+  }
+}
+
+pub proof fn gaining_together_keeps_agreement(
+  before: State,
+  after: State,
+  linked: Set<(Side, Key)>,
+  new: [Name],
+) {
+  require identical(after.requirements, before.requirements)
+  require every side: Side {
+    every key: Key {
+      gains(before, after, side, key, linked.has((side, key)), new)
+    }
+  }
+
+  require every key: Text {
+    every a: FieldRef {
+      every b: FieldRef {
+        if before.requirements.row(key) is some(requirement) and requirement.compares(a, b) {
+          linked.has(a.id()) == linked.has(b.id())
+        }
+      }
+    }
+  }
+
+  claim compared_fields_agree(before, after)
+
+  prove every a: FieldRef {
+    every b: FieldRef {
+      if linked.has(a.id()) == linked.has(b.id()) and have_same_options(before, a, b) {
+        have_same_options(after, a, b)
+      }
+    }
+  } by {
+    prove gains(before, after, a.subject.side, a.key, linked.has(a.id()), new)
+    prove gains(before, after, b.subject.side, b.key, linked.has(b.id()), new)
   }
 }
 

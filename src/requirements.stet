@@ -192,20 +192,44 @@ pub fn Requirement.reads(self, side: Side, key: Str) -> Bool {
   })
 }
 
+pub spec fn Requirement.compares(self, a: FieldRef, b: FieldRef) -> Bool {
+  (any condition in @when { condition.field == a and condition.to == :field(b) })
+    or any condition in @needs { condition.field == a and condition.to == :field(b) }
+}
+
+fn Requirement.compared_pairs(self) -> List<(FieldRef, FieldRef)> {
+  claim every a: FieldRef {
+    every b: FieldRef {
+      if @compares(a, b) { result.has((a, b)) }
+    }
+  }
+
+  (@when + @needs).filter_map(condition => {
+    if condition.to is :field(other) { (condition.field, other) } else { none }
+  })
+}
+
+// An animal and a housemate answer the same fields.
+pub fn FieldRef.id(self) -> (Side, Key) { (@subject.side, @key) }
+
 // Returns this field, those that the requirements compare it with, those that they compare any of
 // these with, and so on.
 pub fn linked_fields(requirements: [Requirement], side: Side, key: Key) -> Set<(Side, Key)> {
-  pairs = requirements
-    .flat_map(requirement => requirement.when + requirement.needs)
-    .filter_map(condition => {
-      :field(other) = condition.to else return none
-      ((condition.field.subject.side, condition.field.key), (other.subject.side, other.key))
-    })
+  claim result.has((side, key))
+  claim every requirement in requirements {
+    every a: FieldRef {
+      every b: FieldRef {
+        if requirement.compares(a, b) { result.has(a.id()) == result.has(b.id()) }
+      }
+    }
+  }
 
+  pairs = requirements.flat_map(requirement => requirement.compared_pairs())
   var linked = Set.of([(side, key)])
-  while pairs.first_where(((a, b)) => linked.has(a) != linked.has(b)) is some((left, right)) {
-    linked.add(left)
-    linked.add(right)
+  while pairs.first_where(((a, b)) => linked.has(a.id()) != linked.has(b.id()))
+      is some((left, right)) {
+    linked.add(left.id())
+    linked.add(right.id())
   }
 
   linked

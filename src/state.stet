@@ -214,6 +214,7 @@ pub State is saved_state.Stored {
       proved require if fit.every_answer_fits(before) { fit.every_answer_fits(after) }
       proof fit.requirements_go_on_fitting(before, after)
       proved require if fit.every_requirement_fits(before) { fit.every_requirement_fits(after) }
+      proved require fit.compared_fields_agree(before, after)
       proof residents.only_arrivals_add_fosters(before, after)
       proved require residents.homes_keep_room(before, after)
       proved require residents.new_placements_suit_everyone(before, after)
