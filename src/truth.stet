@@ -140,7 +140,7 @@ fn has_option(value: Value, option: Str) -> Bool {
 }
 
 // Returns none if the test can't compare such values.
-fn compare(test: Test, left: Value, right: Value) -> Bool? {
+inline fn compare(test: Test, left: Value, right: Value) -> Bool? {
   claim (result is not none) == are_comparable(test, left, right)
   claim if result is some(holds) { holds == passes(test, left, right) }
 
@@ -177,8 +177,6 @@ fn Scene.could_turn(self, condition: Condition, left: Value, right: Value, holds
   proved require are_comparable(condition.test, left, right)
   proved require holds == passes(condition.test, left, right)
   claim result == @is_in_doubt(condition, left, right)
-
-  if left is not :list(_) and right is not :list(_) { return false }
 
   left_new = @new_options(condition.field)
   right_new: [Name] = if condition.to is :field(other) { @new_options(other) } else { [] }
@@ -234,7 +232,7 @@ pub spec fn can_judge(condition: Condition, scene: Scene) -> Bool {
   }
 }
 
-fn Scene.condition_truth(self, condition: Condition) -> Truth {
+inline fn Scene.condition_truth(self, condition: Condition) -> Truth {
   claim (result == :yes) == is_known(condition, self, true)
   claim (result == :no) == is_known(condition, self, false)
   claim (result == :unknown) == not is_decided(condition, self)
@@ -243,7 +241,9 @@ fn Scene.condition_truth(self, condition: Condition) -> Truth {
   right = @operand(condition) else return :unknown
   holds = compare(condition.test, left, right)
     else panic("answers and requirements are checked against the fields before they're saved")
-  if @could_turn(condition, left, right, holds) { :unknown } else if holds { :yes } else { :no }
+  reads_list = left is :list(_) or right is :list(_)
+  if reads_list and @could_turn(condition, left, right, holds) { return :unknown }
+  if holds { :yes } else { :no }
 }
 
 fn Scene.truth_of_all(self, conditions: [Condition]) -> Truth {
