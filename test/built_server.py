@@ -15,7 +15,7 @@ def call(method, path, body=None, token=None, expect=(200, 201), source=None):
     headers = {"content-type": "application/json"}
     if token:
         headers["authorization"] = f"Bearer {token}"
-    sent = None if body is None else json.dumps(body, separators=(",", ":"))
+    sent = None if body is None else json.dumps(body, separators=(",", ":"), ensure_ascii=False).encode()
     connection.request(method, path, sent, headers)
     response = connection.getresponse()
     text = response.read()

@@ -58,6 +58,31 @@ def place_largest_bond(admin, fosterer, home, animals):
     assert len(call("POST", "/placements", placement, admin)["animals"]) == BOND
 
 
+def add_species(admin, homes, animals):
+    """Every home has said which it refuses, and then the list grows to its limit."""
+    def put_fields(options):
+        for path, kind in [("animal/species", "choice"), ("home/refuses", "choices")]:
+            call("PUT", f"/fields/{path}", {"question": "Which?", "kind": kind, "options": options}, admin)
+
+    new = [f"species {i}" for i in range(98)]
+    put_fields(["dog", "cat"])
+    with ThreadPoolExecutor(4) as pool:
+        list(pool.map(lambda home: call("PATCH", "/home", {"answers": {"refuses": ["cat"]}}, home[0]), homes))
+        put_fields(["dog", "cat"] + new)
+        list(pool.map(
+            lambda id: call("PATCH", f"/animals/{id}", {"answers": {"species": new[-1]}}, admin), animals))
+    call("PUT", "/requirements/species", {
+        "name": "species", "strength": "firm", "scope": "home",
+        "needs": [{"field": "animal.species", "test": "none_of", "to": {"field": "home.refuses"}}]}, admin)
+
+    matches = timed("matches, with new options", f"/animals/{animals[-1]}/matches?limit=200", admin)
+    assert matches["suitable"] == 0 < matches["unknown"]
+    backlog = timed("the rescue's questions, with new options", "/questions?limit=200", admin)
+    assert (backlog["fields"][0]["field"], backlog["fields"][0]["holds_up"]) == ("refuses", backlog["unknown"])
+    asked = [question for question in backlog["questions"] if question["field"] == "refuses"]
+    assert asked and all(question["new_options"] == new for question in asked)
+
+
 def main(admin):
     define(admin)
 
@@ -85,6 +110,7 @@ def main(admin):
 
     waiting = [animal for animal in animals if animal != best]
     place_largest_bond(admin, *homes[0], waiting[:BOND])
+    add_species(admin, homes, waiting)
 
 
 run(main)
