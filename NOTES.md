@@ -1,16 +1,9 @@
 # Notes
 
 ## Open questions about the spec
-- Should a coordinator approve a new home before it counts? Today anyone's does, and one address may
-  join 600 times an hour. So a stranger can take all 2,000 homes' places, or list enough pets to
-  make `GET /questions` time out, until those accounts are removed one by one.
-- Should a fosterer's edits be limited? Each one with an `idempotency-key` keeps its reply, of up to
-  64 KiB, for a day. One account can fill half of the server's memory that way, though others' writes
-  still work. A daily limit would stop that, but could also stop a form that saves as it's typed.
-- Should a condition with a missing answer pass if no answer could fail it? Take `home.skills`
-  `all_of` `animal.needs`, an animal whose `needs` is `[]`, and a home that hasn't given its skills.
-  Today that's unknown, and the home is asked, since a missing answer never satisfies a firm
-  requirement. A `when` that the animal has `any_of` the needs avoids the wait.
+- Should a field that's sent with 101 options get 409 if it's compared with another? Today it gets
+  400, as any malformed field does. The 409 is for a linked field that would go over 100, which only
+  happens where an earlier version's requirement compares fields whose options differ.
 
 ## What must always hold
 1. A missing answer never satisfies a firm requirement, for a bonded group too.
@@ -26,15 +19,16 @@
 11. Two fields that a newly saved requirement compares have the same options for as long as it
     compares them.
 12. Nobody is taken to have answered for an option that they weren't offered. However new options are
-    later ticked, a suitable pairing stays suitable, and an unsuitable one stays unsuitable.
+    later ticked, a suitable pairing stays suitable, and an unsuitable one stays unsuitable. What an
+    earlier version saved is taken as it stands, as README.md says.
 
 ## Other rules
-- A condition that reads a missing answer is undecided. A requirement's other conditions can still
-  settle it, if they do so whichever way that one turns out. A home with a tall fence suits a dog
-  whether or not it jumps. With a low fence, that pairing is unknown.
+- A requirement's other conditions can settle it while one is undecided, if they do so whichever way
+  that one turns out. A home with a tall fence suits a dog whether or not it jumps. With a low fence,
+  that pairing is unknown.
 - Capacity counts foster animals. A fosterer's own pets use none, but do count as already there.
-- A change to an answer or a requirement is saved even if a placement then stops being suitable.
-  That placement stays, and shows its verdict as it is now. Only a coordinator ends it.
+- A change to an answer, a field or a requirement is saved even if a placement then stops being
+  suitable. That placement stays, and shows its verdict as it is now. Only a coordinator ends it.
 - Each server has one rescue, and anyone may join it as a fosterer.
 - A question holds up a pairing if that's unknown, and an undecided firm requirement is waiting for
   the answer. Only animals that aren't placed count, and a bonded group counts once for each home.
@@ -61,3 +55,6 @@
   either way.
 - A placement has about a second to be judged, or it gets 422 and isn't made. A bond of 30, with 30
   pets and 200 `housemate` requirements of 20 conditions each, can reach that.
+- One pairing lists an answer's `new_options` under each requirement that waits for it. If that comes
+  to millions of options, as with 30 pets, 200 long requirements and 98 new options in each field,
+  reading it gets 507 and placing it gets 422. Matches and questions can still be listed.

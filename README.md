@@ -116,6 +116,19 @@ housemate. This keeps two dogs out of a one-dog home, whether or not they're bon
 So a chaser that's bonded with a cat can be placed with it. Each of them is still checked against the
 pets and fosters who are already there.
 
+A condition that reads a wholly missing answer is undecided, even if no answer could fail it. So if
+`home.skills` has to be `all_of` `animal.care`, an animal whose `care` is `[]` still waits for a home
+to give its skills. This `when` spares it the wait, since it only holds if the animal needs something:
+
+```json
+{"name": "They can give the care it needs", "strength": "firm", "scope": "home",
+ "when":  [{"field": "animal.care", "test": "any_of", "to": {"field": "animal.care"}}],
+ "needs": [{"field": "home.skills", "test": "all_of", "to": {"field": "animal.care"}}]}
+```
+
+`"to": {"value": ["meds", "bottle"]}` works there too, but a `value` never gains an option. An animal
+that only needs something newer would then skip the requirement, until you add that to the list.
+
 ## Adding an option
 
 A `choices` answer says nothing about an option that was added after it was given, whether it's a
@@ -128,7 +141,7 @@ of the second sort is listed with its `new_options`, in the field's order, in `m
 lists of questions. Sending it again, changed or not, gives it for all of the field's options at that
 moment. **So a form should only send the answers that it has just shown.** A PATCH that leaves one out
 leaves it open. Answers that an earlier version saved count as given for the options that their
-fields had at the upgrade.
+fields had at the upgrade, so ask about any option that was added before then yourself.
 
 A requirement can only compare two fields with options if they have exactly the same ones, in any
 order. Otherwise it gets 400, which names the condition and an option that only one of them has.
@@ -139,7 +152,23 @@ and nothing changes.
 **After upgrading, save each requirement again.** Earlier versions didn't check this, and what they
 saved still applies, so with "dog" on one side and "Dog" on the other, a dog suits a home that
 refused dogs. Take each from `GET /requirements` and `PUT` it back. If that gets 400, add the option
-that it names to the field that lacks it, or compare other fields.
+that it names to the field that lacks it, or compare other fields. Take a backup before you upgrade,
+since an earlier version won't start once a `choices` field has gained an option.
+
+## What a stranger can use up
+
+Anyone may join, with no approval, and a fosterer may edit their home as often as they like.
+- **The places for homes.** One address may join 600 times an hour, and each account can save one of
+  the 2,000 homes. A real fosterer's new home then gets 409.
+- **The time that `GET /questions` has.** Enough homes that list 30 pets and no answers make it slow,
+  and then time out.
+- **Memory.** Each edit with an `idempotency-key` keeps its reply, of up to 64 KiB, for a day. One
+  account can fill half of the server's memory that way, though others' writes still work.
+
+A coordinator can find such accounts in `GET /homes` and `GET /members`, and remove each with `DELETE
+/members/:id`. That signs them out and frees their home's place at once, and their kept replies go
+when the day is up. It doesn't stop them from joining again, which takes a proxy in front of `POST
+/join`.
 
 ## What a fosterer can work out
 
@@ -159,18 +188,20 @@ one of the rescue's animals. Keep anything that has to stay secret out of firm r
 - It's suitable exactly when there's room, and the answers that were given meet every firm
   requirement for each newcomer, both ways with each pet and foster, and both ways between every two
   newcomers if it applies within a bond. It's unsuitable exactly when there's no room or they break
-  one. That includes whose answer a condition reads, and how each test compares two answers.
+  one. That includes whose answer a condition reads, and how each test compares two answers. A
+  condition that's undecided neither meets nor breaks anything.
 - Gathering a group or a household from the store leaves out no animal, pet or foster. That it adds
   nobody, and that a reply shows the right pairings with those verdicts, are only tested.
 - A `housemate` requirement applies within a bond exactly when it reads a field of the home. If a
   bonded group is suitable, its animals would also have met every firm requirement that reads one
   had they come one at a time, unbonded.
-- However missing answers are filled in, a suitable pairing stays suitable, and an unsuitable one
-  stays unsuitable.
+- However missing answers are filled in and new options are ticked, a suitable pairing stays
+  suitable, and an unsuitable one stays unsuitable. That new options only leave a condition undecided
+  if they could really tip it is only tested, for every pair of answers to three options.
 - An undecided requirement always names a field to ask about. A question's `holds_up` only counts a
   pairing that's unknown, and in which an undecided firm requirement is waiting for that answer from
   that animal, pet or home. That each pairing is counted just once, that only waiting animals are
-  counted, `alone`, the other counts, the ranking and the reply itself are only tested.
+  counted, `alone`, the other counts, the ranking, `new_options` and the reply itself are only tested.
 
 **Proved of every change to the saved data,** trusting the store's library
 - A new placement meets every firm requirement for each of its animals, with the home, each of its
@@ -182,6 +213,12 @@ one of the rescue's animals. Keep anything that has to stay secret out of firm r
   home, and a stored home is only opened for them or a coordinator. This trusts sign-in, and which
   replies show what was opened is only tested.
 - A field never goes away, changes its kind or loses an option.
+- Each option that a `choices` field gains is recorded, and the record is never rewritten, so it's new
+  to an answer that was given before. That an edit only counts for the answers that it sends, and for
+  the options that there are then, is only tested.
+- Two fields that a new or changed requirement compares have the same options, and keep the same
+  while it compares them. That no other field gains one, where it goes in the list, and the 400 for an
+  old requirement that's saved again unchanged, are only tested.
 - Every answer of an animal, a home or a pet fits its field. Every requirement reads fields that
   exist and aren't retired, and its tests can compare any answers that fit them. That just the tests
   in the table above are allowed for each kind is only tested, for every test and every two kinds.
@@ -192,22 +229,28 @@ rechecks the rows that an earlier version saved.
 **Checked on every change, before it's saved**
 - The limits on how many fields, requirements, animals and homes there are.
 - The proved rules on what may be saved, again, for the rows that changed.
-- An admin's account is only removed if another admin remains. That no admin can be lowered is tested.
+- An admin's account is only removed if another admin remains. That no route lowers an admin's role is
+  only tested.
 
 **Tested**
 - Drawn rescues of three homes and eight groups, with every kind of field that a condition can read
-  and every test, on the real server against a model that shares none of its code. They have to
+  and every test, and options that are added between answers. They run on the real server, against a
+  model that shares none of its code and tries every way of ticking new options. The two have to
   agree on verdicts, whom each finding concerns, what's missing, the order and counts of matches and
   questions, and which placements are accepted.
 - Verdicts and questions against a model that tries every way of filling the gaps, and placements
   and bonds against a plain model. Also races, crashes, failing disks, each route as each caller,
   and the limits in NOTES.md.
+- Drawn edits of fields and comparisons, drawn changes of members and roles, and admins who leave at
+  once. Also an upgrade from the last version's data, and 99 options added to 500 linked fields, which
+  takes about 0.3 s.
 - No reply tells a fosterer what another has answered, and none but `GET /home/questions` tells them
   a requirement or an answer of the rescue's animals. This is tried on every route in two worlds
   that differ in some of those, and isn't proved. It doesn't cover how long a reply takes.
 - A rescue of 2,000 animals, 2,000 homes and 40 requirements. Matches take about 30 ms there, and
   `GET /questions`, which tries every pairing, about 9 s. It gets 504 after two minutes. Measured
-  by hand, 1,000 homes that each list 30 pets and no answers take it to 100 s.
+  by hand, 1,000 homes that each list 30 pets and no answers take it to 100 s. It takes about
+  twice as long if every pairing also waits for an answer with 98 new options.
 - The same number of animals and homes, all with profiles of nearly 64 KiB, which takes about 2 GB of
   memory. Also both lists of questions with 500 fields left blank by 2,000 animals, and the rescue's
   with those left blank by 30 pets in each of 2,000 homes.

@@ -71,7 +71,6 @@ test "a missing answer on either side passes no test, even a negative one" {
   }
 }
 
-// NOTES.md has an open question about this.
 test "a condition with a gap stays undecided, even if no answer could fail it" {
   has_skills = `"needs":[{"field":"home.skills","test":"all_of","to":{"field":"animal.needs"}}]`
   expect truth_for(has_skills, `{"needs":[]}`, `{"skills":[]}`) == :yes
@@ -79,6 +78,12 @@ test "a condition with a gap stays undecided, even if no answer could fail it" {
 
   if_needy = `"when":[{"field":"animal.needs","test":"any_of","to":{"value":["pills","diet"]}}],`
   expect truth_for(if_needy + has_skills, `{"needs":[]}`, `{}`) == :yes
+
+  // README.md gives this form, which needs no list of the options.
+  if_any = `"when":[{"field":"animal.needs","test":"any_of","to":{"field":"animal.needs"}}],`
+  expect truth_for(if_any + has_skills, `{"needs":[]}`, `{}`) == :yes
+  expect truth_for(if_any + has_skills, `{"needs":["splint"]}`, `{}`) == :unknown
+  expect truth_for(if_any + has_skills, `{"needs":["splint"]}`, `{"skills":[]}`) == :no
 }
 
 const letters: List<Text> = ["a", "b", "c"]
