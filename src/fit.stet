@@ -233,6 +233,7 @@ pub proof fn gaining_together_keeps_agreement(
       }
     }
   } by {
+    // They start with the same options, and either both gain the new ones or neither does.
     prove gains(before, after, a.subject.side, a.key, linked.has(a.id()), new)
     prove gains(before, after, b.subject.side, b.key, linked.has(b.id()), new)
   }

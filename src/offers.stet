@@ -52,6 +52,4 @@ pub proof fn no_answer_covers_a_later_option(
       or Profile { answers, offered, added: before.added(side) }.is_new(key, option) {
     Profile { answers, offered, added: after.added(side) }.is_new(key, option)
   }
-
-  prove is_recorded(before, after, side, key)
 }

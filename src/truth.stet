@@ -180,6 +180,18 @@ fn Scene.could_turn(self, condition: Condition, left: Value, right: Value, holds
 
   left_new = @new_options(condition.field)
   right_new: [Name] = if condition.to is :field(other) { @new_options(other) } else { [] }
+
+  // In the spec's terms, these two lists are all that either side could gain.
+  prove every option: Text {
+    @left_may_have(condition, left, option)
+      == (has_option(left, option) or is_among(option, left_new))
+  }
+
+  prove every option: Text {
+    @right_may_have(condition, right, option)
+      == (has_option(right, option) or is_among(option, right_new))
+  }
+
   if left_new.is_empty() and right_new.is_empty() { return false }
 
   match (condition.test, holds, right) {
