@@ -5,7 +5,7 @@ import server/http { Request, Response, SignedIn, Staff }
 import server/verbs { Verbs }
 import ./fields { Field, Key, Name, Side }
 import ./fit
-import ./offers
+import ./additions
 import ./requirements
 import ./state { database, State }
 
@@ -39,7 +39,7 @@ fn define(caller: Staff<Text>, request: Request, side: Side, key: Key, field: Fi
 fn save_field(edit state: State, side: Side, key: Key, field: Field) {
   claim if succeeds and fit.every_requirement_fits(old state) { fit.every_requirement_fits(state) }
   claim if succeeds { fit.compared_fields_agree(old state, state) }
-  claim offers.additions_are_recorded(old state, state)
+  claim additions.additions_are_recorded(old state, state)
 
   saved = state.field(side, key)
   if saved is some(was) and not was.can_become(field) {
@@ -78,7 +78,7 @@ fn add_options(edit state: State, linked: Set<(Side, Key)>, new: [Name]) {
   })
 
   claim fit.only_gain_options(old state, state)
-  claim offers.additions_are_recorded(old state, state)
+  claim additions.additions_are_recorded(old state, state)
   claim if succeeds {
     every side: Side {
       every key: Key {
@@ -88,7 +88,7 @@ fn add_options(edit state: State, linked: Set<(Side, Key)>, new: [Name]) {
   }
 
   for (side, key) in linked {
-    invariant offers.additions_are_recorded(old state, state)
+    invariant additions.additions_are_recorded(old state, state)
     invariant every s: Side {
       every k: Key {
         fit.gains(old state, state, s, k, linked.has((s, k)) and not _rest.has((s, k)), new)

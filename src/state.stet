@@ -6,7 +6,7 @@ import server/store
 import ./access
 import ./fields { Added, Answers, Field, Key, Name, none_offered, Offered, SharedAnswers, Side }
 import ./fit
-import ./offers
+import ./additions
 import ./requirements { BadCondition, Requirement }
 import ./rescue
 import ./residents
@@ -92,7 +92,7 @@ pub fn State.added(self, side: Side) -> Added {
 
 // Saves a field, and records any options that the answers to it so far say nothing about.
 pub fn State.put_field(edit self, side: Side, key: Key, field: Field) {
-  claim offers.additions_are_recorded(old self, self)
+  claim additions.additions_are_recorded(old self, self)
 
   new = if @field(side, key) is some(was) { field.options_beyond(was) } else { [] }
   @fields.put((side.name, key), field)
@@ -218,7 +218,7 @@ pub State is saved_state.Stored {
       proof fit.requirements_go_on_fitting(before, after)
       proved require if fit.every_requirement_fits(before) { fit.every_requirement_fits(after) }
       proved require fit.compared_fields_agree(before, after)
-      proved require offers.additions_are_recorded(before, after)
+      proved require additions.additions_are_recorded(before, after)
       proof residents.only_arrivals_add_fosters(before, after)
       proved require residents.homes_keep_room(before, after)
       proved require residents.new_placements_suit_everyone(before, after)
