@@ -71,6 +71,7 @@ pub fn remove_member(edit state: State, edit tx: Tx, id: Str, permission: Permis
     fail error.conflict("this home's placements have to end first", code: "has_fosters")
   }
 
+  for group in state.groups_offered_to(id) { state.offers.remove(group) }
   state.homes.remove(id)
   proof residents.fosters_are_among(state, id, [])
   http.empty(204)

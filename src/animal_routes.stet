@@ -20,21 +20,23 @@ pub fn add_routes(edit router: http.Router<Text>) {
 
 data SentAnimal is Json { name: Name, answers: SentAnswers = Map() }
 
-// `home` is null while the animal is waiting for one.
+// `home` is null while the animal is waiting for one, and `offered_to` unless it has an open offer.
 data AnimalReply {
   id: Text,
   name: Text,
   answers: SharedAnswers,
   bonded_with: List<Text>,
   home: Text?,
+  offered_to: Text?,
 }
 
 AnimalReply is Json { writes_null = true }
 
 fn AnimalReply.new(state: State, id: Str, animal: Animal) -> AnimalReply {
   home = state.placements.get(animal.group)?.home
+  offered_to = state.offers.get(animal.group)?.home
   bonded_with = state.animals_in(animal.group).filter(other => other != id)
-  AnimalReply { id, name: animal.name, answers: animal.answers, bonded_with, home }
+  AnimalReply { id, name: animal.name, answers: animal.answers, bonded_with, home, offered_to }
 }
 
 fn list(_: Staff<Text>, request: Request, wanted: Wanted) -> Page<AnimalReply> {
@@ -85,6 +87,10 @@ fn waiting_animal(state: State, id: Str) -> Animal {
   animal = error.found(state.animals.get(id))
   if state.placements.has(animal.group) {
     fail error.conflict("end this animal's placement first", code: "placed")
+  }
+
+  if state.offers.has(animal.group) {
+    fail error.conflict("withdraw this animal's offer first", code: "offered")
   }
 
   animal

@@ -16,6 +16,7 @@ import ./animal_routes
 import ./field_routes
 import ./home_routes
 import ./match_routes
+import ./offer_routes
 import ./placement_routes
 import ./question_routes
 import ./requirement_routes
@@ -37,6 +38,7 @@ fn add_routes(edit router: http.Router<Text>) {
   requirement_routes.add_routes(edit router)
   match_routes.add_routes(edit router)
   placement_routes.add_routes(edit router)
+  offer_routes.add_routes(edit router)
   question_routes.add_routes(edit router)
   router.health("/healthz", () => true)
 }

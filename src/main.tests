@@ -4,22 +4,26 @@ import server/request_search
 import server/scenarios { anonymous }
 import server/two_worlds
 import ./scenes {
-  add_animal, admin, bond, define_fields, define_requirements, log_in, member_id, place, save_home,
-  sign_up, with_server,
+  add_animal, admin, bond, define_fields, define_requirements, log_in, member_id, offer, place,
+  save_home, sign_up, with_server,
 }
 
 with scenarios
+
+const easy_dog = `{"species":"dog","jumper":false,"cat_safe":true}`
 
 // A customer is one fosterer, and coordinators are the staff.
 fn set_up_customer(name: Str) -> Customer {
   (fosterer, spare, root) = (sign_up(name), log_in(name), admin())
   define_fields(root)
   define_requirements(root)
+  _ = add_animal(root, "Sid", easy_dog)  // The tests try to place and offer the first animal.
   rex = add_animal(root, "Rex", `{"species":"dog","jumper":true}`)
   _ = bond(root, [rex, add_animal(root, "Max", `{}`)])
   kit = add_animal(root, "Kit", `{"species":"cat"}`)
-  home = save_home(fosterer, 3, `{"fence_cm":180}`, `{"Tom":{"species":"cat"}}`)
+  home = save_home(fosterer, 8, `{"fence_cm":180}`, `{"Tom":{"species":"cat"}}`)
   _ = place(root, kit, home)
+  _ = offer(root, add_animal(root, "Pip", easy_dog), home, note: name)
   _ = fosterer.patch("/home", `{"answers":{"max_kg":30},"pets":{"` + name + `":{}}}`)
   _ = root.put("/members/{member_id(name)}/role", `{"role":"fosterer"}`)
   _ = sign_up("{name}-gone").delete("/me")
@@ -28,7 +32,7 @@ fn set_up_customer(name: Str) -> Customer {
     staff: [root],
     staff_only: [
       "/fields/:side/:key", "/members/*", "/animals/*", "/homes/*", "/requirements/*",
-      "/placements/*", "/bonds", "/questions",
+      "/placements/*", "/offers/*", "/bonds", "/questions",
     ],
     leavers: [(spare, spare.new_request("POST", "/logout", ""))],
   }

@@ -26,7 +26,11 @@ fn PlacementReply.new(placement: Placement, take pairing: Pairing) -> PlacementR
   PlacementReply { id: placement.id, since: placement.since, pairing: Flat(pairing) }
 }
 
-data Filter is http.Query { verdict: Verdict? = none }
+pub data Filter is http.Query { verdict: Verdict? = none }
+
+pub fn Filter.allows(self, pairing: Pairing) -> Bool {
+  @verdict is none or @verdict == some(pairing.verdict)
+}
 
 fn list(
   caller: Staff<Text>,
@@ -40,14 +44,19 @@ fn list(
       household = rescue.household(state, viewer, placement.home, without: group_id)
         else panic("a home can't be removed while it has fosters")
       pairing = pairings.summary(requirements, household, rescue.group(state, group_id).animals)
-      if filter.verdict is some(verdict) and pairing.verdict != verdict { return none }
-      PlacementReply(placement, pairing)
+      if filter.allows(pairing) { PlacementReply(placement, pairing) } else { none }
     }))
   })
 }
 
 data NewPlacement is Json { animal: Text, home: Text }
 data Refusal is Json { error: Text, message: Text, pairing: Pairing }
+
+// This gives the reasons, so it's only for coordinators.
+pub fn refusal(take pairing: Pairing) -> Response {
+  message = "this pairing is {pairing.verdict}"
+  http.json(409, json.encode(Refusal { error: "not_suitable", message, pairing }))
+}
 
 // The pairing is judged in the change that saves it, so that two at once can't both take a place.
 fn begin(caller: Staff<Text>, request: Request, new: NewPlacement) -> Response {
@@ -61,6 +70,10 @@ fn place_if_suitable(edit state: State, edit tx: Tx, new: NewPlacement) -> Respo
   group = rescue.group_of(state, new.animal) else fail error.not_found("there's no such animal")
   household = rescue.household(state, access.as_writer(tx), new.home, without: group.id)
     else fail error.not_found("there's no such home")
+  if state.offers.get(group.id) is some(offer) and offer.home != new.home {
+    fail error.conflict("this animal is offered to another home", code: "offered")
+  }
+
   if state.placements.has(group.id) {
     fail error.conflict("this animal is already in a home", code: "placed")
   }
@@ -68,14 +81,12 @@ fn place_if_suitable(edit state: State, edit tx: Tx, new: NewPlacement) -> Respo
   requirements = state.requirements.all().to_map()
   pairing =
     pairings.in_full(requirements, household, group.animals, (side, key) => state.field(side, key))
-  if pairing.verdict != :suitable {
-    message = "this pairing is {pairing.verdict}"
-    return http.json(409, json.encode(Refusal { error: "not_suitable", message, pairing }))
-  }
+  if pairing.verdict != :suitable { return refusal(pairing) }
 
   spec before = state
   placement = Placement { id: tx.new_id(), home: new.home, since: tx.now }
   state.placements.insert(group.id, placement)
+  state.offers.remove(group.id)
   proof residents.a_suitable_pairing_suits_everyone(
     state,
     group.id,

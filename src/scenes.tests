@@ -89,6 +89,12 @@ pub fn place(staff: TestClient, animal: Str, home: Str) -> Reply {
   staff.post("/placements", json.object().put("animal", animal).put("home", home).finish())
 }
 
+pub fn offer(staff: TestClient, animal: Str, home: Str, note: Str? = none) -> Reply {
+  var body = json.object().put("animal", animal).put("home", home)
+  if note is some(text) { body = body.put("note", text) }
+  staff.post("/offers", body.finish())
+}
+
 pub fn bond(staff: TestClient, animals: List<Text>) -> Reply {
   staff.post("/bonds", json.object().put("animals", animals).finish())
 }
@@ -137,4 +143,55 @@ pub fn options_of(staff: TestClient, path: Str) -> List<Text> {
 pub fn comparing(left: Str, test: Str, right: Str) -> Text {
   `{"name":"R","strength":"firm","scope":"home","needs":[`
     + "\{\"field\":\"{left}\",\"test\":\"{test}\",\"to\":\{\"field\":\"{right}\"}}]}"
+}
+
+const no_chasers = `{"name":"No chasers with a cat","strength":"firm","scope":"housemate",`
+  + `"when":[{"field":"housemate.species","test":"equals","to":{"value":"cat"}},`
+  + `{"field":"animal.chases_cats","test":"equals","to":{"value":true}}],"rules_out":true}`
+
+// `anns` and `bens` are the ids of their homes, and the rest are animals' ids.
+pub data Cast {
+  root: TestClient,
+  ann: TestClient,
+  ben: TestClient,
+  anns: Text,
+  bens: Text,
+  rex: Text,
+  bo: Text,
+  pip: Text,
+  tom: Text,
+}
+
+// Runs a scene in which the only requirement is `no_chasers`. Tom is a cat and the others are dogs,
+// of whom only Rex chases cats. Ann and Ben each have room for two, and no pets.
+pub fn with_cast(scene: fn(Cast)) {
+  with_server(() => {
+    (root, ann, ben) = (admin(), sign_up("ann"), sign_up("ben"))
+    _ = put_options(root, "animal/species", "choice", ["dog", "cat"])
+    define_field(root, "animal/chases_cats", "yes_no")
+    expect root.put("/requirements/no_chasers", no_chasers).status() == 201
+
+    scene(Cast {
+      root,
+      ann,
+      ben,
+      anns: save_home(ann, 2, `{}`),
+      bens: save_home(ben, 2, `{}`),
+      rex: add_animal(root, "Rex", `{"species":"dog","chases_cats":true}`),
+      bo: add_animal(root, "Bo", `{"species":"dog","chases_cats":false}`),
+      pip: add_animal(root, "Pip", `{"species":"dog","chases_cats":false}`),
+      tom: add_animal(root, "Tom", `{"species":"cat","chases_cats":false}`),
+    })
+  })
+}
+
+// Returns an animal's `home` and its `offered_to`, each as "ann", "ben" or "nowhere".
+pub fn Cast.whereabouts(self, animal: Str) -> (Text, Text) {
+  reply = @root.get("/animals/{animal}")
+  names = Map<Text, Text>.of_pairs([
+    (json.quote(@anns), "ann"),
+    (json.quote(@bens), "ben"),
+    ("null", "nowhere"),
+  ])
+  (names[reply.json_at("home")], names[reply.json_at("offered_to")])
 }

@@ -4,7 +4,9 @@ import server/private_rows { Private }
 import server/saved_state { Tx }
 import server/store
 import ./access
-import ./fields { Added, Answers, Field, Key, Name, none_offered, Offered, SharedAnswers, Side }
+import ./fields {
+  Added, Answers, Field, Key, Name, none_offered, Offered, SharedAnswers, Side, Words,
+}
 import ./fit
 import ./additions
 import ./requirements { BadCondition, Requirement }
@@ -69,6 +71,17 @@ pub PlacementIndexes is store.Indexes<Text, Placement> {
   }
 }
 
+// A place that's held for a group while its fosterer decides. Only open offers are kept.
+pub data Offer { id: Text, home: Text, since: Moment, note: Words? }
+pub data OfferIndexes { id: store.Index<Text>, home: store.Index<Text> }
+
+pub OfferIndexes is store.Indexes<Text, Offer> {
+  fn add_keys(edit self, _group: Text, offer: Offer) {
+    @id.add_unique(offer.id)
+    @home.add(offer.home)
+  }
+}
+
 pub type State {
   pub fields: store.Table<(Text, Text), Field> = store.Table(),  // by side and key
   pub added_options: store.Table<Text, Added> = store.Table(),   // by side
@@ -78,6 +91,9 @@ pub type State {
 
   // These are by group, so a group can't be split between homes, or be in two.
   pub placements: store.Table<Text, Placement, store.InMemory, PlacementIndexes> = store.Table(),
+
+  // So are these, so a group has one at most.
+  pub offers: store.Table<Text, Offer, store.InMemory, OfferIndexes> = store.Table(),
 }
 
 pub State is store.Tables
@@ -121,9 +137,13 @@ pub fn State.is_read(self, side: Side, key: Str) -> Bool {
   @requirements.all().values().any(requirement => requirement.reads(side, key))
 }
 
+pub fn State.is_spoken_for(self, group: Str) -> Bool {
+  @placements.has(group) or @offers.has(group)
+}
+
 pub fn State.new_group(self, edit tx: Tx) -> Text {
   group = tx.new_id()
-  if @placements.has(group) { panic("a new id has never been used") }
+  if @is_spoken_for(group) { panic("a new id has never been used") }
   group
 }
 
@@ -133,6 +153,14 @@ pub fn State.groups_in(self, home_id: Str) -> List<Text> {
   }
 
   @placements.all_with_key(it => it.home, home_id).keys()
+}
+
+pub fn State.groups_offered_to(self, home_id: Str) -> List<Text> {
+  claim every group: Text {
+    result.has(group) == (@offers.row(group) is some(offer) and offer.home == home_id)
+  }
+
+  @offers.all_with_key(it => it.home, home_id).keys()
 }
 
 pub fn State.animals_in(self, group: Str) -> List<Text> {
@@ -171,14 +199,27 @@ pub State is saved_state.Stored {
   // Each named rule is checked on every change. Those with a `proved require` are proved as well.
   fn rules(before: State, after: State, edit tx: Tx) {
     // A new table won't compile until it's listed here.
-    State { fields: _, added_options: _, requirements: _, animals: _, homes: _, placements: _ } =
-      after
+    State {
+      fields: _,
+      added_options: _,
+      requirements: _,
+      animals: _,
+      homes: _,
+      placements: _,
+      offers: _,
+    } = after
 
     kept_roles = tx.keeps_rule(
       "only a coordinator changes fields, requirements, animals and placements",
       is_coordinator(tx) or only_homes_change(before, after),
     )
     proved require kept_roles
+
+    kept_offers = tx.keeps_rule(
+      "only a coordinator makes an offer, though its fosterer may close it",
+      is_coordinator(tx) or only_own_offers_close(before, after, tx),
+    )
+    proved require kept_offers
 
     kept_homes = tx.keeps_rule(
       "only its fosterer changes a home, though a coordinator may remove it",
@@ -191,8 +232,8 @@ pub State is saved_state.Stored {
     proved require kept_fields
 
     kept_groups = tx.keeps_rule(
-      "no animal joins or leaves a group that's placed",
-      placed_groups_stay(before, after),
+      "no animal joins or leaves a group that's placed or offered",
+      groups_stay_whole(before, after),
     )
     proved require kept_groups
 
@@ -209,6 +250,8 @@ pub State is saved_state.Stored {
       homes_have_room(before, after, tx),
     )
     tx.guard_rule("a placement is suitable when it's made", new_placements_suit(before, after, tx))
+    tx.guard_rule("an offer is suitable when it's made", new_offers_suit(before, after, tx))
+    tx.guard_rule("an offer goes with its home", removed_homes_leave_nothing(before, after))
     guard_quotas(after, edit tx)
 
     // These are about all of the rows, and not just those that changed. They never run.
@@ -236,6 +279,12 @@ fn only_homes_change(before: State, after: State) -> Bool {
     and after.placements.all_changes(before.placements, (_, _, _) => false)
 }
 
+fn only_own_offers_close(before: State, after: State, tx: Tx) -> Bool {
+  after.offers.all_changes(before.offers, (_, old_offer, new_offer) => {
+    new_offer is none and old_offer is some(was) and was.home == tx.user_id
+  })
+}
+
 fn homes_change_by_owner(before: State, after: State, tx: Tx) -> Bool {
   after.homes.all_changes(before.homes, (id, _, new_home) => match new_home {
     some(home) => id == tx.user_id and home.owner == id
@@ -251,11 +300,11 @@ fn fields_only_grow(before: State, after: State) -> Bool {
 }
 
 // Otherwise an animal could enter a home unchecked, or leave without those that it's bonded to.
-fn placed_groups_stay(before: State, after: State) -> Bool {
+fn groups_stay_whole(before: State, after: State) -> Bool {
   after.animals.all_changes(before.animals, (_, old_animal, new_animal) => {
-    was_placed = old_animal is some(was) and after.placements.has(was.group)
-    is_placed = new_animal is some(now) and after.placements.has(now.group)
-    old_animal?.group == new_animal?.group or not (was_placed or is_placed)
+    was_fixed = old_animal is some(was) and after.is_spoken_for(was.group)
+    is_fixed = new_animal is some(now) and after.is_spoken_for(now.group)
+    old_animal?.group == new_animal?.group or not (was_fixed or is_fixed)
   })
 }
 
@@ -312,6 +361,19 @@ fn new_placements_suit(before: State, after: State, tx: Tx) -> Bool {
   after.placements.all_changes(before.placements, (group, _, saved) => {
     placement = saved else return true
     rescue.verdict(after, access.as_writer(tx), group, placement.home) == :suitable
+  })
+}
+
+fn new_offers_suit(before: State, after: State, tx: Tx) -> Bool {
+  after.offers.all_changes(before.offers, (group, _, saved) => {
+    offer = saved else return true
+    rescue.verdict(after, access.as_writer(tx), group, offer.home) == :suitable
+  })
+}
+
+fn removed_homes_leave_nothing(before: State, after: State) -> Bool {
+  after.homes.all_changes(before.homes, (id, _, saved) => {
+    saved is not none or after.groups_offered_to(id).is_empty()
   })
 }
 

@@ -13,6 +13,10 @@ fn placement_in(home: Str, id: Str = "new") -> Placement {
   Placement { id, home, since: Moment.epoch() }
 }
 
+fn offer_to(home: Str, id: Str = "new") -> Offer {
+  Offer { id, home, since: Moment.epoch(), note: none }
+}
+
 fn bare_home() -> Home {
   Home { name: "Home", capacity: 2, answers: blank(), pets: Map() }
 }
@@ -29,6 +33,14 @@ fn sample_state() -> State {
   state.animals.put("rex", rex())
   for name in ["kit", "pip"] { state.animals.put(name, Animal { ..rex(), group: name }) }
   state.placements.put("kit", placement_in("ann", "first"))
+  state
+}
+
+// Rex is offered to Ann, and Bo has room for two.
+fn with_offer() -> State {
+  var state = sample_state()
+  state.homes.put("bo", home_of("bo"))
+  state.offers.put("rex", offer_to("ann", "first"))
   state
 }
 
@@ -206,11 +218,16 @@ test "a placement is suitable when it's made" {
   }) == rule
 }
 
-test "no animal joins or leaves a group that's placed" {
-  rule = "no animal joins or leaves a group that's placed"
+test "no animal joins or leaves a group that's placed or offered" {
+  rule = "no animal joins or leaves a group that's placed or offered"
   expect by_coordinator(state => state.animals.put("rex", Animal { ..rex(), group: "kit" })) == rule
   expect by_coordinator(state => state.animals.put("kit", rex())) == rule
   expect by_coordinator(state => state.animals.remove("kit")) == rule
+  for (id, group) in [("pip", "rex"), ("rex", "pip")] {
+    expect refusal_from(with_offer(), "cy", :coordinator, state => {
+      state.animals.put(id, Animal { ..rex(), group })
+    }) == rule
+  }
 }
 
 test "a requirement can't be saved if it compares fields whose options differ" {
@@ -248,4 +265,34 @@ test "a `choices` field's later options are recorded in the order that they came
   expect state.added(:animal).is_empty()
   expect refusal_from(state, "ann", :fosterer, after => after.added_options.remove("home"))
     == coordinators_only
+}
+
+test "only a coordinator makes an offer, though its fosterer may close it" {
+  rule = "only a coordinator makes an offer, though its fosterer may close it"
+  expect by_coordinator(state => state.offers.put("rex", offer_to("ann"))) == ""
+  expect by_ann(state => state.offers.put("rex", offer_to("ann"))) == rule
+  for (user, expected) in [("ann", ""), ("bo", rule)] {
+    expect refusal_from(with_offer(), user, :fosterer, state => state.offers.remove("rex"))
+      == expected
+    expect refusal_from(with_offer(), user, :fosterer, state => {
+      state.offers.put("rex", offer_to("bo"))
+    }) == rule
+  }
+}
+
+test "an offer is suitable when it's made" {
+  rule = "an offer is suitable when it's made"
+  expect by_coordinator(state => state.offers.put("nobody", offer_to("ann"))) == rule
+  expect by_coordinator(state => state.offers.put("rex", offer_to("nowhere"))) == rule
+  expect by_coordinator(state => {
+    state.requirements.put("r", needing("fence_cm"))
+    state.offers.put("rex", offer_to("ann"))
+  }) == rule
+}
+
+test "an offer goes with its home" {
+  expect refusal_from(with_offer(), "cy", :coordinator, state => {
+    state.placements.remove("kit")
+    state.homes.remove("ann")
+  }) == "an offer goes with its home"
 }

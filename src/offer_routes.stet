@@ -1,0 +1,77 @@
+// Coordinators offer animals to fosterers, and withdraw those offers.
+import error
+import format { Flat }
+import json { Json }
+import server/http { Created, Reply, Request, Response, Staff }
+import server/saved_state { Tx }
+import server/verbs { Verbs }
+import ./access
+import ./fields { Words }
+import ./paging { Page, Wanted }
+import ./pairings { Pairing }
+import ./placement_routes { Filter }
+import ./rescue
+import ./state { database, Offer, State }
+
+pub fn add_routes(edit router: http.Router<Text>) {
+  router.read("GET /offers", list)
+  router.write("POST /offers", make)
+  router.write("DELETE /offers/:id", withdraw)
+}
+
+// The pairing is judged by today's answers and requirements, so it may no longer be suitable.
+data OfferReply { id: Text, since: Moment, note: Text?, pairing: Flat<Pairing> }
+OfferReply is Json { writes_null = true }
+
+fn OfferReply.new(offer: Offer, take pairing: Pairing) -> OfferReply {
+  OfferReply { id: offer.id, since: offer.since, note: offer.note, pairing: Flat(pairing) }
+}
+
+fn list(caller: Staff<Text>, request: Request, wanted: Wanted, filter: Filter) -> Page<OfferReply> {
+  database.read(request, state => {
+    (viewer, requirements) = (access.as_staff(caller), state.requirements.all().to_map())
+    Page(state.offers.all().page(wanted.from, wanted.limit, (group_id, offer) => {
+      household = rescue.household(state, viewer, offer.home, without: group_id)
+        else panic("an offer goes with its home")
+      pairing = pairings.summary(requirements, household, rescue.group(state, group_id).animals)
+      if filter.allows(pairing) { OfferReply(offer, pairing) } else { none }
+    }))
+  })
+}
+
+data NewOffer is Json { animal: Text, home: Text, note: Words? }
+
+// The pairing is judged in the change that saves it, so that two at once can't both hold a place.
+fn make(caller: Staff<Text>, request: Request, new: NewOffer) -> Response {
+  database.write(request, caller, (state, tx) => offer_if_suitable(edit state, edit tx, new))
+}
+
+fn offer_if_suitable(edit state: State, edit tx: Tx, new: NewOffer) -> Response {
+  group = rescue.group_of(state, new.animal) else fail error.not_found("there's no such animal")
+  household = rescue.household(state, access.as_writer(tx), new.home, without: group.id)
+    else fail error.not_found("there's no such home")
+  if state.offers.has(group.id) {
+    fail error.conflict("this animal already has an open offer", code: "offered")
+  }
+
+  if state.placements.has(group.id) {
+    fail error.conflict("this animal is already in a home", code: "placed")
+  }
+
+  requirements = state.requirements.all().to_map()
+  pairing =
+    pairings.in_full(requirements, household, group.animals, (side, key) => state.field(side, key))
+  if pairing.verdict != :suitable { return placement_routes.refusal(pairing) }
+
+  offer = Offer { id: tx.new_id(), home: new.home, since: tx.now, note: new.note }
+  state.offers.insert(group.id, offer)
+  Created(OfferReply(offer, pairing)).respond()
+}
+
+fn withdraw(caller: Staff<Text>, request: Request, id: Str) -> Response {
+  database.write(request, caller, (state, _) => {
+    (group_id, _) = error.found(state.offers.find(it => it.id, id))
+    state.offers.remove(group_id)
+    http.empty(204)
+  })
+}

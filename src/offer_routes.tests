@@ -1,0 +1,98 @@
+import server/scenarios
+import ./scenes { bond, Cast, offer, place, texts_at, with_cast }
+
+with scenarios
+
+test "an offer is shown as a placement is, with its note, until it's withdrawn" {
+  with_cast(cast => {
+    Cast { root, ann, anns, rex, bo, .. } = cast
+    made = offer(root, rex, anns, note: "Two weeks")
+    expect made.status() == 201 and made.text_at("note") == "Two weeks"
+    expect made.text_at("home.id") == anns and texts_at(made, "animals", "id") == rex
+    expect root.get("/offers").json_at("items") == "[{made.body}]"
+    expect cast.whereabouts(rex) == ("nowhere", "ann")
+    expect ann.get("/home").json_at("fosters") == "[]"
+    expect offer(root, bo, anns).json_at("note") == "null"
+
+    id = made.text_at("id")
+    expect ann.delete("/offers/{id}").status() == 403 and ann.get("/offers").status() == 403
+    expect root.delete("/offers/{id}").status() == 204
+    expect root.delete("/offers/{id}").status() == 404
+    expect cast.whereabouts(rex) == ("nowhere", "nowhere")
+
+    // A late withdrawal doesn't close the next offer.
+    expect offer(root, rex, anns).status() == 201 and root.delete("/offers/{id}").status() == 404
+  })
+}
+
+test "an offer is refused just as a placement would be" {
+  with_cast(cast => {
+    Cast { root, ann, anns, rex, .. } = cast
+    for (animal, home) in [(rex[..], "nowhere"), ("nobody", anns[..])] {
+      expect offer(root, animal, home).status() == 404
+    }
+
+    for (pet, verdict) in [(`{}`, "unknown"), (`{"species":"cat"}`, "unsuitable")] {
+      _ = ann.patch("/home", `{"pets":{"Mog":` + pet + `}}`)
+      refused = offer(root, rex, anns)
+      expect refused.status() == 409 and refused.text_at("pairing.verdict") == verdict
+      expect refused.body == place(root, rex, anns).body
+    }
+
+    expect offer(root, cast.bo, anns, note: "é".repeat(2_001)).status() == 400
+    expect root.get("/offers").int_at("items.size") == 0
+    expect offer(root, cast.bo, anns, note: "é".repeat(2_000)).status() == 201
+  })
+}
+
+test "offers are paged, and filtered by their verdicts as they are now" {
+  with_cast(cast => {
+    Cast { root, ann, anns, bens, rex, bo, .. } = cast
+    for (animal, home) in [(rex, anns), (bo, bens)] { _ = offer(root, animal, home) }
+    first = root.get("/offers?limit=1")
+    second = root.get("/offers?limit=1&from={first.text_at("next")}")
+    expect [first, second].map(page => texts_at(page, "items", "animals.0.name")) == ["Rex", "Bo"]
+
+    _ = ann.patch("/home", `{"pets":{"Mog":{"species":"cat"}}}`)
+    for (verdict, name) in [("suitable", "Bo"), ("unknown", ""), ("unsuitable", "Rex")] {
+      expect texts_at(root.get("/offers?verdict={verdict}"), "items", "animals.0.name") == name
+    }
+
+    expect root.get("/offers").json_at("items.0.findings")
+      == root.get("/animals/{rex}/matches?verdict=unsuitable").json_at("items.0.findings")
+  })
+}
+
+test "an offered group can only be placed in the offered home, and that closes its offer" {
+  with_cast(cast => {
+    Cast { root, ben, anns, bens, bo, pip, tom, .. } = cast
+    _ = bond(root, [bo, pip])
+    id = offer(root, bo, anns).text_at("id")
+    _ = ben.patch("/home", each(`{"capacity":2}`, `{"capacity":0}`))
+    for refused in [
+      offer(root, pip, anns),
+      offer(root, pip, bens),
+      place(root, pip, bens),
+      root.delete("/animals/{pip}"),
+      root.delete("/animals/{pip}/bond"),
+      bond(root, [tom, bo, pip]),
+    ] {
+      expect refused.status() == 409 and refused.text_at("error") == "offered"
+    }
+
+    expect root.patch("/animals/{pip}", `{"name":"Pippa"}`).status() == 200
+    expect place(root, pip, anns).status() == 201 and root.delete("/offers/{id}").status() == 404
+    for animal in [bo, pip] { expect cast.whereabouts(animal) == ("ann", "nowhere") }
+  })
+}
+
+test "an offer goes with its home, whoever removes that" {
+  with_cast(cast => {
+    Cast { root, ben, anns, bens, rex, bo, pip, .. } = cast
+    for (animal, home) in [(rex, anns), (bo, bens), (pip, bens)] { _ = offer(root, animal, home) }
+    removed = if each(true, false) { ben.delete("/me") } else { root.delete("/members/{bens}") }
+    expect removed.status() == 204
+    expect texts_at(root.get("/offers"), "items", "animals.0.name") == "Rex"
+    expect cast.whereabouts(bo) == ("nowhere", "nowhere")
+  })
+}
