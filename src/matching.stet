@@ -15,7 +15,7 @@ pub Who is Json { tag = :member("kind") }
 // Anyone that questions are asked about.
 pub data Party { who: Who, profile: Profile }
 
-// A home, with everyone who is already there.
+// A home, with everyone who counts as already there. `fosters` may include offered animals.
 pub data Household { home: Party, capacity: Size, pets: List<Party>, fosters: List<Party> }
 
 // These are in order, from best to worst.

@@ -39,8 +39,8 @@ pub data Rule { key: Text, is_firm: Bool, is_shared: Bool, when: List<Check>, ne
 pub data Someone { label: Text, answers: Map<Kind, Int>, stage: Int }
 pub data Home { own: Someone, capacity: Int, pets: List<Someone> }
 
-// `home` is the label of the one that it's placed in.
-pub data Group { animals: List<Someone>, home: Text? }
+// `home` and `offered_to` are the labels of homes.
+pub data Group { animals: List<Someone>, home: Text?, offered_to: Text? = none }
 pub data World { rules: List<Rule>, homes: List<Home>, groups: List<Group> }
 
 // ## Drawing one
@@ -123,6 +123,13 @@ pub fn draw(seed: u64) -> World {
     home = one_of(edit rng, homes)
     if rng.chance(0.3) and world.has_room(home, group) { group.home = home.own.label }
     world.groups.push(group)
+  }
+
+  for at in 0..world.groups.size {
+    (group, home) = (copy world.groups[at], one_of(edit rng, homes))
+    if rng.chance(0.25) and group.home is none and world.has_room(home, group) {
+      world.groups[at].offered_to = home.own.label
+    }
   }
 
   world
@@ -227,7 +234,8 @@ fn Scene.waits_for(self, rule: Rule) -> List<Question> {
 
 fn World.fosters(self, home: Home, besides: Group) -> List<Someone> {
   @groups
-    .filter(group => group.home == some(home.own.label) and group != besides)
+    .filter(group => [group.home, group.offered_to].has(some(home.own.label)))
+    .filter(group => group.animals != besides.animals)
     .flat_map(group => group.animals)
 }
 
@@ -304,7 +312,17 @@ pub fn World.pairing(self, home: Home, group: Group) -> Pairing {
   Pairing { home: home.own.label, animals, verdict, has_room, findings }
 }
 
-pub fn World.waiting(self) -> List<Group> { @groups.filter(group => group.home is none) }
+pub fn World.waiting(self) -> List<Group> {
+  @groups.filter(group => group.home is none and group.offered_to is none)
+}
+
+pub fn World.offered_to(self, home: Home) -> List<Group> {
+  @groups.filter(group => group.offered_to == some(home.own.label))
+}
+
+pub fn World.without_offers(self) -> World {
+  World { ..self, groups: @groups.map(group => Group { ..group, offered_to: none }) }
+}
 
 // A list of matches has the lowest of these first.
 pub fn Pairing.rank(self) -> (Int, Int, Int) {
@@ -325,11 +343,11 @@ pub fn Pairing.in_brief(self) -> Pairing {
 
 // ## Questions
 
-// For each unknown pairing of a waiting group with one of these homes, what its firm requirements
-// are waiting for.
+// For each unknown pairing of one of these homes with a group that's waiting or is offered to it,
+// what its firm requirements are waiting for.
 pub fn World.held_up(self, homes: [Home]) -> List<Set<Question>> {
   homes
-    .flat_map(home => @waiting().map(group => @pairing(home, group)))
+    .flat_map(home => (@waiting() + @offered_to(home)).map(group => @pairing(home, group)))
     .filter(pairing => pairing.verdict == "unknown")
     .map(pairing => {
       firm = pairing.findings.values().filter(found => found.is_firm)

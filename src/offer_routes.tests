@@ -1,3 +1,4 @@
+import tasks
 import server/scenarios
 import ./scenes { bond, Cast, offer, place, texts_at, with_cast }
 
@@ -94,5 +95,40 @@ test "an offer goes with its home, whoever removes that" {
     expect removed.status() == 204
     expect texts_at(root.get("/offers"), "items", "animals.0.name") == "Rex"
     expect cast.whereabouts(bo) == ("nowhere", "nowhere")
+  })
+}
+
+test "an offer holds its room, and keeps out those that it can't live with, until it's withdrawn" {
+  with_cast(cast => {
+    Cast { root, anns, rex, bo, pip, tom, .. } = cast
+    id = offer(root, rex, anns).text_at("id")
+    expect cast.verdict(tom, anns) == "unsuitable"
+    expect texts_at(cast.pairing(tom, anns), "findings.0.concerns", "name") == "Rex Tom"
+    for refused in [offer(root, tom, anns), place(root, tom, anns)] {
+      expect refused.status() == 409 and refused.text_at("error") == "not_suitable"
+    }
+
+    expect place(root, bo, anns).status() == 201
+    expect cast.pairing(pip, anns).json_at("has_room") == "false"
+
+    expect root.delete("/offers/{id}").status() == 204
+    for animal in [rex, tom, pip] { expect cast.verdict(animal, anns) == "suitable" }
+  })
+}
+
+test "of an offer and a rival at once that can't both stand, only one is made" {
+  with_cast(cast => {
+    Cast { root, ann, anns, bens, rex, bo, pip, tom, .. } = cast
+    _ = ann.patch("/home", `{"capacity":1}`)
+    rivals = each([(bo, anns), (pip, anns)], [(bo, anns), (bo, bens)], [(rex, bens), (tom, bens)])
+    paths = ["/offers", each("/offers", "/placements")]
+    statuses = simulate(only: [], () => tasks.map_index(2, i => {
+      body = json.object().put("animal", rivals[i].0).put("home", rivals[i].1)
+      root.post(paths[i], body.finish()).status()
+    }))
+
+    expect statuses.has(201) and statuses.has(409)
+    expect root.get("/offers").int_at("items.size") + root.get("/placements").int_at("items.size")
+      == 1
   })
 }

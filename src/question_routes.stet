@@ -7,8 +7,9 @@ import ./access { Viewer }
 import ./backlog { Backlog, Tally }
 import ./fields { Name, Side }
 import ./findings { Question }
-import ./matching { Household, Who }
+import ./matching { Who }
 import ./paging { PageSize }
+import ./requirements { Requirement }
 import ./rescue
 import ./state { database, State }
 
@@ -23,16 +24,41 @@ pub fn add_routes(edit router: http.Router<Text>) {
 // More would hold more residents' tallies at once, and fewer would redo more of each group's work.
 const homes_at_once = 20
 
-fn backlog_for(state: State, households: [Household], limit: Size) -> Backlog {
+fn backlog_for(state: State, viewer: Viewer, limit: Size) -> Backlog {
   (requirements, groups) = (state.requirements.all().values(), rescue.waiting_groups(state))
+
+  // An offered animal may also be a foster in another home, so it's ranked after all of them.
+  offered = state.offers.all().keys().flat_map(id => rescue.group(state, id).animals)
+  ranked_last = Set.of(offered.map(animal => animal.who))
+
   var found = Backlog { limit }
-  for batch in households.chunks(homes_at_once) {
+  for ids in state.homes.all().keys().chunks(homes_at_once) {
+    batch = ids.filter_map(id => rescue.household(state, viewer, id))
     for group in groups { found.add(requirements, batch, group.animals) }
-    for household in batch { found.rank(household.everyone()) }
+    for id in ids { add_offers(edit found, state, viewer, requirements, id) }
+    for household in batch {
+      found.rank(household.everyone().filter(party => not ranked_last.has(party.who)))
+    }
   }
 
   for group in groups { found.rank(group.animals) }
+  found.rank(offered)
   found
+}
+
+// An offered group counts with the offered home alone.
+fn add_offers(
+  edit found: Backlog,
+  state: State,
+  viewer: Viewer,
+  requirements: [Requirement],
+  home_id: Str,
+) {
+  for id in state.groups_offered_to(home_id) {
+    household = rescue.household(state, viewer, home_id, without: id)
+      else panic("they're only asked about homes they can see")
+    found.add(requirements, [household], rescue.group(state, id).animals)
+  }
 }
 
 fn wording(state: State, side: Side, key: Str) -> Text {
@@ -64,7 +90,7 @@ data RescueReply is Json { unknown: Int, questions: List<QuestionReply>, fields:
 fn for_rescue(caller: Staff<Text>, request: Request, wanted: Wanted) -> RescueReply {
   database.read(request, state => {
     viewer = access.as_staff(caller)
-    found = backlog_for(state, rescue.households(state, viewer), wanted.limit)
+    found = backlog_for(state, viewer, wanted.limit)
     RescueReply {
       unknown: found.unknown,
       questions: found.top.map(
@@ -89,6 +115,7 @@ fn for_own_home(caller: SignedIn<Text>, request: Request, wanted: Wanted) -> Hom
     (requirements, households) = (state.requirements.all().values(), [household])
     var found = Backlog { limit: wanted.limit }
     for group in rescue.waiting_groups(state) { found.add(requirements, households, group.animals) }
+    add_offers(edit found, state, viewer, requirements, caller.id)
 
     found.rank([household.home] + household.pets)
 

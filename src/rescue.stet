@@ -37,18 +37,27 @@ pub fn group_of(state: State, animal_id: Str) -> Group? {
   group(state, (try state.animals.get(animal_id)).group)
 }
 
+// Those that are neither placed nor offered.
 pub fn waiting_groups(state: State) -> List<Group> {
   ids = Set.of(state.animals.all().map(row => row.value().group))
-  ids.filter_map(id => if state.placements.has(id) { none } else { group(state, id) })
+  ids.filter_map(id => if state.is_spoken_for(id) { none } else { group(state, id) })
 }
 
 // Returns none if there's no such home, or the viewer may not see it. If the group `without` is
-// placed there it's left out, so that it can be judged as if it were arriving.
-pub fn household(state: State, viewer: Viewer, id: Str, without: Str? = none) -> Household? {
+// placed or offered there it's left out, so that it can be judged as if it were arriving. Offered
+// animals count as fosters, which is what holds their places.
+pub fn household(
+  state: State,
+  viewer: Viewer,
+  id: Str,
+  without: Str? = none,
+  counts_offers: Bool = true,
+) -> Household? {
   claim if result is some(found) { residents.is_whole_household(state, id, without, found) }
 
   home = try access.home(state, viewer, id)
   added = state.added(:animal)
+  held: List<Text> = if counts_offers { state.held_in(id, without) } else { [] }
   Household {
     home: Party {
       who: :home(Named { id, name: home.name }),
@@ -59,7 +68,7 @@ pub fn household(state: State, viewer: Viewer, id: Str, without: Str? = none) ->
       who: :pet(Pet { home: id, name: pet }),
       profile: Profile { answers, offered: home.offered_for(pet), added },
     }),
-    fosters: parties(state, state.fosters_in(id, without)),
+    fosters: parties(state, state.fosters_in(id, without) + held),
   }
 }
 

@@ -3,7 +3,7 @@ import json { Json }
 import sim
 import server/scenarios { Reply, TestClient }
 import ./model
-import ./scenes { add_animal, admin, bond, place, sign_up, with_server }
+import ./scenes { add_animal, admin, bond, offer, place, sign_up, with_server }
 
 with scenarios
 
@@ -79,7 +79,7 @@ fn define_fields(root: TestClient, stage: Int) {
 data Served { root: TestClient, fosterers: Map<Text, TestClient>, ids: Map<Text, Text> }
 
 // Names repeat, so that nobody can be told apart by one. The requirements come last, so that a
-// placement may already be unsuitable.
+// placement or an offer may already be unsuitable.
 fn serve(world: model.World) -> Served {
   (root, animals) = (admin(), world.groups.flat_map(group => group.animals))
   define_fields(root, 0)
@@ -111,6 +111,11 @@ fn serve(world: model.World) -> Served {
     members = group.animals.map(animal => ids[animal.label])
     if members.size > 1 { expect bond(root, members).status() == 201 }
     if group.home is some(home) { expect place(root, members[0], ids[home]).status() == 201 }
+  }
+
+  for group in world.groups {
+    home = group.offered_to else continue
+    expect offer(root, ids[group.animals[0].label], ids[home]).status() == 201
   }
 
   for rule in world.rules {
@@ -247,6 +252,26 @@ test "matches are listed in the model's order, and counted whichever are asked f
   })
 }
 
+fn Served.check_lists(self, world: model.World) {
+  placed = world.homes.flat_map(home => {
+    world.groups
+      .filter(group => group.home == some(home.own.label))
+      .map(group => world.without_offers().pairing(home, group))
+  })
+
+  offered =
+    world.homes.flat_map(home => world.offered_to(home).map(group => world.pairing(home, group)))
+  for (path, expected) in [("/placements", placed), ("/offers", offered)] {
+    expect are_same(@listed(@root.get(path)), expected)
+    for verdict in model.verdicts {
+      expect are_same(
+        @listed(@root.get("{path}?verdict={verdict}")),
+        expected.filter(pairing => pairing.verdict == verdict),
+      )
+    }
+  }
+}
+
 test "just the model's suitable pairings are placed, and each is listed as it is now" (seed: u64) {
   set_time_limit(120s)
   with_server(() => {
@@ -261,11 +286,13 @@ test "just the model's suitable pairings are placed, and each is listed as it is
           served.ids[sim.one_of(group.animals).label],
           served.ids[home.own.label],
         )
-        if group.home is not none {
+        if group.offered_to is some(other) and other != home.own.label {
+          expect reply.status() == 409 and reply.text_at("error") == "offered"
+        } else if group.home is not none {
           expect reply.status() == 409 and reply.text_at("error") == "placed"
         } else if expected.verdict == "suitable" {
           expect reply.status() == 201
-          world.groups[at].home = home.own.label
+          world.groups[at] = model.Group { ..group, home: home.own.label, offered_to: none }
         } else {
           expect reply.status() == 409
           expect served.pairing(json.decode<SentPairing>(reply.json_at("pairing"))) == expected
@@ -273,19 +300,39 @@ test "just the model's suitable pairings are placed, and each is listed as it is
       }
     }
 
-    placed = world.homes.flat_map(home => {
-      world.groups
-        .filter(group => group.home == some(home.own.label))
-        .map(group => world.pairing(home, group))
-    })
+    served.check_lists(world)
+  })
+}
 
-    expect are_same(served.listed(served.root.get("/placements")), placed)
-    for verdict in model.verdicts {
-      expect are_same(
-        served.listed(served.root.get("/placements?verdict={verdict}")),
-        placed.filter(pairing => pairing.verdict == verdict),
-      )
+test "just the model's suitable pairings are offered, and each is listed as it is now" (seed: u64) {
+  set_time_limit(120s)
+  with_server(() => {
+    var world = model.draw(seed)
+    served = serve(world)
+    for at in 0..world.groups.size {
+      for home in world.homes {
+        group = copy world.groups[at]
+        expected = world.pairing(home, group)
+        reply = offer(
+          served.root,
+          served.ids[sim.one_of(group.animals).label],
+          served.ids[home.own.label],
+        )
+        if group.offered_to is not none {
+          expect reply.status() == 409 and reply.text_at("error") == "offered"
+        } else if group.home is not none {
+          expect reply.status() == 409 and reply.text_at("error") == "placed"
+        } else if expected.verdict == "suitable" {
+          expect reply.status() == 201
+          world.groups[at].offered_to = home.own.label
+        } else {
+          expect reply.status() == 409
+          expect served.pairing(json.decode<SentPairing>(reply.json_at("pairing"))) == expected
+        }
+      }
     }
+
+    served.check_lists(world)
   })
 }
 
@@ -382,6 +429,14 @@ test "the drawn worlds have plenty of each verdict, and of questions to rank" {
   )
   for verdict in model.verdicts {
     expect pairings.count(pairing => pairing.has_room and pairing.verdict == verdict) >= 50
+  }
+
+  offered = worlds.flat_map(world => {
+    world.homes.flat_map(home => world.offered_to(home).map(group => world.pairing(home, group)))
+  })
+
+  for verdict in model.verdicts {
+    expect offered.count(pairing => pairing.verdict == verdict) >= 5
   }
 
   tallies = worlds.flat_map(world => model.tallies(world.held_up(world.homes)).values())

@@ -16,6 +16,14 @@ pub spec fn is_foster_in(state: State, id: Str, home_id: Str, without: Str?) -> 
     and without != some(animal.group[..])
 }
 
+// The animal is offered to this home, and isn't of the group `without`.
+pub spec fn is_held_in(state: State, id: Str, home_id: Str, without: Str?) -> Bool {
+  state.animals.row(id) is some(animal)
+    and state.offers.row(animal.group) is some(offer)
+    and offer.home == home_id
+    and without != some(animal.group[..])
+}
+
 spec fn of_animal(state: State, animal: Animal) -> Profile {
   Profile { answers: animal.answers, offered: animal.offered, added: state.added(:animal) }
 }

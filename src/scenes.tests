@@ -195,3 +195,11 @@ pub fn Cast.whereabouts(self, animal: Str) -> (Text, Text) {
   ])
   (names[reply.json_at("home")], names[reply.json_at("offered_to")])
 }
+
+pub fn Cast.pairing(self, animal: Str, home: Str) -> Reply {
+  @root.get("/animals/{animal}/matches/{home}")
+}
+
+pub fn Cast.verdict(self, animal: Str, home: Str) -> Text {
+  @pairing(animal, home).text_at("verdict")
+}

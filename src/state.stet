@@ -177,8 +177,27 @@ pub fn State.fosters_in(self, home_id: Str, without: Str? = none) -> List<Text> 
     result.has(id) == residents.is_foster_in(self, id, home_id, without)
   }
 
+  @animals_of(@groups_in(home_id), without)
+}
+
+// The same for those that are offered to it.
+pub fn State.held_in(self, home_id: Str, without: Str?) -> List<Text> {
+  claim every id: Text {
+    result.has(id) == residents.is_held_in(self, id, home_id, without)
+  }
+
+  @animals_of(@groups_offered_to(home_id), without)
+}
+
+fn State.animals_of(self, groups: [Text], without: Str?) -> List<Text> {
+  claim every id: Text {
+    result.has(id)
+      == (@animals.row(id) is some(animal)
+        and groups.has(animal.group)
+        and without != some(animal.group[..]))
+  }
+
   var ids = List<Text>()
-  groups = @groups_in(home_id)
   for at, group in groups {
     invariant every id: Text {
       ids.has(id)
