@@ -11,6 +11,7 @@ import ./fit
 import ./matching { Named }
 import ./paging { Page, Wanted }
 import ./profiles { SentAnswers }
+import ./rescue
 import ./residents
 import ./state { Capacity, database, Home, Pets, State }
 
@@ -86,8 +87,7 @@ data HomeReply is Json {
 
 fn HomeReply.new(state: State, id: Str, home: Home) -> HomeReply {
   Home { name, capacity, answers, pets, .. } = home
-  fosters = state.animals.get_all(state.fosters_in(id))
-    .map(((animal_id, animal)) => Named { id: animal_id, name: animal.name })
+  fosters = rescue.names(state, state.fosters_in(id))
   HomeReply { id, name, capacity, answers, pets, fosters }
 }
 

@@ -6,10 +6,11 @@ import server/http { Created, Reply, Request, Response, Staff }
 import server/saved_state { Tx }
 import server/verbs { Verbs }
 import ./access
-import ./matching { Verdict }
+import ./matching { Household, Verdict }
 import ./paging { Page, Wanted }
 import ./pairings { Pairing }
-import ./rescue
+import ./requirements { Requirement }
+import ./rescue { Group }
 import ./residents
 import ./state { database, Placement, State }
 
@@ -88,21 +89,36 @@ fn place_if_suitable(edit state: State, edit tx: Tx, new: NewPlacement) -> Respo
     pairings.in_full(requirements, household, group.animals, (side, key) => state.field(side, key))
   if pairing.verdict != :suitable { return refusal(pairing) }
 
+  placement = save_placement(edit state, edit tx, requirements.values(), group, new.home, household)
+  Created(PlacementReply(placement, pairing)).respond()
+}
+
+// Saves a pairing that has been judged suitable, and closes the group's offer if it has one.
+pub fn save_placement(
+  edit state: State,
+  edit tx: Tx,
+  requirements: [Requirement],
+  group: Group,
+  home_id: Str,
+  household: Household,
+) -> Placement {
+  proved require residents.are_all_requirements(state, requirements)
+  proved require residents.is_whole_group(state, group.id, group.animals)
+  proved require residents.is_whole_household(state, home_id, group.id, household)
+  proved require household.suits(requirements, group.animals)
+  claim residents.new_placements_suit_everyone(old state, state)
+  claim residents.homes_keep_room(old state, state)
+
   spec before = state
-  placement = Placement { id: tx.new_id(), home: new.home, since: tx.now }
+  placement = Placement { id: tx.new_id(), home: home_id, since: tx.now }
   state.placements.insert(group.id, placement)
   state.offers.remove(group.id)
   proof residents.a_suitable_pairing_suits_everyone(
-    state,
-    group.id,
-    new.home,
-    requirements.values(),
-    household,
-    group.animals,
+    state, group.id, home_id, requirements, household, group.animals,
   )
-  proof residents.a_pairing_with_room_fits(state, group.id, new.home, household, group.animals)
+  proof residents.a_pairing_with_room_fits(state, group.id, home_id, household, group.animals)
   proof residents.only_arrivals_add_fosters(before, state)
-  Created(PlacementReply(placement, pairing)).respond()
+  placement
 }
 
 fn end(caller: Staff<Text>, request: Request, id: Str) -> Response {

@@ -25,6 +25,11 @@ fn parties(state: State, ids: [Text]) -> List<Party> {
   })
 }
 
+// This is all that a fosterer is shown of the rescue's animals.
+pub fn names(state: State, ids: [Text]) -> List<Named> {
+  state.animals.get_all(ids).map(((id, animal)) => Named { id, name: animal.name })
+}
+
 pub fn group(state: State, id: Str) -> Group {
   claim result.id == id and residents.is_whole_group(state, id, result.animals)
 

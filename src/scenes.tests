@@ -95,6 +95,10 @@ pub fn offer(staff: TestClient, animal: Str, home: Str, note: Str? = none) -> Re
   staff.post("/offers", body.finish())
 }
 
+pub fn accept(fosterer: TestClient, offer_id: Str) -> Reply {
+  fosterer.post("/home/offers/{offer_id}/accept", "")
+}
+
 pub fn bond(staff: TestClient, animals: List<Text>) -> Reply {
   staff.post("/bonds", json.object().put("animals", animals).finish())
 }

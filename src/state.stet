@@ -229,10 +229,16 @@ pub State is saved_state.Stored {
     } = after
 
     kept_roles = tx.keeps_rule(
-      "only a coordinator changes fields, requirements, animals and placements",
-      is_coordinator(tx) or only_homes_change(before, after),
+      "only a coordinator changes fields, requirements and animals",
+      is_coordinator(tx) or definitions_and_animals_stay(before, after),
     )
     proved require kept_roles
+
+    kept_placements = tx.keeps_rule(
+      "only a coordinator changes placements, though a fosterer may accept their own offer",
+      is_coordinator(tx) or only_own_offers_are_placed(before, after, tx),
+    )
+    proved require kept_placements
 
     kept_offers = tx.keeps_rule(
       "only a coordinator makes an offer, though its fosterer may close it",
@@ -290,12 +296,21 @@ pub State is saved_state.Stored {
 
 fn is_coordinator(tx: Tx) -> Bool { tx.role >= Role.coordinator.rank }
 
-fn only_homes_change(before: State, after: State) -> Bool {
+fn definitions_and_animals_stay(before: State, after: State) -> Bool {
   after.fields.all_changes(before.fields, (_, _, _) => false)
     and after.added_options.all_changes(before.added_options, (_, _, _) => false)
     and after.requirements.all_changes(before.requirements, (_, _, _) => false)
     and after.animals.all_changes(before.animals, (_, _, _) => false)
-    and after.placements.all_changes(before.placements, (_, _, _) => false)
+}
+
+fn only_own_offers_are_placed(before: State, after: State, tx: Tx) -> Bool {
+  after.placements.all_changes(before.placements, (group, _, saved) => {
+    saved is some(placement)
+      and placement.home == tx.user_id
+      and before.offers.get(group) is some(offer)
+      and offer.home == tx.user_id
+      and not after.offers.has(group)
+  })
 }
 
 fn only_own_offers_close(before: State, after: State, tx: Tx) -> Bool {

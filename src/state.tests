@@ -3,7 +3,7 @@
 
 import ./fields { Kind }
 
-const coordinators_only = "only a coordinator changes fields, requirements, animals and placements"
+const coordinators_only = "only a coordinator changes fields, requirements and animals"
 const fence = Field { question: "How tall is the fence?", kind: :number }
 
 fn blank() -> SharedAnswers { Frozen.of(Map()) }
@@ -192,9 +192,22 @@ test "a field can't be retired from under a requirement" {
   }
 }
 
-test "only a coordinator changes a placement" {
+test "only a coordinator changes placements, though a fosterer may accept their own offer" {
+  rule = "only a coordinator changes placements, though a fosterer may accept their own offer"
   expect by_coordinator(state => state.placements.put("rex", placement_in("ann"))) == ""
-  expect by_ann(state => state.placements.remove("kit")) == coordinators_only
+  expect by_ann(state => state.placements.remove("kit")) == rule
+  for (user, group, home, closes, expected) in [
+    ("ann", "rex", "ann", true, ""),
+    ("ann", "rex", "ann", false, rule),
+    ("ann", "pip", "ann", true, rule),
+    ("ann", "rex", "bo", true, rule),
+    ("bo", "rex", "bo", true, rule),
+  ] {
+    expect refusal_from(with_offer(), user, :fosterer, state => {
+      state.placements.put(group, placement_in(home))
+      if closes { state.offers.remove("rex") }
+    }) == expected
+  }
 }
 
 test "a home never has more fosters than its capacity" {
