@@ -72,6 +72,7 @@ pub fn remove_member(edit state: State, edit tx: Tx, id: Str, permission: Permis
   }
 
   for group in state.groups_offered_to(id) { state.offers.remove(group) }
+  for key in state.declines.all().under(id).keys() { state.declines.remove(key) }
   state.homes.remove(id)
   proof residents.fosters_are_among(state, id, [])
   http.empty(204)

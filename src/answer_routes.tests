@@ -1,7 +1,7 @@
 import json
 import tasks
 import server/scenarios { kill, Reply, start }
-import ./scenes { accept, Cast, offer, place, sign_up, texts_at, with_cast }
+import ./scenes { accept, bond, Cast, decline, offer, place, sign_up, texts_at, with_cast }
 
 with scenarios
 
@@ -118,5 +118,69 @@ test "of two offers for one place only one is made, and it's either accepted or 
         expect cast.whereabouts(dog) == (if is_placed { "ann" } else { "nowhere" }, "nowhere")
       }
     })
+  })
+}
+
+test "a decline stands for each animal, however they're bonded, until it's taken back" {
+  with_cast(cast => {
+    Cast { root, ann, ben, anns, bens, bo, pip, tom, .. } = cast
+    _ = bond(root, [bo, pip])
+    made = offer(root, bo, anns)
+    expect texts_at(made, "animals", "name") == "Bo Pip" and not made.contains("declined")
+    for dog in [bo, pip] {
+      for path in ["/animals/{dog}", "/animals/{dog}/bond"] {
+        expect root.delete(path).status() == 409
+      }
+    }
+
+    id = made.text_at("id")
+    expect decline(ben, id).status() == 404 and decline(root, id).status() == 404
+    expect decline(ann, id, `{"reason":"Too big"}`).status() == 204
+    expect decline(ann, id).status() == 404 and accept(ann, id).status() == 404
+
+    both = "[\{\"id\":\"{bo}\",\"name\":\"Bo\",\"reason\":\"Too big\"},"
+      + "\{\"id\":\"{pip}\",\"name\":\"Pip\",\"reason\":\"Too big\"}]"
+    expect cast.verdict(bo, anns) == "unsuitable" and cast.verdict(bo, bens) == "suitable"
+    expect cast.pairing(bo, anns).json_at("declined") == both
+    expect ann.get("/home/offers").body == "\{\"offers\":[],\"declined\":{both}}"
+    expect ben.get("/home/offers").body == `{"offers":[],"declined":[]}`
+    for refused in [offer(root, bo, anns), place(root, pip, anns)] {
+      expect refused.status() == 409 and refused.json_at("pairing.declined") == both
+    }
+
+    _ = root.delete("/animals/{bo}/bond")
+    for dog in [bo, pip] { expect cast.verdict(dog, anns) == "unsuitable" }
+    for outsider in [ben, root] {
+      expect outsider.delete("/home/declined/{bo}").status() == 404
+    }
+
+    expect ann.delete("/home/declined/{bo}").status() == 204
+    expect ann.delete("/home/declined/{bo}").status() == 404
+    expect cast.verdict(bo, anns) == "suitable" and cast.verdict(pip, anns) == "unsuitable"
+
+    _ = bond(root, [tom, pip])
+    expect texts_at(place(root, tom, anns), "pairing.declined", "name") == "Pip"
+
+    expect root.delete("/animals/{pip}").status() == 204
+    expect ann.get("/home/offers").json_at("declined") == "[]"
+    expect cast.verdict(tom, anns) == "suitable"
+  })
+}
+
+test "declines need no reason, are listed oldest first, and go with their home" {
+  with_cast(cast => {
+    Cast { root, ann, anns, rex, pip, .. } = cast
+    ids = [rex, pip].map(animal => offer(root, animal, anns).text_at("id"))
+    for bad in [`{"reason":1}`, `{"reason":"` + "é".repeat(2_001) + `"}`] {
+      expect decline(ann, ids[0], bad).status() == 400
+    }
+
+    body = each("", `{}`, `{"reason":null}`)
+    for id in ids.reversed() { expect decline(ann, id, body).status() == 204 }
+    listed = ann.get("/home/offers")
+    expect texts_at(listed, "declined", "name") == "Pip Rex"
+    expect listed.json_at("declined.0.reason") == "null"
+
+    expect ann.delete("/me").status() == 204 and root.delete("/animals/{rex}").status() == 204
   })
 }

@@ -4,8 +4,8 @@ import server/request_search
 import server/scenarios { anonymous }
 import server/two_worlds
 import ./scenes {
-  add_animal, admin, bond, define_fields, define_requirements, log_in, member_id, offer, place,
-  save_home, sign_up, with_server,
+  add_animal, admin, bond, decline, define_fields, define_requirements, log_in, member_id, offer,
+  place, save_home, sign_up, with_server,
 }
 
 with scenarios
@@ -24,6 +24,8 @@ fn set_up_customer(name: Str) -> Customer {
   home = save_home(fosterer, 8, `{"fence_cm":180}`, `{"Tom":{"species":"cat"}}`)
   _ = place(root, kit, home)
   _ = offer(root, add_animal(root, "Pip", easy_dog), home, note: name)
+  unwanted = offer(root, add_animal(root, "Dot", easy_dog), home).text_at("id")
+  _ = decline(fosterer, unwanted, `{"reason":"` + name + `"}`)
   _ = fosterer.patch("/home", `{"answers":{"max_kg":30},"pets":{"` + name + `":{}}}`)
   _ = root.put("/members/{member_id(name)}/role", `{"role":"fosterer"}`)
   _ = sign_up("{name}-gone").delete("/me")

@@ -1,6 +1,6 @@
 // Whether a home suits some newcomers: one animal, or several that are bonded.
 import json { Json }
-import ./fields { Profile }
+import ./fields { Profile, Words }
 import ./requirements { Requirement }
 import ./truth { is_broken, is_filled_in, is_met, missing_answers_settle_nothing, Scene, Truth }
 
@@ -15,8 +15,17 @@ pub Who is Json { tag = :member("kind") }
 // Anyone that questions are asked about.
 pub data Party { who: Who, profile: Profile }
 
+// Why a fosterer declined an animal, if they said. Matching gathers these without copying them.
+pub type Reason = Frozen<Words>?
+
 // A home, with everyone who counts as already there. `fosters` may include offered animals.
-pub data Household { home: Party, capacity: Size, pets: List<Party>, fosters: List<Party> }
+pub data Household {
+  home: Party,
+  capacity: Size,
+  pets: List<Party>,
+  fosters: List<Party>,
+  declined: Map<Text, Reason> = Map(),  // by the animal's id
+}
 
 // These are in order, from best to worst.
 pub type Verdict = suitable | unknown | unsuitable
@@ -41,6 +50,10 @@ pub fn Household.everyone(self) -> List<Party> { [@home] + @pets + @fosters }
 
 pub fn Household.has_room(self, newcomers: [Party]) -> Bool {
   @fosters.size + newcomers.size <= @capacity
+}
+
+spec fn Household.has_declined(self, newcomers: [Party]) -> Bool {
+  any newcomer in newcomers { newcomer.who is :animal(named) and @declined.has(named.id) }
 }
 
 spec fn Household.is_met_between(self, requirement: Requirement, a: Party, b: Party) -> Bool {
@@ -166,15 +179,19 @@ pub fn Household.truth(self, requirement: Requirement, newcomers: [Party]) -> Tr
 }
 
 pub spec fn Household.suits(self, requirements: [Requirement], newcomers: [Party]) -> Bool {
-  @fosters.size + newcomers.size <= @capacity and every requirement in requirements {
-    if requirement.strength == :firm { @is_met_for_group(requirement, newcomers) }
-  }
+  @fosters.size + newcomers.size <= @capacity
+    and not @has_declined(newcomers)
+    and every requirement in requirements {
+      if requirement.strength == :firm { @is_met_for_group(requirement, newcomers) }
+    }
 }
 
 pub spec fn Household.rules_out(self, requirements: [Requirement], newcomers: [Party]) -> Bool {
-  @fosters.size + newcomers.size > @capacity or any requirement in requirements {
-    requirement.strength == :firm and @is_broken_for_group(requirement, newcomers)
-  }
+  @fosters.size + newcomers.size > @capacity
+    or @has_declined(newcomers)
+    or any requirement in requirements {
+      requirement.strength == :firm and @is_broken_for_group(requirement, newcomers)
+    }
 }
 
 pub fn Household.verdict(self, requirements: [Requirement], newcomers: [Party]) -> Verdict {
@@ -182,6 +199,9 @@ pub fn Household.verdict(self, requirements: [Requirement], newcomers: [Party]) 
   claim (result == :unsuitable) == @rules_out(requirements, newcomers)
 
   if not @has_room(newcomers) { return :unsuitable }
+  for newcomer in newcomers {
+    if newcomer.who is :animal(named) and @declined.has(named.id) { return :unsuitable }
+  }
 
   var verdict = Verdict.suitable
   for requirement in requirements {
@@ -319,6 +339,7 @@ pub proof fn answering_never_overturns_a_verdict(
   newcomers_later: [Party],
 ) {
   require household.is_filled_in(later), are_filled_in(newcomers, newcomers_later)
+  require later.has_declined(newcomers_later) == household.has_declined(newcomers)
   claim if household.suits(requirements, newcomers) { later.suits(requirements, newcomers_later) }
   claim if household.rules_out(requirements, newcomers) {
     later.rules_out(requirements, newcomers_later)

@@ -2,7 +2,7 @@
 import json { Json }
 import ./fields { Field, Key, Name, Side }
 import ./findings { Question }
-import ./matching { Household, Party, Verdict, Who }
+import ./matching { Household, Party, Reason, Verdict, Who }
 import ./requirements { Requirement, Strength }
 
 pub type Outcome = broken | unknown
@@ -20,12 +20,17 @@ pub data Finding {
   missing: List<Gap>? = none,
 }
 
+pub data Declined { id: Text, name: Text, reason: Reason }
+pub Declined is Json { writes_null = true }
+
+// `declined` is left out unless the home has declined one of the animals.
 pub data Pairing is Json {
   home: Who,
   animals: List<Who>,
   verdict: Verdict,
   has_room: Bool,
   findings: List<Finding>,
+  declined: List<Declined>?,
 }
 
 // `requirements` are by their keys.
@@ -47,12 +52,18 @@ pub fn summary(
     Finding { requirement: key, name: requirement.name, strength: requirement.strength, outcome }
   })
 
+  declined = newcomers.filter_map(newcomer => {
+    :animal(named) = newcomer.who else return none
+    Declined { id: named.id, name: named.name, reason: try household.declined.get(named.id) }
+  })
+
   Pairing {
     home: household.home.who,
     animals: newcomers.map(newcomer => newcomer.who),
     verdict: household.verdict(requirements.values(), newcomers),
     has_room: household.has_room(newcomers),
     findings: unmet,
+    declined: if declined.is_empty() { none } else { declined },
   }
 }
 

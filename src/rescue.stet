@@ -74,6 +74,7 @@ pub fn household(
       profile: Profile { answers, offered: home.offered_for(pet), added },
     }),
     fosters: parties(state, state.fosters_in(id, without) + held),
+    declined: Map.of(state.declines_by(id), ((animal_id, decline)) => (animal_id, decline.reason)),
   }
 }
 

@@ -99,6 +99,10 @@ pub fn accept(fosterer: TestClient, offer_id: Str) -> Reply {
   fosterer.post("/home/offers/{offer_id}/accept", "")
 }
 
+pub fn decline(fosterer: TestClient, offer_id: Str, body: Str = "\{}") -> Reply {
+  fosterer.post("/home/offers/{offer_id}/decline", body)
+}
+
 pub fn bond(staff: TestClient, animals: List<Text>) -> Reply {
   staff.post("/bonds", json.object().put("animals", animals).finish())
 }

@@ -9,6 +9,7 @@ import ./fields {
 }
 import ./fit
 import ./additions
+import ./matching { Reason }
 import ./requirements { BadCondition, Requirement }
 import ./rescue
 import ./residents
@@ -82,6 +83,14 @@ pub OfferIndexes is store.Indexes<Text, Offer> {
   }
 }
 
+// A fosterer's no to one animal. Its id is only used to put it in order.
+pub data Decline { id: Text, reason: Reason }
+pub data DeclineIndexes { animal: store.Index<Text> }
+
+pub DeclineIndexes is store.Indexes<(Text, Text), Decline> {
+  fn add_keys(edit self, key: (Text, Text), _decline: Decline) { @animal.add(key.1) }
+}
+
 pub type State {
   pub fields: store.Table<(Text, Text), Field> = store.Table(),  // by side and key
   pub added_options: store.Table<Text, Added> = store.Table(),   // by side
@@ -94,6 +103,9 @@ pub type State {
 
   // So are these, so a group has one at most.
   pub offers: store.Table<Text, Offer, store.InMemory, OfferIndexes> = store.Table(),
+
+  // These are by home and animal, so they outlast any bond.
+  pub declines: store.Table<(Text, Text), Decline, store.InMemory, DeclineIndexes> = store.Table(),
 }
 
 pub State is store.Tables
@@ -163,6 +175,11 @@ pub fn State.groups_offered_to(self, home_id: Str) -> List<Text> {
   @offers.all_with_key(it => it.home, home_id).keys()
 }
 
+// Returns each with its animal's id.
+pub fn State.declines_by(self, home_id: Str) -> List<(Text, Decline)> {
+  @declines.all().under(home_id).map(row => (row.key().1, row.value()))
+}
+
 pub fn State.animals_in(self, group: Str) -> List<Text> {
   claim every id: Text {
     result.has(id) == (@animals.row(id) is some(animal) and animal.group == group)
@@ -226,6 +243,7 @@ pub State is saved_state.Stored {
       homes: _,
       placements: _,
       offers: _,
+      declines: _,
     } = after
 
     kept_roles = tx.keeps_rule(
@@ -245,6 +263,12 @@ pub State is saved_state.Stored {
       is_coordinator(tx) or only_own_offers_close(before, after, tx),
     )
     proved require kept_offers
+
+    kept_declines = tx.keeps_rule(
+      "only its fosterer changes a home's declines, though they go with the home or the animal",
+      declines_change_by_owner(before, after, tx),
+    )
+    proved require kept_declines
 
     kept_homes = tx.keeps_rule(
       "only its fosterer changes a home, though a coordinator may remove it",
@@ -276,7 +300,14 @@ pub State is saved_state.Stored {
     )
     tx.guard_rule("a placement is suitable when it's made", new_placements_suit(before, after, tx))
     tx.guard_rule("an offer is suitable when it's made", new_offers_suit(before, after, tx))
-    tx.guard_rule("an offer goes with its home", removed_homes_leave_nothing(before, after))
+    tx.guard_rule(
+      "a declined animal isn't in that home or offered it",
+      new_declines_hold(before, after),
+    )
+    tx.guard_rule(
+      "offers and declines go with their home or animal",
+      removals_leave_nothing(before, after),
+    )
     guard_quotas(after, edit tx)
 
     // These are about all of the rows, and not just those that changed. They never run.
@@ -316,6 +347,13 @@ fn only_own_offers_are_placed(before: State, after: State, tx: Tx) -> Bool {
 fn only_own_offers_close(before: State, after: State, tx: Tx) -> Bool {
   after.offers.all_changes(before.offers, (_, old_offer, new_offer) => {
     new_offer is none and old_offer is some(was) and was.home == tx.user_id
+  })
+}
+
+fn declines_change_by_owner(before: State, after: State, tx: Tx) -> Bool {
+  after.declines.all_changes(before.declines, ((home_id, animal_id), _, saved) => {
+    home_id == tx.user_id
+      or (saved is none and not (after.homes.has(home_id) and after.animals.has(animal_id)))
   })
 }
 
@@ -405,10 +443,23 @@ fn new_offers_suit(before: State, after: State, tx: Tx) -> Bool {
   })
 }
 
-fn removed_homes_leave_nothing(before: State, after: State) -> Bool {
-  after.homes.all_changes(before.homes, (id, _, saved) => {
-    saved is not none or after.groups_offered_to(id).is_empty()
+fn new_declines_hold(before: State, after: State) -> Bool {
+  after.declines.all_changes(before.declines, ((home_id, animal_id), _, saved) => {
+    saved is none
+      or (after.animals.get(animal_id) is some(animal)
+        and after.placements.get(animal.group)?.home != some(home_id)
+        and after.offers.get(animal.group)?.home != some(home_id))
   })
+}
+
+fn removals_leave_nothing(before: State, after: State) -> Bool {
+  after.homes.all_changes(before.homes, (id, _, saved) => {
+    saved is not none
+      or (after.groups_offered_to(id).is_empty() and after.declines.count_under(id) == 0)
+  })
+    and after.animals.all_changes(before.animals, (id, _, saved) => {
+      saved is not none or after.declines.count_by(it => it.animal, id) == 0
+    })
 }
 
 // A request can run into these, so each has a message for its 409.

@@ -303,9 +303,50 @@ test "an offer is suitable when it's made" {
   }) == rule
 }
 
-test "an offer goes with its home" {
+fn a_no() -> Decline { Decline { id: "no", reason: none } }
+
+// Bo has also declined Pip.
+fn with_decline() -> State {
+  var state = with_offer()
+  state.declines.put(("bo", "pip"), a_no())
+  state
+}
+
+test "only its fosterer changes a home's declines" {
+  rule = "only its fosterer changes a home's declines, though they go with the home or the animal"
+  for (user, expected) in [("bo", ""), ("ann", rule)] {
+    role = each(Role.all)
+    expect refusal_from(with_decline(), user, role, state => state.declines.remove(("bo", "pip")))
+      == expected
+    expect refusal_from(with_decline(), user, role, state => {
+      state.declines.put(("bo", "rex"), a_no())
+    }) == expected
+  }
+}
+
+test "an animal is never both declined by a home and placed in it or offered to it" {
+  expect refusal_from(with_decline(), "cy", :coordinator, state => {
+    state.offers.put("pip", offer_to("bo"))
+  }) == "an offer is suitable when it's made"
+
+  expect refusal_from(with_decline(), "cy", :coordinator, state => {
+    state.placements.put("pip", placement_in("bo"))
+  }) == "a placement is suitable when it's made"
+
+  for animal in ["kit", "rex", "nobody"] {
+    expect refusal_from(with_offer(), "ann", :fosterer, state => {
+      state.declines.put(("ann", animal), a_no())
+    }) == "a declined animal isn't in that home or offered it"
+  }
+}
+
+test "offers and declines go with their home or animal" {
+  rule = "offers and declines go with their home or animal"
+  expect refusal_from(with_decline(), "cy", :coordinator, state => state.homes.remove("bo")) == rule
+  expect refusal_from(with_decline(), "cy", :coordinator, state => state.animals.remove("pip"))
+    == rule
   expect refusal_from(with_offer(), "cy", :coordinator, state => {
     state.placements.remove("kit")
     state.homes.remove("ann")
-  }) == "an offer goes with its home"
+  }) == rule
 }
