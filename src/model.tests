@@ -127,7 +127,7 @@ pub fn draw(seed: u64) -> World {
 
   for at in 0..world.groups.size {
     (group, home) = (copy world.groups[at], one_of(edit rng, homes))
-    if rng.chance(0.25) and group.home is none and world.has_room(home, group) {
+    if rng.chance(0.25) and group.home != some(home.own.label) and world.has_room(home, group) {
       world.groups[at].offered_to = home.own.label
     }
   }

@@ -54,8 +54,8 @@ fn offer_if_suitable(edit state: State, edit tx: Tx, new: NewOffer) -> Response 
     fail error.conflict("this animal already has an open offer", code: "offered")
   }
 
-  if state.placements.has(group.id) {
-    fail error.conflict("this animal is already in a home", code: "placed")
+  if state.placements.get(group.id) is some(placement) and placement.home == new.home {
+    fail error.conflict("this animal is already in that home", code: "placed")
   }
 
   requirements = state.requirements.all().to_map()

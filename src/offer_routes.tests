@@ -1,6 +1,6 @@
 import tasks
 import server/scenarios
-import ./scenes { bond, Cast, offer, place, texts_at, with_cast }
+import ./scenes { accept, bond, Cast, decline, offer, place, texts_at, with_cast }
 
 with scenarios
 
@@ -127,8 +127,87 @@ test "of an offer and a rival at once that can't both stand, only one is made" {
       root.post(paths[i], body.finish()).status()
     }))
 
+    // If Bo's placement comes first, then his offer is a move, and both can stand.
+    if rivals[1] == (bo, bens) and cast.whereabouts(bo).0 == "ben" {
+      expect statuses == [201, 201] and cast.whereabouts(bo) == ("ben", "ann")
+      return
+    }
+
     expect statuses.has(201) and statuses.has(409)
     expect root.get("/offers").int_at("items.size") + root.get("/placements").int_at("items.size")
       == 1
+  })
+}
+
+test "a moving animal stays where it is, and counts in both homes, until the new one accepts" {
+  with_cast(cast => {
+    Cast { root, ann, ben, anns, bens, rex, tom, .. } = cast
+    first = place(root, rex, anns).text_at("id")
+    refused = offer(root, rex, anns)
+    expect refused.status() == 409 and refused.text_at("error") == "placed"
+    expect place(root, rex, bens).text_at("error") == "placed"
+
+    id = offer(root, rex, bens).text_at("id")
+    expect cast.whereabouts(rex) == ("ann", "ben")
+    for home in [anns, bens] { expect cast.verdict(tom, home) == "unsuitable" }
+    for each in [offer(root, rex, anns), place(root, rex, anns)] {
+      expect each.text_at("error") == "offered"
+    }
+
+    expect accept(ann, id).status() == 404 and decline(ben, id).status() == 204
+    expect cast.whereabouts(rex) == ("ann", "nowhere")
+    expect texts_at(root.get("/placements"), "items", "id") == first
+
+    expect ben.delete("/home/declined/{rex}").status() == 204
+    expect accept(ben, offer(root, rex, bens).text_at("id")).status() == 204
+    expect texts_at(root.get("/placements"), "items", "home.id") == bens
+    expect root.delete("/placements/{first}").status() == 404
+    expect cast.verdict(tom, anns) == "suitable"
+  })
+}
+
+test "a move that's refused, withdrawn or loses its new home leaves the placement as it was" {
+  with_cast(cast => {
+    Cast { root, ben, anns, bens, rex, .. } = cast
+    placed = place(root, rex, anns)
+    id = offer(root, rex, bens).text_at("id")
+    _ = ben.patch("/home", `{"capacity":0}`)
+    expect accept(ben, id).status() == 409 and place(root, rex, bens).status() == 409
+
+    closed = if each(true, false) { ben.delete("/me") } else { root.delete("/offers/{id}") }
+    expect closed.status() == 204 and root.get("/offers").int_at("items.size") == 0
+    expect cast.whereabouts(rex) == ("ann", "nowhere")
+    expect root.get("/placements").json_at("items") == "[{placed.body}]"
+  })
+}
+
+test "a coordinator can finish a move, whether or not the old placement has ended" {
+  with_cast(cast => {
+    Cast { root, anns, bens, rex, .. } = cast
+    first = place(root, rex, anns).text_at("id")
+    _ = offer(root, rex, bens)
+    if each(true, false) {
+      expect root.delete("/placements/{first}").status() == 204
+      expect cast.whereabouts(rex) == ("nowhere", "ben")
+    }
+
+    expect place(root, rex, bens).status() == 201
+    expect root.delete("/placements/{first}").status() == 404
+    expect cast.whereabouts(rex) == ("ben", "nowhere")
+  })
+}
+
+test "whatever fails, a move is made whole or not at all, and a retry doesn't repeat it" {
+  with_cast(cast => {
+    Cast { root, anns, bens, rex, .. } = cast
+    _ = place(root, rex, anns)
+    id = offer(root, rex, bens).text_at("id")
+    ben = cast.ben.with_header("idempotency-key", "k")
+    reply = simulate(() => accept(ben, id))
+    after = cast.whereabouts(rex)
+    expect after == ("ben", "nowhere")
+      or (after == ("ann", "ben") and reply.end is not :status(204))
+
+    expect accept(ben, id).status() == 204 and cast.whereabouts(rex) == ("ben", "nowhere")
   })
 }

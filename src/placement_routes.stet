@@ -76,12 +76,13 @@ fn place_if_suitable(edit state: State, edit tx: Tx, new: NewPlacement) -> Respo
   group = rescue.group_of(state, new.animal) else fail error.not_found("there's no such animal")
   household = rescue.household(state, access.as_writer(tx), new.home, without: group.id)
     else fail error.not_found("there's no such home")
-  if state.offers.get(group.id) is some(offer) and offer.home != new.home {
-    fail error.conflict("this animal is offered to another home", code: "offered")
-  }
-
-  if state.placements.has(group.id) {
-    fail error.conflict("this animal is already in a home", code: "placed")
+  match state.offers.get(group.id) {
+    some(offer) => if offer.home != new.home {
+      fail error.conflict("this animal is offered to another home", code: "offered")
+    }
+    none => if state.placements.has(group.id) {
+      fail error.conflict("this animal is already in a home", code: "placed")
+    }
   }
 
   requirements = state.requirements.all().to_map()
@@ -93,7 +94,8 @@ fn place_if_suitable(edit state: State, edit tx: Tx, new: NewPlacement) -> Respo
   Created(PlacementReply(placement, pairing)).respond()
 }
 
-// Saves a pairing that has been judged suitable, and closes the group's offer if it has one.
+// Saves a pairing that has been judged suitable, in place of any offer or placement that the group
+// had.
 pub fn save_placement(
   edit state: State,
   edit tx: Tx,
@@ -111,7 +113,7 @@ pub fn save_placement(
 
   spec before = state
   placement = Placement { id: tx.new_id(), home: home_id, since: tx.now }
-  state.placements.insert(group.id, placement)
+  state.placements.put(group.id, placement)
   state.offers.remove(group.id)
   proof residents.a_suitable_pairing_suits_everyone(
     state, group.id, home_id, requirements, household, group.animals,

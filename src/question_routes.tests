@@ -1,6 +1,7 @@
 import server/scenarios { Reply }
 import ./scenes {
-  add_animal, bond, BondedDogs, place, save_home, sign_up, texts_at, with_bonded_dogs, with_rescue,
+  add_animal, bond, BondedDogs, log_in, offer, place, save_home, sign_up, texts_at,
+  with_bonded_dogs, with_rescue,
 }
 
 with scenarios
@@ -95,5 +96,22 @@ test "questions are counted and ranked across more homes than are tallied at onc
     expect reply.int_at("unknown") == homes + 1 and reply.int_at("questions.size") == homes + 1
     expect listed(reply)[..2] == ["Rex jumper {homes} 0", "home{homes - 1} fence_cm 2 1"]
     expect listed(root.get("/questions?limit=3")) == listed(reply)[..3]
+  })
+}
+
+test "a moving animal's question is counted once, from both its homes, however far apart they are" {
+  set_time_limit(120s)
+  with_rescue(root => {
+    homes = List.filled_by(homes_at_once + 1, i => save_home(sign_up("home{i}"), 0, `{}`))
+    (from, to) = each((0, homes_at_once), (homes_at_once, 0))
+    for at in [from, to] { _ = log_in("home{at}").patch("/home", `{"capacity":2}`) }
+    rex = add_animal(root, "Rex", `{"species":"dog","jumper":false}`)
+    expect place(root, rex, homes[from]).status() == 201
+    expect offer(root, rex, homes[to]).status() == 201
+
+    // Kit waits for it in each of those homes, and so does Rex's own offer.
+    _ = add_animal(root, "Kit", `{"species":"cat","jumper":false}`)
+    _ = log_in("home{to}").patch("/home", `{"pets":{"Tom":{"species":"cat"}}}`)
+    expect listed(root.get("/questions")) == ["Rex cat_safe 3 3"]
   })
 }

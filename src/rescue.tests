@@ -288,7 +288,7 @@ test "just the model's suitable pairings are placed, and each is listed as it is
         )
         if group.offered_to is some(other) and other != home.own.label {
           expect reply.status() == 409 and reply.text_at("error") == "offered"
-        } else if group.home is not none {
+        } else if group.home is not none and group.offered_to is none {
           expect reply.status() == 409 and reply.text_at("error") == "placed"
         } else if expected.verdict == "suitable" {
           expect reply.status() == 201
@@ -320,7 +320,7 @@ test "just the model's suitable pairings are offered, and each is listed as it i
         )
         if group.offered_to is not none {
           expect reply.status() == 409 and reply.text_at("error") == "offered"
-        } else if group.home is not none {
+        } else if group.home == some(home.own.label) {
           expect reply.status() == 409 and reply.text_at("error") == "placed"
         } else if expected.verdict == "suitable" {
           expect reply.status() == 201
