@@ -37,7 +37,9 @@ pub data Rule { key: Text, is_firm: Bool, is_shared: Bool, when: List<Check>, ne
 
 // No two have the same label. `stage` is when they last gave their `choices` answer.
 pub data Someone { label: Text, answers: Map<Kind, Int>, stage: Int }
-pub data Home { own: Someone, capacity: Int, pets: List<Someone> }
+
+// `declined` has the labels of animals.
+pub data Home { own: Someone, capacity: Int, pets: List<Someone>, declined: List<Text> = [] }
 
 // `home` and `offered_to` are the labels of homes.
 pub data Group { animals: List<Someone>, home: Text?, offered_to: Text? = none }
@@ -129,6 +131,16 @@ pub fn draw(seed: u64) -> World {
     (group, home) = (copy world.groups[at], one_of(edit rng, homes))
     if rng.chance(0.25) and group.home != some(home.own.label) and world.has_room(home, group) {
       world.groups[at].offered_to = home.own.label
+    }
+  }
+
+  // Each was offered alone, before any bond.
+  for edit home in world.homes {
+    for group in world.groups {
+      if home.capacity == 0 or group.counts_in(home) { continue }
+      for animal in group.animals {
+        if rng.chance(0.08) { home.declined.push(animal.label) }
+      }
     }
   }
 
@@ -232,10 +244,11 @@ fn Scene.waits_for(self, rule: Rule) -> List<Question> {
 
 // ## A pairing
 
+fn Group.counts_in(self, home: Home) -> Bool { [@home, @offered_to].has(some(home.own.label)) }
+
 fn World.fosters(self, home: Home, besides: Group) -> List<Someone> {
   @groups
-    .filter(group => [group.home, group.offered_to].has(some(home.own.label)))
-    .filter(group => group.animals != besides.animals)
+    .filter(group => group.counts_in(home) and group.animals != besides.animals)
     .flat_map(group => group.animals)
 }
 
@@ -291,6 +304,7 @@ pub data Pairing {
   verdict: Text,
   has_room: Bool,
   findings: Map<Text, Finding>,
+  declined: Set<Text>,
 }
 
 pub fn World.pairing(self, home: Home, group: Group) -> Pairing {
@@ -300,7 +314,9 @@ pub fn World.pairing(self, home: Home, group: Group) -> Pairing {
   }
 
   (has_room, firm) = (@has_room(home, group), findings.values().filter(found => found.is_firm))
-  verdict = if not has_room or firm.any(found => found.is_broken) {
+  animals = Set.of(group.animals.map(animal => animal.label))
+  declined = animals.intersection(Set.of(home.declined))
+  verdict = if not has_room or not declined.is_empty() or firm.any(found => found.is_broken) {
     "unsuitable"
   } else if firm.is_empty() {
     "suitable"
@@ -308,8 +324,7 @@ pub fn World.pairing(self, home: Home, group: Group) -> Pairing {
     "unknown"
   }
 
-  animals = Set.of(group.animals.map(animal => animal.label))
-  Pairing { home: home.own.label, animals, verdict, has_room, findings }
+  Pairing { home: home.own.label, animals, verdict, has_room, findings, declined }
 }
 
 pub fn World.waiting(self) -> List<Group> {

@@ -2,7 +2,7 @@
 import server/scenarios { anonymous, TestClient }
 import server/two_worlds
 import ./scenes {
-  add_animal, admin, define_field, place, save_home, sign_up, texts_at, with_server,
+  accept, add_animal, admin, define_field, offer, place, save_home, sign_up, texts_at, with_server,
 }
 
 with scenarios
@@ -90,5 +90,40 @@ test "no route tells a fosterer of answers or requirements that leave their ques
     })
 
     _ = given.other_replies()
+  })
+}
+
+// Ann has a garden, and is offered the waiting dog. Returns the offer's id.
+fn Given.make_offer(self) -> Text {
+  home = @ann.patch("/home", `{"answers":{"garden":true}}`).text_at("id")
+  offer(@root, @waiting, home).text_at("id")
+}
+
+test "whether an accept works can give away an offered animal's weight, as README.md says" {
+  with_server(() => {
+    given = set_up()
+    id = given.make_offer()
+    for (max_kg, status) in [("23.49", 409), ("23.5", 204)] {
+      expect given.ann.patch("/home", `{"answers":{"max_kg":` + max_kg + `}}`).status() == 200
+      expect accept(given.ann, id).status() == status
+    }
+  })
+}
+
+test "a fosterer's offers don't show their verdicts, and every refused accept looks the same" {
+  with_server(() => {
+    given = set_up()
+    id = given.make_offer()
+    listed = given.ann.get("/home/offers").body
+    var refusals = Set<(Int, Text)>()
+    for (kg, capacity) in [("40", 2), ("null", 2), ("1", 1)] {
+      given.weigh(given.waiting, kg)
+      expect given.ann.patch("/home", "\{\"capacity\":{capacity}}").status() == 200
+      refused = accept(given.ann, id)
+      refusals.add((refused.status(), refused.body))
+      expect given.ann.get("/home/offers").body == listed
+    }
+
+    expect refusals.map(((status, _)) => status) == [409]
   })
 }

@@ -3,7 +3,7 @@ import json { Json }
 import sim
 import server/scenarios { Reply, TestClient }
 import ./model
-import ./scenes { add_animal, admin, bond, offer, place, sign_up, with_server }
+import ./scenes { add_animal, admin, bond, decline, offer, place, sign_up, with_server }
 
 with scenarios
 
@@ -107,6 +107,14 @@ fn serve(world: model.World) -> Served {
     }
   }
 
+  for home in world.homes {
+    for label in home.declined {
+      id = offer(root, ids[label], ids[home.own.label]).text_at("id")
+      reason = json.object().put("reason", label).finish()
+      expect decline(fosterers[home.own.label], id, reason).status() == 204
+    }
+  }
+
   for group in world.groups {
     members = group.animals.map(animal => ids[animal.label])
     if members.size > 1 { expect bond(root, members).status() == 201 }
@@ -138,12 +146,15 @@ data SentFinding {
   missing: List<SentGap> = [],
 }
 
+data SentDecline { id: Text, reason: Text }
+
 data SentPairing is Json {
   home: SentWho,
   animals: List<SentWho>,
   verdict: Text,
   has_room: Bool,
   findings: List<SentFinding>,
+  declined: List<SentDecline> = [],
 }
 
 fn Served.label(self, who: SentWho) -> Text {
@@ -160,11 +171,13 @@ fn set_of_distinct<T: Key + Copy>(items: [T]) -> Set<T> {
 
 fn Served.pairing(self, sent: SentPairing) -> model.Pairing {
   _ = set_of_distinct(sent.findings.map(found => found.requirement))
+  expect sent.declined.all(each => @ids[each.reason] == each.id)
   model.Pairing {
     home: @label(sent.home),
     animals: set_of_distinct(sent.animals.map(who => @label(who))),
     verdict: sent.verdict,
     has_room: sent.has_room,
+    declined: set_of_distinct(sent.declined.map(each => each.reason)),
     findings: Map.of(
       sent.findings,
       found => (
@@ -430,6 +443,8 @@ test "the drawn worlds have plenty of each verdict, and of questions to rank" {
   for verdict in model.verdicts {
     expect pairings.count(pairing => pairing.has_room and pairing.verdict == verdict) >= 50
   }
+
+  expect pairings.count(pairing => 0 < pairing.declined.size < pairing.animals.size) >= 10
 
   offered = worlds.flat_map(world => {
     world.homes.flat_map(home => world.offered_to(home).map(group => world.pairing(home, group)))
