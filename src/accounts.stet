@@ -71,9 +71,7 @@ pub fn remove_member(edit state: State, edit tx: Tx, id: Str, permission: Permis
     fail error.conflict("this home's placements have to end first", code: "has_fosters")
   }
 
-  for group in state.groups_offered_to(id) { state.offers.remove(group) }
-  for key in state.declines.all().under(id).keys() { state.declines.remove(key) }
-  state.homes.remove(id)
+  state.remove_home(id)
   proof residents.fosters_are_among(state, id, [])
   http.empty(204)
 }

@@ -99,11 +99,7 @@ fn waiting_animal(state: State, id: Str) -> Animal {
 fn remove(caller: Staff<Text>, request: Request, id: Str) -> Response {
   database.write(request, caller, (state, _) => {
     _ = waiting_animal(state, id)
-    for key in state.declines.all_with_key(it => it.animal, id).keys() {
-      state.declines.remove(key)
-    }
-
-    state.animals.remove(id)
+    state.remove_animal(id)
     http.empty(204)
   })
 }

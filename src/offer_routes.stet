@@ -11,6 +11,7 @@ import ./paging { Page, Wanted }
 import ./pairings { Pairing }
 import ./placement_routes { Filter }
 import ./rescue
+import ./residents
 import ./state { database, Offer, State }
 
 pub fn add_routes(edit router: http.Router<Text>) {
@@ -47,6 +48,9 @@ fn make(caller: Staff<Text>, request: Request, new: NewOffer) -> Response {
 }
 
 fn offer_if_suitable(edit state: State, edit tx: Tx, new: NewOffer) -> Response {
+  claim residents.offers_keep_their_places(old state, state)
+  claim if residents.declines_hold(old state) { residents.declines_hold(state) }
+
   group = rescue.group_of(state, new.animal) else fail error.not_found("there's no such animal")
   household = rescue.household(state, access.as_writer(tx), new.home, without: group.id)
     else fail error.not_found("there's no such home")
@@ -65,6 +69,15 @@ fn offer_if_suitable(edit state: State, edit tx: Tx, new: NewOffer) -> Response 
 
   offer = Offer { id: tx.new_id(), home: new.home, since: tx.now, note: new.note }
   state.offers.insert(group.id, offer)
+  proof residents.a_suitable_pairing_suits_everyone(
+    state,
+    group.id,
+    new.home,
+    requirements.values(),
+    household,
+    group.animals,
+  )
+  proof residents.a_pairing_with_room_fits(state, group.id, new.home, household, group.animals)
   Created(OfferReply(offer, pairing)).respond()
 }
 

@@ -72,6 +72,8 @@ fn begin(caller: Staff<Text>, request: Request, new: NewPlacement) -> Response {
 fn place_if_suitable(edit state: State, edit tx: Tx, new: NewPlacement) -> Response {
   claim residents.new_placements_suit_everyone(old state, state)
   claim residents.homes_keep_room(old state, state)
+  claim residents.offers_keep_their_places(old state, state)
+  claim if residents.declines_hold(old state) { residents.declines_hold(state) }
 
   group = rescue.group_of(state, new.animal) else fail error.not_found("there's no such animal")
   household = rescue.household(state, access.as_writer(tx), new.home, without: group.id)
@@ -107,9 +109,13 @@ pub fn save_placement(
   proved require residents.are_all_requirements(state, requirements)
   proved require residents.is_whole_group(state, group.id, group.animals)
   proved require residents.is_whole_household(state, home_id, group.id, household)
+  proved require residents.has_every_offer(state, home_id, group.id, household)
+  proved require residents.has_every_decline(state, home_id, household)
   proved require household.suits(requirements, group.animals)
   claim residents.new_placements_suit_everyone(old state, state)
   claim residents.homes_keep_room(old state, state)
+  claim residents.offers_keep_their_places(old state, state)
+  claim if residents.declines_hold(old state) { residents.declines_hold(state) }
 
   spec before = state
   placement = Placement { id: tx.new_id(), home: home_id, since: tx.now }

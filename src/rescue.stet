@@ -59,6 +59,10 @@ pub fn household(
   counts_offers: Bool = true,
 ) -> Household? {
   claim if result is some(found) { residents.is_whole_household(state, id, without, found) }
+  claim if result is some(found) { residents.has_every_decline(state, id, found) }
+  claim if result is some(found) and counts_offers {
+    residents.has_every_offer(state, id, without, found)
+  }
 
   home = try access.home(state, viewer, id)
   added = state.added(:animal)

@@ -1,6 +1,7 @@
-// What it means for a placement to suit everyone, and for a home to have room, in terms of the
-// saved rows alone. None of this uses an index or the code that gathers a household, so it would
-// notice anyone that those left out. `State.rules` proves both for every change. Nothing here runs.
+// What it means for a placement or an offer to suit everyone, for a home to have room, and for a
+// decline to hold, in terms of the saved rows alone. None of this uses an index or the code that
+// gathers a household, so it would notice anyone that those left out. `State.rules` proves each for
+// every change. Nothing here runs.
 import ./access
 import ./fields { Key, Name, Profile, SharedAnswers }
 import ./matching { Household, Party }
@@ -22,6 +23,10 @@ pub spec fn is_held_in(state: State, id: Str, home_id: Str, without: Str?) -> Bo
     and state.offers.row(animal.group) is some(offer)
     and offer.home == home_id
     and without != some(animal.group[..])
+}
+
+spec fn counts_in(state: State, id: Str, home_id: Str) -> Bool {
+  is_foster_in(state, id, home_id, none) or is_held_in(state, id, home_id, none)
 }
 
 spec fn of_animal(state: State, animal: Animal) -> Profile {
@@ -64,7 +69,7 @@ spec fn is_met_for(
           and (if other.group == newcomer.group {
             requirement.applies_within_bond()
           } else {
-            is_foster_in(state, other_id, home_id, none)
+            counts_in(state, other_id, home_id)
           }) {
         get_along(requirement, household, animal, of_animal(state, other))
       }
@@ -93,6 +98,58 @@ pub spec fn new_placements_suit_everyone(before: State, after: State) -> Bool {
       suits_everyone(after, group, placement.home)
     }
   }
+}
+
+spec fn ids_counting_in(state: State, home_id: Str) -> [Text] {
+  opaque
+
+  claim result.all_distinct(id => id)
+  claim every id: Text { result.has(id) == counts_in(state, id, home_id) }
+
+  state.animals.contents().filter((id, _) => counts_in(state, id, home_id)).keys()
+}
+
+pub spec fn has_room_for_its_offers(state: State, home_id: Str) -> Bool {
+  ids_counting_in(state, home_id).size <= capacity_of(state, home_id)
+}
+
+spec fn is_newly_in(before: State, after: State, group: Str, home_id: Str) -> Bool {
+  (after.placements.row(group)?.home == some(home_id)
+      and before.placements.row(group)?.home != some(home_id))
+    or (after.offers.row(group)?.home == some(home_id)
+      and before.offers.row(group)?.home != some(home_id))
+}
+
+// Whoever is placed in a home or offered to it gets along with all who are, and they all fit.
+pub spec fn offers_keep_their_places(before: State, after: State) -> Bool {
+  every group: Text {
+    every home_id: Text {
+      if is_newly_in(before, after, group, home_id) {
+        suits_everyone(after, group, home_id) and has_room_for_its_offers(after, home_id)
+      }
+    }
+  }
+}
+
+// No animal is in a home that has declined it, or offered to one. That rests on no group being
+// offered to the home that it's in, since the fosterer could then decline their own foster.
+pub spec fn declines_hold(state: State) -> Bool {
+  (every home_id: Text {
+    every id: Text {
+      if state.declines.row((home_id, id)) is not none { not counts_in(state, id, home_id) }
+    }
+  })
+    and every group: Text {
+      if state.offers.row(group) is some(offer) and state.placements.row(group) is some(placement) {
+        offer.home != placement.home
+      }
+    }
+}
+
+// This covers a new rescue, and all that an earlier version saved.
+pub proof fn declines_hold_at_first(state: State) {
+  require identical(state.offers, State {}.offers), identical(state.declines, State {}.declines)
+  claim declines_hold(state)
 }
 
 pub spec fn foster_ids(state: State, home_id: Str) -> [Text] {
@@ -189,6 +246,25 @@ pub spec fn is_whole_household(
     }
 }
 
+pub spec fn has_every_offer(
+  state: State,
+  home_id: Str,
+  without: Str?,
+  household: Household,
+) -> Bool {
+  every id: Text {
+    if is_held_in(state, id, home_id, without) and state.animals.row(id) is some(animal) {
+      any party in household.fosters { stands_for(state, party, id, animal) }
+    }
+  }
+}
+
+pub spec fn has_every_decline(state: State, home_id: Str, household: Household) -> Bool {
+  every id: Text {
+    if state.declines.row((home_id, id)) is not none { household.declined.has(id) }
+  }
+}
+
 pub spec fn are_all_requirements(state: State, requirements: [Requirement]) -> Bool {
   every key: Text {
     if state.requirements.row(key) is some(saved) {
@@ -207,6 +283,7 @@ pub proof fn a_suitable_pairing_suits_everyone(
 ) {
   require is_whole_group(state, group, newcomers), are_all_requirements(state, requirements)
   require is_whole_household(state, home_id, group, household)
+  require has_every_offer(state, home_id, group, household)
   require household.suits(requirements, newcomers)
   claim suits_everyone(state, group, home_id)
 }
@@ -224,12 +301,11 @@ pub proof fn a_pairing_with_room_fits(
 ) {
   require is_whole_group(state, group, newcomers),
     is_whole_household(state, home_id, group, household)
+  require has_every_offer(state, home_id, group, household)
   require household.fosters.size + newcomers.size <= household.capacity
-  claim has_room_for_its_fosters(state, home_id)
+  claim has_room_for_its_fosters(state, home_id) and has_room_for_its_offers(state, home_id)
 
-  fosters_are_among(
-    state,
-    home_id,
-    household.fosters.map(party => id_of(party)) + newcomers.map(party => id_of(party)),
-  )
+  spec ids = household.fosters.map(party => id_of(party)) + newcomers.map(party => id_of(party))
+  fosters_are_among(state, home_id, ids)
+  pigeonhole(ids_counting_in(state, home_id), id => id, ids)
 }

@@ -177,7 +177,59 @@ pub fn State.groups_offered_to(self, home_id: Str) -> List<Text> {
 
 // Returns each with its animal's id.
 pub fn State.declines_by(self, home_id: Str) -> List<(Text, Decline)> {
-  @declines.all().under(home_id).map(row => (row.key().1, row.value()))
+  claim every id: Text {
+    if @declines.row((home_id, id)) is not none {
+      any each in result { each.0 == id }
+    }
+  }
+
+  @declines.all().under(home_id).to_list().map(((key, decline)) => (key.1, decline))
+}
+
+// Its offers and declines go with it.
+pub fn State.remove_home(edit self, id: Str) {
+  claim identical(self, State { ..old self, homes: @homes, offers: @offers, declines: @declines })
+  claim not @homes.has(id) and @homes.differs_only_at(old @homes, id)
+  claim every group: Text {
+    @offers.row(group)
+      == if (old @offers).row(group)?.home == some(id) { none } else { (old @offers).row(group) }
+  }
+
+  claim every key: (Text, Text) {
+    @declines.row(key) == if key.0 == id { none } else { (old @declines).row(key) }
+  }
+
+  groups = @groups_offered_to(id)
+  for at, removed in groups {
+    invariant every group: Text {
+      @offers.row(group) == if groups[..at].has(group) { none } else { (old @offers).row(group) }
+    }
+
+    @offers.remove(removed)
+  }
+
+  _ = @declines.remove_range(:under(id))
+  @homes.remove(id)
+}
+
+// Its declines go with it.
+pub fn State.remove_animal(edit self, id: Str) {
+  claim identical(self, State { ..old self, animals: @animals, declines: @declines })
+  claim not @animals.has(id) and @animals.differs_only_at(old @animals, id)
+  claim every key: (Text, Text) {
+    @declines.row(key) == if key.1 == id { none } else { (old @declines).row(key) }
+  }
+
+  keys = @declines.all_with_key(it => it.animal, id).keys()
+  for at, removed in keys {
+    invariant every key: (Text, Text) {
+      @declines.row(key) == if keys[..at].has(key) { none } else { (old @declines).row(key) }
+    }
+
+    @declines.remove(removed)
+  }
+
+  @animals.remove(id)
 }
 
 pub fn State.animals_in(self, group: Str) -> List<Text> {
@@ -321,6 +373,8 @@ pub State is saved_state.Stored {
       proof residents.only_arrivals_add_fosters(before, after)
       proved require residents.homes_keep_room(before, after)
       proved require residents.new_placements_suit_everyone(before, after)
+      proved require residents.offers_keep_their_places(before, after)
+      proved require if residents.declines_hold(before) { residents.declines_hold(after) }
     }
   }
 }
