@@ -38,11 +38,20 @@ fn Matches.new(ranks: [Rank], wanted: Wanted, describe: fn(Int) -> Pairing) -> M
 fn for_animal(caller: Staff<Text>, request: Request, id: Str, wanted: Wanted) -> Matches {
   database.read(request, state => {
     group = error.found(rescue.group_of(state, id))
-    households = rescue.households(state, access.as_staff(caller), without: group.id)
+    (viewer, homes) = (access.as_staff(caller), state.homes.all().keys())
     by_key = state.requirements.all().to_map()
     requirements = by_key.values()
-    ranks = households.map(household => Rank(requirements, household, group.animals))
-    Matches(ranks, wanted, at => pairings.summary(by_key, households[at], group.animals))
+
+    // Each household is gathered as it's needed, since a request can't hold all of their declines.
+    ranks = homes.map(home => {
+      household = rescue.known_household(state, viewer, home, without: group.id)
+      Rank(requirements, household, group.animals)
+    })
+
+    Matches(ranks, wanted, at => {
+      household = rescue.known_household(state, viewer, homes[at], without: group.id)
+      pairings.summary(by_key, household, group.animals)
+    })
   })
 }
 

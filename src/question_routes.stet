@@ -33,7 +33,7 @@ fn backlog_for(state: State, viewer: Viewer, limit: Size) -> Backlog {
 
   var found = Backlog { limit }
   for ids in state.homes.all().keys().chunks(homes_at_once) {
-    batch = ids.filter_map(id => rescue.household(state, viewer, id))
+    batch = ids.map(id => rescue.known_household(state, viewer, id))
     for group in groups { found.add(requirements, batch, group.animals) }
     for id in ids { add_offers(edit found, state, viewer, requirements, id) }
     for household in batch {
@@ -55,8 +55,7 @@ fn add_offers(
   home_id: Str,
 ) {
   for id in state.groups_offered_to(home_id) {
-    household = rescue.household(state, viewer, home_id, without: id)
-      else panic("they're only asked about homes they can see")
+    household = rescue.known_household(state, viewer, home_id, without: id)
     found.add(requirements, [household], rescue.group(state, id).animals)
   }
 }

@@ -82,15 +82,16 @@ pub fn household(
   }
 }
 
-pub fn households(state: State, viewer: Viewer, without: Str? = none) -> List<Household> {
-  state.homes.all().keys().filter_map(id => household(state, viewer, id, without))
+// This is for an id that's from the store, and a viewer who is known to be allowed.
+pub fn known_household(state: State, viewer: Viewer, id: Str, without: Str? = none) -> Household {
+  household(state, viewer, id, without) else panic("they're only asked about homes they can see")
 }
 
 pub fn new_options(state: State, viewer: Viewer, asked: Question) -> List<Name>? {
   around = match asked.about {
     :animal(named) => parties(state, [named.id])
-    :home(Named { id, .. }) | :pet(Pet { home: id, .. }) => household(state, viewer, id)?.everyone()
-      else panic("they're only asked about homes they can see")
+    :home(Named { id, .. }) | :pet(Pet { home: id, .. }) =>
+      known_household(state, viewer, id).everyone()
   }
 
   asked.new_options(around, (side, key) => state.field(side, key))
