@@ -72,11 +72,22 @@ def old_comparisons_apply_until_they_are_mended(admin, home):
     assert (finding["requirement"], finding["outcome"]) == ("size", "unknown")
 
 
+def old_animals_have_no_offers_and_can_be_offered(admin, ann, home):
+    assert call("GET", "/offers", token=admin)["items"] == []
+    assert call("GET", "/home/offers", token=ann) == {"offers": [], "declined": []}
+    rex = call("GET", "/animals", token=admin)["items"][0]
+    assert (rex["name"], rex["offered_to"]) == ("Rex", None)
+    offer = call("POST", "/offers", {"animal": rex["id"], "home": home}, admin)["id"]
+    call("POST", f"/home/offers/{offer}/accept", token=ann, expect=(204,))
+    assert call("GET", "/home", token=ann)["fosters"] == [{"id": rex["id"], "name": "Rex"}]
+
+
 def upgraded(admin):
     ann = call("POST", "/login", {"name": "ann", "password": PASSWORD})["token"]
     home = call("GET", "/home", token=ann)["id"]
     old_answers_stand_until_an_option_is_added(admin, ann, home)
     old_comparisons_apply_until_they_are_mended(admin, home)
+    old_animals_have_no_offers_and_can_be_offered(admin, ann, home)
 
 
 with zipfile.ZipFile(Path(__file__).with_name("earlier_data.zip")) as saved:

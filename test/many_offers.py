@@ -1,0 +1,85 @@
+#!/usr/bin/env python3
+"""Offers every animal that the quota allows, and has the largest bonds declined at the greatest length."""
+from concurrent.futures import ThreadPoolExecutor
+
+from built_server import call, condition, join, run, timed
+
+ANIMALS = 2000
+HOMES = 2000
+BOND = 30
+PAGE = 200
+LONGEST = "\x01" * 2000  # Each of these takes six bytes in JSON.
+
+
+def in_parallel(work, items):
+    with ThreadPoolExecutor(4) as pool:
+        return list(pool.map(work, items))
+
+
+def offer(admin, animal, home):
+    return call("POST", "/offers", {"animal": animal, "home": home["id"], "note": LONGEST}, admin)["id"]
+
+
+def answer(home, offer_id, word, body=None, expect=(204,)):
+    call("POST", f"/home/offers/{offer_id}/{word}", body, home["token"], expect)
+
+
+def add_home(number):
+    token = join(number)
+    home = {"name": "Home", "capacity": BOND, "pets": {f"Pet {i}": {"calm": True} for i in range(30)}}
+    return {"token": token, "id": call("PUT", "/home", home, token)["id"]}
+
+
+def offer_everyone(admin, animals, homes):
+    """Each home is offered 30, and then a new requirement leaves every offer unknown."""
+    ids = in_parallel(lambda at: offer(admin, animals[at], homes[at // BOND]), range(ANIMALS))
+    call("PUT", "/requirements/calm", {
+        "name": "calm", "strength": "firm", "scope": "housemate",
+        "needs": [condition("housemate.calm", True)]}, admin)
+
+    assert len(timed("offers", f"/offers?limit={PAGE}", admin)["items"]) == PAGE
+    assert timed("offers, filtered", "/offers?verdict=suitable", admin)["items"] == []
+    assert len(timed("a fosterer's offers", "/home/offers", homes[0]["token"])["offers"]) == BOND
+    backlog = timed("the rescue's questions", "/questions", admin)
+    assert backlog["unknown"] == ANIMALS and backlog["questions"][0]["holds_up"] == BOND
+    answer(homes[0], ids[0], "accept", expect=(409,))
+
+    call("DELETE", "/requirements/calm", token=admin, expect=(204,))
+    in_parallel(lambda id: call("DELETE", f"/offers/{id}", token=admin, expect=(204,)), ids)
+
+
+def decline_bonds(admin, animals, homes):
+    """The first home declines every bond, and every home declines the first bond."""
+    bonds = [animals[at:at + BOND] for at in range(0, ANIMALS, BOND)]
+    for bond in bonds:
+        call("POST", "/bonds", {"animals": bond}, admin)
+    for bond, home in [(bond, homes[0]) for bond in bonds[1:]] + [(bonds[0], home) for home in homes]:
+        answer(home, offer(admin, bond[0], home), "decline", {"reason": LONGEST})
+
+    assert len(timed("a fosterer's declines", "/home/offers", homes[0]["token"])["declined"]) == ANIMALS
+    matches = timed("a home's matches", f"/homes/{homes[0]['id']}/matches?limit={PAGE}", admin)
+    assert matches["unsuitable"] == len(bonds)
+    matches = timed("a bond's matches", f"/animals/{animals[0]}/matches?limit={PAGE}", admin)
+    assert matches["unsuitable"] == HOMES and len(matches["items"]) == PAGE
+    assert all([each["reason"] for each in item["declined"]] == [LONGEST] * BOND for item in matches["items"])
+
+    call("DELETE", f"/animals/{animals[0]}/bond", token=admin, expect=(204,))
+    call("DELETE", f"/animals/{animals[0]}", token=admin, expect=(204,))
+    call("DELETE", f"/members/{homes[0]['id']}", token=admin, expect=(204,))
+    assert len(call("GET", "/home/offers", token=homes[1]["token"])["declined"]) == BOND - 1
+
+    for home in homes[1:3]:
+        answer(home, offer(admin, bonds[1][0], home), "accept")
+    [placement] = call("GET", "/placements", token=admin)["items"]
+    assert placement["home"]["id"] == homes[2]["id"] and len(placement["animals"]) == BOND
+
+
+def main(admin):
+    call("PUT", "/fields/animal/calm", {"question": "Well?", "kind": "yes_no"}, admin)
+    homes = in_parallel(add_home, range(HOMES))
+    animals = in_parallel(lambda _: call("POST", "/animals", {"name": "Rex"}, admin)["id"], range(ANIMALS))
+    offer_everyone(admin, animals, homes)
+    decline_bonds(admin, animals, homes)
+
+
+run(main)
