@@ -3,7 +3,7 @@
 An HTTP service that matches a rescue's animals with foster homes. Coordinators define the
 questions and the requirements that link them, and fosterers answer for their own homes and pets.
 Each pairing is **suitable**, **unsuitable** or **unknown**, and the service names the unanswered
-questions that hold up the most placements.
+questions that hold up the most placements. An offer holds a place while its fosterer decides.
 
 ## Running it
 
@@ -47,12 +47,15 @@ api $root POST /placements '{"animal": "'$rex'", "home": "'$home'"}'
 | `GET /fields` | The questions, by side and key |
 | `GET`, `PUT`, `PATCH /home` | Their own home: `{name, capacity, answers, pets}`. `pets` has each pet's answers to the animal fields, by its name |
 | `GET /home/questions` | What they could answer about their home and pets, most useful first |
+| `GET /home/offers` | Their open `offers`, as `{id, since, note, animals}`, and the animals they've `declined`, each oldest first |
+| `POST /home/offers/:id/accept`, `POST /home/offers/:id/decline` | Each gets 204. A decline may have a `{reason}` |
+| `DELETE /home/declined/:animal` | Takes back a decline |
 
 | For coordinators | |
 |-|-|
 | `PUT /fields/:side/:key` | `{question, kind, options, retired}`. The side is `animal` or `home` |
 | `GET /requirements`, `PUT`, `DELETE /requirements/:key` | See below |
-| `GET`, `POST /animals`; `GET`, `PATCH`, `DELETE /animals/:id` | `{name, answers}` |
+| `GET`, `POST /animals`; `GET`, `PATCH`, `DELETE /animals/:id` | `{name, answers}`. A reply also has `home` and `offered_to`, each a home's id or null |
 | `POST /bonds`, `DELETE /animals/:id/bond` | `{animals: [ids]}` bonds them, and the other takes one out of its bond |
 | `GET /homes`, `GET /homes/:id` | A home's id is its fosterer's |
 | `GET /animals/:id/matches`, `GET /homes/:id/matches` | The count of each verdict, and the pairings, best first. Takes `verdict`, `offset` and `limit` |
@@ -60,12 +63,42 @@ api $root POST /placements '{"animal": "'$rex'", "home": "'$home'"}'
 | `GET /questions` | The top `limit` questions, and the top fields. `holds_up` counts unknown pairings, and `alone` those that wait for nothing else |
 | `POST /placements` | `{animal, home}` places it with any that it's bonded to, or gets 409 and the reasons |
 | `GET /placements`, `DELETE /placements/:id` | Each has its verdict as it is now, so `?verdict=unsuitable` finds trouble |
+| `POST /offers` | `{animal, home, note}` offers it with any that it's bonded to, or gets 409 and the reasons |
+| `GET /offers`, `DELETE /offers/:id` | The open ones, shown and filtered as placements are, with `note`. Deleting one withdraws it |
 | `GET /members`, `PUT /members/:id/role`, `DELETE /members/:id` | `{role}` is `fosterer`, `coordinator` or `admin` |
 
 A PATCH changes only what it names, and a null takes back an answer or removes a pet. Lists of
-animals, homes, placements and members take `limit`, and `from`, which is the last page's `next`.
+animals, homes, placements, offers and members take `limit`, and `from`, the last page's `next`.
 An error is `{error, message}`, with a `field` if one is at fault. A write can be retried safely
 under an `idempotency-key` header.
+
+## Offers
+
+Only a suitable pairing can be offered, and a group has one open offer at most. Offering it again, or
+placing it in another home, gets 409 `offered`. Placing it in the offered home closes the offer, for a
+yes by phone. Offers don't expire, and one that's closed gets 404. Placing without an offer works too.
+
+**An offer holds the place.** Its animals count as already in that home, for capacity and housemates,
+whenever another group is matched, offered or placed there. They don't count in `GET /placements`'
+verdicts or a home's `fosters`. The group leaves `GET /homes/:id/matches`, and in both lists of
+questions it counts with the offered home alone.
+
+**The fosterer isn't bound by it.** They may still edit their home, lower its capacity to its number
+of fosters, or leave if it has none, which closes their offers. Otherwise an offer stays open, and
+`GET /offers` shows its verdict as it is now. An accept judges it again, and unless it's suitable gets
+409 `not_suitable`, with no reasons.
+
+**A decline stands for each of the animals,** however they're later bonded. Any pairing of that home
+with one of them is unsuitable, and has `declined`, a list of `{id, name, reason}`. Only that fosterer
+can take it back, though it also goes when its animal or home does. Withdrawing isn't declining.
+
+**To move a placed group,** offer it to another home. Its own gets 409 `placed`. It stays where it is,
+and counts in both homes, until the fosterer accepts or a coordinator places it there. That replaces
+the old placement with a new one in one change. A decline, a withdrawal or a refusal leaves the old
+one as it was, and ending the old one leaves the offer open.
+
+Data from before offers opens with none. Take a backup before you upgrade, since an earlier version
+refuses data that has offers or declines.
 
 ## Fields and requirements
 
@@ -178,20 +211,31 @@ it. Say that one dog of 23.5 kg is waiting, and a requirement needs `animal.kg` 
 `home.max_kg`, and a garden. The garden question is listed at a `max_kg` of 23.5, and not at 23.49.
 
 So by changing their own answers, pets and capacity, anyone who joins may work out what a firm
-requirement asks for, the answers that it reads of the waiting animals and of their own fosters, and
-the size of a bond. The list's order hints at how many animals wait for each answer. It never names
-one of the rescue's animals. Keep anything that has to stay secret out of firm requirements.
+requirement asks for, the answers that it reads of the waiting animals and of those placed with or
+offered to them, and the size of a bond. The list's order hints at how many animals wait for each
+answer. It never names one of the rescue's animals.
+
+**An accept can give some away too, about animals whose names they know.** Its 409 doesn't say why, or
+even whether the pairing is unknown or unsuitable. But the offer stays open, so they can edit their
+home and try again as often as they like. If that dog is offered, an accept fails at a `max_kg` of
+23.49 and works at 23.5. So they may work out what a firm requirement asks for, and the answers that
+it reads of the animals that are offered to them or placed with them, and **they may find the answers
+that get an accept through.** A 409 when they've changed nothing tells them that a coordinator has.
+An accept that works places the animal, so look at a home's answers before you hand one over. Keep
+anything that has to stay secret out of firm requirements.
 
 ## What's checked
 
 **Proved of judging a pairing**
-- It's suitable exactly when there's room, and the answers that were given meet every firm
-  requirement for each newcomer, both ways with each pet and foster, and both ways between every two
-  newcomers if it applies within a bond. It's unsuitable exactly when there's no room or they break
-  one. That includes whose answer a condition reads, and how each test compares two answers. A
-  condition that's undecided neither meets nor breaks anything.
-- Gathering a group or a household from the store leaves out no animal, pet or foster. That it adds
-  nobody, and that a reply shows the right pairings with those verdicts, are only tested.
+- It's suitable exactly when there's room, the home has declined none of the newcomers, and the
+  answers that were given meet every firm requirement for each newcomer, both ways with each pet,
+  foster and offered animal, and both ways between every two newcomers if it applies within a bond.
+  It's unsuitable exactly when there's no room, one was declined or the answers break one. That
+  includes whose answer a condition reads, and how each test compares two answers. A condition that's
+  undecided neither meets nor breaks anything.
+- Gathering a group or a household from the store leaves out no animal, pet, foster or decline, nor
+  any offered animal where those count. That it adds nobody, which replies count offered animals, and
+  that a reply shows the right pairings with those verdicts, are only tested.
 - A `housemate` requirement applies within a bond exactly when it reads a field of the home. If a
   bonded group is suitable, its animals would also have met every firm requirement that reads one
   had they come one at a time, unbonded.
@@ -200,18 +244,24 @@ one of the rescue's animals. Keep anything that has to stay secret out of firm r
   if they could really tip it is only tested, for every pair of answers to three options.
 - An undecided requirement always names a field to ask about. A question's `holds_up` only counts a
   pairing that's unknown, and in which an undecided firm requirement is waiting for that answer from
-  that animal, pet or home. That each pairing is counted just once, that only waiting animals are
-  counted, `alone`, the other counts, the ranking, `new_options` and the reply itself are only tested.
+  that animal, pet or home. That each pairing is counted just once, which groups count with which
+  homes, `alone`, the other counts, the ranking, `new_options` and the reply itself are only tested.
 
 **Proved of every change to the saved data,** trusting the store's library
-- A new placement meets every firm requirement for each of its animals, with the home, each of its
-  pets and each animal that's placed there. That a suitable one is accepted is only tested.
+- A new placement or offer meets every firm requirement for each of its animals, with the home, each
+  of its pets and each other group that's placed or offered there. The home then has room for all of
+  those groups, so an open offer keeps its place. That a suitable one is accepted is only tested.
+- No animal is placed in or offered to a home while that home's decline of it is saved. Only its
+  fosterer adds or removes a decline, unless the home or the animal is removed. That declining saves
+  one for each of the offer's animals is only tested.
 - No change puts a home over its capacity, or removes one that has fosters.
-- No route adds an animal to a placed group or takes one out. A group has at most one placement,
-  so bonded animals are placed together or not at all. Which animals a bond takes in is only tested.
-- Only coordinators change fields, requirements, animals and placements. Only its fosterer edits a
-  home, and a stored home is only opened for them or a coordinator. This trusts sign-in, and which
-  replies show what was opened is only tested.
+- No route adds an animal to a placed or offered group, or takes one out. A group has at most one
+  placement and one offer, so bonded animals are placed together or not at all. Which animals a bond
+  takes in is only tested.
+- Only coordinators change fields, requirements, animals, placements and offers, except that a
+  fosterer may close an offer to their own home, and place its group there as they do. Only its
+  fosterer edits a home, and a stored home is only opened for them or a coordinator. This trusts
+  sign-in, and which replies show what was opened is only tested.
 - A field never goes away, changes its kind or loses an option.
 - Each option that a `choices` field gains is recorded, and the record is never rewritten, so it's new
   to an answer that was given before. That an edit only counts for the answers that it sends, and for
@@ -223,30 +273,32 @@ one of the rescue's animals. Keep anything that has to stay secret out of firm r
   exist and aren't retired, and its tests can compare any answers that fit them. That just the tests
   in the table above are allowed for each kind is only tested, for every test and every two kinds.
 
-The rules on capacity and fit are true of a new rescue, and each change keeps them true. Nothing
+The rules on capacity, declines and fit are true of a new rescue, and each change keeps them true. Nothing
 rechecks the rows that an earlier version saved.
 
 **Checked on every change, before it's saved**
 - The limits on how many fields, requirements, animals and homes there are.
 - The proved rules on what may be saved, again, for the rows that changed.
+- A home's offers and declines go with it, and so do an animal's declines.
 - An admin's account is only removed if another admin remains. That no route lowers an admin's role is
   only tested.
 
 **Tested**
 - Drawn rescues of three homes and eight groups, with every kind of field that a condition can read
-  and every test, and options that are added between answers. They run on the real server, against a
-  model that shares none of its code and tries every way of ticking new options. The two have to
-  agree on verdicts, whom each finding concerns, what's missing, the order and counts of matches and
-  questions, and which placements are accepted.
-- Verdicts and questions against a model that tries every way of filling the gaps, and placements
-  and bonds against a plain model. Also races, crashes, failing disks, each route as each caller,
-  and the limits in NOTES.md.
+  and every test, and options that are added between answers, as well as offers, moves and declines.
+  They run on the real server, against a model that shares none of its code and tries every way of
+  ticking new options. The two have to agree on verdicts, whom each finding concerns, what's missing,
+  the order and counts of matches and questions, and which placements and offers are made.
+- Verdicts and questions against a model that tries every way of filling the gaps, and sequences of
+  placements, bonds, offers and their answers against plain models. Also races, crashes, failing
+  disks, each route as each caller, and the limits in NOTES.md.
 - Drawn edits of fields and comparisons, drawn changes of members and roles, and admins who leave at
-  once. Also an upgrade from the last version's data, and 99 options added to 500 linked fields, which
+  once. Also an upgrade from an earlier version's data, and 99 options added to 500 linked fields, which
   takes about 0.3 s.
-- No reply tells a fosterer what another has answered, and none but `GET /home/questions` tells them
-  a requirement or an answer of the rescue's animals. This is tried on every route in two worlds
-  that differ in some of those, and isn't proved. It doesn't cover how long a reply takes.
+- No reply tells a fosterer what another has answered, and none but `GET /home/questions` and an
+  accept tells them a requirement or an answer of the rescue's animals. This is tried on every route
+  in two worlds that differ in some of those, and on an offer whose verdict changes, and isn't proved.
+  It doesn't cover how long a reply takes.
 - A rescue of 2,000 animals, 2,000 homes and 40 requirements. Matches take about 30 ms there, and
   `GET /questions`, which tries every pairing, about 9 s. It gets 504 after two minutes. Measured
   by hand, 1,000 homes that each list 30 pets and no answers take it to 100 s. It takes about
@@ -257,3 +309,6 @@ rechecks the rows that an earlier version saved.
 - A bond of 30, matched and placed in that rescue. The work grows with the square of a bond's size.
   Measured by hand, with room for 30 in every home and 20 requirements that apply within a bond,
   `GET /questions` takes 8 s if all the animals are in pairs, 50 s in tens, and gets 504 in thirties.
+- All 2,000 animals offered at once, and a bond of 30 that 2,000 homes have declined, each with the
+  longest reason. A page of its matches is then about 70 MB, and takes 0.4 s. Measured by hand, with
+  every animal declined by every home, an animal's matches and `GET /questions` each take about 1 s.
