@@ -220,7 +220,7 @@ even whether the pairing is unknown or unsuitable. But the offer stays open, so 
 home and try again as often as they like. If that dog is offered, an accept fails at a `max_kg` of
 23.49 and works at 23.5. So they may work out what a firm requirement asks for, and the answers that
 it reads of the animals that are offered to them or placed with them, and **they may find the answers
-that get an accept through.** A 409 when they've changed nothing tells them that a coordinator has.
+that get an accept through.** A 409 when they've edited nothing shows that the rescue's side changed.
 An accept that works places the animal, so look at a home's answers before you hand one over. Keep
 anything that has to stay secret out of firm requirements.
 

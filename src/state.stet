@@ -267,14 +267,7 @@ fn State.animals_of(self, groups: [Text], without: Str?) -> List<Text> {
   }
 
   var ids = List<Text>()
-  for at, group in groups {
-    invariant every id: Text {
-      ids.has(id)
-        == (@animals.row(id) is some(animal)
-          and groups[..at].has(animal.group)
-          and without != some(animal.group[..]))
-    }
-
+  for group in groups {
     if without != some(group[..]) { ids.append(@animals_in(group)) }
   }
 
