@@ -1,7 +1,12 @@
 # Notes
 
 ## Open questions about the spec
-None.
+- Should a copy's answers cover options that were added after the original's were given? The ticket
+  says "as if we had typed them in again", which would cover them, but nobody was asked about them,
+  and that would break rule 12. So they're as open for the copy as they are for the original.
+- What should `bonded` true do when the original is placed or offered? The ticket says that any animal
+  can be copied, and that a copy starts with no home and no offer, but bonding the two would break
+  rule 4. So it gets 409 `placed` or `offered`. Copy it without `bonded`, and then bond the copies.
 
 ## What must always hold
 1. A missing answer never satisfies a firm requirement, for a bonded group too.
@@ -24,6 +29,9 @@ None.
     that it can't live with.
 14. An animal is never offered to or placed in a home whose fosterer has declined it, unless they've
     taken that back.
+15. A request to copy an animal makes all of its copies, or else changes nothing.
+16. A copy is an animal of its own. Editing or deleting it never changes the original's name or
+    answers, nor the other way round.
 
 ## Other rules
 - A requirement's other conditions can settle it while one is undecided, if they do so whichever way
@@ -52,7 +60,9 @@ None.
 - A pairing has no `declined` unless one of its animals was declined. A `note` or a `reason` that
   wasn't given is null. A decline needs no body.
 - A fosterer with no home gets 404 from `GET /home/offers`, as from `GET /home/questions`.
-- A new bond has to name every animal of any bond that it takes in.
+- `POST /bonds` has to name every animal of any bond that it takes in. Bonded copies join their
+  original's bond without that.
+- A copy has the original's answers to retired fields too.
 - A field is never deleted, and keeps its kind and options. It can be retired if no requirement
   reads it. It's then still listed, as `retired`, and can still be answered.
 - Where an old requirement compares fields whose options differ, a new option still reaches every
