@@ -2,6 +2,7 @@
 import error
 import json { Json }
 import server/http { Created, Patch, Reply, Request, Response, Staff }
+import server/saved_state { Tx }
 import server/verbs { Verbs }
 import ./fields { Name, none_offered, SharedAnswers }
 import ./paging { Page, Wanted }
@@ -12,6 +13,7 @@ pub fn add_routes(edit router: http.Router<Text>) {
   router.read("GET /animals", list)
   router.read("GET /animals/:id", show)
   router.write("POST /animals", add)
+  router.write("POST /animals/:id/copies", copy_animal)
   router.write("PATCH /animals/:id", change)
   router.write("DELETE /animals/:id", remove)
   router.write("POST /bonds", bond)
@@ -67,6 +69,40 @@ fn add(caller: Staff<Text>, request: Request, sent: SentAnimal) -> Response {
     state.animals.insert(id, animal)
     Created(AnimalReply(state, id, animal)).respond()
   })
+}
+
+// With the original, that's as many as a bond can have.
+type Names = List<Name> where 1 <= it.size <= 29, "must be 1 to 29 names"
+
+data WantedCopies is Json { names: Names }
+data CopiesReply is Json { animals: List<AnimalReply> }
+
+fn copy_animal(caller: Staff<Text>, request: Request, id: Str, wanted: WantedCopies) -> Response {
+  database.write(request, caller, (state, tx) => {
+    copies = state.animals.get_all(add_copies(edit state, edit tx, id, wanted))
+    animals = copies.map(((copy_id, animal)) => AnimalReply(state, copy_id, animal))
+    Created(CopiesReply { animals }).respond()
+  })
+}
+
+// Returns the copies' ids, in the order of their names.
+fn add_copies(edit state: State, edit tx: Tx, id: Str, wanted: WantedCopies) -> List<Text> {
+  original = error.found(state.animals.get(id))
+  if not state.accepts(:animal, original.answers) { panic("every saved answer fits its field") }
+  for name in wanted.names {
+    profiles.check_size(SentAnimal { name, answers: profiles.as_sent(original.answers) })
+  }
+
+  var ids = List<Text>()
+  for name in wanted.names {
+    copy_id = tx.new_id()
+
+    // It keeps `offered`, since nobody has been asked about any option that's been added since.
+    state.animals.insert(copy_id, Animal { ..original, name, group: state.new_group(edit tx) })
+    ids.push(copy_id)
+  }
+
+  ids
 }
 
 fn change(caller: Staff<Text>, request: Request, id: Str, patch: Patch<SentAnimal>) -> Response {

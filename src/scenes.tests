@@ -153,7 +153,7 @@ pub fn comparing(left: Str, test: Str, right: Str) -> Text {
     + "\{\"field\":\"{left}\",\"test\":\"{test}\",\"to\":\{\"field\":\"{right}\"}}]}"
 }
 
-const no_chasers = `{"name":"No chasers with a cat","strength":"firm","scope":"housemate",`
+pub const no_chasers = `{"name":"No chasers with a cat","strength":"firm","scope":"housemate",`
   + `"when":[{"field":"housemate.species","test":"equals","to":{"value":"cat"}},`
   + `{"field":"animal.chases_cats","test":"equals","to":{"value":true}}],"rules_out":true}`
 

@@ -427,7 +427,7 @@ fn groups_stay_whole(before: State, after: State) -> Bool {
   })
 }
 
-fn State.accepts(self, side: Side, answers: Answers) -> Bool {
+pub fn State.accepts(self, side: Side, answers: Answers) -> Bool {
   claim result == fit.answers_fit(self, side, answers)
 
   answers.all((key, value) => @field(side, key) is some(field) and field.accepts(value))

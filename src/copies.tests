@@ -1,0 +1,189 @@
+// Entering a litter by copying one of its animals.
+import json
+import server/scenarios { kill, Reply, start, TestClient }
+import ./scenes {
+  add_animal, admin, decline, define_field, dog, no_chasers, offer, place, put_options, save_home,
+  sign_up, texts_at, with_server,
+}
+
+with scenarios
+
+// `anns` and `bens` are the ids of their homes, and `kit` and `rex` are animals' ids.
+data Given {
+  root: TestClient,
+  ann: TestClient,
+  ben: TestClient,
+  anns: Text,
+  bens: Text,
+  kit: Text,
+  rex: Text,
+}
+
+const kits_answers = `{"species":"cat","chases_cats":false,"care":["bottle"]}`
+
+// Runs a scene in which the only requirement is `no_chasers`. Kit is a cat, and Rex chases cats.
+// Ann has room for three and no pets, and Ben has room for two and a cat.
+fn with_kit(scene: fn(Given)) {
+  with_server(() => {
+    (root, ann, ben) = (admin(), sign_up("ann"), sign_up("ben"))
+    _ = put_options(root, "animal/species", "choice", ["dog", "cat"])
+    define_field(root, "animal/chases_cats", "yes_no")
+    _ = put_options(root, "animal/care", "choices", ["meds", "bottle"])
+    expect root.put("/requirements/no_chasers", no_chasers).status() == 201
+
+    scene(Given {
+      root,
+      ann,
+      ben,
+      anns: save_home(ann, 3, `{}`),
+      bens: save_home(ben, 2, `{}`, `{"Tom":{"species":"cat","chases_cats":false}}`),
+      kit: add_animal(root, "Kit", kits_answers),
+      rex: add_animal(root, "Rex", `{"species":"dog","chases_cats":true}`),
+    })
+  })
+}
+
+fn copy_as(staff: TestClient, animal: Str, names: List<Text>) -> Reply {
+  staff.post("/animals/{animal}/copies", json.object().put("names", names).finish())
+}
+
+// Returns the copies' ids, once it has checked that the reply shows each as a GET does.
+fn Given.made(self, reply: Reply) -> List<Text> {
+  expect reply.status() == 201
+  List.filled_by(reply.int_at("animals.size"), i => {
+    id = reply.text_at("animals.{i}.id")
+    expect reply.json_at("animals.{i}") == @animal(id).body
+    id
+  })
+}
+
+fn Given.animal(self, id: Str) -> Reply { @root.get("/animals/{id}") }
+fn Given.everyone(self) -> Reply { @root.get("/animals?limit=200") }
+
+fn Given.pairing(self, animal: Str, home: Str) -> Reply {
+  @root.get("/animals/{animal}/matches/{home}")
+}
+
+fn Given.verdict(self, animal: Str, home: Str) -> Text { @pairing(animal, home).text_at("verdict") }
+
+fn kittens(count: Size) -> List<Text> { List.filled(count, "Kitten") }
+
+test "a copy has its original's answers, and is an animal of its own" {
+  with_kit(given => {
+    Given { root, kit, rex, .. } = given
+    reply = copy_as(root, kit, ["Bea", "Ash"])
+    [bea, ash] = given.made(reply) else panic("two copies")
+    expect texts_at(reply, "animals", "name") == "Bea Ash"
+    expect Set.of([kit, rex, bea, ash]).size == 4
+    for id in [bea, ash] {
+      expect ["answers", "bonded_with", "home", "offered_to"].map(
+        field => given.animal(id).json_at(field)
+      ) == [kits_answers, "[]", "null", "null"]
+    }
+
+    before = [kit, bea].map(id => given.animal(id).body)
+    patched = root.patch("/animals/{ash}", `{"answers":{"care":[]}}`)
+    expect patched.json_at("answers.care") == "[]"
+    expect [kit, bea].map(id => given.animal(id).body) == before
+
+    expect root.patch("/animals/{kit}", `{"name":"Kat","answers":{"care":null}}`).status() == 200
+    expect root.delete("/animals/{kit}").status() == 204
+    kill()
+    start([])
+    expect given.animal(bea).body == before[1] and given.animal(ash).body == patched.body
+  })
+}
+
+test "what the original hasn't answered is asked of the copy too" {
+  with_kit(given => {
+    dot = add_animal(given.root, "Dot", dog)
+    eve = given.made(copy_as(given.root, dot, ["Eve"]))[0]
+    expect given.verdict(eve, given.bens) == "unknown"
+    expect given.verdict(eve, given.anns) == "suitable"
+
+    questions = given.root.get("/questions")
+    expect texts_at(questions, "questions", "about.name") == "Dot Eve"
+    expect texts_at(questions, "questions", "field") == "chases_cats chases_cats"
+    expect [0, 1].map(i => questions.int_at("questions.{i}.holds_up")) == [1, 1]
+  })
+}
+
+const no_splints = `{"name":"R","strength":"firm","scope":"home","rules_out":true,`
+  + `"when":[{"field":"animal.care","test":"any_of","to":{"value":["splint"]}}]}`
+
+test "a copy's answer is only given for the options that its original's was" {
+  with_kit(given => {
+    Given { root, kit, anns, .. } = given
+    _ = put_options(root, "animal/care", "choices", ["meds", "bottle", "splint"])
+    expect root.put("/requirements/no_splints", no_splints).status() == 201
+    ash = given.made(copy_as(root, kit, ["Ash"]))[0]
+    expect given.pairing(ash, anns).json_at("findings.0.missing.0.new_options") == `["splint"]`
+    expect place(root, ash, anns).text_at("pairing.verdict") == "unknown"
+
+    // Answering for Kit settles its later copies, and not the one that was already made.
+    _ = root.patch("/animals/{kit}", `{"answers":{"care":["bottle"]}}`)
+    bea = given.made(copy_as(root, kit, ["Bea"]))[0]
+    expect [kit, ash, bea].map(id => given.verdict(id, anns)) == ["suitable", "unknown", "suitable"]
+  })
+}
+
+test "an answer to a retired field is copied" {
+  with_kit(given => {
+    retired = `{"question":"Well?","kind":"choices","options":["meds","bottle"],"retired":true}`
+    expect given.root.put("/fields/animal/care", retired).status() == 200
+    expect copy_as(given.root, given.kit, ["Ash"]).json_at("animals.0.answers") == kits_answers
+  })
+}
+
+test "a copy has none of its original's home, offer or declines" {
+  with_kit(given => {
+    Given { root, ann, ben, anns, bens, kit, .. } = given
+    id = offer(root, kit, bens).text_at("id")
+    expect copy_as(root, kit, ["Bea"]).json_at("animals.0.offered_to") == "null"
+    expect decline(ben, id).status() == 204 and place(root, kit, anns).status() == 201
+
+    ash = given.made(copy_as(root, kit, ["Ash"]))[0]
+    expect given.animal(ash).json_at("home") == "null" and given.verdict(ash, bens) == "suitable"
+    expect texts_at(ben.get("/home/offers"), "declined", "id") == kit
+    expect texts_at(ann.get("/home"), "fosters", "id") == kit
+  })
+}
+
+test "a bad list or name, an unknown original and a fosterer are refused" {
+  with_kit(given => {
+    Given { root, ann, kit, .. } = given
+    before = given.everyone().body
+    for names in [kittens(0), kittens(30), ["Ash", ""], ["Ash", " "], ["Ash", "a".repeat(101)]] {
+      expect copy_as(root, kit, names).status() == 400
+    }
+
+    for body in [`{}`, `{"names":"Ash"}`, `{"names":[null]}`] {
+      expect root.post("/animals/{kit}/copies", body).status() == 400
+    }
+
+    expect copy_as(root, "nobody", ["Ash"]).status() == 404
+    expect copy_as(ann, kit, ["Ash"]).status() == 403
+    expect given.everyone().body == before
+  })
+}
+
+test "no copy is made if one name would take its profile over 64 KiB" {
+  set_time_limit(120s)
+  with_kit(given => {
+    root = given.root
+    full = add_animal(root, "Max", `{}`)
+    for i in 0..33 {
+      define_field(root, "animal/n{i}", "text")
+      note = "a".repeat(if i < 32 { 2_000 } else { 1_223 })
+      expect root.patch("/animals/{full}", "\{\"answers\":\{\"n{i}\":\"{note}\"}}").status() == 200
+    }
+
+    expect root.patch("/animals/{full}", `{"name":"Maxi"}`).status() == 413
+    for (first, second) in [("Ash", "Maxi"), ("Maxi", "Ash"), ("Ash", "Zoë")] {
+      expect copy_as(root, full, [first, second]).status() == 413
+    }
+
+    expect given.everyone().int_at("items.size") == 3
+    expect given.made(copy_as(root, full, ["Ash", "Bo"])).size == 2
+  })
+}
