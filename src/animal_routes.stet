@@ -9,6 +9,8 @@ import ./paging { Page, Wanted }
 import ./profiles { SentAnswers }
 import ./state { Animal, database, State }
 
+const max_bond = 30  // No home can take more.
+
 pub fn add_routes(edit router: http.Router<Text>) {
   router.read("GET /animals", list)
   router.read("GET /animals/:id", show)
@@ -72,9 +74,9 @@ fn add(caller: Staff<Text>, request: Request, sent: SentAnimal) -> Response {
 }
 
 // With the original, that's as many as a bond can have.
-type Names = List<Name> where 1 <= it.size <= 29, "must be 1 to 29 names"
+type Names = List<Name> where 1 <= it.size < max_bond, "must be 1 to 29 names"
 
-data WantedCopies is Json { names: Names }
+data WantedCopies is Json { names: Names, bonded: Bool = false }
 data CopiesReply is Json { animals: List<AnimalReply> }
 
 fn copy_animal(caller: Staff<Text>, request: Request, id: Str, wanted: WantedCopies) -> Response {
@@ -87,7 +89,17 @@ fn copy_animal(caller: Staff<Text>, request: Request, id: Str, wanted: WantedCop
 
 // Returns the copies' ids, in the order of their names.
 fn add_copies(edit state: State, edit tx: Tx, id: Str, wanted: WantedCopies) -> List<Text> {
-  original = error.found(state.animals.get(id))
+  // A copy has no home and no offer, so it can't be bonded to an animal that has either.
+  original = if wanted.bonded {
+    waiting_animal(state, id)
+  } else {
+    error.found(state.animals.get(id))
+  }
+
+  if wanted.bonded and state.animals_in(original.group).size + wanted.names.size > max_bond {
+    fail error.conflict("a bond can't have over 30 animals", code: "bond_too_large")
+  }
+
   if not state.accepts(:animal, original.answers) { panic("every saved answer fits its field") }
   for name in wanted.names {
     profiles.check_size(SentAnimal { name, answers: profiles.as_sent(original.answers) })
@@ -96,9 +108,10 @@ fn add_copies(edit state: State, edit tx: Tx, id: Str, wanted: WantedCopies) -> 
   var ids = List<Text>()
   for name in wanted.names {
     copy_id = tx.new_id()
+    group = if wanted.bonded { original.group } else { state.new_group(edit tx) }
 
     // It keeps `offered`, since nobody has been asked about any option that's been added since.
-    state.animals.insert(copy_id, Animal { ..original, name, group: state.new_group(edit tx) })
+    state.animals.insert(copy_id, Animal { ..original, name, group })
     ids.push(copy_id)
   }
 
@@ -140,14 +153,13 @@ fn remove(caller: Staff<Text>, request: Request, id: Str) -> Response {
   })
 }
 
-// No home can take more than 30.
 type Bonded = List<Text>
-  where 2 <= it.size <= 30 and Set.of(it).size == it.size, "must be 2 to 30 different animals"
+  where 2 <= it.size <= max_bond and Set.of(it).size == it.size, "must be 2 to 30 different animals"
 
 data Bond is Json { animals: Bonded }
 
-// A bond is taken as word that its animals get along, so nobody is drawn into one without being
-// named in it.
+// A bond is taken as word that its animals get along, so this draws nobody into one without their
+// being named in it.
 fn bond(caller: Staff<Text>, request: Request, new: Bond) -> Response {
   database.write(request, caller, (state, tx) => {
     for id in new.animals {

@@ -2,8 +2,8 @@
 import json
 import server/scenarios { kill, Reply, start, TestClient }
 import ./scenes {
-  add_animal, admin, decline, define_field, dog, no_chasers, offer, place, put_options, save_home,
-  sign_up, texts_at, with_server,
+  add_animal, admin, bond, decline, define_field, dog, no_chasers, offer, place, put_options,
+  save_home, sign_up, texts_at, with_server,
 }
 
 with scenarios
@@ -47,6 +47,11 @@ fn copy_as(staff: TestClient, animal: Str, names: List<Text>) -> Reply {
   staff.post("/animals/{animal}/copies", json.object().put("names", names).finish())
 }
 
+fn copy_bonded(staff: TestClient, animal: Str, names: List<Text>) -> Reply {
+  body = json.object().put("names", names).put("bonded", true)
+  staff.post("/animals/{animal}/copies", body.finish())
+}
+
 // Returns the copies' ids, once it has checked that the reply shows each as a GET does.
 fn Given.made(self, reply: Reply) -> List<Text> {
   expect reply.status() == 201
@@ -59,6 +64,10 @@ fn Given.made(self, reply: Reply) -> List<Text> {
 
 fn Given.animal(self, id: Str) -> Reply { @root.get("/animals/{id}") }
 fn Given.everyone(self) -> Reply { @root.get("/animals?limit=200") }
+
+fn Given.partners(self, id: Str) -> List<Text> {
+  json.decode<List<Text>>(@animal(id).json_at("bonded_with"))
+}
 
 fn Given.pairing(self, animal: Str, home: Str) -> Reply {
   @root.get("/animals/{animal}/matches/{home}")
@@ -157,11 +166,12 @@ test "a bad list or name, an unknown original and a fosterer are refused" {
       expect copy_as(root, kit, names).status() == 400
     }
 
-    for body in [`{}`, `{"names":"Ash"}`, `{"names":[null]}`] {
+    for body in [`{}`, `{"names":"Ash"}`, `{"names":[null]}`, `{"names":["Ash"],"bonded":1}`] {
       expect root.post("/animals/{kit}/copies", body).status() == 400
     }
 
     expect copy_as(root, "nobody", ["Ash"]).status() == 404
+    expect copy_bonded(root, "nobody", ["Ash"]).status() == 404
     expect copy_as(ann, kit, ["Ash"]).status() == 403
     expect given.everyone().body == before
   })
@@ -181,9 +191,98 @@ test "no copy is made if one name would take its profile over 64 KiB" {
     expect root.patch("/animals/{full}", `{"name":"Maxi"}`).status() == 413
     for (first, second) in [("Ash", "Maxi"), ("Maxi", "Ash"), ("Ash", "Zoë")] {
       expect copy_as(root, full, [first, second]).status() == 413
+      expect copy_bonded(root, full, [first, second]).status() == 413
     }
 
     expect given.everyone().int_at("items.size") == 3
     expect given.made(copy_as(root, full, ["Ash", "Bo"])).size == 2
+  })
+}
+
+test "bonded copies are placed with their original" {
+  with_kit(given => {
+    Given { root, ann, anns, bens, kit, .. } = given
+    [bea, ash] = given.made(copy_bonded(root, kit, ["Bea", "Ash"])) else panic("two copies")
+    expect given.partners(kit) == [bea, ash]
+    expect given.partners(bea) == [kit, ash] and given.partners(ash) == [kit, bea]
+    expect given.pairing(kit, bens).json_at("has_room") == "false"
+
+    expect place(root, ash, anns).status() == 201
+    expect texts_at(ann.get("/home"), "fosters", "name") == "Kit Bea Ash"
+  })
+}
+
+test "a copy only joins its original's bond if that's asked for" {
+  with_kit(given => {
+    Given { root, kit, rex, .. } = given
+    expect bond(root, [kit, rex]).status() == 201
+    ash = given.made(copy_bonded(root, kit, ["Ash"]))[0]
+    expect given.partners(ash) == [kit, rex]
+
+    expect copy_as(root, kit, ["Bea"]).json_at("animals.0.bonded_with") == "[]"
+    unbonded = root.post("/animals/{kit}/copies", `{"names":["Bea"],"bonded":false}`)
+    expect unbonded.json_at("animals.0.bonded_with") == "[]"
+    expect given.partners(kit) == [rex, ash]
+  })
+}
+
+test "a copy isn't bonded to an animal that's offered or placed" {
+  with_kit(given => {
+    Given { root, anns, kit, .. } = given
+    for code in ["offered", "placed"] {
+      taken = if code == "offered" { offer(root, kit, anns) } else { place(root, kit, anns) }
+      expect taken.status() == 201
+      (before, refused) = (given.everyone().body, copy_bonded(root, kit, ["Ash"]))
+      expect refused.status() == 409 and refused.text_at("error") == code
+      expect given.everyone().body == before
+    }
+  })
+}
+
+test "a decline of the original holds for its bond, and doesn't pass to a copy that leaves it" {
+  with_kit(given => {
+    Given { root, ben, bens, kit, .. } = given
+    expect decline(ben, offer(root, kit, bens).text_at("id")).status() == 204
+    ash = given.made(copy_bonded(root, kit, ["Ash"]))[0]
+    expect texts_at(given.pairing(ash, bens), "declined", "id") == kit
+    expect place(root, ash, bens).status() == 409
+
+    expect root.delete("/animals/{ash}/bond").status() == 204
+    expect place(root, ash, bens).status() == 201
+  })
+}
+
+test "copies don't take a bond over 30" {
+  with_kit(given => {
+    Given { root, kit, .. } = given
+    expect given.made(copy_bonded(root, kit, kittens(29))).size == 29
+    refused = copy_bonded(root, kit, ["Ash"])
+    expect refused.status() == 409 and refused.text_at("error") == "bond_too_large"
+    expect copy_as(root, kit, ["Ash"]).status() == 201
+    expect given.everyone().int_at("items.size") == 32
+  })
+}
+
+fn Given.count(self) -> Int {
+  var page = @everyone(), total = 0
+  loop {
+    total += page.int_at("items.size")
+    if page.json_at("next") == "null" { return total }
+    page = @root.get("/animals?limit=200&from={page.text_at("next")}")
+  }
+}
+
+test "no copy is made unless the rescue has room for all of them" {
+  set_time_limit(120s)
+  with_kit(given => {
+    Given { root, kit, rex, .. } = given
+    for made in 2..1_999 by 29 {
+      expect copy_as(root, rex, List.filled(min(29, 1_999 - made), "Pup")).status() == 201
+    }
+
+    expect copy_bonded(root, kit, ["Bea", "Ash"]).status() == 409
+    expect given.count() == 1_999 and given.partners(kit).is_empty()
+    expect copy_bonded(root, kit, ["Ash"]).status() == 201
+    expect given.count() == 2_000
   })
 }
