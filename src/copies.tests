@@ -1,5 +1,7 @@
 // Entering a litter by copying one of its animals.
-import json
+import json { Json }
+import random
+import tasks
 import server/scenarios { kill, Reply, start, TestClient }
 import ./scenes {
   add_animal, admin, bond, decline, define_field, dog, no_chasers, offer, place, put_options,
@@ -284,5 +286,142 @@ test "no copy is made unless the rescue has room for all of them" {
     expect given.count() == 1_999 and given.partners(kit).is_empty()
     expect copy_bonded(root, kit, ["Ash"]).status() == 201
     expect given.count() == 2_000
+  })
+}
+
+test "of two litters at once that don't both fit in a bond, only one is made" {
+  with_kit(given => {
+    Given { root, kit, .. } = given
+    statuses = simulate(only: [], () => {
+      tasks.map_index(2, _ => copy_bonded(root, kit, kittens(15)).status())
+    })
+
+    expect statuses.sorted() == [201, 409]
+    expect given.partners(kit).size == 15 and given.count() == 17
+  })
+}
+
+test "copies that are bonded during a placement are either placed too, or not made" {
+  with_kit(given => {
+    Given { root, ann, anns, kit, .. } = given
+    statuses = simulate(only: [], () => tasks.map_index(2, i => {
+      reply = if i == 0 { copy_bonded(root, kit, ["Bea", "Ash"]) } else { place(root, kit, anns) }
+      reply.status()
+    }))
+
+    is_copied = statuses[0] == 201
+    expect statuses == [if is_copied { 201 } else { 409 }, 201]
+    expect given.count() == if is_copied { 4 } else { 2 }
+    expect texts_at(ann.get("/home"), "fosters", "name")
+      == if is_copied { "Kit Bea Ash" } else { "Kit" }
+  })
+}
+
+test "whatever fails, all of the copies are made or none, and a retry doesn't repeat them" {
+  with_kit(given => {
+    staff = given.root.with_header("idempotency-key", "k")
+    reply = simulate(() => copy_bonded(staff, given.kit, ["Bea", "Ash"]))
+    names = texts_at(given.everyone(), "items", "name")
+    expect names == "Kit Rex Bea Ash" or (names == "Kit Rex" and reply.end is not :status(201))
+
+    copies = given.made(copy_bonded(staff, given.kit, ["Bea", "Ash"]))
+    expect given.partners(given.kit) == copies and given.count() == 4
+  })
+}
+
+// ## A plain model
+
+data Listed is Json {
+  id: Text,
+  name: Text,
+  answers: Map<Text, json.Tree>,
+  bonded_with: List<Text> = [],
+  home: Text? = none,
+}
+
+fn listed(reply: Reply, path: Str) -> List<Listed> {
+  json.decode<List<Listed>>(reply.json_at(path))
+}
+
+// It's just what `GET /animals` should list, oldest first.
+data Model { animals: List<Listed> }
+
+fn Model.set_bond(edit self, ids: [Text]) {
+  for edit animal in @animals {
+    if ids.has(animal.id) {
+      animal.bonded_with = ids.filter(id => id != animal.id).sorted()
+    }
+  }
+}
+
+fn Model.copy_one(edit self, given: Given, at: Size, names: List<Text>, bonded: Bool) {
+  original = copy @animals[at]
+  body = json.object().put("names", names).put("bonded", bonded).finish()
+  reply = given.root.post("/animals/{original.id}/copies", body)
+  if bonded and (original.home is not none or 1 + original.bonded_with.size + names.size > 30) {
+    expect reply.status() == 409
+    return
+  }
+
+  ids = listed(reply, "animals").map(animal => animal.id)
+  expect reply.status() == 201 and ids.size == names.size
+  for i, id in ids {
+    @animals.push(Listed { id, name: names[i], answers: original.answers })
+  }
+
+  if bonded { @set_bond([original.id] + original.bonded_with + ids) }
+  expect listed(reply, "animals") == @animals.last_items(names.size)
+}
+
+fn Model.edit_one(edit self, given: Given, at: Size, name: Str, care: Str) {
+  patch = "\{\"name\":\"{name}\",\"answers\":\{\"care\":{care}}}"
+  expect given.root.patch("/animals/{@animals[at].id}", patch).status() == 200
+  @animals[at].name = name
+  @animals[at].answers["care"] = json.decode<json.Tree>(care)
+  if care == "null" { _ = @animals[at].answers.swap_remove("care") }
+}
+
+fn Model.delete_one(edit self, given: Given, at: Size) {
+  gone = copy @animals[at]
+  expect given.root.delete("/animals/{gone.id}").status()
+    == if gone.home is none { 204 } else { 409 }
+  if gone.home is not none { return }
+  _ = @animals.remove(at)
+  @set_bond(gone.bonded_with)
+}
+
+fn Model.place_one(edit self, given: Given, at: Size) {
+  coming = [@animals[at].id] + @animals[at].bonded_with
+  fits = @animals[at].home is none
+    and coming.size + @animals.count(animal => animal.home is not none) <= 30
+  expect place(given.root, coming[0], given.anns).status() == if fits { 201 } else { 409 }
+  for edit animal in @animals {
+    if fits and coming.has(animal.id) { animal.home = given.anns }
+  }
+}
+
+test "copies, edits, deletions and placements agree with a plain model" (seed: u64) {
+  set_time_limit(120s)
+  with_kit(given => {
+    // Now only its capacity keeps a group out of Ann's home.
+    expect given.root.delete("/requirements/no_chasers").status() == 204
+    expect given.ann.patch("/home", `{"capacity":30}`).status() == 200
+
+    var rng = random.new(seed), model = Model { animals: listed(given.everyone(), "items") }
+    for step in 0..12 {
+      if model.animals.is_empty() { return }
+      at = rng.below(model.animals.size)
+      match rng.below(8) {
+        0..=3 => {
+          names = List.filled_by([1, 2, 15][rng.below(3)], _ => "Kitten {rng.below(3)}")
+          model.copy_one(given, at, names, bonded: rng.below(3) > 0)
+        }
+        4 | 5 => model.edit_one(given, at, "Cat {step}", ["null", "[]", `["meds"]`][rng.below(3)])
+        6 => model.delete_one(given, at)
+        else => model.place_one(given, at)
+      }
+
+      expect listed(given.everyone(), "items") == model.animals
+    }
   })
 }
