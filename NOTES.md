@@ -63,6 +63,8 @@
 - `POST /bonds` has to name every animal of any bond that it takes in. Bonded copies join their
   original's bond without that.
 - A copy has the original's answers to retired fields too.
+- A reply of over 1 MiB isn't kept for its `idempotency-key`, and 17 copies of a full profile come to
+  that. A retry then gets 409 `already_done`, and makes no more copies.
 - A field is never deleted, and keeps its kind and options. It can be retired if no requirement
   reads it. It's then still listed, as `retired`, and can still be answered.
 - Where an old requirement compares fields whose options differ, a new option still reaches every

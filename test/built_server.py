@@ -9,12 +9,14 @@ import time
 PASSWORD = "a long password"
 
 
-def call(method, path, body=None, token=None, expect=(200, 201), source=None):
+def call(method, path, body=None, token=None, expect=(200, 201), source=None, key=None):
     connection = http.client.HTTPConnection(
         "127.0.0.1", int(os.environ["PORT"]), source_address=source and (source, 0))
     headers = {"content-type": "application/json"}
     if token:
         headers["authorization"] = f"Bearer {token}"
+    if key:
+        headers["idempotency-key"] = key
     sent = None if body is None else json.dumps(body, separators=(",", ":"), ensure_ascii=False).encode()
     connection.request(method, path, sent, headers)
     response = connection.getresponse()
