@@ -87,8 +87,41 @@ fn copy_animal(caller: Staff<Text>, request: Request, id: Str, wanted: WantedCop
   })
 }
 
+// Its answers are given for the same options as the original's, and it has no home and no offer.
+spec fn is_fresh_copy(state: State, made: Animal, original: Animal, name: Name) -> Bool {
+  made.name == name
+    and identical(made.answers, original.answers)
+    and identical(made.offered, original.offered)
+    and state.placements.row(made.group) is none
+    and state.offers.row(made.group) is none
+}
+
 // Returns the copies' ids, in the order of their names.
 fn add_copies(edit state: State, edit tx: Tx, id: Str, wanted: WantedCopies) -> List<Text> {
+  // No animal that was there changes, and each name makes a new one with the original's answers.
+  claim identical(state, State { ..old state, animals: state.animals })
+  claim if fails { identical(state, old state) }
+  claim if succeeds {
+    result.size == wanted.names.size
+      and result.all_distinct(copy_id => copy_id)
+      and state.animals.size() == (old state).animals.size() + wanted.names.size
+  }
+
+  claim every other: Text {
+    if (old state).animals.row(other) is not none {
+      identical(state.animals.row(other), (old state).animals.row(other))
+    }
+  }
+
+  claim if succeeds {
+    (old state).animals.row(id) is some(original) and every at, copy_id in result {
+      (old state).animals.row(copy_id) is none
+        and state.animals.row(copy_id) is some(made)
+        and is_fresh_copy(state, made, original, wanted.names[at])
+        and (if wanted.bonded { made.group == original.group })
+    }
+  }
+
   // A copy has no home and no offer, so it can't be bonded to an animal that has either.
   original = if wanted.bonded {
     waiting_animal(state, id)
@@ -120,16 +153,23 @@ fn add_copies(edit state: State, edit tx: Tx, id: Str, wanted: WantedCopies) -> 
 
 fn change(caller: Staff<Text>, request: Request, id: Str, patch: Patch<SentAnimal>) -> Response {
   database.write(request, caller, (state, _) => {
-    saved = error.found(state.animals.get(id))
-    sent =
-      patch.applied_to(SentAnimal { name: saved.name, answers: profiles.as_sent(saved.answers) })
-    answers = checked_answers(state, sent)
-    named = patch.applied_to(SentAnimal { name: saved.name }).answers
-    offered = profiles.offered(state.added(:animal), answers, named, saved.offered)
-    animal = Animal { ..saved, name: sent.name, answers, offered }
-    state.animals.put(id, animal)
+    animal = apply_patch(edit state, id, patch)
     http.json_of(200, AnimalReply(state, id, animal))
   })
+}
+
+fn apply_patch(edit state: State, id: Str, patch: Patch<SentAnimal>) -> Animal {
+  // So an edit never reaches a copy or its original.
+  claim state.animals.differs_only_at((old state).animals, id)
+
+  saved = error.found(state.animals.get(id))
+  sent = patch.applied_to(SentAnimal { name: saved.name, answers: profiles.as_sent(saved.answers) })
+  answers = checked_answers(state, sent)
+  named = patch.applied_to(SentAnimal { name: saved.name }).answers
+  offered = profiles.offered(state.added(:animal), answers, named, saved.offered)
+  animal = Animal { ..saved, name: sent.name, answers, offered }
+  state.animals.put(id, animal)
+  animal
 }
 
 fn waiting_animal(state: State, id: Str) -> Animal {
