@@ -56,6 +56,7 @@ api $root POST /placements '{"animal": "'$rex'", "home": "'$home'"}'
 | `PUT /fields/:side/:key` | `{question, kind, options, retired}`. The side is `animal` or `home` |
 | `GET /requirements`, `PUT`, `DELETE /requirements/:key` | See below |
 | `GET`, `POST /animals`; `GET`, `PATCH`, `DELETE /animals/:id` | `{name, answers}`. A reply also has `home` and `offered_to`, each a home's id or null |
+| `POST /animals/:id/copies` | `{names, bonded}` makes a copy for each name. See below |
 | `POST /bonds`, `DELETE /animals/:id/bond` | `{animals: [ids]}` bonds them, and the other takes one out of its bond |
 | `GET /homes`, `GET /homes/:id` | A home's id is its fosterer's |
 | `GET /animals/:id/matches`, `GET /homes/:id/matches` | The count of each verdict, and the pairings, best first. Takes `verdict`, `offset` and `limit` |
@@ -71,6 +72,26 @@ A PATCH changes only what it names, and a null takes back an answer or removes a
 animals, homes, placements, offers and members take `limit`, and `from`, the last page's `next`.
 An error is `{error, message}`, with a `field` if one is at fault. A write can be retried safely
 under an `idempotency-key` header.
+
+## Litters
+
+Enter one animal, copy it, and patch whatever differs:
+
+```sh
+api $root POST /animals/$rex/copies '{"names": ["Bea", "Ash"]}'
+```
+
+Each of the 1 to 29 `names`, which may repeat, makes a new animal with the original's answers, and no
+home, offer or declines. The reply is 201 with `{animals}`, in that order. If an option has been added
+since one of those answers was given, it's new to the copies too. Send that answer again before you
+copy it, or each copy may be asked about it.
+
+With `"bonded": true` the copies are bonded to each other, to the original and to any that it's
+already bonded to. **That gets 409 `placed` or `offered` if the original is either,** since bonded
+animals go together. Copy it without `bonded`, and then bond the copies with `POST /bonds`.
+
+A request makes all of its copies or none. It gets 409 if the rescue would have over 2,000 animals or
+the bond over 30, and 413 if a longer name would take a profile over 64 KiB.
 
 ## Offers
 
@@ -247,6 +268,14 @@ anything that has to stay secret out of firm requirements.
   that animal, pet or home. That each pairing is counted just once, which groups count with which
   homes, `alone`, the other counts, the ranking, `new_options` and the reply itself are only tested.
 
+**Proved of copying an animal,** trusting the store's library
+- The copying either fails having changed nothing, or adds just one new animal for each name, and
+  changes nothing else. Each has that name and the original's answers, given for the same options, and
+  no home or offer. With `bonded`, each is in the original's bond.
+- Patching or deleting an animal changes no other animal's name or answers.
+- Which requests are refused, that one over the limit of 2,000 animals is undone, that a copy has no
+  declines, that it's otherwise bonded to nobody, and the reply itself are only tested.
+
 **Proved of every change to the saved data,** trusting the store's library
 - A new placement or offer meets every firm requirement for each of its animals, with the home, each
   of its pets and each other group that's placed or offered there. The home then has room for all of
@@ -290,8 +319,8 @@ rechecks the rows that an earlier version saved.
   ticking new options. The two have to agree on verdicts, whom each finding concerns, what's missing,
   the order and counts of matches and questions, and which placements and offers are made.
 - Verdicts and questions against a model that tries every way of filling the gaps, and sequences of
-  placements, bonds, offers and their answers against plain models. Also races, crashes, failing
-  disks, each route as each caller, and the limits in NOTES.md.
+  placements, bonds, copies, offers and their answers against plain models. Also races, crashes,
+  failing disks, each route as each caller, and the limits in NOTES.md.
 - Drawn edits of fields and comparisons, drawn changes of members and roles, and admins who leave at
   once. Also an upgrade from an earlier version's data, and 99 options added to 500 linked fields, which
   takes about 0.3 s.
@@ -306,6 +335,7 @@ rechecks the rows that an earlier version saved.
 - The same number of animals and homes, all with profiles of nearly 64 KiB, which takes about 2 GB of
   memory. Also both lists of questions with 500 fields left blank by 2,000 animals, and the rescue's
   with those left blank by 30 pets in each of 2,000 homes.
+- Litters of 29 copies of a 64 KiB profile, until the rescue is full. Each takes about 0.2 s.
 - A bond of 30, matched and placed in that rescue. The work grows with the square of a bond's size.
   Measured by hand, with room for 30 in every home and 20 requirements that apply within a bond,
   `GET /questions` takes 8 s if all the animals are in pairs, 50 s in tens, and gets 504 in thirties.
