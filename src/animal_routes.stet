@@ -139,7 +139,22 @@ fn add_copies(edit state: State, edit tx: Tx, id: Str, wanted: WantedCopies) -> 
   }
 
   var ids = List<Text>()
-  for name in wanted.names {
+  for done, name in wanted.names {
+    // Without these, the proof takes a long search.
+    invariant ids.size == done
+    invariant every other: Text {
+      if (old state).animals.row(other) is not none {
+        identical(state.animals.row(other), (old state).animals.row(other))
+      }
+    }
+
+    invariant every at, made_id in ids {
+      (old state).animals.row(made_id) is none
+        and state.animals.row(made_id) is some(made)
+        and is_fresh_copy(state, made, original, wanted.names[at])
+        and (if wanted.bonded { made.group == original.group })
+    }
+
     copy_id = tx.new_id()
     group = if wanted.bonded { original.group } else { state.new_group(edit tx) }
 
