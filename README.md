@@ -247,54 +247,62 @@ anything that has to stay secret out of firm requirements.
 
 ## What's checked
 
+The proofs are about what's saved and how it's judged. That a request's answers, pets and requirements
+are saved just as they were sent, that it acts on the animal and home that it names, and that a reply
+shows the right things, are only tested.
+
 **Proved of judging a pairing**
 - It's suitable exactly when there's room, the home has declined none of the newcomers, and the
-  answers that were given meet every firm requirement for each newcomer, both ways with each pet,
-  foster and offered animal, and both ways between every two newcomers if it applies within a bond.
-  It's unsuitable exactly when there's no room, one was declined or the answers break one. That
-  includes whose answer a condition reads, and how each test compares two answers. A condition that's
-  undecided neither meets nor breaks anything.
-- Gathering a group or a household from the store leaves out no animal, pet, foster or decline, nor
-  any offered animal where those count. That it adds nobody, which replies count offered animals, and
-  that a reply shows the right pairings with those verdicts, are only tested.
-- A `housemate` requirement applies within a bond exactly when it reads a field of the home. If a
-  bonded group is suitable, its animals would also have met every firm requirement that reads one
-  had they come one at a time, unbonded.
+  answers that were given meet every firm requirement. It's unsuitable exactly when there's no room,
+  one was declined or the answers break one. A condition that's undecided neither meets nor breaks
+  anything.
+- Each condition reads the right answers, and compares them as its test says. A `housemate`
+  requirement is checked both ways between each newcomer and each pet, foster and offered animal.
+- It's also checked within a bond, exactly when it reads a field of the home. So bonding gets no
+  animal past a firm requirement that reads one.
+- No bonded animal, pet, foster or decline is overlooked, nor any offered animal where those count.
+  That nobody extra is counted, and which replies count offered animals, are only tested.
 - However missing answers are filled in and new options are ticked, a suitable pairing stays
   suitable, and an unsuitable one stays unsuitable. That new options only leave a condition undecided
   if they could really tip it is only tested, for every pair of answers to three options.
-- An undecided requirement always names a field to ask about. A question's `holds_up` only counts a
-  pairing that's unknown, and in which an undecided firm requirement is waiting for that answer from
-  that animal, pet or home. That each pairing is counted just once, which groups count with which
-  homes, `alone`, the other counts, the ranking, `new_options` and the reply itself are only tested.
+- A question's `holds_up` only counts unknown pairings in which a firm requirement is waiting for that
+  very answer.
+- An undecided requirement always has an answer that it's waiting for. That every such answer reaches
+  `missing` and the lists of questions is only tested. So are which groups count with which homes,
+  that each pairing counts just once, the other counts, the ranking and `new_options`.
 
 **Proved of copying an animal,** trusting the store's library
-- The copying either fails having changed nothing, or adds just one new animal for each name, and
-  changes nothing else. Each has that name and the original's answers, given for the same options, and
-  no home or offer. With `bonded`, each is in the original's bond.
+- Copying adds one new animal for each name and changes nothing else, or fails and changes nothing.
+  Which requests are refused, and that one over the limit of 2,000 animals is undone, are only tested.
+- Each copy has its name and the original's answers, given for the same options. It has no home or
+  offer, which rests on a check, on every call, that its new ids are unused. That it has no declines
+  is only tested.
+- With `bonded`, each copy is in the original's bond. That it's otherwise bonded to nobody is only
+  tested.
 - Patching or deleting an animal changes no other animal's name or answers.
-- Which requests are refused, that one over the limit of 2,000 animals is undone, that a copy has no
-  declines, that it's otherwise bonded to nobody, and the reply itself are only tested.
 
 **Proved of every change to the saved data,** trusting the store's library
-- A new placement or offer meets every firm requirement for each of its animals, with the home, each
-  of its pets and each other group that's placed or offered there. The home then has room for all of
-  those groups, so an open offer keeps its place. That a suitable one is accepted is only tested.
-- No animal is placed in or offered to a home while that home's decline of it is saved. Only its
-  fosterer adds or removes a decline, unless the home or the animal is removed. That declining saves
-  one for each of the offer's animals is only tested.
-- No change puts a home over its capacity, or removes one that has fosters.
-- No route adds an animal to a placed or offered group, or takes one out. A group has at most one
-  placement and one offer, so bonded animals are placed together or not at all. Which animals a bond
-  takes in is only tested.
-- Only coordinators change fields, requirements, animals, placements and offers, except that a
-  fosterer may close an offer to their own home, and place its group there as they do. Only its
-  fosterer edits a home, and a stored home is only opened for them or a coordinator. This trusts
-  sign-in, and which replies show what was opened is only tested.
+- When a placement or an offer is made, each of its animals meets every firm requirement, with the
+  home, its pets and each other group that's placed or offered there, and there's room for all of those
+  groups. So no other offer or placement takes an open offer's place. A later edit of an answer, a pet
+  or a requirement can still make either unsuitable, and a lower capacity can leave an offer with no
+  room. That a suitable pairing isn't refused is only tested.
+- No animal is placed in or offered to a home that has declined it. Only that fosterer adds a decline
+  or takes it back, though it also goes with its home or animal. That declining an offer saves a
+  decline for each of its animals is only tested.
+- No home ever has more fosters than its capacity, or is removed while it has any.
+- Bonded animals are placed together or not at all: no animal joins or leaves a placed or offered
+  group, and a group has at most one placement and one offer. Which animals a bond takes in is only
+  tested.
+- Only coordinators change fields, requirements, animals, placements and offers. The exception is that
+  a fosterer may close an offer to their own home, and place its group there as they do, which ends
+  any placement that it had.
+- Only its fosterer edits a home, and its saved profile is only read for them or a coordinator. This
+  rule and the last trust sign-in, and who has which role is only tested.
 - A field never goes away, changes its kind or loses an option.
-- Each option that a `choices` field gains is recorded, and the record is never rewritten, so it's new
-  to an answer that was given before. That an edit only counts for the answers that it sends, and for
-  the options that there are then, is only tested.
+- Each option that a `choices` field gains is recorded as new to the answers that came before it, and
+  that record is never rewritten. That it stays new to an answer until that answer is sent again is
+  only tested.
 - Two fields that a new or changed requirement compares have the same options, and keep the same
   while it compares them. That no other field gains one, where it goes in the list, and the 400 for an
   old requirement that's saved again unchanged, are only tested.
@@ -302,12 +310,13 @@ anything that has to stay secret out of firm requirements.
   exist and aren't retired, and its tests can compare any answers that fit them. That just the tests
   in the table above are allowed for each kind is only tested, for every test and every two kinds.
 
-The rules on capacity, declines and fit are true of a new rescue, and each change keeps them true. Nothing
-rechecks the rows that an earlier version saved.
+The rules on capacity, on declined animals and on fitting the fields are true of a new rescue, and each
+change keeps them true. Nothing rechecks what an earlier version saved.
 
 **Checked on every change, before it's saved**
 - The limits on how many fields, requirements, animals and homes there are.
-- The proved rules on what may be saved, again, for the rows that changed.
+- The proved rules on what may be saved, again, for the rows that changed. That leaves out recording
+  a new option, and adding it to the fields that are compared with its own.
 - A home's offers and declines go with it, and so do an animal's declines.
 - An admin's account is only removed if another admin remains. That no route lowers an admin's role is
   only tested.
