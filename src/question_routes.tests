@@ -1,7 +1,7 @@
-import server/scenarios { Reply }
+import server/scenarios { Reply, TestClient }
 import ./scenes {
-  add_animal, bond, BondedDogs, log_in, offer, place, save_home, sign_up, texts_at,
-  with_bonded_dogs, with_rescue,
+  add_animal, bond, BondedDogs, Cast, log_in, offer, place, save_home, sign_up, texts_at,
+  with_bonded_dogs, with_cast, with_rescue,
 }
 
 with scenarios
@@ -113,5 +113,72 @@ test "a moving animal's question is counted once, from both its homes, however f
     _ = add_animal(root, "Kit", `{"species":"cat","jumper":false}`)
     _ = log_in("home{to}").patch("/home", `{"pets":{"Tom":{"species":"cat"}}}`)
     expect listed(root.get("/questions")) == ["Rex cat_safe 3 3"]
+  })
+}
+
+// Places Rex, who chases cats, with Ben, who then adds the pet Mog with no answers.
+fn Cast.place_chaser_beside_mog(self) {
+  for animal in [@bo, @pip, @tom] { expect @root.delete("/animals/{animal}").status() == 204 }
+  expect place(@root, @rex, @bens).status() == 201
+  expect @ben.patch("/home", `{"pets":{"Mog":{}}}`).status() == 200
+}
+
+fn asked_of(fosterer: TestClient) -> List<Text> {
+  reply = fosterer.get("/home/questions")
+  List.filled_by(reply.int_at("questions.size"), i => {
+    ["about.name", "field"].map(part => reply.text_at("questions.{i}.{part}")).join(" ")
+  })
+}
+
+const mog_is_a_cat = `{"pets":{"Mog":{"species":"cat"}}}`
+
+test "a new pet that lives with a cat chaser is asked about, until that's answered" {
+  with_cast(cast => {
+    cast.place_chaser_beside_mog()
+    reply = cast.root.get("/questions")
+    expect listed(reply) == ["Mog species 1 1"] and reply.int_at("unknown") == 1
+    expect asked_of(cast.ben) == ["Mog species"] and asked_of(cast.ann) == []
+
+    _ = cast.ben.patch("/home", mog_is_a_cat)
+    expect texts_at(cast.root.get("/placements"), "items", "verdict") == "unsuitable"
+    expect cast.root.get("/questions").body == `{"unknown":0,"questions":[],"fields":[]}`
+    expect asked_of(cast.ben) == []
+  })
+}
+
+test "only coordinators are asked about a placed animal" {
+  with_cast(cast => {
+    cast.place_chaser_beside_mog()
+    _ = cast.ben.patch("/home", mog_is_a_cat)
+    _ = cast.root.patch("/animals/{cast.rex}", `{"answers":{"chases_cats":null}}`)
+    reply = cast.root.get("/questions")
+    expect listed(reply) == ["Rex chases_cats 1 1"] and reply.int_at("unknown") == 1
+    expect asked_of(cast.ben) == []
+  })
+}
+
+test "a group that's moving counts for its placement and for its offer" {
+  with_cast(cast => {
+    cast.place_chaser_beside_mog()
+    expect offer(cast.root, cast.rex, cast.anns).status() == 201
+    _ = cast.ann.patch("/home", `{"capacity":1,"pets":{"Tib":{}}}`)
+    _ = add_animal(cast.root, "Max", `{"species":"dog","chases_cats":true}`)
+
+    reply = cast.root.get("/questions")
+    expect listed(reply) == ["Mog species 2 2", "Tib species 1 1"] and reply.int_at("unknown") == 3
+    expect asked_of(cast.ben) == ["Mog species"] and asked_of(cast.ann) == ["Tib species"]
+  })
+}
+
+// With Kit counted, Rex's placement would be unsuitable, or would wait for Kit's species too.
+test "an animal that's only offered to a home doesn't change what a placement there waits for" {
+  (species, expected) =
+    each((`"cat"`, "Mog species 1 1"), (`null`, "Mog species 1 1, Kit species 1 1"))
+  with_cast(cast => {
+    cast.place_chaser_beside_mog()
+    kit = add_animal(cast.root, "Kit", `{"species":"dog","chases_cats":false}`)
+    expect offer(cast.root, kit, cast.bens).status() == 201
+    _ = cast.root.patch("/animals/{kit}", `{"answers":{"species":` + species + `}}`)
+    expect listed(cast.root.get("/questions")).join(", ") == expected
   })
 }
