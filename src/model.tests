@@ -335,8 +335,16 @@ pub fn World.offered_to(self, home: Home) -> List<Group> {
   @groups.filter(group => group.offered_to == some(home.own.label))
 }
 
-pub fn World.without_offers(self) -> World {
-  World { ..self, groups: @groups.map(group => Group { ..group, offered_to: none }) }
+// Offered animals don't count in these.
+pub fn World.placements_in(self, home: Home) -> List<Pairing> {
+  without_offers = World {
+    ..self,
+    groups: @groups.map(group => Group { ..group, offered_to: none }),
+  }
+
+  without_offers.groups
+    .filter(group => group.home == some(home.own.label))
+    .map(group => without_offers.pairing(home, group))
 }
 
 // A list of matches has the lowest of these first.
@@ -358,11 +366,13 @@ pub fn Pairing.in_brief(self) -> Pairing {
 
 // ## Questions
 
-// For each unknown pairing of one of these homes with a group that's waiting or is offered to it,
-// what its firm requirements are waiting for.
+// For each unknown pairing of one of these homes with a group that's waiting, offered to it or
+// placed in it, what its firm requirements are waiting for.
 pub fn World.held_up(self, homes: [Home]) -> List<Set<Question>> {
   homes
-    .flat_map(home => (@waiting() + @offered_to(home)).map(group => @pairing(home, group)))
+    .flat_map(home => {
+      (@waiting() + @offered_to(home)).map(group => @pairing(home, group)) + @placements_in(home)
+    })
     .filter(pairing => pairing.verdict == "unknown")
     .map(pairing => {
       firm = pairing.findings.values().filter(found => found.is_firm)

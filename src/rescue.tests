@@ -266,12 +266,7 @@ test "matches are listed in the model's order, and counted whichever are asked f
 }
 
 fn Served.check_lists(self, world: model.World) {
-  placed = world.homes.flat_map(home => {
-    world.groups
-      .filter(group => group.home == some(home.own.label))
-      .map(group => world.without_offers().pairing(home, group))
-  })
-
+  placed = world.homes.flat_map(home => world.placements_in(home))
   offered =
     world.homes.flat_map(home => world.offered_to(home).map(group => world.pairing(home, group)))
   for (path, expected) in [("/placements", placed), ("/offers", offered)] {
@@ -433,6 +428,37 @@ test "a fosterer is asked what the model's pairings with their home wait for, in
   })
 }
 
+// Sends a drawn answer to a question, as whoever may answer it.
+fn Served.answer(self, asked: SentQuestion) {
+  kind = model.Kind.from_name(asked.field) else panic("each field is named for its kind")
+  answers = "\{\"{kind.name}\":{value_json(kind, 1 << Sim.below(2))}}"
+  reply = match asked.about.kind {
+    "animal" => @root.patch("/animals/{asked.about.id}", "\{\"answers\":{answers}}")
+    "home" => @fosterers[@label(asked.about)].patch("/home", "\{\"answers\":{answers}}")
+    else => @fosterers[@label(asked.about).cut('/').0].patch(
+      "/home",
+      "\{\"pets\":\{\"{asked.about.name}\":{answers}}}",
+    )
+  }
+
+  expect reply.status() == 200
+}
+
+// This takes no view of which pairings count, so it doesn't share the model's mistakes.
+test "answering every question that's asked leaves nothing unknown in any list" (seed: u64) {
+  set_time_limit(120s)
+  world = model.draw(seed)
+  with_server(() => {
+    served = serve(world)
+    for asked in get_backlog(served.root, "/questions").questions { served.answer(asked) }
+
+    matches = world.homes.map(home => "/homes/{served.ids[home.own.label]}/matches")
+    for path in matches + ["/offers", "/placements"] {
+      expect served.listed(served.root.get("{path}?verdict=unknown")) == []
+    }
+  })
+}
+
 // The tests above would also pass if the worlds were too dull to disagree about.
 test "the drawn worlds have plenty of each verdict, and of questions to rank" {
   set_time_limit(120s)
@@ -450,8 +476,10 @@ test "the drawn worlds have plenty of each verdict, and of questions to rank" {
     world.homes.flat_map(home => world.offered_to(home).map(group => world.pairing(home, group)))
   })
 
+  placed = worlds.flat_map(world => world.homes.flat_map(home => world.placements_in(home)))
   for verdict in model.verdicts {
     expect offered.count(pairing => pairing.verdict == verdict) >= 5
+    expect placed.count(pairing => pairing.verdict == verdict) >= 5
   }
 
   tallies = worlds.flat_map(world => model.tallies(world.held_up(world.homes)).values())
