@@ -16,7 +16,8 @@
 5. Only I can change my home's profile, and only I and the coordinators can read it.
 6. Only coordinators change fields, requirements, animals and placements, except that a fosterer may
    accept an open offer to their own home, while it's suitable.
-7. A question is only said to hold up placements that are really waiting for it.
+7. Whatever an unknown placement is waiting for is asked, and a question only counts what's really
+   waiting for it.
 8. Bonding animals never gets them past a firm requirement that reads the home's answers.
 9. Every saved answer fits its field, and every requirement fits the fields that it reads.
 10. The rescue's last admin can't be removed.
@@ -43,8 +44,8 @@
   or offers the move that does.
 - Each server has one rescue, and anyone may join it as a fosterer.
 - A question holds up a pairing if that's unknown, and an undecided firm requirement is waiting for
-  the answer. A group that's neither placed nor offered counts once for each home. An offered one
-  counts with the offered home alone, even if it's moving there from another.
+  the answer. A group that's neither placed nor offered counts once for each home. A placed or
+  offered one counts with that home alone, and one that's moving counts with both.
 - Matches with the same verdict are ranked by fewest broken preferences, and then by fewest unknown.
 - What a resident needs of its own home isn't held against a newcomer, unless the requirement's
   scope is `housemate`.

@@ -61,9 +61,9 @@ api $root POST /placements '{"animal": "'$rex'", "home": "'$home'"}'
 | `GET /homes`, `GET /homes/:id` | A home's id is its fosterer's |
 | `GET /animals/:id/matches`, `GET /homes/:id/matches` | The count of each verdict, and the pairings, best first. Takes `verdict`, `offset` and `limit` |
 | `GET /animals/:id/matches/:home` | One pairing, with whom each unmet requirement `concerns`, and what's `missing` |
-| `GET /questions` | The top `limit` questions, and the top fields. `holds_up` counts unknown pairings, and `alone` those that wait for nothing else |
+| `GET /questions` | The top `limit` questions, and the top fields. `holds_up` counts unknown pairings, including placements and offers, and `alone` those that wait for nothing else |
 | `POST /placements` | `{animal, home}` places it with any that it's bonded to, or gets 409 and the reasons |
-| `GET /placements`, `DELETE /placements/:id` | Each has its verdict as it is now, so `?verdict=unsuitable` finds trouble |
+| `GET /placements`, `DELETE /placements/:id` | Each has its verdict as it is now, so `?verdict=unsuitable` finds trouble. One that's unknown counts in both lists of questions |
 | `POST /offers` | `{animal, home, note}` offers it with any that it's bonded to, or gets 409 and the reasons |
 | `GET /offers`, `DELETE /offers/:id` | The open ones, shown and filtered as placements are, with `note`. Deleting one withdraws it |
 | `GET /members`, `PUT /members/:id/role`, `DELETE /members/:id` | `{role}` is `fosterer`, `coordinator` or `admin` |
@@ -102,7 +102,7 @@ yes by phone. Offers don't expire, and one that's closed gets 404. Placing witho
 **An offer holds the place.** Its animals count as already in that home, for capacity and housemates,
 whenever another group is matched, offered or placed there. They don't count in `GET /placements`'
 verdicts or a home's `fosters`. The group leaves `GET /homes/:id/matches`, and in both lists of
-questions it counts with the offered home alone.
+questions it counts with the offered home alone, and with its own too if it's moving.
 
 **The fosterer isn't bound by it.** They may still edit their home, lower its capacity to its number
 of fosters, or leave if it has none, which closes their offers. Otherwise an offer stays open, and
@@ -326,7 +326,8 @@ change keeps them true. Nothing rechecks what an earlier version saved.
   and every test, and options that are added between answers, as well as offers, moves and declines.
   They run on the real server, against a model that shares none of its code and tries every way of
   ticking new options. The two have to agree on verdicts, whom each finding concerns, what's missing,
-  the order and counts of matches and questions, and which placements and offers are made.
+  the order and counts of matches and questions, and which placements and offers are made. Answering
+  every question that's asked there has to leave no match, offer or placement unknown.
 - Verdicts and questions against a model that tries every way of filling the gaps, and sequences of
   placements, bonds, copies, offers and their answers against plain models. Also races, crashes,
   failing disks, each route as each caller, and the limits in NOTES.md.

@@ -42,13 +42,7 @@ fn list(
   database.read(request, state => {
     (viewer, requirements) = (access.as_staff(caller), state.requirements.all().to_map())
     Page(state.placements.all().page(wanted.from, wanted.limit, (group_id, placement) => {
-      household = rescue.household(
-        state,
-        viewer,
-        placement.home,
-        without: group_id,
-        counts_offers: false,
-      ) else panic("a home can't be removed while it has fosters")
+      household = rescue.around_placement(state, viewer, placement.home, group_id)
       pairing = pairings.summary(requirements, household, rescue.group(state, group_id).animals)
       if filter.allows(pairing) { PlacementReply(placement, pairing) } else { none }
     }))

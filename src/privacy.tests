@@ -65,7 +65,7 @@ test "when a weight changes a fosterer's questions, it changes none of their oth
     expect before.map(((status, _)) => status) == [200, 200, 200, 200, 409, 400, 409]
     expect given.asked() == "garden"
 
-    given.weigh(given.waiting, "40")
+    for animal in [given.waiting, given.placed] { given.weigh(animal, "40") }
     expect given.asked() == "" and given.other_replies() == before
   })
 }

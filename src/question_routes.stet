@@ -35,7 +35,7 @@ fn backlog_for(state: State, viewer: Viewer, limit: Size) -> Backlog {
   for ids in state.homes.all().keys().chunks(homes_at_once) {
     batch = ids.map(id => rescue.known_household(state, viewer, id))
     for group in groups { found.add(requirements, batch, group.animals) }
-    for id in ids { add_offers(edit found, state, viewer, requirements, id) }
+    for id in ids { add_spoken_for(edit found, state, viewer, requirements, id) }
     for household in batch {
       found.rank(household.everyone().filter(party => not ranked_last.has(party.who)))
     }
@@ -46,14 +46,19 @@ fn backlog_for(state: State, viewer: Viewer, limit: Size) -> Backlog {
   found
 }
 
-// An offered group counts with the offered home alone.
-fn add_offers(
+// A group that's placed or offered counts with that home alone, or with both if it's moving.
+fn add_spoken_for(
   edit found: Backlog,
   state: State,
   viewer: Viewer,
   requirements: [Requirement],
   home_id: Str,
 ) {
+  for id in state.groups_in(home_id) {
+    household = rescue.around_placement(state, viewer, home_id, id)
+    found.add(requirements, [household], rescue.group(state, id).animals)
+  }
+
   for id in state.groups_offered_to(home_id) {
     household = rescue.known_household(state, viewer, home_id, without: id)
     found.add(requirements, [household], rescue.group(state, id).animals)
@@ -114,7 +119,7 @@ fn for_own_home(caller: SignedIn<Text>, request: Request, wanted: Wanted) -> Hom
     (requirements, households) = (state.requirements.all().values(), [household])
     var found = Backlog { limit: wanted.limit }
     for group in rescue.waiting_groups(state) { found.add(requirements, households, group.animals) }
-    add_offers(edit found, state, viewer, requirements, caller.id)
+    add_spoken_for(edit found, state, viewer, requirements, caller.id)
 
     found.rank([household.home] + household.pets)
 

@@ -170,10 +170,13 @@ test "a group that's moving counts for its placement and for its offer" {
   })
 }
 
-// With Kit counted, Rex's placement would be unsuitable, or would wait for Kit's species too.
+// With Kit counted, Rex's placement would be unsuitable, or would wait for Kit's species too. Only
+// Kit's own offer waits for that, and for whether Mog chases cats.
 test "an animal that's only offered to a home doesn't change what a placement there waits for" {
-  (species, expected) =
-    each((`"cat"`, "Mog species 1 1"), (`null`, "Mog species 1 1, Kit species 1 1"))
+  (species, expected) = each(
+    (`"cat"`, "Mog species 1 1"),
+    (`null`, "Mog species 1 1, Mog chases_cats 1 0, Kit species 1 0"),
+  )
   with_cast(cast => {
     cast.place_chaser_beside_mog()
     kit = add_animal(cast.root, "Kit", `{"species":"dog","chases_cats":false}`)

@@ -87,6 +87,12 @@ pub fn known_household(state: State, viewer: Viewer, id: Str, without: Str? = no
   household(state, viewer, id, without) else panic("they're only asked about homes they can see")
 }
 
+// What a placed group is judged with. Animals that are only offered to its home don't count.
+pub fn around_placement(state: State, viewer: Viewer, home_id: Str, group_id: Str) -> Household {
+  household(state, viewer, home_id, without: group_id, counts_offers: false)
+    else panic("a home can't be removed while it has fosters")
+}
+
 pub fn new_options(state: State, viewer: Viewer, asked: Question) -> List<Name>? {
   around = match asked.about {
     :animal(named) => parties(state, [named.id])
