@@ -1,5 +1,8 @@
 import server/scenarios { kill, start }
-import ./scenes { comparing, fence_rule, put_options, with_rescue }
+import ./scenes {
+  add_animal, comparing, define_field, fence_rule, no_chasers, put_options, save_home, sign_up,
+  with_cast, with_rescue,
+}
 
 with scenarios
 
@@ -103,5 +106,60 @@ test "two fields can only be compared if they have the same options, in any orde
 
     _ = put_options(root, "home/same", "choices", ["cat", "dog"])
     expect root.put("/requirements/r", rule.replace("KEY", "same")).status() == 201
+  })
+}
+
+fn with_any_housemate(requirement: Str, value: Bool = true) -> Text {
+  requirement.replace(`"scope"`, "\"any_housemate\":{value},\"scope\"")
+}
+
+test "a `housemate` requirement that reads no housemate is refused, and is told both ways out" {
+  strength = each("firm", "preferred")
+  with_rescue(root => {
+    saved = root.get("/requirements").body
+    mistaken = fence_rule.replace(`"scope":"home"`, `"scope":"housemate"`).replace("firm", strength)
+    for (key, body) in [("new", mistaken), ("fence", with_any_housemate(mistaken, false))] {
+      reply = root.put("/requirements/{key}", body)
+      expect reply.status() == 400 and reply.text_at("field") == "scope"
+      expect ["the scope home", "any_housemate"].all(way => reply.text_at("message").contains(way))
+      expect root.get("/requirements").body == saved
+    }
+  })
+}
+
+test "on any other requirement, `any_housemate` has to be false, as it is if it's left out" {
+  with_cast(cast => {
+    define_field(cast.root, "animal/jumper", "yes_no")
+    define_field(cast.root, "home/fence_cm", "number")
+    on_the_right = comparing("animal.jumper", "equals", "housemate.jumper")
+      .replace(`"scope":"home"`, `"scope":"housemate"`)
+    for body in [fence_rule, no_chasers, on_the_right] {
+      reply = cast.root.put("/requirements/r", with_any_housemate(body))
+      expect reply.status() == 400 and reply.text_at("field") == "any_housemate"
+      for sent in [Text(body), with_any_housemate(body, false)] {
+        expect cast.root.put("/requirements/r", sent).json_at("any_housemate") == "false"
+      }
+    }
+  })
+}
+
+const only_pet = `{"name":"Must be the only animal","strength":"firm","scope":"housemate",`
+  + `"when":[{"field":"animal.only_pet","test":"equals","to":{"value":true}}],"rules_out":true}`
+
+test "with `any_housemate`, an animal can be kept to a home of its own" {
+  with_cast(cast => {
+    root = cast.root
+    define_field(root, "animal/only_pet", "yes_no")
+    expect root.put("/requirements/alone", only_pet).status() == 400
+    reply = root.put("/requirements/alone", with_any_housemate(only_pet))
+    expect reply.status() == 201 and reply.json_at("any_housemate") == "true"
+
+    solo = add_animal(root, "Solo", `{"species":"dog","chases_cats":false,"only_pet":true}`)
+    _ = cast.ben.patch("/home", `{"pets":{"Bob":{"species":"dog","only_pet":false}}}`)
+    expect cast.verdict(solo, cast.anns) == "suitable"
+    expect cast.verdict(solo, cast.bens) == "unsuitable"
+
+    shown = root.get("/requirements").json_at("requirements.alone")
+    expect root.put("/requirements/alone", shown).status() == 200
   })
 }
