@@ -203,6 +203,13 @@ fn Check.reads(self) -> List<Read> {
   if @right is :field(other) { [@left, other] } else { [@left] }
 }
 
+fn Rule.reads(self, subject: Subject) -> Bool {
+  (@when + @needs).any(check => check.reads().any(field => field.subject == subject))
+}
+
+// The service only takes the rule with this as its `any_housemate`.
+pub fn Rule.is_for_any_housemate(self) -> Bool { @is_shared and not @reads(:housemate) }
+
 // Whether the rule holds, for each way that its open conditions could turn out. A way has a bit for
 // each condition.
 fn Scene.outcomes(self, rule: Rule) -> Map<Int, Bool> {
@@ -261,8 +268,7 @@ fn World.scenes(self, rule: Rule, home: Home, group: Group) -> List<Scene> {
     return group.animals.map(animal => Scene { animal, home: home.own, housemate: none })
   }
 
-  reads_home =
-    (rule.when + rule.needs).any(check => check.reads().any(field => field.subject == :home))
+  reads_home = rule.reads(:home)
   everyone = group.animals + home.pets + @fosters(home, besides: group)
   var scenes = List<Scene>()
   for animal in everyone {

@@ -50,6 +50,7 @@ pub Strength is Json
 pub type Scope = home | housemate
 
 // If all of `when` hold, then all of `needs` must. With `rules_out`, they must not all hold.
+// `any_housemate` says that `ignores_its_housemate` is meant. It plays no part in judging.
 pub data Requirement {
   name: Wording,
   strength: Strength,
@@ -57,6 +58,7 @@ pub data Requirement {
   when: Conditions = [],
   needs: Conditions = [],
   rules_out: Bool = false,
+  any_housemate: Bool = false,
 } where rules_out == (needs.size == 0), "must have either `needs` or `rules_out`"
 
 pub Requirement is Json
@@ -235,8 +237,25 @@ pub fn linked_fields(requirements: [Requirement], side: Side, key: Key) -> Set<(
   linked
 }
 
-fn Condition.reads_home(self) -> Bool {
-  @field.subject == :home or (@to is :field(other) and other.subject == :home)
+fn Condition.reads_from(self, subject: Subject) -> Bool {
+  @field.subject == subject or (@to is :field(other) and other.subject == subject)
+}
+
+fn Requirement.reads_from(self, subject: Subject) -> Bool {
+  claim result == any field: FieldRef { @names(field) and field.subject == subject }
+
+  @when.any(condition => condition.reads_from(subject))
+    or @needs.any(condition => condition.reads_from(subject))
+}
+
+// It's skipped in a home with no other animals, though it reads nothing about them. That's right
+// for "must be the only animal", but lets a jumper through if it's about a fence.
+pub fn Requirement.ignores_its_housemate(self) -> Bool {
+  claim result
+    == (@scope == :housemate
+      and not any field: FieldRef { @names(field) and field.subject == :housemate })
+
+  @scope == :housemate and not @reads_from(:housemate)
 }
 
 // A bond is the rescue's word that its animals get along, but it can't speak for the household.
@@ -244,7 +263,5 @@ pub fn Requirement.applies_within_bond(self) -> Bool {
   claim result
     == (@scope == :housemate and any field: FieldRef { @names(field) and field.subject == :home })
 
-  @scope == :housemate
-    and (@when.any(condition => condition.reads_home())
-      or @needs.any(condition => condition.reads_home()))
+  @scope == :housemate and @reads_from(:home)
 }

@@ -47,11 +47,12 @@ fn checks_json(checks: [model.Check]) -> Text {
     + "]"
 }
 
-fn rule_json(rule: model.Rule) -> Text {
+fn rule_json(rule: model.Rule, any_housemate: Bool) -> Text {
   strength = if rule.is_firm { "firm" } else { "preferred" }
   scope = if rule.is_shared { "housemate" } else { "home" }
   "\{\"name\":\"R\",\"strength\":\"{strength}\",\"scope\":\"{scope}\",\"when\":{checks_json(rule.when)},"
-    + "\"needs\":{checks_json(rule.needs)},\"rules_out\":{rule.needs.is_empty()}}"
+    + "\"needs\":{checks_json(rule.needs)},\"rules_out\":{rule.needs.is_empty()},"
+    + "\"any_housemate\":{any_housemate}}"
 }
 
 fn home_json(home: model.Home, stage: Int) -> Text {
@@ -127,7 +128,9 @@ fn serve(world: model.World) -> Served {
   }
 
   for rule in world.rules {
-    expect root.put("/requirements/{rule.key}", rule_json(rule)).status() == 201
+    meant = rule.is_for_any_housemate()
+    expect root.put("/requirements/{rule.key}", rule_json(rule, not meant)).status() == 400
+    expect root.put("/requirements/{rule.key}", rule_json(rule, meant)).status() == 201
   }
 
   Served { root, fosterers, ids }

@@ -338,6 +338,12 @@ pub State is saved_state.Stored {
       tx.keeps_rule("a requirement fits the fields that it reads", requirements_fit(before, after))
     proved require kept_requirements
 
+    kept_scopes = tx.keeps_rule(
+      "a requirement has `any_housemate` exactly if it ignores its housemate",
+      new_scopes_are_meant(before, after),
+    )
+    proved require kept_scopes
+
     // These two gather the home as the routes do. They're proved below, from the rows alone.
     tx.guard_rule(
       "a home never has more fosters than its capacity",
@@ -459,6 +465,14 @@ fn requirements_fit(before: State, after: State) -> Bool {
     and after.fields.all_changes(before.fields, ((side, key), _, saved) => {
       saved?.retired != true or not after.is_read(Side.from_name(side) else return true, key)
     })
+}
+
+// An earlier version saved requirements without this, and those still apply.
+fn new_scopes_are_meant(before: State, after: State) -> Bool {
+  after.requirements.all_changes(before.requirements, (_, _, saved) => {
+    requirement = saved else return true
+    requirement.any_housemate == requirement.ignores_its_housemate()
+  })
 }
 
 // A home that doesn't exist has no capacity.

@@ -2,6 +2,7 @@
 // would notice if a rule were weakened or removed.
 
 import ./fields { Kind }
+import ./requirements { Scope }
 
 const coordinators_only = "only a coordinator changes fields, requirements and animals"
 const fence = Field { question: "How tall is the fence?", kind: :number }
@@ -166,6 +167,18 @@ test "only a coordinator changes a requirement, and it has to fit the fields" {
   expect by_ann(state => state.requirements.put("r", needing("fence_cm"))) == coordinators_only
   expect by_coordinator(state => state.requirements.put("r", needing("wall_cm")))
     == "a requirement fits the fields that it reads"
+}
+
+test "a requirement that's skipped in an empty home has to read a housemate, or say that it's meant" {
+  rule = "a requirement has `any_housemate` exactly if it ignores its housemate"
+  for (scope, any_housemate, expected) in [
+    (Scope.housemate, false, rule),
+    (Scope.housemate, true, ""),
+    (Scope.home, true, rule),
+  ] {
+    saved = Requirement { ..needing("fence_cm"), scope, any_housemate }
+    expect by_coordinator(state => state.requirements.put("r", saved)) == expected
+  }
 }
 
 fn fill_requirements(edit state: State, total: Int) {
