@@ -33,6 +33,8 @@
 15. A request to copy an animal makes all of its copies, or else changes nothing.
 16. A copy is an animal of its own. Editing or deleting it never changes the original's name or
     answers, nor the other way round.
+17. A newly saved requirement is only skipped in a home with no other animals if it reads a housemate,
+    or says with `any_housemate` that this is meant.
 
 ## Other rules
 - A requirement's other conditions can settle it while one is undecided, if they do so whichever way

@@ -154,6 +154,16 @@ there, both ways round. So this keeps a chaser from a cat's home, and a cat from
  "rules_out": true}
 ```
 
+Such a requirement is skipped in a home with no other animals. So one that reads no field of a
+housemate gets 400, as its scope is probably a slip, unless `"any_housemate": true` says that it's
+meant. That's false if it's left out, and on any other requirement true gets 400.
+
+```json
+{"name": "Must be the only animal", "strength": "firm", "scope": "housemate", "any_housemate": true,
+ "when": [{"field": "animal.only_pet", "test": "equals", "to": {"value": true}}],
+ "rules_out": true}
+```
+
 A bond is the rescue's word that its animals get along, but it can't speak for the household. So a
 `housemate` requirement that reads any field of the home, anywhere in `when` or `needs`, is also
 checked between every two animals of a bonded group, both ways round. An animal is never its own
@@ -306,6 +316,8 @@ shows the right things, are only tested.
 - Two fields that a new or changed requirement compares have the same options, and keep the same
   while it compares them. That no other field gains one, where it goes in the list, and the 400 for an
   old requirement that's saved again unchanged, are only tested.
+- A new or changed requirement has `any_housemate` exactly when its scope is `housemate` and it reads
+  no field of a housemate.
 - Every answer of an animal, a home or a pet fits its field. Every requirement reads fields that
   exist and aren't retired, and its tests can compare any answers that fit them. That just the tests
   in the table above are allowed for each kind is only tested, for every test and every two kinds.

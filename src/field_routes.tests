@@ -127,7 +127,7 @@ fn Drawn.path(self) -> Text { "{@side}/{@name}" }
 fn Comparison.body(self) -> Text {
   subject = if @of_housemate and @right.side == "animal" { "housemate" } else { @right.side }
   var body = comparing("{@left.side}.{@left.name}", "any_of", "{subject}.{@right.name}")
-    .replace(`"scope":"home"`, `"scope":"housemate"`)
+  if subject == "housemate" { body = body.replace(`"scope":"home"`, `"scope":"housemate"`) }
   if @is_in_when { body = body.replace(`"needs"`, `"rules_out":true,"when"`) }
   if @is_firm { body } else { body.replace("firm", "preferred") }
 }

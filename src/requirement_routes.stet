@@ -27,11 +27,27 @@ fn list(_: Staff<Text>, request: Request) -> RequirementsReply {
 // This has the shape of any other error. The library's own can't name an option.
 data Refusal is Json { error: Text, message: Text, field: Text }
 
+fn refusal(field: Str, reason: Str) -> Response {
+  http.json(400, json.encode(Refusal { error: "bad_request", message: "{field}: {reason}", field }))
+}
+
 fn define(caller: Staff<Text>, request: Request, key: Key, requirement: Requirement) -> Response {
   database.write(request, caller, (state, _) => {
-    if state.bad_condition(requirement) is some(bad) {
-      message = "{bad.path}: {bad.flaw.reason()}"
-      return http.json(400, json.encode(Refusal { error: "bad_request", message, field: bad.path }))
+    if state.bad_condition(requirement) is some(bad) { return refusal(bad.path, bad.flaw.reason()) }
+
+    if requirement.ignores_its_housemate() and not requirement.any_housemate {
+      return refusal(
+        "scope",
+        "it reads no field of a housemate, so it would be skipped in a home with no other animals. "
+          + "Give it the scope home, or if that's meant, set any_housemate to true",
+      )
+    }
+
+    if requirement.any_housemate and not requirement.ignores_its_housemate() {
+      return refusal(
+        "any_housemate",
+        "is only for a housemate requirement that reads no field of a housemate",
+      )
     }
 
     status: u16 = if state.requirements.has(key) { 200 } else { 201 }

@@ -1,7 +1,6 @@
 import server/scenarios { kill, start }
 import ./scenes {
-  add_animal, comparing, define_field, fence_rule, no_chasers, put_options, save_home, sign_up,
-  with_cast, with_rescue,
+  add_animal, comparing, define_field, fence_rule, no_chasers, put_options, with_cast, with_rescue,
 }
 
 with scenarios
@@ -49,7 +48,8 @@ test "a condition has to make sense for its fields" {
 
 test "a requirement either needs something or rules something out" {
   with_rescue(root => {
-    alone = `{"name":"Nobody shares a home","strength":"firm","scope":"housemate"`
+    alone = `{"name":"Nobody shares a home","strength":"firm","scope":"housemate",`
+      + `"any_housemate":true`
     expect root.put("/requirements/r", alone + `}`).status() == 400
     expect root.put("/requirements/r", alone + `,"rules_out":true}`).status() == 201
     both = fence_rule.replace(`"when"`, `"rules_out":true,"when"`)

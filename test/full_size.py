@@ -40,7 +40,7 @@ def place_largest_bond(admin, fosterer, home, animals):
     """The home and the animals meet every other requirement, so only `company` is in the way."""
     call("PUT", "/fields/home/company_ok", {"question": "Well?", "kind": "yes_no"}, admin)
     call("PUT", "/requirements/company", {
-        "name": "company", "strength": "firm", "scope": "housemate",
+        "name": "company", "strength": "firm", "scope": "housemate", "any_housemate": True,
         "needs": [condition("home.company_ok", True)]}, admin)
     no_traits = {f"trait_{i}": False for i in range(TRAITS)}
     for animal in animals:
