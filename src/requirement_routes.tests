@@ -163,3 +163,29 @@ test "with `any_housemate`, an animal can be kept to a home of its own" {
     expect root.put("/requirements/alone", shown).status() == 200
   })
 }
+
+test "`all_of` on a single choice is refused, and `any_of` is suggested" {
+  list = each("when", "needs")
+  with_rescue(root => {
+    _ = put_options(root, "home/accepts", "choices", ["dog", "cat"])
+    for (field, test, to, status) in [
+      ("animal.species", "all_of", `{"value":["dog","cat"]}`, 400),
+      ("animal.species", "all_of", `{"value":["dog"]}`, 400),
+      ("animal.species", "all_of", `{"value":"dog"}`, 400),
+      ("animal.species", "all_of", `{"field":"home.accepts"}`, 400),
+      ("animal.species", "all_of", `{"field":"home.skills"}`, 400),
+      ("animal.species", "any_of", `{"value":["dog","cat"]}`, 201),
+      ("home.accepts", "all_of", `{"field":"animal.species"}`, 200),
+    ] {
+      conditions = `[{"field":"animal.jumper","test":"equals","to":{"value":true}},`
+        + "\{\"field\":\"{field}\",\"test\":\"{test}\",\"to\":{to}}]"
+      body = `{"name":"R","strength":"firm","scope":"home",`
+        + "\"{list}\":{conditions},\"rules_out\":{list == "when"}}"
+      reply = root.put("/requirements/r", body)
+      expect reply.status() == status
+      if status == 400 {
+        expect reply.text_at("field") == "{list}[1]" and reply.text_at("message").contains("any_of")
+      }
+    }
+  })
+}
