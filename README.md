@@ -127,14 +127,15 @@ refuses data that has offers or declines.
 |-|-|-|
 | `yes_no` | `true` or `false` | `equals`, `not_equals` |
 | `number` | A number, with up to two decimal places | Those, and `at_least`, `at_most`, `more_than`, `less_than` |
-| `choice` | One of its `options` | `equals`, `not_equals`, `any_of`, `none_of`, `all_of` |
+| `choice` | One of its `options` | `equals`, `not_equals`, `any_of`, `none_of` |
 | `choices` | A list of its `options`, where `[]` means none of them | `any_of`, `none_of`, `all_of` |
 | `text` | Free text, for people to read | |
 
 A requirement says that if all of `when` hold, then all of `needs` must. With `"rules_out": true` in
 place of `needs`, they must not all hold. It's `firm`, or else `preferred`, which only ranks matches.
 A condition reads a field of the `animal`, the `home` or a `housemate`, and compares it `to` a
-`value` or to another `field`. `all_of` holds if its field has every option that's in `to`.
+`value` or to another `field`. `all_of` holds if its field has every option that's in `to`. Its field
+can't be a single `choice`, though `to` can. For "dogs and cats", use `any_of`.
 
 With the scope `home`, a requirement is checked for each newcomer. It can be the animal's need, as
 above, or the household's:
@@ -317,7 +318,7 @@ shows the right things, are only tested.
   while it compares them. That no other field gains one, where it goes in the list, and the 400 for an
   old requirement that's saved again unchanged, are only tested.
 - A new or changed requirement has `any_housemate` exactly when its scope is `housemate` and it reads
-  no field of a housemate.
+  no field of a housemate. None of its conditions asks a single `choice` for `all_of`.
 - Every answer of an animal, a home or a pet fits its field. Every requirement reads fields that
   exist and aren't retired, and its tests can compare any answers that fit them. That just the tests
   in the table above are allowed for each kind is only tested, for every test and every two kinds.

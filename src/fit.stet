@@ -90,6 +90,15 @@ pub spec fn options_agree(state: State, requirement: Requirement) -> Bool {
     and every condition in requirement.needs { agrees(state, condition) }
 }
 
+spec fn asks_all_of_one(state: State, condition: Condition) -> Bool {
+  condition.asks_all_of_one((side, key) => state.fields.row((side.name, key)))
+}
+
+pub spec fn never_asks_all_of_one(state: State, requirement: Requirement) -> Bool {
+  (every condition in requirement.when { not asks_all_of_one(state, condition) })
+    and every condition in requirement.needs { not asks_all_of_one(state, condition) }
+}
+
 pub spec fn every_requirement_fits(state: State) -> Bool {
   every key: Text {
     if state.requirements.row(key) is some(requirement) { requirement_fits(state, requirement) }

@@ -79,7 +79,8 @@ fn draw_check(edit rng: Rng, is_shared: Bool) -> Check {
       (kind, kind)
     }
     :at_least | :at_most | :more_than | :less_than => (Kind.number, Kind.number)
-    :any_of | :none_of | :all_of => {
+    :all_of => (Kind.choices, one_of(edit rng, [Kind.choice, :choices]))
+    :any_of | :none_of => {
       (one_of(edit rng, [Kind.choice, :choices]), one_of(edit rng, [Kind.choice, :choices]))
     }
   }

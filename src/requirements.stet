@@ -64,7 +64,7 @@ pub data Requirement {
 pub Requirement is Json
 
 // A lone option is one that only one of two compared fields has.
-pub type Flaw = no_housemate | no_field | wrong_kind | no_option | lone_option(Name)
+pub type Flaw = no_housemate | no_field | wrong_kind | no_option | all_of_one | lone_option(Name)
 
 pub fn Flaw.reason(self) -> Text {
   match self {
@@ -72,6 +72,7 @@ pub fn Flaw.reason(self) -> Text {
     :no_field => "reads a field that doesn't exist, or is retired"
     :wrong_kind => "its test can't compare these kinds of answer"
     :no_option => "needs one or more of its field's options"
+    :all_of_one => "all_of needs a field with several choices, so for a single choice use any_of"
     :lone_option(option) => "only one of the fields that it compares has the option \"{option}\""
   }
 }
@@ -136,8 +137,17 @@ pub spec fn Condition.agrees(self, find: fn(Side, Key) -> Field?) -> Bool {
   }
 }
 
+// A single choice is never all of two options. An earlier version saved these too.
+pub spec fn Condition.asks_all_of_one(self, find: fn(Side, Key) -> Field?) -> Bool {
+  @test == :all_of and find(@field.subject.side, @field.key) is some(left) and left.kind == :choice
+}
+
+spec fn Condition.can_be_saved(self, scope: Scope, find: fn(Side, Key) -> Field?) -> Bool {
+  @fits(scope, find) and @agrees(find) and not @asks_all_of_one(find)
+}
+
 fn Condition.flaw(self, scope: Scope, find: pure fn(Side, Key) -> Field?) -> Flaw? {
-  claim (result is none) == (@fits(scope, find) and @agrees(find))
+  claim (result is none) == @can_be_saved(scope, find)
 
   var found = List<Field>()
   for named in @fields() {
@@ -146,6 +156,8 @@ fn Condition.flaw(self, scope: Scope, find: pure fn(Side, Key) -> Field?) -> Fla
     if field.retired { return :no_field }
     found.push(field)
   }
+
+  if @test == :all_of and found[0].kind == :choice { return :all_of_one }
 
   match @to {
     :value(value) => flaw_with_value(@test, found[0], value)
@@ -164,8 +176,7 @@ fn first_bad(
   scope: Scope,
   find: pure fn(Side, Key) -> Field?,
 ) -> BadCondition? {
-  claim (result is none)
-    == every condition in conditions { condition.fits(scope, find) and condition.agrees(find) }
+  claim (result is none) == every condition in conditions { condition.can_be_saved(scope, find) }
 
   for at, condition in conditions {
     flaw = condition.flaw(scope, find) else continue

@@ -5,7 +5,7 @@ import ./samples
 table tests_for(kind: Kind) -> Str {
   :yes_no  => "equals not_equals"
   :number  => "equals not_equals at_least at_most more_than less_than"
-  :choice  => "equals not_equals any_of none_of all_of"
+  :choice  => "equals not_equals any_of none_of"
   :choices => "any_of none_of all_of"
   :text    => ""
 }
@@ -37,8 +37,13 @@ test "just the tests that README.md lists are allowed, between answers of the sa
   for test in Test.all {
     for left in Kind.all {
       for right in Kind.all {
-        is_listed = [left, right].all(kind => tests_for(kind).words().has(test.name))
-        is_allowed = is_listed and (left == right or test is :any_of | :none_of | :all_of)
+        is_same_sort = if test is :any_of | :none_of | :all_of {
+          right is :choice | :choices
+        } else {
+          left == right
+        }
+
+        is_allowed = tests_for(left).words().has(test.name) and is_same_sort
         expect is_accepted(test, left, :field(FieldRef { subject: :home, key: right.name }))
           == is_allowed
 

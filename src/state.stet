@@ -136,7 +136,9 @@ pub fn State.put_field(edit self, side: Side, key: Key, field: Field) {
 
 pub fn State.bad_condition(self, requirement: Requirement) -> BadCondition? {
   claim (result is none)
-    == (fit.requirement_fits(self, requirement) and fit.options_agree(self, requirement))
+    == (fit.requirement_fits(self, requirement)
+      and fit.options_agree(self, requirement)
+      and fit.never_asks_all_of_one(self, requirement))
 
   requirement.bad_condition((side, key) => @field(side, key))
 }
