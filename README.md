@@ -214,11 +214,21 @@ While it compares them, an option that's added to either is added to the end of 
 so on to any field that's compared with that one. If one would then have over 100, the edit gets 409
 and nothing changes.
 
-**After upgrading, save each requirement again.** Earlier versions didn't check this, and what they
-saved still applies, so with "dog" on one side and "Dog" on the other, a dog suits a home that
-refused dogs. Take each from `GET /requirements` and `PUT` it back. If that gets 400, add the option
-that it names to the field that lacks it, or compare other fields. Take a backup before you upgrade,
-since an earlier version won't start once a `choices` field has gained an option.
+## Upgrading
+
+**After upgrading, save each requirement again.** Earlier versions accepted three mistakes, and what
+they saved keeps applying as it did. Take each from `GET /requirements` and `PUT` it back. One that has
+any of these gets 400, and stays as it is until you mend or delete it:
+- **It compares fields whose options differ.** With "dog" on one side and "Dog" on the other, a dog
+  suits a home that refused dogs. Add the option that the error names to the field that lacks it, or
+  compare other fields.
+- **Its scope is `housemate`, but it reads no housemate.** It's skipped in a home with no other animals.
+  Give it the scope `home`, or `"any_housemate": true` if that's meant.
+- **It asks a single `choice` for `all_of`.** With two options that never holds. Use `any_of`.
+
+Then look at `GET /placements`, since a mended requirement can show that one isn't suitable. Take a
+backup before you upgrade, since an earlier version won't start once a `choices` field has gained an
+option, or a requirement has been saved with `any_housemate` true.
 
 ## What a stranger can use up
 
@@ -345,8 +355,8 @@ change keeps them true. Nothing rechecks what an earlier version saved.
   placements, bonds, copies, offers and their answers against plain models. Also races, crashes,
   failing disks, each route as each caller, and the limits in NOTES.md.
 - Drawn edits of fields and comparisons, drawn changes of members and roles, and admins who leave at
-  once. Also an upgrade from an earlier version's data, and 99 options added to 500 linked fields, which
-  takes about 0.3 s.
+  once. Also upgrades from two earlier versions' data, with each mistake that they accepted, and 99
+  options added to 500 linked fields, which takes about 0.3 s.
 - No reply tells a fosterer what another has answered, and none but `GET /home/questions` and an
   accept tells them a requirement or an answer of the rescue's animals. This is tried on every route
   in two worlds that differ in some of those, and on an offer whose verdict changes, and isn't proved.
