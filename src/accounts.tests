@@ -1,6 +1,7 @@
+import json
 import tasks
-import server/scenarios { day, wait }
-import ./scenes { admin, member_id, sign_up, with_server }
+import server/scenarios { anonymous, as_user, day, power_loss, Reply, start, TestClient, wait }
+import ./scenes { admin, member_id, place, sign_up, with_cast, with_server }
 
 with scenarios
 
@@ -131,5 +132,75 @@ test "another admin is found however many members joined before them" {
     last = root.get("/members?from={next}").text_at("items.1.id")
     expect root.put("/members/{last}/role", admin_role).status() == 200
     expect root.delete("/me").status() == 204
+  })
+}
+
+fn change_password(member: TestClient, from: Str, to: Str) -> Reply {
+  member.put("/me/password", json.object().put("password", from).put("new_password", to).finish())
+}
+
+fn try_login(name: Str, password: Str) -> Reply {
+  anonymous().post("/login", json.object().put("name", name).put("password", password).finish())
+}
+
+test "a new password shuts out the old one and every earlier token, and changes nothing else" {
+  with_cast(cast => {
+    expect place(cast.root, cast.rex, cast.anns).status() == 201
+    earlier = [cast.ann, scenes.log_in("ann")]
+    (home, placements) = (cast.ann.get("/home").body, cast.root.get("/placements").body)
+
+    expect change_password(cast.ann, "ben password", "a new password").status() == 403
+    expect change_password(cast.ann, "ann password", "x").status() == 400
+    expect cast.ann.put("/me/password", `{"new_password":"a new password"}`).status() == 400
+    expect earlier.all(ann => ann.get("/home").status() == 200)
+
+    reply = change_password(cast.ann, "ann password", "a new password")
+    expect reply.status() == 200
+    for _ in 0..2 {
+      expect earlier.all(ann => ann.get("/home").status() == 401)
+      expect try_login("ann", "ann password").status() == 401
+      for entry in [reply, try_login("ann", "a new password")] {
+        expect as_user("ann").with_login(entry).get("/home").body == home
+      }
+
+      expect cast.root.get("/placements").body == placements
+      expect cast.ben.get("/home").status() == 200
+      power_loss()
+      start([])
+    }
+  })
+}
+
+test "a restart doesn't bring back the admin's first password" {
+  with_server(() => {
+    expect change_password(admin(), "root password", "a new password").status() == 200
+    start([])
+    expect try_login("root", "root password").status() == 401
+    expect try_login("root", "a new password").status() == 200
+  })
+}
+
+test "a new password is refused exactly if joining would refuse it" {
+  password = each(
+    Text(""),
+    "seven c",
+    "eight ch",
+    "password",
+    "12345678",
+    "annabelle",
+    "ANNABELLE",
+    "        ",
+    "qz".repeat(2_048),
+    "qz".repeat(2_048) + "q",
+  )
+  with_server(() => {
+    login = json.object().put("name", "annabelle").put("password", password).finish()
+    joined = anonymous().post("/join", login)
+    if joined.status() != 400 {
+      expect as_user("annabelle").with_login(joined).delete("/me").status() == 204
+    }
+
+    expect change_password(sign_up("annabelle"), "annabelle password", password).status()
+      == if joined.status() == 400 { 400 } else { 200 }
   })
 }
