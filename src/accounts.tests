@@ -204,3 +204,81 @@ test "a new password is refused exactly if joining would refuse it" {
       == if joined.status() == 400 { 400 } else { 200 }
   })
 }
+
+// What someone who has Ann's password and one of her tokens can do to stay in.
+type Theft = log_in_again | take_over
+
+test "whatever a thief does as a password is changed, only the one who changed it stays in" {
+  theft = each(Theft.all)
+  with_server(() => {
+    (ann, thief) = (sign_up("ann"), scenes.log_in("ann"))
+    replies = simulate(only: [], () => tasks.map_index(2, i => match (i, theft) {
+      (0, _) => change_password(ann, "ann password", "a new password")
+      (_, :log_in_again) => try_login("ann", "ann password")
+      (_, :take_over) => change_password(thief, "ann password", "the thief's own")
+    }))
+
+    is_hers = replies[0].status() == 200
+    expect is_hers == (theft == :log_in_again or replies[1].status() != 200)
+    for at, reply in replies {
+      if reply.status() != 200 { continue }
+      expect as_user("ann").with_login(reply).get("/fields").status()
+        == if is_hers == (at == 0) { 200 } else { 401 }
+    }
+
+    expect [ann, thief].all(earlier => earlier.get("/fields").status() == 401)
+    expect try_login("ann", "ann password").status() == 401
+    expect (try_login("ann", "a new password").status() == 200) == is_hers
+    expect (try_login("ann", "the thief's own").status() == 200) != is_hers
+  })
+}
+
+// The library tells a caller whose sign-in is long out of date to try again.
+test "an edit that was begun with an earlier token isn't saved after the change" {
+  (delay, refusal) = each((1500ms, 401), (10s, 503))
+  with_cast(cast => {
+    thief = scenes.log_in("ann").with_slow_body(delay)
+    replies = tasks.map_index(2, i => {
+      if i == 0 { return thief.patch("/home", `{"name":"Taken"}`) }
+      wait(1s)
+      change_password(cast.ann, "ann password", "a new password")
+    })
+
+    expect replies.map(reply => reply.status()) == [refusal, 200]
+    expect cast.root.get("/homes/{cast.anns}").text_at("name") == "ann"
+  })
+}
+
+test "sending the same password as the new one still ends every earlier token" {
+  with_server(() => {
+    ann = sign_up("ann")
+    expect change_password(ann, "ann password", "ann password").status() == 200
+    expect ann.get("/fields").status() == 401 and try_login("ann", "ann password").status() == 200
+  })
+}
+
+test "repeating an earlier request under its key gets a thief no token that works" {
+  with_server(() => {
+    ann = sign_up("ann").with_header("idempotency-key", "change")
+    login = anonymous()
+      .with_header("idempotency-key", "login")
+      .new_request("POST", "/login", `{"name":"ann","password":"ann password"}`)
+    expect login.send().status() == 200
+    expect change_password(ann, "ann password", "a new password").status() == 200
+
+    expect login.send().status() == 401
+    expect change_password(ann, "ann password", "a new password").status() == 401
+  })
+}
+
+test "whatever fails, the password and the tokens change together, or neither does" {
+  with_server(() => {
+    ann = sign_up("ann")
+    reply = simulate(() => change_password(ann, "ann password", "a new password"))
+    is_changed = try_login("ann", "a new password").status() == 200
+    expect is_changed or reply.end is not :status(200)
+    expect [ann.get("/fields"), try_login("ann", "ann password")].all(
+      earlier => earlier.status() == if is_changed { 401 } else { 200 }
+    )
+  })
+}

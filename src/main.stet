@@ -31,6 +31,9 @@ claim never uses private_rows.read_as except [access.read_home]
 claim never uses members.remove_account except [accounts.remove_member]
 claim never uses members.delete_account
 
+// Nobody may set another's password.
+claim never uses members.set_password
+
 fn add_routes(edit router: http.Router<Text>) {
   accounts.add_routes(edit router)
   field_routes.add_routes(edit router)
