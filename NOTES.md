@@ -35,6 +35,8 @@
     answers, nor the other way round.
 17. A newly saved requirement is only skipped in a home with no other animals if it reads a housemate,
     or says with `any_housemate` that this is meant.
+18. Once I've changed my password, neither the old one nor an earlier token lets anyone in as me.
+    Nobody may set another's password.
 
 ## Other rules
 - A requirement's other conditions can settle it while one is undecided, if they do so whichever way
@@ -76,6 +78,7 @@
   they've declined, their offers' notes, and their own questions in order. They aren't shown
   requirements, matches, counts of pairings or the rescue's animals' answers. Their questions and
   whether an accept works can give some of that away, as README.md says, and no other reply may.
+- A `new_password` may be the same as the old one. That only ends the earlier tokens.
 - Staff can only change or remove a member of a lower role, and give a role up to their own.
 - A rescue has at most 500 fields, 200 requirements, 2,000 animals and 2,000 homes. A field has at
   most 100 options, and `when` and `needs` 10 conditions each. Capacity, pets and a bond each go up

@@ -44,6 +44,7 @@ api $root POST /placements '{"animal": "'$rex'", "home": "'$home'"}'
 |-|-|
 | `POST /join`, `POST /login` | `{name, password}` gives a bearer `token`. A new member is a fosterer |
 | `POST /logout`, `DELETE /me` | Leaving needs `{password}`, unless the login was in the last ten minutes. The only admin gets 409 |
+| `PUT /me/password` | `{password, new_password}` gives a new `token`. See below |
 | `GET /fields` | The questions, by side and key |
 | `GET`, `PUT`, `PATCH /home` | Their own home: `{name, capacity, answers, pets}`. `pets` has each pet's answers to the animal fields, by its name |
 | `GET /home/questions` | What they could answer about their home and pets, most useful first |
@@ -72,6 +73,17 @@ A PATCH changes only what it names, and a null takes back an answer or removes a
 animals, homes, placements, offers and members take `limit`, and `from`, the last page's `next`.
 An error is `{error, message}`, with a `field` if one is at fault. A write can be retried safely
 under an `idempotency-key` header.
+
+## Passwords
+
+After `PUT /me/password`, the old password and all of that member's earlier tokens get 401. A wrong
+`password` gets 403, and a `new_password` that joining would refuse gets 400. If the reply is lost, log
+in with the new one. Whoever else has the password can change it too, so change a leaked one quickly.
+
+**Nobody can set another's password.** A fosterer who has forgotten theirs, or had it changed by someone
+else, joins under a new name and fills in their home again. A coordinator then moves their animals by
+offering them to the new home, and removes the old account with `DELETE /members/:id`. Its declines go
+with it.
 
 ## Litters
 
@@ -357,6 +369,8 @@ change keeps them true. Nothing rechecks what an earlier version saved.
 - Drawn edits of fields and comparisons, drawn changes of members and roles, and admins who leave at
   once. Also upgrades from two earlier versions' data, with each mistake that they accepted, and 99
   options added to 500 linked fields, which takes about 0.3 s.
+- Changing a password, against a thief who logs in, edits, changes it first or repeats a request, and
+  through crashes and restarts. That the old one and its tokens stop working rests on the library.
 - No reply tells a fosterer what another has answered, and none but `GET /home/questions` and an
   accept tells them a requirement or an answer of the rescue's animals. This is tried on every route
   in two worlds that differ in some of those, and on an offer whose verdict changes, and isn't proved.

@@ -1,4 +1,4 @@
-// Signing up, logging in and leaving, and who is a coordinator.
+// Signing up, logging in, changing a password and leaving, and who is a coordinator.
 import error
 import json { Json }
 import server/account
@@ -20,6 +20,7 @@ pub fn add_routes(edit router: http.Router<Text>) {
   router.with(members.slow, group => {
     group.write("POST /join", join)
     group.write("POST /login", log_in)
+    group.write("PUT /me/password", set_own_password)
     group.write("DELETE /me", leave)
   })
 }
@@ -35,6 +36,12 @@ fn log_in(_: Anyone<NoLimit>, request: Request) -> Response {
 
 fn log_out(caller: SignedIn<Text>, request: Request) -> Response {
   members.log_out(request, caller, database)
+}
+
+// This ends all of their sessions, and the reply has a new token, as a login's does.
+fn set_own_password(caller: SignedIn<Text>, request: Request) -> Response {
+  (current, new) = (account.password_in(request), account.password_in(request, "new_password"))
+  members.new_password(request, caller, current, new, database, (_, member) => member.to_response())
 }
 
 // Ten minutes after logging in, a member has to send their password to do this.

@@ -1,7 +1,7 @@
 // Tests that find every route by themselves.
 import server/access_test { Customer }
 import server/request_search
-import server/scenarios { anonymous }
+import server/scenarios { anonymous, as_user }
 import server/two_worlds
 import ./scenes {
   add_animal, admin, bond, decline, define_fields, define_requirements, log_in, member_id, offer,
@@ -28,7 +28,10 @@ fn set_up_customer(name: Str) -> Customer {
   _ = decline(fosterer, unwanted, `{"reason":"` + name + `"}`)
   _ = fosterer.patch("/home", `{"answers":{"max_kg":30},"pets":{"` + name + `":{}}}`)
   _ = root.put("/members/{member_id(name)}/role", `{"role":"fosterer"}`)
-  _ = sign_up("{name}-gone").delete("/me")
+  gone = sign_up("{name}-gone")
+  changed =
+    gone.put("/me/password", "password={name}-gone+password&new_password=a+new+password", :form)
+  _ = as_user(gone.name).with_login(changed).delete("/me")
   Customer {
     people: [fosterer],
     staff: [root],
