@@ -1,7 +1,7 @@
 import json
 import tasks
 import server/scenarios { anonymous, as_user, day, power_loss, Reply, start, TestClient, wait }
-import ./scenes { admin, member_id, place, sign_up, with_cast, with_server }
+import ./scenes { admin, member_id, offer, place, sign_up, texts_at, with_cast, with_server }
 
 with scenarios
 
@@ -280,5 +280,63 @@ test "whatever fails, the password and the tokens change together, or neither do
     expect [ann.get("/fields"), try_login("ann", "ann password")].all(
       earlier => earlier.status() == if is_changed { 401 } else { 200 }
     )
+  })
+}
+
+// Restarts the server with this `ADMIN_NAME`, and the password that `scenes.log_in` sends for it.
+fn restart_for(name: Str) {
+  start(["ADMIN_NAME={name}", "ADMIN_PASSWORD={name} password"])
+}
+
+const fosterer = `{"role":"fosterer"}`
+
+test "the admin who's named in `ADMIN_NAME` can shut out the others, and nobody else can" {
+  with_server(() => {
+    (root, ann) = (admin(), sign_up("ann"))
+    (roots, anns) = ("/members/{member_id("root")}", "/members/{member_id("ann")}")
+    expect root.put("{anns}/role", admin_role).status() == 200
+    restart_for("boss")
+    (boss, bosses) = (scenes.log_in("boss"), "/members/{member_id("boss")}")
+
+    expect ann.delete(roots).status() == 403 and root.delete(bosses).status() == 403
+    expect root.put("{bosses}/role", fosterer).status() == 403
+    expect root.delete(anns).status() == 403
+    expect boss.delete(roots).status() == 204 and root.get("/fields").status() == 401
+    expect boss.put("{anns}/role", fosterer).status() == 200 and ann.get("/animals").status() == 403
+    expect boss.put("{bosses}/role", coordinator).status() == 403
+    expect boss.delete(bosses).status() == 403 and boss.delete("/me").status() == 409
+
+    restart_for("ann")
+    expect texts_at(boss.get("/members"), "items", "role") == "fosterer admin"
+    expect ann.delete(bosses).status() == 403
+  })
+}
+
+test "an admin who has a foster can be demoted, but not removed until it has left" {
+  with_cast(cast => {
+    (root, path) = (cast.root, "/members/{cast.anns}")
+    placement = place(root, cast.rex, cast.anns).text_at("id")
+    expect offer(root, cast.bo, cast.anns).status() == 201
+    expect root.put("{path}/role", admin_role).status() == 200
+    expect root.delete(path).text_at("error") == "has_fosters"
+    expect cast.ann.get("/members").status() == 200
+
+    expect root.put("{path}/role", fosterer).status() == 200
+    expect root.put("{path}/role", admin_role).status() == 200
+    expect root.delete("/placements/{placement}").status() == 204
+    expect root.delete(path).status() == 204
+    expect root.get("/homes/{cast.anns}").status() == 404
+    expect cast.whereabouts(cast.bo) == ("nowhere", "nowhere")
+  })
+}
+
+test "`ADMIN_NAME` names whoever logs in by it, whatever its case, and even if it's an address" {
+  (created, named) =
+    each(("Boss", "Boss"), ("boss", "BOSS"), ("boss@example.org", "boss@example.org"))
+  with_server(() => {
+    path: Text = "/members/{member_id("root")}"
+    restart_for(created)
+    restart_for(named)
+    expect scenes.log_in(created).delete(path).status() == 204
   })
 }
