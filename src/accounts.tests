@@ -57,41 +57,122 @@ test "the only admin can't leave until there's another" {
   })
 }
 
+// Restarts the server with this `ADMIN_NAME`, and the password that `scenes.log_in` sends for it.
+fn restart_for(name: Str) {
+  start(["ADMIN_NAME={name}", "ADMIN_PASSWORD={name} password"])
+}
+
+fn give_role(by: TestClient, member_path: Str, role: Role) -> Int {
+  by.put("{member_path}/role", json.object().put("role", role.name).finish()).status()
+}
+
 type Person = root | ann | bo
 type Act = leave | remove(Person) | give_role(Person, Role)
 type Acts = List<(Person, Act)> where it.size <= 8
 
-// These are all the routes that end a membership or change a role.
-test "whatever members do to themselves and each other, an admin remains" (acts: Acts) {
-  set_time_limit(120s)
+// The status that README.md and NOTES.md give an act, while `named` is the one in `ADMIN_NAME`.
+fn status_for(roles: Map<Person, Role>, named: Person?, by: Person, act: Act) -> Int {
+  own = roles.get(by) else return 401
+  (whom, new_role): (Person, Role?) = match act {
+    :leave => return if roles.any((other, role) => other != by and role == :admin) {
+      204
+    } else {
+      409
+    }
+    :remove(whom) => (whom, none)
+    :give_role(whom, role) => (whom, role)
+  }
+
+  if own == :fosterer { return 403 }
+  theirs = roles.get(whom) else return 404
+  is_allowed = if theirs == :admin {
+    own == :admin and named == some(by) and whom != by and new_role != some(:admin)
+  } else {
+    theirs.rank < own.rank and (new_role?.rank else 0) <= own.rank
+  }
+
+  if not is_allowed { 403 } else if new_role is none { 204 } else { 200 }
+}
+
+// These are all the routes that end a membership or change a role. Root begins as an admin.
+fn check_acts(anns: Role, bos: Role, named: Person?, acts: [(Person, Act)]) {
   with_server(() => {
     clients = [admin(), sign_up("ann"), sign_up("bo")]
-    ids = Person.all.map(person => member_id(person.name))
-    var roles = Map.of(Person.all, person => {
-      (person, if person == :root { Role.admin } else { Role.fosterer })
-    })
+    paths = Person.all.map(person => "/members/{member_id(person.name)}")
+    var roles = Map<Person, Role>.of_pairs([(:root, :admin), (:ann, anns), (:bo, bos)])
+    for person in [Person.ann, :bo] {
+      expect give_role(clients[0], paths[Int(person)], roles[person]) == 200
+    }
 
+    restart_for(named?.name else "")
     for (by, act) in acts {
-      client = clients[Int(by)]
+      (client, expected) = (clients[Int(by)], status_for(roles, named, by, act))
       match act {
         :leave => {
-          is_needed = not roles.any((other, role) => other != by and role == :admin)
-          expected = if not roles.has(by) { 401 } else if is_needed { 409 } else { 204 }
           expect client.delete("/me").status() == expected
           if expected == 204 { _ = roles.swap_remove(by) }
         }
-        :remove(whom) => if client.delete("/members/{ids[Int(whom)]}").status() == 204 {
-          _ = roles.swap_remove(whom)
+        :remove(whom) => {
+          expect client.delete(paths[Int(whom)]).status() == expected
+          if expected == 204 { _ = roles.swap_remove(whom) }
         }
         :give_role(whom, role) => {
-          reply = client.put("/members/{ids[Int(whom)]}/role", "\{\"role\":\"{role.name}\"}")
-          if reply.status() == 200 { roles[whom] = role }
+          expect give_role(client, paths[Int(whom)], role) == expected
+          if expected == 200 { roles[whom] = role }
         }
       }
 
-      expect roles.values().has(:admin)
-      for person, _ in roles { expect clients[Int(person)].get("/fields").status() == 200 }
+      an_admin =
+        roles.keys().first_where(person => roles[person] == :admin) else panic("no admin remains")
+      listed = clients[Int(an_admin)].get("/members")
+      expect texts_at(listed, "items", "role")
+        == Person.all.filter_map(person => roles.get(person)?.name).join(" ")
+      for person in Person.all {
+        expect clients[Int(person)].get("/fields").status()
+          == if roles.has(person) { 200 } else { 401 }
+      }
     }
+  })
+}
+
+test "whatever members do to themselves and each other, an admin remains" (
+  anns: Role,
+  bos: Role,
+  named: Person?,
+  acts: Acts,
+) {
+  set_time_limit(120s)
+  check_acts(anns, bos, named, acts)
+}
+
+test "just the right members can remove each other or change each other's roles" {
+  set_time_limit(120s)
+  (named, whom) = (each(some(Person.ann), some(Person.bo), none), each(Person.ann, :bo))
+  act = each([Act.remove(whom)] + Role.all.map(role => Act.give_role(whom, role)))
+  check_acts(each(Role.all), each(Role.all), named, [(:ann, act)])
+}
+
+test "an admin remains if the named one leaves as they remove or demote the only other" {
+  is_removal = each(false, true)
+  with_server(() => {
+    (root, ann) = (admin(), sign_up("ann"))
+    path: Text = "/members/{member_id("ann")}"
+    expect give_role(root, path, :admin) == 200
+    (left, dismissed) = simulate(
+      only: [],
+      () => tasks.all(
+        () => root.delete("/me").status() == 204,
+        () => if is_removal {
+          root.delete(path).status() == 204
+        } else {
+          give_role(root, path, :fosterer) == 200
+        },
+      ),
+    )
+
+    expect left != dismissed
+    expect texts_at((if left { ann } else { root }).get("/members"), "items", "role")
+      .contains("admin")
   })
 }
 
@@ -281,11 +362,6 @@ test "whatever fails, the password and the tokens change together, or neither do
       earlier => earlier.status() == if is_changed { 401 } else { 200 }
     )
   })
-}
-
-// Restarts the server with this `ADMIN_NAME`, and the password that `scenes.log_in` sends for it.
-fn restart_for(name: Str) {
-  start(["ADMIN_NAME={name}", "ADMIN_PASSWORD={name} password"])
 }
 
 const fosterer = `{"role":"fosterer"}`
