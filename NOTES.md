@@ -20,7 +20,8 @@
    waiting for it.
 8. Bonding animals never gets them past a firm requirement that reads the home's answers.
 9. Every saved answer fits its field, and every requirement fits the fields that it reads.
-10. The rescue's last admin can't be removed.
+10. The rescue always has an admin, and only the one named in `ADMIN_NAME` can remove or demote
+    another.
 11. Two fields that a newly saved requirement compares have the same options for as long as it
     compares them.
 12. Nobody is taken to have answered for an option that they weren't offered. However new options are
@@ -79,7 +80,8 @@
   requirements, matches, counts of pairings or the rescue's animals' answers. Their questions and
   whether an accept works can give some of that away, as README.md says, and no other reply may.
 - A `new_password` may be the same as the old one. That only ends the earlier tokens.
-- Staff can only change or remove a member of a lower role, and give a role up to their own.
+- Apart from that admin, staff can only change or remove a member of a lower role. They can give a role
+  up to their own. Giving `admin` to someone who has it gets 403, whoever asks.
 - A rescue has at most 500 fields, 200 requirements, 2,000 animals and 2,000 homes. A field has at
   most 100 options, and `when` and `needs` 10 conditions each. Capacity, pets and a bond each go up
   to 30. A profile is at most 64 KiB as it's saved, a text 2,000 characters, and a number a billion

@@ -12,7 +12,7 @@ questions that hold up the most placements. An offer holds a place while its fos
 
 It listens on `HOST` and `PORT` (127.0.0.1:8080), and keeps its data in the folder `DATA` (data/).
 The admin is created once, and is a coordinator who can also dismiss other coordinators. If its
-password is lost, start the server with a new `ADMIN_NAME`.
+password is lost or stolen, start the server with a new `ADMIN_NAME`, as "Admins" below says.
 
 This session, in another shell, places a dog that jumps:
 
@@ -84,6 +84,18 @@ in with the new one. Whoever else has the password can change it too, so change 
 else, joins under a new name and fills in their home again. A coordinator then moves their animals by
 offering them to the new home, and removes the old account with `DELETE /members/:id`. Its declines go
 with it.
+
+## Admins
+
+The admin whose name is the running server's `ADMIN_NAME`, ignoring case, may remove any other admin, or
+lower their role. Other admins get 403, and nobody may lower their own. As for anyone, a removal takes
+their home with it, and gets 409 while that has fosters. Make them a fosterer until then.
+
+**To shut out an admin,** restart with a new `ADMIN_NAME` and `ADMIN_PASSWORD`, log in, and remove them.
+Look in `GET /members` for anyone whom they've promoted, too. Choose a name that no member has and that
+hasn't been an `ADMIN_NAME` before, or no admin is added. The name gives nothing to a member who isn't
+an admin, but any admin can promote them. So if the named admin leaves, change `ADMIN_NAME`, since
+anyone may then join under their name.
 
 ## Litters
 
@@ -348,13 +360,18 @@ shows the right things, are only tested.
 The rules on capacity, on declined animals and on fitting the fields are true of a new rescue, and each
 change keeps them true. Nothing rechecks what an earlier version saved.
 
+**Proved of accounts,** trusting the library's own checks of roles
+- Those checks are only set aside for an admin with one given name, over another admin. That the name
+  is the running server's `ADMIN_NAME`, that just that other admin is then removed or demoted, and so
+  that lowering a role always leaves an admin, are only tested.
+- No route uses the library's call that sets a password without the old one.
+
 **Checked on every change, before it's saved**
 - The limits on how many fields, requirements, animals and homes there are.
 - The proved rules on what may be saved, again, for the rows that changed. That leaves out recording
   a new option, and adding it to the fields that are compared with its own.
 - A home's offers and declines go with it, and so do an animal's declines.
-- An admin's account is only removed if another admin remains. That no route lowers an admin's role is
-  only tested.
+- An admin's account is only removed if another admin remains.
 
 **Tested**
 - Drawn rescues of three homes and eight groups, with every kind of field that a condition can read
@@ -366,8 +383,8 @@ change keeps them true. Nothing rechecks what an earlier version saved.
 - Verdicts and questions against a model that tries every way of filling the gaps, and sequences of
   placements, bonds, copies, offers and their answers against plain models. Also races, crashes,
   failing disks, each route as each caller, and the limits in NOTES.md.
-- Drawn edits of fields and comparisons, drawn changes of members and roles, and admins who leave at
-  once. Also upgrades from two earlier versions' data, with each mistake that they accepted, and 99
+- Drawn edits of fields and comparisons, drawn changes of members and roles, with and without a named
+  admin, and admins who leave at once or while they demote the other. Also upgrades from two earlier versions' data, with each mistake that they accepted, and 99
   options added to 500 linked fields, which takes about 0.3 s.
 - Changing a password, against a thief who logs in, edits, changes it first or repeats a request, and
   through crashes and restarts. That the old one and its tokens stop working rests on the library.

@@ -1,6 +1,7 @@
 // Signing up, logging in, changing a password and leaving, and who is a coordinator.
 import error
 import json { Json }
+import settings
 import server/account
 import server/http { Anyone, NoLimit, Request, Response, SignedIn, Staff }
 import server/members { Member, Members, Permission }
@@ -68,7 +69,7 @@ pub fn remove_member(edit state: State, edit tx: Tx, id: Str, permission: Permis
   claim if succeeds { residents.has_room_for_its_fosters(state, id) }
 
   // `tx.role` won't do, since they may have been made an admin after their request began.
-  was_admin = tx.members.get(id)?.role == Role.admin.rank
+  was_admin = is_admin(tx.members, id)
   members.remove_account(edit tx, id, permission, database)
   if was_admin and not has_admin(tx.members) {
     fail error.conflict("make someone else an admin first", code: "last_admin")
@@ -95,18 +96,52 @@ fn list(_: Staff<Text>, wanted: Wanted) -> Page<MemberReply> {
   Page { items: page.items.map(member => MemberReply(member)), next: page.next }
 }
 
+// The running server's `ADMIN_NAME`.
+pub data AdminName { name: Text? }
+
+fn is_admin(everyone: Members, id: Str) -> Bool { everyone.get(id)?.role == Role.admin.rank }
+
+// Staff can only remove or demote someone of a lower role, except that the admin who's named in
+// `ADMIN_NAME` can do that to any other admin. They stay one themselves, so an admin remains.
+pub fn permission_over(caller: Staff<Text>, tx: Tx, id: Str, named: AdminName) -> Permission {
+  claim before members.allowed_by_app() {
+    named.name is some(name)
+      and tx.members.by_name(name)?.id == some(tx.user_id)
+      and tx.members.get(tx.user_id)?.role == some(2)
+      and tx.members.get(id)?.role == some(2)
+      and id != tx.user_id
+  }
+
+  is_named = named.name is some(name) and tx.members.by_name(name)?.id == some(tx.user_id)
+  if is_named
+      and id != tx.user_id
+      and is_admin(tx.members, tx.user_id)
+      and is_admin(tx.members, id) {
+    members.allowed_by_app()
+  } else {
+    members.as_staff(caller)
+  }
+}
+
 data NewRole is Json { role: Role }
 
-// Staff can only change someone of a lower role, and can't give a higher one than their own.
+// Staff can't give a higher role than their own.
 fn set_role(caller: Staff<Text>, request: Request, id: Str, new: NewRole) -> Response {
   database.write(request, caller, (_, tx) => {
-    members.set_role(edit tx, id, new.role.rank, members.as_staff(caller), database)
+    permission = if new.role == :admin {
+      members.as_staff(caller)
+    } else {
+      permission_over(caller, tx, id, settings.Given<AdminName>.get())
+    }
+
+    members.set_role(edit tx, id, new.role.rank, permission, database)
     http.json_of(200, MemberReply(error.found(tx.members.get(id))))
   })
 }
 
 fn remove(caller: Staff<Text>, request: Request, id: Str) -> Response {
   database.write(request, caller, (state, tx) => {
-    remove_member(edit state, edit tx, id, members.as_staff(caller))
+    permission = permission_over(caller, tx, id, settings.Given<AdminName>.get())
+    remove_member(edit state, edit tx, id, permission)
   })
 }

@@ -31,6 +31,9 @@ claim never uses private_rows.read_as except [access.read_home]
 claim never uses members.remove_account except [accounts.remove_member]
 claim never uses members.delete_account
 
+// Anywhere else, the library only lets staff act on a member of a lower role.
+claim never uses members.allowed_by_app except [accounts.permission_over]
+
 // Nobody may set another's password.
 claim never uses members.set_password
 
@@ -56,6 +59,7 @@ pub fn main() {
   system.private_file_modes()  // so that this machine's other users can't read what it saves
   host = settings.host("HOST") else "127.0.0.1"
   port = settings.port("PORT") else 8080
+  admin_name = accounts.AdminName { name: settings.text("ADMIN_NAME").map(name => "{name}") }
   http_config = http.Config {
     max_body: 65_536,
     time_limit: 2m,  // for GET /questions, in a large rescue on a slow machine
@@ -65,7 +69,7 @@ pub fn main() {
 
   // Check the settings first, since opening the data may upgrade it, and that can't be undone.
   http_config.validate(host)
-  with saved_state.Store = database.open() {
+  with saved_state.Store = database.open(), settings.Given = settings.give(admin_name) {
     // If this role went to whoever joined first, a stranger could take over a new server.
     members.add_admin_from_env("ADMIN_NAME", "ADMIN_PASSWORD", database, role: Role.admin.rank)
     cores.each(config.core_count(port), _ => {
