@@ -406,3 +406,7 @@ change keeps them true. Nothing rechecks what an earlier version saved.
 - All 2,000 animals offered at once, and a bond of 30 that 2,000 homes have declined, each with the
   longest reason. A page of its matches is then about 70 MB, and takes 0.4 s. Measured by hand, with
   every animal declined by every home, an animal's matches and `GET /questions` each take about 1 s.
+- All 2,000 animals placed, 30 to a home with 30 pets, and offered to another, with every one of those
+  pairings unknown. `GET /questions` takes 0.2 s with one requirement. Measured by hand, if none of them
+  has answered anything, the placements take it 27 s with 40 of the longest `housemate` requirements,
+  and nearly its two minutes with 200.

@@ -1,5 +1,5 @@
 #!/usr/bin/env python3
-"""Offers every animal that the quota allows, and has the largest bonds declined at the greatest length."""
+"""Offers and places every animal that the quota allows, and has the largest bonds declined at length."""
 from concurrent.futures import ThreadPoolExecutor
 
 from built_server import call, condition, join, run, timed
@@ -30,12 +30,16 @@ def add_home(number):
     return {"token": token, "id": call("PUT", "/home", home, token)["id"]}
 
 
-def offer_everyone(admin, animals, homes):
-    """Each home is offered 30, and then a new requirement leaves every offer unknown."""
-    ids = in_parallel(lambda at: offer(admin, animals[at], homes[at // BOND]), range(ANIMALS))
+def require_calm(admin):
     call("PUT", "/requirements/calm", {
         "name": "calm", "strength": "firm", "scope": "housemate",
         "needs": [condition("housemate.calm", True)]}, admin)
+
+
+def offer_everyone(admin, animals, homes):
+    """Each home is offered 30, and then a new requirement leaves every offer unknown."""
+    ids = in_parallel(lambda at: offer(admin, animals[at], homes[at // BOND]), range(ANIMALS))
+    require_calm(admin)
 
     assert len(timed("offers", f"/offers?limit={PAGE}", admin)["items"]) == PAGE
     assert timed("offers, filtered", "/offers?verdict=suitable", admin)["items"] == []
@@ -46,6 +50,26 @@ def offer_everyone(admin, animals, homes):
 
     call("DELETE", "/requirements/calm", token=admin, expect=(204,))
     in_parallel(lambda id: call("DELETE", f"/offers/{id}", token=admin, expect=(204,)), ids)
+
+
+def move_everyone(admin, animals, homes):
+    """Each home has 30 or is offered 30, and a new requirement leaves all of those pairings unknown."""
+    placed = in_parallel(
+        lambda at: call("POST", "/placements", {"animal": animals[at], "home": homes[at // BOND]["id"]}, admin),
+        range(ANIMALS))
+    offers = in_parallel(lambda at: offer(admin, animals[at], homes[-1 - at // BOND]), range(ANIMALS))
+    require_calm(admin)
+    call("PATCH", "/home", {"pets": {"Pet 0": {"calm": None}}}, homes[0]["token"])
+
+    backlog = timed("the rescue's questions, with placements", f"/questions?limit={PAGE}", admin)
+    assert backlog["unknown"] == 2 * ANIMALS
+    assert [question["holds_up"] for question in backlog["questions"]] == [2 * BOND] * PAGE
+    [question] = timed("a full home's questions", "/home/questions", homes[0]["token"])["questions"]
+    assert question["about"]["name"] == "Pet 0"
+
+    call("DELETE", "/requirements/calm", token=admin, expect=(204,))
+    paths = [f"/offers/{id}" for id in offers] + [f"/placements/{each['id']}" for each in placed]
+    in_parallel(lambda path: call("DELETE", path, token=admin, expect=(204,)), paths)
 
 
 def decline_bonds(admin, animals, homes):
@@ -79,6 +103,7 @@ def main(admin):
     homes = in_parallel(add_home, range(HOMES))
     animals = in_parallel(lambda _: call("POST", "/animals", {"name": "Rex"}, admin)["id"], range(ANIMALS))
     offer_everyone(admin, animals, homes)
+    move_everyone(admin, animals, homes)
     decline_bonds(admin, animals, homes)
 
 
