@@ -1,12 +1,9 @@
 # Notes
 
 ## Open questions about the spec
-- Should a copy's answers cover options that were added after the original's were given? The ticket
-  says "as if we had typed them in again", which would cover them, but nobody was asked about them,
-  and that would break rule 12. So they're as open for the copy as they are for the original.
-- What should `bonded` true do when the original is placed or offered? The ticket says that any animal
-  can be copied, and that a copy starts with no home and no offer, but bonding the two would break
-  rule 4. So it gets 409 `placed` or `offered`. Copy it without `bonded`, and then bond the copies.
+- Should a `new_password` that's the same as the old one be refused? The ticket says that the old
+  password stops working, but only refuses what joining would. So it gets 200 and ends the earlier
+  tokens, and the password goes on working.
 
 ## What must always hold
 1. A missing answer never satisfies a firm requirement, for a bonded group too.
@@ -79,9 +76,8 @@
   they've declined, their offers' notes, and their own questions in order. They aren't shown
   requirements, matches, counts of pairings or the rescue's animals' answers. Their questions and
   whether an accept works can give some of that away, as README.md says, and no other reply may.
-- A `new_password` may be the same as the old one. That only ends the earlier tokens.
-- Apart from that admin, staff can only change or remove a member of a lower role. They can give a role
-  up to their own. Giving `admin` to someone who has it gets 403, whoever asks.
+- Staff can only change or remove a member of a lower role, except as rule 10 says, and give a role up
+  to their own. Giving `admin` to someone who has it gets 403, whoever asks.
 - A rescue has at most 500 fields, 200 requirements, 2,000 animals and 2,000 homes. A field has at
   most 100 options, and `when` and `needs` 10 conditions each. Capacity, pets and a bond each go up
   to 30. A profile is at most 64 KiB as it's saved, a text 2,000 characters, and a number a billion
