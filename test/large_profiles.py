@@ -45,7 +45,7 @@ def main(admin):
         animals = list(pool.map(add_animal, range(ANIMALS)))
     fosterer, home = homes[0]
     call("POST", "/placements", {"animal": animals[0], "home": home}, admin)
-    waiting = ANIMALS - 1
+    placed, waiting = 1, ANIMALS - 1
     call("PUT", "/requirements/garden", {
         "name": "garden", "strength": "firm", "scope": "home",
         "needs": [condition("home.garden", True)]}, admin)
@@ -61,7 +61,7 @@ def main(admin):
     assert timed("a home's matches", f"/homes/{home}/matches?limit=200", admin)["unknown"] == waiting
     [question] = timed("a home's questions", "/home/questions", fosterer)["questions"]
     assert question["field"] == "garden"
-    assert timed("the rescue's questions", "/questions", admin)["unknown"] == HOMES * waiting
+    assert timed("the rescue's questions", "/questions", admin)["unknown"] == HOMES * waiting + placed
 
 
 run(main)
