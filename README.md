@@ -384,8 +384,9 @@ change keeps them true. Nothing rechecks what an earlier version saved.
   placements, bonds, copies, offers and their answers against plain models. Also races, crashes,
   failing disks, each route as each caller, and the limits in NOTES.md.
 - Drawn edits of fields and comparisons, drawn changes of members and roles, with and without a named
-  admin, and admins who leave at once or while they demote the other. Also upgrades from two earlier versions' data, with each mistake that they accepted, and 99
-  options added to 500 linked fields, which takes about 0.3 s.
+  admin, and admins who leave at once or while they demote the other. Also upgrades from two earlier
+  versions' data, with each mistake that they accepted, and 99 options added to 500 linked fields, which
+  takes about 0.3 s.
 - Changing a password, against a thief who logs in, edits, changes it first or repeats a request, and
   through crashes and restarts. That the old one and its tokens stop working rests on the library.
 - No reply tells a fosterer what another has answered, and none but `GET /home/questions` and an
