@@ -1,10 +1,5 @@
 # Notes
 
-## Open questions about the spec
-- Should a `new_password` that's the same as the old one be refused? The ticket says that the old
-  password stops working, but only refuses what joining would. So it gets 200 and ends the earlier
-  tokens, and the password goes on working.
-
 ## What must always hold
 1. A missing answer never satisfies a firm requirement, for a bonded group too.
 2. An animal is only placed where that suits it, the household, and every animal already there.
@@ -21,9 +16,10 @@
     another.
 11. Two fields that a newly saved requirement compares have the same options for as long as it
     compares them.
-12. Nobody is taken to have answered for an option that they weren't offered. However new options are
-    later ticked, a suitable pairing stays suitable, and an unsuitable one stays unsuitable. What an
-    earlier version saved is taken as it stands, as README.md says.
+12. A `choices` answer says nothing about an option that was added after it was given. However such
+    options are later ticked, a suitable pairing stays suitable, and an unsuitable one stays
+    unsuitable. A single `choice` answer stands whatever is added, and what an earlier version saved
+    is taken as README.md says.
 13. An open offer keeps its place: no other offer or placement takes its room, or brings in an animal
     that it can't live with.
 14. An animal is never offered to or placed in a home whose fosterer has declined it, unless they've
@@ -33,8 +29,8 @@
     answers, nor the other way round.
 17. A newly saved requirement is only skipped in a home with no other animals if it reads a housemate,
     or says with `any_housemate` that this is meant.
-18. Once I've changed my password, neither the old one nor an earlier token lets anyone in as me.
-    Nobody may set another's password.
+18. Once I've set my password, no earlier token lets anyone in as me, and no password but the one that
+    I set, which may be the same as before. Nobody may set another's password.
 
 ## Other rules
 - A requirement's other conditions can settle it while one is undecided, if they do so whichever way

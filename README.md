@@ -79,6 +79,7 @@ under an `idempotency-key` header.
 After `PUT /me/password`, the old password and all of that member's earlier tokens get 401. A wrong
 `password` gets 403, and a `new_password` that joining would refuse gets 400. If the reply is lost, log
 in with the new one. Whoever else has the password can change it too, so change a leaked one quickly.
+A `new_password` that's the same as the old one ends the earlier tokens, and the password goes on working.
 
 **Nobody can set another's password.** A fosterer who has forgotten theirs, or had it changed by someone
 else, joins under a new name and fills in their home again. A coordinator then moves their animals by
