@@ -1,7 +1,10 @@
 import json
 import tasks
 import server/scenarios { anonymous, as_user, day, power_loss, Reply, start, TestClient, wait }
-import ./scenes { admin, member_id, offer, place, sign_up, texts_at, with_cast, with_server }
+import ./scenes {
+  accept, admin, Cast, decline, member_id, offer, place, save_home, sign_up, texts_at, with_cast,
+  with_server,
+}
 
 with scenarios
 
@@ -249,6 +252,25 @@ test "a new password shuts out the old one and every earlier token, and changes 
       power_loss()
       start([])
     }
+  })
+}
+
+test "a fosterer who has forgotten their password can move to a new account" {
+  with_cast(cast => {
+    Cast { root, ann, anns, rex, pip, .. } = cast
+    expect place(root, rex, anns).status() == 201
+    expect decline(ann, offer(root, pip, anns).text_at("id")).status() == 204
+
+    ann2 = sign_up("ann2")
+    new_home = save_home(ann2, 2, `{}`)
+    move = offer(root, rex, new_home).text_at("id")
+    refused = root.delete("/members/{anns}")
+    expect refused.status() == 409 and refused.text_at("error") == "has_fosters"
+
+    expect accept(ann2, move).status() == 204 and root.delete("/members/{anns}").status() == 204
+    expect ann.get("/home").status() == 401
+    expect root.get("/animals/{rex}").text_at("home") == new_home
+    expect cast.verdict(pip, new_home) == "suitable"
   })
 }
 

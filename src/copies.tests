@@ -228,6 +228,21 @@ test "a copy only joins its original's bond if that's asked for" {
   })
 }
 
+test "a bonded copy is taken to get along with its bond, however it's then patched" {
+  with_kit(given => {
+    Given { root, anns, kit, rex, .. } = given
+    expect root.patch("/animals/{rex}", `{"answers":{"chases_cats":false}}`).status() == 200
+    expect bond(root, [kit, rex]).status() == 201
+    chaser = given.made(copy_bonded(root, rex, ["Max"]))[0]
+    expect root.patch("/animals/{chaser}", `{"answers":{"chases_cats":true}}`).status() == 200
+    expect given.pairing(chaser, anns).int_at("animals.size") == 3
+    expect given.verdict(chaser, anns) == "suitable"
+
+    expect root.delete("/animals/{chaser}/bond").status() == 204
+    expect place(root, kit, anns).status() == 201 and given.verdict(chaser, anns) == "unsuitable"
+  })
+}
+
 test "a copy isn't bonded to an animal that's offered or placed" {
   with_kit(given => {
     Given { root, anns, kit, .. } = given

@@ -168,3 +168,21 @@ test "an option that's added while a comparison and a home are being saved is st
     if is_compared { expect missing(root, sid, home) == ["ann refuses [snake]"] }
   })
 }
+
+test "a single `choice` answer isn't reopened by a new option" {
+  with_server(() => {
+    root = admin()
+    for path in ["animal/species", "home/refuses"] {
+      _ = put_options(root, path, "choice", ["dog", "cat"])
+    }
+
+    rule = comparing("animal.species", "not_equals", "home.refuses")
+    expect root.put("/requirements/r", rule).status() == 201
+    home = save_home(sign_up("ann"), 1, `{"refuses":"dog"}`)
+    _ = put_options(root, "animal/species", "choice", ["dog", "cat", "snake"])
+    expect options_of(root, "home/refuses") == ["dog", "cat", "snake"]
+
+    expect verdict(root, add_animal(root, "Sid", `{"species":"snake"}`), home) == "suitable"
+    expect root.get("/questions").json_at("questions") == "[]"
+  })
+}

@@ -211,3 +211,37 @@ test "whatever fails, a move is made whole or not at all, and a retry doesn't re
     expect accept(ben, id).status() == 204 and cast.whereabouts(rex) == ("ben", "nowhere")
   })
 }
+
+test "two full homes can't swap by offers until a placement ends" {
+  with_cast(cast => {
+    Cast { root, ann, ben, anns, bens, rex, pip, .. } = cast
+    expect root.delete("/requirements/no_chasers").status() == 204
+    for fosterer in [ann, ben] {
+      expect fosterer.patch("/home", `{"capacity":1}`).status() == 200
+    }
+
+    with_ann = place(root, rex, anns).text_at("id")
+    expect place(root, pip, bens).status() == 201
+    for refused in [offer(root, rex, bens), offer(root, pip, anns)] {
+      expect refused.status() == 409 and refused.text_at("error") == "not_suitable"
+      expect refused.json_at("pairing.has_room") == "false"
+    }
+
+    expect root.delete("/placements/{with_ann}").status() == 204
+    to_ann = offer(root, pip, anns).text_at("id")
+    expect offer(root, rex, bens).status() == 409
+    expect accept(ann, to_ann).status() == 204 and offer(root, rex, bens).status() == 201
+  })
+}
+
+test "an unknown animal is reported before an unknown home, and that before an open offer" {
+  with_cast(cast => {
+    Cast { root, anns, rex, .. } = cast
+    expect offer(root, rex, anns).status() == 201
+    for (animal, unknown) in [("nobody", "animal"), (rex[..], "home")] {
+      for refused in [offer(root, animal, "nowhere"), place(root, animal, "nowhere")] {
+        expect refused.status() == 404 and refused.text_at("message") == "there's no such {unknown}"
+      }
+    }
+  })
+}

@@ -185,3 +185,18 @@ test "an animal that's only offered to a home doesn't change what a placement th
     expect listed(cast.root.get("/questions")).join(", ") == expected
   })
 }
+
+test "an old answer stands for a reworded question" {
+  with_rescue(root => {
+    ben = sign_up("ben")
+    (rex, home) =
+      (add_animal(root, "Rex", `{"jumper":true}`), save_home(ben, 1, `{"fence_cm":100}`))
+    expect root.get("/animals/{rex}/matches/{home}").text_at("verdict") == "unsuitable"
+
+    in_inches = `{"question":"How tall is your fence, in inches?","kind":"number"}`
+    expect root.put("/fields/home/fence_cm", in_inches).status() == 200
+    expect root.put("/requirements/fence", scenes.fence_rule.replace("180", "71")).status() == 200
+    expect root.get("/animals/{rex}/matches/{home}").text_at("verdict") == "suitable"
+    expect listed(root.get("/questions")) == [] and asked_of(ben) == []
+  })
+}

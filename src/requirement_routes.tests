@@ -189,3 +189,11 @@ test "`all_of` on a single choice is refused, and `any_of` is suggested" {
     }
   })
 }
+
+test "a bad condition is reported before a mistaken scope" {
+  with_rescue(root => {
+    mistaken = fence_rule.replace(`"scope":"home"`, `"scope":"housemate"`)
+    reply = root.put("/requirements/r", mistaken.replace("home.fence_cm", "home.wall_cm"))
+    expect reply.status() == 400 and reply.text_at("field") == "needs[0]"
+  })
+}
