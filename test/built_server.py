@@ -5,6 +5,8 @@ import os
 import subprocess
 import sys
 import time
+import zipfile
+from pathlib import Path
 
 PASSWORD = "a long password"
 
@@ -39,19 +41,29 @@ def join(number):
     return call("POST", "/join", login, source=f"127.0.0.{2 + number % 8}")["token"]
 
 
+def log_in(name):
+    return call("POST", "/login", {"name": name, "password": PASSWORD})["token"]
+
+
 def condition(field, value):
     return {"field": field, "test": "equals", "to": {"value": value}}
 
 
-def run(script):
-    """Starts a new rescue, passes its admin's token to `script`, and stops it when that ends."""
+def run(script, saved=None):
+    """Starts a rescue, passes its admin's token to `script`, and stops it when that ends.
+
+    It's a new one, unless `saved` names a zip in this folder of the data that an earlier version left.
+    """
+    if saved:
+        with zipfile.ZipFile(Path(__file__).with_name(saved)) as data:
+            data.extractall(script.__name__)
     server = subprocess.Popen(
         [os.environ["PROGRAM"]], stdout=subprocess.PIPE,
         env={**os.environ, "DATA": script.__name__, "ADMIN_NAME": "root", "ADMIN_PASSWORD": PASSWORD})
     try:
         if not server.stdout.readline():
             sys.exit("the server didn't start")
-        script(call("POST", "/login", {"name": "root", "password": PASSWORD})["token"])
+        script(log_in("root"))
     finally:
         server.terminate()
         server.wait()

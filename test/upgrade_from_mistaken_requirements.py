@@ -6,9 +6,6 @@
 - Ann and Ben each have 100 cm, and only Ben has a pet. Rex is a dog that jumps, Pip is one that
   doesn't, and Tom is a cat.
 """
-import zipfile
-from pathlib import Path
-
 from built_server import call, run
 
 # These are what the version that saved the data gave.
@@ -44,6 +41,4 @@ def upgraded(admin):
     assert verdicts(admin) == {"Ann": mended, "Ben": mended}
 
 
-with zipfile.ZipFile(Path(__file__).with_name("mistaken_requirements.zip")) as data:
-    data.extractall(upgraded.__name__)
-run(upgraded)
+run(upgraded, saved="mistaken_requirements.zip")

@@ -1,5 +1,5 @@
 #!/usr/bin/env python3
-"""Starts the built server on earlier_data.zip, which a version that tracked no new options saved.
+"""Starts the built server on untracked_options.zip, which a version that tracked no new options saved.
 
 - A firm requirement needs `animal.species` `none_of` `home.refuses`. Both have dog and cat, though
   `refuses` only had cat when Ann answered `["cat"]`. Rex is a big dog, and Tom a small cat.
@@ -7,10 +7,7 @@
   with `home.sizes` (small, Big), and `crate` compares that with `home.crates` (small, and 98 more).
   Ann takes both of her sizes, and has a small crate.
 """
-import zipfile
-from pathlib import Path
-
-from built_server import PASSWORD, call, run
+from built_server import call, log_in, run
 
 
 def options(admin):
@@ -83,13 +80,11 @@ def old_animals_have_no_offers_and_can_be_offered(admin, ann, home):
 
 
 def upgraded(admin):
-    ann = call("POST", "/login", {"name": "ann", "password": PASSWORD})["token"]
+    ann = log_in("ann")
     home = call("GET", "/home", token=ann)["id"]
     old_answers_stand_until_an_option_is_added(admin, ann, home)
     old_comparisons_apply_until_they_are_mended(admin, home)
     old_animals_have_no_offers_and_can_be_offered(admin, ann, home)
 
 
-with zipfile.ZipFile(Path(__file__).with_name("earlier_data.zip")) as saved:
-    saved.extractall(upgraded.__name__)
-run(upgraded)
+run(upgraded, saved="untracked_options.zip")
