@@ -1,6 +1,6 @@
-// What it means for nobody to be taken to have answered for an option that they weren't offered.
+// What it means for nobody to be taken to have answered for an option that they haven't seen.
 // `State.rules` proves that every change records the options that it adds. Nothing here runs.
-import ./fields { Key, Name, Offered, Profile, SharedAnswers, Side }
+import ./fields { Key, Name, OptionsSeen, Profile, SharedAnswers, Side }
 import ./state { State }
 
 spec fn added_to(state: State, side: Side, key: Key) -> [Name] {
@@ -44,12 +44,12 @@ pub proof fn no_answer_covers_a_later_option(
   key: Key,
   option: Name,
   answers: SharedAnswers,
-  offered: Offered,
+  options_seen: OptionsSeen,
 ) {
   require additions_are_recorded(before, after), answers.get(key) is some(:list(_))
-  require (offered.get(key) else 0) <= added_to(before, side, key).size
+  require (options_seen.get(key) else 0) <= added_to(before, side, key).size
   claim if is_gained(before, after, side, key, option)
-      or Profile { answers, offered, added: before.added(side) }.is_new(key, option) {
-    Profile { answers, offered, added: after.added(side) }.is_new(key, option)
+      or Profile { answers, options_seen, added: before.added(side) }.is_new(key, option) {
+    Profile { answers, options_seen, added: after.added(side) }.is_new(key, option)
   }
 }

@@ -4,7 +4,7 @@ import json { Json }
 import server/http { Created, Patch, Reply, Request, Response, Staff }
 import server/saved_state { Tx }
 import server/verbs { Verbs }
-import ./fields { Name, none_offered, SharedAnswers }
+import ./fields { Name, no_options_seen, SharedAnswers }
 import ./paging { Page, Wanted }
 import ./profiles { SentAnswers }
 import ./state { Animal, database, State }
@@ -66,8 +66,10 @@ fn add(caller: Staff<Text>, request: Request, sent: SentAnimal) -> Response {
   database.write(request, caller, (state, tx) => {
     id = tx.new_id()
     answers = checked_answers(state, sent)
-    offered = profiles.offered(state.added(:animal), answers, sent.answers, none_offered())
-    animal = Animal { name: sent.name, answers, group: state.new_group(edit tx), offered }
+    options_seen =
+      profiles.options_seen(state.added(:animal), answers, sent.answers, no_options_seen())
+    animal = Animal { name: sent.name, answers, group: state.new_group(edit tx), options_seen }
+
     state.animals.insert(id, animal)
     Created(AnimalReply(state, id, animal)).respond()
   })
@@ -91,7 +93,7 @@ fn copy_animal(caller: Staff<Text>, request: Request, id: Str, wanted: WantedCop
 spec fn is_fresh_copy(state: State, made: Animal, original: Animal, name: Name) -> Bool {
   made.name == name
     and identical(made.answers, original.answers)
-    and identical(made.offered, original.offered)
+    and identical(made.options_seen, original.options_seen)
     and state.placements.row(made.group) is none
     and state.offers.row(made.group) is none
 }
@@ -158,7 +160,7 @@ fn add_copies(edit state: State, edit tx: Tx, id: Str, wanted: WantedCopies) -> 
     copy_id = tx.new_id()
     group = if wanted.bonded { original.group } else { state.new_group(edit tx) }
 
-    // It keeps `offered`, since nobody has been asked about any option that's been added since.
+    // It keeps `options_seen`, since nobody has been asked about any later option.
     state.animals.insert(copy_id, Animal { ..original, name, group })
     ids.push(copy_id)
   }
@@ -181,8 +183,8 @@ fn apply_patch(edit state: State, id: Str, patch: Patch<SentAnimal>) -> Animal {
   sent = patch.applied_to(SentAnimal { name: saved.name, answers: profiles.as_sent(saved.answers) })
   answers = checked_answers(state, sent)
   named = patch.applied_to(SentAnimal { name: saved.name }).answers
-  offered = profiles.offered(state.added(:animal), answers, named, saved.offered)
-  animal = Animal { ..saved, name: sent.name, answers, offered }
+  options_seen = profiles.options_seen(state.added(:animal), answers, named, saved.options_seen)
+  animal = Animal { ..saved, name: sent.name, answers, options_seen }
   state.animals.put(id, animal)
   animal
 }

@@ -87,22 +87,24 @@ pub type Added = Frozen<Map<Key, Frozen<List<Name>>>>
 // How many of its field's added options there were when each of someone's answers was given. An
 // answer has no entry if there were none, as with all those that an earlier version saved. This
 // way, adding an option doesn't have to edit any profile.
-pub type Offered = Frozen<Map<Key, Size>>
+pub type OptionsSeen = Frozen<Map<Key, Size>>
 
-pub fn none_offered() -> Offered { Frozen.of(Map()) }
+pub fn no_options_seen() -> OptionsSeen { Frozen.of(Map()) }
 
 // The answers of one animal, home or pet, and what it takes to tell which options they're for.
-pub data Profile { answers: SharedAnswers, offered: Offered, added: Added }
+pub data Profile { answers: SharedAnswers, options_seen: OptionsSeen, added: Added }
 
 pub fn Profile.blank() -> Profile {
-  Profile { answers: Frozen.of(Map()), offered: none_offered(), added: Frozen.of(Map()) }
+  Profile { answers: Frozen.of(Map()), options_seen: no_options_seen(), added: Frozen.of(Map()) }
 }
 
 // The option was added after this `choices` answer was given, so the answer says nothing about it.
 pub spec fn Profile.is_new(self, key: Key, option: Text) -> Bool {
   @answers.get(key) is some(:list(_))
     and @added.get(key) is some(added)
-    and any at in 0..added.size { at >= (@offered.get(key) else 0) and added[at] == option }
+    and any at in 0..added.size {
+      at >= (@options_seen.get(key) else 0) and added[at] == option
+    }
 }
 
 // These are in the order that they were added.
@@ -110,7 +112,7 @@ pub fn Profile.new_options(self, key: Key) -> [Name] {
   claim every option: Text { result.any(each => each == option) == @is_new(key, option) }
 
   added = @added.get(key) else return []
-  if @answers.get(key) is some(:list(_)) { added[(@offered.get(key) else 0)..] } else { [] }
+  if @answers.get(key) is some(:list(_)) { added[(@options_seen.get(key) else 0)..] } else { [] }
 }
 
 pub fn Field.accepts(self, value: Value) -> Bool {

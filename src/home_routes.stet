@@ -6,7 +6,7 @@ import server/private_rows { Private }
 import server/saved_state { Tx }
 import server/verbs { Verbs }
 import ./access { Viewer }
-import ./fields { Name, none_offered, Offered, SharedAnswers }
+import ./fields { Name, no_options_seen, OptionsSeen, SharedAnswers }
 import ./fit
 import ./matching { Named }
 import ./paging { Page, Wanted }
@@ -47,13 +47,13 @@ fn SentHome.new(home: Home) -> SentHome {
 fn SentHome.checked(self, state: State, named: SentHome, saved: Home?) -> Home {
   claim if succeeds { fit.home_fits(state, result) }
 
-  var pets = Map<Name, SharedAnswers>(), offered_for_pets = Map<Name, Offered>()
+  var pets = Map<Name, SharedAnswers>(), options_seen_by_pet = Map<Name, OptionsSeen>()
   for name, pet in @pets {
     answers = profiles.checked_answers(state, :animal, pet else continue, "pets.{name}")
     of_pet = if named.pets.get(name) is some(some(sent)) { sent } else { SentAnswers() }
-    before = saved?.offered_for(name) else none_offered()
-    offered = profiles.offered(state.added(:animal), answers, of_pet, before)
-    if not offered.is_empty() { offered_for_pets[name] = offered }
+    before = saved?.options_seen_for(name) else no_options_seen()
+    seen = profiles.options_seen(state.added(:animal), answers, of_pet, before)
+    if not seen.is_empty() { options_seen_by_pet[name] = seen }
     pets[name] = answers
   }
 
@@ -63,13 +63,13 @@ fn SentHome.checked(self, state: State, named: SentHome, saved: Home?) -> Home {
     capacity: @capacity,
     answers,
     pets: error.check_field("pets", Pets.of(pets), "must be at most 30"),
-    offered: profiles.offered(
+    options_seen: profiles.options_seen(
       state.added(:home),
       answers,
       named.answers,
-      saved?.offered else none_offered(),
+      saved?.options_seen else no_options_seen(),
     ),
-    offered_for_pets,
+    options_seen_by_pet,
   }
 
   profiles.check_size(SentHome(home))

@@ -8,7 +8,7 @@ pub type Kind = yes_no | number | choice | choices
 pub const options: List<Text> = ["red", "green", "blue"]
 
 // The options that the fields have at each stage. The one that's added last goes first.
-pub const offered_at: List<Int> = [0b010, 0b110, 0b111]
+pub const options_at: List<Int> = [0b010, 0b110, 0b111]
 pub const last_stage = 2
 
 pub fn options_in(bits: Int) -> List<Text> {
@@ -67,7 +67,7 @@ fn draw_someone(edit rng: Rng, label: Str) -> Someone {
   }
 
   stage = one_of(edit rng, [0, 1, last_stage, last_stage])
-  if edit answers.get(:choices) is some(ticked) { ticked &= offered_at[stage] }
+  if edit answers.get(:choices) is some(ticked) { ticked &= options_at[stage] }
   Someone { label, answers, stage }
 }
 
@@ -162,7 +162,7 @@ fn Scene.whose(self, field: Read) -> Someone {
 
 // The options that were added after they gave this answer.
 fn Someone.unasked(self, kind: Kind) -> Int {
-  if kind == :choices and @answers.has(kind) { 0b111 ^ offered_at[@stage] } else { 0 }
+  if kind == :choices and @answers.has(kind) { 0b111 ^ options_at[@stage] } else { 0 }
 }
 
 // What an answer would be, for each way of ticking its new options. A missing one has none.

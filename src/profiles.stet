@@ -1,7 +1,7 @@
 // Checks the profiles that are sent for animals and homes against the rescue's fields.
 import error
 import json { Json }
-import ./fields { Added, Answers, Key, Offered, SharedAnswers, Side, Value }
+import ./fields { Added, Answers, Key, OptionsSeen, SharedAnswers, Side, Value }
 import ./fit
 import ./state { State }
 
@@ -38,7 +38,12 @@ pub fn checked_answers(state: State, side: Side, sent: SentAnswers, path: Str) -
 
 // Each answer that's in `named` is given for all of its field's options, and the rest stay as they
 // were `before`.
-pub fn offered(added: Added, answers: Answers, named: SentAnswers, before: Offered) -> Offered {
+pub fn options_seen(
+  added: Added,
+  answers: Answers,
+  named: SentAnswers,
+  before: OptionsSeen,
+) -> OptionsSeen {
   var counts = Map<Key, Size>()
   for key, _ in answers {
     count = if named.has(key) { added.get(key)?.size } else { before.get(key) }

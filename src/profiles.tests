@@ -62,6 +62,6 @@ test "only an answer that's sent is given for the options that have been added" 
   added = json.decode<Added>(`{"sent":["a","b"],"kept":["a","b"],"old":["a"],"gone":["a"]}`)
   answers = json.decode<Answers>(`{"sent":[],"kept":[],"old":[],"plain":[]}`)
   named = json.decode<SentAnswers>(`{"sent":[],"plain":[],"gone":null}`)
-  before = json.decode<Offered>(`{"sent":1,"kept":1,"gone":1}`)
-  expect json.encode(offered(added, answers, named, before)) == `{"sent":2,"kept":1}`
+  before = json.decode<OptionsSeen>(`{"sent":1,"kept":1,"gone":1}`)
+  expect json.encode(options_seen(added, answers, named, before)) == `{"sent":2,"kept":1}`
 }

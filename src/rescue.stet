@@ -20,7 +20,7 @@ fn parties(state: State, ids: [Text]) -> List<Party> {
     animal = state.animals.get(id) else panic("the ids are from the table's own index")
     Party {
       who: :animal(Named { id, name: animal.name }),
-      profile: Profile { answers: animal.answers, offered: animal.offered, added },
+      profile: Profile { answers: animal.answers, options_seen: animal.options_seen, added },
     }
   })
 }
@@ -70,12 +70,16 @@ pub fn household(
   Household {
     home: Party {
       who: :home(Named { id, name: home.name }),
-      profile: Profile { answers: home.answers, offered: home.offered, added: state.added(:home) },
+      profile: Profile {
+        answers: home.answers,
+        options_seen: home.options_seen,
+        added: state.added(:home),
+      },
     },
     capacity: home.capacity,
     pets: home.pets.map((pet, answers) => Party {
       who: :pet(Pet { home: id, name: pet }),
-      profile: Profile { answers, offered: home.offered_for(pet), added },
+      profile: Profile { answers, options_seen: home.options_seen_for(pet), added },
     }),
     fosters: parties(state, state.fosters_in(id, without) + held),
     declined: Map.of(state.declines_by(id), ((animal_id, decline)) => (animal_id, decline.reason)),

@@ -24,7 +24,7 @@ fn answers_json(someone: model.Someone, stage: Int) -> Text {
   sent = someone.answers.filter_map((kind, value) => {
     is_due = if kind == :choices { stage <= someone.stage } else { stage == model.last_stage }
     if not is_due { return none }
-    so_far = if kind == :choices { value & model.offered_at[stage] } else { value }
+    so_far = if kind == :choices { value & model.options_at[stage] } else { value }
     "\"{kind.name}\":{value_json(kind, so_far)}"
   })
 
@@ -69,7 +69,7 @@ fn define_fields(root: TestClient, stage: Int) {
       field = json.object()
         .put("question", "{side} {kind.name}?")
         .put("kind", kind.name)
-        .put("options", model.options_in(if has_options { model.offered_at[stage] } else { 0 }))
+        .put("options", model.options_in(if has_options { model.options_at[stage] } else { 0 }))
       expect root.put("/fields/{side}/{kind.name}", field.finish()).status()
         == if stage == 0 { 201 } else { 200 }
     }

@@ -30,16 +30,20 @@ spec fn counts_in(state: State, id: Str, home_id: Str) -> Bool {
 }
 
 spec fn of_animal(state: State, animal: Animal) -> Profile {
-  Profile { answers: animal.answers, offered: animal.offered, added: state.added(:animal) }
+  Profile {
+    answers: animal.answers,
+    options_seen: animal.options_seen,
+    added: state.added(:animal),
+  }
 }
 
 spec fn of_home(state: State, home: Home) -> Profile {
-  Profile { answers: home.answers, offered: home.offered, added: state.added(:home) }
+  Profile { answers: home.answers, options_seen: home.options_seen, added: state.added(:home) }
 }
 
 spec fn of_pet(state: State, home: Home, name: Name, answers: SharedAnswers) -> Profile {
-  offered = home.offered_for_pets.get(name) else Frozen.of(Map<Key, Size>())
-  Profile { answers, offered, added: state.added(:animal) }
+  options_seen = home.options_seen_by_pet.get(name) else Frozen.of(Map<Key, Size>())
+  Profile { answers, options_seen, added: state.added(:animal) }
 }
 
 spec fn get_along(requirement: Requirement, home: Profile, a: Profile, b: Profile) -> Bool {

@@ -5,7 +5,7 @@ import server/saved_state { Tx }
 import server/store
 import ./access
 import ./fields {
-  Added, Answers, Field, Key, Name, none_offered, Offered, SharedAnswers, Side, Words,
+  Added, Answers, Field, Key, Name, no_options_seen, OptionsSeen, SharedAnswers, Side, Words,
 }
 import ./fit
 import ./additions
@@ -33,8 +33,11 @@ pub data Animal {
   name: Name,
   answers: SharedAnswers,
   group: Text,
-  offered: Offered = Frozen.of(Map()),
+  options_seen: OptionsSeen = Frozen.of(Map()),
 }
+
+// Saved rows keep the names that these fields had at first, here and in `Home`.
+pub Animal is store.Row { options_seen as "offered" }
 
 pub data AnimalIndexes { group: store.Index<Text> }
 
@@ -53,12 +56,17 @@ pub data Home {
   capacity: Capacity,
   answers: SharedAnswers,
   pets: Pets,
-  offered: Offered = Frozen.of(Map()),
-  offered_for_pets: Map<Name, Offered> = Map(),
+  options_seen: OptionsSeen = Frozen.of(Map()),
+  options_seen_by_pet: Map<Name, OptionsSeen> = Map(),
 }
 
-pub fn Home.offered_for(self, pet: Name) -> Offered {
-  @offered_for_pets.get(pet) else none_offered()
+pub Home is store.Row {
+  options_seen as "offered"
+  options_seen_by_pet as "offered_for_pets"
+}
+
+pub fn Home.options_seen_for(self, pet: Name) -> OptionsSeen {
+  @options_seen_by_pet.get(pet) else no_options_seen()
 }
 
 // It has an id of its own, so that a late request to end it can't end the group's next placement.

@@ -1,5 +1,5 @@
 import json
-import ./fields { Added, Offered, SharedAnswers }
+import ./fields { Added, OptionsSeen, SharedAnswers }
 import ./samples
 
 fn value(text: Str) -> Value { json.decode<Value>(text) }
@@ -94,12 +94,12 @@ fn ticked(bits: Int) -> Text {
     .filter_map(at => if ((bits >> at) & 1) == 1 { letters[at] } else { none }))
 }
 
-// An answer to `x` that has a bit for each letter, and was given for the first `offered` of
+// An answer to `x` that has a bit for each letter, and was given for the first `seen` of
 // `order`.
-fn profile_with(bits: Int, order: Str, offered: Int) -> Profile {
+fn profile_with(bits: Int, order: Str, seen: Int) -> Profile {
   Profile {
     answers: json.decode<SharedAnswers>("\{\"x\":{ticked(bits)}}"),
-    offered: json.decode<Offered>("\{\"x\":{offered}}"),
+    options_seen: json.decode<OptionsSeen>("\{\"x\":{seen}}"),
     added: json.decode<Added>("\{\"x\":{order}}"),
   }
 }
@@ -110,8 +110,8 @@ test "a condition is undecided exactly when two ways of ticking its new options 
   (test, other) = (each(Test.any_of, :none_of, :all_of), each(Subject.home, :animal))
   field = FieldRef { subject: :animal, key: "x" }
   condition = Condition { field, test, to: :field(FieldRef { ..field, subject: other }) }
-  for left_offered, left_mask in [0b000, 0b001, 0b011, 0b111] {
-    for right_offered, right_mask in [0b000, 0b100, 0b110, 0b111] {
+  for left_seen, left_mask in [0b000, 0b001, 0b011, 0b111] {
+    for right_seen, right_mask in [0b000, 0b100, 0b110, 0b111] {
       var outcomes = Map<(Int, Int), Set<Bool>>()
       for left in 0..8 {
         for right in 0..8 {
@@ -122,8 +122,8 @@ test "a condition is undecided exactly when two ways of ticking its new options 
       }
 
       for (left, right), possible in outcomes {
-        animal = profile_with(left, `["a","b","c"]`, left_offered)
-        home = profile_with(right, `["c","b","a"]`, right_offered)
+        animal = profile_with(left, `["a","b","c"]`, left_seen)
+        home = profile_with(right, `["c","b","a"]`, right_seen)
         expected: Truth = if possible.size == 2 {
           :unknown
         } else if possible.has(true) {
