@@ -50,7 +50,7 @@ fn obstacles(requirements: [Requirement], newcomers: [Party]) -> List<Requiremen
   }
 
   blank = Party { who: :home(Named { id: "", name: "" }), profile: Profile.blank() }
-  anywhere = Household { home: blank, capacity: 0, pets: [blank], fosters: [] }
+  anywhere = Household { home: blank, capacity: 0, pets: [blank], rescue_animals: [] }
   prove every household: Household {
     every requirement in requirements {
       if anywhere.is_met_for_group(requirement, newcomers) {

@@ -147,7 +147,7 @@ fn World.judge(self) -> (Verdict, Set<Question>) {
     home: @party(:home),
     capacity: 4,
     pets: if @has_pet { [@party(:pet)] } else { [] },
-    fosters: if @has_foster { [@party(:foster)] } else { [] },
+    rescue_animals: if @has_foster { [@party(:foster)] } else { [] },
   }
 
   newcomers = @newcomers().map(someone => @party(someone))

@@ -36,7 +36,7 @@ fn each_scene(
     }
 
     partners: [Party] = if is_within_bond { newcomers[at + 1..] } else { [] }
-    for others in [household.pets[..], household.fosters[..], partners] {
+    for others in [household.pets[..], household.rescue_animals[..], partners] {
       for other in others {
         visit(household.shared_scene(newcomer, other), newcomer, other)
         visit(household.shared_scene(other, newcomer), other, newcomer)
@@ -110,7 +110,7 @@ spec fn waits_with(
   }
 
   waits_among(household, requirement, newcomer, household.pets, question)
-    or waits_among(household, requirement, newcomer, household.fosters, question)
+    or waits_among(household, requirement, newcomer, household.rescue_animals, question)
     or (requirement.applies_within_bond()
       and waits_among(household, requirement, newcomer, newcomers[at + 1..], question))
 }

@@ -13,7 +13,7 @@ import server/saved_state
 import ./access
 import ./accounts
 import ./animal_routes
-import ./answer_routes
+import ./own_offer_routes
 import ./field_routes
 import ./home_routes
 import ./match_routes
@@ -46,7 +46,7 @@ fn add_routes(edit router: http.Router<Text>) {
   match_routes.add_routes(edit router)
   placement_routes.add_routes(edit router)
   offer_routes.add_routes(edit router)
-  answer_routes.add_routes(edit router)
+  own_offer_routes.add_routes(edit router)
   question_routes.add_routes(edit router)
   router.health("/healthz", () => true)
 }

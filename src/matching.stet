@@ -18,12 +18,13 @@ pub data Party { who: Who, profile: Profile }
 // Why a fosterer declined an animal, if they said. Matching gathers these without copying them.
 pub type Reason = Frozen<Words>?
 
-// A home, with everyone who counts as already there. `fosters` may include offered animals.
+// A home, with everyone who counts as already there. `rescue_animals` are its fosters and, where
+// those count, the animals that are offered to it.
 pub data Household {
   home: Party,
   capacity: Size,
   pets: List<Party>,
-  fosters: List<Party>,
+  rescue_animals: List<Party>,
   declined: Map<Text, Reason> = Map(),  // by the animal's id
 }
 
@@ -46,10 +47,10 @@ pub fn Household.shared_scene(self, animal: Party, housemate: Party) -> Scene {
   Scene { animal: animal.profile, home: @home.profile, housemate: housemate.profile }
 }
 
-pub fn Household.everyone(self) -> List<Party> { [@home] + @pets + @fosters }
+pub fn Household.everyone(self) -> List<Party> { [@home] + @pets + @rescue_animals }
 
 pub fn Household.has_room(self, newcomers: [Party]) -> Bool {
-  @fosters.size + newcomers.size <= @capacity
+  @rescue_animals.size + newcomers.size <= @capacity
 }
 
 spec fn Household.has_declined(self, newcomers: [Party]) -> Bool {
@@ -68,7 +69,7 @@ spec fn Household.is_met_for(self, requirement: Requirement, newcomer: Party) ->
   match requirement.scope {
     :home => is_met(requirement, @scene(newcomer))
     :housemate => (every pet in @pets { @is_met_between(requirement, newcomer, pet) })
-      and every foster in @fosters { @is_met_between(requirement, newcomer, foster) }
+      and every other in @rescue_animals { @is_met_between(requirement, newcomer, other) }
   }
 }
 
@@ -76,7 +77,7 @@ spec fn Household.is_broken_for(self, requirement: Requirement, newcomer: Party)
   match requirement.scope {
     :home => is_broken(requirement, @scene(newcomer))
     :housemate => (any pet in @pets { @is_broken_between(requirement, newcomer, pet) })
-      or any foster in @fosters { @is_broken_between(requirement, newcomer, foster) }
+      or any other in @rescue_animals { @is_broken_between(requirement, newcomer, other) }
   }
 }
 
@@ -136,7 +137,7 @@ fn Household.truth_for(self, requirement: Requirement, newcomer: Party) -> Truth
     :home => @scene(newcomer).truth(requirement)
     :housemate => both(
       @truth_among(requirement, newcomer, @pets),
-      @truth_among(requirement, newcomer, @fosters),
+      @truth_among(requirement, newcomer, @rescue_animals),
     )
   }
 }
@@ -179,7 +180,7 @@ pub fn Household.truth(self, requirement: Requirement, newcomers: [Party]) -> Tr
 }
 
 pub spec fn Household.suits(self, requirements: [Requirement], newcomers: [Party]) -> Bool {
-  @fosters.size + newcomers.size <= @capacity
+  @rescue_animals.size + newcomers.size <= @capacity
     and not @has_declined(newcomers)
     and every requirement in requirements {
       if requirement.strength == :firm { @is_met_for_group(requirement, newcomers) }
@@ -187,7 +188,7 @@ pub spec fn Household.suits(self, requirements: [Requirement], newcomers: [Party
 }
 
 pub spec fn Household.rules_out(self, requirements: [Requirement], newcomers: [Party]) -> Bool {
-  @fosters.size + newcomers.size > @capacity
+  @rescue_animals.size + newcomers.size > @capacity
     or @has_declined(newcomers)
     or any requirement in requirements {
       requirement.strength == :firm and @is_broken_for_group(requirement, newcomers)
@@ -228,7 +229,7 @@ pub proof fn bonding_gets_nobody_past_the_household(
 ) {
   require household.verdict(requirements, group) == :suitable, arrived < group.size
   require identical(later.home, household.home), identical(later.pets, household.pets)
-  require identical(later.fosters, household.fosters + group[..arrived])
+  require identical(later.rescue_animals, household.rescue_animals + group[..arrived])
   claim every requirement in requirements {
     if requirement.strength == :firm and requirement.reads(:home, home_field) {
       later.is_met_for(requirement, group[arrived])
@@ -245,7 +246,7 @@ spec fn Household.is_filled_in(self, later: Household) -> Bool {
   later.capacity == @capacity
     and is_filled_in(@home.profile, later.home.profile)
     and are_filled_in(@pets, later.pets)
-    and are_filled_in(@fosters, later.fosters)
+    and are_filled_in(@rescue_animals, later.rescue_animals)
 }
 
 proof fn stays_settled_among(
@@ -294,7 +295,9 @@ proof fn stays_settled_for(
 
   missing_answers_settle_nothing(requirement, household.scene(a), later.scene(a_later))
   stays_settled_among(requirement, household, a, household.pets, later, a_later, later.pets)
-  stays_settled_among(requirement, household, a, household.fosters, later, a_later, later.fosters)
+  stays_settled_among(
+    requirement, household, a, household.rescue_animals, later, a_later, later.rescue_animals,
+  )
 }
 
 proof fn stays_settled_within(

@@ -11,7 +11,7 @@ test "a cat and a dog are judged alike, whichever of them is already there and w
   ] {
     for (there, coming) in [(cat, dog), (dog, cat)] {
       with_pet = Household { ..empty_home(2, `{}`), pets: [pet("Tom", there)] }
-      with_foster = Household { ..empty_home(2, `{}`), fosters: [animal("Tom", there)] }
+      with_foster = Household { ..empty_home(2, `{}`), rescue_animals: [animal("Tom", there)] }
       for household in [with_pet, with_foster] {
         expect household.verdict(rules, [animal("Rex", coming)]) == verdict
       }
@@ -29,8 +29,8 @@ test "an animal that has to be alone keeps others out, and is kept out by them" 
   (loner, friendly) = (animal("Rex", `{"loner":true}`), animal("Max", `{"loner":false}`))
   home = empty_home(2, `{}`)
   expect home.verdict(rules, [loner]) == :suitable
-  expect Household { ..home, fosters: [loner] }.verdict(rules, [friendly]) == :unsuitable
-  expect Household { ..home, fosters: [friendly] }.verdict(rules, [loner]) == :unsuitable
+  expect Household { ..home, rescue_animals: [loner] }.verdict(rules, [friendly]) == :unsuitable
+  expect Household { ..home, rescue_animals: [friendly] }.verdict(rules, [loner]) == :unsuitable
 
   // This reads nothing of the home, so it isn't checked between bonded animals.
   expect home.verdict(rules, [loner, friendly]) == :suitable
@@ -41,7 +41,7 @@ test "foster animals use up capacity, and pets don't" {
   home = Household {
     ..empty_home(2, `{}`),
     pets: [pet("Tom", cat), pet("Kit", cat)],
-    fosters: [rex],
+    rescue_animals: [rex],
   }
 
   expect home.verdict([], [rex]) == :suitable

@@ -254,14 +254,14 @@ fn Scene.waits_for(self, rule: Rule) -> List<Question> {
 
 fn Group.counts_in(self, home: Home) -> Bool { [@home, @offered_to].has(some(home.own.label)) }
 
-fn World.fosters(self, home: Home, besides: Group) -> List<Someone> {
+fn World.rescue_animals(self, home: Home, besides: Group) -> List<Someone> {
   @groups
     .filter(group => group.counts_in(home) and group.animals != besides.animals)
     .flat_map(group => group.animals)
 }
 
 fn World.has_room(self, home: Home, group: Group) -> Bool {
-  @fosters(home, besides: group).size + group.animals.size <= home.capacity
+  @rescue_animals(home, besides: group).size + group.animals.size <= home.capacity
 }
 
 fn World.scenes(self, rule: Rule, home: Home, group: Group) -> List<Scene> {
@@ -270,7 +270,7 @@ fn World.scenes(self, rule: Rule, home: Home, group: Group) -> List<Scene> {
   }
 
   reads_home = rule.reads(:home)
-  everyone = group.animals + home.pets + @fosters(home, besides: group)
+  everyone = group.animals + home.pets + @rescue_animals(home, besides: group)
   var scenes = List<Scene>()
   for animal in everyone {
     for housemate in everyone {

@@ -50,7 +50,7 @@ pub fn waiting_groups(state: State) -> List<Group> {
 
 // Returns none if there's no such home, or the viewer may not see it. If the group `without` is
 // placed or offered there it's left out, so that it can be judged as if it were arriving. Offered
-// animals count as fosters, which is what holds their places.
+// animals count as already there, which is what holds their places.
 pub fn household(
   state: State,
   viewer: Viewer,
@@ -66,7 +66,7 @@ pub fn household(
 
   home = try access.home(state, viewer, id)
   added = state.added(:animal)
-  held: List<Text> = if counts_offers { state.held_in(id, without) } else { [] }
+  offered: List<Text> = if counts_offers { state.animals_offered_to(id, without) } else { [] }
   Household {
     home: Party {
       who: :home(Named { id, name: home.name }),
@@ -81,7 +81,7 @@ pub fn household(
       who: :pet(Pet { home: id, name: pet }),
       profile: Profile { answers, options_seen: home.options_seen_for(pet), added },
     }),
-    fosters: parties(state, state.fosters_in(id, without) + held),
+    rescue_animals: parties(state, state.fosters_in(id, without) + offered),
     declined: Map.of(state.declines_by(id), ((animal_id, decline)) => (animal_id, decline.reason)),
   }
 }

@@ -18,7 +18,7 @@ pub spec fn is_foster_in(state: State, id: Str, home_id: Str, without: Str?) -> 
 }
 
 // The animal is offered to this home, and isn't of the group `without`.
-pub spec fn is_held_in(state: State, id: Str, home_id: Str, without: Str?) -> Bool {
+pub spec fn is_offered_to(state: State, id: Str, home_id: Str, without: Str?) -> Bool {
   state.animals.row(id) is some(animal)
     and state.offers.row(animal.group) is some(offer)
     and offer.home == home_id
@@ -26,7 +26,7 @@ pub spec fn is_held_in(state: State, id: Str, home_id: Str, without: Str?) -> Bo
 }
 
 spec fn counts_in(state: State, id: Str, home_id: Str) -> Bool {
-  is_foster_in(state, id, home_id, none) or is_held_in(state, id, home_id, none)
+  is_foster_in(state, id, home_id, none) or is_offered_to(state, id, home_id, none)
 }
 
 spec fn of_animal(state: State, animal: Animal) -> Profile {
@@ -245,7 +245,7 @@ pub spec fn is_whole_household(
     })
     and every id: Text {
       if is_foster_in(state, id, home_id, without) and state.animals.row(id) is some(animal) {
-        any party in household.fosters { stands_for(state, party, id, animal) }
+        any party in household.rescue_animals { stands_for(state, party, id, animal) }
       }
     }
 }
@@ -257,8 +257,8 @@ pub spec fn has_every_offer(
   household: Household,
 ) -> Bool {
   every id: Text {
-    if is_held_in(state, id, home_id, without) and state.animals.row(id) is some(animal) {
-      any party in household.fosters { stands_for(state, party, id, animal) }
+    if is_offered_to(state, id, home_id, without) and state.animals.row(id) is some(animal) {
+      any party in household.rescue_animals { stands_for(state, party, id, animal) }
     }
   }
 }
@@ -306,10 +306,11 @@ pub proof fn a_pairing_with_room_fits(
   require is_whole_group(state, group, newcomers),
     is_whole_household(state, home_id, group, household)
   require has_every_offer(state, home_id, group, household)
-  require household.fosters.size + newcomers.size <= household.capacity
+  require household.rescue_animals.size + newcomers.size <= household.capacity
   claim has_room_for_its_fosters(state, home_id) and has_room_for_its_offers(state, home_id)
 
-  spec ids = household.fosters.map(party => id_of(party)) + newcomers.map(party => id_of(party))
+  spec ids =
+    household.rescue_animals.map(party => id_of(party)) + newcomers.map(party => id_of(party))
   fosters_are_among(state, home_id, ids)
   pigeonhole(ids_counting_in(state, home_id), id => id, ids)
 }

@@ -19,7 +19,7 @@ pub fn pet(name: Str, answers: Str) -> Party {
 pub fn empty_home(capacity: Size, answers: Str, name: Str = "home") -> Household {
   home = Party { who: :home(Named { id: name, name }), profile: profile(answers) }
 
-  Household { home, capacity, pets: [], fosters: [] }
+  Household { home, capacity, pets: [], rescue_animals: [] }
 }
 
 pub fn firm(scope: Str, conditions: Str) -> Requirement {

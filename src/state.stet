@@ -260,9 +260,9 @@ pub fn State.fosters_in(self, home_id: Str, without: Str? = none) -> List<Text> 
 }
 
 // The same for those that are offered to it.
-pub fn State.held_in(self, home_id: Str, without: Str?) -> List<Text> {
+pub fn State.animals_offered_to(self, home_id: Str, without: Str?) -> List<Text> {
   claim every id: Text {
-    result.has(id) == residents.is_held_in(self, id, home_id, without)
+    result.has(id) == residents.is_offered_to(self, id, home_id, without)
   }
 
   @animals_of(@groups_offered_to(home_id), without)

@@ -20,7 +20,7 @@ def offer(admin, animal, home):
     return call("POST", "/offers", {"animal": animal, "home": home["id"], "note": LONGEST}, admin)["id"]
 
 
-def answer(home, offer_id, word, body=None, expect=(204,)):
+def respond(home, offer_id, word, body=None, expect=(204,)):
     call("POST", f"/home/offers/{offer_id}/{word}", body, home["token"], expect)
 
 
@@ -46,7 +46,7 @@ def offer_everyone(admin, animals, homes):
     assert len(timed("a fosterer's offers", "/home/offers", homes[0]["token"])["offers"]) == BOND
     backlog = timed("the rescue's questions", "/questions", admin)
     assert backlog["unknown"] == ANIMALS and backlog["questions"][0]["holds_up"] == BOND
-    answer(homes[0], ids[0], "accept", expect=(409,))
+    respond(homes[0], ids[0], "accept", expect=(409,))
 
     call("DELETE", "/requirements/calm", token=admin, expect=(204,))
     in_parallel(lambda id: call("DELETE", f"/offers/{id}", token=admin, expect=(204,)), ids)
@@ -78,7 +78,7 @@ def decline_bonds(admin, animals, homes):
     for bond in bonds:
         call("POST", "/bonds", {"animals": bond}, admin)
     for bond, home in [(bond, homes[0]) for bond in bonds[1:]] + [(bonds[0], home) for home in homes]:
-        answer(home, offer(admin, bond[0], home), "decline", {"reason": LONGEST})
+        respond(home, offer(admin, bond[0], home), "decline", {"reason": LONGEST})
 
     assert len(timed("a fosterer's declines", "/home/offers", homes[0]["token"])["declined"]) == ANIMALS
     matches = timed("a home's matches", f"/homes/{homes[0]['id']}/matches?limit={PAGE}", admin)
@@ -93,7 +93,7 @@ def decline_bonds(admin, animals, homes):
     assert len(call("GET", "/home/offers", token=homes[1]["token"])["declined"]) == BOND - 1
 
     for home in homes[1:3]:
-        answer(home, offer(admin, bonds[1][0], home), "accept")
+        respond(home, offer(admin, bonds[1][0], home), "accept")
     [placement] = call("GET", "/placements", token=admin)["items"]
     assert placement["home"]["id"] == homes[2]["id"] and len(placement["animals"]) == BOND
 
