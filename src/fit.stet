@@ -76,27 +76,24 @@ spec fn condition_fits(state: State, scope: Scope, condition: Condition) -> Bool
   condition.fits(scope, (side, key) => state.fields.row((side.name, key)))
 }
 
+spec fn every_condition(requirement: Requirement, holds: fn(Condition) -> Bool) -> Bool {
+  (every condition in requirement.when { holds(condition) })
+    and every condition in requirement.needs { holds(condition) }
+}
+
+// This is all that judging needs, and it's true of what earlier versions saved too.
 pub spec fn requirement_fits(state: State, requirement: Requirement) -> Bool {
-  (every condition in requirement.when { condition_fits(state, requirement.scope, condition) })
-    and every condition in requirement.needs { condition_fits(state, requirement.scope, condition) }
+  every_condition(requirement, condition => condition_fits(state, requirement.scope, condition))
 }
 
-spec fn agrees(state: State, condition: Condition) -> Bool {
-  condition.agrees((side, key) => state.fields.row((side.name, key)))
-}
-
-pub spec fn options_agree(state: State, requirement: Requirement) -> Bool {
-  (every condition in requirement.when { agrees(state, condition) })
-    and every condition in requirement.needs { agrees(state, condition) }
-}
-
-spec fn asks_all_of_one(state: State, condition: Condition) -> Bool {
-  condition.asks_all_of_one((side, key) => state.fields.row((side.name, key)))
-}
-
-pub spec fn never_asks_all_of_one(state: State, requirement: Requirement) -> Bool {
-  (every condition in requirement.when { not asks_all_of_one(state, condition) })
-    and every condition in requirement.needs { not asks_all_of_one(state, condition) }
+// One that's saved now also has to compare fields with the same options, and ask no single choice
+// for `all_of`.
+pub spec fn can_be_saved(state: State, requirement: Requirement) -> Bool {
+  every_condition(requirement, condition => {
+    condition_fits(state, requirement.scope, condition)
+      and condition.agrees((side, key) => state.fields.row((side.name, key)))
+      and not condition.asks_all_of_one((side, key) => state.fields.row((side.name, key)))
+  })
 }
 
 pub spec fn every_requirement_fits(state: State) -> Bool {

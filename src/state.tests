@@ -5,6 +5,10 @@ import ./fields { Kind }
 import ./requirements { Scope }
 
 const coordinators_only = "only a coordinator changes fields, requirements and animals"
+
+const sound_conditions =
+  "a new condition fits its fields, compares like options, and asks no `choice` for `all_of`"
+
 const fence = Field { question: "How tall is the fence?", kind: :number }
 
 fn blank() -> SharedAnswers { Frozen.of(Map()) }
@@ -166,7 +170,7 @@ test "only a coordinator changes a requirement, and it has to fit the fields" {
   expect by_coordinator(state => state.requirements.put("r", needing("fence_cm"))) == ""
   expect by_ann(state => state.requirements.put("r", needing("fence_cm"))) == coordinators_only
   expect by_coordinator(state => state.requirements.put("r", needing("wall_cm")))
-    == "a requirement fits the fields that it reads"
+    == sound_conditions
 }
 
 test "a requirement that's skipped in an empty home has to read a housemate, or say that it's meant" {
@@ -196,7 +200,7 @@ test "a field can't be retired from under a requirement" {
   before.fields.put(("animal", "fence_cm"), fence)
   before.requirements.put("r", needing("fence_cm"))
   for (side, expected) in [
-    ("home", "a requirement fits the fields that it reads"),
+    ("home", "a field that a requirement reads isn't retired"),
     ("animal", ""),
   ] {
     expect refusal_from(before, "cy", :coordinator, state => {
@@ -266,13 +270,29 @@ test "a requirement can't be saved if it compares fields whose options differ" {
   rule = Requirement { name: "R", strength: :firm, scope: :home, needs: [condition] }
   var before = sample_state()
   before.fields.put(("animal", "species"), Field { question: "?", kind: :choice, options: ["dog"] })
-  for (option, expected) in [("dog", ""), ("Dog", "a requirement fits the fields that it reads")] {
+  for (option, expected) in [("dog", ""), ("Dog", sound_conditions)] {
     before.fields.put(("home", "refuses"), Field {
       question: "?",
       kind: :choices,
       options: [option],
     })
 
+    expect refusal_from(before, "cy", :coordinator, state => state.requirements.put("r", rule))
+      == expected
+  }
+}
+
+test "a requirement can't be saved if it asks a single choice for `all_of`" {
+  condition = requirements.Condition {
+    field: requirements.FieldRef { subject: :animal, key: "species" },
+    test: :all_of,
+    to: :value(:text("dog")),
+  }
+
+  rule = Requirement { name: "R", strength: :firm, scope: :home, needs: [condition] }
+  var before = sample_state()
+  for (kind, expected) in [(Kind.choices, ""), (Kind.choice, sound_conditions)] {
+    before.fields.put(("animal", "species"), Field { question: "?", kind, options: ["dog"] })
     expect refusal_from(before, "cy", :coordinator, state => state.requirements.put("r", rule))
       == expected
   }

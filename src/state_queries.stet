@@ -8,10 +8,7 @@ pub fn State.added(self, side: Side) -> Added {
 }
 
 pub fn State.bad_condition(self, requirement: Requirement) -> BadCondition? {
-  claim (result is none)
-    == (fit.requirement_fits(self, requirement)
-      and fit.options_agree(self, requirement)
-      and fit.never_asks_all_of_one(self, requirement))
+  claim (result is none) == fit.can_be_saved(self, requirement)
 
   requirement.bad_condition((side, key) => @field(side, key))
 }

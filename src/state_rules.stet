@@ -61,9 +61,17 @@ pub State is saved_state.Stored {
     kept_answers = tx.keeps_rule("an answer fits its field", new_answers_fit(before, after, tx))
     proved require kept_answers
 
-    kept_requirements =
-      tx.keeps_rule("a requirement fits the fields that it reads", requirements_fit(before, after))
-    proved require kept_requirements
+    kept_conditions = tx.keeps_rule(
+      "a new condition fits its fields, compares like options, and asks no `choice` for `all_of`",
+      new_conditions_can_be_saved(before, after),
+    )
+    proved require kept_conditions
+
+    kept_read_fields = tx.keeps_rule(
+      "a field that a requirement reads isn't retired",
+      no_read_field_retires(before, after),
+    )
+    proved require kept_read_fields
 
     kept_scopes = tx.keeps_rule(
       "a requirement has `any_housemate` exactly if it ignores its housemate",
@@ -175,13 +183,16 @@ fn new_answers_fit(before: State, after: State, tx: Tx) -> Bool {
     })
 }
 
-fn requirements_fit(before: State, after: State) -> Bool {
+fn new_conditions_can_be_saved(before: State, after: State) -> Bool {
   after.requirements.all_changes(before.requirements, (_, _, saved) => {
     after.bad_condition(saved else return true) is none
   })
-    and after.fields.all_changes(before.fields, ((side, key), _, saved) => {
-      saved?.retired != true or not after.is_read(Side.from_name(side) else return true, key)
-    })
+}
+
+fn no_read_field_retires(before: State, after: State) -> Bool {
+  after.fields.all_changes(before.fields, ((side, key), _, saved) => {
+    saved?.retired != true or not after.is_read(Side.from_name(side) else return true, key)
+  })
 }
 
 // An earlier version saved requirements without this, and those still apply.
