@@ -71,7 +71,6 @@ fn explain(caller: Staff<Text>, request: Request, id: Str, home: Str) -> Pairing
     group = error.found(rescue.group_of(state, id))
     household =
       error.found(rescue.household(state, access.as_staff(caller), home, without: group.id))
-    requirements = state.requirements.all().to_map()
-    pairings.in_full(requirements, household, group.animals, (side, key) => state.field(side, key))
+    rescue.pairing(state, household, group)
   })
 }

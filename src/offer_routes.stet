@@ -8,8 +8,8 @@ import server/verbs { Verbs }
 import ./access
 import ./fields { Words }
 import ./paging { Page, Wanted }
-import ./pairings { Pairing }
-import ./placement_routes { Filter }
+import ./pairings { Filter, Pairing }
+import ./proposals
 import ./rescue
 import ./residents
 import ./state { database, Offer, State }
@@ -32,8 +32,7 @@ fn list(caller: Staff<Text>, request: Request, wanted: Wanted, filter: Filter) -
   database.read(request, state => {
     (viewer, requirements) = (access.as_staff(caller), state.requirements.all().to_map())
     Page(state.offers.all().page(wanted.from, wanted.limit, (group_id, offer) => {
-      household = rescue.household(state, viewer, offer.home, without: group_id)
-        else panic("an offer goes with its home")
+      household = rescue.around_offer(state, viewer, offer.home, group_id)
       pairing = pairings.summary(requirements, household, rescue.group(state, group_id).animals)
       if filter.allows(pairing) { OfferReply(offer, pairing) } else { none }
     }))
@@ -51,33 +50,19 @@ fn offer_if_suitable(edit state: State, edit tx: Tx, new: NewOffer) -> Response 
   claim residents.offers_keep_their_places(old state, state)
   claim if residents.declines_hold(old state) { residents.declines_hold(state) }
 
-  group = rescue.group_of(state, new.animal) else fail error.not_found("there's no such animal")
-  household = rescue.household(state, access.as_writer(tx), new.home, without: group.id)
-    else fail error.not_found("there's no such home")
-  if state.offers.has(group.id) {
+  proposal = proposals.look_up(state, tx, new.animal, new.home)
+  if state.offers.has(proposal.group.id) {
     fail error.conflict("this animal already has an open offer", code: "offered")
   }
 
-  if state.placements.get(group.id) is some(placement) and placement.home == new.home {
+  if state.placements.get(proposal.group.id) is some(placement) and placement.home == new.home {
     fail error.conflict("this animal is already in that home", code: "placed")
   }
 
-  requirements = state.requirements.all().to_map()
-  pairing =
-    pairings.in_full(requirements, household, group.animals, (side, key) => state.field(side, key))
-  if pairing.verdict != :suitable { return placement_routes.refusal(pairing) }
+  pairing = proposal.judge(state)
+  if pairing.verdict != :suitable { return proposals.refusal(pairing) }
 
-  offer = Offer { id: tx.new_id(), home: new.home, since: tx.now, note: new.note }
-  state.offers.insert(group.id, offer)
-  proof residents.a_suitable_pairing_suits_everyone(
-    state,
-    group.id,
-    new.home,
-    requirements.values(),
-    household,
-    group.animals,
-  )
-  proof residents.a_pairing_with_room_fits(state, group.id, new.home, household, group.animals)
+  offer = proposals.save_offer(edit state, edit tx, proposal, new.note)
   Created(OfferReply(offer, pairing)).respond()
 }
 

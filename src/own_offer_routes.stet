@@ -8,7 +8,7 @@ import ./access
 import ./fields { Words }
 import ./matching { Named, Reason }
 import ./pairings { Declined }
-import ./placement_routes { save_placement }
+import ./proposals { Proposal }
 import ./rescue
 import ./state { database, Decline, State }
 
@@ -56,16 +56,19 @@ fn offered_group(state: State, tx: Tx, id: Str) -> Text {
 fn accept_offer(caller: SignedIn<Text>, request: Request, id: Str) -> Response {
   database.write(request, caller, (state, tx) => {
     group = rescue.group(state, offered_group(state, tx, id))
-    household = rescue.household(state, access.as_writer(tx), tx.user_id, without: group.id)
-      else panic("an offer goes with its home")
-    requirements = state.requirements.all().values()
+    household = rescue.around_offer(state, access.as_writer(tx), tx.user_id, group.id)
 
     // This doesn't even say whether it's unknown or unsuitable.
-    if household.verdict(requirements, group.animals) != :suitable {
+    if household.verdict(state.requirements.all().values(), group.animals) != :suitable {
       fail error.conflict("this offer can't be accepted as things stand", code: "not_suitable")
     }
 
-    _ = save_placement(edit state, edit tx, requirements, group, tx.user_id, household)
+    _ = proposals.save_placement(edit state, edit tx, Proposal {
+      group,
+      home_id: tx.user_id,
+      household,
+    })
+
     http.empty(204)
   })
 }

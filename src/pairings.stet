@@ -1,5 +1,6 @@
 // How a pairing is reported, and how pairings are ranked.
 import json { Json }
+import server/http
 import ./fields { Field, Key, Name, Side }
 import ./findings { Question }
 import ./matching { Household, Party, Reason, Verdict, Who }
@@ -31,6 +32,13 @@ pub data Pairing is Json {
   has_room: Bool,
   findings: List<Finding>,
   declined: List<Declined>?,
+}
+
+// Asks a list of placements or offers for just those with one verdict.
+pub data Filter is http.Query { verdict: Verdict? = none }
+
+pub fn Filter.allows(self, pairing: Pairing) -> Bool {
+  @verdict is none or @verdict == some(pairing.verdict)
 }
 
 // `requirements` are by their keys.

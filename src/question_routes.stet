@@ -60,7 +60,7 @@ fn add_spoken_for(
   }
 
   for id in state.groups_offered_to(home_id) {
-    household = rescue.known_household(state, viewer, home_id, without: id)
+    household = rescue.around_offer(state, viewer, home_id, id)
     found.add(requirements, [household], rescue.group(state, id).animals)
   }
 }

@@ -3,6 +3,7 @@ import ./access { Viewer }
 import ./fields { Name, Profile }
 import ./findings { Question }
 import ./matching { Household, Named, Party, Pet, Verdict }
+import ./pairings { Pairing }
 import ./residents
 import ./state { Home, State }
 
@@ -95,6 +96,17 @@ pub fn known_household(state: State, viewer: Viewer, id: Str, without: Str? = no
 pub fn around_placement(state: State, viewer: Viewer, home_id: Str, group_id: Str) -> Household {
   household(state, viewer, home_id, without: group_id, counts_offers: false)
     else panic("a home can't be removed while it has fosters")
+}
+
+// What an offered group is judged with. Its home's other offers count.
+pub fn around_offer(state: State, viewer: Viewer, home_id: Str, group_id: Str) -> Household {
+  household(state, viewer, home_id, without: group_id) else panic("an offer goes with its home")
+}
+
+// Judges by today's requirements, and says whom each finding concerns and what's missing.
+pub fn pairing(state: State, around: Household, newcomers: Group) -> Pairing {
+  requirements = state.requirements.all().to_map()
+  pairings.in_full(requirements, around, newcomers.animals, (side, key) => state.field(side, key))
 }
 
 pub fn new_options(state: State, viewer: Viewer, asked: Question) -> List<Name>? {

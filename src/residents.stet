@@ -269,10 +269,15 @@ pub spec fn has_every_decline(state: State, home_id: Str, household: Household) 
   }
 }
 
-pub spec fn are_all_requirements(state: State, requirements: [Requirement]) -> Bool {
-  every key: Text {
-    if state.requirements.row(key) is some(saved) {
-      any each in requirements { identical(each, saved) }
+// There's room, nobody was declined, and every firm requirement that's saved is met.
+pub spec fn suits_by_saved_requirements(
+  state: State,
+  household: Household,
+  newcomers: [Party],
+) -> Bool {
+  household.suits([], newcomers) and every key: Text {
+    if state.requirements.row(key) is some(requirement) and requirement.strength == :firm {
+      household.is_met_for_group(requirement, newcomers)
     }
   }
 }
@@ -281,14 +286,13 @@ pub proof fn a_suitable_pairing_suits_everyone(
   state: State,
   group: Str,
   home_id: Str,
-  requirements: [Requirement],
   household: Household,
   newcomers: [Party],
 ) {
-  require is_whole_group(state, group, newcomers), are_all_requirements(state, requirements)
+  require is_whole_group(state, group, newcomers)
   require is_whole_household(state, home_id, group, household)
   require has_every_offer(state, home_id, group, household)
-  require household.suits(requirements, newcomers)
+  require suits_by_saved_requirements(state, household, newcomers)
   claim suits_everyone(state, group, home_id)
 }
 
