@@ -13,11 +13,13 @@ import server/saved_state
 import ./access
 import ./accounts
 import ./animal_routes
-import ./own_offer_routes
+import ./bond_routes
+import ./copy_routes
 import ./field_routes
 import ./home_routes
 import ./match_routes
 import ./offer_routes
+import ./own_offer_routes
 import ./placement_routes
 import ./question_routes
 import ./requirement_routes
@@ -41,6 +43,8 @@ fn add_routes(edit router: http.Router<Text>) {
   accounts.add_routes(edit router)
   field_routes.add_routes(edit router)
   animal_routes.add_routes(edit router)
+  copy_routes.add_routes(edit router)
+  bond_routes.add_routes(edit router)
   home_routes.add_routes(edit router)
   requirement_routes.add_routes(edit router)
   match_routes.add_routes(edit router)
