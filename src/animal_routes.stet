@@ -62,6 +62,9 @@ fn apply_patch(edit state: State, id: Str, patch: Patch<SentAnimal>) -> Animal {
   saved = error.found(state.animals.get(id))
   sent = patch.applied_to(SentAnimal { name: saved.name, answers: profiles.as_sent(saved.answers) })
   answers = checked_answers(state, sent)
+
+  // Only the answers that the patch names are given for today's options, even if they're unchanged.
+  // A `Patch` can't be read, so applying it to a blank profile is how to find out which those are.
   named = patch.applied_to(SentAnimal { name: saved.name }).answers
   options_seen = profiles.options_seen(state.added(:animal), answers, named, saved.options_seen)
   animal = Animal { ..saved, name: sent.name, answers, options_seen }

@@ -35,32 +35,32 @@ spec fn is_fresh_copy(state: State, made: Animal, original: Animal, name: Name) 
     and state.offers.row(made.group) is none
 }
 
-// Returns the copies' ids, in the order of their names.
-fn add_copies(edit state: State, edit tx: Tx, id: Str, wanted: WantedCopies) -> List<Text> {
-  // No animal that was there changes, and each name makes a new one with the original's answers.
-  claim identical(state, State { ..old state, animals: state.animals })
-  claim if fails { identical(state, old state) }
-  claim if succeeds {
-    result.size == wanted.names.size
-      and result.all_distinct(copy_id => copy_id)
-      and state.animals.size() == (old state).animals.size() + wanted.names.size
+// `ids` are new, and each is a fresh copy with the name at its position in `wanted`.
+spec fn are_new_copies(
+  before: State,
+  after: State,
+  ids: [Text],
+  original: Animal,
+  wanted: WantedCopies,
+) -> Bool {
+  every at, id in ids {
+    before.animals.row(id) is none
+      and after.animals.row(id) is some(made)
+      and is_fresh_copy(after, made, original, wanted.names[at])
+      and (if wanted.bonded { made.group == original.group })
   }
+}
 
-  claim every other: Text {
-    if (old state).animals.row(other) is not none {
-      identical(state.animals.row(other), (old state).animals.row(other))
+spec fn keeps_every_animal(before: State, after: State) -> Bool {
+  every id: Text {
+    if before.animals.row(id) is not none {
+      identical(after.animals.row(id), before.animals.row(id))
     }
   }
+}
 
-  claim if succeeds {
-    (old state).animals.row(id) is some(original) and every at, copy_id in result {
-      (old state).animals.row(copy_id) is none
-        and state.animals.row(copy_id) is some(made)
-        and is_fresh_copy(state, made, original, wanted.names[at])
-        and (if wanted.bonded { made.group == original.group })
-    }
-  }
-
+// Fails unless these copies can be made of it.
+fn checked_original(state: State, id: Str, wanted: WantedCopies) -> Animal {
   // A copy has no home and no offer, so it can't be bonded to an animal that has either.
   original = if wanted.bonded {
     waiting_animal(state, id)
@@ -74,23 +74,31 @@ fn add_copies(edit state: State, edit tx: Tx, id: Str, wanted: WantedCopies) -> 
 
   if not state.accepts(:animal, original.answers) { panic("every saved answer fits its field") }
   for name in wanted.names { animals.check_size(name, original.answers) }
+  original
+}
 
+// Returns the copies' ids, in the order of their names.
+fn add_copies(edit state: State, edit tx: Tx, id: Str, wanted: WantedCopies) -> List<Text> {
+  claim identical(state, State { ..old state, animals: state.animals })
+  claim if fails { identical(state, old state) }
+  claim keeps_every_animal(old state, state)
+  claim if succeeds {
+    result.size == wanted.names.size
+      and result.all_distinct(copy_id => copy_id)
+      and state.animals.size() == (old state).animals.size() + wanted.names.size
+  }
+
+  claim if succeeds {
+    (old state).animals.row(id) is some(original)
+      and are_new_copies(old state, state, result, original, wanted)
+  }
+
+  original = checked_original(state, id, wanted)
   var ids = List<Text>()
   for done, name in wanted.names {
-    // Without these, the proof takes a long search.
     invariant ids.size == done
-    invariant every other: Text {
-      if (old state).animals.row(other) is not none {
-        identical(state.animals.row(other), (old state).animals.row(other))
-      }
-    }
-
-    invariant every at, made_id in ids {
-      (old state).animals.row(made_id) is none
-        and state.animals.row(made_id) is some(made)
-        and is_fresh_copy(state, made, original, wanted.names[at])
-        and (if wanted.bonded { made.group == original.group })
-    }
+    invariant keeps_every_animal(old state, state)
+    invariant are_new_copies(old state, state, ids, original, wanted)
 
     copy_id = tx.new_id()
     group = if wanted.bonded { original.group } else { state.new_group(edit tx) }

@@ -151,6 +151,10 @@ fn change_own(caller: SignedIn<Text>, request: Request, patch: Patch<SentHome>) 
   database.write(request, caller, (state, tx) => {
     saved = error.found(access.home(state, access.as_writer(tx), tx.user_id))
     sent = patch.applied_to(SentHome(saved))
+
+    // Only the answers that the patch names are given for today's options, even if they're
+    // unchanged. A `Patch` can't be read, so applying it to a blank profile is how to find out
+    // which those are.
     named = patch.applied_to(SentHome { name: saved.name, capacity: saved.capacity, pets: Map() })
     save_own(edit state, tx, sent.checked(state, named, saved))
   })
