@@ -2,8 +2,8 @@ import json
 import tasks
 import server/scenarios { anonymous, as_user, day, power_loss, Reply, start, TestClient, wait }
 import ./scenes {
-  accept, admin, Cast, decline, member_id, offer, place, save_home, sign_up, texts_at, with_cast,
-  with_server,
+  accept, admin, Cast, decline, member_id, offer, place, save_home, sign_up, texts_at, verdict_of,
+  with_cast, with_server,
 }
 
 with scenarios
@@ -270,7 +270,7 @@ test "a fosterer who has forgotten their password can move to a new account" {
     expect accept(ann2, move).status() == 204 and root.delete("/members/{anns}").status() == 204
     expect ann.get("/home").status() == 401
     expect root.get("/animals/{rex}").text_at("home") == new_home
-    expect cast.verdict(pip, new_home) == "suitable"
+    expect verdict_of(root, pip, new_home) == "suitable"
   })
 }
 

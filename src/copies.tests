@@ -4,8 +4,8 @@ import random
 import tasks
 import server/scenarios { kill, Reply, start, TestClient }
 import ./scenes {
-  add_animal, admin, bond, decline, define_field, dog, no_chasers, offer, place, put_options,
-  save_home, sign_up, texts_at, with_server,
+  add_animal, admin, bond, decline, define_field, dog, no_chasers, offer, pairing_of, place,
+  put_options, save_home, sign_up, texts_at, verdict_of, with_server,
 }
 
 with scenarios
@@ -71,12 +71,6 @@ fn Given.partners(self, id: Str) -> List<Text> {
   json.decode<List<Text>>(@animal(id).json_at("bonded_with"))
 }
 
-fn Given.pairing(self, animal: Str, home: Str) -> Reply {
-  @root.get("/animals/{animal}/matches/{home}")
-}
-
-fn Given.verdict(self, animal: Str, home: Str) -> Text { @pairing(animal, home).text_at("verdict") }
-
 fn kittens(count: Size) -> List<Text> { List.filled(count, "Kitten") }
 
 test "a copy has its original's answers, and is an animal of its own" {
@@ -109,8 +103,8 @@ test "what the original hasn't answered is asked of the copy too" {
   with_kit(given => {
     dot = add_animal(given.root, "Dot", dog)
     eve = given.made(copy_as(given.root, dot, ["Eve"]))[0]
-    expect given.verdict(eve, given.bens) == "unknown"
-    expect given.verdict(eve, given.anns) == "suitable"
+    expect verdict_of(given.root, eve, given.bens) == "unknown"
+    expect verdict_of(given.root, eve, given.anns) == "suitable"
 
     questions = given.root.get("/questions")
     expect texts_at(questions, "questions", "about.name") == "Dot Eve"
@@ -128,13 +122,14 @@ test "a copy's answer is only given for the options that its original's was" {
     _ = put_options(root, "animal/care", "choices", ["meds", "bottle", "splint"])
     expect root.put("/requirements/no_splints", no_splints).status() == 201
     ash = given.made(copy_as(root, kit, ["Ash"]))[0]
-    expect given.pairing(ash, anns).json_at("findings.0.missing.0.new_options") == `["splint"]`
+    expect pairing_of(root, ash, anns).json_at("findings.0.missing.0.new_options") == `["splint"]`
     expect place(root, ash, anns).text_at("pairing.verdict") == "unknown"
 
     // Answering for Kit settles its later copies, and not the one that was already made.
     _ = root.patch("/animals/{kit}", `{"answers":{"care":["bottle"]}}`)
     bea = given.made(copy_as(root, kit, ["Bea"]))[0]
-    expect [kit, ash, bea].map(id => given.verdict(id, anns)) == ["suitable", "unknown", "suitable"]
+    expect [kit, ash, bea].map(id => verdict_of(root, id, anns))
+      == ["suitable", "unknown", "suitable"]
   })
 }
 
@@ -154,7 +149,7 @@ test "a copy has none of its original's home, offer or declines" {
     expect decline(ben, id).status() == 204 and place(root, kit, anns).status() == 201
 
     ash = given.made(copy_as(root, kit, ["Ash"]))[0]
-    expect given.animal(ash).json_at("home") == "null" and given.verdict(ash, bens) == "suitable"
+    expect given.animal(ash).json_at("home") == "null" and verdict_of(root, ash, bens) == "suitable"
     expect texts_at(ben.get("/home/offers"), "declined", "id") == kit
     expect texts_at(ann.get("/home"), "fosters", "id") == kit
   })
@@ -207,7 +202,7 @@ test "bonded copies are placed with their original" {
     [bea, ash] = given.made(copy_bonded(root, kit, ["Bea", "Ash"])) else panic("two copies")
     expect given.partners(kit) == [bea, ash]
     expect given.partners(bea) == [kit, ash] and given.partners(ash) == [kit, bea]
-    expect given.pairing(kit, bens).json_at("has_room") == "false"
+    expect pairing_of(root, kit, bens).json_at("has_room") == "false"
 
     expect place(root, ash, anns).status() == 201
     expect texts_at(ann.get("/home"), "fosters", "name") == "Kit Bea Ash"
@@ -235,11 +230,11 @@ test "a bonded copy is taken to get along with its bond, however it's then patch
     expect bond(root, [kit, rex]).status() == 201
     chaser = given.made(copy_bonded(root, rex, ["Max"]))[0]
     expect root.patch("/animals/{chaser}", `{"answers":{"chases_cats":true}}`).status() == 200
-    expect given.pairing(chaser, anns).int_at("animals.size") == 3
-    expect given.verdict(chaser, anns) == "suitable"
+    expect pairing_of(root, chaser, anns).int_at("animals.size") == 3
+    expect verdict_of(root, chaser, anns) == "suitable"
 
     expect root.delete("/animals/{chaser}/bond").status() == 204
-    expect place(root, kit, anns).status() == 201 and given.verdict(chaser, anns) == "unsuitable"
+    expect place(root, kit, anns).status() == 201 and verdict_of(root, chaser, anns) == "unsuitable"
   })
 }
 
@@ -261,7 +256,7 @@ test "a decline of the original holds for its bond, and doesn't pass to a copy t
     Given { root, ben, bens, kit, .. } = given
     expect decline(ben, offer(root, kit, bens).text_at("id")).status() == 204
     ash = given.made(copy_bonded(root, kit, ["Ash"]))[0]
-    expect texts_at(given.pairing(ash, bens), "declined", "id") == kit
+    expect texts_at(pairing_of(root, ash, bens), "declined", "id") == kit
     expect place(root, ash, bens).status() == 409
 
     expect root.delete("/animals/{ash}/bond").status() == 204

@@ -1,7 +1,7 @@
 import server/scenarios { Reply }
 import ./scenes {
-  add_animal, bond, BondedDogs, define_field, dog, one_dog_rule, save_home, sign_up, texts_at,
-  with_bonded_dogs, with_rescue,
+  add_animal, bond, BondedDogs, define_field, dog, one_dog_rule, pairing_of, save_home, sign_up,
+  texts_at, verdict_of, with_bonded_dogs, with_rescue,
 }
 
 with scenarios
@@ -59,7 +59,7 @@ test "a pairing says whom each requirement concerns, and what's unanswered" {
     pets = `{"Tom":{"species":"cat"},"Bob":{"species":"dog"}}`
     home = save_home(sign_up("ann"), 1, `{"fence_cm":90,"max_kg":40}`, pets)
     rex = add_animal(root, "Rex", jumping_dog)
-    pairing = root.get("/animals/{rex}/matches/{home}")
+    pairing = pairing_of(root, rex, home)
 
     expect pairing.text_at("verdict") == "unsuitable"
     expect texts_at(pairing, "findings", "requirement") == "cats fence"
@@ -74,18 +74,14 @@ test "a pairing says whom each requirement concerns, and what's unanswered" {
   })
 }
 
-fn verdict_with_ann(given: BondedDogs, animal: Str) -> Text {
-  given.root.get("/animals/{animal}/matches/{given.home}").text_at("verdict")
-}
-
 test "a one-dog home suits a lone dog, and a dog that's bonded with a cat" {
   with_bonded_dogs(`{"two_dogs_ok":false}`, given => {
     root = given.root
-    expect verdict_with_ann(given, add_animal(root, "Lone", dog)) == "suitable"
+    expect verdict_of(root, add_animal(root, "Lone", dog), given.home) == "suitable"
 
     pip = add_animal(root, "Pip", dog)
     expect bond(root, [pip, add_animal(root, "Kit", `{"species":"cat"}`)]).status() == 201
-    expect verdict_with_ann(given, pip) == "suitable"
+    expect verdict_of(root, pip, given.home) == "suitable"
   })
 }
 
@@ -102,10 +98,10 @@ test "a requirement that reads nothing of the home isn't checked within a bond" 
       expect root.patch("/animals/{id}", `{"answers":{"dog_safe":false}}`).status() == 200
     }
 
-    expect verdict_with_ann(given, dogs[0]) == "suitable"
+    expect verdict_of(root, dogs[0], given.home) == "suitable"
 
     _ = ann.patch("/home", `{"pets":{"Bob":{"species":"dog","dog_safe":true}}}`)
-    expect verdict_with_ann(given, dogs[0]) == "unsuitable"
+    expect verdict_of(root, dogs[0], given.home) == "unsuitable"
   })
 }
 
@@ -130,7 +126,7 @@ test "every two of a bond are held to the home's limit, in whichever order they 
       expect bond(root, order.map(at => ids[at])).status() == 201
       for (limit, verdict) in [("29.99", "unsuitable"), ("30", "suitable")] {
         _ = ann.patch("/home", `{"capacity":3,"answers":{"max_kg_with_cat":` + limit + `}}`)
-        expect verdict_with_ann(given, ids[0]) == verdict
+        expect verdict_of(root, ids[0], given.home) == verdict
       }
     }
   })

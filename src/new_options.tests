@@ -2,27 +2,14 @@
 import tasks
 import server/scenarios { kill, Reply, start, TestClient }
 import ./scenes {
-  add_animal, admin, comparing, dog, options_of, place, put_options, save_home, sign_up, texts_at,
-  with_server,
+  add_animal, admin, comparing, dog, options_of, pairing_of, place, put_options, questions_in,
+  save_home, sign_up, texts_at, verdict_of, with_server,
 }
 
 with scenarios
 
-fn verdict(root: TestClient, animal: Str, home: Str) -> Text {
-  root.get("/animals/{animal}/matches/{home}").text_at("verdict")
-}
-
-// Each is "whose field new_options".
-fn listed(reply: Reply, list: Str) -> List<Text> {
-  List.filled_by(reply.int_at("{list}.size"), i => {
-    ["about.name", "field", "new_options"]
-      .map(part => reply.json_at("{list}.{i}.{part}").replace(`"`, ""))
-      .join(" ")
-  })
-}
-
 fn missing(root: TestClient, animal: Str, home: Str) -> List<Text> {
-  listed(root.get("/animals/{animal}/matches/{home}"), "findings.0.missing")
+  questions_in(pairing_of(root, animal, home), "findings.0.missing")
 }
 
 test "a snake waits until the home has been asked about snakes, and the dogs don't" {
@@ -41,28 +28,26 @@ test "a snake waits until the home has been asked about snakes, and the dogs don
     }
 
     sid = add_animal(root, "Sid", `{"species":"snake"}`)
-    expect [rex, tom, sid].map(animal => verdict(root, animal, home))
+    expect [rex, tom, sid].map(animal => verdict_of(root, animal, home))
       == ["suitable", "unsuitable", "unknown"]
     expect ann.get("/home").body == profile
 
     (refusal, questions) = (place(root, sid, home), root.get("/questions"))
     expect refusal.status() == 409
-    expect listed(refusal, "pairing.findings.0.missing") == ["ann refuses [snake]"]
-    expect listed(questions, "questions") == ["ann refuses [snake]"]
-    expect questions.int_at("questions.0.holds_up") == 1
-    expect questions.int_at("questions.0.alone") == 1
-    expect listed(ann.get("/home/questions"), "questions") == ["ann refuses [snake]"]
+    expect questions_in(refusal, "pairing.findings.0.missing") == ["ann refuses [snake]"]
+    expect questions_in(questions) == ["ann refuses [snake] 1 1"]
+    expect questions_in(ann.get("/home/questions")) == ["ann refuses [snake]"]
 
     expect ann.patch("/home", `{"capacity":2}`).status() == 200
     kill()
     start([])
-    expect verdict(root, sid, home) == "unknown"
+    expect verdict_of(root, sid, home) == "unknown"
 
     _ = ann.patch("/home", `{"answers":{"refuses":["cat"]}}`)
-    expect verdict(root, sid, home) == "suitable"
+    expect verdict_of(root, sid, home) == "suitable"
     expect root.get("/questions").json_at("questions") == "[]"
     _ = ann.patch("/home", `{"answers":{"refuses":["cat","snake"]}}`)
-    expect verdict(root, sid, home) == "unsuitable"
+    expect verdict_of(root, sid, home) == "unsuitable"
   })
 }
 
@@ -82,17 +67,17 @@ test "a pet's answer is open until that answer of that pet is sent again" {
     home = save_home(ann, 1, `{}`, `{"Bo":{"carries":[]}}`)
     _ = put_options(root, "animal/carries", "choices", ["flu", "ringworm"])
     rex = add_animal(root, "Rex", `{"carries":[]}`)
-    expect verdict(root, rex, home) == "suitable"
+    expect verdict_of(root, rex, home) == "suitable"
 
     expect root.put("/requirements/r", no_carriers(`["flu","ringworm"]`)).status() == 200
     for patch in [`{}`, `{"Bo":{"calm":true}}`, `{"Kit":{"carries":[]}}`] {
       expect ann.patch("/home", `{"pets":` + patch + `}`).status() == 200
-      expect verdict(root, rex, home) == "unknown"
+      expect verdict_of(root, rex, home) == "unknown"
       expect missing(root, rex, home) == ["Bo carries [ringworm]"]
     }
 
     _ = ann.patch("/home", `{"pets":{"Bo":{"carries":[]}}}`)
-    expect verdict(root, rex, home) == "suitable"
+    expect verdict_of(root, rex, home) == "suitable"
   })
 }
 
@@ -105,7 +90,7 @@ test "a placement stays when both of its answers are opened, and either may sett
     ann = save_home(sign_up("ann"), 1, `{"skills":["meds"]}`)
     ben = save_home(sign_up("ben"), 1, `{"skills":[]}`)
     expect place(root, rex, ann).status() == 201
-    expect verdict(root, rex, ben) == "unsuitable"
+    expect verdict_of(root, rex, ben) == "unsuitable"
 
     _ = put_options(root, "animal/care", "choices", ["meds", "bottle"])
     for (answers, expected, gaps) in [
@@ -116,7 +101,7 @@ test "a placement stays when both of its answers are opened, and either may sett
       expect root.patch("/animals/{rex}", `{"answers":` + answers + `}`).status() == 200
       expect texts_at(root.get("/placements"), "items", "verdict") == expected
       if gaps != "" { expect missing(root, rex, ann).join(", ") == gaps }
-      expect verdict(root, rex, ben) == "unsuitable"
+      expect verdict_of(root, rex, ben) == "unsuitable"
     }
   })
 }
@@ -136,12 +121,12 @@ test "a whole profile answers for every option, and an answer that's taken back 
     expect missing(root, rex, home) == ["ann skills [splint,bottle]", "Rex care [splint]"]
 
     _ = ann.patch("/home", `{"answers":{"skills":null}}`)
-    gaps = root.get("/animals/{rex}/matches/{home}")
+    gaps = pairing_of(root, rex, home)
     expect texts_at(gaps, "findings.0.missing", "field") == "skills care"
     expect gaps.body.count("new_options") == 1
 
     _ = save_home(ann, 1, `{"skills":[]}`)
-    expect verdict(root, rex, home) == "unsuitable"
+    expect verdict_of(root, rex, home) == "unsuitable"
   })
 }
 
@@ -182,7 +167,7 @@ test "a single `choice` answer isn't reopened by a new option" {
     _ = put_options(root, "animal/species", "choice", ["dog", "cat", "snake"])
     expect options_of(root, "home/refuses") == ["dog", "cat", "snake"]
 
-    expect verdict(root, add_animal(root, "Sid", `{"species":"snake"}`), home) == "suitable"
+    expect verdict_of(root, add_animal(root, "Sid", `{"species":"snake"}`), home) == "suitable"
     expect root.get("/questions").json_at("questions") == "[]"
   })
 }

@@ -1,6 +1,8 @@
 import tasks
 import server/scenarios
-import ./scenes { accept, bond, Cast, decline, offer, place, texts_at, with_cast }
+import ./scenes {
+  accept, bond, Cast, decline, offer, pairing_of, place, texts_at, verdict_of, with_cast,
+}
 
 with scenarios
 
@@ -102,17 +104,17 @@ test "an offer holds its room, and keeps out those that it can't live with, unti
   with_cast(cast => {
     Cast { root, anns, rex, bo, pip, tom, .. } = cast
     id = offer(root, rex, anns).text_at("id")
-    expect cast.verdict(tom, anns) == "unsuitable"
-    expect texts_at(cast.pairing(tom, anns), "findings.0.concerns", "name") == "Rex Tom"
+    expect verdict_of(root, tom, anns) == "unsuitable"
+    expect texts_at(pairing_of(root, tom, anns), "findings.0.concerns", "name") == "Rex Tom"
     for refused in [offer(root, tom, anns), place(root, tom, anns)] {
       expect refused.status() == 409 and refused.text_at("error") == "not_suitable"
     }
 
     expect place(root, bo, anns).status() == 201
-    expect cast.pairing(pip, anns).json_at("has_room") == "false"
+    expect pairing_of(root, pip, anns).json_at("has_room") == "false"
 
     expect root.delete("/offers/{id}").status() == 204
-    for animal in [rex, tom, pip] { expect cast.verdict(animal, anns) == "suitable" }
+    for animal in [rex, tom, pip] { expect verdict_of(root, animal, anns) == "suitable" }
   })
 }
 
@@ -149,7 +151,7 @@ test "a moving animal stays where it is, and counts in both homes, until the new
 
     id = offer(root, rex, bens).text_at("id")
     expect cast.whereabouts(rex) == ("ann", "ben")
-    for home in [anns, bens] { expect cast.verdict(tom, home) == "unsuitable" }
+    for home in [anns, bens] { expect verdict_of(root, tom, home) == "unsuitable" }
     for each in [offer(root, rex, anns), place(root, rex, anns)] {
       expect each.text_at("error") == "offered"
     }
@@ -162,7 +164,7 @@ test "a moving animal stays where it is, and counts in both homes, until the new
     expect accept(ben, offer(root, rex, bens).text_at("id")).status() == 204
     expect texts_at(root.get("/placements"), "items", "home.id") == bens
     expect root.delete("/placements/{first}").status() == 404
-    expect cast.verdict(tom, anns) == "suitable"
+    expect verdict_of(root, tom, anns) == "suitable"
   })
 }
 

@@ -1,7 +1,10 @@
 import json
 import tasks
 import server/scenarios { kill, Reply, start }
-import ./scenes { accept, bond, Cast, decline, offer, place, sign_up, texts_at, with_cast }
+import ./scenes {
+  accept, bond, Cast, decline, offer, pairing_of, place, questions_in, sign_up, texts_at,
+  verdict_of, with_cast,
+}
 
 with scenarios
 
@@ -48,10 +51,6 @@ test "a fosterer's offers are listed oldest first" {
   })
 }
 
-fn asked(reply: Reply) -> (Text, Text) {
-  (texts_at(reply, "questions", "about.name"), texts_at(reply, "questions", "field"))
-}
-
 test "an offer that's become unknown waits for an answer, and its refusal gives no reason" {
   with_cast(cast => {
     Cast { root, ann, ben, anns, rex, .. } = cast
@@ -65,10 +64,8 @@ test "an offer that's become unknown waits for an answer, and its refusal gives 
     expect json.decode<Map<Text, Text>>(refused.body).keys() == ["error", "message"]
     expect cast.whereabouts(rex) == ("nowhere", "ann")
 
-    questions = root.get("/questions")
-    expect asked(questions) == ("Mog Zed", "species chases_cats")
-    for at in 0..2 { expect questions.int_at("questions.{at}.holds_up") == 1 }
-    expect asked(ann.get("/home/questions")) == ("Mog", "species")
+    expect questions_in(root.get("/questions")) == ["Mog species 1 1", "Zed chases_cats 1 1"]
+    expect questions_in(ann.get("/home/questions")) == ["Mog species"]
 
     _ = ann.patch("/home", `{"pets":{"Mog":{"species":"cat"}}}`)
     expect accept(ann, id).body == refused.body
@@ -140,8 +137,8 @@ test "a decline stands for each animal, however they're bonded, until it's taken
 
     both = "[\{\"id\":\"{bo}\",\"name\":\"Bo\",\"reason\":\"Too big\"},"
       + "\{\"id\":\"{pip}\",\"name\":\"Pip\",\"reason\":\"Too big\"}]"
-    expect cast.verdict(bo, anns) == "unsuitable" and cast.verdict(bo, bens) == "suitable"
-    expect cast.pairing(bo, anns).json_at("declined") == both
+    expect verdict_of(root, bo, anns) == "unsuitable" and verdict_of(root, bo, bens) == "suitable"
+    expect pairing_of(root, bo, anns).json_at("declined") == both
     expect ann.get("/home/offers").body == "\{\"offers\":[],\"declined\":{both}}"
     expect ben.get("/home/offers").body == `{"offers":[],"declined":[]}`
     for refused in [offer(root, bo, anns), place(root, pip, anns)] {
@@ -149,21 +146,21 @@ test "a decline stands for each animal, however they're bonded, until it's taken
     }
 
     _ = root.delete("/animals/{bo}/bond")
-    for dog in [bo, pip] { expect cast.verdict(dog, anns) == "unsuitable" }
+    for dog in [bo, pip] { expect verdict_of(root, dog, anns) == "unsuitable" }
     for outsider in [ben, root] {
       expect outsider.delete("/home/declined/{bo}").status() == 404
     }
 
     expect ann.delete("/home/declined/{bo}").status() == 204
     expect ann.delete("/home/declined/{bo}").status() == 404
-    expect cast.verdict(bo, anns) == "suitable" and cast.verdict(pip, anns) == "unsuitable"
+    expect verdict_of(root, bo, anns) == "suitable" and verdict_of(root, pip, anns) == "unsuitable"
 
     _ = bond(root, [tom, pip])
     expect texts_at(place(root, tom, anns), "pairing.declined", "name") == "Pip"
 
     expect root.delete("/animals/{pip}").status() == 204
     expect ann.get("/home/offers").json_at("declined") == "[]"
-    expect cast.verdict(tom, anns) == "suitable"
+    expect verdict_of(root, tom, anns) == "suitable"
   })
 }
 

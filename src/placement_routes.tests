@@ -1,7 +1,8 @@
 import tasks
 import server/scenarios { kill, start }
 import ./scenes {
-  add_animal, bond, BondedDogs, place, save_home, sign_up, texts_at, with_bonded_dogs, with_rescue,
+  add_animal, bond, BondedDogs, pairing_of, place, save_home, sign_up, texts_at, with_bonded_dogs,
+  with_rescue,
 }
 
 with scenarios
@@ -130,7 +131,7 @@ test "bonded dogs aren't placed in a one-dog home" {
   with_bonded_dogs(`{"two_dogs_ok":false}`, given => {
     BondedDogs { root, home, dogs, .. } = given
     for id in dogs {
-      pairing = root.get("/animals/{id}/matches/{home}")
+      pairing = pairing_of(root, id, home)
       expect pairing.text_at("verdict") == "unsuitable" and pairing.json_at("has_room") == "true"
       expect texts_at(pairing, "findings", "requirement") == "one_dog"
       expect pairing.text_at("findings.0.outcome") == "broken"

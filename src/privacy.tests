@@ -2,7 +2,8 @@
 import server/scenarios { anonymous, TestClient }
 import server/two_worlds
 import ./scenes {
-  accept, add_animal, admin, define_field, offer, place, save_home, sign_up, texts_at, with_server,
+  accept, add_animal, admin, define_field, offer, place, questions_in, save_home, sign_up,
+  with_server,
 }
 
 with scenarios
@@ -32,8 +33,6 @@ fn Given.weigh(self, animal: Str, kg: Str) {
   expect @root.patch("/animals/{animal}", `{"answers":{"kg":` + kg + `}}`).status() == 200
 }
 
-fn Given.asked(self) -> Text { texts_at(@ann.get("/home/questions"), "questions", "field") }
-
 // Reads, edits and refusals, none of which leaves anything changed.
 fn Given.other_replies(self) -> List<(Int, Text)> {
   [
@@ -50,9 +49,9 @@ fn Given.other_replies(self) -> List<(Int, Text)> {
 test "a fosterer's own questions can give away a waiting animal's weight, as README.md says" {
   with_server(() => {
     given = set_up()
-    for (max_kg, asked) in [("23.5", "garden"), ("23.49", "")] {
+    for (max_kg, asked) in [("23.5", "ann garden"), ("23.49", "")] {
       expect given.ann.patch("/home", `{"answers":{"max_kg":` + max_kg + `}}`).status() == 200
-      expect given.asked() == asked
+      expect questions_in(given.ann.get("/home/questions")).join(", ") == asked
     }
   })
 }
@@ -63,10 +62,11 @@ test "when a weight changes a fosterer's questions, it changes none of their oth
     given = set_up()
     before = given.other_replies()
     expect before.map(((status, _)) => status) == [200, 200, 200, 200, 409, 400, 409]
-    expect given.asked() == "garden"
+    expect questions_in(given.ann.get("/home/questions")) == ["ann garden"]
 
     for animal in [given.waiting, given.placed] { given.weigh(animal, "40") }
-    expect given.asked() == "" and given.other_replies() == before
+    expect questions_in(given.ann.get("/home/questions")) == []
+    expect given.other_replies() == before
   })
 }
 

@@ -1,19 +1,10 @@
 import server/scenarios { Reply, TestClient }
 import ./scenes {
-  add_animal, bond, BondedDogs, Cast, log_in, offer, place, save_home, sign_up, texts_at,
-  with_bonded_dogs, with_cast, with_rescue,
+  add_animal, bond, BondedDogs, Cast, log_in, offer, pairing_of, place, questions_in, save_home,
+  sign_up, texts_at, verdict_of, with_bonded_dogs, with_cast, with_rescue,
 }
 
 with scenarios
-
-// Each is "whose field holds_up alone".
-fn listed(reply: Reply) -> List<Text> {
-  List.filled_by(reply.int_at("questions.size"), i => {
-    ["about.name", "field", "holds_up", "alone"]
-      .map(part => reply.json_at("questions.{i}.{part}").replace(`"`, ""))
-      .join(" ")
-  })
-}
 
 test "questions are ranked by the placements that they hold up, until they're answered" {
   with_rescue(root => {
@@ -26,13 +17,14 @@ test "questions are ranked by the placements that they hold up, until they're an
     _ = add_animal(root, "Calm", `{"jumper":false}`)
 
     reply = root.get("/questions")
-    expect listed(reply) == ["ann fence_cm 3 2", "Rex jumper 2 1"] and reply.int_at("unknown") == 4
+    expect questions_in(reply) == ["ann fence_cm 3 2", "Rex jumper 2 1"]
+      and reply.int_at("unknown") == 4
     expect reply.json_at("fields.0")
       == `{"side":"home","field":"fence_cm","question":"Well?","holds_up":3}`
-    expect listed(root.get("/questions?limit=1")) == ["ann fence_cm 3 2"]
+    expect questions_in(root.get("/questions?limit=1")) == ["ann fence_cm 3 2"]
 
     _ = ann.patch("/home", `{"answers":{"fence_cm":180}}`)
-    expect listed(root.get("/questions")) == ["Rex jumper 1 1"]
+    expect questions_in(root.get("/questions")) == ["Rex jumper 1 1"]
   })
 }
 
@@ -43,11 +35,11 @@ test "a bonded pair is one placement, and an animal that's placed is waiting for
     pair = [add_animal(root, "Rex", `{}`), add_animal(root, "Max", `{}`)]
     _ = bond(root, pair)
     reply = root.get("/questions")
-    expect listed(reply) == ["Rex jumper 1 0", "Max jumper 1 0"]
+    expect questions_in(reply) == ["Rex jumper 1 0", "Max jumper 1 0"]
     expect reply.int_at("unknown") == 1 and reply.int_at("fields.0.holds_up") == 1
 
     _ = place(root, pair[0], tall)
-    expect listed(root.get("/questions")) == []
+    expect questions_in(root.get("/questions")) == []
   })
 }
 
@@ -58,7 +50,7 @@ test "residents are asked about too, and a fosterer sees only what's theirs to a
     _ = place(root, add_animal(root, "Rex", `{"species":"dog"}`), home)
     _ = add_animal(root, "Kit", `{"species":"cat"}`)
 
-    expect listed(root.get("/questions")) == ["Bob cat_safe 1 0", "Rex cat_safe 1 0"]
+    expect questions_in(root.get("/questions")) == ["Bob cat_safe 1 0", "Rex cat_safe 1 0"]
     bob = json.object().put("kind", "pet").put("home", home).put("name", "Bob").finish()
     expect ann.get("/home/questions").json_at("questions")
       == `[{"about":` + bob + `,"field":"cat_safe","question":"Well?"}]`
@@ -69,14 +61,14 @@ test "residents are asked about too, and a fosterer sees only what's theirs to a
 test "bonded dogs wait until the household says whether it takes two" {
   with_bonded_dogs(`{}`, given => {
     BondedDogs { root, ann, home, dogs } = given
-    pairing = root.get("/animals/{dogs[0]}/matches/{home}")
+    pairing = pairing_of(root, dogs[0], home)
     expect pairing.text_at("verdict") == "unknown" and pairing.int_at("findings.size") == 1
     expect texts_at(pairing, "findings.0.missing", "about.name") == "ann"
     expect texts_at(pairing, "findings.0.missing", "field") == "two_dogs_ok"
     expect place(root, dogs[0], home).status() == 409
 
     reply = root.get("/questions")
-    expect listed(reply) == ["ann two_dogs_ok 1 1"] and reply.int_at("unknown") == 1
+    expect questions_in(reply) == ["ann two_dogs_ok 1 1"] and reply.int_at("unknown") == 1
     expect texts_at(ann.get("/home/questions"), "questions", "field") == "two_dogs_ok"
   })
 }
@@ -94,8 +86,8 @@ test "questions are counted and ranked across more homes than are tallied at onc
 
     reply = root.get("/questions?limit=200")
     expect reply.int_at("unknown") == homes + 1 and reply.int_at("questions.size") == homes + 1
-    expect listed(reply)[..2] == ["Rex jumper {homes} 0", "home{homes - 1} fence_cm 2 1"]
-    expect listed(root.get("/questions?limit=3")) == listed(reply)[..3]
+    expect questions_in(reply)[..2] == ["Rex jumper {homes} 0", "home{homes - 1} fence_cm 2 1"]
+    expect questions_in(root.get("/questions?limit=3")) == questions_in(reply)[..3]
   })
 }
 
@@ -112,7 +104,7 @@ test "a moving animal's question is counted once, from both its homes, however f
     // Kit waits for it in each of those homes, and so does Rex's own offer.
     _ = add_animal(root, "Kit", `{"species":"cat","jumper":false}`)
     _ = log_in("home{to}").patch("/home", `{"pets":{"Tom":{"species":"cat"}}}`)
-    expect listed(root.get("/questions")) == ["Rex cat_safe 3 3"]
+    expect questions_in(root.get("/questions")) == ["Rex cat_safe 3 3"]
   })
 }
 
@@ -123,26 +115,20 @@ fn Cast.place_chaser_beside_mog(self) {
   expect @ben.patch("/home", `{"pets":{"Mog":{}}}`).status() == 200
 }
 
-fn asked_of(fosterer: TestClient) -> List<Text> {
-  reply = fosterer.get("/home/questions")
-  List.filled_by(reply.int_at("questions.size"), i => {
-    ["about.name", "field"].map(part => reply.text_at("questions.{i}.{part}")).join(" ")
-  })
-}
-
 const mog_is_a_cat = `{"pets":{"Mog":{"species":"cat"}}}`
 
 test "a new pet that lives with a cat chaser is asked about, until that's answered" {
   with_cast(cast => {
     cast.place_chaser_beside_mog()
     reply = cast.root.get("/questions")
-    expect listed(reply) == ["Mog species 1 1"] and reply.int_at("unknown") == 1
-    expect asked_of(cast.ben) == ["Mog species"] and asked_of(cast.ann) == []
+    expect questions_in(reply) == ["Mog species 1 1"] and reply.int_at("unknown") == 1
+    expect questions_in(cast.ben.get("/home/questions")) == ["Mog species"]
+      and questions_in(cast.ann.get("/home/questions")) == []
 
     _ = cast.ben.patch("/home", mog_is_a_cat)
     expect texts_at(cast.root.get("/placements"), "items", "verdict") == "unsuitable"
     expect cast.root.get("/questions").body == `{"unknown":0,"questions":[],"fields":[]}`
-    expect asked_of(cast.ben) == []
+    expect questions_in(cast.ben.get("/home/questions")) == []
   })
 }
 
@@ -152,8 +138,8 @@ test "only coordinators are asked about a placed animal" {
     _ = cast.ben.patch("/home", mog_is_a_cat)
     _ = cast.root.patch("/animals/{cast.rex}", `{"answers":{"chases_cats":null}}`)
     reply = cast.root.get("/questions")
-    expect listed(reply) == ["Rex chases_cats 1 1"] and reply.int_at("unknown") == 1
-    expect asked_of(cast.ben) == []
+    expect questions_in(reply) == ["Rex chases_cats 1 1"] and reply.int_at("unknown") == 1
+    expect questions_in(cast.ben.get("/home/questions")) == []
   })
 }
 
@@ -165,8 +151,10 @@ test "a group that's moving counts for its placement and for its offer" {
     _ = add_animal(cast.root, "Max", `{"species":"dog","chases_cats":true}`)
 
     reply = cast.root.get("/questions")
-    expect listed(reply) == ["Mog species 2 2", "Tib species 1 1"] and reply.int_at("unknown") == 3
-    expect asked_of(cast.ben) == ["Mog species"] and asked_of(cast.ann) == ["Tib species"]
+    expect questions_in(reply) == ["Mog species 2 2", "Tib species 1 1"]
+      and reply.int_at("unknown") == 3
+    expect questions_in(cast.ben.get("/home/questions")) == ["Mog species"]
+      and questions_in(cast.ann.get("/home/questions")) == ["Tib species"]
   })
 }
 
@@ -182,7 +170,7 @@ test "an animal that's only offered to a home doesn't change what a placement th
     kit = add_animal(cast.root, "Kit", `{"species":"dog","chases_cats":false}`)
     expect offer(cast.root, kit, cast.bens).status() == 201
     _ = cast.root.patch("/animals/{kit}", `{"answers":{"species":` + species + `}}`)
-    expect listed(cast.root.get("/questions")).join(", ") == expected
+    expect questions_in(cast.root.get("/questions")).join(", ") == expected
   })
 }
 
@@ -191,12 +179,13 @@ test "an old answer stands for a reworded question" {
     ben = sign_up("ben")
     (rex, home) =
       (add_animal(root, "Rex", `{"jumper":true}`), save_home(ben, 1, `{"fence_cm":100}`))
-    expect root.get("/animals/{rex}/matches/{home}").text_at("verdict") == "unsuitable"
+    expect verdict_of(root, rex, home) == "unsuitable"
 
     in_inches = `{"question":"How tall is your fence, in inches?","kind":"number"}`
     expect root.put("/fields/home/fence_cm", in_inches).status() == 200
     expect root.put("/requirements/fence", scenes.fence_rule.replace("180", "71")).status() == 200
-    expect root.get("/animals/{rex}/matches/{home}").text_at("verdict") == "suitable"
-    expect listed(root.get("/questions")) == [] and asked_of(ben) == []
+    expect verdict_of(root, rex, home) == "suitable"
+    expect questions_in(root.get("/questions")) == []
+      and questions_in(ben.get("/home/questions")) == []
   })
 }

@@ -1,6 +1,7 @@
 import server/scenarios { kill, start }
 import ./scenes {
-  add_animal, comparing, define_field, fence_rule, no_chasers, put_options, with_cast, with_rescue,
+  add_animal, comparing, define_field, fence_rule, no_chasers, put_options, verdict_of, with_cast,
+  with_rescue,
 }
 
 with scenarios
@@ -156,8 +157,8 @@ test "with `any_housemate`, an animal can be kept to a home of its own" {
 
     solo = add_animal(root, "Solo", `{"species":"dog","chases_cats":false,"only_pet":true}`)
     _ = cast.ben.patch("/home", `{"pets":{"Bob":{"species":"dog","only_pet":false}}}`)
-    expect cast.verdict(solo, cast.anns) == "suitable"
-    expect cast.verdict(solo, cast.bens) == "unsuitable"
+    expect verdict_of(root, solo, cast.anns) == "suitable"
+    expect verdict_of(root, solo, cast.bens) == "unsuitable"
 
     shown = root.get("/requirements").json_at("requirements.alone")
     expect root.put("/requirements/alone", shown).status() == 200

@@ -1,5 +1,5 @@
 // Helpers for the tests that run the real server on a simulated network, disk and clock.
-import json
+import json { Json }
 import server/scenarios { Reply, TestClient, anonymous, as_user }
 import ./main
 
@@ -83,6 +83,35 @@ pub fn save_home(fosterer: TestClient, capacity: Int, answers: Str, pets: Str = 
 // Returns one field of each item in a reply's list, with spaces between them.
 pub fn texts_at(reply: Reply, list: Str, field: Str) -> Text {
   List.filled_by(reply.int_at("{list}.size"), i => reply.text_at("{list}.{i}.{field}")).join(" ")
+}
+
+pub fn pairing_of(staff: TestClient, animal: Str, home: Str) -> Reply {
+  staff.get("/animals/{animal}/matches/{home}")
+}
+
+pub fn verdict_of(staff: TestClient, animal: Str, home: Str) -> Text {
+  pairing_of(staff, animal, home).text_at("verdict")
+}
+
+data About { name: Text }
+
+data Asked is Json {
+  about: About,
+  field: Text,
+  new_options: List<Text>?,
+  holds_up: Int?,
+  alone: Int?,
+}
+
+// Shows each of a reply's questions as "whose field [new_options] holds_up alone", leaving out the
+// parts that it doesn't have.
+pub fn questions_in(reply: Reply, list: Str = "questions") -> List<Text> {
+  json.decode<List<Asked>>(reply.json_at(list)).map(asked => {
+    var shown: Text = "{asked.about.name} {asked.field}"
+    if asked.new_options is some(options) { shown += " [{options.join(",")}]" }
+    for count in [asked.holds_up, asked.alone] { shown += " {count else continue}" }
+    shown
+  })
 }
 
 pub fn place(staff: TestClient, animal: Str, home: Str) -> Reply {
@@ -202,12 +231,4 @@ pub fn Cast.whereabouts(self, animal: Str) -> (Text, Text) {
     ("null", "nowhere"),
   ])
   (names[reply.json_at("home")], names[reply.json_at("offered_to")])
-}
-
-pub fn Cast.pairing(self, animal: Str, home: Str) -> Reply {
-  @root.get("/animals/{animal}/matches/{home}")
-}
-
-pub fn Cast.verdict(self, animal: Str, home: Str) -> Text {
-  @pairing(animal, home).text_at("verdict")
 }
