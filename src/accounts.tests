@@ -8,16 +8,18 @@ import ./scenes {
 
 with scenarios
 
-const coordinator = `{"role":"coordinator"}`
+fn give_role(by: TestClient, member_path: Str, role: Role) -> Reply {
+  by.put("{member_path}/role", json.object().put("role", role.name).finish())
+}
 
 test "a member is a coordinator from being appointed until the admin ends that" {
   with_server(() => {
     (root, cy) = (admin(), sign_up("cy"))
-    path: Text = "/members/{member_id("cy")}/role"
-    expect cy.put(path, coordinator).status() == 403
-    expect root.put(path, coordinator).text_at("role") == "coordinator"
+    path: Text = "/members/{member_id("cy")}"
+    expect give_role(cy, path, :coordinator).status() == 403
+    expect give_role(root, path, :coordinator).text_at("role") == "coordinator"
     expect cy.get("/members").int_at("items.size") == 2
-    expect root.put(path, `{"role":"fosterer"}`).status() == 200
+    expect give_role(root, path, :fosterer).status() == 200
     expect cy.get("/members").status() == 403
   })
 }
@@ -25,16 +27,16 @@ test "a member is a coordinator from being appointed until the admin ends that" 
 test "a coordinator manages fosterers, but not other coordinators or the admin" {
   with_server(() => {
     (cy, _, ann) = (sign_up("cy"), sign_up("di"), sign_up("ann"))
-    _ = admin().put("/members/{member_id("cy")}/role", coordinator)
-    expect cy.put("/members/{member_id("di")}/role", `{"role":"admin"}`).status() == 403
-    expect cy.put("/members/{member_id("di")}/role", coordinator).status() == 200
+    _ = give_role(admin(), "/members/{member_id("cy")}", :coordinator)
+    expect give_role(cy, "/members/{member_id("di")}", :admin).status() == 403
+    expect give_role(cy, "/members/{member_id("di")}", :coordinator).status() == 200
     for name in ["di", "root"] {
       expect cy.delete("/members/{member_id(name)}").status() == 403
     }
 
     expect cy.delete("/members/{member_id("ann")}").status() == 204
     expect ann.get("/fields").status() == 401
-    expect cy.put("/members/nobody/role", coordinator).status() == 404
+    expect give_role(cy, "/members/nobody", :coordinator).status() == 404
   })
 }
 
@@ -47,13 +49,11 @@ test "an old session needs the password to delete the account" {
   })
 }
 
-const admin_role = `{"role":"admin"}`
-
 test "the only admin can't leave until there's another" {
   with_server(() => {
     (root, ann) = (admin(), sign_up("ann"))
     expect root.delete("/me").status() == 409
-    expect root.put("/members/{member_id("ann")}/role", admin_role).status() == 200
+    expect give_role(root, "/members/{member_id("ann")}", :admin).status() == 200
     expect root.delete("/me").status() == 204
     expect ann.delete("/me").status() == 409
     expect ann.get("/members").text_at("items.0.role") == "admin"
@@ -63,10 +63,6 @@ test "the only admin can't leave until there's another" {
 // Restarts the server with this `ADMIN_NAME`, and the password that `scenes.log_in` sends for it.
 fn restart_for(name: Str) {
   start(["ADMIN_NAME={name}", "ADMIN_PASSWORD={name} password"])
-}
-
-fn give_role(by: TestClient, member_path: Str, role: Role) -> Int {
-  by.put("{member_path}/role", json.object().put("role", role.name).finish()).status()
 }
 
 type Person = root | ann | bo
@@ -104,7 +100,7 @@ fn check_acts(anns: Role, bos: Role, named: Person?, acts: [(Person, Act)]) {
     paths = Person.all.map(person => "/members/{member_id(person.name)}")
     var roles = Map<Person, Role>.of_pairs([(:root, :admin), (:ann, anns), (:bo, bos)])
     for person in [Person.ann, :bo] {
-      expect give_role(clients[0], paths[Int(person)], roles[person]) == 200
+      expect give_role(clients[0], paths[Int(person)], roles[person]).status() == 200
     }
 
     restart_for(named?.name else "")
@@ -120,7 +116,7 @@ fn check_acts(anns: Role, bos: Role, named: Person?, acts: [(Person, Act)]) {
           if expected == 204 { _ = roles.swap_remove(whom) }
         }
         :give_role(whom, role) => {
-          expect give_role(client, paths[Int(whom)], role) == expected
+          expect give_role(client, paths[Int(whom)], role).status() == expected
           if expected == 200 { roles[whom] = role }
         }
       }
@@ -160,7 +156,7 @@ test "an admin remains if the named one leaves as they remove or demote the only
   with_server(() => {
     (root, ann) = (admin(), sign_up("ann"))
     path: Text = "/members/{member_id("ann")}"
-    expect give_role(root, path, :admin) == 200
+    expect give_role(root, path, :admin).status() == 200
     (left, dismissed) = simulate(
       only: [],
       () => tasks.all(
@@ -168,7 +164,7 @@ test "an admin remains if the named one leaves as they remove or demote the only
         () => if is_removal {
           root.delete(path).status() == 204
         } else {
-          give_role(root, path, :fosterer) == 200
+          give_role(root, path, :fosterer).status() == 200
         },
       ),
     )
@@ -182,7 +178,7 @@ test "an admin remains if the named one leaves as they remove or demote the only
 test "of two admins who leave at once, just one goes" {
   with_server(() => {
     admins = [admin(), sign_up("ann")]
-    expect admins[0].put("/members/{member_id("ann")}/role", admin_role).status() == 200
+    expect give_role(admins[0], "/members/{member_id("ann")}", :admin).status() == 200
     statuses = simulate(only: [], () => tasks.map_index(2, i => admins[i].delete("/me").status()))
     expect statuses.sorted() == [204, 409]
   })
@@ -191,13 +187,13 @@ test "of two admins who leave at once, just one goes" {
 test "someone who's made an admin while they're leaving doesn't go as the last one" {
   with_server(() => {
     (root, ann) = (admin(), sign_up("ann"))
-    path: Text = "/members/{member_id("ann")}/role"
+    path: Text = "/members/{member_id("ann")}"
     statuses = simulate(only: [], () => tasks.map_index(2, i => {
       if i == 0 {
         return ann.call("DELETE", "/me", `{"password":"ann password"}`).status()
       }
 
-      _ = root.put(path, admin_role)
+      _ = give_role(root, path, :admin)
       root.delete("/me").status()
     }))
 
@@ -214,7 +210,7 @@ test "another admin is found however many members joined before them" {
 
     next = root.get("/members?limit=200").text_at("next")
     last = root.get("/members?from={next}").text_at("items.1.id")
-    expect root.put("/members/{last}/role", admin_role).status() == 200
+    expect give_role(root, "/members/{last}", :admin).status() == 200
     expect root.delete("/me").status() == 204
   })
 }
@@ -386,22 +382,20 @@ test "whatever fails, the password and the tokens change together, or neither do
   })
 }
 
-const fosterer = `{"role":"fosterer"}`
-
 test "the admin who's named in `ADMIN_NAME` can shut out the others, and nobody else can" {
   with_server(() => {
     (root, ann) = (admin(), sign_up("ann"))
     (roots, anns) = ("/members/{member_id("root")}", "/members/{member_id("ann")}")
-    expect root.put("{anns}/role", admin_role).status() == 200
+    expect give_role(root, anns, :admin).status() == 200
     restart_for("boss")
     (boss, bosses) = (scenes.log_in("boss"), "/members/{member_id("boss")}")
 
     expect ann.delete(roots).status() == 403 and root.delete(bosses).status() == 403
-    expect root.put("{bosses}/role", fosterer).status() == 403
+    expect give_role(root, bosses, :fosterer).status() == 403
     expect root.delete(anns).status() == 403
     expect boss.delete(roots).status() == 204 and root.get("/fields").status() == 401
-    expect boss.put("{anns}/role", fosterer).status() == 200 and ann.get("/animals").status() == 403
-    expect boss.put("{bosses}/role", coordinator).status() == 403
+    expect give_role(boss, anns, :fosterer).status() == 200 and ann.get("/animals").status() == 403
+    expect give_role(boss, bosses, :coordinator).status() == 403
     expect boss.delete(bosses).status() == 403 and boss.delete("/me").status() == 409
 
     restart_for("ann")
@@ -415,12 +409,12 @@ test "an admin who has a foster can be demoted, but not removed until it has lef
     (root, path) = (cast.root, "/members/{cast.anns}")
     placement = place(root, cast.rex, cast.anns).text_at("id")
     expect offer(root, cast.bo, cast.anns).status() == 201
-    expect root.put("{path}/role", admin_role).status() == 200
+    expect give_role(root, path, :admin).status() == 200
     expect root.delete(path).text_at("error") == "has_fosters"
     expect cast.ann.get("/members").status() == 200
 
-    expect root.put("{path}/role", fosterer).status() == 200
-    expect root.put("{path}/role", admin_role).status() == 200
+    expect give_role(root, path, :fosterer).status() == 200
+    expect give_role(root, path, :admin).status() == 200
     expect root.delete("/placements/{placement}").status() == 204
     expect root.delete(path).status() == 204
     expect root.get("/homes/{cast.anns}").status() == 404

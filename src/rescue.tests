@@ -283,27 +283,50 @@ fn Served.check_lists(self, world: model.World) {
   }
 }
 
-test "just the model's suitable pairings are placed, and each is listed as it is now" (seed: u64) {
-  set_time_limit(120s)
+type Step = place | offer
+
+// The error for a group that's already placed or offered, whatever its verdict would be.
+fn conflict(step: Step, group: model.Group, home: Str) -> Text? {
+  match step {
+    :place => if group.offered_to is some(other) {
+      if other == home { none } else { "offered" }
+    } else {
+      if group.home is none { none } else { "placed" }
+    }
+    :offer => if group.offered_to is not none {
+      "offered"
+    } else {
+      if group.home == some(home) { "placed" } else { none }
+    }
+  }
+}
+
+// Tries the step for each group with each home in turn, and then compares both lists.
+fn check_every_pairing(step: Step, seed: u64) {
   with_server(() => {
     var world = model.draw(seed)
     served = serve(world)
     for at in 0..world.groups.size {
       for home in world.homes {
-        group = copy world.groups[at]
+        (group, label) = (copy world.groups[at], home.own.label)
         expected = world.pairing(home, group)
-        reply = place(
-          served.root,
-          served.ids[sim.one_of(group.animals).label],
-          served.ids[home.own.label],
-        )
-        if group.offered_to is some(other) and other != home.own.label {
-          expect reply.status() == 409 and reply.text_at("error") == "offered"
-        } else if group.home is not none and group.offered_to is none {
-          expect reply.status() == 409 and reply.text_at("error") == "placed"
+        animal = served.ids[sim.one_of(group.animals).label]
+        (reply, once_made) = match step {
+          :place => (
+            place(served.root, animal, served.ids[label]),
+            model.Group { ..group, home: label, offered_to: none },
+          )
+          :offer => (
+            offer(served.root, animal, served.ids[label]),
+            model.Group { ..group, offered_to: label },
+          )
+        }
+
+        if conflict(step, group, label) is some(code) {
+          expect reply.status() == 409 and reply.text_at("error") == code
         } else if expected.verdict == "suitable" {
           expect reply.status() == 201
-          world.groups[at] = model.Group { ..group, home: home.own.label, offered_to: none }
+          world.groups[at] = once_made
         } else {
           expect reply.status() == 409
           expect served.pairing(json.decode<SentPairing>(reply.json_at("pairing"))) == expected
@@ -315,36 +338,14 @@ test "just the model's suitable pairings are placed, and each is listed as it is
   })
 }
 
+test "just the model's suitable pairings are placed, and each is listed as it is now" (seed: u64) {
+  set_time_limit(120s)
+  check_every_pairing(:place, seed)
+}
+
 test "just the model's suitable pairings are offered, and each is listed as it is now" (seed: u64) {
   set_time_limit(120s)
-  with_server(() => {
-    var world = model.draw(seed)
-    served = serve(world)
-    for at in 0..world.groups.size {
-      for home in world.homes {
-        group = copy world.groups[at]
-        expected = world.pairing(home, group)
-        reply = offer(
-          served.root,
-          served.ids[sim.one_of(group.animals).label],
-          served.ids[home.own.label],
-        )
-        if group.offered_to is not none {
-          expect reply.status() == 409 and reply.text_at("error") == "offered"
-        } else if group.home == some(home.own.label) {
-          expect reply.status() == 409 and reply.text_at("error") == "placed"
-        } else if expected.verdict == "suitable" {
-          expect reply.status() == 201
-          world.groups[at].offered_to = home.own.label
-        } else {
-          expect reply.status() == 409
-          expect served.pairing(json.decode<SentPairing>(reply.json_at("pairing"))) == expected
-        }
-      }
-    }
-
-    served.check_lists(world)
-  })
+  check_every_pairing(:offer, seed)
 }
 
 data SentQuestion {
