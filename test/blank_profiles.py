@@ -3,12 +3,8 @@
 
 A request may only use 256 MiB, and the built server still has to name the right ones.
 """
-from concurrent.futures import ThreadPoolExecutor
+from built_server import ANIMALS, HOMES, add_animal, add_home, call, condition, in_parallel, run, timed
 
-from built_server import call, condition, join, run, timed
-
-ANIMALS = 2000
-HOMES = 2000
 TRAITS = {f"t{i}": True for i in range(500)}
 LACKING_ONE = {**TRAITS, "t7": None}
 
@@ -24,16 +20,6 @@ def define(admin):
             "needs": [condition(f"housemate.{key}", True) for key in keys[at:at + 10]]}, admin)
 
 
-def add_animal(admin, name, answers):
-    return call("POST", "/animals", {"name": name, "answers": answers}, admin)["id"]
-
-
-def add_home(number, capacity, pets):
-    token = join(number)
-    call("PUT", "/home", {"name": "Home", "capacity": capacity, "pets": pets}, token)
-    return token
-
-
 def top(backlog, count):
     return [(each["about"]["name"], each["field"], each["holds_up"], each["alone"])
             for each in backlog["questions"][:count]]
@@ -45,11 +31,10 @@ def blank_pets(admin):
     add_animal(admin, "Rex", TRAITS)
     pair = [add_animal(admin, name, TRAITS) for name in ["Hop", "Skip"]]
     call("POST", "/bonds", {"animals": pair}, admin)
-    add_home(0, 2, {"First": LACKING_ONE})
+    add_home(0, 2, pets={"First": LACKING_ONE})
     crowd = {f"Pet {i}".ljust(100, "."): {} for i in range(30)}
-    with ThreadPoolExecutor(4) as pool:
-        list(pool.map(lambda number: add_home(number, 1, crowd), range(1, HOMES - 1)))
-    add_home(HOMES - 1, 1, {"Last": LACKING_ONE})
+    in_parallel(lambda number: add_home(number, 1, pets=crowd), range(1, HOMES - 1))
+    add_home(HOMES - 1, 1, pets={"Last": LACKING_ONE})
 
     backlog = timed("the rescue's questions, with blank pets", "/questions?limit=200", admin)
     assert backlog["unknown"] == HOMES + 1 and len(backlog["questions"]) == 200
@@ -59,11 +44,10 @@ def blank_pets(admin):
 
 def blank_animals(admin):
     define(admin)
-    with ThreadPoolExecutor(4) as pool:
-        list(pool.map(lambda _: add_animal(admin, "Rex".ljust(100, "."), {}), range(ANIMALS - 1)))
+    in_parallel(lambda _: add_animal(admin, "Rex".ljust(100, ".")), range(ANIMALS - 1))
     add_animal(admin, "Last", LACKING_ONE)
-    add_home(0, 1, {"Kit": TRAITS})
-    fosterer = add_home(1, 1, {"Tom": LACKING_ONE})
+    add_home(0, 1, pets={"Kit": TRAITS})
+    fosterer = add_home(1, 1, pets={"Tom": LACKING_ONE}).token
 
     backlog = timed("the rescue's questions, with blank animals", "/questions?limit=200", admin)
     assert backlog["unknown"] == 2 * ANIMALS and len(backlog["questions"]) == 200

@@ -6,9 +6,18 @@ import subprocess
 import sys
 import time
 import zipfile
+from collections import namedtuple
+from concurrent.futures import ThreadPoolExecutor
 from pathlib import Path
 
 PASSWORD = "a long password"
+
+# The most that a rescue may have.
+ANIMALS = 2000
+HOMES = 2000
+BOND = 30
+
+Home = namedtuple("Home", ["id", "token"])  # The token is its fosterer's.
 
 
 def call(method, path, body=None, token=None, expect=(200, 201), source=None, key=None):
@@ -43,6 +52,31 @@ def join(number):
 
 def log_in(name):
     return call("POST", "/login", {"name": name, "password": PASSWORD})["token"]
+
+
+def add_home(number, capacity, answers=None, pets=None, name="Home"):
+    """Joins as a new fosterer, and saves their home."""
+    token = join(number)
+    profile = {"name": name, "capacity": capacity, "answers": answers or {}, "pets": pets or {}}
+    return Home(call("PUT", "/home", profile, token)["id"], token)
+
+
+def add_animal(admin, name, answers=None):
+    return call("POST", "/animals", {"name": name, "answers": answers or {}}, admin)["id"]
+
+
+def in_parallel(work, items):
+    with ThreadPoolExecutor(4) as pool:
+        return list(pool.map(work, items))
+
+
+def fill(admin, home_for, animal_for):
+    """Fills both quotas, and returns the homes and the animals' ids.
+
+    Each function is given a number, and returns the named arguments for `add_home` or `add_animal`.
+    """
+    return (in_parallel(lambda number: add_home(number, **home_for(number)), range(HOMES)),
+            in_parallel(lambda number: add_animal(admin, **animal_for(number)), range(ANIMALS)))
 
 
 def condition(field, value):

@@ -1,13 +1,9 @@
 #!/usr/bin/env python3
 """Fills the built server to its quota of animals and homes, and times each route that matches."""
 import random
-from concurrent.futures import ThreadPoolExecutor
 
-from built_server import call, condition, join, run, timed
+from built_server import ANIMALS, BOND, HOMES, call, condition, fill, in_parallel, run, timed
 
-ANIMALS = 2000
-HOMES = 2000
-BOND = 30
 TRAITS = 20  # Each has a field on both sides, a home requirement and a housemate requirement.
 
 
@@ -28,15 +24,17 @@ def define(admin):
                 "needs": [condition(f"{scope}.trait_{i}", wanted)]}, admin)
 
 
-def add_home(number):
+def drawn_home(number):
     rng = random.Random(number)
-    token = join(number)
     pets = {f"Pet {i}": answers(rng, 0.05) for i in range(number % 3)}
-    home = {"name": f"Home {number}", "capacity": 2, "answers": answers(rng, 0.8), "pets": pets}
-    return token, call("PUT", "/home", home, token)["id"]
+    return {"name": f"Home {number}", "capacity": 2, "answers": answers(rng, 0.8), "pets": pets}
 
 
-def place_largest_bond(admin, fosterer, home, animals):
+def drawn_animal(number):
+    return {"name": f"Animal {number}", "answers": answers(random.Random(-number - 1), 0.05)}
+
+
+def place_largest_bond(admin, home, fosterer, animals):
     """The home and the animals meet every other requirement, so only `company` is in the way."""
     call("PUT", "/fields/home/company_ok", {"question": "Well?", "kind": "yes_no"}, admin)
     call("PUT", "/requirements/company", {
@@ -66,11 +64,9 @@ def add_species(admin, homes, animals):
 
     new = [f"species {i}" for i in range(98)]
     put_fields(["dog", "cat"])
-    with ThreadPoolExecutor(4) as pool:
-        list(pool.map(lambda home: call("PATCH", "/home", {"answers": {"refuses": ["cat"]}}, home[0]), homes))
-        put_fields(["dog", "cat"] + new)
-        list(pool.map(
-            lambda id: call("PATCH", f"/animals/{id}", {"answers": {"species": new[-1]}}, admin), animals))
+    in_parallel(lambda home: call("PATCH", "/home", {"answers": {"refuses": ["cat"]}}, home.token), homes)
+    put_fields(["dog", "cat"] + new)
+    in_parallel(lambda id: call("PATCH", f"/animals/{id}", {"answers": {"species": new[-1]}}, admin), animals)
     call("PUT", "/requirements/species", {
         "name": "species", "strength": "firm", "scope": "home",
         "needs": [{"field": "animal.species", "test": "none_of", "to": {"field": "home.refuses"}}]}, admin)
@@ -85,18 +81,11 @@ def add_species(admin, homes, animals):
 
 def main(admin):
     define(admin)
-
-    def add_animal(number, expect=(201,)):
-        animal = {"name": f"Animal {number}", "answers": answers(random.Random(-number - 1), 0.05)}
-        return call("POST", "/animals", animal, admin, expect)
-
-    with ThreadPoolExecutor(4) as pool:
-        homes = list(pool.map(add_home, range(HOMES)))
-        animals = [animal["id"] for animal in pool.map(add_animal, range(ANIMALS))]
-    add_animal(ANIMALS, expect=(409,))
+    homes, animals = fill(admin, drawn_home, drawn_animal)
+    call("POST", "/animals", drawn_animal(ANIMALS), admin, expect=(409,))
     call("PUT", "/home", {"name": "One too many", "capacity": 1, "pets": {}}, admin, expect=(409,))
 
-    fosterer, home = homes[2]
+    home, fosterer = homes[2]
     matches = timed("an animal's matches", f"/animals/{animals[0]}/matches?limit=200", admin)
     assert matches["suitable"] + matches["unknown"] + matches["unsuitable"] == HOMES
     matches = timed("a home's matches", f"/homes/{home}/matches?limit=200", admin)

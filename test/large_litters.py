@@ -4,9 +4,8 @@ import json
 import string
 import time
 
-from built_server import call, run
+from built_server import ANIMALS, add_animal, call, run
 
-ANIMALS = 2000
 NAMES = ["\U0001F408" * 100] * 29
 
 # Long lists of the shortest options take the most work to check for their size.
@@ -26,7 +25,7 @@ def main(admin):
         call("PUT", f"/fields/animal/{key}", {"question": "Which?", "kind": "choices", "options": OPTIONS}, admin)
     call("PUT", "/fields/animal/note", {"question": "Notes?", "kind": "text"}, admin)
     answers = fullest_answers()
-    original = call("POST", "/animals", {"name": "Kit", "answers": answers}, admin)["id"]
+    original = add_animal(admin, "Kit", answers)
 
     def copy(names, bonded=False, **options):
         return call("POST", f"/animals/{original}/copies", {"names": names, "bonded": bonded}, admin, **options)

@@ -3,12 +3,7 @@
 
 A request may only use 256 MiB, and either side's profiles take several times that.
 """
-from concurrent.futures import ThreadPoolExecutor
-
-from built_server import call, condition, join, run, timed
-
-ANIMALS = 2000
-HOMES = 2000
+from built_server import ANIMALS, HOMES, call, condition, fill, run, timed
 
 # The two shapes that take the most memory for their size: many short answers, and long lists.
 OPTIONS = [f"o{i}" for i in range(100)]
@@ -26,24 +21,16 @@ def define(admin):
     call("PUT", "/fields/home/garden", {"question": "Well?", "kind": "yes_no"}, admin)
 
 
-def add_home(number):
+def large_home(number):
     """Half have their bulk in their own answers, and half in their pets'."""
     answers, pets = (LISTS, {}) if number % 2 else ({}, {f"Pet {i}": TRAITS for i in range(30)})
-    token = join(number)
-    home = {"name": "Home", "capacity": 2, "answers": answers, "pets": pets}
-    return token, call("PUT", "/home", home, token)["id"]
+    return {"capacity": 2, "answers": answers, "pets": pets}
 
 
 def main(admin):
     define(admin)
-
-    def add_animal(_):
-        return call("POST", "/animals", {"name": "Rex", "answers": {**TRAITS, **LISTS}}, admin)["id"]
-
-    with ThreadPoolExecutor(4) as pool:
-        homes = list(pool.map(add_home, range(HOMES)))
-        animals = list(pool.map(add_animal, range(ANIMALS)))
-    fosterer, home = homes[0]
+    homes, animals = fill(admin, large_home, lambda _: {"name": "Rex", "answers": {**TRAITS, **LISTS}})
+    home, fosterer = homes[0]
     call("POST", "/placements", {"animal": animals[0], "home": home}, admin)
     placed, waiting = 1, ANIMALS - 1
     call("PUT", "/requirements/garden", {

@@ -5,7 +5,7 @@ A change only has about a second, and every answer to every one of those fields 
 """
 import time
 
-from built_server import call, join, run, timed
+from built_server import add_animal, add_home, call, run, timed
 
 FIELDS = [f"{'home' if i % 2 else 'animal'}.f{i}" for i in range(500)]
 NEW = [f"{i:02}".ljust(100, "\N{SNAKE}") for i in range(99)]
@@ -34,10 +34,9 @@ def main(admin):
         put_field(admin, name, ["first"])
     for number in range(200):
         put_requirement(admin, number)
-    fosterer = join(0)
     profile = {"name": "Ann", "capacity": 1, "answers": nothing_ticked("home"), "pets": {}}
-    home = call("PUT", "/home", profile, fosterer)["id"]
-    rex = call("POST", "/animals", {"name": "Rex", "answers": nothing_ticked("animal")}, admin)["id"]
+    home, fosterer = add_home(0, **profile)
+    rex = add_animal(admin, "Rex", nothing_ticked("animal"))
     assert call("GET", f"/animals/{rex}/matches", token=admin)["suitable"] == 1
 
     for options in [NEW[:98], NEW]:

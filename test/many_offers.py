@@ -1,33 +1,17 @@
 #!/usr/bin/env python3
 """Offers and places every animal that the quota allows, and has the largest bonds declined at length."""
-from concurrent.futures import ThreadPoolExecutor
+from built_server import ANIMALS, BOND, HOMES, call, condition, fill, in_parallel, run, timed
 
-from built_server import call, condition, join, run, timed
-
-ANIMALS = 2000
-HOMES = 2000
-BOND = 30
 PAGE = 200
 LONGEST = "\x01" * 2000  # Each of these takes six bytes in JSON.
 
 
-def in_parallel(work, items):
-    with ThreadPoolExecutor(4) as pool:
-        return list(pool.map(work, items))
-
-
 def offer(admin, animal, home):
-    return call("POST", "/offers", {"animal": animal, "home": home["id"], "note": LONGEST}, admin)["id"]
+    return call("POST", "/offers", {"animal": animal, "home": home.id, "note": LONGEST}, admin)["id"]
 
 
 def respond(home, offer_id, word, body=None, expect=(204,)):
-    call("POST", f"/home/offers/{offer_id}/{word}", body, home["token"], expect)
-
-
-def add_home(number):
-    token = join(number)
-    home = {"name": "Home", "capacity": BOND, "pets": {f"Pet {i}": {"calm": True} for i in range(30)}}
-    return {"token": token, "id": call("PUT", "/home", home, token)["id"]}
+    call("POST", f"/home/offers/{offer_id}/{word}", body, home.token, expect)
 
 
 def require_calm(admin):
@@ -43,7 +27,7 @@ def offer_everyone(admin, animals, homes):
 
     assert len(timed("offers", f"/offers?limit={PAGE}", admin)["items"]) == PAGE
     assert timed("offers, filtered", "/offers?verdict=suitable", admin)["items"] == []
-    assert len(timed("a fosterer's offers", "/home/offers", homes[0]["token"])["offers"]) == BOND
+    assert len(timed("a fosterer's offers", "/home/offers", homes[0].token)["offers"]) == BOND
     backlog = timed("the rescue's questions", "/questions", admin)
     assert backlog["unknown"] == ANIMALS and backlog["questions"][0]["holds_up"] == BOND
     respond(homes[0], ids[0], "accept", expect=(409,))
@@ -55,16 +39,16 @@ def offer_everyone(admin, animals, homes):
 def move_everyone(admin, animals, homes):
     """Each home has 30 or is offered 30, and a new requirement leaves all of those pairings unknown."""
     placed = in_parallel(
-        lambda at: call("POST", "/placements", {"animal": animals[at], "home": homes[at // BOND]["id"]}, admin),
+        lambda at: call("POST", "/placements", {"animal": animals[at], "home": homes[at // BOND].id}, admin),
         range(ANIMALS))
     offers = in_parallel(lambda at: offer(admin, animals[at], homes[-1 - at // BOND]), range(ANIMALS))
     require_calm(admin)
-    call("PATCH", "/home", {"pets": {"Pet 0": {"calm": None}}}, homes[0]["token"])
+    call("PATCH", "/home", {"pets": {"Pet 0": {"calm": None}}}, homes[0].token)
 
     backlog = timed("the rescue's questions, with placements", f"/questions?limit={PAGE}", admin)
     assert backlog["unknown"] == 2 * ANIMALS
     assert [question["holds_up"] for question in backlog["questions"]] == [2 * BOND] * PAGE
-    [question] = timed("a full home's questions", "/home/questions", homes[0]["token"])["questions"]
+    [question] = timed("a full home's questions", "/home/questions", homes[0].token)["questions"]
     assert question["about"]["name"] == "Pet 0"
 
     call("DELETE", "/requirements/calm", token=admin, expect=(204,))
@@ -80,8 +64,8 @@ def decline_bonds(admin, animals, homes):
     for bond, home in [(bond, homes[0]) for bond in bonds[1:]] + [(bonds[0], home) for home in homes]:
         respond(home, offer(admin, bond[0], home), "decline", {"reason": LONGEST})
 
-    assert len(timed("a fosterer's declines", "/home/offers", homes[0]["token"])["declined"]) == ANIMALS
-    matches = timed("a home's matches", f"/homes/{homes[0]['id']}/matches?limit={PAGE}", admin)
+    assert len(timed("a fosterer's declines", "/home/offers", homes[0].token)["declined"]) == ANIMALS
+    matches = timed("a home's matches", f"/homes/{homes[0].id}/matches?limit={PAGE}", admin)
     assert matches["unsuitable"] == len(bonds)
     matches = timed("a bond's matches", f"/animals/{animals[0]}/matches?limit={PAGE}", admin)
     assert matches["unsuitable"] == HOMES and len(matches["items"]) == PAGE
@@ -89,19 +73,19 @@ def decline_bonds(admin, animals, homes):
 
     call("DELETE", f"/animals/{animals[0]}/bond", token=admin, expect=(204,))
     call("DELETE", f"/animals/{animals[0]}", token=admin, expect=(204,))
-    call("DELETE", f"/members/{homes[0]['id']}", token=admin, expect=(204,))
-    assert len(call("GET", "/home/offers", token=homes[1]["token"])["declined"]) == BOND - 1
+    call("DELETE", f"/members/{homes[0].id}", token=admin, expect=(204,))
+    assert len(call("GET", "/home/offers", token=homes[1].token)["declined"]) == BOND - 1
 
     for home in homes[1:3]:
         respond(home, offer(admin, bonds[1][0], home), "accept")
     [placement] = call("GET", "/placements", token=admin)["items"]
-    assert placement["home"]["id"] == homes[2]["id"] and len(placement["animals"]) == BOND
+    assert placement["home"]["id"] == homes[2].id and len(placement["animals"]) == BOND
 
 
 def main(admin):
     call("PUT", "/fields/animal/calm", {"question": "Well?", "kind": "yes_no"}, admin)
-    homes = in_parallel(add_home, range(HOMES))
-    animals = in_parallel(lambda _: call("POST", "/animals", {"name": "Rex"}, admin)["id"], range(ANIMALS))
+    pets = {f"Pet {i}": {"calm": True} for i in range(30)}
+    homes, animals = fill(admin, lambda _: {"capacity": BOND, "pets": pets}, lambda _: {"name": "Rex"})
     offer_everyone(admin, animals, homes)
     move_everyone(admin, animals, homes)
     decline_bonds(admin, animals, homes)
