@@ -1,20 +1,22 @@
 # Two-Sided Foster Profiles
 
-An HTTP service that matches a rescue's animals with foster homes. Coordinators define the
-questions and the requirements that link them, and fosterers answer for their own homes and pets.
-Each pairing is **suitable**, **unsuitable** or **unknown**, and the service names the unanswered
-questions that hold up the most placements. An offer holds a place while its fosterer decides.
+This HTTP service helps an animal rescue find foster homes that suit everyone in the house.
+Coordinators write the questions that are asked about animals and homes, and the requirements that
+link them. Fosterers answer for their own homes and pets. The service judges each pairing, names the
+unanswered questions that hold up the most placements, and only places an animal where it's suitable.
 
 ## Running it
 
     stet build
     ADMIN_NAME=root ADMIN_PASSWORD='a long password' tmp/main
 
-It listens on `HOST` and `PORT` (127.0.0.1:8080), and keeps its data in the folder `DATA` (data/).
-The admin is created once, and is a coordinator who can also dismiss other coordinators. If its
-password is lost or stolen, start the server with a new `ADMIN_NAME`, as "Admins" below says.
+It listens on `HOST` and `PORT` (127.0.0.1:8080), and keeps its data in the folder `DATA` (data/). The
+first start creates the admin, who is also a coordinator. Anyone else may join as a fosterer.
 
-This session, in another shell, places a dog that jumps:
+## Matching and placing
+
+Run this in another shell, against a new server. It defines two fields and a requirement, and enters a
+dog that jumps and a home with room for him.
 
 ```sh
 api() { curl -s -X "$2" "127.0.0.1:8080$3" -H "Authorization: Bearer $1" ${4:+--json} ${4:+"$4"}; echo; }
@@ -31,147 +33,77 @@ api $root PUT /requirements/fence '{
 
 rex=$(api $root POST /animals '{"name": "Rex", "answers": {"jumper": true}}' | get id)
 home=$(api $ann PUT /home '{"name": "Ann", "capacity": 1, "pets": {}}' | get id)
-
-api $root GET /animals/$rex/matches    # unknown
-api $root GET /questions               # Ann's fence_cm holds up one placement
-api $ann PATCH /home '{"answers": {"fence_cm": 200}}'
-api $root POST /placements '{"animal": "'$rex'", "home": "'$home'"}'
+api $root GET /animals/$rex/matches
+api $root GET /questions
 ```
 
-## Routes
+Each `PUT` replies with what it saved. The last two replies, with their ids left out, say that the
+pairing is unknown, and that Ann's fence is all that it's waiting for:
 
-| For anyone, or any member | |
-|-|-|
-| `POST /join`, `POST /login` | `{name, password}` gives a bearer `token`. A new member is a fosterer |
-| `POST /logout`, `DELETE /me` | Leaving needs `{password}`, unless the login was in the last ten minutes. The only admin gets 409 |
-| `PUT /me/password` | `{password, new_password}` gives a new `token`. See below |
-| `GET /fields` | The questions, by side and key |
-| `GET`, `PUT`, `PATCH /home` | Their own home: `{name, capacity, answers, pets}`. `pets` has each pet's answers to the animal fields, by its name |
-| `GET /home/questions` | What they could answer about their home and pets, most useful first |
-| `GET /home/offers` | Their open `offers`, as `{id, since, note, animals}`, and the animals they've `declined`, each oldest first |
-| `POST /home/offers/:id/accept`, `POST /home/offers/:id/decline` | Each gets 204. A decline may have a `{reason}` |
-| `DELETE /home/declined/:animal` | Takes back a decline |
+```json
+{"suitable": 0, "unknown": 1, "unsuitable": 0, "items": [
+  {"home": {"kind": "home", "id": "…", "name": "Ann"},
+   "animals": [{"kind": "animal", "id": "…", "name": "Rex"}], "verdict": "unknown", "has_room": true,
+   "findings": [{"requirement": "fence", "name": "A jumper needs a tall fence", "strength": "firm",
+                 "outcome": "unknown"}]}]}
 
-| For coordinators | |
-|-|-|
-| `PUT /fields/:side/:key` | `{question, kind, options, retired}`. The side is `animal` or `home` |
-| `GET /requirements`, `PUT`, `DELETE /requirements/:key` | See below |
-| `GET`, `POST /animals`; `GET`, `PATCH`, `DELETE /animals/:id` | `{name, answers}`. A reply also has `home` and `offered_to`, each a home's id or null |
-| `POST /animals/:id/copies` | `{names, bonded}` makes a copy for each name. See below |
-| `POST /bonds`, `DELETE /animals/:id/bond` | `{animals: [ids]}` bonds them, and the other takes one out of its bond |
-| `GET /homes`, `GET /homes/:id` | A home's id is its fosterer's |
-| `GET /animals/:id/matches`, `GET /homes/:id/matches` | The count of each verdict, and the pairings, best first. Takes `verdict`, `offset` and `limit` |
-| `GET /animals/:id/matches/:home` | One pairing, with whom each unmet requirement `concerns`, and what's `missing` |
-| `GET /questions` | The top `limit` questions, and the top fields. `holds_up` counts unknown pairings, including placements and offers, and `alone` those that wait for nothing else |
-| `POST /placements` | `{animal, home}` places it with any that it's bonded to, or gets 409 and the reasons |
-| `GET /placements`, `DELETE /placements/:id` | Each has its verdict as it is now, so `?verdict=unsuitable` finds trouble. One that's unknown counts in both lists of questions |
-| `POST /offers` | `{animal, home, note}` offers it with any that it's bonded to, or gets 409 and the reasons |
-| `GET /offers`, `DELETE /offers/:id` | The open ones, shown and filtered as placements are, with `note`. Deleting one withdraws it |
-| `GET /members`, `PUT /members/:id/role`, `DELETE /members/:id` | `{role}` is `fosterer`, `coordinator` or `admin` |
+{"unknown": 1,
+ "questions": [{"about": {"kind": "home", "id": "…", "name": "Ann"}, "field": "fence_cm",
+                "question": "How tall is your fence?", "holds_up": 1, "alone": 1}],
+ "fields": [{"side": "home", "field": "fence_cm", "question": "How tall is your fence?", "holds_up": 1}]}
+```
 
-A PATCH changes only what it names, and a null takes back an answer or removes a pet. Lists of
-animals, homes, placements, offers and members take `limit`, and `from`, the last page's `next`.
-An error is `{error, message}`, with a `field` if one is at fault. A write can be retried safely
-under an `idempotency-key` header.
-
-## Passwords
-
-After `PUT /me/password`, the old password and all of that member's earlier tokens get 401. A wrong
-`password` gets 403, and a `new_password` that joining would refuse gets 400. If the reply is lost, log
-in with the new one. Whoever else has the password can change it too, so change a leaked one quickly.
-A `new_password` that's the same as the old one ends the earlier tokens, and the password goes on working.
-
-**Nobody can set another's password.** A fosterer who has forgotten theirs, or had it changed by someone
-else, joins under a new name and fills in their home again. A coordinator then moves their animals by
-offering them to the new home, and removes the old account with `DELETE /members/:id`. Its declines go
-with it.
-
-## Admins
-
-The admin whose name is the running server's `ADMIN_NAME`, ignoring case, may remove any other admin, or
-lower their role. Other admins get 403, and nobody may lower their own. As for anyone, a removal takes
-their home with it, and gets 409 while that has fosters. Make them a fosterer until then.
-
-**To shut out an admin,** restart with a new `ADMIN_NAME` and `ADMIN_PASSWORD`, log in, and remove them.
-Look in `GET /members` for anyone whom they've promoted, too. Choose a name that no member has and that
-hasn't been an `ADMIN_NAME` before, or no admin is added. The name gives nothing to a member who isn't
-an admin, but any admin can promote them. So if the named admin leaves, change `ADMIN_NAME`, since
-anyone may then join under their name.
-
-## Litters
-
-Enter one animal, copy it, and patch whatever differs:
+Now Ann answers, the coordinator offers her Rex, and she accepts.
 
 ```sh
-api $root POST /animals/$rex/copies '{"names": ["Bea", "Ash"]}'
+api $ann PATCH /home '{"answers": {"fence_cm": 200}}'
+offer=$(api $root POST /offers '{"animal": "'$rex'", "home": "'$home'"}' | get id)
+api $ann POST /home/offers/$offer/accept
+api $root GET /placements
 ```
 
-Each of the 1 to 29 `names`, which may repeat, makes a new animal with the original's answers, and no
-home, offer or declines. The reply is 201 with `{animals}`, in that order. If an option has been added
-since one of those answers was given, it's new to the copies too. Send that answer again before you
-copy it, or each copy may be asked about it.
+The `PATCH` replies with her home, the accept with an empty 204, and the list with the placement:
 
-With `"bonded": true` the copies are bonded to each other, to the original and to any that it's
-already bonded to. **That gets 409 `placed` or `offered` if the original is either,** since bonded
-animals go together. Copy it without `bonded`, and then bond the copies with `POST /bonds`.
+```json
+{"items": [{"id": "…", "since": "…", "home": {"kind": "home", "id": "…", "name": "Ann"},
+            "animals": [{"kind": "animal", "id": "…", "name": "Rex"}],
+            "verdict": "suitable", "has_room": true, "findings": []}], "next": null}
+```
 
-A request makes all of its copies or none. It gets 409 if the rescue would have over 2,000 animals or
-the bond over 30, and 413 if a longer name would take a profile over 64 KiB.
+A pairing is **suitable** if the home has room, hasn't declined the animal, and the answers meet every
+firm requirement. It's **unsuitable** if one of those fails, and **unknown** while a firm requirement is
+waiting for an answer. Bonded animals are judged, offered and placed as one group.
 
-## Offers
-
-Only a suitable pairing can be offered, and a group has one open offer at most. Offering it again, or
-placing it in another home, gets 409 `offered`. Placing it in the offered home closes the offer, for a
-yes by phone. Offers don't expire, and one that's closed gets 404. Placing without an offer works too.
-
-**An offer holds the place.** Its animals count as already in that home, for capacity and housemates,
-whenever another group is matched, offered or placed there. They don't count in `GET /placements`'
-verdicts or a home's `fosters`. The group leaves `GET /homes/:id/matches`, and in both lists of
-questions it counts with the offered home alone, and with its own too if it's moving.
-
-**The fosterer isn't bound by it.** They may still edit their home, lower its capacity to its number
-of fosters, or leave if it has none, which closes their offers. Otherwise an offer stays open, and
-`GET /offers` shows its verdict as it is now. An accept judges it again, and unless it's suitable gets
-409 `not_suitable`, with no reasons.
-
-**A decline stands for each of the animals,** however they're later bonded. Any pairing of that home
-with one of them is unsuitable, and has `declined`, a list of `{id, name, reason}`. Only that fosterer
-can take it back, though it also goes when its animal or home does. Withdrawing isn't declining.
-
-**To move a placed group,** offer it to another home. Its own gets 409 `placed`. It stays where it is,
-and counts in both homes, until the fosterer accepts or a coordinator places it there. That replaces
-the old placement with a new one in one change. A decline, a withdrawal or a refusal leaves the old
-one as it was, and ending the old one leaves the offer open.
-
-Data from before offers opens with none. Take a backup before you upgrade, since an earlier version
-refuses data that has offers or declines.
+- **Only a suitable pairing can be offered or placed.** Any other gets 409 with the reasons.
+  `POST /placements` places a group at once, as after a yes by phone, and closes its offer.
+- **An offer holds the place, and doesn't expire.** Its animals count as already in that home whenever
+  another group is matched, offered or placed there. The fosterer may still edit their home, so an accept
+  judges it again.
+- **A placement stays when later edits make it unsuitable or unknown.** Check
+  `GET /placements?verdict=unsuitable` and `?verdict=unknown` for trouble.
+- **A decline stands for each of the animals,** however they're later bonded, until that fosterer takes
+  it back.
+- **To move a placed group, offer it to another home.** It counts in both homes until it's accepted. So
+  two full homes can't swap by offers until a placement ends or a capacity is raised.
 
 ## Fields and requirements
 
-| Kind | Its answer | Its tests |
+| Kind of field | Its answer | Its tests |
 |-|-|-|
 | `yes_no` | `true` or `false` | `equals`, `not_equals` |
 | `number` | A number, with up to two decimal places | Those, and `at_least`, `at_most`, `more_than`, `less_than` |
 | `choice` | One of its `options` | `equals`, `not_equals`, `any_of`, `none_of` |
-| `choices` | A list of its `options`, where `[]` means none of them | `any_of`, `none_of`, `all_of` |
+| `choices` | A list of its `options`, where `[]` means none | `any_of`, `none_of`, `all_of` |
 | `text` | Free text, for people to read | |
 
 A requirement says that if all of `when` hold, then all of `needs` must. With `"rules_out": true` in
-place of `needs`, they must not all hold. It's `firm`, or else `preferred`, which only ranks matches.
-A condition reads a field of the `animal`, the `home` or a `housemate`, and compares it `to` a
-`value` or to another `field`. `all_of` holds if its field has every option that's in `to`. Its field
-can't be a single `choice`, though `to` can. For "dogs and cats", use `any_of`.
+place of `needs`, they must not all hold. It's `firm`, or else `preferred`, which only ranks matches. A
+condition reads a field of the `animal`, the `home` or a `housemate`, and compares it `to` a `value` or
+to another field, as in `"to": {"field": "home.max_kg"}`. `all_of` holds if its field has every option
+in `to`, so for "dogs and cats", use `any_of`.
 
-With the scope `home`, a requirement is checked for each newcomer. It can be the animal's need, as
-above, or the household's:
-
-```json
-{"name": "No bigger than they can handle", "strength": "firm", "scope": "home",
- "needs": [{"field": "animal.weight_kg", "test": "at_most", "to": {"field": "home.max_kg"}}]}
-```
-
-With the scope `housemate`, it's checked between each newcomer and each pet or foster who is already
-there, both ways round. So this keeps a chaser from a cat's home, and a cat from a chaser's:
+The scope `home` checks each newcomer against the home. The scope `housemate` checks it against each pet
+and foster there, both ways round, so this keeps a chaser from a cat's home and a cat from a chaser's:
 
 ```json
 {"name": "No chasers with a cat", "strength": "firm", "scope": "housemate",
@@ -180,235 +112,188 @@ there, both ways round. So this keeps a chaser from a cat's home, and a cat from
  "rules_out": true}
 ```
 
-Such a requirement is skipped in a home with no other animals. So one that reads no field of a
-housemate gets 400, as its scope is probably a slip, unless `"any_housemate": true` says that it's
-meant. That's false if it's left out, and on any other requirement true gets 400.
+Such a requirement is skipped in a home with no other animals. So one that reads no housemate gets 400,
+unless `"any_housemate": true` says that this is meant, as for "must be the only animal".
 
-```json
-{"name": "Must be the only animal", "strength": "firm", "scope": "housemate", "any_housemate": true,
- "when": [{"field": "animal.only_pet", "test": "equals", "to": {"value": true}}],
- "rules_out": true}
-```
+A condition that reads a missing answer is undecided, even if no answer could fail it. If `home.skills`
+has to be `all_of` `animal.care`, an animal that needs no care still waits for the home's skills. To
+spare it that, add a `when` that `animal.care` is `any_of` the field `animal.care`.
 
-A bond is the rescue's word that its animals get along, but it can't speak for the household. So a
-`housemate` requirement that reads any field of the home, anywhere in `when` or `needs`, is also
-checked between every two animals of a bonded group, both ways round. An animal is never its own
-housemate. This keeps two dogs out of a one-dog home, whether or not they're bonded:
+### Changing a field
 
-```json
-{"name": "One dog at a time", "strength": "firm", "scope": "housemate",
- "when":  [{"field": "animal.species", "test": "equals", "to": {"value": "dog"}},
-           {"field": "housemate.species", "test": "equals", "to": {"value": "dog"}}],
- "needs": [{"field": "home.two_dogs_ok", "test": "equals", "to": {"value": true}}]}
-```
+- **Old answers stand for a reworded question,** as from cm to inches. Use a new key for a new meaning.
+- **A `choices` answer says nothing about a later option.** If you add "snake", a snake is unknown for a
+  home that had listed the species it refuses. The question is asked again, with its `new_options`.
+  Sending an answer again settles them, so **a form should only send the answers that it has just shown.**
+- **A single `choice` answer isn't reopened by a new option.** A home whose one refusal is "dog" will
+  suit a snake.
+- **A requirement's `value` never gains an option.** One that applies to `["meds"]` skips an animal that
+  only needs something newer, until you add that to the list.
+- Two fields that a requirement compares need the same options, in any order, so an option that's added to
+  either is added to both.
 
-**A `housemate` requirement that reads no field of the home isn't checked between bonded animals.**
-So a chaser that's bonded with a cat can be placed with it. Each of them is still checked against the
-pets and fosters who are already there.
+## Bonds and litters
 
-A condition that reads a wholly missing answer is undecided, even if no answer could fail it. So if
-`home.skills` has to be `all_of` `animal.care`, an animal whose `care` is `[]` still waits for a home
-to give its skills. This `when` spares it the wait, since it only holds if the animal needs something:
+**A bond is your word that its animals get along.** A `housemate` requirement is only checked between
+them if it reads a field of the home, as "two dogs need `home.two_dogs_ok`" does. So a chaser that's
+bonded with a cat can be placed with it.
 
-```json
-{"name": "They can give the care it needs", "strength": "firm", "scope": "home",
- "when":  [{"field": "animal.care", "test": "any_of", "to": {"field": "animal.care"}}],
- "needs": [{"field": "home.skills", "test": "all_of", "to": {"field": "animal.care"}}]}
-```
+To enter a litter, enter one animal, copy it, and patch whatever differs. Each copy has the original's
+answers, and no home, offer or declines. If one of those answers has new options, send it again first,
+or each copy may be asked about it.
 
-`"to": {"value": ["meds", "bottle"]}` works there too, but a `value` never gains an option. An animal
-that only needs something newer would then skip the requirement, until you add that to the list.
+With `"bonded": true`, the copies join the original's bond. **A bonded copy is taken to get along with
+its bond, however it's then patched.** A placed or offered animal can't be bonded, so copy it without
+`bonded`, and then bond the copies to each other.
 
-## Adding an option
+## Routes
 
-A `choices` answer says nothing about an option that was added after it was given, whether it's a
-home's, a pet's or an animal's. A condition that reads it is undecided if ticking the new options one
-way would make it hold, and another way would make it fail. So once "snake" is added, a snake is
-unknown for a home that had said which species it refuses, and the dogs aren't held up.
+Send the `token` from joining or logging in as a bearer token. A `PATCH` changes only what it names, and
+a null takes back an answer or removes a pet. Lists of animals, homes, placements, offers and members
+take `limit`, and `from`, which is the last page's `next`. An error is `{error, message}`, with a `field`
+if one is at fault. A write can be retried safely under an `idempotency-key` header.
 
-An undecided condition waits for each answer that it reads which is missing or has new options. One
-of the second sort is listed with its `new_options`, in the field's order, in `missing` and in both
-lists of questions. Sending it again, changed or not, gives it for all of the field's options at that
-moment. **So a form should only send the answers that it has just shown.** A PATCH that leaves one out
-leaves it open. Answers that an earlier version saved count as given for the options that their
-fields had at the upgrade, so ask about any option that was added before then yourself.
+| For everyone | |
+|-|-|
+| `POST /join`, `/login`, `/logout` | The first two take `{name, password}` |
+| `PUT /me/password` | `{password, new_password}` gives a new `token` |
+| `DELETE /me` | It needs `{password}`, unless the login was in the last ten minutes |
+| `GET /fields` | The questions, by side and key |
+| `GET`, `PUT`, `PATCH /home` | `{name, capacity, answers, pets}`. `pets` has each pet's answers to the animal fields, by its name |
+| `GET /home/questions` | What they could answer, most useful first |
+| `GET /home/offers` | Their open `offers`, and the animals they've `declined` |
+| `POST /home/offers/:id/accept`, `/decline` | A decline may have a `{reason}` |
+| `DELETE /home/declined/:animal` | Takes back a decline |
 
-A requirement can only compare two fields with options if they have exactly the same ones, in any
-order. Otherwise it gets 400, which names the condition and an option that only one of them has.
-While it compares them, an option that's added to either is added to the end of the other's too, and
-so on to any field that's compared with that one. If one would then have over 100, the edit gets 409
-and nothing changes.
+| For coordinators | |
+|-|-|
+| `PUT /fields/:side/:key` | `{question, kind, options, retired}`, for the side `animal` or `home` |
+| `GET /requirements`; `PUT`, `DELETE /requirements/:key` | See above |
+| `GET`, `POST /animals`; `GET`, `PATCH`, `DELETE /animals/:id` | `{name, answers}`. A reply also has `bonded_with`, `home` and `offered_to` |
+| `POST /animals/:id/copies` | `{names, bonded}` makes a copy for each of 1 to 29 names |
+| `POST /bonds`; `DELETE /animals/:id/bond` | The first takes `{animals: [ids]}`, and the second unbonds one |
+| `GET /homes`, `/homes/:id` | A home's id is its fosterer's |
+| `GET /animals/:id/matches`, `/homes/:id/matches` | The pairings, best first. Takes `verdict`, `offset` and `limit` |
+| `GET /animals/:id/matches/:home` | One pairing, with whom each finding `concerns`, and what's `missing` |
+| `GET /questions` | The top `limit` questions. `holds_up` counts unknown pairings, and `alone` those that wait for nothing else |
+| `GET`, `POST /placements`; `DELETE /placements/:id` | `{animal, home}`. The list takes `verdict` |
+| `GET`, `POST /offers`; `DELETE /offers/:id` | The same, with a `note` |
+| `GET /members`; `PUT /members/:id/role`; `DELETE /members/:id` | `{role}` is `fosterer`, `coordinator` or `admin` |
+
+NOTES.md has the limits and the finer rules.
+
+## Passwords and admins
+
+Changing a password ends that member's earlier tokens, so if the reply is lost, log in with the new one.
+A `new_password` that's the same as the old one also ends them, and the password goes on working.
+Whoever else has a password can change it too, so change a leaked one quickly.
+
+**Nobody can set another's password.** A fosterer who has lost theirs joins under a new name and fills in
+their home again. A coordinator offers their animals to the new home, and once they've moved, removes
+the old account. Its declines go with it.
+
+**To shut out an admin,** or replace a lost admin password, restart with a new `ADMIN_NAME` and
+`ADMIN_PASSWORD`. Choose a name that no member has and that has never been an `ADMIN_NAME`, or no admin
+is added. Only that admin can remove or demote another. Remove the old one, or demote them while their
+home has fosters, and look in `GET /members` for anyone whom they promoted. If the named admin leaves,
+change `ADMIN_NAME`, since anyone may then join under their name, and any admin could promote them.
+
+## What a stranger can do
+
+Anyone may join without approval, and edit their home as often as they like.
+
+- **They can fill the 2,000 places for homes,** at 600 accounts an hour from one address. A real
+  fosterer's new home then gets 409.
+- **They can make `GET /questions` time out,** with enough homes that list 30 pets and no answers.
+- **They can fill the memory,** since each edit with an `idempotency-key` keeps its reply for a day. One
+  account's kept replies took 70% of a 512 MB server's memory. About a dozen more made a real fosterer's
+  edit get 507, and removing them may not end that at once.
+
+Find such accounts in `GET /homes` and `GET /members`, and remove them. That frees their homes' places at
+once, but only a proxy in front of `POST /join` can stop them from joining again.
+
+**Keep anything secret out of firm requirements.** No reply shows a fosterer a requirement or an answer
+of the rescue's animals. But they can edit their home, and watch which questions are listed and whether
+an accept works. If a 23.5 kg dog is offered, an accept may fail at a `max_kg` of 23.49 and work at 23.5.
+So they may work out what a firm requirement asks for, the answers that it reads of any animal that's
+waiting, offered to them or placed with them, the size of a bond, and roughly how many animals wait for
+each answer. **They may also find the answers that get an accept through,** so look at a home's answers
+before you hand an animal over.
 
 ## Upgrading
 
-**After upgrading, save each requirement again.** Earlier versions accepted three mistakes, and what
-they saved keeps applying as it did. Take each from `GET /requirements` and `PUT` it back. One that has
-any of these gets 400, and stays as it is until you mend or delete it:
-- **It compares fields whose options differ.** With "dog" on one side and "Dog" on the other, a dog
-  suits a home that refused dogs. Add the option that the error names to the field that lacks it, or
-  compare other fields.
-- **Its scope is `housemate`, but it reads no housemate.** It's skipped in a home with no other animals.
-  Give it the scope `home`, or `"any_housemate": true` if that's meant.
-- **It asks a single `choice` for `all_of`.** With two options that never holds. Use `any_of`.
+**Take a backup first.** An earlier version may not start on data that has offers, declines, a `choices`
+field that has gained an option, or a requirement with `any_housemate` true.
 
-Then look at `GET /placements`, since a mended requirement can show that one isn't suitable. Take a
-backup before you upgrade, since an earlier version won't start once a `choices` field has gained an
-option, or a requirement has been saved with `any_housemate` true.
+Answers from a version that didn't track new options count as given for all the options that their
+fields had at the upgrade. Ask about any option that was added before then yourself.
 
-## What a stranger can use up
+**Afterwards, save each requirement again,** by taking it from `GET /requirements` and putting it back.
+Earlier versions accepted three mistakes. Each now gets 400, but applies as it did until you mend it:
+- If it compares fields whose options differ, as with "dog" and "Dog", a dog can suit a home that refused
+  dogs. Add the option that the error names, or compare other fields.
+- If its scope is `housemate` but it reads no housemate, give it the scope `home`, or `any_housemate`.
+- If it asks a single `choice` for `all_of`, use `any_of`.
 
-Anyone may join, with no approval, and a fosterer may edit their home as often as they like.
-- **The places for homes.** One address may join 600 times an hour, and each account can save one of
-  the 2,000 homes. A real fosterer's new home then gets 409.
-- **The time that `GET /questions` has.** Enough homes that list 30 pets and no answers make it slow,
-  and then time out.
-- **Memory.** Each edit with an `idempotency-key` keeps its reply, of up to 64 KiB, for a day. One
-  account can fill half of the server's memory that way, though others' writes still work.
+Then look at `GET /placements`, since a mended requirement can show that one isn't suitable.
 
-A coordinator can find such accounts in `GET /homes` and `GET /members`, and remove each with `DELETE
-/members/:id`. That signs them out and frees their home's place at once, and their kept replies go
-when the day is up. It doesn't stop them from joining again, which takes a proxy in front of `POST
-/join`.
+## What's proved
 
-## What a fosterer can work out
+`stet prove` shows that these hold for every input, trusting the libraries for storage and sign-in.
+Nothing rechecks what an earlier version saved.
 
-No reply shows a fosterer a requirement or an answer of the rescue's animals. But **`GET
-/home/questions` can give some away**, since it only lists a question while a pairing is waiting for
-it. Say that one dog of 23.5 kg is waiting, and a requirement needs `animal.kg` at most
-`home.max_kg`, and a garden. The garden question is listed at a `max_kg` of 23.5, and not at 23.49.
+- A verdict is as described above. Each condition reads the right answers and compares them as its test
+  says, and no pet, foster, bonded animal or decline is overlooked.
+- However missing answers and new options are filled in, a suitable pairing stays suitable, and an
+  unsuitable one stays unsuitable. Bonding gets no animal past a firm requirement that reads the home.
+- When a placement or an offer is made, it meets every firm requirement, with the home, its pets and
+  the other groups that are placed or offered there, and they all have room.
+- No home has more fosters than its capacity, or has or is offered an animal that it declined. No animal
+  joins or leaves a placed or offered group, and a group has at most one placement and one offer.
+- A question's `holds_up` only counts unknown pairings that are waiting for that very answer, and an
+  undecided requirement is always waiting for one.
+- Every saved answer and requirement fits its fields, and a new requirement has none of the three
+  mistakes above. A field keeps its kind and options, each option that a `choices` field gains is
+  recorded, and compared fields that have the same options keep the same.
+- Only coordinators change fields, requirements, animals, placements and offers, except that a fosterer
+  may accept or close their own offer. Only its fosterer edits a home or its declines, which also go with
+  their home or animal. A home's profile is only read for its fosterer or a coordinator.
+- Copying adds one animal for each name, with the original's answers, or fails and changes nothing.
+  Patching or deleting an animal changes no other's name or answers.
+- The library's checks of roles are only set aside for an admin with one given name, over another admin.
+  No route uses its call that sets a password without the old one.
 
-So by changing their own answers, pets and capacity, anyone who joins may work out what a firm
-requirement asks for, the answers that it reads of the waiting animals and of those placed with or
-offered to them, and the size of a bond. The list's order hints at how many animals wait for each
-answer. It never names one of the rescue's animals.
+A few rules are checked on every change instead: the limits on fields, requirements, animals and homes,
+that offers and declines go with their home or animal, that a copy's ids are unused, and that an admin's
+account is only removed if another admin remains.
 
-**An accept can give some away too, about animals whose names they know.** Its 409 doesn't say why, or
-even whether the pairing is unknown or unsuitable. But the offer stays open, so they can edit their
-home and try again as often as they like. If that dog is offered, an accept fails at a `max_kg` of
-23.49 and works at 23.5. So they may work out what a firm requirement asks for, and the answers that
-it reads of the animals that are offered to them or placed with them, and **they may find the answers
-that get an accept through.** A 409 when they've edited nothing shows that the rescue's side changed.
-An accept that works places the animal, so look at a home's answers before you hand one over. Keep
-anything that has to stay secret out of firm requirements.
+## What's only tested
 
-## What's checked
+`stet test --scripts` compares the real server with plain models on drawn rescues. It also tries races,
+crashes, failing disks, every route as every caller, upgrades and the largest inputs. Only those tests
+cover the following:
 
-The proofs are about what's saved and how it's judged. That a request's answers, pets and requirements
-are saved just as they were sent, that it acts on the animal and home that it names, and that a reply
-shows the right things, are only tested.
+- A request is saved as it was sent, acts on the animals and home that it names, and gets the right reply
+  or refusal. That includes a suitable pairing being allowed, and a decline being saved for each animal.
+- Nobody extra is counted in a home, and offered animals count in the right replies.
+- Every missing answer is asked, the other counts are right, and matches and questions are in order.
+- A new option stays new to an answer until that's sent again, reaches only the linked fields, and only
+  leaves a condition undecided if it could tip it. Each kind of field allows just the tests in its table.
+- A bond takes in the right animals, and a copy has no declines, nor a bond unless that's asked for.
+- Members have the right roles, the named admin is the one in `ADMIN_NAME`, a demotion leaves an admin,
+  and a change of password ends the old one and its tokens.
+- A fosterer learns nothing about other homes, and no more about the rescue's side than is said above.
+  How long a reply takes isn't covered.
 
-**Proved of judging a pairing**
-- It's suitable exactly when there's room, the home has declined none of the newcomers, and the
-  answers that were given meet every firm requirement. It's unsuitable exactly when there's no room,
-  one was declined or the answers break one. A condition that's undecided neither meets nor breaks
-  anything.
-- Each condition reads the right answers, and compares them as its test says. A `housemate`
-  requirement is checked both ways between each newcomer and each pet, foster and offered animal.
-- It's also checked within a bond, exactly when it reads a field of the home. So bonding gets no
-  animal past a firm requirement that reads one.
-- No bonded animal, pet, foster or decline is overlooked, nor any offered animal where those count.
-  That nobody extra is counted, and which replies count offered animals, are only tested.
-- However missing answers are filled in and new options are ticked, a suitable pairing stays
-  suitable, and an unsuitable one stays unsuitable. That new options only leave a condition undecided
-  if they could really tip it is only tested, for every pair of answers to three options.
-- A question's `holds_up` only counts unknown pairings in which a firm requirement is waiting for that
-  very answer.
-- An undecided requirement always has an answer that it's waiting for. That every such answer reaches
-  `missing` and the lists of questions is only tested. So are which groups count with which homes,
-  that each pairing counts just once, the other counts, the ranking and `new_options`.
+## Speed
 
-**Proved of copying an animal,** trusting the store's library
-- Copying adds one new animal for each name and changes nothing else, or fails and changes nothing.
-  Which requests are refused, and that one over the limit of 2,000 animals is undone, are only tested.
-- Each copy has its name and the original's answers, given for the same options. It has no home or
-  offer, which rests on a check, on every call, that its new ids are unused. That it has no declines
-  is only tested.
-- With `bonded`, each copy is in the original's bond. That it's otherwise bonded to nobody is only
-  tested.
-- Patching or deleting an animal changes no other animal's name or answers.
+With 2,000 animals, 2,000 homes and 40 requirements, matches take about 30 ms. If every profile is nearly
+64 KiB, the server needs about 2 GB of memory. `GET /questions` tries every pairing, and gets 504 after
+two minutes:
 
-**Proved of every change to the saved data,** trusting the store's library
-- When a placement or an offer is made, each of its animals meets every firm requirement, with the
-  home, its pets and each other group that's placed or offered there, and there's room for all of those
-  groups. So no other offer or placement takes an open offer's place. A later edit of an answer, a pet
-  or a requirement can still make either unsuitable, and a lower capacity can leave an offer with no
-  room. That a suitable pairing isn't refused is only tested.
-- No animal is placed in or offered to a home that has declined it. Only that fosterer adds a decline
-  or takes it back, though it also goes with its home or animal. That declining an offer saves a
-  decline for each of its animals is only tested.
-- No home ever has more fosters than its capacity, or is removed while it has any.
-- Bonded animals are placed together or not at all: no animal joins or leaves a placed or offered
-  group, and a group has at most one placement and one offer. Which animals a bond takes in is only
-  tested.
-- Only coordinators change fields, requirements, animals, placements and offers. The exception is that
-  a fosterer may close an offer to their own home, and place its group there as they do, which ends
-  any placement that it had.
-- Only its fosterer edits a home, and its saved profile is only read for them or a coordinator. This
-  rule and the last trust sign-in, and who has which role is only tested.
-- A field never goes away, changes its kind or loses an option.
-- Each option that a `choices` field gains is recorded as new to the answers that came before it, and
-  that record is never rewritten. That it stays new to an answer until that answer is sent again is
-  only tested.
-- Two fields that a new or changed requirement compares have the same options, and keep the same
-  while it compares them. That no other field gains one, where it goes in the list, and the 400 for an
-  old requirement that's saved again unchanged, are only tested.
-- A new or changed requirement has `any_housemate` exactly when its scope is `housemate` and it reads
-  no field of a housemate. None of its conditions asks a single `choice` for `all_of`.
-- Every answer of an animal, a home or a pet fits its field. Every requirement reads fields that
-  exist and aren't retired, and its tests can compare any answers that fit them. That just the tests
-  in the table above are allowed for each kind is only tested, for every test and every two kinds.
-
-The rules on capacity, on declined animals and on fitting the fields are true of a new rescue, and each
-change keeps them true. Nothing rechecks what an earlier version saved.
-
-**Proved of accounts,** trusting the library's own checks of roles
-- Those checks are only set aside for an admin with one given name, over another admin. That the name
-  is the running server's `ADMIN_NAME`, that just that other admin is then removed or demoted, and so
-  that lowering a role always leaves an admin, are only tested.
-- No route uses the library's call that sets a password without the old one.
-
-**Checked on every change, before it's saved**
-- The limits on how many fields, requirements, animals and homes there are.
-- The proved rules on what may be saved, again, for the rows that changed. That leaves out recording
-  a new option, and adding it to the fields that are compared with its own.
-- A home's offers and declines go with it, and so do an animal's declines.
-- An admin's account is only removed if another admin remains.
-
-**Tested**
-- Drawn rescues of three homes and eight groups, with every kind of field that a condition can read
-  and every test, and options that are added between answers, as well as offers, moves and declines.
-  They run on the real server, against a model that shares none of its code and tries every way of
-  ticking new options. The two have to agree on verdicts, whom each finding concerns, what's missing,
-  the order and counts of matches and questions, and which placements and offers are made. Answering
-  every question that's asked there has to leave no match, offer or placement unknown.
-- Verdicts and questions against a model that tries every way of filling the gaps, and sequences of
-  placements, bonds, copies, offers and their answers against plain models. Also races, crashes,
-  failing disks, each route as each caller, and the limits in NOTES.md.
-- Drawn edits of fields and comparisons, drawn changes of members and roles, with and without a named
-  admin, and admins who leave at once or while they demote the other. Also upgrades from two earlier
-  versions' data, with each mistake that they accepted, and 99 options added to 500 linked fields, which
-  takes about 0.3 s.
-- Changing a password, against a thief who logs in, edits, changes it first or repeats a request, and
-  through crashes and restarts. That the old one and its tokens stop working rests on the library.
-- No reply tells a fosterer what another has answered, and none but `GET /home/questions` and an
-  accept tells them a requirement or an answer of the rescue's animals. This is tried on every route
-  in two worlds that differ in some of those, and on an offer whose verdict changes, and isn't proved.
-  It doesn't cover how long a reply takes.
-- A rescue of 2,000 animals, 2,000 homes and 40 requirements. Matches take about 30 ms there, and
-  `GET /questions`, which tries every pairing, about 9 s. It gets 504 after two minutes. Measured
-  by hand, 1,000 homes that each list 30 pets and no answers take it to 100 s. It takes about
-  twice as long if every pairing also waits for an answer with 98 new options.
-- The same number of animals and homes, all with profiles of nearly 64 KiB, which takes about 2 GB of
-  memory. Also both lists of questions with 500 fields left blank by 2,000 animals, and the rescue's
-  with those left blank by 30 pets in each of 2,000 homes.
-- Litters of 29 copies of a 64 KiB profile, until the rescue is full. Each takes about 0.2 s.
-- A bond of 30, matched and placed in that rescue. The work grows with the square of a bond's size.
-  Measured by hand, with room for 30 in every home and 20 requirements that apply within a bond,
-  `GET /questions` takes 8 s if all the animals are in pairs, 50 s in tens, and gets 504 in thirties.
-- All 2,000 animals offered at once, and a bond of 30 that 2,000 homes have declined, each with the
-  longest reason. A page of its matches is then about 70 MB, and takes 0.4 s. Measured by hand, with
-  every animal declined by every home, an animal's matches and `GET /questions` each take about 1 s.
-- All 2,000 animals placed, 30 to a home with 30 pets, and offered to another, with every one of those
-  pairings unknown. `GET /questions` takes 0.2 s with one requirement. Measured by hand, if none of them
-  has answered anything, the placements take it 27 s with 40 of the longest `housemate` requirements,
-  and nearly its two minutes with 200.
+| In that rescue, with | `GET /questions` took |
+|-|-|
+| Most questions answered | 9 s, or twice that if every pairing waits for 98 new options |
+| 1,000 homes that list 30 pets and no answers | 100 s |
+| All the animals bonded, room for 30 in each home, and 20 requirements that apply within a bond | 8 s in pairs, 50 s in tens, and too long in thirties |
+| All of them placed, 30 to a home with 30 pets, and no answers | 27 s with 40 of the longest `housemate` requirements, and nearly two minutes with 200 |
