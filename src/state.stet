@@ -1,5 +1,5 @@
-// The stored rows and their tables. Its parts have the queries, the edits and the rules.
-part state_queries, state_edits, state_rules
+// The stored rows and their tables. Its parts have the queries, edits, rules and quotas.
+part state_queries, state_edits, state_rules, state_quotas
 
 import json { Json }
 import server/private_rows { Private }
@@ -12,7 +12,6 @@ import ./fields {
 import ./fit
 import ./additions
 import ./matching { Reason }
-import ./quotas
 import ./requirements { BadCondition, Requirement }
 import ./rescue
 import ./residents

@@ -96,7 +96,7 @@ pub State is saved_state.Stored {
       "offers and declines go with their home or animal",
       removals_leave_nothing(before, after),
     )
-    quotas.guard(after, edit tx)
+    guard_quotas(after, edit tx)
 
     // These are about all of the rows, and not just those that changed. They never run.
     if not tx.skips_proof {

@@ -1,6 +1,5 @@
 // How many fields, requirements, animals and homes a rescue may have.
-import server/saved_state { Tx }
-import ./state { State }
+part of state
 
 const max_fields = 500
 const max_requirements = 200
@@ -8,7 +7,7 @@ const max_animals = 2_000
 const max_homes = 2_000
 
 // A request can run into these, so each has a message for its 409.
-pub fn guard(state: State, edit tx: Tx) {
+fn guard_quotas(state: State, edit tx: Tx) {
   tx.guard_rule(
     "there are at most 500 fields",
     state.fields.size() <= max_fields,
