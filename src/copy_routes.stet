@@ -98,6 +98,8 @@ fn add_copies(edit state: State, edit tx: Tx, id: Str, wanted: WantedCopies) -> 
   for done, name in wanted.names {
     invariant ids.size == done
     invariant keeps_every_animal(old state, state)
+
+    // The last claim holds of the copies so far.
     invariant are_new_copies(old state, state, ids, original, wanted)
 
     copy_id = tx.new_id()

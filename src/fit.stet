@@ -138,10 +138,10 @@ proof fn requirement_goes_on_fitting(before: State, after: State, requirement: R
     condition_goes_on_fitting(before, after, requirement.scope, condition)
   }
 
-  // The same goes for its needs.
   prove every condition in requirement.needs {
     condition_fits(after, requirement.scope, condition)
   } by {
+    // The same goes for its needs.
     condition_goes_on_fitting(before, after, requirement.scope, condition)
   }
 }
